@@ -1,0 +1,33 @@
+// Part numbers and quantities, as they're written on the command line and in the catalog.
+
+// A part's or a kit's number, in capitals.
+pub type Number = Text
+
+pub type Quantity = Int where it >= 1
+
+// Written as `G-20`, or as `G-20:3` for three of them.
+pub data Item { number: Number, quantity: Quantity = 1 }
+
+// Reads a part number or a model. Case doesn't matter in either.
+pub fn parse_code(text: Str) -> Text? {
+  code = text.trim()
+  first = try code.get(0)
+  if not (first.is_letter() or first.is_digit()) { return none }
+  if not code.bytes.all(c => c.is_letter() or c.is_digit() or "-./_".has(c)) { return none }
+  code.upper_ascii()
+}
+
+pub fn Item.parse(text: Str) -> Item? {
+  (code, count) = text.cut(':')
+  number = try parse_code(code)
+  digits = count else return Item { number }
+  Item { number, quantity: try Quantity.of(try digits.trim().parse_digits(10)) }
+}
+
+expect Item.parse(" wp-10/a ") == Item { number: "WP-10/A" }
+expect Item.parse("007:12") == Item { number: "007", quantity: 12 }
+
+test "an item needs a number, and a quantity of at least one" {
+  text = each("", ":2", "-", "A B", "É", "A:", "A:0", "A:-1", "A:1.5", "A:9223372036854775808")
+  expect Item.parse(text) is none
+}
