@@ -1,6 +1,4 @@
-fn washer() -> Machine {
-  Machine { model: "W1", serial: Serial.parse("150") else panic("serial") }
-}
+import ./helpers { washer }
 
 // A notice that replaces OLD with a part that's named after it.
 fn notice(id: Str, models: List<Text> = [], serials: List<Text> = [], issued: Str = "") -> Notice {

@@ -1,0 +1,91 @@
+// Where each number leads on one machine, whatever the quantities.
+import graph
+import ./catalog { Catalog }
+import ./items { Item, Number }
+import ./notices { Machine, Notice }
+
+pub type Route = sold | replaced(Notice, overruled: List<Notice>) | blocked(Obstacle)
+
+pub type Obstacle =
+  | dead_end
+  | conflict(List<Notice>)
+  | loops(Notice)  // Following this notice would lead back to the same number.
+
+// Has a route for every number that a job can reach, by notices or through the contents of kits.
+pub type Routes {
+  pub readonly catalog: read Catalog,
+  pub readonly machine: Machine,
+  pub readonly by_number: Map<Number, Route>,
+  pub readonly oldest_first: List<Number>,  // Each number comes before those that replace it.
+}
+  claim every number, route in @by_number { is_sound(route, number, @catalog, @machine) }
+
+// A number is current if it's sold, and no notice replaces it on this machine.
+pub spec fn is_current(number: Number, catalog: Catalog, machine: Machine) -> Bool {
+  catalog.sells(number) and every notice in catalog.notices_for(number) { not notice.fits(machine) }
+}
+
+spec fn is_sound(route: Route, number: Number, catalog: Catalog, machine: Machine) -> Bool {
+  if route is :replaced(notice, _) {
+    catalog.notices_for(number).has(notice) and notice.fits(machine)
+  } else {
+    (route is :sold) == is_current(number, catalog, machine)
+  }
+}
+
+pub fn Route.replacements(self) -> [Item] {
+  if self is :replaced(notice, _) { notice.replacements } else { [] }
+}
+
+fn first_step(number: Number, catalog: Catalog, machine: Machine) -> Route {
+  claim is_sound(result, number, catalog, machine)
+
+  match notices.choose(catalog.notices_for(number), machine) {
+    :follow(notice, overruled) => :replaced(notice, overruled)
+    :conflict(rivals) => :blocked(:conflict(rivals))
+    :none_fits => if catalog.sells(number) { :sold } else { :blocked(:dead_end) }
+  }
+}
+
+pub fn Routes.find(catalog: Catalog, machine: Machine, starts: [Number]) -> Routes {
+  numbers = graph
+    .reachable(starts, number => {
+      route = first_step(number, catalog, machine)
+      (route.replacements() + catalog.contents(number)).map(item => item.number)
+    })
+    .into_list()
+
+  var by_number = Map<Number, Route>(), replaces = List<(Number, Number)>()
+  for number in numbers {
+    route = first_step(number, catalog, machine)
+    for item in route.replacements() { replaces.push((item.number, number)) }
+    by_number[number] = route
+  }
+
+  var oldest_first = List<Number>()
+  for group in graph.strongly_connected_components(numbers, replaces) {
+    oldest_first.extend(group)
+    for number in group {
+      :replaced(notice, _) = by_number[number] else continue
+      if group.size > 1 or notice.replacements.any(item => item.number == number) {
+        by_number[number] = :blocked(:loops(copy notice))
+      }
+    }
+  }
+
+  Routes { catalog, machine, by_number, oldest_first }
+}
+
+// The notices that make up the loop that a number is in, starting with its own.
+pub fn Routes.loop_from(self, start: Number) -> List<Notice> {
+  members = graph.reachable([start], number => {
+    notice = @looping_notice(number) else return []
+    notice.replacements.map(item => item.number)
+  })
+
+  members.filter_map(number => @looping_notice(number))
+}
+
+fn Routes.looping_notice(self, number: Number) -> Notice? {
+  if @by_number[number] is :blocked(:loops(notice)) { notice } else { none }
+}

@@ -1,0 +1,47 @@
+import ./helpers { washer }
+
+test "a chain is followed past parts that are still sold, by the notices that fit" {
+  catalog = Catalog.parse("""
+    part B
+    part C
+    notice 1 | A -> B | models W1
+    notice 2 | B -> C | serials 100..
+    notice 3 | C -> D | serials 200..
+    """)
+  routes = Routes.find(catalog, washer(), ["C", "A"])
+  expect routes.oldest_first == ["A", "B", "C"]
+  expect routes.by_number["B"].replacements() == [Item { number: "C" }]
+  expect routes.by_number["C"] == :sold
+}
+
+test "a number that's discontinued or unlisted, with no notice that fits, is a dead end" {
+  catalog = Catalog.parse("part A | discontinued\nnotice 1 | B -> C | models W2")
+  routes = Routes.find(catalog, washer(), ["A", "B", "Z"])
+  expect routes.by_number[each("A", "B", "Z")] == :blocked(:dead_end)
+}
+
+test "a loop has only the numbers that lead back to themselves" {
+  catalog = Catalog.parse("""
+    part X
+    notice 1 | A -> B, S
+    notice 2 | B -> C, X
+    notice 3 | C -> B
+    notice 4 | S -> S
+    """)
+  routes = Routes.find(catalog, washer(), ["A"])
+  expect routes.by_number["A"] is :replaced(_, _)
+  expect routes.loop_from("C").map(notice => notice.id) == ["3", "2"]
+  expect routes.loop_from("S").map(notice => notice.id) == ["4"]
+}
+
+test "chains that meet, a kit that holds what it replaces, and another model's loop aren't loops" {
+  catalog = Catalog.parse("""
+    kit K | holds A
+    notice 1 | A -> B, C
+    notice 2 | B -> K
+    notice 3 | C -> K
+    notice 4 | K -> A | models W2
+    """)
+  routes = Routes.find(catalog, washer(), ["A"])
+  expect routes.by_number.all((_, route) => route is not :blocked(_))
+}
