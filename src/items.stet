@@ -3,6 +3,7 @@
 // A part's or a kit's number, in capitals.
 pub type Number = Text
 
+pub type Count = Int where it >= 0
 pub type Quantity = Int where it >= 1
 
 // Written as `G-20`, or as `G-20:3` for three of them.
@@ -22,6 +23,17 @@ pub fn Item.parse(text: Str) -> Item? {
   number = try parse_code(code)
   digits = count else return Item { number }
   Item { number, quantity: try Quantity.of(try digits.trim().parse_digits(10)) }
+}
+
+// Quantities multiply along a chain, so a catalog can make them too large for an Int.
+pub data TooMany { number: Number }
+
+pub fn plus(a: Count, b: Count, number: Number) -> Count {
+  a.checked_add(b) else fail TooMany { number }
+}
+
+pub fn times(a: Count, b: Count, number: Number) -> Count {
+  a.checked_mul(b) else fail TooMany { number }
 }
 
 expect Item.parse(" wp-10/a ") == Item { number: "WP-10/A" }
