@@ -1,0 +1,85 @@
+// Words an order for the clerk.
+import graph
+import printf
+import ./items { Number }
+import ./notices { Notice }
+import ./order { Order }
+
+pub fn render(order: Order) -> Text {
+  machine = order.routes.machine
+  title = if order.unresolved().is_empty() { "Order" } else { "INCOMPLETE order" }
+  var lines: List<Text> = ["{title} for model {machine.model}, serial {machine.serial.text}"]
+
+  lines += section("To order", order.lines(), number => {
+    block(order, number, order.quantity(number), chain(order, number))
+  })
+
+  lines += section("Cannot be ordered", order.unresolved(), number => {
+    block(
+      order,
+      number,
+      order.ledger[number].needed,
+      chain(order, number) + obstacle(order, number),
+    )
+  })
+
+  // Descriptions and the names of notices come from the catalog, and could hold escape codes.
+  lines.map(line => printf.replace_control_chars(line.replace("\t", " ")) + "\n").join("")
+}
+
+fn section(title: Str, numbers: [Number], lines_for: fn(Number) -> List<Text>) -> List<Text> {
+  if numbers.is_empty() { [] } else { ["", "{title}:"] + numbers.flat_map(lines_for) }
+}
+
+fn block(order: Order, number: Number, quantity: Int, details: [Text]) -> List<Text> {
+  description = order.routes.catalog.parts.get(number)?.description else ""
+  heading = "  {quantity} x {number}" + if description.is_empty() { "" } else { "  {description}" }
+  [heading] + details.map(detail => "      {detail}")
+}
+
+// Lists each step that leads to a number once, since the paths through those steps can be
+// countless.
+fn chain(order: Order, end: Number) -> List<Text> {
+  var steps = Map<Number, List<Text>>(), came_from = List<(Number, Number)>()
+  for number in graph.reachable([end], each => order.ledger[each].demands.map(d => d.from)) {
+    for demand in order.ledger[number].demands {
+      came_from.push((number, demand.from))
+      steps.get_or_insert(demand.from, []).push("{demand.quantity} x {number}")
+    }
+  }
+
+  :sorted(numbers) =
+    graph.dependency_order([end], came_from.sorted()) else panic("loops aren't followed")
+  var lines = List<Text>()
+  for number in numbers {
+    entry = order.ledger[number]
+    if entry.asked > 0 { lines.push("asked for {entry.asked} x {number}") }
+    if order.routes.by_number[number] is :replaced(notice, overruled) and number != end {
+      source = citation(notice, overruled)
+      lines.push("{entry.needed} x {number} -> {steps[number].join(" + ")} ({source})")
+    }
+  }
+
+  lines
+}
+
+fn citation(notice: Notice, overruled: [Notice]) -> Text {
+  if overruled.is_empty() { return "notice {notice.id}" }
+  "notice {notice.id}, which overrules {overruled.map(other => other.id).join(", ")}"
+}
+
+fn obstacle(order: Order, number: Number) -> List<Text> {
+  :blocked(cause) = order.routes.by_number[number] else return []
+  match cause {
+    :dead_end => ["dead end: {number} isn't sold, and no notice for this machine replaces it"]
+    :loops(_) =>
+      ["loop: these replacements go round in a circle"] + order.routes.loop_from(number).map(quote)
+    :conflict(rivals) =>
+      ["conflict: these notices fit equally well, and disagree"] + rivals.map(quote)
+  }
+}
+
+fn quote(notice: Notice) -> Text {
+  replacements = notice.replacements.map(item => "{item.quantity} x {item.number}").join(" + ")
+  "  {notice.replaced} -> {replacements} (notice {notice.id})"
+}
