@@ -26,6 +26,8 @@ pub fn Catalog.contents(self, number: Number) -> [Item] {
   if @parts.get(number) is some(part) { part.contents } else { [] }
 }
 
+pub fn Catalog.is_kit(self, number: Number) -> Bool { not @contents(number).is_empty() }
+
 pub fn Catalog.notices_for(self, number: Number) -> [Notice] {
   if @notices.get(number) is some(found) { found } else { [] }
 }

@@ -1,6 +1,7 @@
 // Decides what to order.
 import ./catalog { Catalog }
 import ./items { Count, Item, Number }
+import ./kits { Kits }
 import ./ledger { Ledger, tally }
 import ./notices { Machine }
 import ./routes { Routes }
@@ -10,7 +11,7 @@ pub type Order { pub readonly routes: Routes, pub readonly ledger: Ledger }
 pub fn Order.plan(catalog: Catalog, machine: Machine, request: [Item]) -> Order {
   // Sorting makes the answer the same in whatever order the clerk types the numbers.
   routes = Routes.find(catalog, machine, request.map(item => item.number).sorted())
-  ledger = tally(request, routes)
+  ledger = tally(request, routes, Kits.unpack(routes))
   Order { routes, ledger }
 }
 

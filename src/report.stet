@@ -54,6 +54,10 @@ fn chain(order: Order, end: Number) -> List<Text> {
   for number in numbers {
     entry = order.ledger[number]
     if entry.asked > 0 { lines.push("asked for {entry.asked} x {number}") }
+    if entry.needed < entry.asked + entry.demands.sum(demand => i128(demand.quantity)) {
+      lines.push("these needs share {entry.needed} x {number}")
+    }
+
     if order.routes.by_number[number] is :replaced(notice, overruled) and number != end {
       source = citation(notice, overruled)
       lines.push("{entry.needed} x {number} -> {steps[number].join(" + ")} ({source})")

@@ -76,6 +76,22 @@ pub fn Routes.find(catalog: Catalog, machine: Machine, starts: [Number]) -> Rout
   Routes { catalog, machine, by_number, oldest_first }
 }
 
+// The number that replaces this one, if that's one for one.
+pub fn Routes.sole_successor(self, number: Number) -> Number? {
+  [item] = @by_number[number].replacements() else return none
+  if item.quantity == 1 { item.number } else { none }
+}
+
+// For each number that replaces others, the numbers that it replaces directly.
+pub fn Routes.predecessors(self) -> Map<Number, List<Number>> {
+  var older = Map<Number, List<Number>>()
+  for number, route in @by_number {
+    for item in route.replacements() { older.get_or_insert(item.number, []).push(number) }
+  }
+
+  older
+}
+
 // The notices that make up the loop that a number is in, starting with its own.
 pub fn Routes.loop_from(self, start: Number) -> List<Notice> {
   members = graph.reachable([start], number => {

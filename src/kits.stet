@@ -1,0 +1,77 @@
+// What each kit does for a job on one machine.
+import graph
+import ./items { Count, Number, Quantity, plus, times }
+import ./routes { Routes }
+
+type Stock = Map<Number, Count>
+
+// What's in one kit, including what's in the kits inside it. Each piece is on one side only, so
+// that it can't be counted both as the reason to order a kit and as an extra that comes with it.
+data Contents {
+  replaced: Stock = Map(),  // the numbers whose chains lead to this kit
+  extras: Stock = Map(),    // all the others
+}
+
+pub type Kits { contents: Map<Number, Contents> }
+
+pub fn Kits.unpack(routes: Routes) -> Kits {
+  older = routes.predecessors()
+  var contents = Map<Number, Contents>()
+  for kit in innermost_first(routes) {
+    var all: Stock = Map()
+    for item in routes.catalog.contents(kit) {
+      add(edit all, renumbered(item.number, routes), item.quantity)
+      inner = contents.get(item.number) else continue
+      for number, count in inner.extras {
+        add(edit all, number, times(count, item.quantity, number))
+      }
+    }
+
+    leading_here = graph.reachable([kit], number => older.get(number) else [])
+    contents[kit] = Contents {
+      replaced: all.filter((number, _) => leading_here.has(number)),
+      extras: all.filter((number, _) => not leading_here.has(number)),
+    }
+  }
+
+  Kits { contents }
+}
+
+fn add(edit stock: Stock, number: Number, count: Count) {
+  stock[number] = plus(stock.get(number) else 0, count, number)
+}
+
+fn innermost_first(routes: Routes) -> List<Number> {
+  numbers = routes.oldest_first
+  holds = numbers.flat_map(kit => routes.catalog.contents(kit).map(item => (kit, item.number)))
+  :sorted(sorted) = graph.dependency_order(numbers, holds) else panic("no kit holds itself")
+  sorted.filter(number => routes.catalog.is_kit(number))
+}
+
+// A kit's list may use an old number, so this follows the notices that swap one part for one other.
+fn renumbered(listed: Number, routes: Routes) -> Number {
+  if routes.catalog.is_kit(listed) { return listed }
+  var number = listed
+  while routes.sole_successor(number) is some(next) and not routes.catalog.is_kit(next) {
+    number = next
+  }
+
+  number
+}
+
+// For a notice that replaces `part` with `kit`, returns how many of the part one kit takes care of.
+// Returns none if it isn't a kit, or only goes along with the real replacement, like a mounting
+// kit.
+pub fn Kits.parts_per_kit(self, part: Number, kit: Number, routes: Routes) -> Quantity? {
+  var listed = (try @contents.get(kit)).replaced.get(part) else 0, latest = kit
+
+  // If the kit has been replaced by another in turn, it's the newer one that will arrive.
+  while routes.sole_successor(latest) is some(next) and @contents.get(next) is some(newer) {
+    if newer.replaced.has(latest) { break }  // The older kit arrives too, inside the newer.
+    listed = newer.replaced.get(part) else listed
+    latest = next
+  }
+
+  if listed == 0 and routes.by_number[part].replacements().size == 1 { return 1 }
+  Quantity.of(listed)
+}
