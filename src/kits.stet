@@ -12,7 +12,9 @@ data Contents {
   extras: Stock = Map(),    // all the others
 }
 
-pub type Kits { contents: Map<Number, Contents> }
+pub data Holder { kit: Number, holds: Count }
+
+pub type Kits { contents: Map<Number, Contents>, holders: Map<Number, List<Holder>> }
 
 pub fn Kits.unpack(routes: Routes) -> Kits {
   older = routes.predecessors()
@@ -34,7 +36,19 @@ pub fn Kits.unpack(routes: Routes) -> Kits {
     }
   }
 
-  Kits { contents }
+  var holders = Map<Number, List<Holder>>()
+  for kit, inside in contents {
+    for number, holds in inside.extras {
+      holders.get_or_insert(number, []).push(Holder { kit, holds })
+    }
+  }
+
+  Kits { contents, holders }
+}
+
+// The kits that bring a number as an extra.
+pub fn Kits.holding(self, number: Number) -> [Holder] {
+  if @holders.get(number) is some(found) { found } else { [] }
 }
 
 fn add(edit stock: Stock, number: Number, count: Count) {

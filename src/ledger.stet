@@ -7,7 +7,17 @@ import ./routes { Routes }
 // numbers does so all at once, so their demands for it are shared.
 pub data Demand { from: Number, quantity: Count, is_shared: Bool }
 
-pub data Entry { asked: Count = 0, demands: List<Demand> = [], needed: Count = 0 }
+pub data Entry {
+  asked: Count,
+  demands: List<Demand>,
+  needed: Count,   // for what was asked and for the demands together
+  in_kits: Count,  // how many come in the kits that are ordered, which may be more than are needed
+}
+
+pub fn Entry.shortfall(self) -> Count { max(@needed - @in_kits, 0) }
+
+// How many of each kit are ordered.
+pub type KitCounts = Map<Number, Count>
 
 // Has an entry for each number that the job needs, including those along the chains.
 pub type Ledger = Map<Number, Entry>
@@ -31,28 +41,38 @@ fn demand_for(replacement: Item, from: Number, count: Count, routes: Routes, kit
   Demand { from, quantity, is_shared: per_kit is not none }
 }
 
-pub fn tally(request: [Item], routes: Routes, kits: Kits) -> Ledger {
-  var asked = Map<Number, Count>(), waiting = Map<Number, List<Demand>>()
+fn count_in_kits(number: Number, kits: Kits, ordered: KitCounts) -> Count {
+  var total: Count = 0
+  for holder in kits.holding(number) {
+    total = plus(total, times(ordered.get(holder.kit) else 0, holder.holds, number), number)
+  }
+
+  total
+}
+
+// Only what the ordered kits lack is passed on along a chain.
+pub fn tally(request: [Item], routes: Routes, kits: Kits, ordered: KitCounts) -> Ledger {
+  var requested = Map<Number, Count>(), waiting = Map<Number, List<Demand>>()
   for item in request {
-    asked[item.number] = plus(asked.get(item.number) else 0, item.quantity, item.number)
+    requested[item.number] = plus(requested.get(item.number) else 0, item.quantity, item.number)
   }
 
   var ledger: Ledger = Map()
   for number in routes.oldest_first {
-    var entry = Entry {
-      asked: asked.get(number) else 0,
-      demands: waiting.swap_remove(number) else [],
-    }
+    asked = requested.get(number) else 0
+    demands = waiting.swap_remove(number) else []
+    needed = total_need(number, asked, demands)
+    if needed == 0 { continue }
 
-    entry.needed = total_need(number, entry.asked, entry.demands)
-    if entry.needed == 0 { continue }
+    entry = Entry { asked, demands, needed, in_kits: count_in_kits(number, kits, ordered) }
+    shortfall = entry.shortfall()
+    ledger[number] = entry
+    if shortfall == 0 { continue }
 
     for item in routes.by_number[number].replacements() {
-      demand = demand_for(item, number, entry.needed, routes, kits)
+      demand = demand_for(item, number, shortfall, routes, kits)
       waiting.get_or_insert(item.number, []).push(demand)
     }
-
-    ledger[number] = entry
   }
 
   ledger

@@ -85,3 +85,63 @@ test "a shared kit may itself be replaced" {
   expect ordered("{catalog} TWIN", "A:2 B") == "TWIN:1"
   expect ordered("{catalog} CASE", "A:4 B") == "CASE:2"
 }
+
+test "a part in an ordered kit is bought only for what the kits lack" {
+  catalog = """
+    part GASKET
+    kit BAG | holds GASKET
+    kit K | holds {each("GASKET:2", "OLD-GASKET:2", "BAG:2", "BAG, GASKET")}
+    notice 1 | PUMP -> K
+    notice 2 | OLD-GASKET -> GASKET
+    """
+  gasket = each("GASKET", "OLD-GASKET")
+  expect ordered(catalog, gasket) == "GASKET:1"
+  expect ordered(catalog, "{gasket}:2 PUMP") == "K:1"
+  expect ordered(catalog, "{gasket}:5 PUMP:2") == "GASKET:1 K:2"
+}
+
+test "a kit inside a kit isn't bought again, and its parts aren't counted twice" {
+  catalog = """
+    kit PAIR | holds ROLLER:2
+    kit BIG | holds PAIR, BELT
+    notice 1 | ROLLER -> PAIR
+    """
+  expect ordered(catalog, each("BIG PAIR", "BIG ROLLER:2")) == "BIG:1"
+  expect ordered(catalog, "BIG ROLLER:4") == "BIG:1 PAIR:1"
+}
+
+test "a kit that's dropped no longer supplies anything" {
+  catalog = """
+    kit KA | holds B
+    kit KB | holds C
+    kit KC | holds X
+    notice 1 | A -> KA
+    notice 2 | B -> KB
+    notice 3 | C -> KC
+    """
+  expect ordered(catalog, "A B C") == "KA:1 KC:1"
+}
+
+test "of two kits that hold each other's parts, only the more useful is bought" {
+  (plain, useful) = each(("K1", "K2"), ("K2", "K1"))
+  catalog = """
+    part G
+    kit {plain} | holds A, B
+    kit {useful} | holds A, B, G
+    notice 1 | A -> K1
+    notice 2 | B -> K2
+    """
+  expect ordered(catalog, "A B G") == "{useful}:1"
+}
+
+test "a part that's only to be had in a kit is a dead end only if the kits lack it" {
+  catalog = """
+    kit K1 | holds B
+    kit K2 | holds B, SPRING
+    notice 1 | B -> K2
+    """
+  expect ordered(catalog, "B SPRING") == "K2:1"
+  expect ordered(catalog, "B SPRING:2") == "K2:1 ?SPRING"
+  expect ordered(catalog, "K1 B") == "K1:1"
+  expect ordered(catalog, "K1 B SPRING") == "K1:1 K2:1"
+}

@@ -2,6 +2,7 @@
 import graph
 import printf
 import ./items { Number }
+import ./ledger { Ledger }
 import ./notices { Notice }
 import ./order { Order }
 
@@ -10,18 +11,17 @@ pub fn render(order: Order) -> Text {
   title = if order.unresolved().is_empty() { "Order" } else { "INCOMPLETE order" }
   var lines: List<Text> = ["{title} for model {machine.model}, serial {machine.serial.text}"]
 
-  lines += section("To order", order.lines(), number => {
-    block(order, number, order.quantity(number), chain(order, number))
-  })
-
-  lines += section("Cannot be ordered", order.unresolved(), number => {
-    block(
-      order,
-      number,
-      order.ledger[number].needed,
-      chain(order, number) + obstacle(order, number),
-    )
-  })
+  lines += section("To order", order.lines(), number => order_line(order, number))
+  lines += section(
+    "Included in those kits",
+    order.included(),
+    number => included_line(order, number),
+  )
+  lines += section(
+    "Cannot be ordered",
+    order.unresolved(),
+    number => unresolved_line(order, number),
+  )
 
   // Descriptions and the names of notices come from the catalog, and could hold escape codes.
   lines.map(line => printf.replace_control_chars(line.replace("\t", " ")) + "\n").join("")
@@ -29,6 +29,33 @@ pub fn render(order: Order) -> Text {
 
 fn section(title: Str, numbers: [Number], lines_for: fn(Number) -> List<Text>) -> List<Text> {
   if numbers.is_empty() { [] } else { ["", "{title}:"] + numbers.flat_map(lines_for) }
+}
+
+fn order_line(order: Order, number: Number) -> List<Text> {
+  quantity = order.quantity(number)
+  if quantity == order.shortfall(number) {
+    return block(
+      order,
+      number,
+      quantity,
+      chain(order, order.ledger, number) + less_kits(order, order.ledger, number),
+    )
+  }
+
+  // Other kits took over the chain that led to this one, but the job relies on its extras.
+  reason = "the job needs {quantity} for the parts inside, which are listed below"
+  block(order, number, quantity, chain(order, order.gross, number) + [reason])
+}
+
+fn included_line(order: Order, number: Number) -> List<Text> {
+  entry = order.ledger[number]
+  details = chain(order, order.ledger, number) + ["comes in {kits_with(order, number)}"]
+  block(order, number, min(entry.needed, entry.in_kits), details)
+}
+
+fn unresolved_line(order: Order, number: Number) -> List<Text> {
+  details = chain(order, order.ledger, number) + less_kits(order, order.ledger, number)
+  block(order, number, order.shortfall(number), details + obstacle(order, number))
 }
 
 fn block(order: Order, number: Number, quantity: Int, details: [Text]) -> List<Text> {
@@ -39,10 +66,10 @@ fn block(order: Order, number: Number, quantity: Int, details: [Text]) -> List<T
 
 // Lists each step that leads to a number once, since the paths through those steps can be
 // countless.
-fn chain(order: Order, end: Number) -> List<Text> {
+fn chain(order: Order, ledger: Ledger, end: Number) -> List<Text> {
   var steps = Map<Number, List<Text>>(), came_from = List<(Number, Number)>()
-  for number in graph.reachable([end], each => order.ledger[each].demands.map(d => d.from)) {
-    for demand in order.ledger[number].demands {
+  for number in graph.reachable([end], each => ledger[each].demands.map(d => d.from)) {
+    for demand in ledger[number].demands {
       came_from.push((number, demand.from))
       steps.get_or_insert(demand.from, []).push("{demand.quantity} x {number}")
     }
@@ -52,19 +79,30 @@ fn chain(order: Order, end: Number) -> List<Text> {
     graph.dependency_order([end], came_from.sorted()) else panic("loops aren't followed")
   var lines = List<Text>()
   for number in numbers {
-    entry = order.ledger[number]
+    entry = ledger[number]
     if entry.asked > 0 { lines.push("asked for {entry.asked} x {number}") }
     if entry.needed < entry.asked + entry.demands.sum(demand => i128(demand.quantity)) {
       lines.push("these needs share {entry.needed} x {number}")
     }
 
     if order.routes.by_number[number] is :replaced(notice, overruled) and number != end {
+      lines += less_kits(order, ledger, number)
       source = citation(notice, overruled)
-      lines.push("{entry.needed} x {number} -> {steps[number].join(" + ")} ({source})")
+      lines.push("{entry.shortfall()} x {number} -> {steps[number].join(" + ")} ({source})")
     }
   }
 
   lines
+}
+
+fn less_kits(order: Order, ledger: Ledger, number: Number) -> List<Text> {
+  count = ledger[number].in_kits
+  if count == 0 { [] } else { ["less {count} x {number} in {kits_with(order, number)}"] }
+}
+
+fn kits_with(order: Order, number: Number) -> Text {
+  kits = order.kits.holding(number).map(holder => holder.kit)
+  kits.filter(kit => order.quantity(kit) > 0).sorted().join(", ")
 }
 
 fn citation(notice: Notice, overruled: [Notice]) -> Text {
