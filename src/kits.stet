@@ -20,16 +20,19 @@ pub fn Kits.unpack(routes: Routes) -> Kits {
   older = routes.predecessors()
   var contents = Map<Number, Contents>()
   for kit in innermost_first(routes) {
+    leading_here = graph.reachable([kit], number => older.get(number) else [])
     var all: Stock = Map()
     for item in routes.catalog.contents(kit) {
-      add(edit all, renumbered(item.number, routes), item.quantity)
+      if leading_here.has(item.number) or not is_for_other_machines(item.number, routes) {
+        add(edit all, renumbered(item.number, routes), item.quantity)
+      }
+
       inner = contents.get(item.number) else continue
       for number, count in inner.extras {
         add(edit all, number, times(count, item.quantity, number))
       }
     }
 
-    leading_here = graph.reachable([kit], number => older.get(number) else [])
     contents[kit] = Contents {
       replaced: all.filter((number, _) => leading_here.has(number)),
       extras: all.filter((number, _) => not leading_here.has(number)),
@@ -62,15 +65,35 @@ fn innermost_first(routes: Routes) -> List<Number> {
   sorted.filter(number => routes.catalog.is_kit(number))
 }
 
-// A kit's list may use an old number, so this follows the notices that swap one part for one other.
+// The next number, if a notice swaps this loose part for one other.
+fn next_number(number: Number, routes: Routes) -> Number? {
+  next = try routes.sole_successor(number)
+  if routes.catalog.is_kit(number) or routes.catalog.is_kit(next) { none } else { next }
+}
+
+// A kit's list may use an old number for a part.
 fn renumbered(listed: Number, routes: Routes) -> Number {
-  if routes.catalog.is_kit(listed) { return listed }
   var number = listed
-  while routes.sole_successor(number) is some(next) and not routes.catalog.is_kit(next) {
-    number = next
+  while next_number(number, routes) is some(next) { number = next }
+  number
+}
+
+// A kit is the same box for everyone. If a part in it is still sold, and is replaced only on some
+// machines, the box has that very part, which is no use on those machines. The exception is a part
+// that its own replacement holds too.
+fn is_for_other_machines(listed: Number, routes: Routes) -> Bool {
+  catalog = routes.catalog
+  var number = listed
+  while routes.by_number[number] is :replaced(notice, _) {
+    if catalog.sells(number) and notice.limit_count() > 0 {
+      inside = notice.replacements.flat_map(item => copy catalog.contents(item.number))
+      return not inside.any(item => renumbered(item.number, routes) == number)
+    }
+
+    number = next_number(number, routes) else break
   }
 
-  number
+  false
 }
 
 // For a notice that replaces `part` with `kit`, returns how many of the part one kit takes care of.

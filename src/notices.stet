@@ -27,7 +27,8 @@ pub fn Notice.fits(self, machine: Machine) -> Bool {
     and (@serials.is_empty() or @serials.any(range => range.has(machine.serial)))
 }
 
-fn Notice.limit_count(self) -> Int {
+// How many of the model and the serial a notice is limited by.
+pub fn Notice.limit_count(self) -> Int {
   (if @models.is_empty() { 0 } else { 1 }) + (if @serials.is_empty() { 0 } else { 1 })
 }
 

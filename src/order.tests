@@ -145,3 +145,25 @@ test "a part that's only to be had in a kit is a dead end only if the kits lack 
   expect ordered(catalog, "K1 B") == "K1:1"
   expect ordered(catalog, "K1 B SPRING") == "K1:1 K2:1"
 }
+
+test "a kit's standard part doesn't stand in for the special one that this machine takes" {
+  catalog = """
+    part HOT
+    kit K | holds G
+    notice 1 | G -> HOT | {each("models W1", "serials 100..")}
+    part G
+    """
+  expect ordered(catalog, each("K G", "K HOT")) == "HOT:1 K:1"
+  expect ordered("{catalog} | discontinued", each("K G", "K HOT")) == "K:1"
+}
+
+test "a part that's replaced by a kit still counts in other kits, if that kit holds it too" {
+  catalog = """
+    part V
+    kit K | holds V
+    notice 1 | V -> UPGRADE | models W1
+    kit UPGRADE | holds
+    """
+  expect ordered("{catalog} V", "K V") == "K:1"
+  expect ordered("{catalog} BETTER-V", "K V") == "K:1 UPGRADE:1"
+}
