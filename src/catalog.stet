@@ -11,6 +11,7 @@ pub data Part { description: Text = "", contents: List<Item> = [], is_discontinu
 pub type Catalog {
   pub readonly parts: Map<Number, Part> = Map(),
   pub readonly notices: Map<Number, List<Notice>> = Map(),  // by the number that they replace
+  named_inside: Set<Number> = Set(),  // every number that a kit holds or a notice leads to
 }
 
 pub data Mistake { line: Int, message: Text }
@@ -32,6 +33,14 @@ pub fn Catalog.notices_for(self, number: Number) -> [Notice] {
   if @notices.get(number) is some(found) { found } else { [] }
 }
 
+pub fn Catalog.mentions(self, number: Number) -> Bool {
+  @parts.has(number) or @notices.has(number) or @named_inside.has(number)
+}
+
+pub fn Catalog.names_model(self, model: Text) -> Bool {
+  @notices.any((_, listed) => listed.any(notice => notice.models.has(model)))
+}
+
 pub fn Catalog.parse(text: Str) -> Catalog {
   var catalog = Catalog {}, listed_on = Map<Number, Int>()
   for index, written in text.trim_prefix("\u{feff}").lines() {
@@ -39,12 +48,16 @@ pub fn Catalog.parse(text: Str) -> Catalog {
     line = index + 1
     record = parse_record(written) catch e { fail Mistake { line, message: e.message } }
     match take record {
-      :notice(notice) => catalog.notices.get_or_insert(notice.replaced, []).push(notice)
+      :notice(notice) => {
+        for item in notice.replacements { catalog.named_inside.add(item.number) }
+        catalog.notices.get_or_insert(notice.replaced, []).push(notice)
+      }
       :part(number, part) => {
         if listed_on.put(number, line) is some(earlier) {
           fail Mistake { line, message: "{number} is already listed on line {earlier}" }
         }
 
+        for item in part.contents { catalog.named_inside.add(item.number) }
         catalog.parts[number] = part
       }
     }

@@ -123,6 +123,44 @@ test "a conflict, a dead end and a loop show the numbers involved" with scenario
   with_catalog(catalog, () => { expect run_command("{washer} A C") == printed(1, expected) })
 }
 
+test "a dead end says if the number is unknown, or is replaced on other machines" with scenarios {
+  catalog = "notice 1 | A -> B | models W1, W2 | serials ..99, 200.."
+  expected = """
+    INCOMPLETE order for model W1, serial 150
+
+    Cannot be ordered:
+      1 x A
+          asked for 1 x A
+          dead end: A isn't sold, and no notice for this machine replaces it
+          these notices are for other machines
+            A -> 1 x B (notice 1; models W1, W2; serials ..99, 200..)
+      1 x TYPO
+          asked for 1 x TYPO
+          dead end: TYPO isn't in the catalog
+    """
+  with_catalog(catalog, () => {
+    expect run_command("{washer} A TYPO") == printed(1, expected)
+  })
+}
+
+test "a loop is shown even if a kit fills the need" with scenarios {
+  with_catalog("kit K | holds L\nnotice 1 | L -> L", () => {
+    outcome = run_command("{washer} K L")
+    expect outcome.exit_code == 0 and outcome.stdout.contains("L -> 1 x L (notice 1)")
+  })
+}
+
+test "a model or a serial that looks mistyped gets a warning" with scenarios {
+  with_catalog("part A\npart B\nnotice 1 | A -> B | models W1 | serials C100..", () => {
+    expect run_command("-c parts -m WI -s C150 A").stdout.lines()[1]
+      == "Check the model: no notice names WI, and some for these parts name others."
+    expect run_command("-c parts -m W1 -s 150 A").stdout.lines()[1]
+      == "Check the serial: it isn't written like C100.., so notice 1 wasn't followed."
+    expect not run_command("-c parts -m W1 -s C5 A").stdout.contains("Check")
+    expect not run_command("-c parts -m WI -s 150 B").stdout.contains("Check")
+  })
+}
+
 test "a catalog can't send escape codes to the terminal" with scenarios {
   with_catalog("part P | \u{1b}[2J", () => {
     expect run_command("{washer} P").stdout.contains("1 x P  \u{fffd}[2J")

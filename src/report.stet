@@ -1,6 +1,7 @@
 // Words an order for the clerk.
 import graph
 import printf
+import ./catalog { Catalog }
 import ./items { Number }
 import ./ledger { Ledger }
 import ./notices { Notice }
@@ -10,6 +11,7 @@ pub fn render(order: Order) -> Text {
   machine = order.routes.machine
   title = if order.unresolved().is_empty() { "Order" } else { "INCOMPLETE order" }
   var lines: List<Text> = ["{title} for model {machine.model}, serial {machine.serial.text}"]
+  lines += warnings(order)
 
   lines += section("To order", order.lines(), number => order_line(order, number))
   lines += section(
@@ -49,7 +51,14 @@ fn order_line(order: Order, number: Number) -> List<Text> {
 
 fn included_line(order: Order, number: Number) -> List<Text> {
   entry = order.ledger[number]
-  details = chain(order, order.ledger, number) + ["comes in {kits_with(order, number)}"]
+  var details = chain(order, order.ledger, number) + ["comes in {kits_with(order, number)}"]
+
+  // The kits fill the need, but the clerk should still hear of a fault in the notices.
+  if entry.shortfall() == 0
+      and order.routes.by_number[number] is :blocked(:loops(_) | :conflict(_)) {
+    details += obstacle(order, number)
+  }
+
   block(order, number, min(entry.needed, entry.in_kits), details)
 }
 
@@ -113,7 +122,7 @@ fn citation(notice: Notice, overruled: [Notice]) -> Text {
 fn obstacle(order: Order, number: Number) -> List<Text> {
   :blocked(cause) = order.routes.by_number[number] else return []
   match cause {
-    :dead_end => ["dead end: {number} isn't sold, and no notice for this machine replaces it"]
+    :dead_end => dead_end(order.routes.catalog, number)
     :loops(_) =>
       ["loop: these replacements go round in a circle"] + order.routes.loop_from(number).map(quote)
     :conflict(rivals) =>
@@ -121,7 +130,50 @@ fn obstacle(order: Order, number: Number) -> List<Text> {
   }
 }
 
+fn dead_end(catalog: Catalog, number: Number) -> List<Text> {
+  if not catalog.mentions(number) { return ["dead end: {number} isn't in the catalog"] }
+
+  var lines: List<Text> = [
+    "dead end: {number} isn't sold, and no notice for this machine replaces it",
+  ]
+  others = catalog.notices_for(number)
+  if not others.is_empty() {
+    lines += ["these notices are for other machines"] + others.map(quote)
+  }
+
+  lines
+}
+
 fn quote(notice: Notice) -> Text {
+  var source = "notice {notice.id}"
+  if not notice.models.is_empty() { source += "; models {notice.models.join(", ")}" }
+  if not notice.serials.is_empty() { source += "; serials {serial_ranges(notice)}" }
   replacements = notice.replacements.map(item => "{item.quantity} x {item.number}").join(" + ")
-  "  {notice.replaced} -> {replacements} (notice {notice.id})"
+  "  {notice.replaced} -> {replacements} ({source})"
+}
+
+fn serial_ranges(notice: Notice) -> Text { notice.serials.map(range => range.text()).join(", ") }
+
+// A mistyped model or serial would quietly miss this machine's notices, and so order wrong parts.
+fn warnings(order: Order) -> List<Text> {
+  catalog = order.routes.catalog
+  machine = order.routes.machine
+  met = order.gross.keys().flat_map(number => copy catalog.notices_for(number))
+
+  var lines = Set<Text>()
+  if met.any(notice => not notice.models.is_empty()) and not catalog.names_model(machine.model) {
+    lines.add(
+      "Check the model: no notice names {machine.model}, and some for these parts name others."
+    )
+  }
+
+  for notice in met {
+    if notice.serials.is_empty() or not notice.covers_model(machine.model) { continue }
+    if notice.serials.any(range => range.has_form_of(machine.serial)) { continue }
+    lines.add(
+      "Check the serial: it isn't written like {serial_ranges(notice)}, so notice {notice.id} wasn't followed."
+    )
+  }
+
+  lines.into_list()
 }

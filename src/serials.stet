@@ -45,3 +45,9 @@ pub fn SerialRange.has(self, serial: Serial) -> Bool {
   if @last is some(last) and not serial.is_at_most(last) { return false }
   true
 }
+
+pub fn SerialRange.has_form_of(self, serial: Serial) -> Bool {
+  (@first else @last)?.form == serial.form
+}
+
+pub fn SerialRange.text(self) -> Text { "{@first?.text else ""}..{@last?.text else ""}" }
