@@ -1,0 +1,148 @@
+// Checks orders from generated catalogs against slow models, which share no code with the program.
+import random
+import ./catalog { Catalog }
+import ./helpers { washer }
+import ./items { Item }
+import ./order { Order }
+import ./report
+
+// What was ordered and what was left unresolved, each with a number once for every piece.
+data Outcome { bought: List<Text> = [], missing: List<Text> = [] }
+
+fn resolve(lines: [Text], asked: [Text]) -> Outcome {
+  catalog = Catalog.parse(lines.join("\n"))
+  order = Order.plan(catalog, washer(), asked.map(number => Item { number }))
+  printed = report.render(order)
+  for number in order.lines() {
+    expect printed.contains("\n  {order.quantity(number)} x {number}\n")
+  }
+
+  Outcome {
+    bought: order.lines().flat_map(number => List.filled(order.quantity(number), number)),
+    missing: order.unresolved().flat_map(number => List.filled(order.shortfall(number), number)),
+  }
+}
+
+fn draw(edit rng: random.Rng, names: [Text], most: Int) -> List<Text> {
+  var pieces = List<Text>()
+  for _ in 0..=rng.below(most) { pieces.push(names[rng.below(names.size)]) }
+  pieces
+}
+
+fn written(pieces: [Text]) -> Text {
+  Set.of(pieces).map(number => "{number}:{count_of(number, pieces)}").join(", ")
+}
+
+fn count_of(number: Text, pieces: [Text]) -> Int { pieces.count(piece => piece == number) }
+
+fn is_in_loop(start: Text, fitting: Map<Text, List<Text>>) -> Bool {
+  var reached = Set.of(fitting.get(start) else [])
+  for _ in 0..fitting.size {
+    for number in reached.keys() { reached.extend(fitting.get(number) else []) }
+  }
+
+  reached.has(start)
+}
+
+test "without kits, the order is what following one piece at a time gives" (seed: u64) {
+  var rng = random.new(seed), lines = List<Text>()
+  var sold = Set<Text>(), fitting = Map<Text, List<Text>>()
+  names = List.filled_by(8, i => "P{i}")
+  for name in names {
+    if rng.below(3) > 0 {
+      sold.add(name)
+      lines.push("part {name}")
+    }
+
+    other = ["models W2", "serials ..149", "models W1 | serials 151.."][rng.below(3)]
+    lines.push("notice X | {name} -> {written(draw(edit rng, names, 2))} | {other}")
+    if rng.below(2) == 0 {
+      fitting[name] = draw(edit rng, names, 3)
+      scope = ["", "| models W2, W1", "| serials 150..150"][rng.below(3)]
+      lines.push("notice N | {name} -> {written(fitting[name])} {scope}")
+    }
+  }
+
+  asked = draw(edit rng, names, 4)
+  var expected = Outcome {}, waiting = copy asked
+  while waiting.pop() is some(piece) {
+    if is_in_loop(piece, fitting) {
+      expected.missing.push(piece)
+    } else if fitting.has(piece) {
+      waiting.extend(fitting[piece])
+    } else if sold.has(piece) {
+      expected.bought.push(piece)
+    } else {
+      expected.missing.push(piece)
+    }
+  }
+
+  expected.bought.sort()
+  expected.missing.sort()
+  expect resolve(lines, asked) == expected
+}
+
+// Opens every box, and the boxes inside those.
+fn unboxed(pieces: [Text], boxes: Map<Text, List<Text>>) -> List<Text> {
+  var loose = List<Text>(), waiting = copy pieces
+  while waiting.pop() is some(piece) {
+    if boxes.has(piece) { waiting.extend(boxes[piece]) } else { loose.push(piece) }
+  }
+
+  loose
+}
+
+fn lacking(needed: [Text], delivered: [Text]) -> List<Text> {
+  var left = needed.sorted()
+  for piece in delivered {
+    if left.find(piece) is some(at) { _ = left.remove(at) }
+  }
+
+  left
+}
+
+test "when the boxes are opened, the job has its parts, and nothing was bought twice" (seed: u64) {
+  var rng = random.new(seed), lines = List<Text>(), boxes = Map<Text, List<Text>>()
+  parts = List.filled_by(6, i => "P{i}")
+  for i in 0..4 {
+    inside = draw(edit rng, parts + boxes.keys(), 5)
+    listed = inside.map(piece => if parts.has(piece) and rng.below(3) == 0 {
+      "OLD-{piece}"
+    } else {
+      piece
+    })
+
+    lines.push("kit K{i} | holds {written(listed)}")
+    boxes["K{i}"] = inside
+  }
+
+  // Each part is replaced by a kit that holds it, or is sold loose, or can't be ordered.
+  var sold_loose = Set<Text>()
+  for part in parts {
+    lines.push("notice R | OLD-{part} -> {part}")
+    holders = boxes.keys().filter(kit => unboxed([kit], boxes).has(part))
+    if rng.below(3) > 0 and rng.choice(holders) is some(kit) {
+      lines.push("notice N | {part} -> {kit}")
+    } else if rng.below(3) > 0 {
+      sold_loose.add(part)
+      lines.push("part {part}")
+    }
+  }
+
+  needed = draw(edit rng, parts, 12)
+  var asked = needed.map(part => if rng.below(2) == 0 { "OLD-{part}" } else { part })
+  outcome = resolve(lines, asked)
+  expect lacking(needed, unboxed(outcome.bought, boxes)) == outcome.missing
+  expect not outcome.missing.any(
+    part => sold_loose.has(part) or lines.any(line => line.contains("| {part} ->"))
+  )
+
+  for at in 0..outcome.bought.size {
+    fewer = outcome.bought[..at] + outcome.bought[at + 1..]
+    expect lacking(needed, unboxed(fewer, boxes)).size > outcome.missing.size
+  }
+
+  rng.shuffle(edit asked)
+  rng.shuffle(edit lines)
+  expect resolve(lines, asked) == outcome
+}
