@@ -29,10 +29,14 @@ pub fn Item.parse(text: Str) -> Item? {
 pub data TooMany { number: Number }
 
 pub fn plus(a: Count, b: Count, number: Number) -> Count {
+  claim if succeeds { result == a + b }
+
   a.checked_add(b) else fail TooMany { number }
 }
 
 pub fn times(a: Count, b: Count, number: Number) -> Count {
+  claim if succeeds { result == a * b }
+
   a.checked_mul(b) else fail TooMany { number }
 }
 

@@ -41,7 +41,19 @@ fn demand_for(replacement: Item, from: Number, count: Count, routes: Routes, kit
   Demand { from, quantity, is_shared: per_kit is not none }
 }
 
+pub spec fn brought_by_kits(number: Number, kits: Kits, ordered: KitCounts) -> Int {
+  kits.holding(number).sum(holder => (ordered.get(holder.kit) else 0) * holder.holds)
+}
+
+pub spec fn credits_kits(ledger: Ledger, routes: Routes, kits: Kits, ordered: KitCounts) -> Bool {
+  every number, entry in ledger {
+    routes.by_number.has(number) and entry.in_kits == brought_by_kits(number, kits, ordered)
+  }
+}
+
 fn count_in_kits(number: Number, kits: Kits, ordered: KitCounts) -> Count {
+  claim if succeeds { result == brought_by_kits(number, kits, ordered) }
+
   var total: Count = 0
   for holder in kits.holding(number) {
     total = plus(total, times(ordered.get(holder.kit) else 0, holder.holds, number), number)
@@ -52,6 +64,8 @@ fn count_in_kits(number: Number, kits: Kits, ordered: KitCounts) -> Count {
 
 // Only what the ordered kits lack is passed on along a chain.
 pub fn tally(request: [Item], routes: Routes, kits: Kits, ordered: KitCounts) -> Ledger {
+  claim if succeeds { credits_kits(result, routes, kits, ordered) }
+
   var requested = Map<Number, Count>(), waiting = Map<Number, List<Demand>>()
   for item in request {
     requested[item.number] = plus(requested.get(item.number) else 0, item.quantity, item.number)
@@ -59,6 +73,9 @@ pub fn tally(request: [Item], routes: Routes, kits: Kits, ordered: KitCounts) ->
 
   var ledger: Ledger = Map()
   for number in routes.oldest_first {
+    invariant credits_kits(ledger, routes, kits, ordered)
+
+    route = routes.by_number[number]
     asked = requested.get(number) else 0
     demands = waiting.swap_remove(number) else []
     needed = total_need(number, asked, demands)
@@ -69,7 +86,7 @@ pub fn tally(request: [Item], routes: Routes, kits: Kits, ordered: KitCounts) ->
     ledger[number] = entry
     if shortfall == 0 { continue }
 
-    for item in routes.by_number[number].replacements() {
+    for item in route.replacements() {
       demand = demand_for(item, number, shortfall, routes, kits)
       waiting.get_or_insert(item.number, []).push(demand)
     }

@@ -3,9 +3,9 @@ import graph
 import ./catalog { Catalog }
 import ./items { Count, Item, Number }
 import ./kits { Kits }
-import ./ledger { KitCounts, Ledger, tally }
+import ./ledger { KitCounts, Ledger, brought_by_kits, credits_kits, tally }
 import ./notices { Machine }
-import ./routes { Routes }
+import ./routes { Routes, is_current }
 
 pub type Order {
   pub readonly routes: Routes,
@@ -14,10 +14,16 @@ pub type Order {
   pub readonly ledger: Ledger,
   pub readonly gross: Ledger,  // what the job would need if no kit brought any extras
 }
+  claim credits_kits(@ledger, @routes, @kits, @kit_counts)
+  claim every kit, _ in @kit_counts { is_sold_kit(kit, @routes) }
 
 // Kits can hold each other's parts, so no single pass can settle how many of each to buy. This
 // starts with every kit that the chains call for, and then cuts each back as far as it can.
 pub fn Order.plan(catalog: Catalog, machine: Machine, request: [Item]) -> Order {
+  claim if succeeds {
+    identical(result.routes.catalog, catalog) and result.routes.machine == machine
+  }
+
   // Sorting makes the answer the same in whatever order the clerk types the numbers.
   routes = Routes.find(catalog, machine, request.map(item => item.number).sorted())
   kits = Kits.unpack(routes)
@@ -30,7 +36,11 @@ pub fn Order.plan(catalog: Catalog, machine: Machine, request: [Item]) -> Order 
 
   generous = tally(request, routes, kits, kit_counts)
   for kit in trimming_order(gross, kits, kit_counts) {
+    invariant every counted, _ in kit_counts { is_sold_kit(counted, routes) }
+
     fewest = least_that(kit_counts[kit], count => {
+      invariant every counted, _ in kit_counts { is_sold_kit(counted, routes) }
+
       kit_counts[kit] = count
       is_enough(kit_counts, tally(request, routes, kits, kit_counts), generous, routes)
     })
@@ -92,12 +102,29 @@ pub fn Order.shortfall(self, number: Number) -> Count { @ledger.get(number)?.sho
 
 // How many of a number to buy.
 pub fn Order.quantity(self, number: Number) -> Count {
+  // Nothing obsolete is ever ordered.
+  claim if result > 0 { is_current(number, @routes.catalog, @routes.machine) }
+
+  // A loose part is bought for exactly what the kits lack, and those kits really are ordered.
+  claim if is_current(number, @routes.catalog, @routes.machine)
+      and not @routes.catalog.is_kit(number) {
+    if @ledger.get(number) is some(entry) {
+      result == max(entry.needed - brought_by_kits(number, @kits, @kit_counts), 0)
+    } else {
+      result == 0
+    }
+  }
+
+  claim if @kit_counts.get(number) is some(count) { result == count }
+
   if @routes.by_number.get(number) is not some(:sold) { return 0 }
   if @routes.catalog.is_kit(number) { @kit_counts.get(number) else 0 } else { @shortfall(number) }
 }
 
 // The numbers to buy.
 pub fn Order.lines(self) -> List<Number> {
+  claim every number: Number { result.has(number) == (@quantity(number) > 0) }
+
   @routes.by_number.keys().filter(number => @quantity(number) > 0).sorted()
 }
 
@@ -108,6 +135,13 @@ pub fn Order.included(self) -> List<Number> {
 
 // The numbers that the job needs and can't get.
 pub fn Order.unresolved(self) -> List<Number> {
+  // A shortfall that's neither passed on to a replacement nor orderable is always reported.
+  claim every number, entry in @ledger {
+    if entry.shortfall() > 0 and @routes.by_number[number] is not :replaced(_, _) {
+      result.has(number) != is_current(number, @routes.catalog, @routes.machine)
+    }
+  }
+
   @ledger.keys()
     .filter(number => @routes.by_number[number] is :blocked(_) and @shortfall(number) > 0)
     .sorted()
