@@ -1,0 +1,45 @@
+#!/bin/sh
+# Runs the built program, $PROGRAM, on catalogs and jobs far larger than a parts counter would see.
+set -eu
+
+order() { "$PROGRAM" -c parts -m W1 -s 150 "$@" > out; }
+expect_lines() {
+  found=$(grep -c -- "$2" out || true)
+  [ "$found" = "$1" ] || { echo "expected $1 lines with '$2', but found $found"; exit 1; }
+}
+
+# One chain of 100,000 notices, which is then closed into a loop.
+awk 'BEGIN {
+  for (i = 0; i < 100000; i++) print "notice N | P" i " -> P" i + 1 " | models W1 | serials 100.."
+  print "part P100000"
+}' > parts
+order P0
+expect_lines 1 '^  1 x P100000$'
+expect_lines 100000 ' -> '
+
+echo 'notice N | P100000 -> P0' >> parts
+order P0 && exit 1
+expect_lines 1 'loop:'
+expect_lines 100001 ' -> '
+
+# Chains that part and meet 60 times, so that there are 2^60 paths.
+awk 'BEGIN {
+  for (i = 0; i < 60; i++) {
+    print "notice N | P" i " -> L" i ", R" i
+    print "notice N | L" i " -> P" i + 1
+    print "notice N | R" i " -> P" i + 1
+  }
+  print "part P60"
+}' > parts
+order P0
+expect_lines 1 '^  1152921504606846976 x P60$'
+
+# A job of 1,000 parts, each replaced by a kit that also holds the next part.
+awk 'BEGIN {
+  for (i = 0; i < 1000; i++) {
+    print "kit K" i " | holds P" i ", P" i + 1
+    print "notice N | P" i " -> K" i
+  }
+}' > parts
+order $(awk 'BEGIN { for (i = 0; i < 1000; i++) print "P" i }')
+expect_lines 500 '^  1 x K'
