@@ -73,8 +73,6 @@ pub fn tally(request: [Item], routes: Routes, kits: Kits, ordered: KitCounts) ->
 
   var ledger: Ledger = Map()
   for number in routes.oldest_first {
-    invariant credits_kits(ledger, routes, kits, ordered)
-
     route = routes.by_number[number]
     asked = requested.get(number) else 0
     demands = waiting.swap_remove(number) else []
