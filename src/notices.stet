@@ -23,6 +23,11 @@ pub fn Notice.fits(self, machine: Machine) -> Bool {
     any range in @serials { range.has(machine.serial) }
   }
 
+  // And one that covers both this model and this serial is never passed over.
+  claim if (@models.size == 0 or @models.has(machine.model)) and not result {
+    @serials.size > 0 and every range in @serials { not range.has(machine.serial) }
+  }
+
   @covers_model(machine.model)
     and (@serials.is_empty() or @serials.any(range => range.has(machine.serial)))
 }
@@ -33,7 +38,7 @@ pub fn Notice.limit_count(self) -> Int {
 }
 
 // The more specific notice wins, since it's the exception to the other. After that, the newer does.
-fn Notice.outranks(self, other: Notice) -> Bool {
+pub fn Notice.outranks(self, other: Notice) -> Bool {
   if @limit_count() != other.limit_count() { return @limit_count() > other.limit_count() }
   @issued is some(date) and other.issued is some(other_date) and date > other_date
 }

@@ -27,7 +27,11 @@ pub spec fn is_current(number: Number, catalog: Catalog, machine: Machine) -> Bo
 
 spec fn is_sound(route: Route, number: Number, catalog: Catalog, machine: Machine) -> Bool {
   if route is :replaced(notice, _) {
-    catalog.notices_for(number).has(notice) and notice.fits(machine)
+    catalog.notices_for(number).has(notice)
+      and notice.fits(machine)
+      and every other in catalog.notices_for(number) {
+        not (other.fits(machine) and other.outranks(notice))
+      }
   } else {
     (route is :sold) == is_current(number, catalog, machine)
   }
