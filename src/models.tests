@@ -101,7 +101,11 @@ fn lacking(needed: [Text], delivered: [Text]) -> List<Text> {
   left
 }
 
-test "when the boxes are opened, the job has its parts, and nothing was bought twice" (seed: u64) {
+// The number that a kit had `age` renumberings ago.
+fn aged(kit: Text, age: Int) -> Text { "WAS-".repeat(age) + kit }
+
+// Each kit has had `renumberings` earlier numbers, which have notices but no lines of their own.
+fn check_boxes(seed: u64, renumberings: Int) {
   var rng = random.new(seed), lines = List<Text>(), boxes = Map<Text, List<Text>>()
   parts = List.filled_by(6, i => "P{i}")
   for i in 0..4 {
@@ -114,6 +118,9 @@ test "when the boxes are opened, the job has its parts, and nothing was bought t
 
     lines.push("kit K{i} | holds {written(listed)}")
     boxes["K{i}"] = inside
+    for age in 0..renumberings {
+      lines.push("notice K | {aged("K{i}", age + 1)} -> {aged("K{i}", age)}")
+    }
   }
 
   // Each part is replaced by a kit that holds it, or is sold loose, or can't be ordered.
@@ -122,7 +129,7 @@ test "when the boxes are opened, the job has its parts, and nothing was bought t
     lines.push("notice R | OLD-{part} -> {part}")
     holders = boxes.keys().filter(kit => unboxed([kit], boxes).has(part))
     if rng.below(3) > 0 and rng.choice(holders) is some(kit) {
-      lines.push("notice N | {part} -> {kit}")
+      lines.push("notice N | {part} -> {aged(kit, rng.below(renumberings + 1))}")
     } else if rng.below(3) > 0 {
       sold_loose.add(part)
       lines.push("part {part}")
@@ -145,4 +152,12 @@ test "when the boxes are opened, the job has its parts, and nothing was bought t
   rng.shuffle(edit asked)
   rng.shuffle(edit lines)
   expect resolve(lines, asked) == outcome
+}
+
+test "when the boxes are opened, the job has its parts, and nothing was bought twice" (seed: u64) {
+  check_boxes(seed, renumberings: 0)
+}
+
+test "the boxes are as right when the kits have had other numbers" (seed: u64) {
+  check_boxes(seed, renumberings: each(1, 3))
 }
