@@ -1,14 +1,11 @@
 # Notes
 
 ## Open questions
-- **If two different parts are each replaced by the same kit, is one kit enough?** Taken as yes,
-  when the kit is the whole replacement or lists the part, and the order says that it's shared. That
-  is wrong for, say, left and right hinges that each need a hinge kit, where the clerk has to ask for
-  `KIT:2`. A kit that only goes along with a replacement, as in `A -> P, MOUNT-KIT`, isn't shared.
-- **If a kit lists an old number, does the box have the new part?** Taken as yes, along notices that
-  swap one loose part for one other. But a part that's still sold, and is replaced only on some
-  machines, is taken to be in the box as listed. It's then no use on those machines, unless its
-  replacement is a kit that lists it too.
+- **If a job asks for a kit under two of its numbers, as in `K-1 K-2`, is one kit enough?** Taken as
+  yes, as for different parts that one kit replaces, and the order says that it's shared.
+- **What if an earlier number of a kit would hold itself,** as when the kit lists a later number on
+  the chain? Such a line would be refused in a catalog. The number is still counted as a kit, but
+  where a kit lists it, it brings only what its own chains replace, and no extras.
 
 ## Rules that must always hold
 1. A notice is followed only if it fits this machine's model and serial number.
@@ -17,6 +14,8 @@
 4. No kit is ordered that the job could do without.
 5. Nothing goes missing: all that the job needs is ordered, comes in a kit, or is shown as a problem.
 6. If replacements loop, reach a dead end or conflict, I'm shown the numbers, and nothing is guessed.
+7. When I open the boxes of a complete order, I have as many of each part as the job needs.
+   README.md says when an old kit needs its own line for that.
 
 ## Other rules
 - A notice that fits is followed even if the old part is still sold, and even into a dead end.
@@ -24,6 +23,11 @@
 - A notice with no date is neither older nor newer than another. Notices may share a name.
 - Quantities add up if a number is typed twice, or if two numbers lead to the same loose part.
 - A kit that replaces a part takes care of as many as it lists, or of one if it lists none.
+- A kit is shared if it's the whole replacement or lists the part. One that only goes along with a
+  replacement, as in `A -> P, MOUNT-KIT`, isn't shared.
+- In the rule for a kit's earlier numbers, what a kit holds or lists includes what's in the kits
+  inside it. Before the chains meet, their notices needn't be one for one.
+- A number that the rule gives to several kits has the contents of the first of them on its chain.
 - A kit is ordered only if it's asked for or a notice leads to it, and holds another kit only if it
   lists it. There are no prices, so the order isn't always the cheapest.
 - If either of two kits makes the other unnecessary, the one with more of the needed numbers is kept.

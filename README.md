@@ -44,7 +44,8 @@ lines that begin with `#`, are skipped. A mistake is refused with its line numbe
     notice SN-151 | V-30 -> V-32, C-5:2 | models WT500, WT600 | serials C40000.. | issued 2021-05-01
 
 - A `part` or a `kit` can be ordered unless it's `discontinued`. A number with no such line can't be
-  ordered, so obsolete numbers needn't be listed. Descriptions are optional. Kits may hold kits.
+  ordered, so obsolete numbers needn't be listed, apart from some old kits (see below).
+  Descriptions are optional. Kits may hold kits.
 - A `notice` replaces one of the old part with everything after the arrow. `models`, `serials` and
   `issued` are optional, and the machine has to match both `models` and `serials` if they're given.
 - `serials` lists ranges that include their ends, such as `..99, 500..599, C40000..`.
@@ -52,7 +53,32 @@ lines that begin with `#`, are skipped. A mistake is refused with its line numbe
   then by either, then by neither. Among equals, the latest `issued` wins. If that leaves notices
   that disagree, none is followed, and they're shown as a conflict.
 
-NOTES.md has the finer rules, such as when two parts share one kit.
+### Kits
+
+- Different parts that one kit replaces share it, and the order says so. If each needs its own, as
+  left and right hinges may, ask for `KIT:2`.
+- A kit that lists an old number holds the new part, along notices that swap one loose part for one
+  other. But a part that's still sold, and is replaced only on some machines, is in the box as
+  listed. It's then no use on those machines, unless its replacement is a kit that lists it too.
+
+A number with no `part` or `kit` line may be an old kit or an old loose part, and one rule decides.
+Suppose that a kit holds two or more different parts whose chains, on this machine, first meet at
+such a number. If the kit doesn't list that number, and the chain goes on from it one for one to the
+kit, then it's an earlier number of the kit. So is each later number without a line on that chain.
+Everything is ordered and printed as if these were listed as discontinued kits with the same
+contents. Here K-1 is an earlier number of K-2, so `PUMP:2` and `K-1:2` each order 2 x K-2.
+
+    kit K-2 | Pump kit | holds PUMP, SEAL:4
+    notice N1 | PUMP -> K-1
+    notice N2 | SEAL -> K-1
+    notice N3 | K-1 -> K-2
+
+**In other cases, an old kit needs its own line to be counted as a kit,** such as
+`kit K-1 | holds PUMP, SEAL:4 | discontinued`. Without one it's read as a loose part, and the order
+may have too few kits or too many. To mark a number as a loose part where the rule would make it a
+kit, write `part NUMBER | discontinued`.
+
+NOTES.md has the finer rules.
 
 ## What's proved, and what's tested
 
@@ -66,7 +92,7 @@ These are proved of the order that's worked out, for every catalog and job:
 - If the job is short of a number whose chain stops at something that can't be ordered, that number
   is listed as unresolved.
 
-The rest is only tested: reading the catalog, finding loops and conflicts, that there are enough
-kits and none to spare, the printed text, and that the program finishes without a crash. The tests
-compare generated catalogs with two slow models, and run a chain of 100,000 notices and a job of
-1,000 parts. Quantities are checked for overflow at run time.
+The rest is only tested: reading the catalog, finding loops, conflicts and the earlier numbers of
+kits, that there are enough kits and none to spare, the printed text, and that the program finishes
+without a crash. The tests compare generated catalogs with slow models, and run a chain of 100,000
+notices and a job of 1,000 parts. Quantities are checked for overflow at run time.

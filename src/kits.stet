@@ -14,7 +14,11 @@ data Contents {
 
 pub data Holder { kit: Number, holds: Count }
 
-pub type Kits { contents: Map<Number, Contents>, holders: Map<Number, List<Holder>> }
+pub type Kits {
+  contents: Map<Number, Contents>,
+  holders: Map<Number, List<Holder>>,
+  last_alike: Map<Number, Number>,  // the end of each run of numbers for one box, to skip to
+}
 
 pub fn Kits.unpack(routes: Routes) -> Kits {
   older = routes.predecessors()
@@ -22,7 +26,7 @@ pub fn Kits.unpack(routes: Routes) -> Kits {
   for kit in innermost_first(routes) {
     leading_here = graph.reachable([kit], number => older.get(number) else [])
     var all: Stock = Map()
-    for item in routes.catalog.contents(kit) {
+    for item in routes.contents(kit) {
       if leading_here.has(item.number) or not is_for_other_machines(item.number, routes) {
         add(edit all, renumbered(item.number, routes), item.quantity)
       }
@@ -46,7 +50,15 @@ pub fn Kits.unpack(routes: Routes) -> Kits {
     }
   }
 
-  Kits { contents, holders }
+  var last_alike = Map<Number, Number>()
+  for number in reverse routes.oldest_first {
+    if routes.sole_successor(number) is some(next)
+        and routes.listed_as(next) == routes.listed_as(number) {
+      last_alike[number] = last_alike.get(next) else next
+    }
+  }
+
+  Kits { contents, holders, last_alike }
 }
 
 // The kits that bring a number as an extra.
@@ -58,17 +70,38 @@ fn add(edit stock: Stock, number: Number, count: Count) {
   stock[number] = plus(stock.get(number) else 0, count, number)
 }
 
+// The kits to open. A kit may have had countless earlier numbers, and they're never ordered, so
+// most are left out. One that's inside a kit is needed for its extras, and the oldest keeps the
+// order, which settles ties, as if they all had lines.
 fn innermost_first(routes: Routes) -> List<Number> {
   numbers = routes.oldest_first
-  holds = numbers.flat_map(kit => routes.catalog.contents(kit).map(item => (kit, item.number)))
+  inside = Set.of(numbers.flat_map(kit => routes.catalog.contents(kit).map(item => item.number)))
+  var met = Set<Number>(), kits = Set<Number>(), holds = List<(Number, Number)>()
+  for kit in numbers {
+    if not routes.is_kit(kit) { continue }
+    is_oldest = met.add(routes.listed_as(kit))
+    if not (is_oldest or inside.has(kit) or routes.catalog.is_kit(kit)) { continue }
+    kits.add(kit)
+    for item in routes.contents(kit) { holds.push((kit, item.number)) }
+  }
+
+  // The catalog refuses a kit that holds itself, but an earlier number may. That one stays shut.
+  for group in graph.strongly_connected_components(kits.keys(), holds) {
+    for kit in group {
+      holds_itself = group.size > 1 or routes.contents(kit).any(item => item.number == kit)
+      if holds_itself and not routes.catalog.is_kit(kit) { kits.swap_remove(kit) }
+    }
+  }
+
+  holds.retain(((kit, _)) => kits.has(kit))
   :sorted(sorted) = graph.dependency_order(numbers, holds) else panic("no kit holds itself")
-  sorted.filter(number => routes.catalog.is_kit(number))
+  sorted.filter(number => kits.has(number))
 }
 
 // The next number, if a notice swaps this loose part for one other.
 fn next_number(number: Number, routes: Routes) -> Number? {
   next = try routes.sole_successor(number)
-  if routes.catalog.is_kit(number) or routes.catalog.is_kit(next) { none } else { next }
+  if routes.is_kit(number) or routes.is_kit(next) { none } else { next }
 }
 
 // A kit's list may use an old number for a part.
@@ -86,7 +119,7 @@ fn is_for_other_machines(listed: Number, routes: Routes) -> Bool {
   var number = listed
   while routes.by_number[number] is :replaced(notice, _) {
     if catalog.sells(number) and notice.limit_count() > 0 {
-      inside = notice.replacements.flat_map(item => copy catalog.contents(item.number))
+      inside = notice.replacements.flat_map(item => copy routes.contents(item.number))
       return not inside.any(item => renumbered(item.number, routes) == number)
     }
 
@@ -100,13 +133,14 @@ fn is_for_other_machines(listed: Number, routes: Routes) -> Bool {
 // Returns none if it isn't a kit, or only goes along with the real replacement, like a mounting
 // kit.
 pub fn Kits.parts_per_kit(self, part: Number, kit: Number, routes: Routes) -> Quantity? {
-  var listed = (try @contents.get(kit)).replaced.get(part) else 0, latest = kit
+  var listed = (try @contents.get(routes.listed_as(kit))).replaced.get(part) else 0, latest = kit
 
   // If the kit has been replaced by another in turn, it's the newer one that will arrive.
-  while routes.sole_successor(latest) is some(next) and @contents.get(next) is some(newer) {
+  while routes.sole_successor(latest) is some(next)
+      and @contents.get(routes.listed_as(next)) is some(newer) {
     if newer.replaced.has(latest) { break }  // The older kit arrives too, inside the newer.
     listed = newer.replaced.get(part) else listed
-    latest = next
+    latest = @last_alike.get(next) else next
   }
 
   if listed == 0 and routes.by_number[part].replacements().size == 1 { return 1 }

@@ -3,6 +3,7 @@ import graph
 import ./catalog { Catalog }
 import ./items { Item, Number }
 import ./notices { Machine, Notice }
+import ./old_kits
 
 pub type Route = sold | replaced(Notice, overruled: List<Notice>) | blocked(Obstacle)
 
@@ -17,6 +18,7 @@ pub type Routes {
   pub readonly machine: Machine,
   pub readonly by_number: Map<Number, Route>,
   pub readonly oldest_first: List<Number>,  // Each number comes before those that replace it.
+  old_kits: Map<Number, Number>,  // each earlier number that has no line, with its kit's number
 }
   claim every number, route in @by_number { is_sound(route, number, @catalog, @machine) }
 
@@ -52,10 +54,37 @@ fn first_step(number: Number, catalog: Catalog, machine: Machine) -> Route {
 }
 
 pub fn Routes.find(catalog: Catalog, machine: Machine, starts: [Number]) -> Routes {
+  var routes = follow(catalog, machine, starts, Map())
+
+  // A kit that lists an old kit holds its parts too, and so one find can lead to another.
+  loop {
+    found = old_kits.find(routes)
+    if found.is_empty() { break }
+    for number, kit in found { routes.old_kits[number] = kit }
+  }
+
+  // Ties go by the order in which numbers are met, which has to be as if the old kits had lines.
+  if routes.old_kits.is_empty() {
+    routes
+  } else {
+    follow(catalog, machine, starts, routes.old_kits)
+  }
+}
+
+// `known` has the earlier numbers of kits that have been found so far.
+fn follow(
+  catalog: Catalog,
+  machine: Machine,
+  starts: [Number],
+  take known: Map<Number, Number>,
+) -> Routes {
+  var opened = Set<Number>()  // A kit's list is read once, however many numbers it has had.
   numbers = graph
     .reachable(starts, number => {
       route = first_step(number, catalog, machine)
-      (route.replacements() + catalog.contents(number)).map(item => item.number)
+      listed = known.get(number) else number
+      contents = if opened.add(listed) { catalog.contents(listed) } else { [] }
+      (route.replacements() + contents).map(item => item.number)
     })
     .into_list()
 
@@ -77,8 +106,22 @@ pub fn Routes.find(catalog: Catalog, machine: Machine, starts: [Number]) -> Rout
     }
   }
 
-  Routes { catalog, machine, by_number, oldest_first }
+  Routes { catalog, machine, by_number, oldest_first, old_kits: known }
 }
+
+// The number whose line in the catalog says what this one holds.
+pub fn Routes.listed_as(self, number: Number) -> Number { @old_kits.get(number) else number }
+
+// Unlike the catalog's own, these two know the earlier numbers of kits.
+pub fn Routes.contents(self, number: Number) -> [Item] {
+  if @old_kits.get(number) is some(kit) {
+    @catalog.contents(kit)
+  } else {
+    @catalog.contents(number)
+  }
+}
+
+pub fn Routes.is_kit(self, number: Number) -> Bool { @catalog.is_kit(@listed_as(number)) }
 
 // The number that replaces this one, if that's one for one.
 pub fn Routes.sole_successor(self, number: Number) -> Number? {
