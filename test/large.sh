@@ -43,3 +43,15 @@ awk 'BEGIN {
 }' > parts
 order $(awk 'BEGIN { for (i = 0; i < 1000; i++) print "P" i }')
 expect_lines 500 '^  1 x K'
+
+# A kit of 1,000 parts, which all lead to it through 100,000 earlier numbers with no lines.
+awk 'BEGIN {
+  printf "kit K100000 | holds SPARE"
+  for (i = 0; i < 1000; i++) printf ", P" i
+  print ""
+  for (i = 0; i < 1000; i++) print "notice N | P" i " -> K0"
+  for (i = 0; i < 100000; i++) print "notice N | K" i " -> K" i + 1
+}' > parts
+order P0:2 $(awk 'BEGIN { for (i = 1; i < 1000; i++) print "P" i }')
+expect_lines 1 '^  2 x K100000$'
+expect_lines 101000 ' -> '
