@@ -87,6 +87,7 @@ These are proved of the order that's worked out, for every catalog and job:
 - Each notice that's followed is filed under that part, and fits the machine. No notice that fits
   outranks it. The comparison of serial numbers, and the ranking itself, are only tested.
 - Everything on the order is sold, and has no notice that fits the machine.
+- A number with a `part` or `kit` line is never taken for another kit's earlier number.
 - A loose part is bought for exactly what the job needs beyond what the ordered kits bring. Working
   out that need, and what each kit brings, is only tested.
 - If the job is short of a number whose chain stops at something that can't be ordered, that number

@@ -9,6 +9,8 @@ type Predecessors = Map<Number, List<Number>>
 // Returns the earlier numbers that `routes` doesn't know yet, each with its kit. A number that the
 // rule gives to several kits belongs to the first of them along its chain.
 pub fn find(routes: Routes) -> Map<Number, Number> {
+  claim every number, _ in result { not routes.catalog.parts.has(number) }
+
   older = routes.predecessors()
   junctions = older.keys().filter(number => is_unknown_junction(number, older, routes))
   past_junctions = graph.reachable(junctions, number => one_for_one(number, routes))

@@ -21,6 +21,7 @@ pub type Routes {
   old_kits: Map<Number, Number>,  // each earlier number that has no line, with its kit's number
 }
   claim every number, route in @by_number { is_sound(route, number, @catalog, @machine) }
+  claim every number, _ in @old_kits { not @catalog.parts.has(number) }
 
 // A number is current if it's sold, and no notice replaces it on this machine.
 pub spec fn is_current(number: Number, catalog: Catalog, machine: Machine) -> Bool {
@@ -78,6 +79,8 @@ fn follow(
   starts: [Number],
   take known: Map<Number, Number>,
 ) -> Routes {
+  proved require every number, _ in known { not catalog.parts.has(number) }
+
   var opened = Set<Number>()  // A kit's list is read once, however many numbers it has had.
   numbers = graph
     .reachable(starts, number => {
@@ -121,7 +124,12 @@ pub fn Routes.contents(self, number: Number) -> [Item] {
   }
 }
 
-pub fn Routes.is_kit(self, number: Number) -> Bool { @catalog.is_kit(@listed_as(number)) }
+pub fn Routes.is_kit(self, number: Number) -> Bool {
+  // A number that has a line is what its line says.
+  claim if @catalog.parts.has(number) { result == @catalog.is_kit(number) }
+
+  @catalog.is_kit(@listed_as(number))
+}
 
 // The number that replaces this one, if that's one for one.
 pub fn Routes.sole_successor(self, number: Number) -> Number? {
