@@ -37,18 +37,71 @@ pub fn Notice.limit_count(self) -> Int {
   (if @models.is_empty() { 0 } else { 1 }) + (if @serials.is_empty() { 0 } else { 1 })
 }
 
+// README.md's ranking, for claims. It's written apart from the code that it checks.
+pub spec fn ranks_above(a: Notice, b: Notice) -> Bool {
+  is_newer = a.issued is some(date) and b.issued is some(other) and other < date
+  is_narrower(a, b) or (is_newer and not is_narrower(b, a))
+}
+
+spec fn is_narrower(a: Notice, b: Notice) -> Bool {
+  (has_both_limits(a) and not has_both_limits(b)) or (has_no_limit(b) and not has_no_limit(a))
+}
+
+spec fn has_both_limits(notice: Notice) -> Bool {
+  notice.models.size > 0 and notice.serials.size > 0
+}
+
+spec fn has_no_limit(notice: Notice) -> Bool {
+  notice.models.size == 0 and notice.serials.size == 0
+}
+
 // The more specific notice wins, since it's the exception to the other. After that, the newer does.
 pub fn Notice.outranks(self, other: Notice) -> Bool {
+  claim result == ranks_above(self, other)
+
   if @limit_count() != other.limit_count() { return @limit_count() > other.limit_count() }
   @issued is some(date) and other.issued is some(other_date) and date > other_date
 }
 
+// They give the same parts in the same quantities, in any order.
+pub spec fn agree(a: Notice, b: Notice) -> Bool {
+  (every item in a.replacements { b.replacements.has(item) })
+    and every item in b.replacements { a.replacements.has(item) }
+}
+
 fn Notice.agrees_with(self, other: Notice) -> Bool {
+  claim result == agree(self, other)
+
   @replacements.all(item => other.replacements.has(item))
     and other.replacements.all(item => @replacements.has(item))
 }
 
 pub type Ruling = none_fits | follow(Notice, overruled: List<Notice>) | conflict(List<Notice>)
+
+// A top notice fits the machine, and none that fits ranks above it.
+pub spec fn is_top(notice: Notice, notices: [Notice], machine: Machine) -> Bool {
+  notices.has(notice)
+    and notice.fits(machine)
+    and every other in notices { not (other.fits(machine) and ranks_above(other, notice)) }
+}
+
+// Following it is no guess, since every top notice says the same.
+pub spec fn is_undisputed(notice: Notice, notices: [Notice], machine: Machine) -> Bool {
+  is_top(notice, notices, machine) and every other in notices {
+    if is_top(other, notices, machine) { agree(other, notice) }
+  }
+}
+
+// The rivals are all of the top notices, and two of them disagree.
+pub spec fn is_conflict(rivals: [Notice], notices: [Notice], machine: Machine) -> Bool {
+  (every rival in rivals { is_top(rival, notices, machine) })
+    and (every notice in notices {
+      if is_top(notice, notices, machine) { rivals.has(notice) }
+    })
+    and any a in rivals {
+      any b in rivals { not agree(a, b) }
+    }
+}
 
 // Chooses among the notices for one number.
 pub fn choose(notices: [Notice], machine: Machine) -> Ruling {
@@ -56,6 +109,18 @@ pub fn choose(notices: [Notice], machine: Machine) -> Ruling {
   claim if result is :follow(chosen, _) { notices.has(chosen) and chosen.fits(machine) }
   claim if result is :follow(chosen, _) {
     every other in notices { not (other.fits(machine) and other.outranks(chosen)) }
+  }
+
+  claim if result is :follow(chosen, _) { is_undisputed(chosen, notices, machine) }
+  claim if result is :conflict(rivals) { is_conflict(rivals, notices, machine) }
+
+  // Top notices that disagree are always a conflict.
+  claim every a in notices {
+    every b in notices {
+      if is_top(a, notices, machine) and is_top(b, notices, machine) and not agree(a, b) {
+        result is :conflict(_)
+      }
+    }
   }
 
   fitting = notices.filter(notice => notice.fits(machine))

@@ -53,3 +53,59 @@ test "notices agree if they give the same parts in the same quantities" {
   expect choose([a, b], washer()) == :follow(a, [])
   expect choose([a, c], washer()) == :conflict([a, c])
 }
+
+// The ways to limit a notice, each with its place in README.md's ranking. 0 doesn't fit the washer.
+table Scope      | models: Str | serials: Str   | place: Int {
+  everyone       | ""          | ""             | 1
+  model          | "W2 W1"     | ""             | 2
+  serial         | ""          | "..9 150.."    | 2
+  both           | "W1"        | "..150"        | 3
+  another_model  | "W10"       | "100..199"     | 0
+  another_serial | "W1"        | "..149 C150.." | 0
+}
+
+// As text, these dates sort from the oldest to the newest.
+table Issued | date: Str {
+  undated    | ""
+  december   | "2020-12-31"
+  january    | "2021-01-01"
+  far_off    | "9999-01-01"
+}
+
+table Change | written: Str | meaning: Int {
+  one        | "X"          | 1
+  two        | "X:2"        | 2
+  pair       | "X Y"        | 3
+  same_pair  | "Y X"        | 3
+}
+
+data Draft { scope: Scope, issued: Issued, change: Change }
+type Drafts = List<Draft> where it.size <= 6
+
+fn Draft.as_notice(self) -> Notice {
+  (models, serials) = (@scope.models.words(), @scope.serials.words())
+  Notice {
+    ..notice("N", models.map(word => "{word}"), serials.map(word => "{word}"), @issued.date),
+    replacements: @change.written.words().map(word => Item.parse(word) else panic("item")),
+  }
+}
+
+test "the ruling is what striking out the less specific and then the older gives" (drafts: Drafts) {
+  ruling = choose(drafts.map(draft => draft.as_notice()), washer())
+  fitting = drafts.filter(draft => draft.scope.place > 0)
+  best = fitting.map(draft => draft.scope.place).max() else {
+    expect ruling == :none_fits
+    return
+  }
+
+  var left = fitting.filter(draft => draft.scope.place == best)
+  newest = left.map(draft => draft.issued.date).max()
+  left.retain(draft => draft.issued == :undated or draft.issued.date == newest)
+
+  others = fitting.filter(draft => draft.change.meaning != left[0].change.meaning)
+  if left.any(draft => others.has(draft)) {
+    expect ruling == :conflict(left.map(draft => draft.as_notice()))
+  } else {
+    expect ruling == :follow(left[0].as_notice(), others.map(draft => draft.as_notice()))
+  }
+}
