@@ -41,6 +41,11 @@ pub fn SerialRange.parse(text: Str) -> SerialRange? {
 }
 
 pub fn SerialRange.has(self, serial: Serial) -> Bool {
+  // A serial is in a range just if it has the form of each end, and isn't beyond either.
+  claim result
+    == ((if @first is some(low) { low.form == serial.form and low.rank <= serial.rank })
+      and (if @last is some(high) { high.form == serial.form and serial.rank <= high.rank }))
+
   if @first is some(first) and not first.is_at_most(serial) { return false }
   if @last is some(last) and not serial.is_at_most(last) { return false }
   true

@@ -1,3 +1,5 @@
+import random
+
 fn is_within(serial: Str, range: Str) -> Bool {
   parsed = SerialRange.parse(range) else panic("a bad range")
   parsed.has(Serial.parse(serial) else panic("a bad serial"))
@@ -33,4 +35,56 @@ test "a serial of another form is in no range" {
 
 test "a malformed, backward or mixed range is refused" {
   expect SerialRange.parse(each("", "..", "5", "1-9", "9..1", "1..C9", "1...9", "1..2..3")) is none
+}
+
+// Draws a serial in which each A of the pattern is a letter, and each 9 a number. Returns it as a
+// clerk might type it, and then padded, so that those of one pattern sort as text.
+fn draw_serial(edit rng: random.Rng, pattern: Str) -> (Text, Text) {
+  var typed = "", padded = ""
+  for kind in pattern.chars {
+    if kind == 'A' {
+      letter = ["A", "B", "Z"][rng.below(3)]
+      typed += if rng.chance(0.5) { letter.lower_ascii() } else { letter }
+      padded += letter
+    } else {
+      value = [0, 1, 9, 10, 11, 100][rng.below(6)]
+      typed += ["", "0", "0-0"][rng.below(3)] + "{value}"
+      padded += value.zero_pad(3)
+    }
+
+    if rng.chance(0.2) { typed += "-" }
+  }
+
+  (typed, padded)
+}
+
+const patterns: List<Text> = [
+  "9", "A", "AA", "A9", "9A", "AA9", "A9A", "9A9", "9AA9", "AA9A", "A9AA",
+]
+
+test "serials of one pattern compare as they do when they're padded" (seed: u64) {
+  var rng = random.new(seed)
+  for pattern in patterns {
+    (serial, value) = draw_serial(edit rng, pattern)
+    (first, low) = draw_serial(edit rng, pattern)
+    (last, high) = draw_serial(edit rng, pattern)
+    expect is_within(serial, "{first}..") == (low <= value)
+    expect is_within(serial, "..{last}") == (value <= high)
+    if low <= high {
+      expect is_within(serial, "{first}..{last}") == (low <= value <= high)
+    } else {
+      expect SerialRange.parse("{first}..{last}") is none
+    }
+  }
+}
+
+test "serials of different patterns are never compared" (seed: u64) {
+  var rng = random.new(seed)
+  for pattern in patterns {
+    others = patterns.filter(other => other != pattern)
+    (serial, _) = draw_serial(edit rng, pattern)
+    (end, _) = draw_serial(edit rng, others[rng.below(others.size)])
+    expect not is_within(serial, "{end}..") and not is_within(serial, "..{end}")
+    expect SerialRange.parse("{serial}..{end}") is none
+  }
 }
