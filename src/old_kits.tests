@@ -1,30 +1,15 @@
 // Checks the rule for a kit's earlier numbers against a slow model of README.md's words.
 import random
 import ./catalog { Catalog }
-import ./helpers { washer }
+import ./helpers { Lists, closure, draw, washer, written }
 import ./items { Item }
 import ./order { Order }
 import ./report
-
-type Lists = Map<Text, List<Item>>
 
 // A catalog in which every notice fits, and none loops.
 data World { kits: Lists = Map(), notices: Lists = Map(), parts: Set<Text> = Set() }
 
 fn World.has_line(self, number: Text) -> Bool { @kits.has(number) or @parts.has(number) }
-
-// A number and all that its list leads to.
-fn closure(start: Text, lists: Lists) -> Set<Text> {
-  var reached = Set.of([start]), size = 0
-  while size < reached.size {
-    size = reached.size
-    for number in reached.keys() {
-      reached.extend((lists.get(number) else []).map(item => item.number))
-    }
-  }
-
-  reached
-}
 
 // The numbers from `start` up to `kit`, if the chain goes there one for one.
 fn World.chain_to(self, start: Text, kit: Text) -> List<Text>? {
@@ -71,8 +56,6 @@ fn World.with_lines(self) -> World {
   }
 }
 
-fn written(list: [Item]) -> Text { list.map(item => "{item.number}:{item.quantity}").join(", ") }
-
 fn World.printed(self, request: [Item]) -> Text {
   lines = @parts.map(number => "part {number}")
     + @kits.map((kit, list) => {
@@ -86,12 +69,6 @@ fn World.printed(self, request: [Item]) -> Text {
 fn render(catalog_text: Str, request: [Item]) -> Text {
   catalog = Catalog.parse(catalog_text)
   report.render(Order.plan(catalog, washer(), request))
-}
-
-fn draw(edit rng: random.Rng, names: [Text], most: Int, most_of_each: Int) -> List<Item> {
-  var numbers = Set<Text>()
-  for _ in 0..=rng.below(most) { numbers.add(names[rng.below(names.size)]) }
-  numbers.map(number => Item { number, quantity: 1 + rng.below(most_of_each) })
 }
 
 // The parts P lead on to the kits K and the numbers M, which come in any order.

@@ -1,0 +1,180 @@
+// Opens the boxes of orders from catalogs in which kits hold and replace each other. The model
+// never works out an order. It only counts what a pile of boxes lacks.
+import random
+import ./catalog { Catalog }
+import ./helpers { Lists, closure, draw, for_others, for_washer, washer, written }
+import ./items { Item }
+import ./order { Order }
+
+type Counts = Map<Text, Int>
+
+// A catalog's lines, and what they mean on the washer.
+data Maker {
+  lines: List<Text> = [],
+  boxes: Lists = Map(),              // what each kit lists
+  kit_for: Map<Text, Text> = Map(),  // the kit that replaces a part or an older kit
+  made_of: Lists = Map(),            // the numbers that are replaced by several, or by a loose part
+  sold_loose: Set<Text> = Set(),
+}
+
+// Adds a notice that the washer follows, beside one that doesn't fit it or is overruled.
+fn Maker.announce(edit self, edit rng: random.Rng, number: Text, replacements: Str) {
+  (right, wrong) = match rng.below(4) {
+    0 => ("", "| {for_others(edit rng)}")
+    1 => ("| {for_washer(edit rng)}", "| {for_others(edit rng)}")
+    2 => ("| {for_washer(edit rng)}", "| issued 2030-01-01")
+    else => ("| issued 2021-01-01", "| issued 2020-12-31")
+  }
+
+  @lines.push("notice N | {number} -> {replacements} {right}")
+  @lines.push("notice X | {number} -> WRONG {wrong}")
+}
+
+// Each kit is sold, or is replaced by another with contents of its own.
+fn Maker.add_kits(edit self, edit rng: random.Rng, parts: [Text]) {
+  for i in 0..6 { @boxes["K{i}"] = draw(edit rng, parts, 4, 3) }
+
+  by_age = rng.sample(@boxes.keys(), @boxes.size)
+  for at, kit in by_age {
+    var line = "kit {kit} | holds {written(@boxes[kit])}"
+    if rng.chance(0.5) and rng.choice(by_age[at + 1..]) is some(newer) {
+      @kit_for[kit] = newer
+      @announce(edit rng, kit, newer)
+      line += " | discontinued"
+    }
+
+    @lines.push(line)
+  }
+}
+
+// A part is replaced by a kit, which mostly holds it, or is sold loose, or can't be ordered.
+fn Maker.add_part(edit self, edit rng: random.Rng, part: Text) {
+  @made_of["OLD-{part}"] = [Item { number: part }]
+  @announce(edit rng, "OLD-{part}", part)
+
+  var kits = @boxes.keys()
+  if rng.chance(0.8) { kits.retain(kit => closure(kit, @boxes).has(part)) }
+  if rng.chance(0.6) and rng.choice(kits) is some(kit) {
+    @kit_for[part] = kit
+    @announce(
+      edit rng,
+      part,
+      if rng.chance(0.3) and @lists(kit, part) { "{kit}, GLUE" } else { kit },
+    )
+  } else if rng.chance(0.7) {
+    @sold_loose.add(part)
+    @lines.push("part {part}")
+  }
+}
+
+fn Maker.lists(self, kit: Text, number: Text) -> Bool {
+  @boxes[kit].any(item => item.number == number)
+}
+
+fn draw_maker(edit rng: random.Rng) -> Maker {
+  // The STANDARD in a kit is no use on the washer. No kit holds GLUE.
+  var maker = Maker {
+    lines: [
+      "part GLUE",
+      "part SPECIAL",
+      "part STANDARD",
+      "notice N | STANDARD -> SPECIAL | {for_washer(edit rng)}",
+    ],
+  }
+
+  maker.made_of["STANDARD"] = [Item { number: "SPECIAL" }]
+  maker.sold_loose.add("SPECIAL")
+
+  parts = List.filled_by(4, i => "P{i}")
+  maker.add_kits(edit rng, parts + ["OLD-P0", "OLD-P1", "STANDARD", "SPECIAL"])
+  for part in parts { maker.add_part(edit rng, part) }
+
+  // Any kits among these only go along with the loose part.
+  for assembly in ["A0", "A1"] {
+    pieces = draw(edit rng, parts, 2, 2) + draw(edit rng, maker.boxes.keys() + ["OLD-P0"], 2, 2)
+    maker.made_of[assembly] = pieces
+    maker.announce(edit rng, assembly, written(pieces))
+  }
+
+  maker
+}
+
+// The kits that replace a number in turn.
+fn Maker.kits_after(self, number: Text) -> List<Text> {
+  kit = @kit_for.get(number) else return []
+  [kit] + @kits_after(kit)
+}
+
+// How many of `wanted` the clerk finds in a pile, with every box opened.
+fn Maker.found_in(self, pile: [Item], wanted: Text, stand_ins: Counts) -> Int {
+  pile.sum(
+    item => item.quantity
+      * if item.number.trim_prefix("OLD-") == wanted {
+        1
+      } else {
+        stand_ins.get(item.number)
+          else @found_in(@boxes.get(item.number) else [], wanted, stand_ins)
+      }
+  )
+}
+
+// A kit that replaces a number without holding any is as good as what came before it.
+fn Maker.stand_ins(self, wanted: Text) -> Counts {
+  var stand_ins: Counts = Map(), before = 1
+  for kit in @kits_after(wanted) {
+    inside = @found_in(@boxes[kit], wanted, stand_ins)
+    if inside == 0 { stand_ins[kit] = before } else { before = inside }
+  }
+
+  stand_ins
+}
+
+// What the job still needs once a pile has come.
+fn Maker.lacking(self, request: [Item], pile: [Item]) -> Counts {
+  var needs: Counts = Map(), waiting = copy request
+  while waiting.pop() is some(item) {
+    if @made_of.get(item.number) is some(pieces) {
+      for _ in 0..item.quantity { waiting.extend(pieces) }
+    } else {
+      needs.get_or_insert(item.number, 0) += item.quantity
+    }
+  }
+
+  for number in needs.keys() { needs[number] -= @found_in(pile, number, @stand_ins(number)) }
+  needs.filter((_, count) => count > 0)
+}
+
+fn check_order(maker: Maker, catalog: Catalog, request: [Item]) {
+  order = Order.plan(catalog, washer(), request)
+  bought = order.lines().map(number => Item { number, quantity: order.quantity(number) })
+
+  // Rules 5 and 7. All that's lacking is reported, and is something that nobody could order.
+  missing = maker.lacking(request, bought)
+  expect missing == Map.of(order.unresolved(), number => (number, Int(order.shortfall(number))))
+  expect not missing.any((number, _) => {
+    maker.sold_loose.has(number) or maker.kit_for.has(number) or maker.boxes.has(number)
+  })
+
+  // Rule 3.
+  kits = bought.filter(item => maker.boxes.has(item.number))
+  loose = bought.filter(item => not kits.has(item) and item.number != "GLUE")
+  expect Map.of(loose, item => (item.number, Int(item.quantity)))
+    == maker.lacking(request, kits).filter((number, _) => maker.sold_loose.has(number))
+
+  // Rule 4. Without any one kit, the job lacks more of something that isn't sold loose.
+  for kit in kits {
+    fewer = kits.filter(other => other != kit)
+      + List.filled(kit.quantity - 1, Item { number: kit.number })
+    expect maker.lacking(request, fewer).any((number, count) => {
+      not maker.sold_loose.has(number) and count > (missing.get(number) else 0)
+    })
+  }
+}
+
+test "the boxes have all that the job needs, and no kit to spare" (seed: u64) {
+  var rng = random.new(seed), maker = draw_maker(edit rng)
+  rng.shuffle(edit maker.lines)
+  catalog = Catalog.parse(maker.lines.join("\n"))
+  numbers = maker.boxes.keys() + maker.made_of.keys() + ["P0", "P1", "SPECIAL"]
+  for _ in 0..4 { check_order(maker, catalog, draw(edit rng, numbers, 6, 9)) }
+}
