@@ -23,6 +23,9 @@
 - A notice with no date is neither older nor newer than another. Notices may share a name.
 - Quantities add up if a number is typed twice, or if two numbers lead to the same loose part.
 - A kit that replaces a part takes care of as many as it lists, or of one if it lists none.
+- If that kit is replaced in turn, each later kit takes care of as many as it holds, counting those
+  in the older kits inside it. If it holds none, it takes care of as many as the kit before it.
+- An old kit inside another kit has its own contents, and not those of the kit that replaces it.
 - A kit is shared if it's the whole replacement or lists the part. One that only goes along with a
   replacement, as in `A -> P, MOUNT-KIT`, isn't shared.
 - In the rule for a kit's earlier numbers, what a kit holds or lists includes what's in the kits

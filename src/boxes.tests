@@ -32,9 +32,9 @@ fn Maker.announce(edit self, edit rng: random.Rng, number: Text, replacements: S
 
 // Each kit is sold, or is replaced by another with contents of its own.
 fn Maker.add_kits(edit self, edit rng: random.Rng, parts: [Text]) {
-  for i in 0..6 { @boxes["K{i}"] = draw(edit rng, parts, 4, 3) }
+  for i in 0..6 { @boxes["K{i}"] = draw(edit rng, parts + @boxes.keys(), 4, 3) }
 
-  by_age = rng.sample(@boxes.keys(), @boxes.size)
+  by_age = @boxes.keys()
   for at, kit in by_age {
     var line = "kit {kit} | holds {written(@boxes[kit])}"
     if rng.chance(0.5) and rng.choice(by_age[at + 1..]) is some(newer) {

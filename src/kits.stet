@@ -17,13 +17,17 @@ pub data Holder { kit: Number, holds: Count }
 pub type Kits {
   contents: Map<Number, Contents>,
   holders: Map<Number, List<Holder>>,
-  last_alike: Map<Number, Number>,  // the end of each run of numbers for one box, to skip to
+  packed: Set<Number>,              // every number that some kit lists
+  last_alike: Map<Number, Number>,  // how far to skip in a run of numbers for one box
 }
 
 pub fn Kits.unpack(routes: Routes) -> Kits {
   older = routes.predecessors()
+  packed = Set.of(
+    routes.oldest_first.flat_map(kit => routes.catalog.contents(kit).map(item => item.number))
+  )
   var contents = Map<Number, Contents>()
-  for kit in innermost_first(routes) {
+  for kit in innermost_first(routes, packed) {
     leading_here = graph.reachable([kit], number => older.get(number) else [])
     var all: Stock = Map()
     for item in routes.contents(kit) {
@@ -54,11 +58,11 @@ pub fn Kits.unpack(routes: Routes) -> Kits {
   for number in reverse routes.oldest_first {
     if routes.sole_successor(number) is some(next)
         and routes.listed_as(next) == routes.listed_as(number) {
-      last_alike[number] = last_alike.get(next) else next
+      last_alike[number] = if packed.has(next) { next } else { last_alike.get(next) else next }
     }
   }
 
-  Kits { contents, holders, last_alike }
+  Kits { contents, holders, packed, last_alike }
 }
 
 // The kits that bring a number as an extra.
@@ -73,14 +77,13 @@ fn add(edit stock: Stock, number: Number, count: Count) {
 // The kits to open. A kit may have had countless earlier numbers, and they're never ordered, so
 // most are left out. One that's inside a kit is needed for its extras, and the oldest keeps the
 // order, which settles ties, as if they all had lines.
-fn innermost_first(routes: Routes) -> List<Number> {
+fn innermost_first(routes: Routes, packed: Set<Number>) -> List<Number> {
   numbers = routes.oldest_first
-  inside = Set.of(numbers.flat_map(kit => routes.catalog.contents(kit).map(item => item.number)))
   var met = Set<Number>(), kits = Set<Number>(), holds = List<(Number, Number)>()
   for kit in numbers {
     if not routes.is_kit(kit) { continue }
     is_oldest = met.add(routes.listed_as(kit))
-    if not (is_oldest or inside.has(kit) or routes.catalog.is_kit(kit)) { continue }
+    if not (is_oldest or packed.has(kit) or routes.catalog.is_kit(kit)) { continue }
     kits.add(kit)
     for item in routes.contents(kit) { holds.push((kit, item.number)) }
   }
@@ -129,20 +132,47 @@ fn is_for_other_machines(listed: Number, routes: Routes) -> Bool {
   false
 }
 
-// For a notice that replaces `part` with `kit`, returns how many of the part one kit takes care of.
-// Returns none if it isn't a kit, or only goes along with the real replacement, like a mounting
-// kit.
-pub fn Kits.parts_per_kit(self, part: Number, kit: Number, routes: Routes) -> Quantity? {
-  var listed = (try @contents.get(routes.listed_as(kit))).replaced.get(part) else 0, latest = kit
+// A kit that may arrive for a part. One of it takes care of `parts` of the part, and counts as
+// `named_kits` of the kit that the part's notice names.
+pub data Supply { kit: Number, parts: Quantity, named_kits: Quantity }
 
-  // If the kit has been replaced by another in turn, it's the newer one that will arrive.
-  while routes.sole_successor(latest) is some(next)
+// For a notice that replaces `part` with `kit`, returns the kits that may arrive, oldest first. If
+// the kit has been replaced in turn, it's the newest that's ordered, but an older one may come
+// inside another kit. The list is empty if `kit` isn't a kit, or only goes along with the real
+// replacement, like a mounting kit.
+pub fn Kits.supplies(self, part: Number, kit: Number, routes: Routes) -> List<Supply> {
+  named = @contents.get(routes.listed_as(kit)) else return []
+  var is_listed = named.replaced.has(part), older = List<Supply>()
+  var latest = Supply { kit, parts: named.replaced.get(part) else 1, named_kits: 1 }
+  while routes.sole_successor(latest.kit) is some(next)
       and @contents.get(routes.listed_as(next)) is some(newer) {
-    if newer.replaced.has(latest) { break }  // The older kit arrives too, inside the newer.
-    listed = newer.replaced.get(part) else listed
-    latest = @last_alike.get(next) else next
+    if @packed.has(latest.kit) { older.push(latest) }
+    if @last_alike.get(latest.kit) is some(alike) {
+      latest.kit = alike
+    } else {
+      is_listed = is_listed or newer.replaced.has(part)
+      (parts, named_kits) = newer.count_with_older_kits(part, older)
+
+      // If it holds none of one, it takes care of as many as the kit before it did.
+      latest = Supply {
+        kit: next,
+        parts: Quantity.of(parts) else latest.parts,
+        named_kits: Quantity.of(named_kits) else latest.named_kits,
+      }
+    }
   }
 
-  if listed == 0 and routes.by_number[part].replacements().size == 1 { return 1 }
-  Quantity.of(listed)
+  if is_listed or routes.by_number[part].replacements().size == 1 { older + [latest] } else { [] }
+}
+
+// How many of a part a kit holds, and how many of the kit that the part's notice names.
+fn Contents.count_with_older_kits(self, part: Number, older: [Supply]) -> (Count, Count) {
+  var parts = @replaced.get(part) else 0, named_kits: Count = 0
+  for inner in older {
+    count = @replaced.get(inner.kit) else continue
+    parts = plus(parts, times(count, inner.parts, part), part)
+    named_kits = plus(named_kits, times(count, inner.named_kits, part), part)
+  }
+
+  (parts, named_kits)
 }

@@ -1,6 +1,6 @@
 // Carries the quantities that the clerk asked for along the chains of replacements.
-import ./items { Count, Item, Number, plus, times }
-import ./kits { Kits }
+import ./items { Count, Item, Number, TooMany, plus, times }
+import ./kits { Kits, Supply }
 import ./routes { Routes }
 
 // How many of a number it takes to replace an older one. A kit that replaces several different
@@ -35,10 +35,40 @@ fn total_need(number: Number, asked: Count, demands: [Demand]) -> Count {
   max(separate, shared)
 }
 
-fn demand_for(replacement: Item, from: Number, count: Count, routes: Routes, kits: Kits) -> Demand {
-  per_kit = kits.parts_per_kit(from, replacement.number, routes)
-  quantity = times(count.ceil_div(per_kit else 1), replacement.quantity, replacement.number)
-  Demand { from, quantity, is_shared: per_kit is not none }
+// What it takes of one replacement to replace `count` of `from`.
+fn demand_for(
+  replacement: Item,
+  from: Number,
+  count: Count,
+  routes: Routes,
+  kits: Kits,
+  ordered: KitCounts,
+) -> Demand {
+  supplies = kits.supplies(from, replacement.number, routes)
+  sets = if supplies.is_empty() { count } else { kits_for(count, supplies, kits, ordered) }
+  quantity = times(sets, replacement.quantity, replacement.number)
+  Demand { from, quantity, is_shared: not supplies.is_empty() }
+}
+
+// How many of the kit that a notice names it takes to supply some parts. The older kits that come
+// inside ordered kits are used up first, as they will be along the chain, and the newest does the
+// rest.
+fn kits_for(parts: Count, supplies: [Supply], kits: Kits, ordered: KitCounts) -> Count {
+  var left = parts, total: Count = 0
+  for at, supply in supplies {
+    var taken = left
+    if at < supplies.size - 1 {
+      boxes = count_in_kits(supply.kit, kits, ordered)
+      if boxes <= left / supply.parts { taken = boxes * supply.parts }
+    }
+
+    named = taken.mul_div(supply.named_kits, supply.parts, :ceiling)
+      else fail TooMany { number: supply.kit }
+    total = plus(total, named, supply.kit)
+    left -= taken
+  }
+
+  total
 }
 
 pub spec fn brought_by_kits(number: Number, kits: Kits, ordered: KitCounts) -> Int {
@@ -85,7 +115,7 @@ pub fn tally(request: [Item], routes: Routes, kits: Kits, ordered: KitCounts) ->
     if shortfall == 0 { continue }
 
     for item in route.replacements() {
-      demand = demand_for(item, number, shortfall, routes, kits)
+      demand = demand_for(item, number, shortfall, routes, kits, ordered)
       waiting.get_or_insert(item.number, []).push(demand)
     }
   }

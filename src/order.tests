@@ -86,6 +86,33 @@ test "a shared kit may itself be replaced" {
   expect ordered("{catalog} CASE", "A:4 B") == "CASE:2"
 }
 
+test "an old kit inside another has its own count of a part, and not its replacement's" {
+  catalog = """
+    kit SERVICE | holds OLD
+    kit OLD | holds A:2 | discontinued
+    notice 1 | A -> OLD
+    notice 2 | OLD -> NEW
+    kit NEW | holds
+    """
+  expect ordered("{catalog} A:4", "SERVICE A:2") == "SERVICE:1"
+  expect ordered("{catalog} A:4", each("SERVICE A:3", "SERVICE A:6")) == "NEW:1 SERVICE:1"
+  expect ordered("{catalog} A", each("SERVICE A:2", "SERVICE OLD")) == "SERVICE:1"
+  expect ordered("{catalog} A", "SERVICE A:3") == "NEW:1 SERVICE:1"
+}
+
+test "a kit that holds the one it replaces may have more of a part, or be replaced in turn" {
+  catalog = """
+    kit PAIR | holds A:2
+    kit CASE | holds PAIR:2, A
+    kit SINGLE | holds A
+    notice 1 | A -> PAIR
+    notice 2 | PAIR -> CASE
+    """
+  expect ordered(catalog, "A:5") == "CASE:1"
+  expect ordered(catalog, "A:6") == "CASE:2"
+  expect ordered("{catalog}\nnotice 3 | CASE -> SINGLE", "A:4") == "SINGLE:4"
+}
+
 // Both parts of the kit K-2 lead to K-1, which has no line.
 const pump_notices = """
   notice 1 | PUMP -> K-1
