@@ -30,16 +30,20 @@ fn Maker.announce(edit self, edit rng: random.Rng, number: Text, replacements: S
   @lines.push("notice X | {number} -> WRONG {wrong}")
 }
 
-// Each kit is sold, or is replaced by another with contents of its own.
+// Each kit is sold, or is replaced by another with contents of its own, or is broken up.
 fn Maker.add_kits(edit self, edit rng: random.Rng, parts: [Text]) {
   for i in 0..6 { @boxes["K{i}"] = draw(edit rng, parts + @boxes.keys(), 4, 3) }
 
-  by_age = @boxes.keys()
+  by_age = rng.sample(@boxes.keys(), @boxes.size)
   for at, kit in by_age {
     var line = "kit {kit} | holds {written(@boxes[kit])}"
     if rng.chance(0.5) and rng.choice(by_age[at + 1..]) is some(newer) {
       @kit_for[kit] = newer
       @announce(edit rng, kit, newer)
+      line += " | discontinued"
+    } else if rng.chance(0.3) and @can_break_up(kit) {
+      @made_of[kit] = @boxes[kit]
+      @announce(edit rng, kit, written(@boxes[kit]))
       line += " | discontinued"
     }
 
@@ -47,12 +51,18 @@ fn Maker.add_kits(edit self, edit rng: random.Rng, parts: [Text]) {
   }
 }
 
+// The model doesn't share loose parts among the numbers that lead to a kit. And a kit that lacks
+// some of its replacements, as one with STANDARD does, is an open question in NOTES.md.
+fn Maker.can_break_up(self, kit: Text) -> Bool {
+  @boxes[kit].size > 1 and not @kit_for.values().has(kit) and not @lists(kit, "STANDARD")
+}
+
 // A part is replaced by a kit, which mostly holds it, or is sold loose, or can't be ordered.
 fn Maker.add_part(edit self, edit rng: random.Rng, part: Text) {
   @made_of["OLD-{part}"] = [Item { number: part }]
   @announce(edit rng, "OLD-{part}", part)
 
-  var kits = @boxes.keys()
+  var kits = @boxes.keys().filter(kit => not @made_of.has(kit))
   if rng.chance(0.8) { kits.retain(kit => closure(kit, @boxes).has(part)) }
   if rng.chance(0.6) and rng.choice(kits) is some(kit) {
     @kit_for[part] = kit
@@ -105,28 +115,29 @@ fn Maker.kits_after(self, number: Text) -> List<Text> {
   [kit] + @kits_after(kit)
 }
 
-// How many of `wanted` the clerk finds in a pile, with every box opened.
-fn Maker.found_in(self, pile: [Item], wanted: Text, stand_ins: Counts) -> Int {
-  pile.sum(
-    item => item.quantity
-      * if item.number.trim_prefix("OLD-") == wanted {
-        1
-      } else {
-        stand_ins.get(item.number)
-          else @found_in(@boxes.get(item.number) else [], wanted, stand_ins)
-      }
-  )
+// Adds up the pieces in a pile that have a `worth`, and opens the boxes that have none.
+fn Maker.count(self, pile: [Item], worth: Counts) -> Int {
+  pile.sum(item => {
+    number = item.number.trim_prefix("OLD-")
+    item.quantity * (worth.get(number) else @count(@boxes.get(number) else [], worth))
+  })
 }
 
-// A kit that replaces a number without holding any is as good as what came before it.
-fn Maker.stand_ins(self, wanted: Text) -> Counts {
-  var stand_ins: Counts = Map(), before = 1
-  for kit in @kits_after(wanted) {
-    inside = @found_in(@boxes[kit], wanted, stand_ins)
-    if inside == 0 { stand_ins[kit] = before } else { before = inside }
+// How many of `wanted` each number on its chain is good for. A kit that holds none is as good as
+// what came before it, and one that holds its own replacement is good only for its contents.
+fn Maker.worth(self, wanted: Text) -> Counts {
+  chain = [wanted] + @kits_after(wanted)
+  var worth: Counts = Map.of(chain, number => (number, 0)), latest = 1
+  for number in chain {
+    inside = @count(@boxes.get(number) else [], worth)
+    if inside > 0 { latest = inside }
+    worth[number] = latest
+    if @kits_after(number).any(kit => closure(number, @boxes).has(kit)) {
+      worth.swap_remove(number)
+    }
   }
 
-  stand_ins
+  worth
 }
 
 // What the job still needs once a pile has come.
@@ -140,7 +151,7 @@ fn Maker.lacking(self, request: [Item], pile: [Item]) -> Counts {
     }
   }
 
-  for number in needs.keys() { needs[number] -= @found_in(pile, number, @stand_ins(number)) }
+  for number in needs.keys() { needs[number] -= @count(pile, @worth(number)) }
   needs.filter((_, count) => count > 0)
 }
 

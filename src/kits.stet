@@ -27,20 +27,25 @@ pub fn Kits.unpack(routes: Routes) -> Kits {
     routes.oldest_first.flat_map(kit => routes.catalog.contents(kit).map(item => item.number))
   )
   var contents = Map<Number, Contents>()
+  var emptied = Set<Number>()  // the kits that count only as their contents when they're in another
   for kit in innermost_first(routes, packed) {
     leading_here = graph.reachable([kit], number => older.get(number) else [])
     var all: Stock = Map()
     for item in routes.contents(kit) {
       if leading_here.has(item.number) or not is_for_other_machines(item.number, routes) {
-        add(edit all, renumbered(item.number, routes), item.quantity)
+        if emptied.has(item.number) {
+          add_each(edit all, contents[item.number].replaced, item.quantity)
+        } else {
+          add(edit all, renumbered(item.number, routes), item.quantity)
+        }
       }
 
-      inner = contents.get(item.number) else continue
-      for number, count in inner.extras {
-        add(edit all, number, times(count, item.quantity, number))
+      if contents.get(item.number) is some(inner) {
+        add_each(edit all, inner.extras, item.quantity)
       }
     }
 
+    if packed.has(kit) and holds_own_replacements(kit, all, routes) { emptied.add(kit) }
     contents[kit] = Contents {
       replaced: all.filter((number, _) => leading_here.has(number)),
       extras: all.filter((number, _) => not leading_here.has(number)),
@@ -72,6 +77,21 @@ pub fn Kits.holding(self, number: Number) -> [Holder] {
 
 fn add(edit stock: Stock, number: Number, count: Count) {
   stock[number] = plus(stock.get(number) else 0, count, number)
+}
+
+fn add_each(edit stock: Stock, inside: Stock, boxes: Quantity) {
+  for number, count in inside { add(edit stock, number, times(count, boxes, number)) }
+}
+
+// Whether every chain from a kit comes to something inside it. If such a box counted as the kit,
+// what's in it would count again as the replacement for a second one.
+fn holds_own_replacements(kit: Number, inside: Stock, routes: Routes) -> Bool {
+  onward = graph.reachable([kit], number => {
+    if inside.has(number) { return [] }
+    routes.by_number[number].replacements().map(item => item.number)
+  })
+
+  onward.all(number => inside.has(number) or routes.by_number[number] is :replaced(_, _))
 }
 
 // The kits to open. A kit may have had countless earlier numbers, and they're never ordered, so

@@ -113,6 +113,34 @@ test "a kit that holds the one it replaces may have more of a part, or be replac
   expect ordered("{catalog}\nnotice 3 | CASE -> SINGLE", "A:4") == "SINGLE:4"
 }
 
+test "an old kit that's replaced by its own contents isn't counted twice inside another" {
+  catalog = """
+    part A
+    kit BAG | holds B
+    kit OLD | holds A, BAG | discontinued
+    kit SERVICE | holds OLD
+    notice 1 | OLD ->
+    """
+  expect ordered("{catalog} {each("A, BAG", "BAG")}", "SERVICE OLD") == "SERVICE:1"
+  expect ordered("{catalog} A, BAG", "SERVICE OLD:2") == "A:1 BAG:1 SERVICE:1"
+  expect ordered("{catalog} BAG\nnotice 2 | B -> OLD", "SERVICE B:2") == "BAG:1 SERVICE:1"
+}
+
+// This is an open question in NOTES.md.
+test "a notice that replaces a kit with several numbers is taken at its word" {
+  catalog = """
+    part GASKET
+    kit OLD | holds A:4, GASKET | discontinued
+    kit NEW | holds A:2
+    kit SERVICE | holds OLD
+    notice 1 | A -> OLD
+    notice 2 | OLD -> NEW, GASKET
+    """
+  expect ordered(catalog, "A:4") == "GASKET:1 NEW:1"
+  expect ordered(catalog, "SERVICE OLD") == "SERVICE:1"
+  expect ordered(catalog, "SERVICE OLD:2") == "NEW:1 SERVICE:1"
+}
+
 // Both parts of the kit K-2 lead to K-1, which has no line.
 const pump_notices = """
   notice 1 | PUMP -> K-1
