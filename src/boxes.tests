@@ -1,159 +1,10 @@
-// Opens the boxes of orders from catalogs in which kits hold and replace each other. The model
-// never works out an order. It only counts what a pile of boxes lacks.
+// Opens the boxes of generated orders, to check the rules in NOTES.md.
 import random
 import ./catalog { Catalog }
-import ./helpers { Lists, closure, draw, for_others, for_washer, washer, written }
+import ./helpers { washer }
 import ./items { Item }
+import ./makers { Maker, draw_maker }
 import ./order { Order }
-
-type Counts = Map<Text, Int>
-
-// A catalog's lines, and what they mean on the washer.
-data Maker {
-  lines: List<Text> = [],
-  boxes: Lists = Map(),              // what each kit lists
-  kit_for: Map<Text, Text> = Map(),  // the kit that replaces a part or an older kit
-  made_of: Lists = Map(),            // the numbers that are replaced by several, or by a loose part
-  sold_loose: Set<Text> = Set(),
-}
-
-// Adds a notice that the washer follows, beside one that doesn't fit it or is overruled.
-fn Maker.announce(edit self, edit rng: random.Rng, number: Text, replacements: Str) {
-  (right, wrong) = match rng.below(4) {
-    0 => ("", "| {for_others(edit rng)}")
-    1 => ("| {for_washer(edit rng)}", "| {for_others(edit rng)}")
-    2 => ("| {for_washer(edit rng)}", "| issued 2030-01-01")
-    else => ("| issued 2021-01-01", "| issued 2020-12-31")
-  }
-
-  @lines.push("notice N | {number} -> {replacements} {right}")
-  @lines.push("notice X | {number} -> WRONG {wrong}")
-}
-
-// Each kit is sold, or is replaced by another with contents of its own, or is broken up.
-fn Maker.add_kits(edit self, edit rng: random.Rng, parts: [Text]) {
-  for i in 0..6 { @boxes["K{i}"] = draw(edit rng, parts + @boxes.keys(), 4, 3) }
-
-  by_age = rng.sample(@boxes.keys(), @boxes.size)
-  for at, kit in by_age {
-    var line = "kit {kit} | holds {written(@boxes[kit])}"
-    if rng.chance(0.5) and rng.choice(by_age[at + 1..]) is some(newer) {
-      @kit_for[kit] = newer
-      @announce(edit rng, kit, newer)
-      line += " | discontinued"
-    } else if rng.chance(0.3) and @can_break_up(kit) {
-      @made_of[kit] = @boxes[kit]
-      @announce(edit rng, kit, written(@boxes[kit]))
-      line += " | discontinued"
-    }
-
-    @lines.push(line)
-  }
-}
-
-// The model doesn't share loose parts among the numbers that lead to a kit. And a kit that lacks
-// some of its replacements, as one with STANDARD does, is an open question in NOTES.md.
-fn Maker.can_break_up(self, kit: Text) -> Bool {
-  @boxes[kit].size > 1 and not @kit_for.values().has(kit) and not @lists(kit, "STANDARD")
-}
-
-// A part is replaced by a kit, which mostly holds it, or is sold loose, or can't be ordered.
-fn Maker.add_part(edit self, edit rng: random.Rng, part: Text) {
-  @made_of["OLD-{part}"] = [Item { number: part }]
-  @announce(edit rng, "OLD-{part}", part)
-
-  var kits = @boxes.keys().filter(kit => not @made_of.has(kit))
-  if rng.chance(0.8) { kits.retain(kit => closure(kit, @boxes).has(part)) }
-  if rng.chance(0.6) and rng.choice(kits) is some(kit) {
-    @kit_for[part] = kit
-    @announce(
-      edit rng,
-      part,
-      if rng.chance(0.3) and @lists(kit, part) { "{kit}, GLUE" } else { kit },
-    )
-  } else if rng.chance(0.7) {
-    @sold_loose.add(part)
-    @lines.push("part {part}")
-  }
-}
-
-fn Maker.lists(self, kit: Text, number: Text) -> Bool {
-  @boxes[kit].any(item => item.number == number)
-}
-
-fn draw_maker(edit rng: random.Rng) -> Maker {
-  // The STANDARD in a kit is no use on the washer. No kit holds GLUE.
-  var maker = Maker {
-    lines: [
-      "part GLUE",
-      "part SPECIAL",
-      "part STANDARD",
-      "notice N | STANDARD -> SPECIAL | {for_washer(edit rng)}",
-    ],
-  }
-
-  maker.made_of["STANDARD"] = [Item { number: "SPECIAL" }]
-  maker.sold_loose.add("SPECIAL")
-
-  parts = List.filled_by(4, i => "P{i}")
-  maker.add_kits(edit rng, parts + ["OLD-P0", "OLD-P1", "STANDARD", "SPECIAL"])
-  for part in parts { maker.add_part(edit rng, part) }
-
-  // Any kits among these only go along with the loose part.
-  for assembly in ["A0", "A1"] {
-    pieces = draw(edit rng, parts, 2, 2) + draw(edit rng, maker.boxes.keys() + ["OLD-P0"], 2, 2)
-    maker.made_of[assembly] = pieces
-    maker.announce(edit rng, assembly, written(pieces))
-  }
-
-  maker
-}
-
-// The kits that replace a number in turn.
-fn Maker.kits_after(self, number: Text) -> List<Text> {
-  kit = @kit_for.get(number) else return []
-  [kit] + @kits_after(kit)
-}
-
-// Adds up the pieces in a pile that have a `worth`, and opens the boxes that have none.
-fn Maker.count(self, pile: [Item], worth: Counts) -> Int {
-  pile.sum(item => {
-    number = item.number.trim_prefix("OLD-")
-    item.quantity * (worth.get(number) else @count(@boxes.get(number) else [], worth))
-  })
-}
-
-// How many of `wanted` each number on its chain is good for. A kit that holds none is as good as
-// what came before it, and one that holds its own replacement is good only for its contents.
-fn Maker.worth(self, wanted: Text) -> Counts {
-  chain = [wanted] + @kits_after(wanted)
-  var worth: Counts = Map.of(chain, number => (number, 0)), latest = 1
-  for number in chain {
-    inside = @count(@boxes.get(number) else [], worth)
-    if inside > 0 { latest = inside }
-    worth[number] = latest
-    if @kits_after(number).any(kit => closure(number, @boxes).has(kit)) {
-      worth.swap_remove(number)
-    }
-  }
-
-  worth
-}
-
-// What the job still needs once a pile has come.
-fn Maker.lacking(self, request: [Item], pile: [Item]) -> Counts {
-  var needs: Counts = Map(), waiting = copy request
-  while waiting.pop() is some(item) {
-    if @made_of.get(item.number) is some(pieces) {
-      for _ in 0..item.quantity { waiting.extend(pieces) }
-    } else {
-      needs.get_or_insert(item.number, 0) += item.quantity
-    }
-  }
-
-  for number in needs.keys() { needs[number] -= @count(pile, @worth(number)) }
-  needs.filter((_, count) => count > 0)
-}
 
 fn check_order(maker: Maker, catalog: Catalog, request: [Item]) {
   order = Order.plan(catalog, washer(), request)
@@ -183,9 +34,8 @@ fn check_order(maker: Maker, catalog: Catalog, request: [Item]) {
 }
 
 test "the boxes have all that the job needs, and no kit to spare" (seed: u64) {
-  var rng = random.new(seed), maker = draw_maker(edit rng)
-  rng.shuffle(edit maker.lines)
+  var rng = random.new(seed)
+  maker = draw_maker(edit rng)
   catalog = Catalog.parse(maker.lines.join("\n"))
-  numbers = maker.boxes.keys() + maker.made_of.keys() + ["P0", "P1", "SPECIAL"]
-  for _ in 0..4 { check_order(maker, catalog, draw(edit rng, numbers, 6, 9)) }
+  for _ in 0..4 { check_order(maker, catalog, maker.draw_job(edit rng)) }
 }
