@@ -1,5 +1,9 @@
 // These tests run the real main on a simulated machine.
+import random
 import server/scenarios { CommandResult, run_command, start_command }
+import ./helpers
+import ./makers { draw_maker }
+import ./printouts { Printout }
 
 const washer = "-c parts -m w1 -s 150"
 
@@ -327,5 +331,31 @@ test "a reader that goes away ends the tool with 141" with scenarios {
     process = start_command("{washer} P")
     process.close_output()
     expect process.wait_for_exit(1m) == 141
+  })
+}
+
+test "what's printed is the order, with the catalog's chains and the right exit code" (seed: u64)
+    with scenarios {
+  var rng = random.new(seed)
+  maker = draw_maker(edit rng)
+  request = maker.draw_job(edit rng)
+  catalog = Catalog.parse(maker.lines.join("\n"))
+  order = Order.plan(catalog, helpers.washer(), request)
+  bought = order.lines().map(number => Item { number, quantity: order.quantity(number) })
+  missing = maker.lacking(request, bought)
+
+  with_catalog(maker.lines.join("\n"), () => {
+    typed = request.map(item => "{item.number}:{item.quantity}")
+    outcome = run_command("{washer} {typed.join(" ")}")
+    expect outcome.exit_code == if missing.is_empty() { 0 } else { 1 }
+    expect run_command("{washer} {typed.reversed().join(" ")}") == outcome
+
+    printout = Printout.read(outcome.stdout)
+    title = if missing.is_empty() { "Order" } else { "INCOMPLETE order" }
+    expect printout.heading == "{title} for model W1, serial 150"
+    expect printout.items(:to_order) == bought
+    expect printout.items(:unresolved)
+      == missing.keys().sorted().map(number => Item { number, quantity: missing[number] })
+    printout.check_chains(maker, request)
   })
 }

@@ -6,6 +6,9 @@ import ./items { Item }
 
 pub type Counts = Map<Text, Int>
 
+pub data Followed { id: Text, replacements: List<Item>, overrules: Bool = false }
+pub type Fault = dead_end | loops | conflict
+
 // A catalog's lines, and what they mean on the washer.
 pub data Maker {
   lines: List<Text> = [],
@@ -13,19 +16,26 @@ pub data Maker {
   kit_for: Map<Text, Text> = Map(),  // the kit that replaces a part or an older kit
   made_of: Lists = Map(),            // the numbers that are replaced by several, or by a loose part
   sold_loose: Set<Text> = Set(),
+  notices: Map<Text, Followed> = Map(),
+  faults: Map<Text, Fault> = Map(),
 }
 
 // Adds a notice that the washer follows, beside one that doesn't fit it or is overruled.
-fn Maker.announce(edit self, edit rng: random.Rng, number: Text, replacements: Str) {
-  (right, wrong) = match rng.below(4) {
-    0 => ("", "| {for_others(edit rng)}")
-    1 => ("| {for_washer(edit rng)}", "| {for_others(edit rng)}")
-    2 => ("| {for_washer(edit rng)}", "| issued 2030-01-01")
-    else => ("| issued 2021-01-01", "| issued 2020-12-31")
+fn Maker.announce(edit self, edit rng: random.Rng, number: Text, replacements: [Item]) {
+  (right, wrong, overrules) = match rng.below(4) {
+    0 => ("", "| {for_others(edit rng)}", false)
+    1 => ("| {for_washer(edit rng)}", "| {for_others(edit rng)}", false)
+    2 => ("| {for_washer(edit rng)}", "| issued 2030-01-01", true)
+    else => ("| issued 2021-01-01", "| issued 2020-12-31", true)
   }
 
-  @lines.push("notice N | {number} -> {replacements} {right}")
+  @add_notice(number, Followed { id: "N-{number}", replacements, overrules }, right)
   @lines.push("notice X | {number} -> WRONG {wrong}")
+}
+
+fn Maker.add_notice(edit self, number: Text, notice: Followed, fields: Str) {
+  @lines.push("notice {notice.id} | {number} -> {written(notice.replacements)} {fields}")
+  @notices[number] = notice
 }
 
 // Each kit is sold, or is replaced by another with contents of its own, or is broken up.
@@ -37,11 +47,11 @@ fn Maker.add_kits(edit self, edit rng: random.Rng, parts: [Text]) {
     var line = "kit {kit} | holds {written(@boxes[kit])}"
     if rng.chance(0.5) and rng.choice(by_age[at + 1..]) is some(newer) {
       @kit_for[kit] = newer
-      @announce(edit rng, kit, newer)
+      @announce(edit rng, kit, [Item { number: newer }])
       line += " | discontinued"
     } else if rng.chance(0.3) and @can_break_up(kit) {
       @made_of[kit] = @boxes[kit]
-      @announce(edit rng, kit, written(@boxes[kit]))
+      @announce(edit rng, kit, @boxes[kit])
       line += " | discontinued"
     }
 
@@ -58,20 +68,28 @@ fn Maker.can_break_up(self, kit: Text) -> Bool {
 // A part is replaced by a kit, which mostly holds it, or is sold loose, or can't be ordered.
 fn Maker.add_part(edit self, edit rng: random.Rng, part: Text) {
   @made_of["OLD-{part}"] = [Item { number: part }]
-  @announce(edit rng, "OLD-{part}", part)
+  @announce(edit rng, "OLD-{part}", [Item { number: part }])
 
   var kits = @boxes.keys().filter(kit => not @made_of.has(kit))
   if rng.chance(0.8) { kits.retain(kit => closure(kit, @boxes).has(part)) }
   if rng.chance(0.6) and rng.choice(kits) is some(kit) {
     @kit_for[part] = kit
-    @announce(
-      edit rng,
-      part,
-      if rng.chance(0.3) and @lists(kit, part) { "{kit}, GLUE" } else { kit },
-    )
-  } else if rng.chance(0.7) {
+    var replacements: List<Item> = [Item { number: kit }]
+    if rng.chance(0.3) and @lists(kit, part) {
+      replacements.push(Item { number: "GLUE", quantity: 2 })
+    }
+
+    @announce(edit rng, part, replacements)
+  } else if rng.chance(0.6) {
     @sold_loose.add(part)
     @lines.push("part {part}")
+  } else {
+    @faults[part] = Fault.all[rng.below(Fault.all.size)]
+    @lines += match @faults[part] {
+      :dead_end => ["part {part} | discontinued"]
+      :loops => ["part {part}", "notice 1 | {part} -> L-{part}", "notice 2 | L-{part} -> {part}"]
+      :conflict => ["part {part}", "notice 1 | {part} -> GLUE", "notice 2 | {part} -> GLUE:2"]
+    }
   }
 }
 
@@ -81,16 +99,10 @@ fn Maker.lists(self, kit: Text, number: Text) -> Bool {
 
 pub fn draw_maker(edit rng: random.Rng) -> Maker {
   // The STANDARD in a kit is no use on the washer. No kit holds GLUE.
-  var maker = Maker {
-    lines: [
-      "part GLUE",
-      "part SPECIAL",
-      "part STANDARD",
-      "notice N | STANDARD -> SPECIAL | {for_washer(edit rng)}",
-    ],
-  }
-
-  maker.made_of["STANDARD"] = [Item { number: "SPECIAL" }]
+  var maker = Maker { lines: ["part GLUE", "part SPECIAL", "part STANDARD"] }
+  upgrade = Followed { id: "N", replacements: [Item { number: "SPECIAL" }] }
+  maker.add_notice("STANDARD", upgrade, "| {for_washer(edit rng)}")
+  maker.made_of["STANDARD"] = upgrade.replacements
   maker.sold_loose.add("SPECIAL")
 
   parts = List.filled_by(4, i => "P{i}")
@@ -101,7 +113,7 @@ pub fn draw_maker(edit rng: random.Rng) -> Maker {
   for assembly in ["A0", "A1"] {
     pieces = draw(edit rng, parts, 2, 2) + draw(edit rng, maker.boxes.keys() + ["OLD-P0"], 2, 2)
     maker.made_of[assembly] = pieces
-    maker.announce(edit rng, assembly, written(pieces))
+    maker.announce(edit rng, assembly, pieces)
   }
 
   rng.shuffle(edit maker.lines)
