@@ -24,6 +24,7 @@
 ## Other rules
 - A notice that fits is followed even if the old part is still sold, and even into a dead end.
 - A notice that names its own part among the replacements is a loop. A kit may hold what it replaces.
+- A loop is shown with all of its notices, and with those of any loop that it leads straight into.
 - A notice with no date is neither older nor newer than another. Notices may share a name.
 - Quantities add up if a number is typed twice, or if two numbers lead to the same loose part.
 - A kit that replaces a part takes care of as many as it lists, or of one if it lists none.

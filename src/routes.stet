@@ -2,7 +2,8 @@
 import graph
 import ./catalog { Catalog }
 import ./items { Item, Number }
-import ./notices { Machine, Notice }
+import ./loops { leads_to }
+import ./notices { Machine, Notice, is_conflict, is_undisputed }
 import ./old_kits
 
 pub type Route = sold | replaced(Notice, overruled: List<Notice>) | blocked(Obstacle)
@@ -21,6 +22,7 @@ pub type Routes {
   old_kits: Map<Number, Number>,  // each earlier number that has no line, with its kit's number
 }
   claim every number, route in @by_number { is_sound(route, number, @catalog, @machine) }
+  claim every number, route in @by_number { is_justified(route, number, @catalog, @machine) }
   claim every number, _ in @old_kits { not @catalog.parts.has(number) }
 
 // A number is current if it's sold, and no notice replaces it on this machine.
@@ -40,12 +42,27 @@ spec fn is_sound(route: Route, number: Number, catalog: Catalog, machine: Machin
   }
 }
 
+// Nothing that's followed is a guess, and each obstacle is real.
+spec fn is_justified(route: Route, number: Number, catalog: Catalog, machine: Machine) -> Bool {
+  filed = catalog.notices_for(number)
+  match route {
+    :sold => is_current(number, catalog, machine)
+    :replaced(notice, _) => is_undisputed(notice, filed, machine)
+    :blocked(:dead_end) => not catalog.sells(number)
+      and every notice in filed { not notice.fits(machine) }
+    :blocked(:conflict(rivals)) => is_conflict(rivals, filed, machine)
+    :blocked(:loops(notice)) =>
+      is_undisputed(notice, filed, machine) and leads_to(number, number, catalog, machine)
+  }
+}
+
 pub fn Route.replacements(self) -> [Item] {
   if self is :replaced(notice, _) { notice.replacements } else { [] }
 }
 
 fn first_step(number: Number, catalog: Catalog, machine: Machine) -> Route {
   claim is_sound(result, number, catalog, machine)
+  claim is_justified(result, number, catalog, machine)
 
   match notices.choose(catalog.notices_for(number), machine) {
     :follow(notice, overruled) => :replaced(notice, overruled)
@@ -80,6 +97,7 @@ fn follow(
   take known: Map<Number, Number>,
 ) -> Routes {
   proved require every number, _ in known { not catalog.parts.has(number) }
+  claim identical(result.catalog, catalog) and result.machine == machine
 
   var opened = Set<Number>()  // A kit's list is read once, however many numbers it has had.
   numbers = graph
@@ -101,11 +119,11 @@ fn follow(
   var oldest_first = List<Number>()
   for group in graph.strongly_connected_components(numbers, replaces) {
     oldest_first.extend(group)
-    for number in group {
-      :replaced(notice, _) = by_number[number] else continue
-      if group.size > 1 or notice.replacements.any(item => item.number == number) {
-        by_number[number] = :blocked(:loops(copy notice))
-      }
+    replaces_itself = by_number[group[0]].replacements().any(item => item.number == group[0])
+    if group.size == 1 and not replaces_itself { continue }
+    for number in loops.among(group, catalog, machine) {
+      :replaced(notice, _) = by_number[number] else panic("a loop is made of notices")
+      by_number[number] = :blocked(:loops(copy notice))
     }
   }
 

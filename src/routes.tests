@@ -1,4 +1,5 @@
-import ./helpers { washer }
+import random
+import ./helpers { Lists, closure, draw, for_others, for_washer, washer, written }
 
 test "a chain is followed past parts that are still sold, by the notices that fit" {
   catalog = Catalog.parse("""
@@ -44,4 +45,26 @@ test "chains that meet, a kit that holds what it replaces, and another model's l
     """)
   routes = Routes.find(catalog, washer(), ["A"])
   expect routes.by_number.all((_, route) => route is not :blocked(_))
+}
+
+test "every loop is found, and is shown whole, with those that it runs straight into" (seed: u64) {
+  var rng = random.new(seed), lines = List<Text>(), fitting: Lists = Map()
+  numbers = List.filled_by(7, i => "P{i}")
+  for number in numbers {
+    elsewhere = written(draw(edit rng, numbers, 2, 2))
+    lines.push("notice X | {number} -> {elsewhere} | {for_others(edit rng)}")
+    if rng.chance(0.2) { continue }
+    fitting[number] = draw(edit rng, numbers, 2, 2)
+    lines.push("notice {number} | {number} -> {written(fitting[number])} | {for_washer(edit rng)}")
+  }
+
+  catalog = Catalog.parse(lines.join("\n"))
+  routes = Routes.find(catalog, washer(), numbers)
+  looping =
+    fitting.filter((number, next) => next.any(item => closure(item.number, fitting).has(number)))
+  for number in numbers {
+    expect (routes.by_number[number] is :blocked(:loops(_))) == looping.has(number)
+    expect routes.loop_from(number).map(notice => notice.id).sorted()
+      == closure(number, looping).keys().filter(other => looping.has(other)).sorted()
+  }
 }
