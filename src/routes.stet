@@ -23,6 +23,7 @@ pub type Routes {
 }
   claim every number, route in @by_number { is_sound(route, number, @catalog, @machine) }
   claim every number, route in @by_number { is_justified(route, number, @catalog, @machine) }
+  claim is_oldest_first(@oldest_first, @by_number)
   claim every number, _ in @old_kits { not @catalog.parts.has(number) }
 
 // A number is current if it's sold, and no notice replaces it on this machine.
@@ -56,6 +57,37 @@ spec fn is_justified(route: Route, number: Number, catalog: Catalog, machine: Ma
   }
 }
 
+// Each number with a route is listed once, and before all that replace it. So the notices that are
+// followed have no loop, and every chain ends at something that's sold or blocked.
+pub spec fn is_oldest_first(numbers: [Number], by_number: Map<Number, Route>) -> Bool {
+  (every number, _ in by_number { numbers.has(number) })
+    and every at in 0..numbers.size { is_in_place(at, numbers, by_number) }
+}
+
+spec fn is_in_place(at: Int, numbers: [Number], by_number: Map<Number, Route>) -> Bool {
+  number = numbers.get(at) else return false
+  route = by_number.get(number) else return false
+  later = numbers[at + 1..]
+  not later.has(number) and every item in route.replacements() { later.has(item.number) }
+}
+
+// The graph library's sort isn't proved, so its answer is checked.
+fn check_oldest_first(numbers: [Number], by_number: Map<Number, Route>) -> Bool {
+  claim if result { is_oldest_first(numbers, by_number) }
+
+  var later = Set<Number>()
+  for at, number in reverse numbers {
+    invariant every other: Number { later.has(other) == numbers[at..].has(other) }
+    invariant every done in at..numbers.size { is_in_place(done, numbers, by_number) }
+
+    route = by_number.get(number) else return false
+    if not route.replacements().all(item => later.has(item.number)) { return false }
+    if not later.add(number) { return false }
+  }
+
+  by_number.all((number, _) => later.has(number))
+}
+
 pub fn Route.replacements(self) -> [Item] {
   if self is :replaced(notice, _) { notice.replacements } else { [] }
 }
@@ -72,6 +104,9 @@ fn first_step(number: Number, catalog: Catalog, machine: Machine) -> Route {
 }
 
 pub fn Routes.find(catalog: Catalog, machine: Machine, starts: [Number]) -> Routes {
+  claim identical(result.catalog, catalog) and result.machine == machine
+  claim every start in starts { result.by_number.has(start) }
+
   var routes = follow(catalog, machine, starts, Map())
 
   // A kit that lists an old kit holds its parts too, and so one find can lead to another.
@@ -98,6 +133,7 @@ fn follow(
 ) -> Routes {
   proved require every number, _ in known { not catalog.parts.has(number) }
   claim identical(result.catalog, catalog) and result.machine == machine
+  claim every start in starts { result.by_number.has(start) }
 
   var opened = Set<Number>()  // A kit's list is read once, however many numbers it has had.
   numbers = graph
@@ -127,6 +163,7 @@ fn follow(
     }
   }
 
+  if not check_oldest_first(oldest_first, by_number) { panic("the chains weren't sorted") }
   Routes { catalog, machine, by_number, oldest_first, old_kits: known }
 }
 

@@ -68,3 +68,12 @@ test "every loop is found, and is shown whole, with those that it runs straight 
       == closure(number, looping).keys().filter(other => looping.has(other)).sorted()
   }
 }
+
+test "the check of the sort refuses a number that's misplaced, missing, repeated or unknown" {
+  catalog = Catalog.parse("notice 1 | A -> B")
+  by_number = Routes.find(catalog, washer(), ["A"]).by_number
+  expect check_oldest_first(["A", "B"], by_number)
+
+  wrong = each("B A", "A", "B", "A A B", "A B C")
+  expect not check_oldest_first(wrong.words().map(word => "{word}"), by_number)
+}
