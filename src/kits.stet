@@ -152,6 +152,11 @@ fn is_for_other_machines(listed: Number, routes: Routes) -> Bool {
   false
 }
 
+// How many of a part that it replaces one kit takes care of: as many as it holds, or else one.
+pub spec fn Kits.takes_care_of(self, part: Number, kit: Number, routes: Routes) -> Int {
+  max(@contents.get(routes.listed_as(kit))?.replaced.get(part) else 0, 1)
+}
+
 // A kit that may arrive for a part. One of it takes care of `parts` of the part, and counts as
 // `named_kits` of the kit that the part's notice names.
 pub data Supply { kit: Number, parts: Quantity, named_kits: Quantity }
@@ -161,11 +166,21 @@ pub data Supply { kit: Number, parts: Quantity, named_kits: Quantity }
 // inside another kit. The list is empty if `kit` isn't a kit, or only goes along with the real
 // replacement, like a mounting kit.
 pub fn Kits.supplies(self, part: Number, kit: Number, routes: Routes) -> List<Supply> {
-  named = @contents.get(routes.listed_as(kit)) else return []
-  var is_listed = named.replaced.has(part), older = List<Supply>()
-  var latest = Supply { kit, parts: named.replaced.get(part) else 1, named_kits: 1 }
+  claim if succeeds and result.size > 0 { routes.is_kit(kit) }
+  claim if succeeds and result.size > 0 and routes.by_number.get(kit) is some(:sold) {
+    result.size == 1
+      and result[0].parts == @takes_care_of(part, kit, routes)
+      and result[0].named_kits == 1
+  }
+
+  if not routes.is_kit(kit) { return [] }
+  named = @contents[routes.listed_as(kit)]
+  first = Supply { kit, parts: named.replaced.get(part) else 1, named_kits: 1 }
+  var latest = copy first, older = List<Supply>(), is_listed = named.replaced.has(part)
   while routes.sole_successor(latest.kit) is some(next)
       and @contents.get(routes.listed_as(next)) is some(newer) {
+    invariant if routes.by_number.get(kit) is some(:sold) { latest == first and older.is_empty() }
+
     if @packed.has(latest.kit) { older.push(latest) }
     if @last_alike.get(latest.kit) is some(alike) {
       latest.kit = alike

@@ -22,7 +22,17 @@ pub type KitCounts = Map<Number, Count>
 // Has an entry for each number that the job needs, including those along the chains.
 pub type Ledger = Map<Number, Entry>
 
+// The least that covers what was asked and the separate demands together, and each shared demand.
+spec fn is_total(needed: Int, asked: Int, demands: [Demand]) -> Bool {
+  separate = asked + demands.sum(demand => if demand.is_shared { 0 } else { demand.quantity })
+  needed >= separate
+    and (every demand in demands { demand.quantity <= needed })
+    and (needed == separate or any demand in demands { demand.quantity == needed })
+}
+
 fn total_need(number: Number, asked: Count, demands: [Demand]) -> Count {
+  claim if succeeds { is_total(result, asked, demands) and result >= asked }
+
   var separate = asked, shared: Count = 0
   for demand in demands {
     if demand.is_shared {
@@ -35,6 +45,24 @@ fn total_need(number: Number, asked: Count, demands: [Demand]) -> Count {
   max(separate, shared)
 }
 
+// A shortfall is multiplied by the notice's quantity, unless it shares a kit. Then it's first
+// divided among the kits. Of a kit that isn't sold, this only says that some are called for.
+spec fn is_due(
+  demand: Demand,
+  replacement: Item,
+  shortfall: Int,
+  routes: Routes,
+  kits: Kits,
+) -> Bool {
+  opaque
+  kit = replacement.number
+  if not demand.is_shared { return demand.quantity == shortfall * replacement.quantity }
+  if not routes.is_kit(kit) { return false }
+  if routes.by_number.get(kit) is not some(:sold) { return demand.quantity >= replacement.quantity }
+  demand.quantity
+    == shortfall.ceil_div(kits.takes_care_of(demand.from, kit, routes)) * replacement.quantity
+}
+
 // What it takes of one replacement to replace `count` of `from`.
 fn demand_for(
   replacement: Item,
@@ -44,6 +72,10 @@ fn demand_for(
   kits: Kits,
   ordered: KitCounts,
 ) -> Demand {
+  claim if succeeds and count > 0 {
+    result.from == from and result.quantity > 0 and is_due(result, replacement, count, routes, kits)
+  }
+
   supplies = kits.supplies(from, replacement.number, routes)
   sets = if supplies.is_empty() { count } else { kits_for(count, supplies, kits, ordered) }
   quantity = times(sets, replacement.quantity, replacement.number)
@@ -54,8 +86,20 @@ fn demand_for(
 // inside ordered kits are used up first, as they will be along the chain, and the newest does the
 // rest.
 fn kits_for(parts: Count, supplies: [Supply], kits: Kits, ordered: KitCounts) -> Count {
+  claim if succeeds and parts > 0 and supplies.size > 0 { result > 0 }
+  claim if succeeds and supplies is [only] and only.named_kits == 1 {
+    result == parts.ceil_div(only.parts)
+  }
+
   var left = parts, total: Count = 0
   for at, supply in supplies {
+    invariant total > 0 or left == parts
+    invariant if at > 0 and at == supplies.size { left == 0 }
+    invariant if at == 0 { total == 0 and left == parts }
+    invariant if at == 1 and supplies is [only] and only.named_kits == 1 {
+      total == parts.ceil_div(only.parts)
+    }
+
     var taken = left
     if at < supplies.size - 1 {
       boxes = count_in_kits(supply.kit, kits, ordered)
@@ -92,32 +136,210 @@ fn count_in_kits(number: Number, kits: Kits, ordered: KitCounts) -> Count {
   total
 }
 
-// Only what the ordered kits lack is passed on along a chain.
-pub fn tally(request: [Item], routes: Routes, kits: Kits, ordered: KitCounts) -> Ledger {
-  claim if succeeds { credits_kits(result, routes, kits, ordered) }
+// The ledger accounts for the whole job, if those kits are ordered.
+pub spec fn is_tally(
+  ledger: Ledger,
+  request: [Item],
+  routes: Routes,
+  kits: Kits,
+  ordered: KitCounts,
+) -> Bool {
+  opaque
+  credits_kits(ledger, routes, kits, ordered)
+    and (every item in request { ledger.has(item.number) })
+    and every number, entry in ledger {
+      adds_up(entry, number, request)
+        and are_called_for(entry.demands, number, ledger, routes, kits)
+        and every item in owed(entry, number, routes) {
+          ledger.get(item.number) is some(next)
+            and has_due(next.demands, item, number, entry.shortfall(), routes, kits)
+        }
+    }
+}
 
-  var requested = Map<Number, Count>(), waiting = Map<Number, List<Demand>>()
-  for item in request {
+spec fn asked_for(number: Number, request: [Item]) -> Int {
+  request.sum(item => if item.number == number { item.quantity } else { 0 })
+}
+
+spec fn adds_up(entry: Entry, number: Number, request: [Item]) -> Bool {
+  opaque
+  entry.asked == asked_for(number, request) and is_total(entry.needed, entry.asked, entry.demands)
+}
+
+// The replacements that an entry's shortfall has to reach.
+spec fn owed(entry: Entry, number: Number, routes: Routes) -> [Item] {
+  if entry.shortfall() > 0 and routes.by_number.get(number) is some(route) {
+    route.replacements()
+  } else {
+    []
+  }
+}
+
+spec fn has_due(
+  demands: [Demand],
+  replacement: Item,
+  from: Number,
+  shortfall: Int,
+  routes: Routes,
+  kits: Kits,
+) -> Bool {
+  any demand in demands {
+    demand.from == from
+      and demand.quantity > 0
+      and is_due(demand, replacement, shortfall, routes, kits)
+  }
+}
+
+// No demand is made up. Each comes from the shortfall of a number that this one replaces.
+spec fn are_called_for(
+  demands: [Demand],
+  number: Number,
+  ledger: Ledger,
+  routes: Routes,
+  kits: Kits,
+) -> Bool {
+  every demand in demands {
+    ledger.get(demand.from) is some(source) and is_called_for(demand, number, source, routes, kits)
+  }
+}
+
+spec fn is_called_for(
+  demand: Demand,
+  number: Number,
+  source: Entry,
+  routes: Routes,
+  kits: Kits,
+) -> Bool {
+  opaque
+  any item in owed(source, demand.from, routes) {
+    item.number == number and is_due(demand, item, source.shortfall(), routes, kits)
+  }
+}
+
+fn add_up(request: [Item]) -> Map<Number, Count> {
+  claim if succeeds {
+    every number: Number { (result.get(number) else 0) == asked_for(number, request) }
+  }
+
+  claim if succeeds {
+    every item in request { (result.get(item.number) else 0) > 0 }
+  }
+
+  var requested = Map<Number, Count>()
+  for at, item in request {
+    invariant every number: Number {
+      (requested.get(number) else 0) == asked_for(number, request[..at])
+    }
+
+    invariant every done in request[..at] { (requested.get(done.number) else 0) > 0 }
+
     requested[item.number] = plus(requested.get(item.number) else 0, item.quantity, item.number)
   }
 
-  var ledger: Ledger = Map()
-  for number in routes.oldest_first {
-    route = routes.by_number[number]
+  requested
+}
+
+// The demands for the numbers that the ledger hasn't come to yet.
+type Waiting = Map<Number, List<Demand>>
+
+fn pass_on(
+  edit waiting: Waiting,
+  from: Number,
+  entry: Entry,
+  routes: Routes,
+  kits: Kits,
+  ordered: KitCounts,
+) {
+  claim if succeeds {
+    every item in owed(entry, from, routes) {
+      waiting.get(item.number) is some(demands)
+        and has_due(demands, item, from, entry.shortfall(), routes, kits)
+    }
+  }
+
+  claim if succeeds { only_adds(old waiting, waiting, from, entry, routes, kits) }
+
+  if entry.shortfall() == 0 { return }
+  replacements = routes.by_number[from].replacements()
+  for at, item in replacements {
+    invariant every done in replacements[..at] {
+      waiting.get(done.number) is some(demands)
+        and has_due(demands, done, from, entry.shortfall(), routes, kits)
+    }
+
+    invariant only_adds(old waiting, waiting, from, entry, routes, kits)
+
+    demand = demand_for(item, from, entry.shortfall(), routes, kits, ordered)
+    prove is_called_for(demand, item.number, entry, routes, kits)
+    waiting.get_or_insert(item.number, []).push(demand)
+  }
+}
+
+// No demand is lost, and those that are new come from this entry.
+spec fn only_adds(
+  before: Waiting,
+  after: Waiting,
+  from: Number,
+  entry: Entry,
+  routes: Routes,
+  kits: Kits,
+) -> Bool {
+  (every number, demands in before {
+    after.has(number) and every demand in demands { after[number].has(demand) }
+  })
+    and every number, demands in after {
+      every demand in demands {
+        (before.has(number) and before[number].has(demand))
+          or (demand.from == from and is_called_for(demand, number, entry, routes, kits))
+      }
+    }
+}
+
+// Only what the ordered kits lack is passed on along a chain.
+pub fn tally(request: [Item], routes: Routes, kits: Kits, ordered: KitCounts) -> Ledger {
+  proved require every item in request { routes.by_number.has(item.number) }
+  claim if succeeds { credits_kits(result, routes, kits, ordered) }
+  claim if succeeds { is_tally(result, request, routes, kits, ordered) }
+
+  requested = add_up(request)
+  numbers = routes.oldest_first
+  var ledger: Ledger = Map(), waiting: Waiting = Map()
+  for at, number in numbers {
+    invariant credits_kits(ledger, routes, kits, ordered)
+    invariant every done, _ in ledger { not numbers[at..].has(done) }
+    invariant every item in request { ledger.has(item.number) or numbers[at..].has(item.number) }
+    invariant every done, entry in ledger { adds_up(entry, done, request) }
+    invariant every done, entry in ledger {
+      are_called_for(entry.demands, done, ledger, routes, kits)
+    }
+
+    invariant every next, demands in waiting { are_called_for(demands, next, ledger, routes, kits) }
+    invariant every done, entry in ledger {
+      every item in owed(entry, done, routes) {
+        if ledger.get(item.number) is some(next) {
+          has_due(next.demands, item, done, entry.shortfall(), routes, kits)
+        } else {
+          numbers[at..].has(item.number)
+            and waiting.get(item.number) is some(demands)
+            and has_due(demands, item, done, entry.shortfall(), routes, kits)
+        }
+      }
+    }
+
+    prove not numbers[at + 1..].has(number)
+    prove every item in routes.by_number[number].replacements() {
+      numbers[at + 1..].has(item.number)
+    }
+
     asked = requested.get(number) else 0
     demands = waiting.swap_remove(number) else []
     needed = total_need(number, asked, demands)
     if needed == 0 { continue }
 
     entry = Entry { asked, demands, needed, in_kits: count_in_kits(number, kits, ordered) }
-    shortfall = entry.shortfall()
+    prove adds_up(entry, number, request)
+    pass_on(edit waiting, number, entry, routes, kits, ordered)
     ledger[number] = entry
-    if shortfall == 0 { continue }
-
-    for item in route.replacements() {
-      demand = demand_for(item, number, shortfall, routes, kits, ordered)
-      waiting.get_or_insert(item.number, []).push(demand)
-    }
   }
 
   ledger

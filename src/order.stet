@@ -3,11 +3,12 @@ import graph
 import ./catalog { Catalog }
 import ./items { Count, Item, Number }
 import ./kits { Kits }
-import ./ledger { KitCounts, Ledger, brought_by_kits, credits_kits, tally }
+import ./ledger { KitCounts, Ledger, brought_by_kits, credits_kits, is_tally, tally }
 import ./notices { Machine }
 import ./routes { Routes, is_current }
 
 pub type Order {
+  pub readonly request: List<Item>,
   pub readonly routes: Routes,
   pub readonly kits: Kits,
   pub readonly kit_counts: KitCounts,
@@ -15,6 +16,7 @@ pub type Order {
   pub readonly gross: Ledger,  // what the job would need if no kit brought any extras
 }
   claim credits_kits(@ledger, @routes, @kits, @kit_counts)
+  claim is_tally(@ledger, @request, @routes, @kits, @kit_counts)
   claim every kit, _ in @kit_counts { is_sold_kit(kit, @routes) }
 
 // Kits can hold each other's parts, so no single pass can settle how many of each to buy. This
@@ -23,6 +25,8 @@ pub fn Order.plan(catalog: Catalog, machine: Machine, request: [Item]) -> Order 
   claim if succeeds {
     identical(result.routes.catalog, catalog) and result.routes.machine == machine
   }
+
+  claim if succeeds { result.request == request }
 
   // Sorting makes the answer the same in whatever order the clerk types the numbers.
   routes = Routes.find(catalog, machine, request.map(item => item.number).sorted())
@@ -49,7 +53,7 @@ pub fn Order.plan(catalog: Catalog, machine: Machine, request: [Item]) -> Order 
   }
 
   ledger = tally(request, routes, kits, kit_counts)
-  Order { routes, kits, kit_counts, ledger, gross }
+  Order { request, routes, kits, kit_counts, ledger, gross }
 }
 
 fn is_sold_kit(number: Number, routes: Routes) -> Bool {
