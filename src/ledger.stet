@@ -77,42 +77,53 @@ fn demand_for(
   }
 
   supplies = kits.supplies(from, replacement.number, routes)
-  sets = if supplies.is_empty() { count } else { kits_for(count, supplies, kits, ordered) }
-  quantity = times(sets, replacement.quantity, replacement.number)
-  Demand { from, quantity, is_shared: not supplies.is_empty() }
+  if supplies.is_empty() {
+    Demand {
+      from,
+      quantity: times(count, replacement.quantity, replacement.number),
+      is_shared: false,
+    }
+  } else {
+    Demand {
+      from,
+      quantity: kits_for(count, replacement, supplies, kits, ordered),
+      is_shared: true,
+    }
+  }
 }
 
 // How many of the kit that a notice names it takes to supply some parts. The older kits that come
-// inside ordered kits are used up first, as they will be along the chain, and the newest does the
-// rest.
-fn kits_for(parts: Count, supplies: [Supply], kits: Kits, ordered: KitCounts) -> Count {
-  claim if succeeds and parts > 0 and supplies.size > 0 { result > 0 }
+// inside ordered kits are used up first, as they will be along the chain.
+fn kits_for(
+  parts: Count,
+  named: Item,
+  supplies: [Supply],
+  kits: Kits,
+  ordered: KitCounts,
+) -> Count {
+  require not supplies.is_empty()
+  claim if succeeds and parts > 0 { result >= named.quantity }
   claim if succeeds and supplies is [only] and only.named_kits == 1 {
-    result == parts.ceil_div(only.parts)
+    result == parts.ceil_div(only.parts) * named.quantity
   }
 
-  var left = parts, total: Count = 0
-  for at, supply in supplies {
-    invariant total > 0 or left == parts
-    invariant if at > 0 and at == supplies.size { left == 0 }
-    invariant if at == 0 { total == 0 and left == parts }
-    invariant if at == 1 and supplies is [only] and only.named_kits == 1 {
-      total == parts.ceil_div(only.parts)
-    }
+  number = named.number
+  var left = parts, used_up: Count = 0, at = 0
+  while at < supplies.size - 1 {
+    invariant if parts > 0 { left > 0 }
+    invariant if supplies.size == 1 { left == parts and used_up == 0 and at == 0 }
 
-    var taken = left
-    if at < supplies.size - 1 {
-      boxes = count_in_kits(supply.kit, kits, ordered)
-      if boxes <= left / supply.parts { taken = boxes * supply.parts }
-    }
-
-    named = taken.mul_div(supply.named_kits, supply.parts, :ceiling)
-      else fail TooMany { number: supply.kit }
-    total = plus(total, named, supply.kit)
-    left -= taken
+    boxes = count_in_kits(supplies[at].kit, kits, ordered)
+    covered = times(boxes, supplies[at].parts, number) / named.quantity
+    if covered >= left { break }
+    left -= covered
+    used_up = plus(used_up, times(boxes, supplies[at].named_kits, number), number)
+    at += 1
   }
 
-  total
+  last = supplies[at]
+  sets = left.mul_div(last.named_kits, last.parts, :ceiling) else fail TooMany { number }
+  plus(used_up, times(sets, named.quantity, number), number)
 }
 
 pub spec fn brought_by_kits(number: Number, kits: Kits, ordered: KitCounts) -> Int {

@@ -1,4 +1,5 @@
-import ./helpers { washer }
+import random
+import ./helpers { draw, washer, written }
 
 // Returns the order as "A:1 B:2", followed by "?C" for each number that's unresolved.
 fn ordered(catalog_text: Str, request: Str) -> Text {
@@ -98,6 +99,19 @@ test "an old kit inside another has its own count of a part, and not its replace
   expect ordered("{catalog} A:4", each("SERVICE A:3", "SERVICE A:6")) == "NEW:1 SERVICE:1"
   expect ordered("{catalog} A", each("SERVICE A:2", "SERVICE OLD")) == "SERVICE:1"
   expect ordered("{catalog} A", "SERVICE A:3") == "NEW:1 SERVICE:1"
+}
+
+test "an old kit inside another never adds to the order, if a notice calls for two at a time" {
+  catalog = """
+    kit SERVICE | holds OLD
+    kit OLD | holds A | discontinued
+    kit NEW | holds A:4
+    notice 1 | A -> OLD:2
+    notice 2 | OLD -> NEW
+    """
+  expect ordered(catalog, "A:4") == "NEW:2"
+  expect ordered(catalog, "A:4 SERVICE") == "NEW:2 SERVICE:1"
+  expect ordered(catalog, "A:5 SERVICE:2") == "NEW:2 SERVICE:2"
 }
 
 test "a kit that holds the one it replaces may have more of a part, or be replaced in turn" {
@@ -308,4 +322,47 @@ test "a part that's replaced by a kit still counts in other kits, if that kit ho
     """
   expect ordered("{catalog} V", "K V") == "K:1"
   expect ordered("{catalog} BETTER-V", "K V") == "K:1 UPGRADE:1"
+}
+
+// Any number may be a kit, and may be replaced by any of the later ones.
+fn draw_tangle(edit rng: random.Rng, numbers: [Text]) -> Text {
+  by_size = rng.sample(numbers, numbers.size)
+  var lines = List<Text>()
+  for at, number in by_size {
+    if at > 1 and rng.chance(0.8) {
+      lines.push("kit {number} | holds {written(draw(edit rng, by_size[..at], 4, 4))}")
+    } else if rng.chance(0.5) {
+      lines.push("part {number}")
+    }
+  }
+
+  for at, number in numbers[..numbers.size - 1] {
+    if rng.chance(0.3) { continue }
+    most = if rng.chance(0.3) { 2 } else { 1 }
+    lines.push("notice N | {number} -> {written(draw(edit rng, numbers[at + 1..], most, most))}")
+  }
+
+  lines.join("\n")
+}
+
+// The search for the fewest kits relies on this.
+test "one more kit never leaves the job shorter of anything at the end of a chain" (seed: u64) {
+  var rng = random.new(seed)
+  numbers = List.filled_by(8, i => "N{i}")
+  for _ in 0..5 {
+    catalog = Catalog.parse(draw_tangle(edit rng, numbers))
+    request = draw(edit rng, numbers, 5, 9)
+    routes = Routes.find(catalog, washer(), numbers)
+    kits = Kits.unpack(routes)
+    sold = numbers.filter(number => is_sold_kit(number, routes))
+    var counts: KitCounts = Map()
+    for _ in 0..5 {
+      before = tally(request, routes, kits, counts)
+      counts.get_or_insert(rng.choice(sold) else break, 0) += 1
+      for number, entry in tally(request, routes, kits, counts) {
+        if routes.by_number[number] is :replaced(_, _) { continue }
+        expect entry.shortfall() <= (before.get(number)?.shortfall() else 0)
+      }
+    }
+  }
 }
