@@ -1,6 +1,6 @@
 // Decides what to order.
-import graph
 import ./catalog { Catalog }
+import ./drafts { Draft, Job, has_enough_kits, is_sold_kit }
 import ./items { Count, Item, Number }
 import ./kits { Kits }
 import ./ledger { KitCounts, Ledger, brought_by_kits, credits_kits, is_tally, tally }
@@ -18,9 +18,8 @@ pub type Order {
   claim credits_kits(@ledger, @routes, @kits, @kit_counts)
   claim is_tally(@ledger, @request, @routes, @kits, @kit_counts)
   claim every kit, _ in @kit_counts { is_sold_kit(kit, @routes) }
+  claim has_enough_kits(@kit_counts, @ledger, @routes)
 
-// Kits can hold each other's parts, so no single pass can settle how many of each to buy. This
-// starts with every kit that the chains call for, and then cuts each back as far as it can.
 pub fn Order.plan(catalog: Catalog, machine: Machine, request: [Item]) -> Order {
   claim if succeeds {
     identical(result.routes.catalog, catalog) and result.routes.machine == machine
@@ -32,73 +31,8 @@ pub fn Order.plan(catalog: Catalog, machine: Machine, request: [Item]) -> Order 
   routes = Routes.find(catalog, machine, request.map(item => item.number).sorted())
   kits = Kits.unpack(routes)
   gross = tally(request, routes, kits, Map())
-
-  var kit_counts: KitCounts = Map()
-  for number, entry in gross {
-    if is_sold_kit(number, routes) { kit_counts[number] = entry.needed }
-  }
-
-  generous = tally(request, routes, kits, kit_counts)
-  for kit in trimming_order(gross, kits, kit_counts) {
-    invariant every counted, _ in kit_counts { is_sold_kit(counted, routes) }
-
-    fewest = least_that(kit_counts[kit], count => {
-      invariant every counted, _ in kit_counts { is_sold_kit(counted, routes) }
-
-      kit_counts[kit] = count
-      is_enough(kit_counts, tally(request, routes, kits, kit_counts), generous, routes)
-    })
-
-    kit_counts[kit] = fewest
-  }
-
-  ledger = tally(request, routes, kits, kit_counts)
+  Draft { kit_counts, ledger } = Job { request, routes, kits }.settle(gross)
   Order { request, routes, kits, kit_counts, ledger, gross }
-}
-
-fn is_sold_kit(number: Number, routes: Routes) -> Bool {
-  routes.by_number[number] is :sold and routes.catalog.is_kit(number)
-}
-
-// Loose parts can be topped up. But no kit may run short, and a part that can't be ordered mustn't
-// lose the kits that it came in under the `generous` first draft.
-fn is_enough(kit_counts: KitCounts, ledger: Ledger, generous: Ledger, routes: Routes) -> Bool {
-  ledger.all((number, entry) => {
-    if routes.by_number[number] is :blocked(_) {
-      entry.shortfall() <= (generous.get(number)?.shortfall() else 0)
-    } else {
-      not is_sold_kit(number, routes) or entry.shortfall() <= (kit_counts.get(number) else 0)
-    }
-  })
-}
-
-// A binary search. `most` has to pass, and so does every count above one that passes.
-fn least_that<E>(most: Count, passes: fn(Count) -> Bool fails E) -> Count {
-  var low: Count = 0, high = most
-  while low < high {
-    middle = low + (high - low) / 2
-    if passes(middle) { high = middle } else { low = middle + 1 }
-  }
-
-  high
-}
-
-// Each kit is settled before those that its extras could make unnecessary. Of kits that could each
-// make the other unnecessary, the one with fewer extras that the job needs is cut back first.
-fn trimming_order(gross: Ledger, kits: Kits, kit_counts: KitCounts) -> List<Number> {
-  var depends_on = List<(Number, Number)>(), useful_extras = Map<Number, Int>()
-  for number, entry in gross {
-    for demand in entry.demands { depends_on.push((number, demand.from)) }
-    for holder in kits.holding(number) {
-      if not kit_counts.has(holder.kit) { continue }
-      depends_on.push((number, holder.kit))
-      useful_extras.increment(holder.kit)
-    }
-  }
-
-  graph.strongly_connected_components(gross.keys(), depends_on)
-    .flat_map(group => group.sorted().sorted_by(number => useful_extras.get(number) else 0))
-    .filter(number => kit_counts.has(number))
 }
 
 // How many of a number the job needs beyond those that come in kits.
@@ -120,6 +54,9 @@ pub fn Order.quantity(self, number: Number) -> Count {
   }
 
   claim if @kit_counts.get(number) is some(count) { result == count }
+
+  // Whatever is sold, loose or as a kit, is ordered for all of its shortfall.
+  claim if is_current(number, @routes.catalog, @routes.machine) { result >= @shortfall(number) }
 
   if @routes.by_number.get(number) is not some(:sold) { return 0 }
   if @routes.catalog.is_kit(number) { @kit_counts.get(number) else 0 } else { @shortfall(number) }
@@ -149,4 +86,21 @@ pub fn Order.unresolved(self) -> List<Number> {
   @ledger.keys()
     .filter(number => @routes.by_number[number] is :blocked(_) and @shortfall(number) > 0)
     .sorted()
+}
+
+// Rule 5 in NOTES.md. Each number that's asked for is needed in full. What the kits lack of a
+// needed number is ordered, or is reported, or makes each of its replacements needed in turn.
+pub proof fn nothing_goes_missing(order: Order) {
+  claim every item in order.request {
+    order.ledger.get(item.number) is some(entry) and entry.needed >= item.quantity
+  }
+
+  claim every number, entry in order.ledger {
+    entry.in_kits + order.quantity(number) >= entry.needed
+      or order.unresolved().has(number)
+      or (order.routes.by_number[number] is :replaced(notice, _)
+        and every item in notice.replacements {
+          order.ledger.get(item.number) is some(next) and next.needed >= item.quantity
+        })
+  }
 }
