@@ -26,6 +26,13 @@ pub fn Order.plan(catalog: Catalog, machine: Machine, request: [Item]) -> Order 
   }
 
   claim if succeeds { result.request == request }
+  claim if succeeds {
+    every kit, _ in result.kit_counts {
+      Job { request, routes: result.routes, kits: result.kits }.has_no_spare(
+        kit, result.kit_counts, result.ledger,
+      )
+    }
+  }
 
   // Sorting makes the answer the same in whatever order the clerk types the numbers.
   routes = Routes.find(catalog, machine, request.map(item => item.number).sorted())
