@@ -61,7 +61,7 @@ fn run(options: Options) -> Exit {
     fail Failure { exit: :output_lost, message: "the output is incomplete: {e}" }
   }
 
-  if order.unresolved().is_empty() { :complete } else { :incomplete }
+  if order.is_complete() { :complete } else { :incomplete }
 }
 
 fn main() -> u8 {

@@ -90,9 +90,24 @@ pub fn Order.unresolved(self) -> List<Number> {
     }
   }
 
+  // And nothing else is.
+  claim every number in result {
+    @shortfall(number) > 0 and @routes.by_number.get(number) is some(:blocked(_))
+  }
+
   @ledger.keys()
     .filter(number => @routes.by_number[number] is :blocked(_) and @shortfall(number) > 0)
     .sorted()
+}
+
+// This decides both the heading and the exit code.
+pub fn Order.is_complete(self) -> Bool {
+  claim result == every number, entry in @ledger {
+    @routes.by_number[number] is :replaced(_, _)
+      or entry.in_kits + @quantity(number) >= entry.needed
+  }
+
+  @unresolved().is_empty()
 }
 
 // Rule 5 in NOTES.md. Each number that's asked for is needed in full. What the kits lack of a

@@ -9,7 +9,7 @@ import ./order { Order }
 
 pub fn render(order: Order) -> Text {
   machine = order.routes.machine
-  title = if order.unresolved().is_empty() { "Order" } else { "INCOMPLETE order" }
+  title = if order.is_complete() { "Order" } else { "INCOMPLETE order" }
   var lines: List<Text> = ["{title} for model {machine.model}, serial {machine.serial.text}"]
   lines += warnings(order)
 

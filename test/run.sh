@@ -28,5 +28,10 @@ expect_text out 'dead end: OTHER'
 expect_exit 2 "$PROGRAM" -c missing -m W1 -s 150 OLD
 expect_text err 'no such file or folder'
 
+if [ -c /dev/full ]; then
+  expect_exit 3 sh -c '"$PROGRAM" -c parts -m W1 -s 150 OLD > /dev/full'
+  expect_text err 'the output is incomplete'
+fi
+
 expect_exit 0 "$PROGRAM" --help
 expect_text out usage
