@@ -8,8 +8,9 @@ type Stock = Map<Number, Count>
 // What's in one kit, including what's in the kits inside it. Each piece is on one side only, so
 // that it can't be counted both as the reason to order a kit and as an extra that comes with it.
 data Contents {
-  replaced: Stock = Map(),  // the numbers whose chains lead to this kit
-  extras: Stock = Map(),    // all the others
+  replaced: Stock = Map(),        // the numbers whose chains lead to this kit
+  extras: Stock = Map(),          // all the others
+  older_kits: List<Number> = [],  // the kits among the replaced numbers
 }
 
 pub data Holder { kit: Number, holds: Count }
@@ -49,6 +50,7 @@ pub fn Kits.unpack(routes: Routes) -> Kits {
     contents[kit] = Contents {
       replaced: all.filter((number, _) => leading_here.has(number)),
       extras: all.filter((number, _) => not leading_here.has(number)),
+      older_kits: all.keys().filter(number => leading_here.has(number) and routes.is_kit(number)),
     }
   }
 
@@ -176,12 +178,12 @@ pub fn Kits.supplies(self, part: Number, kit: Number, routes: Routes) -> List<Su
   if not routes.is_kit(kit) { return [] }
   named = @contents[routes.listed_as(kit)]
   first = Supply { kit, parts: named.replaced.get(part) else 1, named_kits: 1 }
-  var latest = copy first, older = List<Supply>(), is_listed = named.replaced.has(part)
+  var latest = copy first, older = Map<Number, Supply>(), is_listed = named.replaced.has(part)
   while routes.sole_successor(latest.kit) is some(next)
       and @contents.get(routes.listed_as(next)) is some(newer) {
     invariant if routes.by_number.get(kit) is some(:sold) { latest == first and older.is_empty() }
 
-    if @packed.has(latest.kit) { older.push(latest) }
+    if @packed.has(latest.kit) { older[latest.kit] = latest }
     if @last_alike.get(latest.kit) is some(alike) {
       latest.kit = alike
     } else {
@@ -197,14 +199,23 @@ pub fn Kits.supplies(self, part: Number, kit: Number, routes: Routes) -> List<Su
     }
   }
 
-  if is_listed or routes.by_number[part].replacements().size == 1 { older + [latest] } else { [] }
+  if is_listed or routes.by_number[part].replacements().size == 1 {
+    older.values() + [latest]
+  } else {
+    []
+  }
 }
 
 // How many of a part a kit holds, and how many of the kit that the part's notice names.
-fn Contents.count_with_older_kits(self, part: Number, older: [Supply]) -> (Count, Count) {
+fn Contents.count_with_older_kits(
+  self,
+  part: Number,
+  older: Map<Number, Supply>,
+) -> (Count, Count) {
   var parts = @replaced.get(part) else 0, named_kits: Count = 0
-  for inner in older {
-    count = @replaced.get(inner.kit) else continue
+  for kit in @older_kits {
+    inner = older.get(kit) else continue
+    count = @replaced[kit]
     parts = plus(parts, times(count, inner.parts, part), part)
     named_kits = plus(named_kits, times(count, inner.named_kits, part), part)
   }

@@ -55,3 +55,15 @@ awk 'BEGIN {
 order P0:2 $(awk 'BEGIN { for (i = 1; i < 1000; i++) print "P" i }')
 expect_lines 1 '^  2 x K100000$'
 expect_lines 101000 ' -> '
+
+# A chain of 1,000 kits, each of which holds the one that it replaces and one more part.
+awk 'BEGIN {
+  print "kit K1 | holds P"
+  print "notice N | P -> K1"
+  for (i = 1; i < 1000; i++) {
+    print "kit K" i + 1 " | holds P, K" i
+    print "notice N | K" i " -> K" i + 1
+  }
+}' > parts
+order P:2001
+expect_lines 1 '^  3 x K1000$'
