@@ -1,10 +1,11 @@
 # Notes
 
 ## Open questions
-- **If a kit is replaced by several numbers, as in `OLD -> NEW, GASKET`, is the notice taken at its
-  word?** Taken as yes, though in two cases the boxes may then be short by rule 7. NEW and GASKET
-  take care of as many of a part as OLD did, even if NEW lists fewer. And if OLD holds a GASKET,
-  then the one in an OLD that comes inside another kit is also counted as the GASKET for a NEW.
+- **If a kit is replaced by several things, as in `OLD -> NEW, GASKET` or `OLD -> NEW:2`, is the
+  notice taken at its word?** Taken as yes, though in two cases the boxes may then be short by
+  rule 7. The replacements take care of as many of a part as OLD did, even if they list fewer. And if
+  OLD holds some of its replacements but not all, then an OLD inside another kit counts as an OLD,
+  and the GASKET in it also counts toward replacing a second one.
 - **If a job asks for a kit under two of its numbers, as in `K-1 K-2`, is one kit enough?** Taken as
   yes, as for different parts that one kit replaces, and the order says that it's shared.
 - **What if an earlier number of a kit would hold itself,** as when the kit lists a later number on
@@ -31,7 +32,7 @@
 - If that kit is replaced in turn, each later kit takes care of as many as it holds, counting those
   in the older kits inside it. If it holds none, it takes care of as many as the kit before it.
 - An old kit inside another kit has its own contents, and not those of the kit that replaces it.
-  If all of its replacements lead to things that it holds, it counts only as those contents.
+  If it holds all that replaces it, as when it's broken up, it counts only as its contents.
 - A kit is shared if it's the whole replacement or lists the part. One that only goes along with a
   replacement, as in `A -> P, MOUNT-KIT`, isn't shared.
 - In the rule for a kit's earlier numbers, what a kit holds or lists includes what's in the kits

@@ -35,7 +35,9 @@ fn check_order(maker: Maker, catalog: Catalog, request: [Item]) {
 
 test "the boxes have all that the job needs, and no kit to spare" (seed: u64) {
   var rng = random.new(seed)
-  maker = draw_maker(edit rng)
-  catalog = Catalog.parse(maker.lines.join("\n"))
-  for _ in 0..4 { check_order(maker, catalog, maker.draw_job(edit rng)) }
+  for _ in 0..10 {
+    maker = draw_maker(edit rng)
+    catalog = Catalog.parse(maker.lines.join("\n"))
+    for _ in 0..4 { check_order(maker, catalog, maker.draw_job(edit rng)) }
+  }
 }

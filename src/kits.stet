@@ -85,15 +85,24 @@ fn add_each(edit stock: Stock, inside: Stock, boxes: Quantity) {
   for number, count in inside { add(edit stock, number, times(count, boxes, number)) }
 }
 
-// Whether every chain from a kit comes to something inside it. If such a box counted as the kit,
-// what's in it would count again as the replacement for a second one.
+// Whether every chain from a kit comes to something inside it, of which no notice wants more. If
+// such a box counted as the kit, what's in it would count again as the replacement for a second
+// one.
 fn holds_own_replacements(kit: Number, inside: Stock, routes: Routes) -> Bool {
   onward = graph.reachable([kit], number => {
     if inside.has(number) { return [] }
     routes.by_number[number].replacements().map(item => item.number)
   })
 
-  onward.all(number => inside.has(number) or routes.by_number[number] is :replaced(_, _))
+  onward.all(number => {
+    if inside.has(number) { return true }
+    :replaced(notice, _) = routes.by_number[number] else return false
+    notice.replacements.all(item => {
+      item.quantity == 1
+        or routes.contents(number).has(item)
+        or item.quantity <= (inside.get(renumbered(item.number, routes)) else 0)
+    })
+  })
 }
 
 // The kits to open. A kit may have had countless earlier numbers, and they're never ordered, so

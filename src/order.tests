@@ -138,6 +138,21 @@ test "an old kit that's replaced by its own contents isn't counted twice inside 
   expect ordered("{catalog} {each("A, BAG", "BAG")}", "SERVICE OLD") == "SERVICE:1"
   expect ordered("{catalog} A, BAG", "SERVICE OLD:2") == "A:1 BAG:1 SERVICE:1"
   expect ordered("{catalog} BAG\nnotice 2 | B -> OLD", "SERVICE B:2") == "BAG:1 SERVICE:1"
+
+  // One that holds too few of its replacement still counts as itself.
+  expect ordered("{catalog} BAG:2", "SERVICE OLD") == "SERVICE:1"
+}
+
+test "a kit that's broken up may hold others that are" {
+  catalog = """
+    part B
+    kit BAG | holds B:3 | discontinued
+    kit OLD | holds BAG:2 | discontinued
+    kit SERVICE | holds OLD
+    notice 1 | OLD -> BAG:2
+    notice 2 | BAG -> B:3
+    """
+  expect ordered(catalog, "SERVICE OLD:2") == "B:6 SERVICE:1"
 }
 
 // This is an open question in NOTES.md.
