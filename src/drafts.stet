@@ -75,7 +75,6 @@ pub fn Job.settle(self, gross: Ledger) -> Draft {
   var draft = copy generous
   in_turn = trimming_order(gross, @kits, generous.kit_counts)
   for at, kit in in_turn {
-    invariant @is_met_by(draft) and not runs_short(draft, generous.ledger, @routes)
     invariant every counted, _ in draft.kit_counts { in_turn.has(counted) }
     invariant every done in in_turn[..at] { @has_no_spare(done, draft.kit_counts, generous.ledger) }
 
@@ -96,8 +95,6 @@ fn Job.first_draft(self, gross: Ledger) -> Draft {
 
   var draft = Draft { kit_counts: Map(), ledger: gross }
   loop {
-    invariant every kit, _ in draft.kit_counts { is_sold_kit(kit, @routes) }
-
     for number, entry in draft.ledger {
       if is_sold_kit(number, @routes)
           and entry.shortfall() > (draft.kit_counts.get(number) else 0) {
@@ -124,7 +121,6 @@ fn Job.cut_back(self, take draft: Draft, kit: Number, generous: Ledger) -> Draft
   spec var failed = draft
   while low < draft.kit_counts[kit] {
     invariant @is_met_by(draft) and not runs_short(draft, generous, @routes)
-    invariant is_cut_from(draft.kit_counts, kit, (old draft).kit_counts)
     invariant if low > 0 {
       @is_short_with(failed, generous)
         and failed.kit_counts.get(kit) == low - 1

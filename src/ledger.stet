@@ -242,8 +242,6 @@ fn add_up(request: [Item]) -> Map<Number, Count> {
       (requested.get(number) else 0) == asked_for(number, request[..at])
     }
 
-    invariant every done in request[..at] { (requested.get(done.number) else 0) > 0 }
-
     requested[item.number] = plus(requested.get(item.number) else 0, item.quantity, item.number)
   }
 

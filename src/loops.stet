@@ -45,10 +45,6 @@ pub fn among(group: [Number], catalog: Catalog, machine: Machine) -> Set<Number>
 
   var newer = Map<Number, List<Number>>(), older = Map<Number, List<Number>>()
   for number in group {
-    invariant every from, found in newer {
-      every to in found { leads_to(from, to, catalog, machine) }
-    }
-
     invariant every to, found in older {
       every from in found { leads_to(from, to, catalog, machine) }
     }
@@ -70,6 +66,8 @@ pub fn among(group: [Number], catalog: Catalog, machine: Machine) -> Set<Number>
   before = reached(first, older)
   proof all_lead_on(after.keys(), after.size, first, newer, catalog, machine)
   proof all_lead_back(before.keys(), before.size, first, older, catalog, machine)
+
+  // Such a number leads to the first, which leads back to it.
   prove every number in after {
     if before.has(number) { leads_to(number, number, catalog, machine) }
   } by {

@@ -127,6 +127,13 @@ pub fn choose(notices: [Notice], machine: Machine) -> Ruling {
   if fitting.is_empty() { return :none_fits }
 
   leaders = fitting.filter(notice => not fitting.any(other => other.outranks(notice)))
+
+  // The leaders are just the top notices.
+  prove every leader in leaders { is_top(leader, notices, machine) }
+  prove every notice in notices {
+    if is_top(notice, notices, machine) { leaders.has(notice) }
+  }
+
   chosen = leaders.first() else panic("notices can't outrank each other in a circle")
   if not leaders.all(leader => leader.agrees_with(chosen)) { return :conflict(leaders) }
   :follow(chosen, fitting.filter(notice => not notice.agrees_with(chosen)))
