@@ -3,6 +3,8 @@ import ./items { Count, Item, Number, TooMany, plus, times }
 import ./kits { Kits, Supply }
 import ./routes { Routes }
 
+part ledger_rules
+
 // How many of a number it takes to replace an older one. A kit that replaces several different
 // numbers does so all at once, so their demands for it are shared.
 pub data Demand { from: Number, quantity: Count, is_shared: Bool }
@@ -22,14 +24,6 @@ pub type KitCounts = Map<Number, Count>
 // Has an entry for each number that the job needs, including those along the chains.
 pub type Ledger = Map<Number, Entry>
 
-// The least that covers what was asked and the separate demands together, and each shared demand.
-spec fn is_total(needed: Int, asked: Int, demands: [Demand]) -> Bool {
-  separate = asked + demands.sum(demand => if demand.is_shared { 0 } else { demand.quantity })
-  needed >= separate
-    and (every demand in demands { demand.quantity <= needed })
-    and (needed == separate or any demand in demands { demand.quantity == needed })
-}
-
 fn total_need(number: Number, asked: Count, demands: [Demand]) -> Count {
   claim if succeeds { is_total(result, asked, demands) and result >= asked }
 
@@ -43,24 +37,6 @@ fn total_need(number: Number, asked: Count, demands: [Demand]) -> Count {
   }
 
   max(separate, shared)
-}
-
-// A shortfall is multiplied by the notice's quantity, unless it shares a kit. Then it's first
-// divided among the kits. Of a kit that isn't sold, this only says that some are called for.
-spec fn is_due(
-  demand: Demand,
-  replacement: Item,
-  shortfall: Int,
-  routes: Routes,
-  kits: Kits,
-) -> Bool {
-  opaque
-  kit = replacement.number
-  if not demand.is_shared { return demand.quantity == shortfall * replacement.quantity }
-  if not routes.is_kit(kit) { return false }
-  if routes.by_number.get(kit) is not some(:sold) { return demand.quantity >= replacement.quantity }
-  demand.quantity
-    == shortfall.ceil_div(kits.takes_care_of(demand.from, kit, routes)) * replacement.quantity
 }
 
 // What it takes of one replacement to replace `count` of `from`.
@@ -126,16 +102,6 @@ fn kits_for(
   plus(used_up, times(sets, named.quantity, number), number)
 }
 
-pub spec fn brought_by_kits(number: Number, kits: Kits, ordered: KitCounts) -> Int {
-  kits.holding(number).sum(holder => (ordered.get(holder.kit) else 0) * holder.holds)
-}
-
-pub spec fn credits_kits(ledger: Ledger, routes: Routes, kits: Kits, ordered: KitCounts) -> Bool {
-  every number, entry in ledger {
-    routes.by_number.has(number) and entry.in_kits == brought_by_kits(number, kits, ordered)
-  }
-}
-
 fn count_in_kits(number: Number, kits: Kits, ordered: KitCounts) -> Count {
   claim if succeeds { result == brought_by_kits(number, kits, ordered) }
 
@@ -145,86 +111,6 @@ fn count_in_kits(number: Number, kits: Kits, ordered: KitCounts) -> Count {
   }
 
   total
-}
-
-// The ledger accounts for the whole job, if those kits are ordered.
-pub spec fn is_tally(
-  ledger: Ledger,
-  request: [Item],
-  routes: Routes,
-  kits: Kits,
-  ordered: KitCounts,
-) -> Bool {
-  opaque
-  credits_kits(ledger, routes, kits, ordered)
-    and (every item in request { ledger.has(item.number) })
-    and every number, entry in ledger {
-      adds_up(entry, number, request)
-        and are_called_for(entry.demands, number, ledger, routes, kits)
-        and every item in owed(entry, number, routes) {
-          ledger.get(item.number) is some(next)
-            and has_due(next.demands, item, number, entry.shortfall(), routes, kits)
-        }
-    }
-}
-
-spec fn asked_for(number: Number, request: [Item]) -> Int {
-  request.sum(item => if item.number == number { item.quantity } else { 0 })
-}
-
-spec fn adds_up(entry: Entry, number: Number, request: [Item]) -> Bool {
-  opaque
-  entry.asked == asked_for(number, request) and is_total(entry.needed, entry.asked, entry.demands)
-}
-
-// The replacements that an entry's shortfall has to reach.
-spec fn owed(entry: Entry, number: Number, routes: Routes) -> [Item] {
-  if entry.shortfall() > 0 and routes.by_number.get(number) is some(route) {
-    route.replacements()
-  } else {
-    []
-  }
-}
-
-spec fn has_due(
-  demands: [Demand],
-  replacement: Item,
-  from: Number,
-  shortfall: Int,
-  routes: Routes,
-  kits: Kits,
-) -> Bool {
-  any demand in demands {
-    demand.from == from
-      and demand.quantity > 0
-      and is_due(demand, replacement, shortfall, routes, kits)
-  }
-}
-
-// No demand is made up. Each comes from the shortfall of a number that this one replaces.
-spec fn are_called_for(
-  demands: [Demand],
-  number: Number,
-  ledger: Ledger,
-  routes: Routes,
-  kits: Kits,
-) -> Bool {
-  every demand in demands {
-    ledger.get(demand.from) is some(source) and is_called_for(demand, number, source, routes, kits)
-  }
-}
-
-spec fn is_called_for(
-  demand: Demand,
-  number: Number,
-  source: Entry,
-  routes: Routes,
-  kits: Kits,
-) -> Bool {
-  opaque
-  any item in owed(source, demand.from, routes) {
-    item.number == number and is_due(demand, item, source.shortfall(), routes, kits)
-  }
 }
 
 fn add_up(request: [Item]) -> Map<Number, Count> {
@@ -282,26 +168,6 @@ fn pass_on(
     prove is_called_for(demand, item.number, entry, routes, kits)
     waiting.get_or_insert(item.number, []).push(demand)
   }
-}
-
-// No demand is lost, and those that are new come from this entry.
-spec fn only_adds(
-  before: Waiting,
-  after: Waiting,
-  from: Number,
-  entry: Entry,
-  routes: Routes,
-  kits: Kits,
-) -> Bool {
-  (every number, demands in before {
-    after.has(number) and every demand in demands { after[number].has(demand) }
-  })
-    and every number, demands in after {
-      every demand in demands {
-        (before.has(number) and before[number].has(demand))
-          or (demand.from == from and is_called_for(demand, number, entry, routes, kits))
-      }
-    }
 }
 
 // Only what the ordered kits lack is passed on along a chain.

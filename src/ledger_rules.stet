@@ -1,0 +1,138 @@
+// What it means for a ledger to be right. Only claims use these.
+part of ledger
+
+// The ledger accounts for the whole job, if those kits are ordered.
+pub spec fn is_tally(
+  ledger: Ledger,
+  request: [Item],
+  routes: Routes,
+  kits: Kits,
+  ordered: KitCounts,
+) -> Bool {
+  opaque
+  credits_kits(ledger, routes, kits, ordered)
+    and (every item in request { ledger.has(item.number) })
+    and every number, entry in ledger {
+      adds_up(entry, number, request)
+        and are_called_for(entry.demands, number, ledger, routes, kits)
+        and every item in owed(entry, number, routes) {
+          ledger.get(item.number) is some(next)
+            and has_due(next.demands, item, number, entry.shortfall(), routes, kits)
+        }
+    }
+}
+
+pub spec fn credits_kits(ledger: Ledger, routes: Routes, kits: Kits, ordered: KitCounts) -> Bool {
+  every number, entry in ledger {
+    routes.by_number.has(number) and entry.in_kits == brought_by_kits(number, kits, ordered)
+  }
+}
+
+pub spec fn brought_by_kits(number: Number, kits: Kits, ordered: KitCounts) -> Int {
+  kits.holding(number).sum(holder => (ordered.get(holder.kit) else 0) * holder.holds)
+}
+
+spec fn adds_up(entry: Entry, number: Number, request: [Item]) -> Bool {
+  opaque
+  entry.asked == asked_for(number, request) and is_total(entry.needed, entry.asked, entry.demands)
+}
+
+spec fn asked_for(number: Number, request: [Item]) -> Int {
+  request.sum(item => if item.number == number { item.quantity } else { 0 })
+}
+
+// The least that covers what was asked and the separate demands together, and each shared demand.
+spec fn is_total(needed: Int, asked: Int, demands: [Demand]) -> Bool {
+  separate = asked + demands.sum(demand => if demand.is_shared { 0 } else { demand.quantity })
+  needed >= separate
+    and (every demand in demands { demand.quantity <= needed })
+    and (needed == separate or any demand in demands { demand.quantity == needed })
+}
+
+// The replacements that an entry's shortfall has to reach.
+spec fn owed(entry: Entry, number: Number, routes: Routes) -> [Item] {
+  if entry.shortfall() > 0 and routes.by_number.get(number) is some(route) {
+    route.replacements()
+  } else {
+    []
+  }
+}
+
+spec fn has_due(
+  demands: [Demand],
+  replacement: Item,
+  from: Number,
+  shortfall: Int,
+  routes: Routes,
+  kits: Kits,
+) -> Bool {
+  any demand in demands {
+    demand.from == from
+      and demand.quantity > 0
+      and is_due(demand, replacement, shortfall, routes, kits)
+  }
+}
+
+// A shortfall is multiplied by the notice's quantity, unless it shares a kit. Then it's first
+// divided among the kits. Of a kit that isn't sold, this only says that some are called for.
+spec fn is_due(
+  demand: Demand,
+  replacement: Item,
+  shortfall: Int,
+  routes: Routes,
+  kits: Kits,
+) -> Bool {
+  opaque
+  kit = replacement.number
+  if not demand.is_shared { return demand.quantity == shortfall * replacement.quantity }
+  if not routes.is_kit(kit) { return false }
+  if routes.by_number.get(kit) is not some(:sold) { return demand.quantity >= replacement.quantity }
+  demand.quantity
+    == shortfall.ceil_div(kits.takes_care_of(demand.from, kit, routes)) * replacement.quantity
+}
+
+// No demand is made up. Each comes from the shortfall of a number that this one replaces.
+spec fn are_called_for(
+  demands: [Demand],
+  number: Number,
+  ledger: Ledger,
+  routes: Routes,
+  kits: Kits,
+) -> Bool {
+  every demand in demands {
+    ledger.get(demand.from) is some(source) and is_called_for(demand, number, source, routes, kits)
+  }
+}
+
+spec fn is_called_for(
+  demand: Demand,
+  number: Number,
+  source: Entry,
+  routes: Routes,
+  kits: Kits,
+) -> Bool {
+  opaque
+  any item in owed(source, demand.from, routes) {
+    item.number == number and is_due(demand, item, source.shortfall(), routes, kits)
+  }
+}
+
+// No demand is lost, and those that are new come from this entry.
+spec fn only_adds(
+  before: Waiting,
+  after: Waiting,
+  from: Number,
+  entry: Entry,
+  routes: Routes,
+  kits: Kits,
+) -> Bool {
+  (every number, demands in before {
+    after.has(number) and every demand in demands { after[number].has(demand) }
+  })
+    and every number, demands in after {
+      every demand in demands {
+        (before.has(number) and before[number].has(demand))
+          or (demand.from == from and is_called_for(demand, number, entry, routes, kits))
+      }
+    }
+}
