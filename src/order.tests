@@ -72,6 +72,18 @@ test "a kit that only goes along with a replacement isn't shared" {
   expect ordered(catalog.replace("SCREW:4", "A, B"), "A B") == "MOUNT:1 P:1 Q:1"
 }
 
+test "a kit beside a replacement is shared if a later kit lists the parts" {
+  catalog = """
+    part P
+    kit OLD | holds SCREW | discontinued
+    kit NEW | holds A:2, B
+    notice 1 | A -> P, OLD
+    notice 2 | B -> P, OLD
+    notice 3 | OLD -> NEW
+    """
+  expect ordered(catalog, "A:2 B") == "NEW:1 P:3"
+}
+
 test "a shared kit may itself be replaced" {
   catalog = """
     part P
@@ -141,6 +153,19 @@ test "an old kit that's replaced by its own contents isn't counted twice inside 
 
   // One that holds too few of its replacement still counts as itself.
   expect ordered("{catalog} BAG:2", "SERVICE OLD") == "SERVICE:1"
+}
+
+test "a kit that's broken up brings each of its parts once, under any of their numbers" {
+  catalog = """
+    part B
+    kit OLD | holds A, OLD-B:2 | discontinued
+    kit SERVICE | holds OLD:2
+    notice 1 | A -> OLD
+    notice 2 | OLD -> B:2
+    notice 3 | OLD-B -> B
+    """
+  expect ordered(catalog, "SERVICE A:2 B:4") == "SERVICE:1"
+  expect ordered(catalog, "SERVICE OLD:3") == "B:2 SERVICE:1"
 }
 
 test "a kit that's broken up may hold others that are" {
@@ -219,6 +244,19 @@ test "an earlier number has the contents of the first kit on its chain" {
     {pump_notices}
     """
   expect ordered(catalog, "SERVICE PUMP SEAL G:5") == "G:4 SERVICE:1"
+}
+
+test "an earlier number inside a kit has its own count of a part, even midway along a chain" {
+  catalog = """
+    kit K-3 | holds PUMP:2, SEAL | discontinued
+    kit K-4 | holds PUMP:4, SEAL
+    kit SERVICE | holds {each("K-1", "K-2", "K-3")}
+    notice 4 | K-2 -> K-3
+    notice 5 | K-3 -> K-4
+    {pump_notices}
+    """
+  expect ordered(catalog, "SERVICE PUMP:2") == "SERVICE:1"
+  expect ordered(catalog, "SERVICE PUMP:3") == "K-4:1 SERVICE:1"
 }
 
 test "the parts of an earlier number inside a kit can show that kit's earlier number" {
