@@ -7,7 +7,8 @@
   OLD holds some of its replacements but not all, then an OLD inside another kit counts as an OLD,
   and the GASKET in it also counts toward replacing a second one.
 - **If a job asks for a kit under two of its numbers, as in `K-1 K-2`, is one kit enough?** Taken as
-  yes, as for different parts that one kit replaces, and the order says that it's shared.
+  yes, as for different parts that one kit replaces, and the order says that it's shared. That's so
+  too if two notices each bring a mounting kit along, under different numbers.
 - **What if an earlier number of a kit would hold itself,** as when the kit lists a later number on
   the chain? Such a line would be refused in a catalog. The number is still counted as a kit, but
   where a kit lists it, it brings only what its own chains replace, and no extras.

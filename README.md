@@ -82,18 +82,39 @@ NOTES.md has the finer rules.
 
 ## What's proved, and what's tested
 
-These are proved of the order that's worked out, for every catalog and job:
+**Proved** of the order that's worked out, for every catalog and job. Each says where it stops.
 
 - Each notice that's followed is filed under that part, and fits the machine. No notice that fits
-  outranks it. The comparison of serial numbers, and the ranking itself, are only tested.
+  ranks above it by the rule above, and all the top notices agree with it. Splitting a serial into
+  the letters and numbers that are compared is only tested.
+- Top notices that disagree are always a conflict, and a conflict has just the top notices, two of
+  which disagree. A number in a loop does lead back to itself on this machine. A dead end isn't sold,
+  and has no notice that fits. Which notices are shown for a loop is only tested.
 - Everything on the order is sold, and has no notice that fits the machine.
-- A number with a `part` or `kit` line is never taken for another kit's earlier number.
+- Nothing goes missing. All that's asked for is needed. Whatever the ordered kits lack of a needed
+  number is ordered in full, even if it's a kit, or is listed as unresolved, or is passed on to each
+  of its replacements. The order is complete just when nothing is short at the end of a chain.
+- A shortfall is passed on to a loose part times the notice's quantity, and every need comes from
+  the job or from such a shortfall. It's only tested that none is passed on twice, which needs share
+  a kit, and how many of a part a kit takes care of.
 - A loose part is bought for exactly what the job needs beyond what the ordered kits bring. Working
-  out that need, and what each kit brings, is only tested.
-- If the job is short of a number whose chain stops at something that can't be ordered, that number
-  is listed as unresolved.
+  out what each kit brings is only tested.
+- With one fewer of any ordered kit, and at least as many of the others, the job ran short of a kit,
+  or shorter of a part that can't be ordered. So no kit is spare, provided that more kits never leave
+  a job shorter, which is only tested.
+- A number with a `part` or `kit` line is never taken for another kit's earlier number.
 
-The rest is only tested: reading the catalog, finding loops, conflicts and the earlier numbers of
-kits, that there are enough kits and none to spare, the printed text, and that the program finishes
-without a crash. The tests compare generated catalogs with slow models, and run a chain of 100,000
-notices and a job of 1,000 parts. Quantities are checked for overflow at run time.
+**Checked on every run.** Quantities don't overflow, and each number is worked out before those that
+replace it, so no loop was missed. The proofs rely on both. If either fails, no order is printed.
+
+**Only tested,** on generated catalogs and against slow models:
+
+- When the boxes are opened, the job has its parts and no kit to spare. Those catalogs have kits that
+  are asked for, packed in others, replaced by ones with other contents, or broken up. They don't
+  have the cases of the first open question in NOTES.md, where the boxes may be short.
+- The printed quantities, chains and problems agree with the catalog and the order, and so do the
+  INCOMPLETE heading and the exit code.
+- Finding the earlier numbers of kits.
+
+Reading the catalog, the warnings, and that the program finishes without a crash are only tested too.
+The largest tests run a chain of 100,000 notices and a job of 1,000 parts.
