@@ -377,6 +377,20 @@ test "a part that's replaced by a kit still counts in other kits, if that kit ho
   expect ordered("{catalog} BETTER-V", "K V") == "K:1 UPGRADE:1"
 }
 
+test "a part that's still sold counts if its replacement holds it in a bag, or a later kit does" {
+  catalog = """
+    part G
+    kit BAG | holds G
+    kit K | holds BAG:2
+    kit OLD | holds SCREW | discontinued
+    kit SERVICE | holds G
+    notice 1 | G -> {each("K", "OLD")} | models W1
+    notice 2 | OLD -> K
+    """
+  expect ordered(catalog, "G:2") == "K:1"
+  expect ordered(catalog, "SERVICE G") == "SERVICE:1"
+}
+
 // Any number may be a kit, and may be replaced by any of the later ones.
 fn draw_tangle(edit rng: random.Rng, numbers: [Text]) -> Text {
   by_size = rng.sample(numbers, numbers.size)
