@@ -80,6 +80,7 @@ fn Maker.add_part(edit self, edit rng: random.Rng, part: Text) {
     }
 
     @announce(edit rng, part, replacements)
+    if rng.chance(0.5) and @comes_in_a_kit_after(part, part) { @lines.push("part {part}") }
   } else if rng.chance(0.6) {
     @sold_loose.add(part)
     @lines.push("part {part}")
@@ -91,6 +92,13 @@ fn Maker.add_part(edit self, edit rng: random.Rng, part: Text) {
       :conflict => ["part {part}", "notice 1 | {part} -> GLUE", "notice 2 | {part} -> GLUE:2"]
     }
   }
+}
+
+// Whether any kit that replaces `replaced` in turn has `number` somewhere in its box.
+fn Maker.comes_in_a_kit_after(self, replaced: Text, number: Text) -> Bool {
+  @kits_after(replaced).any(kit => {
+    @boxes[kit].any(item => closure(item.number, @boxes).has_any(Set.of([number, "OLD-{number}"])))
+  })
 }
 
 fn Maker.lists(self, kit: Text, number: Text) -> Bool {
