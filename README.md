@@ -59,7 +59,8 @@ lines that begin with `#`, are skipped. A mistake is refused with its line numbe
   left and right hinges may, ask for `KIT:2`.
 - A kit that lists an old number holds the new part, along notices that swap one loose part for one
   other. But a part that's still sold, and is replaced only on some machines, is in the box as
-  listed. It's then no use on those machines, unless its replacement is a kit that lists it too.
+  listed. It's then no use on those machines, unless its replacement is a kit that holds it too, or
+  is replaced in turn by one that does. There it may be in a kit inside the kit.
 
 A number with no `part` or `kit` line may be an old kit or an old loose part, and one rule decides.
 Suppose that a kit holds two or more different parts whose chains, on this machine, first meet at

@@ -145,22 +145,44 @@ fn renumbered(listed: Number, routes: Routes) -> Number {
   number
 }
 
-// A kit is the same box for everyone. If a part in it is still sold, and is replaced only on some
-// machines, the box has that very part, which is no use on those machines. The exception is a part
-// that its own replacement holds too.
-fn is_for_other_machines(listed: Number, routes: Routes) -> Bool {
-  catalog = routes.catalog
-  var number = listed
-  while routes.by_number[number] is :replaced(notice, _) {
-    if catalog.sells(number) and notice.limit_count() > 0 {
-      inside = notice.replacements.flat_map(item => copy routes.contents(item.number))
-      return not inside.any(item => renumbered(item.number, routes) == number)
-    }
+// A standard part is still sold, and is replaced only on some machines, of which this is one.
+fn is_standard(number: Number, routes: Routes) -> Bool {
+  routes.by_number[number] is :replaced(notice, _)
+    and notice.limit_count() > 0
+    and routes.catalog.sells(number)
+}
 
-    number = next_number(number, routes) else break
+// A kit is the same box for everyone, so it has a standard part itself, and not what replaces it.
+fn as_boxed(listed: Number, routes: Routes) -> Number {
+  var number = listed
+  while not is_standard(number, routes) and next_number(number, routes) is some(next) {
+    number = next
   }
 
-  false
+  number
+}
+
+// A standard part is no use on this machine, unless its own replacement holds it too.
+fn is_for_other_machines(listed: Number, routes: Routes) -> Bool {
+  part = as_boxed(listed, routes)
+  is_standard(part, routes) and not held_by_later_kits(part, routes).has(part)
+}
+
+// All that's in the kits that replace a number in turn, and in the kits inside those.
+fn held_by_later_kits(number: Number, routes: Routes) -> Set<Number> {
+  later = graph.reachable(kits_replacing(number, routes), kit => kits_replacing(kit, routes))
+  outermost = later.keys().flat_map(kit => listed_in(kit, routes))
+  inside = graph.reachable(outermost, kit => listed_in(kit, routes))
+  Set.of(inside.map(listed => as_boxed(listed, routes)))
+}
+
+fn kits_replacing(number: Number, routes: Routes) -> List<Number> {
+  replacements = routes.by_number[number].replacements().map(item => item.number)
+  replacements.filter(next => routes.is_kit(next))
+}
+
+fn listed_in(kit: Number, routes: Routes) -> List<Number> {
+  routes.contents(kit).map(item => item.number)
 }
 
 // How many of a part that it replaces one kit takes care of: as many as it holds, or else one.
