@@ -391,6 +391,19 @@ test "a part that's still sold counts if its replacement holds it in a bag, or a
   expect ordered(catalog, "SERVICE G") == "SERVICE:1"
 }
 
+test "a kit with both the standard part and the special one has only one that this machine takes" {
+  catalog = """
+    part G
+    notice 1 | G -> HOT | models W1
+    notice 2 | HOT -> K
+    kit K | holds
+    """
+  expect ordered("{catalog} G, HOT", each("G:2", "HOT:2")) == "K:2"
+
+  // A kit that replaces HOT and has only G shows that G is of use.
+  expect ordered("{catalog} G:2", "G:2") == "K:1"
+}
+
 // Any number may be a kit, and may be replaced by any of the later ones.
 fn draw_tangle(edit rng: random.Rng, numbers: [Text]) -> Text {
   by_size = rng.sample(numbers, numbers.size)
