@@ -94,6 +94,17 @@ fn Maker.add_part(edit self, edit rng: random.Rng, part: Text) {
   }
 }
 
+// SPECIAL is sold loose, or is replaced by a kit that holds it, and may hold STANDARD as well.
+fn Maker.add_special(edit self, edit rng: random.Rng) {
+  kits = @boxes.keys().filter(kit => not @made_of.has(kit) and closure(kit, @boxes).has("SPECIAL"))
+  if rng.chance(0.5) and rng.choice(kits) is some(kit) {
+    @kit_for["SPECIAL"] = kit
+    @announce(edit rng, "SPECIAL", [Item { number: kit }])
+  } else {
+    @sold_loose.add("SPECIAL")
+  }
+}
+
 // Whether any kit that replaces `replaced` in turn has `number` somewhere in its box.
 fn Maker.comes_in_a_kit_after(self, replaced: Text, number: Text) -> Bool {
   @kits_after(replaced).any(kit => {
@@ -111,11 +122,11 @@ pub fn draw_maker(edit rng: random.Rng) -> Maker {
   upgrade = Followed { id: "N", replacements: [Item { number: "SPECIAL" }] }
   maker.add_notice("STANDARD", upgrade, "| {for_washer(edit rng)}")
   maker.made_of["STANDARD"] = upgrade.replacements
-  maker.sold_loose.add("SPECIAL")
 
   parts = List.filled_by(4, i => "P{i}")
   maker.add_kits(edit rng, parts + ["OLD-P0", "OLD-P1", "STANDARD", "SPECIAL"])
   for part in parts { maker.add_part(edit rng, part) }
+  maker.add_special(edit rng)
 
   // Any kits among these only go along with the loose part.
   for assembly in ["A0", "A1"] {
