@@ -34,6 +34,8 @@
   in the older kits inside it. If it holds none, it takes care of as many as the kit before it.
 - An old kit inside another kit has its own contents, and not those of the kit that replaces it.
   If it holds all that replaces it, as when it's broken up, it counts only as its contents.
+- If a part that's still sold is swapped on this machine for one that a kit replaces, and that kit
+  lists the first part and not the second, then in that kit the first counts as the second.
 - A kit is shared if it's the whole replacement or lists the part. One that only goes along with a
   replacement, as in `A -> P, MOUNT-KIT`, isn't shared.
 - In the rule for a kit's earlier numbers, what a kit holds or lists includes what's in the kits

@@ -33,7 +33,7 @@ pub fn Kits.unpack(routes: Routes) -> Kits {
     leading_here = graph.reachable([kit], number => older.get(number) else [])
     var all: Stock = Map()
     for item in routes.contents(kit) {
-      if leading_here.has(item.number) or not is_for_other_machines(item.number, routes) {
+      if is_of_use(item.number, leading_here, routes) {
         if emptied.has(item.number) {
           add_each(edit all, contents[item.number].replaced, item.quantity)
         } else {
@@ -163,9 +163,19 @@ fn as_boxed(listed: Number, routes: Routes) -> Number {
 }
 
 // A standard part is no use on this machine, unless its own replacement holds it too.
-fn is_for_other_machines(listed: Number, routes: Routes) -> Bool {
+// `leading_here` has the numbers whose chains lead to the kit that lists it.
+fn is_of_use(listed: Number, leading_here: Set<Number>, routes: Routes) -> Bool {
   part = as_boxed(listed, routes)
-  is_standard(part, routes) and not held_by_later_kits(part, routes).has(part)
+  if not is_standard(part, routes) { return true }
+
+  special = renumbered(part, routes)
+  if special == part {
+    return leading_here.has(part) or held_by_later_kits(part, routes).has(part)
+  }
+
+  // A kit that replaces the special part may do so with the standard one, unless it has both.
+  leading_here.has(part) and held_by_later_kits(special, routes)
+    .all(other => { other == part or renumbered(other, routes) != special })
 }
 
 // All that's in the kits that replace a number in turn, and in the kits inside those.
