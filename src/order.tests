@@ -404,6 +404,21 @@ test "a kit with both the standard part and the special one has only one that th
   expect ordered("{catalog} G:2", "G:2") == "K:1"
 }
 
+test "a standard kit inside another still brings the parts that this machine's kit has too" {
+  catalog = """
+    kit STANDARD | holds {each("PUMP", "OLD")}, SEAL
+    kit OLD | holds PUMP | discontinued
+    kit HOT | holds PUMP, HOT-SEAL
+    kit SERVICE | holds STANDARD
+    notice 1 | PUMP -> {each("STANDARD", "OLD")}
+    notice 2 | SEAL -> STANDARD
+    notice 3 | OLD -> STANDARD
+    notice 4 | STANDARD -> HOT | models W1
+    """
+  expect ordered(catalog, "SERVICE PUMP") == "SERVICE:1"
+  expect ordered(catalog, "SERVICE {each("PUMP:2", "SEAL", "STANDARD")}") == "HOT:1 SERVICE:1"
+}
+
 // Any number may be a kit, and may be replaced by any of the later ones.
 fn draw_tangle(edit rng: random.Rng, numbers: [Text]) -> Text {
   by_size = rng.sample(numbers, numbers.size)
