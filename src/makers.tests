@@ -16,6 +16,7 @@ pub data Maker {
   kit_for: Map<Text, Text> = Map(),  // the kit that replaces a part or an older kit
   made_of: Lists = Map(),            // the numbers that are replaced by several, or by a loose part
   sold_loose: Set<Text> = Set(),
+  standard_kits: Set<Text> = Set(),  // still sold, and replaced only on some machines
   notices: Map<Text, Followed> = Map(),
   faults: Map<Text, Fault> = Map(),
 }
@@ -47,8 +48,14 @@ fn Maker.add_kits(edit self, edit rng: random.Rng, parts: [Text]) {
     var line = "kit {kit} | holds {written(@boxes[kit])}"
     if rng.chance(0.5) and rng.choice(by_age[at + 1..]) is some(newer) {
       @kit_for[kit] = newer
-      @announce(edit rng, kit, [Item { number: newer }])
-      line += " | discontinued"
+      replacements: List<Item> = [Item { number: newer }]
+      if rng.chance(0.4) and @can_be_standard(kit) {
+        @standard_kits.add(kit)
+        @add_notice(kit, Followed { id: "N-{kit}", replacements }, "| {for_washer(edit rng)}")
+      } else {
+        @announce(edit rng, kit, replacements)
+        line += " | discontinued"
+      }
     } else if rng.chance(0.3) and @can_break_up(kit) {
       @made_of[kit] = @boxes[kit]
       @announce(edit rng, kit, @boxes[kit])
@@ -59,10 +66,20 @@ fn Maker.add_kits(edit self, edit rng: random.Rng, parts: [Text]) {
   }
 }
 
+// The model opens a kit that holds its own replacement, and takes that replacement to be of use.
+fn Maker.can_be_standard(self, kit: Text) -> Bool {
+  not @made_of.keys().any(broken => @boxes.has(broken) and @lists(broken, kit))
+    and not @boxes.keys()
+      .any(older => @kits_after(older).has(kit) and closure(older, @boxes).has(kit))
+}
+
 // The model doesn't share loose parts among the numbers that lead to a kit. And a kit that lacks
-// some of its replacements, as one with STANDARD does, is an open question in NOTES.md.
+// some of its replacements, as one with a standard part or kit does, is an open question in
+// NOTES.md.
 fn Maker.can_break_up(self, kit: Text) -> Bool {
-  @boxes[kit].size > 1 and not @kit_for.values().has(kit) and not @lists(kit, "STANDARD")
+  @boxes[kit].size > 1
+    and not @kit_for.values().has(kit)
+    and not @boxes[kit].any(item => item.number == "STANDARD" or @standard_kits.has(item.number))
 }
 
 // A part is replaced by a kit, which mostly holds it, or is sold loose, or can't be ordered.
@@ -153,12 +170,26 @@ fn Maker.kits_after(self, number: Text) -> List<Text> {
 pub fn Maker.count(self, pile: [Item], worth: Counts) -> Int {
   pile.sum(item => {
     number = item.number.trim_prefix("OLD-")
-    item.quantity * (worth.get(number) else @count(@boxes.get(number) else [], worth))
+    item.quantity * (worth.get(number) else @count_inside(number, worth))
   })
 }
 
+// Of the numbers that a standard kit replaces, the washer takes those that a later kit has too.
+fn Maker.count_inside(self, kit: Text, worth: Counts) -> Int {
+  list = @boxes.get(kit) else return 0
+  if not @is_no_use(kit) { return @count(list, worth) }
+  @count(list, worth.filter((number, _) => {
+    not @kits_after(number).has(kit) or @comes_in_a_kit_after(kit, number)
+  }))
+}
+
+fn Maker.is_no_use(self, kit: Text) -> Bool {
+  @standard_kits.has(kit) and not @comes_in_a_kit_after(kit, kit)
+}
+
 // How many of `wanted` each number on its chain is good for. A kit that holds none is as good as
-// what came before it, and one that holds its own replacement is good only for its contents.
+// what came before it, and one that's no use or holds its own replacement is good only for its
+// contents.
 pub fn Maker.worth(self, wanted: Text) -> Counts {
   chain = [wanted] + @kits_after(wanted)
   var worth: Counts = Map.of(chain, number => (number, 0)), latest = 1
@@ -166,7 +197,7 @@ pub fn Maker.worth(self, wanted: Text) -> Counts {
     inside = @count(@boxes.get(number) else [], worth)
     if inside > 0 { latest = inside }
     worth[number] = latest
-    if @kits_after(number).any(kit => closure(number, @boxes).has(kit)) {
+    if @is_no_use(number) or @kits_after(number).any(kit => closure(number, @boxes).has(kit)) {
       worth.swap_remove(number)
     }
   }
