@@ -36,6 +36,8 @@
   If it holds all that replaces it, as when it's broken up, it counts only as its contents.
 - If a part that's still sold is swapped on this machine for one that a kit replaces, and that kit
   lists the first part and not the second, then in that kit the first counts as the second.
+- A kit that's still sold, and is replaced only on some machines, still brings its parts inside
+  another kit. But one that it replaces counts only if a later kit holds that part too.
 - A kit is shared if it's the whole replacement or lists the part. One that only goes along with a
   replacement, as in `A -> P, MOUNT-KIT`, isn't shared.
 - In the rule for a kit's earlier numbers, what a kit holds or lists includes what's in the kits

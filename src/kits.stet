@@ -33,12 +33,12 @@ pub fn Kits.unpack(routes: Routes) -> Kits {
     leading_here = graph.reachable([kit], number => older.get(number) else [])
     var all: Stock = Map()
     for item in routes.contents(kit) {
-      if is_of_use(item.number, leading_here, routes) {
-        if emptied.has(item.number) {
-          add_each(edit all, contents[item.number].replaced, item.quantity)
-        } else {
-          add(edit all, renumbered(item.number, routes), item.quantity)
-        }
+      if not is_of_use(item.number, leading_here, routes) {
+        add_each(edit all, salvaged(item.number, contents, routes), item.quantity)
+      } else if emptied.has(item.number) {
+        add_each(edit all, contents[item.number].replaced, item.quantity)
+      } else {
+        add(edit all, renumbered(item.number, routes), item.quantity)
       }
 
       if contents.get(item.number) is some(inner) {
@@ -81,7 +81,7 @@ fn add(edit stock: Stock, number: Number, count: Count) {
   stock[number] = plus(stock.get(number) else 0, count, number)
 }
 
-fn add_each(edit stock: Stock, inside: Stock, boxes: Quantity) {
+fn add_each(edit stock: Stock, inside: Stock, boxes: Count) {
   for number, count in inside { add(edit stock, number, times(count, boxes, number)) }
 }
 
@@ -176,6 +176,23 @@ fn is_of_use(listed: Number, leading_here: Set<Number>, routes: Routes) -> Bool 
   // A kit that replaces the special part may do so with the standard one, unless it has both.
   leading_here.has(part) and held_by_later_kits(special, routes)
     .all(other => { other == part or renumbered(other, routes) != special })
+}
+
+// A standard kit that's no use as a whole still has its parts. Of those that it replaces, this
+// machine takes the ones that a later kit holds too.
+fn salvaged(standard: Number, contents: Map<Number, Contents>, routes: Routes) -> Stock {
+  if not contents.has(standard) { return Map() }
+
+  later = held_by_later_kits(standard, routes)
+  var stock = copy contents[standard].replaced
+  outermost_first = contents.keys().reversed()
+  for kit in outermost_first {
+    if not later.has(kit) and stock.swap_remove(kit) is some(boxes) {
+      add_each(edit stock, contents[kit].replaced, boxes)
+    }
+  }
+
+  stock.filter((number, _) => later.has(number))
 }
 
 // All that's in the kits that replace a number in turn, and in the kits inside those.
