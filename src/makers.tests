@@ -192,14 +192,15 @@ fn Maker.is_no_use(self, kit: Text) -> Bool {
 // contents.
 pub fn Maker.worth(self, wanted: Text) -> Counts {
   chain = [wanted] + @kits_after(wanted)
-  var worth: Counts = Map.of(chain, number => (number, 0)), latest = 1
+  whole = chain.filter(number => {
+    not @is_no_use(number) and not @kits_after(number).any(kit => closure(number, @boxes).has(kit))
+  })
+
+  var worth: Counts = Map.of(whole, number => (number, 0)), latest = 1
   for number in chain {
     inside = @count(@boxes.get(number) else [], worth)
     if inside > 0 { latest = inside }
-    worth[number] = latest
-    if @is_no_use(number) or @kits_after(number).any(kit => closure(number, @boxes).has(kit)) {
-      worth.swap_remove(number)
-    }
+    if whole.has(number) { worth[number] = latest }
   }
 
   worth

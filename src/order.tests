@@ -180,6 +180,20 @@ test "a kit that's broken up may hold others that are" {
   expect ordered(catalog, "SERVICE OLD:2") == "B:6 SERVICE:1"
 }
 
+test "a kit that holds its own replacement is opened inside an older kit too" {
+  catalog = """
+    kit FIRST | holds THIRD:3 | discontinued
+    kit SECOND | holds SCREW | discontinued
+    kit THIRD | holds A, LAST | discontinued
+    kit LAST | holds SECOND:2
+    notice 1 | A -> FIRST
+    notice 2 | FIRST -> SECOND
+    notice 3 | SECOND -> THIRD
+    notice 4 | THIRD -> LAST
+    """
+  expect ordered(catalog, "A:9") == "LAST:2"
+}
+
 // This is an open question in NOTES.md.
 test "a notice that replaces a kit with several numbers is taken at its word" {
   catalog = """
