@@ -194,19 +194,37 @@ test "a kit that holds its own replacement is opened inside an older kit too" {
   expect ordered(catalog, "A:9") == "LAST:2"
 }
 
+// The notice for OLD is left unfinished.
+const old_kit = """
+  part GASKET
+  kit MOUNT | holds SCREW
+  kit OLD | holds A:4, GASKET | discontinued
+  kit HALF | holds A:2
+  kit SINGLE | holds A
+  kit BIG | holds A:8
+  kit SERVICE | holds OLD
+  notice 1 | A -> OLD
+  notice 2 | OLD ->
+  """
+
+test "if a kit is replaced by several things, it's the new kits' lists that count" {
+  expect ordered("{old_kit} HALF, GASKET", "A:4") == "GASKET:2 HALF:2"
+  expect ordered("{old_kit} BIG, MOUNT", "A:8") == "BIG:1 MOUNT:1"
+  expect ordered("{old_kit} SINGLE:2", "A:4") == "SINGLE:4"
+  expect ordered("{old_kit} HALF, SINGLE", "A:4") == "HALF:2 SINGLE:2"
+  expect ordered("{old_kit} HALF, GASKET", "SERVICE A:8") == "GASKET:1 HALF:2 SERVICE:1"
+  expect ordered("{old_kit} BIG, GASKET\nnotice 3 | BIG -> HALF", "A:4") == "GASKET:2 HALF:2"
+}
+
+test "a kit that takes over an old kit's parts is shared, even if something goes along with it" {
+  expect ordered("{old_kit} BIG, GASKET", "A BIG") == "BIG:1 GASKET:1"
+  expect ordered("{old_kit} BIG, MOUNT", "A MOUNT") == "BIG:1 MOUNT:2"
+}
+
 // This is an open question in NOTES.md.
-test "a notice that replaces a kit with several numbers is taken at its word" {
-  catalog = """
-    part GASKET
-    kit OLD | holds A:4, GASKET | discontinued
-    kit NEW | holds A:2
-    kit SERVICE | holds OLD
-    notice 1 | A -> OLD
-    notice 2 | OLD -> NEW, GASKET
-    """
-  expect ordered(catalog, "A:4") == "GASKET:1 NEW:1"
-  expect ordered(catalog, "SERVICE OLD") == "SERVICE:1"
-  expect ordered(catalog, "SERVICE OLD:2") == "NEW:1 SERVICE:1"
+test "an old kit that holds some of its replacements counts as itself, and brings those too" {
+  expect ordered("{old_kit} HALF, GASKET", "SERVICE OLD") == "SERVICE:1"
+  expect ordered("{old_kit} HALF, GASKET", "SERVICE OLD:2") == "HALF:1 SERVICE:1"
 }
 
 // Both parts of the kit K-2 lead to K-1, which has no line.
