@@ -48,12 +48,9 @@ fn Maker.add_kits(edit self, edit rng: random.Rng, parts: [Text]) {
     var line = "kit {kit} | holds {written(@boxes[kit])}"
     if rng.chance(0.5) and rng.choice(by_age[at + 1..]) is some(newer) {
       @kit_for[kit] = newer
-      replacements: List<Item> = [Item { number: newer }]
       if rng.chance(0.4) and @can_be_standard(kit) {
         @standard_kits.add(kit)
-        @add_notice(kit, Followed { id: "N-{kit}", replacements }, "| {for_washer(edit rng)}")
       } else {
-        @announce(edit rng, kit, replacements)
         line += " | discontinued"
       }
     } else if rng.chance(0.3) and @can_break_up(kit) {
@@ -64,6 +61,33 @@ fn Maker.add_kits(edit self, edit rng: random.Rng, parts: [Text]) {
 
     @lines.push(line)
   }
+}
+
+// Something else may go along with the newer kit.
+fn Maker.announce_newer_kit(edit self, edit rng: random.Rng, kit: Text) {
+  var replacements: List<Item> = [Item { number: @kit_for.get(kit) else return }]
+  if rng.chance(0.4) and @can_add_glue(kit) { replacements.push(Item { number: "GLUE" }) }
+  if @standard_kits.has(kit) {
+    @add_notice(kit, Followed { id: "N-{kit}", replacements }, "| {for_washer(edit rng)}")
+  } else {
+    @announce(edit rng, kit, replacements)
+  }
+}
+
+// A later kit has to hold something that leads to this one, or it would only go along with the
+// glue. The other two conditions leave out the first open question in NOTES.md.
+fn Maker.can_add_glue(self, kit: Text) -> Bool {
+  earlier = [kit] + @kit_for.keys().filter(number => @kits_after(number).has(kit))
+  later = @kits_after(kit)
+  later.any(newer => @count(@boxes[newer], Map.of(earlier, number => (number, 1))) > 0)
+    and not earlier.any(older => closure(older, @boxes).has_any(Set.of(later)))
+    and later.all(newer => not @kit_for.has(newer) or not @is_an_extra(newer))
+}
+
+fn Maker.is_an_extra(self, kit: Text) -> Bool {
+  @boxes.keys().any(outer => {
+    outer != kit and closure(outer, @boxes).has(kit) and not @kits_after(kit).has(outer)
+  })
 }
 
 // The model opens a kit that holds its own replacement, and takes that replacement to be of use.
@@ -144,6 +168,7 @@ pub fn draw_maker(edit rng: random.Rng) -> Maker {
   maker.add_kits(edit rng, parts + ["OLD-P0", "OLD-P1", "STANDARD", "SPECIAL"])
   for part in parts { maker.add_part(edit rng, part) }
   maker.add_special(edit rng)
+  for kit in maker.boxes.keys() { maker.announce_newer_kit(edit rng, kit) }
 
   // Any kits among these only go along with the loose part.
   for assembly in ["A0", "A1"] {
