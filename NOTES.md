@@ -1,11 +1,14 @@
 # Notes
 
 ## Open questions
-- **If a kit is replaced by several things, as in `OLD -> NEW, GASKET` or `OLD -> NEW:2`, is the
-  notice taken at its word?** Taken as yes, though in two cases the boxes may then be short by
-  rule 7. The replacements take care of as many of a part as OLD did, even if they list fewer. And if
-  OLD holds some of its replacements but not all, then an OLD inside another kit counts as an OLD,
-  and the GASKET in it also counts toward replacing a second one.
+- **If a kit is replaced by several things, as in `OLD -> NEW, GASKET` or `OLD -> NEW:2`, may the
+  notice be taken at its word in these cases?** Taken as yes, though the boxes may then be short by
+  rule 7. The alternative is to warn, or to head the order INCOMPLETE.
+  - NEW is replaced by a kit in turn, and either the notice calls for several boxes that hold OLD's
+    parts, or another kit that the job meets holds NEW (or a later kit that's replaced too). Then
+    the replacements take care of as many of a part as OLD did, whatever they list.
+  - OLD holds some of its replacements but not all. Then an OLD inside another kit counts as an OLD,
+    and the GASKET in it also counts toward replacing a second one.
 - **If a job asks for a kit under two of its numbers, as in `K-1 K-2`, is one kit enough?** Taken as
   yes, as for different parts that one kit replaces, and the order says that it's shared. That's so
   too if two notices each bring a mounting kit along, under different numbers.
@@ -32,14 +35,17 @@
 - A kit that replaces a part takes care of as many as it lists, or of one if it lists none.
 - If that kit is replaced in turn, each later kit takes care of as many as it holds, counting those
   in the older kits inside it. If it holds none, it takes care of as many as the kit before it.
+- If a kit is replaced by several things, the same goes for those of them that hold it or something
+  that it replaced, and their parts add up. The rest go along, once for each old kit that's needed.
+  If there are several such boxes and one holds the old kit, the old kit's list counts.
 - An old kit inside another kit has its own contents, and not those of the kit that replaces it.
   If it holds all that replaces it, as when it's broken up, it counts only as its contents.
 - If a part that's still sold is swapped on this machine for one that a kit replaces, and that kit
   lists the first part and not the second, then in that kit the first counts as the second.
 - A kit that's still sold, and is replaced only on some machines, still brings its parts inside
   another kit. But one that it replaces counts only if a later kit holds that part too.
-- A kit is shared if it's the whole replacement or lists the part. One that only goes along with a
-  replacement, as in `A -> P, MOUNT-KIT`, isn't shared.
+- A kit is shared if it's the whole replacement, or lists the part, or takes over an old kit's parts.
+  One that only goes along with a replacement, as in `A -> P, MOUNT-KIT`, isn't shared.
 - In the rule for a kit's earlier numbers, what a kit holds or lists includes what's in the kits
   inside it. Before the chains meet, their notices needn't be one for one.
 - A number that the rule gives to several kits has the contents of the first of them on its chain.

@@ -1,6 +1,6 @@
 // What each kit does for a job on one machine.
 import graph
-import ./items { Count, Number, Quantity, plus, times }
+import ./items { Count, Item, Number, Quantity, plus, times }
 import ./routes { Routes }
 
 type Stock = Map<Number, Count>
@@ -15,11 +15,18 @@ data Contents {
 
 pub data Holder { kit: Number, holds: Count }
 
+// Of the things that replace a kit, those that take over its parts. The others only go along.
+data Heirs {
+  kits: List<Item>,
+  are_counted: Bool,  // If not, they take care of as many of a part as the old kit did.
+}
+
 pub type Kits {
   contents: Map<Number, Contents>,
   holders: Map<Number, List<Holder>>,
   packed: Set<Number>,              // every number that some kit lists
   last_alike: Map<Number, Number>,  // how far to skip in a run of numbers for one box
+  heirs: Map<Number, Heirs>,        // for each kit that's replaced by several things
 }
 
 pub fn Kits.unpack(routes: Routes) -> Kits {
@@ -69,7 +76,15 @@ pub fn Kits.unpack(routes: Routes) -> Kits {
     }
   }
 
-  Kits { contents, holders, packed, last_alike }
+  var heirs = Map<Number, Heirs>()
+  for kit in contents.keys() {
+    if routes.by_number[kit] is :replaced(_, _) and routes.sole_successor(kit) is none {
+      kits = heirs_of(kit, contents, older, routes)
+      heirs[kit] = Heirs { kits, are_counted: can_count(kits, kit, contents, holders, routes) }
+    }
+  }
+
+  Kits { contents, holders, packed, last_alike, heirs }
 }
 
 // The kits that bring a number as an extra.
@@ -195,12 +210,51 @@ fn salvaged(standard: Number, contents: Map<Number, Contents>, routes: Routes) -
   stock.filter((number, _) => later.has(number))
 }
 
+// An heir holds the kit or something that it replaced, or is replaced in turn by a kit that does.
+fn heirs_of(
+  kit: Number,
+  contents: Map<Number, Contents>,
+  older: Map<Number, List<Number>>,
+  routes: Routes,
+) -> List<Item> {
+  leading_here = graph.reachable([kit], number => older.get(number) else [])
+  routes.by_number[kit].replacements().filter(item => {
+    routes.is_kit(item.number) and with_later_kits([item.number], routes).any(later => {
+      contents[routes.listed_as(later)].replaced.any((number, _) => leading_here.has(number))
+    })
+  })
+}
+
+// Whether the heirs' lists can count in place of the old kit's. NOTES.md has the cases that can't.
+fn can_count(
+  heirs: [Item],
+  kit: Number,
+  contents: Map<Number, Contents>,
+  holders: Map<Number, List<Holder>>,
+  routes: Routes,
+) -> Bool {
+  replaced_again = with_later_kits(heirs.map(item => item.number), routes)
+    .filter(later => not kits_replacing(later, routes).is_empty())
+
+  // A small old heir inside an ordered kit would raise the need for what goes along with it.
+  if heirs is [only] and only.quantity == 1 {
+    return not replaced_again.any(later => holders.has(later))
+  }
+
+  replaced_again.is_empty()
+    and not heirs.any(item => contents[routes.listed_as(item.number)].replaced.has(kit))
+}
+
 // All that's in the kits that replace a number in turn, and in the kits inside those.
 fn held_by_later_kits(number: Number, routes: Routes) -> Set<Number> {
-  later = graph.reachable(kits_replacing(number, routes), kit => kits_replacing(kit, routes))
+  later = with_later_kits(kits_replacing(number, routes), routes)
   outermost = later.keys().flat_map(kit => listed_in(kit, routes))
   inside = graph.reachable(outermost, kit => listed_in(kit, routes))
   Set.of(inside.map(listed => as_boxed(listed, routes)))
+}
+
+fn with_later_kits(kits: [Number], routes: Routes) -> Set<Number> {
+  graph.reachable(kits, kit => kits_replacing(kit, routes))
 }
 
 fn kits_replacing(number: Number, routes: Routes) -> List<Number> {
@@ -237,31 +291,49 @@ pub fn Kits.supplies(self, part: Number, kit: Number, routes: Routes) -> List<Su
   named = @contents[routes.listed_as(kit)]
   first = Supply { kit, parts: named.replaced.get(part) else 1, named_kits: 1 }
   var latest = copy first, older = Map<Number, Supply>(), is_listed = named.replaced.has(part)
-  while routes.sole_successor(latest.kit) is some(next)
-      and @contents.get(routes.listed_as(next)) is some(newer) {
+  loop {
     invariant if routes.by_number.get(kit) is some(:sold) { latest == first and older.is_empty() }
 
+    successors = @successors(latest.kit, routes)
+    if successors.is_empty() { break }
     if @packed.has(latest.kit) { older[latest.kit] = latest }
     if @last_alike.get(latest.kit) is some(alike) {
       latest.kit = alike
-    } else {
-      is_listed = is_listed or newer.replaced.has(part)
-      (parts, named_kits) = newer.count_with_older_kits(part, older)
+      continue
+    }
 
-      // If it holds none of one, it takes care of as many as the kit before it did.
-      latest = Supply {
-        kit: next,
-        parts: Quantity.of(parts) else latest.parts,
-        named_kits: Quantity.of(named_kits) else latest.named_kits,
-      }
+    var parts: Count = 0, named_kits: Count = 0
+    for next in successors {
+      newer = @contents[routes.listed_as(next.number)]
+      is_listed = is_listed or newer.replaced.has(part)
+      (parts_in_one, named_in_one) = newer.count_with_older_kits(part, older)
+      parts = plus(parts, times(parts_in_one, next.quantity, part), part)
+      named_kits = plus(named_kits, times(named_in_one, next.quantity, part), part)
+    }
+
+    // If they hold none of one, they take care of as many as the kit before them did.
+    latest = Supply {
+      kit: successors[0].number,
+      parts: Quantity.of(parts) else latest.parts,
+      named_kits: Quantity.of(named_kits) else latest.named_kits,
     }
   }
 
-  if is_listed or routes.by_number[part].replacements().size == 1 {
+  is_heir = @heirs.get(part) is some(heirs) and heirs.kits.any(item => item.number == kit)
+  if is_listed or is_heir or routes.by_number[part].replacements().size == 1 {
     older.values() + [latest]
   } else {
     []
   }
+}
+
+// The kits whose lists count in place of this one's. If there are several, the chain ends there.
+fn Kits.successors(self, kit: Number, routes: Routes) -> [Item] {
+  claim if routes.by_number.get(kit) is some(:sold) { result.is_empty() }
+
+  :replaced(notice, _) = routes.by_number[kit] else return []
+  if routes.sole_successor(kit) is some(next) and routes.is_kit(next) { return notice.replacements }
+  if @heirs.get(kit) is some(heirs) and heirs.are_counted { heirs.kits } else { [] }
 }
 
 // How many of a part a kit holds, and how many of the kit that the part's notice names.

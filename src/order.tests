@@ -221,6 +221,13 @@ test "a kit that takes over an old kit's parts is shared, even if something goes
   expect ordered("{old_kit} BIG, MOUNT", "A MOUNT") == "BIG:1 MOUNT:2"
 }
 
+// This is an open question in NOTES.md, since the boxes of the second order hold only 10 x A.
+test "an old kit's own list counts if its replacement is replaced again and is in another kit" {
+  catalog = "{old_kit} SINGLE, GASKET\nnotice 3 | SINGLE -> BIG\nkit PAIR | holds SINGLE:2"
+  expect ordered(catalog, "A:12") == "BIG:2 GASKET:2"
+  expect ordered(catalog, "A:12 PAIR") == "BIG:1 GASKET:3 PAIR:1"
+}
+
 // This is an open question in NOTES.md.
 test "an old kit that holds some of its replacements counts as itself, and brings those too" {
   expect ordered("{old_kit} HALF, GASKET", "SERVICE OLD") == "SERVICE:1"
