@@ -304,6 +304,14 @@ test "a model or a serial that looks mistyped gets a warning" with scenarios {
   })
 }
 
+test "the serial warning covers a notice that's missed for a part inside a kit" with scenarios {
+  with_catalog("part G\nkit K | holds OLD-G\nnotice 1 | OLD-G -> G | serials C100..", () => {
+    expect run_command("-c parts -m W1 -s 150 K G").stdout.lines()[1]
+      == "Check the serial: it isn't written like C100.., so notice 1 wasn't followed."
+    expect not run_command("-c parts -m W1 -s C150 K G").stdout.contains("Check")
+  })
+}
+
 test "a catalog can't send escape codes to the terminal" with scenarios {
   with_catalog("part P | \u{1b}[2J", () => {
     expect run_command("{washer} P").stdout.contains("1 x P  \u{fffd}[2J")
