@@ -1,5 +1,7 @@
 import random
 import ./helpers { draw, washer, written }
+import ./report { render }
+import ./serials { Serial }
 
 // Returns the order as "A:1 B:2", followed by "?C" for each number that's unresolved.
 fn ordered(catalog_text: Str, request: Str) -> Text {
@@ -498,5 +500,25 @@ test "one more kit never leaves the job shorter of anything at the end of a chai
         expect entry.shortfall() <= (before.get(number)?.shortfall() else 0)
       }
     }
+  }
+}
+
+test "if leaving the letter off a serial changes the order, there's a warning" (seed: u64) {
+  var rng = random.new(seed)
+  numbers = List.filled_by(8, i => "N{i}")
+  lettered = Machine { model: "W1", serial: Serial.parse("C150") else panic("serial") }
+  for _ in 0..5 {
+    var lines = List<Text>()
+    for line in draw_tangle(edit rng, numbers).lines() {
+      is_limited = line.starts_with("notice") and rng.chance(0.3)
+      lines.push(if is_limited { "{line} | serials C100.." } else { "{line}" })
+    }
+
+    catalog = Catalog.parse(lines.join("\n"))
+    request = draw(edit rng, numbers, 3, 9)
+    right = render(Order.plan(catalog, lettered, request))
+    mistyped = render(Order.plan(catalog, washer(), request))
+    expect not right.contains("Check the serial")
+    expect mistyped.contains("Check the serial") or mistyped == right.replace("C150", "150")
   }
 }
