@@ -167,7 +167,8 @@ fn warnings(order: Order) -> List<Text> {
     )
   }
 
-  for notice in met {
+  // A missed notice for a number on a kit's list changes the order too.
+  for notice in order.routes.oldest_first.flat_map(number => copy catalog.notices_for(number)) {
     if notice.serials.is_empty() or not notice.covers_model(machine.model) { continue }
     if notice.serials.any(range => range.has_form_of(machine.serial)) { continue }
     lines.add(
