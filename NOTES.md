@@ -15,6 +15,8 @@
 - **What if an earlier number of a kit would hold itself,** as when the kit lists a later number on
   the chain? Such a line would be refused in a catalog. The number is still counted as a kit, but
   where a kit lists it, it brings only what its own chains replace, and no extras.
+- **Should a notice that's dated in the future be followed?** Taken as yes. The date only ranks
+  notices, so one that's issued in 2999 beats today's. The alternative is to skip it until then.
 
 ## Rules that must always hold
 1. A notice is followed only if it fits this machine's model and serial number.

@@ -107,15 +107,19 @@ NOTES.md has the finer rules.
 
 **Checked on every run.** Quantities don't overflow, and each number is worked out before those that
 replace it, so no loop was missed. The proofs rely on both. If either fails, no order is printed.
+The proofs say nothing of a job that's refused, so it's only tested that one is refused just when a
+quantity really is too large.
 
 **Only tested,** on generated catalogs and against slow models:
 
 - When the boxes are opened, the job has its parts and no kit to spare. Those catalogs have kits that
-  are asked for, packed in others, replaced by ones with other contents, or broken up. They don't
-  have the cases of the first open question in NOTES.md, where the boxes may be short.
+  are asked for, packed in others, broken up, or replaced by one with other contents, with or without
+  a loose part beside it. A kit that's replaced by several kits has only a few examples. The cases of
+  the first open question in NOTES.md are left out, and there the boxes may be short.
 - The printed quantities, chains and problems agree with the catalog and the order, and so do the
   INCOMPLETE heading and the exit code.
 - Finding the earlier numbers of kits.
+- If leaving the letter off a serial changes the order, there's a warning.
 
-Reading the catalog, the warnings, and that the program finishes without a crash are only tested too.
+Reading the catalog, the model warning, and that the program finishes without a crash are only tested too.
 The largest tests run a chain of 100,000 notices and a job of 1,000 parts.
