@@ -334,6 +334,13 @@ test "bad input is refused, and no order is printed" with scenarios {
   })
 }
 
+test "a part that's only described as discontinued is refused" with scenarios {
+  with_catalog("part B | Belt\npart A | Discontinued 2019", () => {
+    expect run_command("{washer} A")
+      == refused(`parts:2: "Discontinued 2019" is read as a description, so add "| discontinued"`)
+  })
+}
+
 test "a reader that goes away ends the tool with 141" with scenarios {
   with_catalog("part P", () => {
     process = start_command("{washer} P")
