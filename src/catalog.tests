@@ -36,6 +36,22 @@ test "a mistake in a part or a kit is reported with its line" {
   expect mistake("kit K | holds L\nkit L | holds K") == "1: a kit holds itself: K holds L holds K"
 }
 
+test "nothing is sold if its description begins with the word discontinued" {
+  (record, list) = each(("part A", ""), ("kit A", " | holds B"))
+  word = each("discontinued", "Discontinued", "DISCONTINUED", "(discontinued)", "*Discontinued")
+  rest = each(" 2019", "\tin May", ", use B", ": see B", ".", "-2019", "/obsolete", "\u{a0}2019")
+  line = "{record} | {word}{rest}{list}"
+  expect mistake("part B\n{line}").starts_with("2: ")
+
+  catalog = Catalog.parse("{line} | discontinued")
+  expect not catalog.sells("A") and catalog.parts["A"].description == "{word}{rest}"
+}
+
+test "any other description may mention the word" {
+  description = each("Fits discontinued models", "Discontinuedly", "Discontinued-model knob", "")
+  expect Catalog.parse("part A | {description}").sells("A")
+}
+
 test "a mistake in a notice is reported with its line" {
   expect mistake("notice | A -> B") == "1: a notice needs a name"
   expect mistake("notice N") == `1: expected OLD -> NEW, but found ""`
