@@ -55,6 +55,8 @@
   lists it. There are no prices, so the order isn't always the cheapest.
 - If either of two kits makes the other unnecessary, the one with more of the needed numbers is kept.
 - A part that can't be ordered doesn't make the order incomplete if the ordered kits hold enough.
+- Punctuation around a description's first word is ignored, so `(Discontinued), use B` needs the
+  `discontinued` field too. A hyphen and a letter make a longer word, as in `Discontinued-model knob`.
 - Numbers and models have ASCII letters, digits and `- . / _`, and match exactly, apart from case.
 - Serials have letters, digits and dashes. They compare from the left, digits by value, ignoring
   case and dashes. One whose letters and digits fall in another pattern than a range's is outside it.

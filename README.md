@@ -45,7 +45,8 @@ lines that begin with `#`, are skipped. A mistake is refused with its line numbe
 
 - A `part` or a `kit` can be ordered unless it's `discontinued`. A number with no such line can't be
   ordered, so obsolete numbers needn't be listed, apart from some old kits (see below).
-  Descriptions are optional. Kits may hold kits.
+  Descriptions are optional. One whose first word is `discontinued`, in any case, is refused unless
+  its line has a `discontinued` field too. Kits may hold kits.
 - A `notice` replaces one of the old part with everything after the arrow. `models`, `serials` and
   `issued` are optional, and the machine has to match both `models` and `serials` if they're given.
 - `serials` lists ranges that include their ends, such as `..99, 500..599, C40000..`.

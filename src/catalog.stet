@@ -124,7 +124,22 @@ fn parse_part(fields: [Str], is_kit: Bool) -> Part {
   }
 
   if is_kit and part.contents.is_empty() { fail BadLine { message: "a kit needs a holds field" } }
+  if not part.is_discontinued and begins_with_word(part.description, "discontinued") {
+    fail BadLine {
+      message: "\"{part.description}\" is read as a description, so add \"| discontinued\"",
+    }
+  }
+
   part
+}
+
+// Case and punctuation don't matter, but a hyphen before a letter makes a longer word.
+fn begins_with_word(text: Str, word: Str) -> Bool {
+  start = text.bytes.find_where(c => c.is_letter() or c.is_digit()) else return false
+  lowered = text.bytes[start..].lower_ascii()
+  rest = lowered.strip_prefix(word) else return false
+  next = (rest.strip_prefix("-") else rest).first() else return true
+  not next.is_letter()
 }
 
 fn parse_notice(id: Str, fields: [Str]) -> Notice {
