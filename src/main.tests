@@ -341,6 +341,13 @@ test "a part that's only described as discontinued is refused" with scenarios {
   })
 }
 
+test "a catalog that's saved as Windows-1252 is refused with the line's number" with scenarios {
+  with_catalog("", () => {
+    scenarios.write_file("parts", concat(["part A\npart B | 90", [0xb0], " elbow\n"]))
+    expect run_command("{washer} A") == refused("parts:2: this line isn't UTF-8")
+  })
+}
+
 test "a reader that goes away ends the tool with 141" with scenarios {
   with_catalog("part P", () => {
     process = start_command("{washer} P")
