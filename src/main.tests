@@ -348,6 +348,31 @@ test "a catalog that's saved as Windows-1252 is refused with the line's number" 
   })
 }
 
+test "the first line that isn't UTF-8 is named, whatever is wrong with it" (seed: u64)
+    with scenarios {
+  var rng = random.new(seed), file = List<u8>(), first_bad: Int? = none
+
+  // A stray byte, a character that's cut off, one that's too long, and a surrogate.
+  damage: List<List<u8>> = [[0xb0], [0xff], [0xe2, 0x82], [0xc0, 0x8a], [0xed, 0xa0, 0x80]]
+  for line in 1..=6 {
+    if line > 1 { file.extend(["\n", "\r\n"][rng.below(2)]) }
+    file.extend(["", "# é ", "part P{line} | 90° "][rng.below(3)])
+    if rng.chance(0.7) { continue }
+    file.extend(damage[rng.below(damage.size)])
+    if first_bad is none { first_bad = line }
+  }
+
+  with_catalog("", () => {
+    scenarios.write_file("parts", file)
+    outcome = run_command("{washer} A")
+    if first_bad is some(line) {
+      expect outcome == refused("parts:{line}: this line isn't UTF-8")
+    } else {
+      expect outcome.exit_code == 1
+    }
+  })
+}
+
 test "a reader that goes away ends the tool with 141" with scenarios {
   with_catalog("part P", () => {
     process = start_command("{washer} P")
