@@ -35,7 +35,8 @@ or the catalog, and 3 if the output couldn't be written.
 ## The catalog
 
 A UTF-8 file with one record on each line, in any order, and `|` between fields. Blank lines, and
-lines that begin with `#`, are skipped. A mistake is refused with its line number.
+lines that begin with `#`, are skipped. A mistake is refused with its line number, and so is the
+first line that isn't UTF-8.
 
     part G-20 | Pump gasket
     part T-61 | Timer | discontinued

@@ -41,6 +41,16 @@ pub fn Catalog.names_model(self, model: Text) -> Bool {
   @notices.any((_, listed) => listed.any(notice => notice.models.has(model)))
 }
 
+pub fn Catalog.decode(file: [u8]) -> Catalog {
+  text = file.utf8() else {
+    index = file.split('\n').list().find_where(line => line.utf8() is none)
+      else panic("a line break is never inside a character")
+    fail Mistake { line: index + 1, message: "this line isn't UTF-8" }
+  }
+
+  Catalog.parse(text)
+}
+
 pub fn Catalog.parse(text: Str) -> Catalog {
   var catalog = Catalog {}, listed_on = Map<Number, Int>()
   for index, written in text.trim_prefix("\u{feff}").lines() {

@@ -38,8 +38,8 @@ type Failure { exit: Exit = :bad_input, message: Text }
 fn not_a(what: Str, text: Str) -> Failure { Failure { message: "\"{text}\" isn't a {what}" } }
 
 fn read_catalog(file: cli.File) -> Catalog {
-  text = io.read_text(file.path()) catch e { fail Failure { message: "{e}" } }
-  Catalog.parse(text) catch e {
+  contents = io.read(file.path()) catch e { fail Failure { message: "{e}" } }
+  Catalog.decode(contents) catch e {
     fail Failure { message: "{file.text()}:{e.line}: {e.message}" }
   }
 }
