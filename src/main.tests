@@ -312,6 +312,23 @@ test "the serial warning covers a notice that's missed for a part inside a kit" 
   })
 }
 
+test "the model warning covers a notice that's missed for a part inside a kit" with scenarios {
+  expected = """
+    Order for model W10, serial 150
+    Check the model: no notice names W10, and some for these parts name others.
+
+    To order:
+      1 x G
+          asked for 1 x G
+      1 x K
+          asked for 1 x K
+    """
+  with_catalog("part G\nkit K | holds OLD-G\nnotice N1 | OLD-G -> G | models W100", () => {
+    expect run_command("-c parts -m W10 -s 150 K G") == printed(0, expected)
+    expect not run_command("-c parts -m W100 -s 150 K G").stdout.contains("Check")
+  })
+}
+
 test "a catalog can't send escape codes to the terminal" with scenarios {
   with_catalog("part P | \u{1b}[2J", () => {
     expect run_command("{washer} P").stdout.contains("1 x P  \u{fffd}[2J")
