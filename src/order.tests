@@ -503,22 +503,32 @@ test "one more kit never leaves the job shorter of anything at the end of a chai
   }
 }
 
-test "if leaving the letter off a serial changes the order, there's a warning" (seed: u64) {
+// Limits some notices to the `real` machine, and orders for it and for the washer in its place.
+fn check_warning(seed: u64, real: Machine, limit: Str, warning: Str) {
   var rng = random.new(seed)
   numbers = List.filled_by(8, i => "N{i}")
-  lettered = Machine { model: "W1", serial: Serial.parse("C150") else panic("serial") }
   for _ in 0..5 {
     var lines = List<Text>()
     for line in draw_tangle(edit rng, numbers).lines() {
       is_limited = line.starts_with("notice") and rng.chance(0.3)
-      lines.push(if is_limited { "{line} | serials C100.." } else { "{line}" })
+      lines.push(if is_limited { "{line} | {limit}" } else { "{line}" })
     }
 
     catalog = Catalog.parse(lines.join("\n"))
     request = draw(edit rng, numbers, 3, 9)
-    right = render(Order.plan(catalog, lettered, request))
+    right = render(Order.plan(catalog, real, request))
     mistyped = render(Order.plan(catalog, washer(), request))
-    expect not right.contains("Check the serial")
-    expect mistyped.contains("Check the serial") or mistyped == right.replace("C150", "150")
+    expect not right.contains(warning)
+    expect mistyped.contains(warning)
+      or mistyped == right.replace("{real.model}, serial {real.serial.text}", "W1, serial 150")
   }
+}
+
+test "if leaving the letter off a serial changes the order, there's a warning" (seed: u64) {
+  lettered = Machine { ..washer(), serial: Serial.parse("C150") else panic("serial") }
+  check_warning(seed, lettered, "serials C100..", "Check the serial")
+}
+
+test "if a model that no notice names changes the order, there's a warning" (seed: u64) {
+  check_warning(seed, Machine { ..washer(), model: "W10" }, "models W10", "Check the model")
 }
