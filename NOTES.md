@@ -60,7 +60,7 @@
 - Numbers and models have ASCII letters, digits and `- . / _`, and match exactly, apart from case.
 - Serials have letters, digits and dashes. They compare from the left, digits by value, ignoring
   case and dashes. One whose letters and digits fall in another pattern than a range's is outside it.
-- The order warns if the serial's pattern made it miss a notice, even for a part inside a kit. It
-  also warns if the chains of what's asked for meet notices for particular models, and no notice
-  names this one. A warning doesn't change the exit code.
+- The order warns if the serial's pattern made it miss a notice. It also warns if the job meets
+  notices for particular models, and no notice names this one. Both cover the parts inside kits, so
+  they show on some right orders. A warning doesn't change the exit code.
 - Lines are sorted by number, so the order in which the parts are typed doesn't matter.

@@ -121,7 +121,8 @@ quantity really is too large.
 - The printed quantities, chains and problems agree with the catalog and the order, and so do the
   INCOMPLETE heading and the exit code.
 - Finding the earlier numbers of kits.
-- If leaving the letter off a serial changes the order, there's a warning.
+- If leaving the letter off a serial changes the order, there's a warning. So there is if a model that
+  no notice names changes it.
 
-Reading the catalog, the model warning, and that the program finishes without a crash are only tested too.
+Reading the catalog, and that the program finishes without a crash are only tested too.
 The largest tests run a chain of 100,000 notices and a job of 1,000 parts.

@@ -158,7 +158,9 @@ fn serial_ranges(notice: Notice) -> Text { notice.serials.map(range => range.tex
 fn warnings(order: Order) -> List<Text> {
   catalog = order.routes.catalog
   machine = order.routes.machine
-  met = order.gross.keys().flat_map(number => copy catalog.notices_for(number))
+
+  // A missed notice for a number on a kit's list changes the order too.
+  met = order.routes.oldest_first.flat_map(number => copy catalog.notices_for(number))
 
   var lines = Set<Text>()
   if met.any(notice => not notice.models.is_empty()) and not catalog.names_model(machine.model) {
@@ -167,8 +169,7 @@ fn warnings(order: Order) -> List<Text> {
     )
   }
 
-  // A missed notice for a number on a kit's list changes the order too.
-  for notice in order.routes.oldest_first.flat_map(number => copy catalog.notices_for(number)) {
+  for notice in met {
     if notice.serials.is_empty() or not notice.covers_model(machine.model) { continue }
     if notice.serials.any(range => range.has_form_of(machine.serial)) { continue }
     lines.add(
