@@ -1,13 +1,12 @@
 // Opens the boxes of generated orders, to check the rules in NOTES.md.
 import random
 import ./catalog { Catalog }
-import ./helpers { washer }
+import ./helpers { renumber, washer }
 import ./items { Item }
 import ./makers { Maker, draw_maker }
 import ./order { Order }
 
-fn check_order(maker: Maker, catalog: Catalog, request: [Item]) {
-  order = Order.plan(catalog, washer(), request)
+fn check_order(maker: Maker, request: [Item], order: Order) {
   bought = order.lines().map(number => Item { number, quantity: order.quantity(number) })
 
   // Rules 5 and 7. All that's lacking is reported, and is something that nobody could order.
@@ -38,6 +37,21 @@ test "the boxes have all that the job needs, and no kit to spare" (seed: u64) {
   for _ in 0..10 {
     maker = draw_maker(edit rng)
     catalog = Catalog.parse(maker.lines.join("\n"))
-    for _ in 0..4 { check_order(maker, catalog, maker.draw_job(edit rng)) }
+    for _ in 0..4 {
+      request = maker.draw_job(edit rng)
+      check_order(maker, request, Order.plan(catalog, washer(), request))
+    }
+  }
+}
+
+// The model knows only the newest numbers.
+test "giving kits new numbers never leaves the boxes short, or buys anything twice" (seed: u64) {
+  var rng = random.new(seed)
+  for _ in 0..5 {
+    maker = draw_maker(edit rng)
+    request = maker.draw_job(edit rng)
+    renumbered = renumber(edit rng, maker.lines, request)
+    catalog = Catalog.parse(renumbered.catalog)
+    check_order(maker, request, Order.plan(catalog, washer(), renumbered.request))
   }
 }

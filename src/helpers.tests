@@ -42,3 +42,53 @@ pub fn for_washer(edit rng: random.Rng) -> Text {
 pub fn for_others(edit rng: random.Rng) -> Text {
   ["models W2", "serials C100..", "models W1 | serials 151.."][rng.below(3)]
 }
+
+// A catalog and a job in which some kits also have old numbers, each with the same list.
+pub data Renumbered { catalog: Text, request: List<Item> }
+
+// Any mention of such a kit may go by an old number, or be divided among its numbers.
+pub fn renumber(edit rng: random.Rng, lines: [Text], request: [Item]) -> Renumbered {
+  var numbers = Map<Text, List<Text>>(), all_lines = copy lines, steps = ""
+  for line in lines {
+    ["kit", kit, ..] = line.words().list() else continue
+    list = line.split('|').list()[1]
+    var known: List<Text> = [kit]
+    for age in 0..rng.below(3) {
+      was = "WAS{age}-{kit}"
+      (sold, limit) = if rng.chance(0.3) { ("", "| models W1") } else { ("| discontinued", "") }
+      all_lines.push("kit {was} |{list} {sold}")
+      steps.add("notice R | {was} -> {known[rng.below(known.size)]} {limit}\n")
+      known.push(was)
+    }
+
+    numbers[kit] = known
+  }
+
+  var catalog = ""
+  for line in all_lines {
+    (start, rest) = line.cut_text(if line.starts_with("kit") { "holds " } else { "-> " })
+    if rest is some(fields) {
+      (list, _) = fields.cut('|')
+      items = list.split(',').map(item => Item.parse(item) else panic("a bad item"))
+      keyword = line[start.size..line.size - fields.size]
+      respelled = written(respell(edit rng, items, numbers))
+      catalog.add("{start}{keyword}{respelled} {fields[list.size..]}\n")
+    } else {
+      catalog.add("{line}\n")
+    }
+  }
+
+  Renumbered { catalog: catalog + steps, request: respell(edit rng, request, numbers) }
+}
+
+fn respell(edit rng: random.Rng, items: [Item], numbers: Map<Text, List<Text>>) -> List<Item> {
+  var counts = Map<Text, Int>()
+  for item in items {
+    known = numbers.get(item.number) else [item.number]
+    for _ in 0..item.quantity { counts.increment(known[rng.below(known.size)]) }
+  }
+
+  var respelled = counts.map((number, quantity) => Item { number, quantity })
+  rng.shuffle(edit respelled)
+  respelled
+}

@@ -41,7 +41,11 @@ fn Maker.add_notice(edit self, number: Text, notice: Followed, fields: Str) {
 
 // Each kit is sold, or is replaced by another with contents of its own, or is broken up.
 fn Maker.add_kits(edit self, edit rng: random.Rng, parts: [Text]) {
-  for i in 0..6 { @boxes["K{i}"] = draw(edit rng, parts + @boxes.keys(), 4, 3) }
+  // Two kits with one list could be one kit under two numbers, and `renumber` draws those.
+  while @boxes.size < 6 {
+    list = draw(edit rng, parts + @boxes.keys(), 4, 3)
+    if @boxes.all((_, other) => Set.of(other) != Set.of(list)) { @boxes["K{@boxes.size}"] = list }
+  }
 
   by_age = rng.sample(@boxes.keys(), @boxes.size)
   for at, kit in by_age {

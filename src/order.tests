@@ -1,5 +1,5 @@
 import random
-import ./helpers { draw, washer, written }
+import ./helpers { draw, renumber, washer, written }
 import ./report { render }
 import ./serials { Serial }
 
@@ -527,6 +527,32 @@ test "one more kit never leaves the job shorter of anything at the end of a chai
         if routes.by_number[number] is :replaced(_, _) { continue }
         expect entry.shortfall() <= (before.get(number)?.shortfall() else 0)
       }
+    }
+  }
+}
+
+// What's lacking at the ends of the chains, if those kits are ordered.
+fn lacking(catalog_text: Str, request: [Item], counts: KitCounts) -> Map<Number, Count> {
+  catalog = Catalog.parse(catalog_text)
+  routes = Routes.find(catalog, washer(), request.map(item => item.number))
+  ends = tally(request, routes, Kits.unpack(routes), counts)
+    .filter((number, _) => routes.by_number[number] is not :replaced(_, _))
+  Map.of(ends.keys(), number => (number, ends[number].shortfall()))
+}
+
+// Whole orders aren't compared, since a tie between two kits may fall either way.
+test "quantities are as if each kit's newest number had been written throughout" (seed: u64) {
+  var rng = random.new(seed)
+  numbers = List.filled_by(8, i => "N{i}")
+  for _ in 0..3 {
+    plain = draw_tangle(edit rng, numbers)
+    request = draw(edit rng, numbers, 5, 9)
+    renumbered = renumber(edit rng, plain.lines().map(line => "{line}"), request)
+    catalog = Catalog.parse(renumbered.catalog)
+    counts = Order.plan(catalog, washer(), renumbered.request).kit_counts
+    for tried in [counts, Map()] {
+      expect lacking(renumbered.catalog, renumbered.request, tried)
+        == lacking(plain, request, tried)
     }
   }
 }
