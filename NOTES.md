@@ -9,14 +9,11 @@
     the replacements take care of as many of a part as OLD did, whatever they list.
   - OLD holds some of its replacements but not all. Then an OLD inside another kit counts as an OLD,
     and the GASKET in it also counts toward replacing a second one.
-- **If a job asks for a kit under two of its numbers, as in `K-1 K-2`, is one kit enough?** Taken as
-  yes, as for different parts that one kit replaces, and the order says that it's shared. That's so
-  too if two notices each bring a mounting kit along, under different numbers.
-- **What if an earlier number of a kit would hold itself,** as when the kit lists a later number on
-  the chain? Such a line would be refused in a catalog. The number is still counted as a kit, but
-  where a kit lists it, it brings only what its own chains replace, and no extras.
-- **Should a notice that's dated in the future be followed?** Taken as yes. The date only ranks
-  notices, so one that's issued in 2999 beats today's. The alternative is to skip it until then.
+- **Is an earlier number one with its kit if something else lies between them,** as in `K-1 -> X` and
+  `X -> K-2`, where X has a line as a loose part or with another list? Taken as no, as it would be if
+  K-1 had a line, so `K-1 K-2` shares one kit. The alternative is to add them up across X.
+- **Do two notices of equal rank agree if they name one kit under different numbers?** Taken as no,
+  so the clerk is shown a conflict. The alternative is to follow either.
 
 ## Rules that must always hold
 1. A notice is followed only if it fits this machine's model and serial number.
@@ -27,13 +24,16 @@
 6. If replacements loop, reach a dead end or conflict, I'm shown the numbers, and nothing is guessed.
 7. When I open the boxes of a complete order, I have as many of each part as the job needs.
    README.md says when an old kit needs its own line for that.
+8. Giving a kit a new number, with the same list, never makes an order short or buys anything twice.
 
 ## Other rules
 - A notice that fits is followed even if the old part is still sold, and even into a dead end.
 - A notice that names its own part among the replacements is a loop. A kit may hold what it replaces.
 - A loop is shown with all of its notices, and with those of any loop that it leads straight into.
 - A notice with no date is neither older nor newer than another. Notices may share a name.
+- A notice that's dated in the future is followed, so that a catalog gives the same order on any day.
 - Quantities add up if a number is typed twice, or if two numbers lead to the same loose part.
+- With `A -> B:2` and `B -> K`, the notices' quantity counts, even if K lists A.
 - A kit that replaces a part takes care of as many as it lists, or of one if it lists none.
 - If that kit is replaced in turn, each later kit takes care of as many as it holds, counting those
   in the older kits inside it. If it holds none, it takes care of as many as the kit before it.
@@ -51,6 +51,10 @@
 - In the rule for a kit's earlier numbers, what a kit holds or lists includes what's in the kits
   inside it. Before the chains meet, their notices needn't be one for one.
 - A number that the rule gives to several kits has the contents of the first of them on its chain.
+- An earlier number that would hold itself, as when its kit lists it, brings no extras in a kit.
+- Two lists are the same if they differ only in which numbers they use for a renumbered kit.
+- If one notice names a shared kit under two numbers, the chain shows their total for each, and then
+  that they share it.
 - A kit is ordered only if it's asked for or a notice leads to it, and holds another kit only if it
   lists it. There are no prices, so the order isn't always the cheapest.
 - If either of two kits makes the other unnecessary, the one with more of the needed numbers is kept.

@@ -59,6 +59,11 @@ first line that isn't UTF-8.
 
 - Different parts that one kit replaces share it, and the order says so. If each needs its own, as
   left and right hinges may, ask for `KIT:2`.
+- If a kit's whole replacement is one kit with the same list, in any order, they're one kit under two
+  numbers. So are a kit and its earlier numbers (see below). Quantities are as if the newest number
+  had been written throughout, so `K-1:2 K-2:2` orders 4 x K-2, and a kit that lists K-1 holds K-2.
+  Parts that lead to the kit still share it. **If the lists differ at all,** even by a loose part's
+  old number, the old kit is one more thing that the new one replaces, and `K-1:2 K-2:2` orders 2.
 - A kit that lists an old number holds the new part, along notices that swap one loose part for one
   other. But a part that's still sold, and is replaced only on some machines, is in the box as
   listed. It's then no use on those machines, unless its replacement is a kit that holds it too, or
@@ -118,6 +123,7 @@ quantity really is too large.
   are asked for, packed in others, broken up, or replaced by one with other contents, with or without
   a loose part beside it. A kit that's replaced by several kits has only a few examples. The cases of
   the first open question in NOTES.md are left out, and there the boxes may be short.
+- Giving kits new numbers, with the same lists, leaves the boxes neither short nor spare.
 - The printed quantities, chains and problems agree with the catalog and the order, and so do the
   INCOMPLETE heading and the exit code.
 - Finding the earlier numbers of kits.

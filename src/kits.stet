@@ -1,4 +1,4 @@
-// What each kit does for a job on one machine.
+// What each kit does for a job on one machine. A kit goes by its newest number throughout.
 import graph
 import ./items { Count, Item, Number, Quantity, plus, times }
 import ./routes { Routes }
@@ -24,28 +24,33 @@ data Heirs {
 pub type Kits {
   contents: Map<Number, Contents>,
   holders: Map<Number, List<Holder>>,
-  packed: Set<Number>,              // every number that some kit lists
-  last_alike: Map<Number, Number>,  // how far to skip in a run of numbers for one box
-  heirs: Map<Number, Heirs>,        // for each kit that's replaced by several things
+  packed: Set<Number>,        // every number that some kit lists
+  heirs: Map<Number, Heirs>,  // for each kit that's replaced by several things
 }
 
 pub fn Kits.unpack(routes: Routes) -> Kits {
   older = routes.predecessors()
-  packed = Set.of(
-    routes.oldest_first.flat_map(kit => routes.catalog.contents(kit).map(item => item.number))
-  )
+  newest = routes.oldest_first.filter(kit => routes.is_kit(kit) and not routes.is_renumbered(kit))
+  packed = Set.of(newest.flat_map(kit => listed_in(kit, routes)))
+  shut = would_hold_themselves(newest, routes)
   var contents = Map<Number, Contents>()
   var emptied = Set<Number>()  // the kits that count only as their contents when they're in another
-  for kit in innermost_first(routes, packed) {
+  for kit in innermost_first(newest, shut, routes) {
     leading_here = graph.reachable([kit], number => older.get(number) else [])
     var all: Stock = Map()
-    for item in routes.contents(kit) {
+    for listed in routes.contents(kit) {
+      item = Item { ..listed, number: routes.newest(listed.number) }
+      if shut.has(listed.number) {
+        if item.number != kit { add(edit all, item.number, item.quantity) }
+        continue
+      }
+
       if not is_of_use(item.number, leading_here, routes) {
         add_each(edit all, salvaged(item.number, contents, routes), item.quantity)
       } else if emptied.has(item.number) {
         add_each(edit all, contents[item.number].replaced, item.quantity)
       } else {
-        add(edit all, renumbered(item.number, routes), item.quantity)
+        add(edit all, current_part(item.number, routes), item.quantity)
       }
 
       if contents.get(item.number) is some(inner) {
@@ -68,14 +73,6 @@ pub fn Kits.unpack(routes: Routes) -> Kits {
     }
   }
 
-  var last_alike = Map<Number, Number>()
-  for number in reverse routes.oldest_first {
-    if routes.sole_successor(number) is some(next)
-        and routes.listed_as(next) == routes.listed_as(number) {
-      last_alike[number] = if packed.has(next) { next } else { last_alike.get(next) else next }
-    }
-  }
-
   var heirs = Map<Number, Heirs>()
   for kit in contents.keys() {
     if routes.by_number[kit] is :replaced(_, _) and routes.sole_successor(kit) is none {
@@ -84,7 +81,7 @@ pub fn Kits.unpack(routes: Routes) -> Kits {
     }
   }
 
-  Kits { contents, holders, packed, last_alike, heirs }
+  Kits { contents, holders, packed, heirs }
 }
 
 // The kits that bring a number as an extra.
@@ -105,46 +102,47 @@ fn add_each(edit stock: Stock, inside: Stock, boxes: Count) {
 // one.
 fn holds_own_replacements(kit: Number, inside: Stock, routes: Routes) -> Bool {
   onward = graph.reachable([kit], number => {
-    if inside.has(number) { return [] }
-    routes.by_number[number].replacements().map(item => item.number)
+    if inside.has(number) { [] } else { replacing(number, routes) }
   })
 
   onward.all(number => {
     if inside.has(number) { return true }
     :replaced(notice, _) = routes.by_number[number] else return false
-    notice.replacements.all(item => {
+    listed = routes.with_newest(routes.contents(number))
+    routes.with_newest(notice.replacements).all(item => {
       item.quantity == 1
-        or routes.contents(number).has(item)
-        or item.quantity <= (inside.get(renumbered(item.number, routes)) else 0)
+        or listed.has(item)
+        or item.quantity <= (inside.get(current_part(item.number, routes)) else 0)
     })
   })
 }
 
-// The kits to open. A kit may have had countless earlier numbers, and they're never ordered, so
-// most are left out. One that's inside a kit is needed for its extras, and the oldest keeps the
-// order, which settles ties, as if they all had lines.
-fn innermost_first(routes: Routes, packed: Set<Number>) -> List<Number> {
-  numbers = routes.oldest_first
-  var met = Set<Number>(), kits = Set<Number>(), holds = List<(Number, Number)>()
-  for kit in numbers {
-    if not routes.is_kit(kit) { continue }
-    is_oldest = met.add(routes.listed_as(kit))
-    if not (is_oldest or packed.has(kit) or routes.catalog.is_kit(kit)) { continue }
-    kits.add(kit)
-    for item in routes.contents(kit) { holds.push((kit, item.number)) }
-  }
-
-  // The catalog refuses a kit that holds itself, but an earlier number may. That one stays shut.
-  for group in graph.strongly_connected_components(kits.keys(), holds) {
+// The catalog refuses a kit that holds itself, but an earlier number may. That one stays shut.
+fn would_hold_themselves(kits: [Number], routes: Routes) -> Set<Number> {
+  holds = kits.flat_map(kit => listed_in(kit, routes).map(inner => (kit, inner)))
+  var shut = Set<Number>()
+  for group in graph.strongly_connected_components(kits, holds) {
+    circle = Set.of(group)
     for kit in group {
-      holds_itself = group.size > 1 or routes.contents(kit).any(item => item.number == kit)
-      if holds_itself and not routes.catalog.is_kit(kit) { kits.swap_remove(kit) }
+      for item in routes.contents(kit) {
+        is_old_number = routes.is_renumbered(item.number) or not routes.catalog.is_kit(item.number)
+        if is_old_number and circle.has(routes.newest(item.number)) { shut.add(item.number) }
+      }
     }
   }
 
-  holds.retain(((kit, _)) => kits.has(kit))
+  shut
+}
+
+fn innermost_first(kits: [Number], shut: Set<Number>, routes: Routes) -> List<Number> {
+  holds = kits.flat_map(kit => {
+    opened = routes.contents(kit).filter(item => not shut.has(item.number))
+    opened.map(item => (kit, routes.newest(item.number)))
+  })
+
+  numbers = routes.oldest_first.filter(number => not routes.is_renumbered(number))
   :sorted(sorted) = graph.dependency_order(numbers, holds) else panic("no kit holds itself")
-  sorted.filter(number => kits.has(number))
+  sorted.filter(number => routes.is_kit(number))
 }
 
 // The next number, if a notice swaps this loose part for one other.
@@ -154,7 +152,7 @@ fn next_number(number: Number, routes: Routes) -> Number? {
 }
 
 // A kit's list may use an old number for a part.
-fn renumbered(listed: Number, routes: Routes) -> Number {
+fn current_part(listed: Number, routes: Routes) -> Number {
   var number = listed
   while next_number(number, routes) is some(next) { number = next }
   number
@@ -183,14 +181,14 @@ fn is_of_use(listed: Number, leading_here: Set<Number>, routes: Routes) -> Bool 
   part = as_boxed(listed, routes)
   if not is_standard(part, routes) { return true }
 
-  special = renumbered(part, routes)
+  special = current_part(part, routes)
   if special == part {
     return leading_here.has(part) or held_by_later_kits(part, routes).has(part)
   }
 
   // A kit that replaces the special part may do so with the standard one, unless it has both.
   leading_here.has(part) and held_by_later_kits(special, routes)
-    .all(other => { other == part or renumbered(other, routes) != special })
+    .all(other => { other == part or current_part(other, routes) != special })
 }
 
 // A standard kit that's no use as a whole still has its parts. Of those that it replaces, this
@@ -218,9 +216,9 @@ fn heirs_of(
   routes: Routes,
 ) -> List<Item> {
   leading_here = graph.reachable([kit], number => older.get(number) else [])
-  routes.by_number[kit].replacements().filter(item => {
+  routes.with_newest(routes.by_number[kit].replacements()).filter(item => {
     routes.is_kit(item.number) and with_later_kits([item.number], routes).any(later => {
-      contents[routes.listed_as(later)].replaced.any((number, _) => leading_here.has(number))
+      contents[later].replaced.any((number, _) => leading_here.has(number))
     })
   })
 }
@@ -241,8 +239,7 @@ fn can_count(
     return not replaced_again.any(later => holders.has(later))
   }
 
-  replaced_again.is_empty()
-    and not heirs.any(item => contents[routes.listed_as(item.number)].replaced.has(kit))
+  replaced_again.is_empty() and not heirs.any(item => contents[item.number].replaced.has(kit))
 }
 
 // All that's in the kits that replace a number in turn, and in the kits inside those.
@@ -258,17 +255,20 @@ fn with_later_kits(kits: [Number], routes: Routes) -> Set<Number> {
 }
 
 fn kits_replacing(number: Number, routes: Routes) -> List<Number> {
-  replacements = routes.by_number[number].replacements().map(item => item.number)
-  replacements.filter(next => routes.is_kit(next))
+  replacing(number, routes).filter(next => routes.is_kit(next))
+}
+
+fn replacing(number: Number, routes: Routes) -> List<Number> {
+  routes.by_number[number].replacements().map(item => routes.newest(item.number))
 }
 
 fn listed_in(kit: Number, routes: Routes) -> List<Number> {
-  routes.contents(kit).map(item => item.number)
+  routes.contents(kit).map(item => routes.newest(item.number))
 }
 
 // How many of a part that it replaces one kit takes care of: as many as it holds, or else one.
-pub spec fn Kits.takes_care_of(self, part: Number, kit: Number, routes: Routes) -> Int {
-  max(@contents.get(routes.listed_as(kit))?.replaced.get(part) else 0, 1)
+pub spec fn Kits.takes_care_of(self, part: Number, kit: Number) -> Int {
+  max(@contents.get(kit)?.replaced.get(part) else 0, 1)
 }
 
 // A kit that may arrive for a part. One of it takes care of `parts` of the part, and counts as
@@ -282,13 +282,11 @@ pub data Supply { kit: Number, parts: Quantity, named_kits: Quantity }
 pub fn Kits.supplies(self, part: Number, kit: Number, routes: Routes) -> List<Supply> {
   claim if succeeds and result.size > 0 { routes.is_kit(kit) }
   claim if succeeds and result.size > 0 and routes.by_number.get(kit) is some(:sold) {
-    result.size == 1
-      and result[0].parts == @takes_care_of(part, kit, routes)
-      and result[0].named_kits == 1
+    result.size == 1 and result[0].parts == @takes_care_of(part, kit) and result[0].named_kits == 1
   }
 
   if not routes.is_kit(kit) { return [] }
-  named = @contents[routes.listed_as(kit)]
+  named = @contents[kit]
   first = Supply { kit, parts: named.replaced.get(part) else 1, named_kits: 1 }
   var latest = copy first, older = Map<Number, Supply>(), is_listed = named.replaced.has(part)
   loop {
@@ -297,14 +295,10 @@ pub fn Kits.supplies(self, part: Number, kit: Number, routes: Routes) -> List<Su
     successors = @successors(latest.kit, routes)
     if successors.is_empty() { break }
     if @packed.has(latest.kit) { older[latest.kit] = latest }
-    if @last_alike.get(latest.kit) is some(alike) {
-      latest.kit = alike
-      continue
-    }
 
     var parts: Count = 0, named_kits: Count = 0
     for next in successors {
-      newer = @contents[routes.listed_as(next.number)]
+      newer = @contents[next.number]
       is_listed = is_listed or newer.replaced.has(part)
       (parts_in_one, named_in_one) = newer.count_with_older_kits(part, older)
       parts = plus(parts, times(parts_in_one, next.quantity, part), part)
@@ -320,7 +314,7 @@ pub fn Kits.supplies(self, part: Number, kit: Number, routes: Routes) -> List<Su
   }
 
   is_heir = @heirs.get(part) is some(heirs) and heirs.kits.any(item => item.number == kit)
-  if is_listed or is_heir or routes.by_number[part].replacements().size == 1 {
+  if is_listed or is_heir or replacing(part, routes).all(next => next == kit) {
     older.values() + [latest]
   } else {
     []
@@ -328,11 +322,14 @@ pub fn Kits.supplies(self, part: Number, kit: Number, routes: Routes) -> List<Su
 }
 
 // The kits whose lists count in place of this one's. If there are several, the chain ends there.
-fn Kits.successors(self, kit: Number, routes: Routes) -> [Item] {
+fn Kits.successors(self, kit: Number, routes: Routes) -> List<Item> {
   claim if routes.by_number.get(kit) is some(:sold) { result.is_empty() }
 
-  :replaced(notice, _) = routes.by_number[kit] else return []
-  if routes.sole_successor(kit) is some(next) and routes.is_kit(next) { return notice.replacements }
+  if routes.by_number[kit] is not :replaced(_, _) { return [] }
+  if routes.sole_successor(kit) is some(next) and routes.is_kit(next) {
+    return [Item { number: routes.newest(next) }]
+  }
+
   if @heirs.get(kit) is some(heirs) and heirs.are_counted { heirs.kits } else { [] }
 }
 

@@ -1,22 +1,31 @@
 // Carries the quantities that the clerk asked for along the chains of replacements.
-import ./items { Count, Item, Number, TooMany, plus, times }
+import ./items { Count, Item, Number, Quantity, TooMany, plus, times }
 import ./kits { Kits, Supply }
 import ./routes { Routes }
 
 part ledger_rules
 
-// How many of a number it takes to replace an older one. A kit that replaces several different
-// numbers does so all at once, so their demands for it are shared.
-pub data Demand { from: Number, quantity: Count, is_shared: Bool }
+// A kit that replaces several different numbers does so all at once, so their needs for it are
+// shared. Only the `separate` part of a quantity adds up with others.
+pub data Need { quantity: Count = 0, separate: Count = 0 }
+
+fn Need.less(self, count: Count) -> Need {
+  Need { quantity: max(@quantity - count, 0), separate: max(@separate - count, 0) }
+}
+
+// How many of a number it takes to replace an older one.
+pub data Demand { from: Number, need: Need }
 
 pub data Entry {
   asked: Count,
   demands: List<Demand>,
-  needed: Count,   // for what was asked and for the demands together
+  need: Need,      // for what was asked and for the demands together
   in_kits: Count,  // how many come in the kits that are ordered, which may be more than are needed
 }
 
-pub fn Entry.shortfall(self) -> Count { max(@needed - @in_kits, 0) }
+pub fn Entry.shortfall(self) -> Count { max(@need.quantity - @in_kits, 0) }
+
+pub fn Entry.lacking(self) -> Need { @need.less(@in_kits) }
 
 // How many of each kit are ordered.
 pub type KitCounts = Map<Number, Count>
@@ -24,48 +33,66 @@ pub type KitCounts = Map<Number, Count>
 // Has an entry for each number that the job needs, including those along the chains.
 pub type Ledger = Map<Number, Entry>
 
-fn total_need(number: Number, asked: Count, demands: [Demand]) -> Count {
-  claim if succeeds { is_total(result, asked, demands) and result >= asked }
-
-  var separate = asked, shared: Count = 0
-  for demand in demands {
-    if demand.is_shared {
-      shared = max(shared, demand.quantity)
-    } else {
-      separate = plus(separate, demand.quantity, number)
-    }
+fn total_need(number: Number, asked: Count, demands: [Demand]) -> Need {
+  claim if succeeds {
+    is_total(result, asked, demands) and result.quantity >= asked
   }
 
-  max(separate, shared)
+  var separate = asked, largest: Count = 0
+  for demand in demands {
+    separate = plus(separate, demand.need.separate, number)
+    largest = max(largest, demand.need.quantity)
+  }
+
+  Need { quantity: max(separate, largest), separate }
 }
 
-// What it takes of one replacement to replace `count` of `from`.
-fn demand_for(
+// What it takes of one replacement to replace what's `lacking` of `from`.
+fn need_for(
   replacement: Item,
   from: Number,
-  count: Count,
+  lacking: Need,
   routes: Routes,
   kits: Kits,
   ordered: KitCounts,
-) -> Demand {
-  claim if succeeds and count > 0 {
-    result.from == from and result.quantity > 0 and is_due(result, replacement, count, routes, kits)
+) -> Need {
+  claim if succeeds and lacking.quantity > 0 {
+    result.quantity > 0 and is_due(result, replacement, from, lacking, routes, kits)
   }
 
-  supplies = kits.supplies(from, replacement.number, routes)
-  if supplies.is_empty() {
-    Demand {
-      from,
-      quantity: times(count, replacement.quantity, replacement.number),
-      is_shared: false,
-    }
-  } else {
-    Demand {
-      from,
-      quantity: kits_for(count, replacement, supplies, kits, ordered),
-      is_shared: true,
+  number = replacement.number
+  if routes.is_renumbered(from) {
+    return Need {
+      quantity: times(lacking.quantity, replacement.quantity, number),
+      separate: times(lacking.separate, replacement.quantity, number),
     }
   }
+
+  supplies = kits.supplies(from, routes.newest(number), routes)
+  if supplies.is_empty() {
+    quantity = times(lacking.quantity, replacement.quantity, number)
+    Need { quantity, separate: quantity }
+  } else {
+    named = Item { number, quantity: under_all_numbers(replacement, from, routes) }
+    Need { quantity: kits_for(lacking.quantity, named, supplies, kits, ordered) }
+  }
+}
+
+// A notice may name one kit under two numbers. Shared needs don't add up, so each has the total.
+fn under_all_numbers(replacement: Item, from: Number, routes: Routes) -> Quantity {
+  claim if succeeds {
+    result == replacement.quantity + under_other_numbers(replacement, from, routes)
+  }
+
+  var total = replacement.quantity
+  for other in routes.by_number[from].replacements() {
+    if other.number != replacement.number
+        and routes.newest(other.number) == routes.newest(replacement.number) {
+      total = plus(total, other.quantity, replacement.number)
+    }
+  }
+
+  total
 }
 
 // How many of the kit that a notice names it takes to supply some parts. The older kits that come
@@ -148,7 +175,7 @@ fn pass_on(
   claim if succeeds {
     every item in owed(entry, from, routes) {
       waiting.get(item.number) is some(demands)
-        and has_due(demands, item, from, entry.shortfall(), routes, kits)
+        and has_due(demands, item, from, entry.lacking(), routes, kits)
     }
   }
 
@@ -159,12 +186,12 @@ fn pass_on(
   for at, item in replacements {
     invariant every done in replacements[..at] {
       waiting.get(done.number) is some(demands)
-        and has_due(demands, done, from, entry.shortfall(), routes, kits)
+        and has_due(demands, done, from, entry.lacking(), routes, kits)
     }
 
     invariant only_adds(old waiting, waiting, from, entry, routes, kits)
 
-    demand = demand_for(item, from, entry.shortfall(), routes, kits, ordered)
+    demand = Demand { from, need: need_for(item, from, entry.lacking(), routes, kits, ordered) }
     prove is_called_for(demand, item.number, entry, routes, kits)
     waiting.get_or_insert(item.number, []).push(demand)
   }
@@ -192,11 +219,11 @@ pub fn tally(request: [Item], routes: Routes, kits: Kits, ordered: KitCounts) ->
     invariant every done, entry in ledger {
       every item in owed(entry, done, routes) {
         if ledger.get(item.number) is some(next) {
-          has_due(next.demands, item, done, entry.shortfall(), routes, kits)
+          has_due(next.demands, item, done, entry.lacking(), routes, kits)
         } else {
           numbers[at..].has(item.number)
             and waiting.get(item.number) is some(demands)
-            and has_due(demands, item, done, entry.shortfall(), routes, kits)
+            and has_due(demands, item, done, entry.lacking(), routes, kits)
         }
       }
     }
@@ -208,10 +235,10 @@ pub fn tally(request: [Item], routes: Routes, kits: Kits, ordered: KitCounts) ->
 
     asked = requested.get(number) else 0
     demands = waiting.swap_remove(number) else []
-    needed = total_need(number, asked, demands)
-    if needed == 0 { continue }
+    need = total_need(number, asked, demands)
+    if need.quantity == 0 { continue }
 
-    entry = Entry { asked, demands, needed, in_kits: count_in_kits(number, kits, ordered) }
+    entry = Entry { asked, demands, need, in_kits: count_in_kits(number, kits, ordered) }
     prove adds_up(entry, number, request)
     pass_on(edit waiting, number, entry, routes, kits, ordered)
     ledger[number] = entry

@@ -17,7 +17,7 @@ pub spec fn is_tally(
         and are_called_for(entry.demands, number, ledger, routes, kits)
         and every item in owed(entry, number, routes) {
           ledger.get(item.number) is some(next)
-            and has_due(next.demands, item, number, entry.shortfall(), routes, kits)
+            and has_due(next.demands, item, number, entry.lacking(), routes, kits)
         }
     }
 }
@@ -34,7 +34,7 @@ pub spec fn brought_by_kits(number: Number, kits: Kits, ordered: KitCounts) -> I
 
 spec fn adds_up(entry: Entry, number: Number, request: [Item]) -> Bool {
   opaque
-  entry.asked == asked_for(number, request) and is_total(entry.needed, entry.asked, entry.demands)
+  entry.asked == asked_for(number, request) and is_total(entry.need, entry.asked, entry.demands)
 }
 
 spec fn asked_for(number: Number, request: [Item]) -> Int {
@@ -42,11 +42,12 @@ spec fn asked_for(number: Number, request: [Item]) -> Int {
 }
 
 // The least that covers what was asked and the separate demands together, and each shared demand.
-spec fn is_total(needed: Int, asked: Int, demands: [Demand]) -> Bool {
-  separate = asked + demands.sum(demand => if demand.is_shared { 0 } else { demand.quantity })
-  needed >= separate
-    and (every demand in demands { demand.quantity <= needed })
-    and (needed == separate or any demand in demands { demand.quantity == needed })
+spec fn is_total(need: Need, asked: Int, demands: [Demand]) -> Bool {
+  need.separate == asked + demands.sum(demand => demand.need.separate)
+    and need.quantity >= need.separate
+    and (every demand in demands { demand.need.quantity <= need.quantity })
+    and (need.quantity == need.separate
+      or any demand in demands { demand.need.quantity == need.quantity })
 }
 
 // The replacements that an entry's shortfall has to reach.
@@ -62,33 +63,50 @@ spec fn has_due(
   demands: [Demand],
   replacement: Item,
   from: Number,
-  shortfall: Int,
+  lacking: Need,
   routes: Routes,
   kits: Kits,
 ) -> Bool {
   any demand in demands {
     demand.from == from
-      and demand.quantity > 0
-      and is_due(demand, replacement, shortfall, routes, kits)
+      and demand.need.quantity > 0
+      and is_due(demand.need, replacement, from, lacking, routes, kits)
   }
 }
 
 // A shortfall is multiplied by the notice's quantity, unless it shares a kit. Then it's first
-// divided among the kits. Of a kit that isn't sold, this only says that some are called for.
+// divided among the kits. Of a kit that isn't sold, this only says that some are called for. A kit
+// that only gets a new number keeps its needs as they were, separate or shared.
 spec fn is_due(
-  demand: Demand,
+  need: Need,
   replacement: Item,
-  shortfall: Int,
+  from: Number,
+  lacking: Need,
   routes: Routes,
   kits: Kits,
 ) -> Bool {
   opaque
-  kit = replacement.number
-  if not demand.is_shared { return demand.quantity == shortfall * replacement.quantity }
+  in_full = lacking.quantity * replacement.quantity
+  if routes.is_renumbered(from) {
+    return need.quantity == in_full and need.separate == lacking.separate * replacement.quantity
+  }
+
+  if need.separate > 0 { return need.quantity == in_full and need.separate == in_full }
+  kit = routes.newest(replacement.number)
   if not routes.is_kit(kit) { return false }
-  if routes.by_number.get(kit) is not some(:sold) { return demand.quantity >= replacement.quantity }
-  demand.quantity
-    == shortfall.ceil_div(kits.takes_care_of(demand.from, kit, routes)) * replacement.quantity
+  if routes.by_number.get(kit) is not some(:sold) { return need.quantity >= replacement.quantity }
+  need.quantity
+    == lacking.quantity.ceil_div(kits.takes_care_of(from, kit))
+      * (replacement.quantity + under_other_numbers(replacement, from, routes))
+}
+
+// How many more of the same kit the notice for `from` names.
+spec fn under_other_numbers(replacement: Item, from: Number, routes: Routes) -> Int {
+  route = routes.by_number.get(from) else return 0
+  route.replacements().sum(other => {
+    is_same_kit = routes.newest(other.number) == routes.newest(replacement.number)
+    if is_same_kit and other.number != replacement.number { other.quantity } else { 0 }
+  })
 }
 
 // No demand is made up. Each comes from the shortfall of a number that this one replaces.
@@ -113,7 +131,7 @@ spec fn is_called_for(
 ) -> Bool {
   opaque
   any item in owed(source, demand.from, routes) {
-    item.number == number and is_due(demand, item, source.shortfall(), routes, kits)
+    item.number == number and is_due(demand.need, item, demand.from, source.lacking(), routes, kits)
   }
 }
 

@@ -54,7 +54,7 @@ pub fn Order.quantity(self, number: Number) -> Count {
   claim if is_current(number, @routes.catalog, @routes.machine)
       and not @routes.catalog.is_kit(number) {
     if @ledger.get(number) is some(entry) {
-      result == max(entry.needed - brought_by_kits(number, @kits, @kit_counts), 0)
+      result == max(entry.need.quantity - brought_by_kits(number, @kits, @kit_counts), 0)
     } else {
       result == 0
     }
@@ -104,7 +104,7 @@ pub fn Order.unresolved(self) -> List<Number> {
 pub fn Order.is_complete(self) -> Bool {
   claim result == every number, entry in @ledger {
     @routes.by_number[number] is :replaced(_, _)
-      or entry.in_kits + @quantity(number) >= entry.needed
+      or entry.in_kits + @quantity(number) >= entry.need.quantity
   }
 
   @unresolved().is_empty()
@@ -114,15 +114,15 @@ pub fn Order.is_complete(self) -> Bool {
 // needed number is ordered, or is reported, or makes each of its replacements needed in turn.
 pub proof fn nothing_goes_missing(order: Order) {
   claim every item in order.request {
-    order.ledger.get(item.number) is some(entry) and entry.needed >= item.quantity
+    order.ledger.get(item.number) is some(entry) and entry.need.quantity >= item.quantity
   }
 
   claim every number, entry in order.ledger {
-    entry.in_kits + order.quantity(number) >= entry.needed
+    entry.in_kits + order.quantity(number) >= entry.need.quantity
       or order.unresolved().has(number)
       or (order.routes.by_number[number] is :replaced(notice, _)
         and every item in notice.replacements {
-          order.ledger.get(item.number) is some(next) and next.needed >= item.quantity
+          order.ledger.get(item.number) is some(next) and next.need.quantity >= item.quantity
         })
   }
 }

@@ -59,7 +59,7 @@ fn included_line(order: Order, number: Number) -> List<Text> {
     details += obstacle(order, number)
   }
 
-  block(order, number, min(entry.needed, entry.in_kits), details)
+  block(order, number, min(entry.need.quantity, entry.in_kits), details)
 }
 
 fn unresolved_line(order: Order, number: Number) -> List<Text> {
@@ -80,7 +80,7 @@ fn chain(order: Order, ledger: Ledger, end: Number) -> List<Text> {
   for number in graph.reachable([end], each => ledger[each].demands.map(d => d.from)) {
     for demand in ledger[number].demands {
       came_from.push((number, demand.from))
-      steps.get_or_insert(demand.from, []).push("{demand.quantity} x {number}")
+      steps.get_or_insert(demand.from, []).push("{demand.need.quantity} x {number}")
     }
   }
 
@@ -90,8 +90,8 @@ fn chain(order: Order, ledger: Ledger, end: Number) -> List<Text> {
   for number in numbers {
     entry = ledger[number]
     if entry.asked > 0 { lines.push("asked for {entry.asked} x {number}") }
-    if entry.needed < entry.asked + entry.demands.sum(demand => i128(demand.quantity)) {
-      lines.push("these needs share {entry.needed} x {number}")
+    if entry.need.quantity < entry.asked + entry.demands.sum(demand => i128(demand.need.quantity)) {
+      lines.push("these needs share {entry.need.quantity} x {number}")
     }
 
     if order.routes.by_number[number] is :replaced(notice, overruled) and number != end {

@@ -1,10 +1,11 @@
 // Where each number leads on one machine, whatever the quantities.
 import graph
 import ./catalog { Catalog }
-import ./items { Item, Number }
+import ./items { Item, Number, Quantity, plus }
 import ./loops { leads_to }
 import ./notices { Machine, Notice, is_conflict, is_undisputed }
 import ./old_kits
+import ./renumberings
 
 pub type Route = sold | replaced(Notice, overruled: List<Notice>) | blocked(Obstacle)
 
@@ -20,6 +21,7 @@ pub type Routes {
   pub readonly by_number: Map<Number, Route>,
   pub readonly oldest_first: List<Number>,  // Each number comes before those that replace it.
   old_kits: Map<Number, Number>,  // each earlier number that has no line, with its kit's number
+  renumbered: Map<Number, Number> = Map(),  // each of a kit's old numbers, with its newest
 }
   claim every number, route in @by_number { is_sound(route, number, @catalog, @machine) }
   claim every number, route in @by_number { is_justified(route, number, @catalog, @machine) }
@@ -117,11 +119,9 @@ pub fn Routes.find(catalog: Catalog, machine: Machine, starts: [Number]) -> Rout
   }
 
   // Ties go by the order in which numbers are met, which has to be as if the old kits had lines.
-  if routes.old_kits.is_empty() {
-    routes
-  } else {
-    follow(catalog, machine, starts, routes.old_kits)
-  }
+  if not routes.old_kits.is_empty() { routes = follow(catalog, machine, starts, routes.old_kits) }
+  routes.renumbered = renumberings.find(routes)
+  routes
 }
 
 // `known` has the earlier numbers of kits that have been found so far.
@@ -184,6 +184,28 @@ pub fn Routes.is_kit(self, number: Number) -> Bool {
   claim if @catalog.parts.has(number) { result == @catalog.is_kit(number) }
 
   @catalog.is_kit(@listed_as(number))
+}
+
+// Whether it's an old number of a kit that has kept its list.
+pub fn Routes.is_renumbered(self, number: Number) -> Bool { @renumbered.has(number) }
+
+// The number that such a kit has now. Any other number is its own.
+pub fn Routes.newest(self, number: Number) -> Number {
+  // What's sold has no replacement, and so no newer number.
+  claim if @by_number.get(number) is some(:sold) { result == number }
+
+  if @by_number.get(number) is some(:sold) { number } else { @renumbered.get(number) else number }
+}
+
+// A list as it would be if each kit's newest number had been written.
+pub fn Routes.with_newest(self, items: [Item]) -> List<Item> {
+  var counts = Map<Number, Quantity>()
+  for item in items {
+    number = @newest(item.number)
+    counts[number] = plus(counts.get(number) else 0, item.quantity, number)
+  }
+
+  counts.map((number, quantity) => Item { number, quantity })
 }
 
 // The number that replaces this one, if that's one for one.
