@@ -253,6 +253,30 @@ test "a kit and its earlier number add up, and the parts that lead to it share i
   )
 }
 
+test "the lists of the kits that arrive count, if a split kit's replacement is replaced again"
+    with scenarios {
+  catalog = """
+    kit OLD | holds A:4 | discontinued
+    kit NEW | holds A:2 | discontinued
+    notice N1 | A -> OLD
+    notice N2 | OLD -> NEW:2
+    notice N3 | NEW -> NEWER
+    kit NEWER | holds
+    """
+  (list, olds, news) = each(("A", 2, 4), ("A:2", 1, 2))
+  expect_order(
+    "{catalog} {list}",
+    "A:4",
+    """
+      {news} x NEWER
+          asked for 4 x A
+          4 x A -> {olds} x OLD (notice N1)
+          {olds} x OLD -> {news} x NEW (notice N2)
+          {news} x NEW -> {news} x NEWER (notice N3)
+      """,
+  )
+}
+
 test "a number with a part line is a loose part, even where a kit's parts meet" with scenarios {
   catalog = """
     kit K-5 | Hinge pair | holds LEFT, RIGHT

@@ -218,6 +218,29 @@ test "if a kit is replaced by several things, it's the new kits' lists that coun
   expect ordered("{old_kit} BIG, GASKET\nnotice 3 | BIG -> HALF", "A:4") == "GASKET:2 HALF:2"
 }
 
+test "if a kit is split into different kits, it's those that arrive for each that count" {
+  split = "{old_kit} HALF, SINGLE\nnotice 3 | HALF -> LAST\nkit LAST | holds"
+  expect ordered("{split} A, CLIP", "A:4") == "LAST:2 SINGLE:2"
+  expect ordered("{split} A:7", "A:8") == "LAST:1 SINGLE:1"
+  expect ordered("{split} HALF:2", "A:6") == "LAST:1 SINGLE:2"
+
+  // One that lists none takes care of as many as the kit before it.
+  expect ordered("{split} CLIP", "A:6") == "LAST:2 SINGLE:2"
+
+  // If both are replaced by one kit, they share it.
+  expect ordered("{split} A:3\nnotice 4 | SINGLE -> LAST", "A:4") == "LAST:2"
+}
+
+test "a kit that can't be on the order doesn't stop the new kits' lists from counting" {
+  catalog = """
+    {old_kit} HALF, GASKET
+    notice 3 | HALF -> SINGLE
+    kit PAIR | holds HALF:2 | discontinued
+    notice 4 | PAIR -> MOUNT
+    """
+  expect ordered(catalog, "A:4 PAIR") == "GASKET:4 MOUNT:1 SINGLE:4"
+}
+
 test "a kit that takes over an old kit's parts is shared, even if something goes along with it" {
   expect ordered("{old_kit} BIG, GASKET", "A BIG") == "BIG:1 GASKET:1"
   expect ordered("{old_kit} BIG, MOUNT", "A MOUNT") == "BIG:1 MOUNT:2"
