@@ -1,0 +1,75 @@
+// Opens the boxes of orders in which kits are split and replaced again, and counts one part.
+import random
+import ./catalog { Catalog }
+import ./helpers { Lists, closure, draw, washer, written }
+import ./items { Item }
+import ./order { Order }
+
+// A is replaced by K0, and each kit may be replaced by later ones. Every kit lists A, so that no
+// notice has to be taken at its word.
+data Family { boxes: Lists = Map(), notices: Lists = Map() }
+
+fn draw_family(edit rng: random.Rng) -> Family {
+  kits = List.filled_by(6, i => "K{i}")
+  var family = Family { notices: Map.of_pairs([("A", [Item { number: "K0" }])]) }
+  for at, kit in kits {
+    family.boxes[kit] = [Item { number: "A", quantity: 1 + rng.below(6) }]
+    if at == kits.size - 1 or rng.chance(0.2) { continue }
+    family.notices[kit] = draw(edit rng, kits[at + 1..].first_items(3), 3, 1 + rng.below(2))
+    if rng.chance(0.3) { family.notices[kit].push(Item { number: "GLUE" }) }
+  }
+
+  family
+}
+
+// Some kits get a few of those that they replace.
+fn Family.pack_older_kits(edit self, edit rng: random.Rng) {
+  kits = @boxes.keys()
+  for kit in kits {
+    older = kits.filter(other => other != kit and closure(other, @notices).has(kit))
+    if not older.is_empty() and rng.chance(0.4) { @boxes[kit] += draw(edit rng, older, 1, 3) }
+  }
+}
+
+fn Family.catalog(self) -> Catalog {
+  lines = @boxes.map((kit, list) => "kit {kit} | holds {written(list)}")
+    + @notices.map((number, list) => "notice N | {number} -> {written(list)}")
+  Catalog.parse("part GLUE\n{lines.join("\n")}")
+}
+
+fn Family.count(self, pile: [Item]) -> Int {
+  pile.sum(item => {
+    item.quantity * if item.number == "A" { 1 } else { @count(@boxes.get(item.number) else []) }
+  })
+}
+
+fn bought(order: Order) -> List<Item> {
+  order.lines().map(number => Item { number, quantity: order.quantity(number) })
+}
+
+test "the boxes have enough of a part, however its kit is split and replaced" (seed: u64) {
+  var rng = random.new(seed)
+  for _ in 0..5 {
+    var family = draw_family(edit rng)
+    family.pack_older_kits(edit rng)
+    catalog = family.catalog()
+    quantity = 1 + rng.below(60)
+    order = Order.plan(catalog, washer(), [Item { number: "A", quantity }])
+    expect order.is_complete() and family.count(bought(order)) >= quantity
+  }
+}
+
+test "a part gets what the fewest old kits would that bring enough of it" (seed: u64) {
+  var rng = random.new(seed)
+  family = draw_family(edit rng)
+  catalog = family.catalog()
+  quantity = 1 + rng.below(30)
+
+  var pile = List<Item>(), old_kits = 0
+  while family.count(pile) < quantity {
+    old_kits += 1
+    pile = bought(Order.plan(catalog, washer(), [Item { number: "K0", quantity: old_kits }]))
+  }
+
+  expect bought(Order.plan(catalog, washer(), [Item { number: "A", quantity }])) == pile
+}
