@@ -4,9 +4,8 @@
 - **If a kit is replaced by several things, as in `OLD -> NEW, GASKET` or `OLD -> NEW:2`, may the
   notice be taken at its word in these cases?** Taken as yes, though the boxes may then be short by
   rule 7. The alternative is to warn, or to head the order INCOMPLETE.
-  - NEW is replaced by a kit in turn, and either the notice calls for several boxes that hold OLD's
-    parts, or another kit that the job meets holds NEW (or a later kit that's replaced too). Then
-    the replacements take care of as many of a part as OLD did, whatever they list.
+  - NEW is replaced by a kit in turn, and another kit of the job holds NEW (or a later kit that's
+    replaced too). Then the replacements take care of as many of a part as OLD did, whatever they list.
   - OLD holds some of its replacements but not all. Then an OLD inside another kit counts as an OLD,
     and the GASKET in it also counts toward replacing a second one.
 - **Is an earlier number one with its kit if something else lies between them,** as in `K-1 -> X` and
@@ -39,7 +38,7 @@
   in the older kits inside it. If it holds none, it takes care of as many as the kit before it.
 - If a kit is replaced by several things, the same goes for those of them that hold it or something
   that it replaced, and their parts add up. The rest go along, once for each old kit that's needed.
-  If there are several such boxes and one holds the old kit, the old kit's list counts.
+  Each branch is followed to the kits that arrive for it, and branches that meet share the kit.
 - An old kit inside another kit has its own contents, and not those of the kit that replaces it.
   If it holds all that replaces it, as when it's broken up, it counts only as its contents.
 - If a part that's still sold is swapped on this machine for one that a kit replaces, and that kit

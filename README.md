@@ -121,8 +121,9 @@ quantity really is too large.
 
 - When the boxes are opened, the job has its parts and no kit to spare. Those catalogs have kits that
   are asked for, packed in others, broken up, or replaced by one with other contents, with or without
-  a loose part beside it. A kit that's replaced by several kits has only a few examples. The cases of
-  the first open question in NOTES.md are left out, and there the boxes may be short.
+  a loose part beside it. The cases of the first open question in NOTES.md are left out, and there
+  the boxes may be short.
+- If a kit is split into several that are replaced in turn, the boxes have enough of its part.
 - Giving kits new numbers, with the same lists, leaves the boxes neither short nor spare.
 - The printed quantities, chains and problems agree with the catalog and the order, and so do the
   INCOMPLETE heading and the exit code.

@@ -1,7 +1,10 @@
 // What each kit does for a job on one machine. A kit goes by its newest number throughout.
 import graph
 import ./items { Count, Item, Number, Quantity, plus, times }
+import ./ratios { Ratio }
 import ./routes { Routes }
+
+part supplies
 
 type Stock = Map<Number, Count>
 
@@ -15,17 +18,17 @@ data Contents {
 
 pub data Holder { kit: Number, holds: Count }
 
-// Of the things that replace a kit, those that take over its parts. The others only go along.
-data Heirs {
-  kits: List<Item>,
-  are_counted: Bool,  // If not, they take care of as many of a part as the old kit did.
-}
-
 pub type Kits {
   contents: Map<Number, Contents>,
   holders: Map<Number, List<Holder>>,
-  packed: Set<Number>,        // every number that some kit lists
-  heirs: Map<Number, Heirs>,  // for each kit that's replaced by several things
+  age_rank: Map<Number, Int>,  // Each kit's is lower than those of the kits that replace it.
+
+  // Of the things that replace a kit, those that take over its parts. The others only go along.
+  heirs: Map<Number, List<Item>>,
+  taken_at_word: Set<Number> = Set(),  // the kits whose own lists count in place of their heirs'
+
+  // The supplies for each part on the job's chains, by each kit for it that's replaced in turn.
+  through_later_kits: Map<(Number, Number), List<Supply>> = Map(),
 }
 
 pub fn Kits.unpack(routes: Routes) -> Kits {
@@ -73,15 +76,12 @@ pub fn Kits.unpack(routes: Routes) -> Kits {
     }
   }
 
-  var heirs = Map<Number, Heirs>()
-  for kit in contents.keys() {
-    if routes.by_number[kit] is :replaced(_, _) and routes.sole_successor(kit) is none {
-      kits = heirs_of(kit, contents, older, routes)
-      heirs[kit] = Heirs { kits, are_counted: can_count(kits, kit, contents, holders, routes) }
-    }
-  }
-
-  Kits { contents, holders, packed, heirs }
+  age_rank = Map.of_pairs(List.filled_by(newest.size, at => (newest[at], at)))
+  heirs = Map.of(newest, kit => (kit, find_heirs(kit, contents, older, routes)))
+  var kits = Kits { contents, holders, age_rank, heirs }
+  kits.taken_at_word = kits.splits_with_packed_heirs(newest, routes)
+  kits.follow_later_kits(routes)
+  kits
 }
 
 // The kits that bring a number as an extra.
@@ -208,38 +208,48 @@ fn salvaged(standard: Number, contents: Map<Number, Contents>, routes: Routes) -
   stock.filter((number, _) => later.has(number))
 }
 
-// An heir holds the kit or something that it replaced, or is replaced in turn by a kit that does.
-fn heirs_of(
+// A kit that's the whole replacement, one for one, is an heir. Any other has to hold the old kit or
+// something that it replaced, or be replaced in turn by a kit that does.
+fn find_heirs(
   kit: Number,
   contents: Map<Number, Contents>,
   older: Map<Number, List<Number>>,
   routes: Routes,
 ) -> List<Item> {
+  candidates = routes.with_newest(routes.by_number[kit].replacements())
+    .filter(item => routes.is_kit(item.number))
+  if candidates.is_empty() or routes.sole_successor(kit) is not none { return candidates }
+
   leading_here = graph.reachable([kit], number => older.get(number) else [])
-  routes.with_newest(routes.by_number[kit].replacements()).filter(item => {
-    routes.is_kit(item.number) and with_later_kits([item.number], routes).any(later => {
+  candidates.filter(item => {
+    with_later_kits([item.number], routes).any(later => {
       contents[later].replaced.any((number, _) => leading_here.has(number))
     })
   })
 }
 
-// Whether the heirs' lists can count in place of the old kit's. NOTES.md has the cases that can't.
-fn can_count(
-  heirs: [Item],
-  kit: Number,
-  contents: Map<Number, Contents>,
-  holders: Map<Number, List<Holder>>,
-  routes: Routes,
-) -> Bool {
-  replaced_again = with_later_kits(heirs.map(item => item.number), routes)
-    .filter(later => not kits_replacing(later, routes).is_empty())
-
-  // A small old heir inside an ordered kit would raise the need for what goes along with it.
-  if heirs is [only] and only.quantity == 1 {
-    return not replaced_again.any(later => holders.has(later))
+// The kits that are replaced by several things, and lead to an heir that's both replaced again and
+// packed in another kit. If that heir's list counted, one more such kit could call for more of the
+// rest, and the search in drafts.stet relies on that never happening.
+fn Kits.splits_with_packed_heirs(self, oldest_first: [Number], routes: Routes) -> Set<Number> {
+  var leading_to_one = Set<Number>()
+  for kit in reverse oldest_first {
+    if @heirs_of(kit).any(heir => {
+      leading_to_one.has(heir.number)
+        or (not @heirs_of(heir.number).is_empty() and @may_come_packed(heir.number, routes))
+    }) {
+      leading_to_one.add(kit)
+    }
   }
 
-  replaced_again.is_empty() and not heirs.any(item => contents[item.number].replaced.has(kit))
+  leading_to_one.filter(kit => routes.sole_successor(kit) is none)
+}
+
+// Whether it's an extra in a kit that could be on the order.
+fn Kits.may_come_packed(self, number: Number, routes: Routes) -> Bool {
+  @holding(number).any(holder => {
+    routes.on_chains.has(holder.kit) and routes.by_number[holder.kit] is :sold
+  })
 }
 
 // All that's in the kits that replace a number in turn, and in the kits inside those.
@@ -264,88 +274,4 @@ fn replacing(number: Number, routes: Routes) -> List<Number> {
 
 fn listed_in(kit: Number, routes: Routes) -> List<Number> {
   routes.contents(kit).map(item => routes.newest(item.number))
-}
-
-// How many of a part that it replaces one kit takes care of: as many as it holds, or else one.
-pub spec fn Kits.takes_care_of(self, part: Number, kit: Number) -> Int {
-  max(@contents.get(kit)?.replaced.get(part) else 0, 1)
-}
-
-// A kit that may arrive for a part. One of it takes care of `parts` of the part, and counts as
-// `named_kits` of the kit that the part's notice names.
-pub data Supply { kit: Number, parts: Quantity, named_kits: Quantity }
-
-// For a notice that replaces `part` with `kit`, returns the kits that may arrive, oldest first. If
-// the kit has been replaced in turn, it's the newest that's ordered, but an older one may come
-// inside another kit. The list is empty if `kit` isn't a kit, or only goes along with the real
-// replacement, like a mounting kit.
-pub fn Kits.supplies(self, part: Number, kit: Number, routes: Routes) -> List<Supply> {
-  claim if succeeds and result.size > 0 { routes.is_kit(kit) }
-  claim if succeeds and result.size > 0 and routes.by_number.get(kit) is some(:sold) {
-    result.size == 1 and result[0].parts == @takes_care_of(part, kit) and result[0].named_kits == 1
-  }
-
-  if not routes.is_kit(kit) { return [] }
-  named = @contents[kit]
-  first = Supply { kit, parts: named.replaced.get(part) else 1, named_kits: 1 }
-  var latest = copy first, older = Map<Number, Supply>(), is_listed = named.replaced.has(part)
-  loop {
-    invariant if routes.by_number.get(kit) is some(:sold) { latest == first and older.is_empty() }
-
-    successors = @successors(latest.kit, routes)
-    if successors.is_empty() { break }
-    if @packed.has(latest.kit) { older[latest.kit] = latest }
-
-    var parts: Count = 0, named_kits: Count = 0
-    for next in successors {
-      newer = @contents[next.number]
-      is_listed = is_listed or newer.replaced.has(part)
-      (parts_in_one, named_in_one) = newer.count_with_older_kits(part, older)
-      parts = plus(parts, times(parts_in_one, next.quantity, part), part)
-      named_kits = plus(named_kits, times(named_in_one, next.quantity, part), part)
-    }
-
-    // If they hold none of one, they take care of as many as the kit before them did.
-    latest = Supply {
-      kit: successors[0].number,
-      parts: Quantity.of(parts) else latest.parts,
-      named_kits: Quantity.of(named_kits) else latest.named_kits,
-    }
-  }
-
-  is_heir = @heirs.get(part) is some(heirs) and heirs.kits.any(item => item.number == kit)
-  if is_listed or is_heir or replacing(part, routes).all(next => next == kit) {
-    older.values() + [latest]
-  } else {
-    []
-  }
-}
-
-// The kits whose lists count in place of this one's. If there are several, the chain ends there.
-fn Kits.successors(self, kit: Number, routes: Routes) -> List<Item> {
-  claim if routes.by_number.get(kit) is some(:sold) { result.is_empty() }
-
-  if routes.by_number[kit] is not :replaced(_, _) { return [] }
-  if routes.sole_successor(kit) is some(next) and routes.is_kit(next) {
-    return [Item { number: routes.newest(next) }]
-  }
-
-  if @heirs.get(kit) is some(heirs) and heirs.are_counted { heirs.kits } else { [] }
-}
-
-// How many of a part a kit holds, and how many of the kit that the part's notice names.
-fn Contents.count_with_older_kits(
-  self,
-  part: Number,
-  older: Map<Number, Supply>,
-) -> (Count, Count) {
-  var parts = @replaced.get(part) else 0, named_kits: Count = 0
-  for kit in @older_kits {
-    inner = older.get(kit) else continue
-    count = @replaced[kit]
-    parts = plus(parts, times(count, inner.parts, part), part)
-    named_kits = plus(named_kits, times(count, inner.named_kits, part), part)
-  }
-
-  (parts, named_kits)
 }

@@ -20,6 +20,7 @@ pub type Routes {
   pub readonly machine: Machine,
   pub readonly by_number: Map<Number, Route>,
   pub readonly oldest_first: List<Number>,  // Each number comes before those that replace it.
+  pub readonly on_chains: Set<Number>,  // those that the job reaches by notices alone
   old_kits: Map<Number, Number>,  // each earlier number that has no line, with its kit's number
   renumbered: Map<Number, Number> = Map(),  // each of a kit's old numbers, with its newest
 }
@@ -164,7 +165,9 @@ fn follow(
   }
 
   if not check_oldest_first(oldest_first, by_number) { panic("the chains weren't sorted") }
-  Routes { catalog, machine, by_number, oldest_first, old_kits: known }
+  on_chains =
+    graph.reachable(starts, number => by_number[number].replacements().map(item => item.number))
+  Routes { catalog, machine, by_number, oldest_first, on_chains, old_kits: known }
 }
 
 // The number whose line in the catalog says what this one holds.

@@ -1,0 +1,145 @@
+// How many of a part a kit takes care of, once its own replacements have been followed.
+part of kits
+
+// A kit that may arrive for a part. So many of it take care of `parts` of the part, and count as
+// `named_kits` of the kit that the part's notice names.
+pub data Supply { kit: Number, parts: Quantity, named_kits: Quantity }
+
+// How many of a part that it replaces one kit takes care of: as many as it holds, or else one.
+pub spec fn Kits.takes_care_of(self, part: Number, kit: Number) -> Int {
+  max(@contents.get(kit)?.replaced.get(part) else 0, 1)
+}
+
+// For a notice that replaces `part` with `kit`, returns the older kits on its chain that may come
+// inside other kits, oldest first, and then what's ordered for it. The list is empty if `kit` isn't
+// a kit, or only goes along with the real replacement, like a mounting kit.
+pub fn Kits.supplies(self, part: Number, kit: Number, routes: Routes) -> List<Supply> {
+  claim if result.size > 0 { routes.is_kit(kit) }
+  claim if result.size > 0 and routes.by_number.get(kit) is some(:sold) {
+    result.size == 1 and result[0].parts == @takes_care_of(part, kit) and result[0].named_kits == 1
+  }
+
+  if not routes.is_kit(kit) { return [] }
+  if routes.by_number[kit] is :replaced(_, _) { return @through_later_kits[(part, kit)] }
+
+  listed = @contents[kit].replaced.get(part)
+  if listed is none and not @must_stand_for(part, kit, routes) { return [] }
+  [Supply { kit, parts: listed else 1, named_kits: 1 }]
+}
+
+// Whether a kit takes the place of a part even if it doesn't list it.
+fn Kits.must_stand_for(self, part: Number, kit: Number, routes: Routes) -> Bool {
+  @heirs_of(part).any(heir => heir.number == kit)
+    or replacing(part, routes).all(next => next == kit)
+}
+
+fn Kits.heirs_of(self, kit: Number) -> [Item] {
+  if @heirs.get(kit) is some(found) { found } else { [] }
+}
+
+// Newest first, since how many arrive for a kit depends on the steps after it.
+fn Kits.follow_later_kits(edit self, routes: Routes) {
+  for part in reverse routes.oldest_first {
+    if not routes.on_chains.has(part) or routes.is_renumbered(part) { continue }
+    for kit in kits_replacing(part, routes) {
+      if routes.by_number[kit] is not :replaced(_, _) { continue }
+      @through_later_kits[(part, kit)] = @supplies_through(part, kit, routes)
+    }
+  }
+}
+
+fn Kits.supplies_through(self, part: Number, kit: Number, routes: Routes) -> List<Supply> {
+  lineage = @lineage(part, kit, each => @counted_heirs(each))
+  is_listed = lineage.kits.any(each => @contents[each].replaced.has(part))
+  if not (is_listed or @must_stand_for(part, kit, routes)) { return [] }
+
+  var found = List<Supply>()
+  if not @counted_heirs(kit).is_empty() and @may_come_packed(kit, routes) {
+    found.push(Supply { kit, parts: lineage.worth[kit], named_kits: 1 })
+  }
+
+  for heir in @counted_heirs(kit) {
+    later = @supplies(kit, heir.number, routes)
+    for packed in later[..later.size - 1] {
+      found.push(Supply { ..packed, parts: lineage.worth[packed.kit], named_kits: packed.parts })
+    }
+  }
+
+  found + [@ordered_for(part, lineage, routes)]
+}
+
+// The heirs whose lists count in place of the kit's.
+fn Kits.counted_heirs(self, kit: Number) -> [Item] {
+  if @taken_at_word.has(kit) { [] } else { @heirs_of(kit) }
+}
+
+// The kits that take over a part in turn.
+data Lineage {
+  kits: List<Number>,         // oldest first
+  worth: Map<Number, Count>,  // how many of the part one of each takes care of, as it is
+  counting: Set<Number>,      // the last on each branch that hold the part, or else the first kit
+  passed: Set<Number>,        // those that come before one that counts
+}
+
+fn Kits.lineage(self, part: Number, first: Number, heirs: fn(Number) -> List<Item>) -> Lineage {
+  kits = graph
+    .reachable([first], kit => heirs(kit).map(heir => heir.number))
+    .into_list()
+    .sorted_by(kit => @age_rank[kit])
+
+  // A sole heir that holds none takes care of as many as the kit before it did.
+  var worth = Map<Number, Count>()
+  var inherited = Map.of_pairs([(first, 1)])
+  var holding = Set.of([first])
+  for kit in kits {
+    held = @contents[kit].count_with_older_kits(part, worth)
+    if held > 0 { holding.add(kit) }
+    worth[kit] = if held > 0 { held } else { inherited.get(kit) else 0 }
+    if heirs(kit) is [only] and only.quantity == 1 {
+      inherited[only.number] = max(inherited.get(only.number) else 0, worth[kit])
+    }
+  }
+
+  var passed = Set<Number>()
+  for kit in reverse kits {
+    if heirs(kit).any(heir => holding.has(heir.number) or passed.has(heir.number)) {
+      passed.add(kit)
+    }
+  }
+
+  Lineage { kits, worth, counting: holding.difference(passed), passed }
+}
+
+// How many of a part a kit holds, loose or in the older kits that have a `worth`.
+fn Contents.count_with_older_kits(self, part: Number, worth: Map<Number, Count>) -> Count {
+  var count = @replaced.get(part) else 0
+  for kit in @older_kits {
+    count = plus(count, times(@replaced[kit], worth.get(kit) else 0, part), part)
+  }
+
+  count
+}
+
+// Works out how many of each kit arrive for one of the first, as the ledger will. Where two
+// branches meet, they share the kit.
+fn Kits.ordered_for(self, part: Number, lineage: Lineage, routes: Routes) -> Supply {
+  first = lineage.kits[0]
+  var boxes = Map.of_pairs([(first, Ratio.whole(1))]), total = Ratio.whole(0)
+  for kit in lineage.kits {
+    if lineage.counting.has(kit) {
+      total = total.plus(boxes[kit].times(Ratio.whole(lineage.worth[kit]), part), part)
+    }
+
+    if not lineage.passed.has(kit) { continue }
+    for heir in @heirs_of(kit) {
+      step = @supplies(kit, heir.number, routes).last() else panic("an heir supplies its kit")
+      sets = boxes[kit].times(Ratio.new(step.named_kits, step.parts), part)
+      arriving = sets.times(Ratio.whole(heir.quantity), part)
+      if not (boxes.get(heir.number) is some(known) and known.is_above(arriving)) {
+        boxes[heir.number] = arriving
+      }
+    }
+  }
+
+  Supply { kit: first, parts: total.numerator, named_kits: total.denominator }
+}
