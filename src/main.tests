@@ -277,6 +277,36 @@ test "the lists of the kits that arrive count, if a split kit's replacement is r
   )
 }
 
+test "an order is incomplete just if a split kit's packed replacements leave the boxes short"
+    with scenarios {
+  catalog = """
+    part GASKET
+    kit OLD | holds A:4, GASKET | discontinued
+    kit SINGLE | holds A
+    kit BIG | holds A:8
+    kit PAIR | holds SINGLE:2
+    notice 1 | A -> OLD
+    notice 2 | OLD -> SINGLE, GASKET
+    notice 3 | SINGLE -> BIG
+    """
+  ending = """
+    Cannot be ordered:
+      2 x A
+          asked for 12 x A
+          short: the boxes hold 10 of the 12 that the job needs
+          the kits that stand in for the old kit OLD hold too few, so ask for more of BIG
+    """
+  with_catalog(catalog, () => {
+    outcome = run_command("{washer} A:12 PAIR")
+    expect outcome.exit_code == 1 and outcome.stdout.starts_with("INCOMPLETE order")
+    expect outcome.stdout.ends_with("{ending}\n")
+
+    for job in ["A:2 PAIR", "A:10 PAIR", "A:12 PAIR BIG:2"] {
+      expect run_command("{washer} {job}").exit_code == 0
+    }
+  })
+}
+
 test "a number with a part line is a loose part, even where a kit's parts meet" with scenarios {
   catalog = """
     kit K-5 | Hinge pair | holds LEFT, RIGHT
