@@ -4,6 +4,7 @@ import ./catalog { Catalog }
 import ./helpers { Lists, closure, draw, washer, written }
 import ./items { Item }
 import ./order { Order }
+import ./report
 
 // A is replaced by K0, and each kit may be replaced by later ones. Every kit lists A, so that no
 // notice has to be taken at its word.
@@ -29,6 +30,16 @@ fn Family.pack_older_kits(edit self, edit rng: random.Rng) {
     older = kits.filter(other => other != kit and closure(other, @notices).has(kit))
     if not older.is_empty() and rng.chance(0.4) { @boxes[kit] += draw(edit rng, older, 1, 3) }
   }
+}
+
+// Any kit may get any others, in an order that has nothing to do with their ages.
+fn Family.pack_any_kits(edit self, edit rng: random.Rng) {
+  by_size = rng.sample(@boxes.keys(), @boxes.size)
+  for at, kit in by_size {
+    if at > 0 and rng.chance(0.3) { @boxes[kit] += draw(edit rng, by_size[..at], 2, 3) }
+  }
+
+  @boxes["SERVICE"] = draw(edit rng, by_size, 2, 4)
 }
 
 fn Family.catalog(self) -> Catalog {
@@ -72,4 +83,21 @@ test "a part gets what the fewest old kits would that bring enough of it" (seed:
   }
 
   expect bought(Order.plan(catalog, washer(), [Item { number: "A", quantity }])) == pile
+}
+
+test "an order is complete just if its boxes have enough, however the kits are packed" (seed: u64) {
+  var rng = random.new(seed)
+  for _ in 0..5 {
+    var family = draw_family(edit rng)
+    family.pack_any_kits(edit rng)
+    catalog = family.catalog()
+    quantity = 1 + rng.below(60)
+    request =
+      [Item { number: "A", quantity }] + draw(edit rng, ["SERVICE", "K{rng.below(6)}"], 2, 3)
+    order = Order.plan(catalog, washer(), request)
+    in_boxes = family.count(bought(order))
+    expect order.is_complete() == (in_boxes >= quantity)
+    expect order.is_complete()
+      or report.render(order).contains("the boxes hold {in_boxes} of the {quantity} that")
+  }
 }
