@@ -1,13 +1,9 @@
 # Notes
 
 ## Open questions
-- **If a kit is replaced by several things, as in `OLD -> NEW, GASKET` or `OLD -> NEW:2`, may the
-  notice be taken at its word in these cases?** Taken as yes, though the boxes may then be short by
-  rule 7. The alternative is to warn, or to head the order INCOMPLETE.
-  - NEW is replaced by a kit in turn, and another kit of the job holds NEW (or a later kit that's
-    replaced too). Then the replacements take care of as many of a part as OLD did, whatever they list.
-  - OLD holds some of its replacements but not all. Then an OLD inside another kit counts as an OLD,
-    and the GASKET in it also counts toward replacing a second one.
+- **If OLD holds some of its replacements but not all, as with `OLD -> NEW, GASKET`, may its GASKET
+  count twice?** Taken as yes. An OLD inside another kit counts as an OLD, and the GASKET in it also
+  counts toward replacing a second one, though the boxes are then short by rule 7.
 - **Is an earlier number one with its kit if something else lies between them,** as in `K-1 -> X` and
   `X -> K-2`, where X has a line as a loose part or with another list? Taken as no, as it would be if
   K-1 had a line, so `K-1 K-2` shares one kit. The alternative is to add them up across X.
@@ -21,8 +17,8 @@
 4. No kit is ordered that the job could do without.
 5. Nothing goes missing: all that the job needs is ordered, comes in a kit, or is shown as a problem.
 6. If replacements loop, reach a dead end or conflict, I'm shown the numbers, and nothing is guessed.
-7. When I open the boxes of a complete order, I have as many of each part as the job needs.
-   README.md says when an old kit needs its own line for that.
+7. When I open the boxes of a complete order, I have as many of each part as the job needs, however
+   its kits were split, replaced or packed. README.md says when an old kit needs its own line.
 8. Giving a kit a new number, with the same list, never makes an order short or buys anything twice.
 
 ## Other rules

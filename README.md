@@ -26,8 +26,9 @@ Build it with `stet build`, which writes tmp/main. Give each part as `NUMBER` or
           3 x G-10 -> 3 x G-20 (notice SN-112)
           comes in K-900
 
-A loop, a dead end or a conflict is listed under "Cannot be ordered" with the numbers involved. The
-rest of the order is still printed, and is headed INCOMPLETE. Add `T-60 L-70` above to see that.
+A loop, a dead end or a conflict is listed under "Cannot be ordered" with the numbers involved, and
+so is a part that the boxes have too few of. The rest of the order is still printed, and is headed
+INCOMPLETE. Add `T-60 L-70` above to see that.
 
 The exit code is 0 for a complete order, 1 for an incomplete one, 2 for a mistake in the arguments
 or the catalog, and 3 if the output couldn't be written.
@@ -64,6 +65,11 @@ first line that isn't UTF-8.
   had been written throughout, so `K-1:2 K-2:2` orders 4 x K-2, and a kit that lists K-1 holds K-2.
   Parts that lead to the kit still share it. **If the lists differ at all,** even by a loose part's
   old number, the old kit is one more thing that the new one replaces, and `K-1:2 K-2:2` orders 2.
+- If a kit is split, as in `OLD -> NEW:2` or `OLD -> NEW, GASKET`, the lists of the kits that arrive
+  count, however often those are replaced in turn. **The limit:** if NEW is replaced again, and a sold
+  kit that the job asks for or leads to also holds NEW (or a later kit that's replaced too), then
+  OLD's list counts. Such an order may have kits to spare. If its boxes are short, it's INCOMPLETE,
+  and names the part, the old kit, and the kit to ask for more of.
 - A kit that lists an old number holds the new part, along notices that swap one loose part for one
   other. But a part that's still sold, and is replaced only on some machines, is in the box as
   listed. It's then no use on those machines, unless its replacement is a kit that holds it too, or
@@ -101,7 +107,8 @@ NOTES.md has the finer rules.
 - Everything on the order is sold, and has no notice that fits the machine.
 - Nothing goes missing. All that's asked for is needed. Whatever the ordered kits lack of a needed
   number is ordered in full, even if it's a kit, or is listed as unresolved, or is passed on to each
-  of its replacements. The order is complete just when nothing is short at the end of a chain.
+  of its replacements. The order is complete just when nothing is short at the end of a chain,
+  and no shortage was found in the boxes. Finding those is only tested.
 - A shortfall is passed on to a loose part times the notice's quantity, and every need comes from
   the job or from such a shortfall. It's only tested that none is passed on twice, which needs share
   a kit, and how many of a part a kit takes care of.
@@ -123,7 +130,8 @@ quantity really is too large.
   are asked for, packed in others, broken up, or replaced by one with other contents, with or without
   a loose part beside it. The cases of the first open question in NOTES.md are left out, and there
   the boxes may be short.
-- If a kit is split into several that are replaced in turn, the boxes have enough of its part.
+- If a kit is split into several that are replaced in turn, the boxes have enough of its part. If
+  those kits are packed in others too, the order is complete just when they do.
 - Giving kits new numbers, with the same lists, leaves the boxes neither short nor spare.
 - The printed quantities, chains and problems agree with the catalog and the order, and so do the
   INCOMPLETE heading and the exit code.

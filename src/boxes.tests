@@ -12,6 +12,7 @@ fn check_order(maker: Maker, request: [Item], order: Order) {
   // Rules 5 and 7. All that's lacking is reported, and is something that nobody could order.
   missing = maker.lacking(request, bought)
   expect missing == Map.of(order.unresolved(), number => (number, Int(order.shortfall(number))))
+  expect order.shortages.is_empty()
   expect not missing.any((number, _) => {
     maker.sold_loose.has(number) or maker.kit_for.has(number) or maker.boxes.has(number)
   })

@@ -129,7 +129,7 @@ fn kits_for(
   plus(used_up, times(sets, named.quantity, number), number)
 }
 
-fn count_in_kits(number: Number, kits: Kits, ordered: KitCounts) -> Count {
+pub fn count_in_kits(number: Number, kits: Kits, ordered: KitCounts) -> Count {
   claim if succeeds { result == brought_by_kits(number, kits, ordered) }
 
   var total: Count = 0

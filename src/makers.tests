@@ -79,7 +79,8 @@ fn Maker.announce_newer_kit(edit self, edit rng: random.Rng, kit: Text) {
 }
 
 // A later kit has to hold something that leads to this one, or it would only go along with the
-// glue. The other two conditions leave out the first open question in NOTES.md.
+// glue. The other two conditions leave out the first open question in NOTES.md, and the limit on
+// split kits in README.md, which splits.tests covers.
 fn Maker.can_add_glue(self, kit: Text) -> Bool {
   earlier = [kit] + @kit_for.keys().filter(number => @kits_after(number).has(kit))
   later = @kits_after(kit)

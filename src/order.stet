@@ -6,6 +6,7 @@ import ./kits { Kits }
 import ./ledger { KitCounts, Ledger, brought_by_kits, credits_kits, is_tally, tally }
 import ./notices { Machine }
 import ./routes { Routes, is_current }
+import ./shortages { Shortage }
 
 pub type Order {
   pub readonly request: List<Item>,
@@ -14,6 +15,7 @@ pub type Order {
   pub readonly kit_counts: KitCounts,
   pub readonly ledger: Ledger,
   pub readonly gross: Ledger,  // what the job would need if no kit brought any extras
+  pub readonly shortages: Map<Number, Shortage>,
 }
   claim credits_kits(@ledger, @routes, @kits, @kit_counts)
   claim is_tally(@ledger, @request, @routes, @kits, @kit_counts)
@@ -39,7 +41,8 @@ pub fn Order.plan(catalog: Catalog, machine: Machine, request: [Item]) -> Order 
   kits = Kits.unpack(routes)
   gross = tally(request, routes, kits, Map())
   Draft { kit_counts, ledger } = Job { request, routes, kits }.settle(gross)
-  Order { request, routes, kits, kit_counts, ledger, gross }
+  short = shortages.find(ledger, routes, kits, kit_counts)
+  Order { request, routes, kits, kit_counts, ledger, gross, shortages: short }
 }
 
 // How many of a number the job needs beyond those that come in kits.
@@ -102,12 +105,13 @@ pub fn Order.unresolved(self) -> List<Number> {
 
 // This decides both the heading and the exit code.
 pub fn Order.is_complete(self) -> Bool {
-  claim result == every number, entry in @ledger {
-    @routes.by_number[number] is :replaced(_, _)
-      or entry.in_kits + @quantity(number) >= entry.need.quantity
-  }
+  claim result
+    == (@shortages.is_empty() and every number, entry in @ledger {
+      @routes.by_number[number] is :replaced(_, _)
+        or entry.in_kits + @quantity(number) >= entry.need.quantity
+    })
 
-  @unresolved().is_empty()
+  @unresolved().is_empty() and @shortages.is_empty()
 }
 
 // Rule 5 in NOTES.md. Each number that's asked for is needed in full. What the kits lack of a

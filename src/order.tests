@@ -3,13 +3,13 @@ import ./helpers { draw, renumber, washer, written }
 import ./report { render }
 import ./serials { Serial }
 
-// Returns the order as "A:1 B:2", followed by "?C" for each number that's unresolved.
+// Returns the order as "A:1 B:2", followed by "?C" for each number that's unresolved or short.
 fn ordered(catalog_text: Str, request: Str) -> Text {
   catalog = Catalog.parse(catalog_text)
   asked = request.words().map(word => Item.parse(word) else panic("a bad item"))
   order = Order.plan(catalog, washer(), asked)
   lines = order.lines().map(number => "{number}:{order.quantity(number)}")
-  (lines + order.unresolved().map(number => "?{number}")).join(" ")
+  (lines + (order.unresolved() + order.shortages.keys()).map(number => "?{number}")).join(" ")
 }
 
 test "quantities multiply along a chain, and add up where chains meet" {
@@ -246,11 +246,11 @@ test "a kit that takes over an old kit's parts is shared, even if something goes
   expect ordered("{old_kit} BIG, MOUNT", "A MOUNT") == "BIG:1 MOUNT:2"
 }
 
-// This is an open question in NOTES.md, since the boxes of the second order hold only 10 x A.
 test "an old kit's own list counts if its replacement is replaced again and is in another kit" {
   catalog = "{old_kit} SINGLE, GASKET\nnotice 3 | SINGLE -> BIG\nkit PAIR | holds SINGLE:2"
   expect ordered(catalog, "A:12") == "BIG:2 GASKET:2"
-  expect ordered(catalog, "A:12 PAIR") == "BIG:1 GASKET:3 PAIR:1"
+  expect ordered(catalog, "A:12 PAIR") == "BIG:1 GASKET:3 PAIR:1 ?A"
+  expect ordered(catalog, "A:10 PAIR") == "BIG:1 GASKET:3 PAIR:1"
 }
 
 // This is an open question in NOTES.md.

@@ -6,6 +6,7 @@ import ./items { Number }
 import ./ledger { Ledger }
 import ./notices { Notice }
 import ./order { Order }
+import ./shortages { Shortage }
 
 pub fn render(order: Order) -> Text {
   machine = order.routes.machine
@@ -21,7 +22,7 @@ pub fn render(order: Order) -> Text {
   )
   lines += section(
     "Cannot be ordered",
-    order.unresolved(),
+    (order.unresolved() + order.shortages.keys()).sorted(),
     number => unresolved_line(order, number),
   )
 
@@ -63,8 +64,21 @@ fn included_line(order: Order, number: Number) -> List<Text> {
 }
 
 fn unresolved_line(order: Order, number: Number) -> List<Text> {
-  details = chain(order, order.ledger, number) + less_kits(order, order.ledger, number)
+  steps = chain(order, order.ledger, number)
+  if order.shortages.get(number) is some(shortage) {
+    return block(order, number, shortage.needed - shortage.in_boxes, steps + too_few(shortage))
+  }
+
+  details = steps + less_kits(order, order.ledger, number)
   block(order, number, order.shortfall(number), details + obstacle(order, number))
+}
+
+fn too_few(shortage: Shortage) -> List<Text> {
+  more = shortage.newest_kits.join(" or ")
+  [
+    "short: the boxes hold {shortage.in_boxes} of the {shortage.needed} that the job needs",
+    "the kits that stand in for the old kit {shortage.old_kit} hold too few, so ask for more of {more}",
+  ]
 }
 
 fn block(order: Order, number: Number, quantity: Int, details: [Text]) -> List<Text> {

@@ -73,6 +73,31 @@ fn Kits.counted_heirs(self, kit: Number) -> [Item] {
   if @taken_at_word.has(kit) { [] } else { @heirs_of(kit) }
 }
 
+// Where a part is to be found, once its notice has led to a kit.
+pub data Opened {
+  parts_in: Map<Number, Quantity>,  // how many are in one of each kit, apart from its extras
+  newest_kits: Set<Number>,         // the last on each branch that hold it
+  old_kit: Number,                  // the one whose list the supplies went by, or else the first
+}
+
+// Unlike the supplies, this never takes an old kit at its word.
+pub fn Kits.open(self, part: Number, first: Number) -> Opened {
+  lineage = @lineage(part, first, kit => @heirs_of(kit))
+  var parts_in = Map<Number, Quantity>()
+  for kit, inside in @contents {
+    count = if lineage.counting.has(kit) or lineage.passed.has(kit) {
+      lineage.worth[kit]
+    } else {
+      inside.count_with_older_kits(part, lineage.worth)
+    }
+
+    if count > 0 { parts_in[kit] = count }
+  }
+
+  old_kit = lineage.kits.first_where(kit => @taken_at_word.has(kit)) else first
+  Opened { parts_in, newest_kits: lineage.counting, old_kit }
+}
+
 // The kits that take over a part in turn.
 data Lineage {
   kits: List<Number>,         // oldest first
