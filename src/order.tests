@@ -214,7 +214,7 @@ test "if a kit is replaced by several things, it's the new kits' lists that coun
   expect ordered("{old_kit} BIG, MOUNT", "A:8") == "BIG:1 MOUNT:1"
   expect ordered("{old_kit} SINGLE:2", "A:4") == "SINGLE:4"
   expect ordered("{old_kit} HALF, SINGLE", "A:4") == "HALF:2 SINGLE:2"
-  expect ordered("{old_kit} HALF, GASKET", "SERVICE A:8") == "GASKET:1 HALF:2 SERVICE:1"
+  expect ordered("{old_kit} HALF, GASKET", "SERVICE A:8") == "GASKET:2 HALF:2 SERVICE:1"
   expect ordered("{old_kit} BIG, GASKET\nnotice 3 | BIG -> HALF", "A:4") == "GASKET:2 HALF:2"
 }
 
@@ -253,10 +253,56 @@ test "an old kit's own list counts if its replacement is replaced again and is i
   expect ordered(catalog, "A:10 PAIR") == "BIG:1 GASKET:3 PAIR:1"
 }
 
-// This is an open question in NOTES.md.
-test "an old kit that holds some of its replacements counts as itself, and brings those too" {
-  expect ordered("{old_kit} HALF, GASKET", "SERVICE OLD") == "SERVICE:1"
-  expect ordered("{old_kit} HALF, GASKET", "SERVICE OLD:2") == "HALF:1 SERVICE:1"
+test "an old kit that holds some of its replacements counts as itself, or else brings those" {
+  catalog = "{old_kit} HALF, GASKET"
+  job = each("SERVICE OLD", "SERVICE GASKET", "SERVICE OLD GASKET")
+  expect ordered(catalog, job) == "SERVICE:1"
+  expect ordered(catalog, "SERVICE OLD:2") == "GASKET:1 HALF:1 SERVICE:1"
+}
+
+test "what's in an old kit that's used whole doesn't help to replace a different one" {
+  catalog = """
+    {old_kit} {each("BIG, GASKET", "BIG")}
+    kit OTHER | holds B | discontinued
+    notice 3 | OTHER -> MOUNT, GASKET
+    """
+  expect ordered(catalog, "SERVICE OTHER") == "MOUNT:1 SERVICE:1"
+  expect ordered(catalog, "SERVICE OLD OTHER") == "GASKET:1 MOUNT:1 SERVICE:1"
+  expect ordered(catalog, "SERVICE:2 OLD OTHER") == "MOUNT:1 SERVICE:2"
+}
+
+test "nor does it help further along the chain, as when the gasket now comes in a bag" {
+  catalog = """
+    {old_kit.replace("A:4, GASKET", "A:4, {each("GASKET", "BAG")}")} HALF, GASKET
+    kit BAG | holds GASKET:2
+    notice 3 | GASKET -> BAG
+    """
+  expect ordered(catalog, "SERVICE OLD GASKET") == "SERVICE:1"
+  expect ordered(catalog, "SERVICE OLD:2") == "BAG:1 HALF:1 SERVICE:1"
+}
+
+test "an old kit that's used whole inside another that is ties up its gasket only once" {
+  catalog = """
+    {old_kit} HALF, GASKET
+    kit CASE | holds OLD, CLIP | discontinued
+    kit CRATE | holds CASE, GASKET
+    notice 3 | CASE -> MOUNT, OLD
+    """
+  expect ordered(catalog, "CRATE CASE OLD") == "CRATE:1"
+  expect ordered(catalog, "CRATE CASE OLD:2") == "CRATE:1 HALF:1"
+  expect ordered(catalog, "CRATE CASE:2") == "CRATE:1 HALF:1 MOUNT:1"
+  expect ordered(catalog, "CRATE CASE:3") == "CRATE:1 GASKET:1 HALF:2 MOUNT:2"
+}
+
+test "the order is incomplete if such a gasket comes only in the kit that the old kit is in" {
+  catalog = """
+    {old_kit} BIG
+    kit OTHER | holds B | discontinued
+    notice 3 | OTHER -> MOUNT, GASKET
+    notice 4 | GASKET -> SERVICE
+    """
+  expect ordered(catalog, "SERVICE OLD OTHER") == "MOUNT:1 SERVICE:1 ?GASKET"
+  expect ordered(catalog, "SERVICE:2 OLD OTHER") == "MOUNT:1 SERVICE:2"
 }
 
 // Both parts of the kit K-2 lead to K-1, which has no line.
