@@ -1,9 +1,9 @@
 # Notes
 
 ## Open questions
-- **If OLD holds some of its replacements but not all, as with `OLD -> NEW, GASKET`, may its GASKET
-  count twice?** Taken as yes. An OLD inside another kit counts as an OLD, and the GASKET in it also
-  counts toward replacing a second one, though the boxes are then short by rule 7.
+- **May a part that's asked for be the one in an old kit that's used whole?** Taken as yes, as with
+  any kit that's asked for, so `SERVICE OLD GASKET` orders SERVICE alone. Only the replacing of old
+  kits is kept from using it. The alternative is to buy a second gasket.
 - **Is an earlier number one with its kit if something else lies between them,** as in `K-1 -> X` and
   `X -> K-2`, where X has a line as a loose part or with another list? Taken as no, as it would be if
   K-1 had a line, so `K-1 K-2` shares one kit. The alternative is to add them up across X.
@@ -37,6 +37,8 @@
   Each branch is followed to the kits that arrive for it, and branches that meet share the kit.
 - An old kit inside another kit has its own contents, and not those of the kit that replaces it.
   If it holds all that replaces it, as when it's broken up, it counts only as its contents.
+- An old kit that's asked for and comes in another is used whole. If the job only comes to it along
+  a chain, that ties up just the things in it that its own notices call for.
 - If a part that's still sold is swapped on this machine for one that a kit replaces, and that kit
   lists the first part and not the second, then in that kit the first counts as the second.
 - A kit that's still sold, and is replaced only on some machines, still brings its parts inside

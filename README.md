@@ -70,6 +70,10 @@ first line that isn't UTF-8.
   kit that the job asks for or leads to also holds NEW (or a later kit that's replaced too), then
   OLD's list counts. Such an order may have kits to spare. If its boxes are short, it's INCOMPLETE,
   and names the part, the old kit, and the kit to ask for more of.
+- What's in an old kit that the job uses whole can't also help to replace another old kit. If SERVICE
+  holds OLD, OLD holds a GASKET, and `OLD -> NEW, GASKET`, then `SERVICE OLD:2` buys a GASKET. The
+  order may be INCOMPLETE instead if that gasket is replaced by SERVICE itself, or by an old bag that
+  a different one has replaced.
 - A kit that lists an old number holds the new part, along notices that swap one loose part for one
   other. But a part that's still sold, and is replaced only on some machines, is in the box as
   listed. It's then no use on those machines, unless its replacement is a kit that holds it too, or
@@ -112,8 +116,9 @@ NOTES.md has the finer rules.
 - A shortfall is passed on to a loose part times the notice's quantity, and every need comes from
   the job or from such a shortfall. It's only tested that none is passed on twice, which needs share
   a kit, and how many of a part a kit takes care of.
-- A loose part is bought for exactly what the job needs beyond what the ordered kits bring. Working
-  out what each kit brings is only tested.
+- A loose part is bought for exactly what the job needs beyond what the ordered kits bring, unless
+  some of it goes to replace old kits. Then up to that many more may be bought. Working out what each
+  kit brings, what goes to replace old kits, and what's tied up in those used whole is only tested.
 - With one fewer of any ordered kit, and at least as many of the others, the job ran short of a kit,
   or shorter of a part that can't be ordered. So no kit is spare, provided that more kits never leave
   a job shorter, which is only tested.
@@ -128,8 +133,10 @@ quantity really is too large.
 
 - When the boxes are opened, the job has its parts and no kit to spare. Those catalogs have kits that
   are asked for, packed in others, broken up, or replaced by one with other contents, with or without
-  a loose part beside it. The cases of the first open question in NOTES.md are left out, and there
-  the boxes may be short.
+  a loose part beside it. For the few jobs that may use one old kit whole and replace another, it's
+  only checked there that the boxes are no shorter than if nothing were tied up.
+- If some old kits are used whole and others replaced, just the right parts are bought. Old kits
+  inside old kits have only a few examples.
 - If a kit is split into several that are replaced in turn, the boxes have enough of its part. If
   those kits are packed in others too, the order is complete just when they do.
 - Giving kits new numbers, with the same lists, leaves the boxes neither short nor spare.

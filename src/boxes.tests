@@ -11,6 +11,14 @@ fn check_order(maker: Maker, request: [Item], order: Order) {
 
   // Rules 5 and 7. All that's lacking is reported, and is something that nobody could order.
   missing = maker.lacking(request, bought)
+  if maker.may_tie_up(request) {
+    expect missing.all((number, count) => {
+      order.unresolved().has(number) and order.shortfall(number) >= count
+    })
+
+    return
+  }
+
   expect missing == Map.of(order.unresolved(), number => (number, Int(order.shortfall(number))))
   expect order.shortages.is_empty()
   expect not missing.any((number, _) => {

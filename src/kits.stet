@@ -11,9 +11,10 @@ type Stock = Map<Number, Count>
 // What's in one kit, including what's in the kits inside it. Each piece is on one side only, so
 // that it can't be counted both as the reason to order a kit and as an extra that comes with it.
 data Contents {
-  replaced: Stock = Map(),        // the numbers whose chains lead to this kit
-  extras: Stock = Map(),          // all the others
-  older_kits: List<Number> = [],  // the kits among the replaced numbers
+  replaced: Stock = Map(),          // the numbers whose chains lead to this kit
+  extras: Stock = Map(),            // all the others
+  older_kits: List<Number> = [],    // the kits among the replaced numbers
+  called_for: Set<Number> = Set(),  // the extras that its own chains lead to, if it's ever packed
 }
 
 pub data Holder { kit: Number, holds: Count }
@@ -62,10 +63,13 @@ pub fn Kits.unpack(routes: Routes) -> Kits {
     }
 
     if packed.has(kit) and holds_own_replacements(kit, all, routes) { emptied.add(kit) }
+    onward =
+      graph.reachable([kit], number => if packed.has(kit) { replacing(number, routes) } else { [] })
     contents[kit] = Contents {
       replaced: all.filter((number, _) => leading_here.has(number)),
       extras: all.filter((number, _) => not leading_here.has(number)),
       older_kits: all.keys().filter(number => leading_here.has(number) and routes.is_kit(number)),
+      called_for: onward.filter(number => all.has(number)),
     }
   }
 
@@ -87,6 +91,23 @@ pub fn Kits.unpack(routes: Routes) -> Kits {
 // The kits that bring a number as an extra.
 pub fn Kits.holding(self, number: Number) -> [Holder] {
   if @holders.get(number) is some(found) { found } else { [] }
+}
+
+// The same, apart from any that's packed in a kit that the number leads to. There the number isn't
+// an extra, since it's the reason to order that kit.
+pub fn Kits.always_bringing(self, number: Number) -> List<Holder> {
+  @holding(number).filter(holder => {
+    not @holding(holder.kit).any(outer => @contents[outer.kit].replaced.has(number))
+  })
+}
+
+pub fn Kits.extras_in(self, kit: Number, number: Number) -> Count {
+  @contents[kit].extras.get(number) else 0
+}
+
+// Whether a kit that's packed in another holds a number that its own chains lead to.
+pub fn Kits.calls_for(self, kit: Number, number: Number) -> Bool {
+  @contents[kit].called_for.has(number)
 }
 
 fn add(edit stock: Stock, number: Number, count: Count) {

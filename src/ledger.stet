@@ -2,6 +2,7 @@
 import ./items { Count, Item, Number, Quantity, TooMany, plus, times }
 import ./kits { Kits, Supply }
 import ./routes { Routes }
+import ./whole_kits { Boxes }
 
 part ledger_rules
 
@@ -13,14 +14,17 @@ fn Need.less(self, count: Count) -> Need {
   Need { quantity: max(@quantity - count, 0), separate: max(@separate - count, 0) }
 }
 
-// How many of a number it takes to replace an older one.
-pub data Demand { from: Number, need: Need }
+// How many of a number it takes to replace an older one, and how many of those are because an old
+// kit is replaced, here or further back along the chain.
+pub data Demand { from: Number, need: Need, for_old_kits: Need = Need {} }
 
 pub data Entry {
   asked: Count,
   demands: List<Demand>,
-  need: Need,      // for what was asked and for the demands together
-  in_kits: Count,  // how many come in the kits that are ordered, which may be more than are needed
+  need: Need,  // for what was asked and for the demands together
+  for_old_kits: Need,  // the part of that which goes to replace old kits
+  free: Count,  // how many come in the ordered kits, and could go to that part
+  in_kits: Count,  // how many come in them and could go to any, which may be more than are needed
 }
 
 pub fn Entry.shortfall(self) -> Count { max(@need.quantity - @in_kits, 0) }
@@ -33,18 +37,47 @@ pub type KitCounts = Map<Number, Count>
 // Has an entry for each number that the job needs, including those along the chains.
 pub type Ledger = Map<Number, Entry>
 
-fn total_need(number: Number, asked: Count, demands: [Demand]) -> Need {
-  claim if succeeds {
-    is_total(result, asked, demands) and result.quantity >= asked
-  }
+fn total_need(number: Number, asked: Count, needs: [Need]) -> Need {
+  claim if succeeds { is_total(result, asked, needs) and result.quantity >= asked }
 
   var separate = asked, largest: Count = 0
-  for demand in demands {
-    separate = plus(separate, demand.need.separate, number)
-    largest = max(largest, demand.need.quantity)
+  for need in needs {
+    separate = plus(separate, need.separate, number)
+    largest = max(largest, need.quantity)
   }
 
   Need { quantity: max(separate, largest), separate }
+}
+
+fn demand_for(
+  replacement: Item,
+  from: Number,
+  entry: Entry,
+  routes: Routes,
+  kits: Kits,
+  ordered: KitCounts,
+) -> Demand {
+  claim if succeeds and entry.shortfall() > 0 {
+    result.from == from
+      and result.need.quantity > 0
+      and is_due(result.need, replacement, from, entry.lacking(), routes, kits)
+  }
+
+  need = need_for(replacement, from, entry.lacking(), routes, kits, ordered)
+  var traced = entry.for_old_kits.less(entry.free)
+  if routes.is_kit(from) and not routes.is_renumbered(from) {
+    if need.separate > 0 { return Demand { from, need, for_old_kits: need } }
+
+    // For a kit that takes over the old one's parts, the needs of those parts stay their own.
+    traced.quantity = max(traced.quantity, entry.lacking().separate)
+  }
+
+  if traced.quantity == 0 { return Demand { from, need } }
+
+  // The older kits that come packed are left out here, since they may turn out to be tied up.
+  var for_old_kits = need_for(replacement, from, traced, routes, kits, Map())
+  for_old_kits.quantity = min(for_old_kits.quantity, need.quantity)
+  Demand { from, need, for_old_kits }
 }
 
 // What it takes of one replacement to replace what's `lacking` of `from`.
@@ -191,7 +224,7 @@ fn pass_on(
 
     invariant only_adds(old waiting, waiting, from, entry, routes, kits)
 
-    demand = Demand { from, need: need_for(item, from, entry.lacking(), routes, kits, ordered) }
+    demand = demand_for(item, from, entry, routes, kits, ordered)
     prove is_called_for(demand, item.number, entry, routes, kits)
     waiting.get_or_insert(item.number, []).push(demand)
   }
@@ -235,10 +268,20 @@ pub fn tally(request: [Item], routes: Routes, kits: Kits, ordered: KitCounts) ->
 
     asked = requested.get(number) else 0
     demands = waiting.swap_remove(number) else []
-    need = total_need(number, asked, demands)
+    need = total_need(number, asked, demands.map(demand => demand.need))
     if need.quantity == 0 { continue }
 
-    entry = Entry { asked, demands, need, in_kits: count_in_kits(number, kits, ordered) }
+    for_old_kits = total_need(number, 0, demands.map(demand => demand.for_old_kits))
+    brought = count_in_kits(number, kits, ordered)
+    free = if for_old_kits.quantity == 0 {
+      brought
+    } else {
+      Boxes { request, ledger, routes, kits, ordered }.count_free(number, brought)
+    }
+
+    // What's tied up still serves the rest of the need.
+    in_kits = free + min(brought - free, max(need.quantity - for_old_kits.quantity, 0))
+    entry = Entry { asked, demands, need, for_old_kits, free, in_kits }
     prove adds_up(entry, number, request)
     pass_on(edit waiting, number, entry, routes, kits, ordered)
     ledger[number] = entry

@@ -24,8 +24,15 @@ pub spec fn is_tally(
 
 pub spec fn credits_kits(ledger: Ledger, routes: Routes, kits: Kits, ordered: KitCounts) -> Bool {
   every number, entry in ledger {
-    routes.by_number.has(number) and entry.in_kits == brought_by_kits(number, kits, ordered)
+    routes.by_number.has(number) and is_credited(entry, brought_by_kits(number, kits, ordered))
   }
+}
+
+// All that the kits bring counts, except that some may be kept from replacing old kits.
+pub spec fn is_credited(entry: Entry, brought: Int) -> Bool {
+  entry.in_kits <= brought
+    and entry.in_kits >= min(brought, entry.need.quantity - entry.for_old_kits.quantity)
+    and (entry.for_old_kits.quantity > 0 or entry.in_kits == brought)
 }
 
 pub spec fn brought_by_kits(number: Number, kits: Kits, ordered: KitCounts) -> Int {
@@ -34,7 +41,9 @@ pub spec fn brought_by_kits(number: Number, kits: Kits, ordered: KitCounts) -> I
 
 spec fn adds_up(entry: Entry, number: Number, request: [Item]) -> Bool {
   opaque
-  entry.asked == asked_for(number, request) and is_total(entry.need, entry.asked, entry.demands)
+  entry.asked == asked_for(number, request)
+    and is_total(entry.need, entry.asked, entry.demands.map(demand => demand.need))
+    and is_total(entry.for_old_kits, 0, entry.demands.map(demand => demand.for_old_kits))
 }
 
 spec fn asked_for(number: Number, request: [Item]) -> Int {
@@ -42,12 +51,11 @@ spec fn asked_for(number: Number, request: [Item]) -> Int {
 }
 
 // The least that covers what was asked and the separate demands together, and each shared demand.
-spec fn is_total(need: Need, asked: Int, demands: [Demand]) -> Bool {
-  need.separate == asked + demands.sum(demand => demand.need.separate)
-    and need.quantity >= need.separate
-    and (every demand in demands { demand.need.quantity <= need.quantity })
-    and (need.quantity == need.separate
-      or any demand in demands { demand.need.quantity == need.quantity })
+spec fn is_total(total: Need, asked: Int, needs: [Need]) -> Bool {
+  total.separate == asked + needs.sum(need => need.separate)
+    and total.quantity >= total.separate
+    and (every need in needs { need.quantity <= total.quantity })
+    and (total.quantity == total.separate or any need in needs { need.quantity == total.quantity })
 }
 
 // The replacements that an entry's shortfall has to reach.

@@ -565,7 +565,8 @@ test "what's printed is the order, with the catalog's chains and the right exit 
     with scenarios {
   var rng = random.new(seed)
   maker = draw_maker(edit rng)
-  request = maker.draw_job(edit rng)
+  var request = maker.draw_job(edit rng)
+  while maker.may_tie_up(request) { request = maker.draw_job(edit rng) }
   catalog = Catalog.parse(maker.lines.join("\n"))
   order = Order.plan(catalog, helpers.washer(), request)
   bought = order.lines().map(number => Item { number, quantity: order.quantity(number) })

@@ -79,8 +79,8 @@ fn Maker.announce_newer_kit(edit self, edit rng: random.Rng, kit: Text) {
 }
 
 // A later kit has to hold something that leads to this one, or it would only go along with the
-// glue. The other two conditions leave out the first open question in NOTES.md, and the limit on
-// split kits in README.md, which splits.tests covers.
+// glue. The other two conditions leave out a kit that holds just some of its replacements, and
+// README.md's limit on split kits. whole_kits.tests and splits.tests cover those.
 fn Maker.can_add_glue(self, kit: Text) -> Bool {
   earlier = [kit] + @kit_for.keys().filter(number => @kits_after(number).has(kit))
   later = @kits_after(kit)
@@ -103,8 +103,8 @@ fn Maker.can_be_standard(self, kit: Text) -> Bool {
 }
 
 // The model doesn't share loose parts among the numbers that lead to a kit. And a kit that lacks
-// some of its replacements, as one with a standard part or kit does, is an open question in
-// NOTES.md.
+// some of its replacements, as one with a standard part or kit does, is left to
+// whole_kits.tests.
 fn Maker.can_break_up(self, kit: Text) -> Bool {
   @boxes[kit].size > 1
     and not @kit_for.values().has(kit)
@@ -188,6 +188,25 @@ pub fn draw_maker(edit rng: random.Rng) -> Maker {
 
 pub fn Maker.draw_job(self, edit rng: random.Rng) -> List<Item> {
   draw(edit rng, @boxes.keys() + @made_of.keys() + ["P0", "P1", "SPECIAL"], 6, 9)
+}
+
+// Whether the job may use an old kit whole that holds what it would take to replace another. This
+// model counts each part apart, and so may then lack too little. whole_kits.tests counts those.
+pub fn Maker.may_tie_up(self, request: [Item]) -> Bool {
+  var steps = copy @made_of
+  for number, kit in @kit_for { steps[number] = [Item { number: kit }] }
+
+  needed = request.flat_map(item => closure(item.number, @made_of).keys())
+  old_kits = needed.filter(number => @boxes.has(number) and steps.has(number))
+  request.any(whole => {
+    is_packed = @boxes.keys().any(kit => @lists(kit, whole.number))
+    inside = Set.of(closure(whole.number, @boxes).map(number => "{number.trim_prefix("OLD-")}"))
+    is_packed and @kit_for.has(whole.number) and @boxes.has(whole.number) and old_kits.any(kit => {
+      onward = closure(kit, steps)
+      kit != whole.number
+        and inside.any(piece => { piece != whole.number and piece != kit and onward.has(piece) })
+    })
+  })
 }
 
 // The kits that replace a number in turn.

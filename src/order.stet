@@ -3,10 +3,11 @@ import ./catalog { Catalog }
 import ./drafts { Draft, Job, has_enough_kits, is_sold_kit }
 import ./items { Count, Item, Number }
 import ./kits { Kits }
-import ./ledger { KitCounts, Ledger, brought_by_kits, credits_kits, is_tally, tally }
+import ./ledger { KitCounts, Ledger, brought_by_kits, credits_kits, is_credited, is_tally, tally }
 import ./notices { Machine }
 import ./routes { Routes, is_current }
 import ./shortages { Shortage }
+import ./whole_kits { Boxes }
 
 pub type Order {
   pub readonly request: List<Item>,
@@ -41,7 +42,7 @@ pub fn Order.plan(catalog: Catalog, machine: Machine, request: [Item]) -> Order 
   kits = Kits.unpack(routes)
   gross = tally(request, routes, kits, Map())
   Draft { kit_counts, ledger } = Job { request, routes, kits }.settle(gross)
-  short = shortages.find(ledger, routes, kits, kit_counts)
+  short = shortages.find(Boxes { request, ledger, routes, kits, ordered: kit_counts })
   Order { request, routes, kits, kit_counts, ledger, gross, shortages: short }
 }
 
@@ -57,7 +58,8 @@ pub fn Order.quantity(self, number: Number) -> Count {
   claim if is_current(number, @routes.catalog, @routes.machine)
       and not @routes.catalog.is_kit(number) {
     if @ledger.get(number) is some(entry) {
-      result == max(entry.need.quantity - brought_by_kits(number, @kits, @kit_counts), 0)
+      result == max(entry.need.quantity - entry.in_kits, 0)
+        and is_credited(entry, brought_by_kits(number, @kits, @kit_counts))
     } else {
       result == 0
     }

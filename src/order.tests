@@ -294,6 +294,34 @@ test "an old kit that's used whole inside another that is ties up its gasket onl
   expect ordered(catalog, "CRATE CASE:3") == "CRATE:1 GASKET:1 HALF:2 MOUNT:2"
 }
 
+test "a part that only passes through an old kit may still come from one that's used whole" {
+  catalog = """
+    kit OLD | holds A:2 | discontinued
+    kit NEW | holds A:3
+    kit CASE | holds NEW, CLIP | discontinued
+    kit SERVICE | holds CASE
+    notice 1 | A -> OLD
+    notice 2 | OLD -> NEW
+    """
+  expect ordered(catalog, "SERVICE CASE A:3") == "SERVICE:1"
+  expect ordered(catalog, "SERVICE CASE OLD") == "NEW:1 SERVICE:1"
+}
+
+test "an old bag of gaskets that's tied up is never counted, whatever its size" {
+  catalog = """
+    {old_kit.replace("A:4, GASKET", "A:4, OLD-BAG")} HALF, GASKET:4
+    kit OLD-BAG | holds GASKET:4 | discontinued
+    notice 3 | GASKET -> OLD-BAG
+    notice 4 | OLD-BAG -> BAG
+    kit BAG | holds
+    """
+  expect ordered("{catalog} GASKET:8", "SERVICE OLD:3") == "BAG:1 HALF:2 SERVICE:1"
+  expect ordered("{catalog} GASKET:8", "SERVICE:2 OLD:4") == "BAG:1 HALF:2 SERVICE:2"
+
+  // The order goes by the old bag's list, and so a smaller new one leaves it incomplete.
+  expect ordered("{catalog} GASKET:2", "SERVICE OLD:2") == "BAG:1 HALF:1 SERVICE:1 ?GASKET"
+}
+
 test "the order is incomplete if such a gasket comes only in the kit that the old kit is in" {
   catalog = """
     {old_kit} BIG

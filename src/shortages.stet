@@ -1,9 +1,9 @@
 // Opens the boxes of a finished order, and finds the parts that they have too few of. The ledger
 // may have gone by an old kit's list, and this goes by the lists of the kits that arrive.
-import ./items { Count, Number, plus }
-import ./kits { Kits, Opened }
-import ./ledger { KitCounts, Ledger, count_in_kits }
-import ./routes { Routes }
+import ./items { Count, Number, TooMany, plus }
+import ./kits { Opened }
+import ./ledger { Entry }
+import ./whole_kits { Boxes }
 
 pub data Shortage {
   needed: Count,
@@ -12,51 +12,81 @@ pub data Shortage {
   newest_kits: List<Number>,  // More of these would make up for it.
 }
 
-pub fn find(
-  ledger: Ledger,
-  routes: Routes,
-  kits: Kits,
-  ordered: KitCounts,
-) -> Map<Number, Shortage> {
+pub fn find(boxes: Boxes) -> Map<Number, Shortage> {
+  routes = boxes.routes
   var shortages = Map<Number, Shortage>()
-  for part, entry in ledger {
-    // A shared need comes from another part, which is counted in its own right.
-    lacking = entry.lacking().separate
-    if lacking == 0 or routes.is_renumbered(part) { continue }
+  for part, entry in boxes.ledger {
+    if routes.is_renumbered(part) { continue }
     for item in routes.by_number[part].replacements() {
       kit = routes.newest(item.number)
-      if routes.by_number[kit] is not :replaced(_, _) { continue }
-      if kits.supplies(part, kit, routes).is_empty() { continue }
-
-      opened = kits.open(part, kit)
-      missing = still_missing(lacking, opened, ledger, kits, ordered)
-      if missing == 0 { continue }
-      shortages[part] = Shortage {
-        needed: entry.need.separate,
-        in_boxes: entry.need.separate - missing,
-        old_kit: opened.old_kit,
-        newest_kits: opened.newest_kits.keys().sorted(),
-      }
+      if boxes.kits.supplies(part, kit, routes).is_empty() { continue }
+      if check(part, entry, kit, boxes) is some(shortage) { shortages[part] = shortage }
     }
   }
 
   shortages
 }
 
+// For a part whose notice leads to `kit`. A shared need is left out, since it comes from another
+// part, which is checked in its own right.
+fn check(part: Number, entry: Entry, kit: Number, boxes: Boxes) -> Shortage? {
+  opened = boxes.kits.open(part, kit)
+  missing = still_missing(entry.lacking().separate, opened, boxes, each => boxes.packed(each))
+  if missing > 0 {
+    return shortage(entry.need.separate, missing, opened.old_kit, opened)
+  }
+
+  // What goes to replace old kits has to come from outside those that are used whole.
+  for_old_kits = entry.for_old_kits.separate
+  if for_old_kits == 0 { return none }
+  var needed = for_old_kits
+  for _, pieces in boxes.tied_up(part, boxes.kits.holding(part)) {
+    needed = plus(needed, pieces, part)
+  }
+
+  lacking = max(needed - boxes.packed(part), 0)
+  not_free = still_missing(lacking, opened, boxes, each => {
+    boxes.ledger.get(each)?.free else boxes.packed(each)
+  })
+
+  if not_free == 0 { return none }
+  shortage(needed, not_free, old_kit_behind(part, boxes), opened)
+}
+
+fn shortage(needed: Count, missing: Count, old_kit: Number, opened: Opened) -> Shortage {
+  Shortage {
+    needed,
+    in_boxes: needed - missing,
+    old_kit,
+    newest_kits: opened.newest_kits.keys().sorted(),
+  }
+}
+
+// An old kit that some of a part go to replace.
+fn old_kit_behind(part: Number, boxes: Boxes) -> Number {
+  var number = part
+  loop {
+    demand = boxes.ledger[number].demands.first_where(each => each.for_old_kits.quantity > 0)
+      else panic("such a need starts at an old kit")
+    number = demand.from
+    if boxes.routes.is_kit(number) and not boxes.routes.is_renumbered(number) { return number }
+  }
+}
+
 fn still_missing(
   lacking: Count,
   opened: Opened,
-  ledger: Ledger,
-  kits: Kits,
-  ordered: KitCounts,
+  boxes: Boxes,
+  packed: fn(Number) -> Count fails TooMany,
 ) -> Count {
   var missing = lacking
   for kit, parts in opened.parts_in {
     // If the last kit to hold the part isn't sold, its shortfall is passed on or is reported.
-    passed_on = if opened.newest_kits.has(kit) { ledger.get(kit)?.shortfall() else 0 } else { 0 }
-    boxes = plus(count_in_kits(kit, kits, ordered), ordered.get(kit) else passed_on, kit)
-    if boxes >= missing.ceil_div(parts) { return 0 }
-    missing -= boxes * parts
+    shortfall = boxes.ledger.get(kit)?.shortfall() else 0
+    bought = boxes.ordered.get(kit) else if opened.newest_kits.has(kit) { shortfall } else { 0 }
+    count = plus(packed(kit), bought, kit)
+    if count >= missing.ceil_div(parts) { return 0 }
+    missing -= count * parts
   }
 
   missing
