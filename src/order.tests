@@ -241,6 +241,16 @@ test "a kit that can't be on the order doesn't stop the new kits' lists from cou
   expect ordered(catalog, "A:4 PAIR") == "GASKET:4 MOUNT:1 SINGLE:4"
 }
 
+test "an order is incomplete if an old kit leads to a smaller one by way of an unknown number" {
+  catalog = "{old_kit} {each("MIDDLE", "MIDDLE:2")}\nnotice 3 | MIDDLE -> SINGLE"
+  expect ordered(catalog, "A:4").ends_with(" ?A")
+  expect ordered(catalog, "A:4 SINGLE:4") == "SINGLE:4"
+
+  // A kit that lists it shows that it's a loose part, which is taken at the notice's word.
+  expect ordered(catalog.replace("SINGLE | holds A", "SINGLE | holds A, MIDDLE:2"), "A:4")
+    == "SINGLE:1"
+}
+
 test "a kit that takes over an old kit's parts is shared, even if something goes along with it" {
   expect ordered("{old_kit} BIG, GASKET", "A BIG") == "BIG:1 GASKET:1"
   expect ordered("{old_kit} BIG, MOUNT", "A MOUNT") == "BIG:1 MOUNT:2"
