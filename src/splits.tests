@@ -101,3 +101,15 @@ test "an order is complete just if its boxes have enough, however the kits are p
       or report.render(order).contains("the boxes hold {in_boxes} of the {quantity} that")
   }
 }
+
+test "a complete order has enough even if an old kit on the way has no line" (seed: u64) {
+  var rng = random.new(seed), family = draw_family(edit rng)
+  for kit in family.notices.keys() {
+    if kit != "K0" and rng.chance(0.4) { _ = family.boxes.swap_remove(kit) }
+  }
+
+  catalog = family.catalog()
+  quantity = 1 + rng.below(60)
+  order = Order.plan(catalog, washer(), [Item { number: "A", quantity }])
+  expect order.is_complete() == (family.count(bought(order)) >= quantity)
+}
