@@ -93,7 +93,8 @@ contents. Here K-1 is an earlier number of K-2, so `PUMP:2` and `K-1:2` each ord
 
 **In other cases, an old kit needs its own line to be counted as a kit,** such as
 `kit K-1 | holds PUMP, SEAL:4 | discontinued`. Without one it's read as a loose part, and the order
-may have too few kits or too many. To mark a number as a loose part where the rule would make it a
+may have too few kits or too many. If the chain passed an old kit that has a line, too few make the
+order INCOMPLETE, unless a kit lists the number. To mark a number as a loose part where the rule would make it a
 kit, write `part NUMBER | discontinued`.
 
 NOTES.md has the finer rules.
@@ -138,7 +139,7 @@ quantity really is too large.
 - If some old kits are used whole and others replaced, just the right parts are bought. Old kits
   inside old kits have only a few examples.
 - If a kit is split into several that are replaced in turn, the boxes have enough of its part. If
-  those kits are packed in others too, the order is complete just when they do.
+  those kits are packed in others too, or some have no lines, the order is complete just when they do.
 - Giving kits new numbers, with the same lists, leaves the boxes neither short nor spare.
 - The printed quantities, chains and problems agree with the catalog and the order, and so do the
   INCOMPLETE heading and the exit code.

@@ -82,7 +82,7 @@ pub data Opened {
 
 // Unlike the supplies, this never takes an old kit at its word.
 pub fn Kits.open(self, part: Number, first: Number) -> Opened {
-  lineage = @lineage(part, first, kit => @heirs_of(kit))
+  lineage = @lineage(part, first, kit => @distant_heirs.get(kit) else @heirs[kit])
   var parts_in = Map<Number, Quantity>()
   for kit, inside in @contents {
     count = if lineage.counting.has(kit) or lineage.passed.has(kit) {
