@@ -66,13 +66,12 @@ pub fn Kits.unpack(routes: Routes) -> Kits {
     }
 
     if packed.has(kit) and holds_own_replacements(kit, all, routes) { emptied.add(kit) }
-    onward =
-      graph.reachable([kit], number => if packed.has(kit) { replacing(number, routes) } else { [] })
+    extras = all.filter((number, _) => not leading_here.has(number))
     contents[kit] = Contents {
       replaced: all.filter((number, _) => leading_here.has(number)),
-      extras: all.filter((number, _) => not leading_here.has(number)),
+      called_for: if packed.has(kit) { led_to(kit, extras, routes) } else { Set() },
+      extras,
       older_kits: all.keys().filter(number => leading_here.has(number) and routes.is_kit(number)),
-      called_for: onward.filter(number => all.has(number)),
     }
   }
 
@@ -110,8 +109,8 @@ pub fn Kits.always_bringing(self, number: Number) -> List<Holder> {
   })
 }
 
-pub fn Kits.extras_in(self, kit: Number, number: Number) -> Count {
-  @contents[kit].extras.get(number) else 0
+pub fn Kits.add_extras(self, edit stock: Map<Number, Count>, kit: Number, boxes: Count) {
+  add_each(edit stock, @contents[kit].extras, boxes)
 }
 
 // Whether a kit that's packed in another holds a number that its own chains lead to.
@@ -125,6 +124,12 @@ fn add(edit stock: Stock, number: Number, count: Count) {
 
 fn add_each(edit stock: Stock, inside: Stock, boxes: Count) {
   for number, count in inside { add(edit stock, number, times(count, boxes, number)) }
+}
+
+// The extras that a kit's own chains lead to.
+fn led_to(kit: Number, extras: Stock, routes: Routes) -> Set<Number> {
+  if extras.is_empty() { return Set() }
+  graph.reachable([kit], number => replacing(number, routes)).filter(number => extras.has(number))
 }
 
 // Whether every chain from a kit comes to something inside it, of which no notice wants more. If

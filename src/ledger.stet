@@ -21,10 +21,10 @@ pub data Demand { from: Number, need: Need, for_old_kits: Need = Need {} }
 pub data Entry {
   asked: Count,
   demands: List<Demand>,
-  need: Need,  // for what was asked and for the demands together
-  for_old_kits: Need,  // the part of that which goes to replace old kits
-  free: Count,  // how many come in the ordered kits, and could go to that part
-  in_kits: Count,  // how many come in them and could go to any, which may be more than are needed
+  need: Need,          // for what was asked and for the demands together
+  for_old_kits: Need,  // how many of those go to replace old kits
+  free: Count,         // how many come in the ordered kits, outside the old kits used whole
+  in_kits: Count,      // how many that come in them count, which may be more than are needed
 }
 
 pub fn Entry.shortfall(self) -> Count { max(@need.quantity - @in_kits, 0) }
@@ -173,7 +173,7 @@ pub fn count_in_kits(number: Number, kits: Kits, ordered: KitCounts) -> Count {
   total
 }
 
-fn add_up(request: [Item]) -> Map<Number, Count> {
+pub fn add_up(request: [Item]) -> Map<Number, Count> {
   claim if succeeds {
     every number: Number { (result.get(number) else 0) == asked_for(number, request) }
   }
@@ -237,6 +237,7 @@ pub fn tally(request: [Item], routes: Routes, kits: Kits, ordered: KitCounts) ->
   claim if succeeds { is_tally(result, request, routes, kits, ordered) }
 
   requested = add_up(request)
+  by_newest = add_up(routes.with_newest(request))
   numbers = routes.oldest_first
   var ledger: Ledger = Map(), waiting: Waiting = Map()
   for at, number in numbers {
@@ -276,7 +277,7 @@ pub fn tally(request: [Item], routes: Routes, kits: Kits, ordered: KitCounts) ->
     free = if for_old_kits.quantity == 0 {
       brought
     } else {
-      Boxes { request, ledger, routes, kits, ordered }.count_free(number, brought)
+      Boxes { asked: by_newest, ledger, routes, kits, ordered }.count_free(number, brought)
     }
 
     // What's tied up still serves the rest of the need.

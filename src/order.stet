@@ -3,7 +3,9 @@ import ./catalog { Catalog }
 import ./drafts { Draft, Job, has_enough_kits, is_sold_kit }
 import ./items { Count, Item, Number }
 import ./kits { Kits }
-import ./ledger { KitCounts, Ledger, brought_by_kits, credits_kits, is_credited, is_tally, tally }
+import ./ledger {
+  KitCounts, Ledger, add_up, brought_by_kits, credits_kits, is_credited, is_tally, tally,
+}
 import ./notices { Machine }
 import ./routes { Routes, is_current }
 import ./shortages { Shortage }
@@ -42,7 +44,8 @@ pub fn Order.plan(catalog: Catalog, machine: Machine, request: [Item]) -> Order 
   kits = Kits.unpack(routes)
   gross = tally(request, routes, kits, Map())
   Draft { kit_counts, ledger } = Job { request, routes, kits }.settle(gross)
-  short = shortages.find(Boxes { request, ledger, routes, kits, ordered: kit_counts })
+  asked = add_up(routes.with_newest(request))
+  short = shortages.find(Boxes { asked, ledger, routes, kits, ordered: kit_counts })
   Order { request, routes, kits, kit_counts, ledger, gross, shortages: short }
 }
 

@@ -16,9 +16,16 @@ pub fn find(boxes: Boxes) -> Map<Number, Shortage> {
   routes = boxes.routes
   var shortages = Map<Number, Shortage>()
   for part, entry in boxes.ledger {
-    if routes.is_renumbered(part) { continue }
+    // A shared need comes from another part, which is checked in its own right.
+    if entry.need.separate == 0 or routes.is_renumbered(part) { continue }
     for item in routes.by_number[part].replacements() {
       kit = routes.newest(item.number)
+
+      // The ledger divides a need exactly among kits that aren't replaced, unless some are tied up.
+      if routes.by_number[kit] is not :replaced(_, _) and entry.for_old_kits.separate == 0 {
+        continue
+      }
+
       if boxes.kits.supplies(part, kit, routes).is_empty() { continue }
       if check(part, entry, kit, boxes) is some(shortage) { shortages[part] = shortage }
     }
@@ -27,8 +34,7 @@ pub fn find(boxes: Boxes) -> Map<Number, Shortage> {
   shortages
 }
 
-// For a part whose notice leads to `kit`. A shared need is left out, since it comes from another
-// part, which is checked in its own right.
+// For a part whose notice leads to `kit`.
 fn check(part: Number, entry: Entry, kit: Number, boxes: Boxes) -> Shortage? {
   opened = boxes.kits.open(part, kit)
   missing = still_missing(entry.lacking().separate, opened, boxes, each => boxes.packed(each))
@@ -39,11 +45,7 @@ fn check(part: Number, entry: Entry, kit: Number, boxes: Boxes) -> Shortage? {
   // What goes to replace old kits has to come from outside those that are used whole.
   for_old_kits = entry.for_old_kits.separate
   if for_old_kits == 0 { return none }
-  var needed = for_old_kits
-  for _, pieces in boxes.tied_up(part, boxes.kits.holding(part)) {
-    needed = plus(needed, pieces, part)
-  }
-
+  needed = plus(for_old_kits, boxes.tied_up(part, boxes.kits.holding(part)), part)
   lacking = max(needed - boxes.packed(part), 0)
   not_free = still_missing(lacking, opened, boxes, each => {
     boxes.ledger.get(each)?.free else boxes.packed(each)

@@ -65,7 +65,7 @@ fn Kits.supplies_through(self, part: Number, kit: Number, routes: Routes) -> Lis
     }
   }
 
-  found + [@ordered_for(part, lineage, routes)]
+  found + [@ordered_for(part, lineage)]
 }
 
 // The heirs whose lists count in place of the kit's.
@@ -147,7 +147,7 @@ fn Contents.count_with_older_kits(self, part: Number, worth: Map<Number, Count>)
 
 // Works out how many of each kit arrive for one of the first, as the ledger will. Where two
 // branches meet, they share the kit.
-fn Kits.ordered_for(self, part: Number, lineage: Lineage, routes: Routes) -> Supply {
+fn Kits.ordered_for(self, part: Number, lineage: Lineage) -> Supply {
   first = lineage.kits[0]
   var boxes = Map.of_pairs([(first, Ratio.whole(1))]), total = Ratio.whole(0)
   for kit in lineage.kits {
@@ -157,7 +157,7 @@ fn Kits.ordered_for(self, part: Number, lineage: Lineage, routes: Routes) -> Sup
 
     if not lineage.passed.has(kit) { continue }
     for heir in @heirs_of(kit) {
-      step = @supplies(kit, heir.number, routes).last() else panic("an heir supplies its kit")
+      step = @ordered_for_heir(kit, heir.number)
       sets = boxes[kit].times(Ratio.new(step.named_kits, step.parts), part)
       arriving = sets.times(Ratio.whole(heir.quantity), part)
       if not (boxes.get(heir.number) is some(known) and known.is_above(arriving)) {
@@ -167,4 +167,10 @@ fn Kits.ordered_for(self, part: Number, lineage: Lineage, routes: Routes) -> Sup
   }
 
   Supply { kit: first, parts: total.numerator, named_kits: total.denominator }
+}
+
+// The last of the supplies by which an heir replaces its kit.
+fn Kits.ordered_for_heir(self, kit: Number, heir: Number) -> Supply {
+  @through_later_kits.get((kit, heir))?.last()
+    else Supply { kit: heir, parts: @contents[heir].replaced.get(kit) else 1, named_kits: 1 }
 }

@@ -67,3 +67,27 @@ awk 'BEGIN {
 }' > parts
 order P:2001
 expect_lines 1 '^  3 x K1000$'
+
+# A kit that's split 1,000 times, into branches that part and meet again.
+awk 'BEGIN {
+  print "notice N | P -> K0"
+  for (i = 0; i < 1002; i++) print "kit K" i " | holds P:" i % 3 + 1
+  for (i = 0; i < 1000; i++) print "notice N | K" i " -> K" i + 1 ", K" i + 2
+}' > parts
+order P:2001
+expect_lines 2 '^  401 x K100[01]$'
+
+# 500 old kits that each hold a gasket. One of each is used whole, and one is replaced.
+awk 'BEGIN {
+  print "part GASKET"
+  printf "kit SERVICE | holds BELT"
+  for (i = 0; i < 500; i++) printf ", OLD" i
+  print ""
+  for (i = 0; i < 500; i++) {
+    print "kit OLD" i " | holds P" i ", GASKET"
+    print "kit NEW" i " | holds P" i
+    print "notice N | OLD" i " -> NEW" i ", GASKET"
+  }
+}' > parts
+order SERVICE $(awk 'BEGIN { for (i = 0; i < 500; i++) print "OLD" i ":2" }')
+expect_lines 1 '^  500 x GASKET$'
