@@ -332,6 +332,20 @@ test "an old bag of gaskets that's tied up is never counted, whatever its size" 
   expect ordered("{catalog} GASKET:2", "SERVICE OLD:2") == "BAG:1 HALF:1 SERVICE:1 ?GASKET"
 }
 
+test "a part doesn't count twice if an old kit has it only in the new kit inside it" {
+  catalog = """
+    part GASKET
+    kit NEW | holds PUMP
+    kit OLD | holds NEW | discontinued
+    kit SERVICE | holds OLD
+    notice 1 | PUMP -> OLD
+    notice 2 | OLD -> NEW, GASKET
+    """
+  expect ordered(catalog, "SERVICE PUMP") == "SERVICE:1"
+  expect ordered(catalog, "SERVICE PUMP:2") == "GASKET:1 SERVICE:1 ?PUMP"
+  expect ordered(catalog, "SERVICE OLD:2") == "GASKET:1 NEW:1 SERVICE:1"
+}
+
 test "the order is incomplete if such a gasket comes only in the kit that the old kit is in" {
   catalog = """
     {old_kit} BIG
