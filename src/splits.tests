@@ -6,7 +6,7 @@ import ./items { Item }
 import ./order { Order }
 import ./report
 
-// A is replaced by K0, and each kit may be replaced by later ones. Every kit lists A, so that no
+// A is replaced by K0, and each kit may be replaced by later ones. Every kit holds A, so that no
 // notice has to be taken at its word.
 data Family { boxes: Lists = Map(), notices: Lists = Map() }
 
@@ -32,11 +32,14 @@ fn Family.pack_older_kits(edit self, edit rng: random.Rng) {
   }
 }
 
-// Any kit may get any others, in an order that has nothing to do with their ages.
+// Any kit may get any others, in an order that has nothing to do with their ages. It may then
+// have A only inside those.
 fn Family.pack_any_kits(edit self, edit rng: random.Rng) {
   by_size = rng.sample(@boxes.keys(), @boxes.size)
   for at, kit in by_size {
-    if at > 0 and rng.chance(0.3) { @boxes[kit] += draw(edit rng, by_size[..at], 2, 3) }
+    if at == 0 or rng.chance(0.7) { continue }
+    if rng.chance(0.3) { @boxes[kit].clear() }
+    @boxes[kit] += draw(edit rng, by_size[..at], 2, 3)
   }
 
   @boxes["SERVICE"] = draw(edit rng, by_size, 2, 4)
