@@ -35,6 +35,8 @@
 - If a kit is replaced by several things, the same goes for those of them that hold it or something
   that it replaced, and their parts add up. The rest go along, once for each old kit that's needed.
   Each branch is followed to the kits that arrive for it, and branches that meet share the kit.
+- When the boxes are checked, a kit that has the part anywhere inside counts for just what it has.
+  One that has none, or a loose part that replaces a kit, is taken at the notice's word.
 - An old kit inside another kit has its own contents, and not those of the kit that replaces it.
   If it holds all that replaces it, as when it's broken up, it counts only as its contents.
 - An old kit that's asked for and comes in another is used whole. If the job only comes to it along

@@ -20,7 +20,7 @@ data Contents {
 pub data Holder { kit: Number, holds: Count }
 
 pub type Kits {
-  contents: Map<Number, Contents>,
+  contents: Map<Number, Contents>,  // innermost first
   holders: Map<Number, List<Holder>>,
   age_rank: Map<Number, Int>,  // Each kit's is lower than those of the kits that replace it.
 
@@ -28,8 +28,8 @@ pub type Kits {
   heirs: Map<Number, List<Item>>,
   taken_at_word: Set<Number> = Set(),  // the kits whose own lists count in place of their heirs'
 
-  // For a kit with no heirs, the kits that it leads to through numbers that may be old kits too.
-  distant_heirs: Map<Number, List<Item>>,
+  // All the kits that replace each kit, even by way of numbers that may be old kits too.
+  next_kits: Map<Number, List<Number>>,
 
   // The supplies for each part on the job's chains, by each kit for it that's replaced in turn.
   through_later_kits: Map<(Number, Number), List<Supply>> = Map(),
@@ -85,12 +85,8 @@ pub fn Kits.unpack(routes: Routes) -> Kits {
   age_rank = Map.of_pairs(List.filled_by(newest.size, at => (newest[at], at)))
   heirs = Map.of(newest, kit => (kit, find_heirs(kit, contents, older, routes)))
   listed = Set.of(packed.map(number => current_part(number, routes)))
-  distant_heirs = Map.of(
-    newest.filter(kit => heirs[kit].is_empty()),
-    kit => (kit, find_distant_heirs(kit, listed, routes)),
-  )
-
-  var kits = Kits { contents, holders, age_rank, heirs, distant_heirs }
+  next_kits = Map.of(newest, kit => (kit, find_next_kits(kit, listed, routes)))
+  var kits = Kits { contents, holders, age_rank, heirs, next_kits }
   kits.taken_at_word = kits.splits_with_packed_heirs(newest, routes)
   kits.follow_later_kits(routes)
   kits
@@ -264,13 +260,12 @@ fn find_heirs(
 }
 
 // A number that's `listed` in a kit is known to be a loose part, and so the search stops there.
-fn find_distant_heirs(kit: Number, listed: Set<Number>, routes: Routes) -> List<Item> {
+fn find_next_kits(kit: Number, listed: Set<Number>, routes: Routes) -> List<Number> {
   between = graph.reachable([kit], number => {
     replacing(number, routes).filter(next => not routes.is_kit(next) and not listed.has(next))
   })
 
-  later = between.keys()[1..].flat_map(number => kits_replacing(number, routes))
-  Set.of(later).map(number => Item { number })
+  between.keys().flat_map(number => kits_replacing(number, routes))
 }
 
 // The kits that are replaced by several things, and lead to an heir that's both replaced again and

@@ -346,6 +346,57 @@ test "a part doesn't count twice if an old kit has it only in the new kit inside
   expect ordered(catalog, "SERVICE OLD:2") == "GASKET:1 NEW:1 SERVICE:1"
 }
 
+test "the boxes are counted over all of a notice's branches, and all that's packed in them" {
+  catalog = """
+    kit BAG | holds A:2 | discontinued
+    kit TRAY | holds A | discontinued
+    kit CASE | holds BAG:3
+    notice 1 | A -> TRAY, BAG
+    notice 2 | TRAY -> CASE
+    notice 3 | BAG -> CASE
+    """
+  expect ordered(catalog, "A") == "CASE:1"
+}
+
+test "an order is incomplete if the new kits have too few of a part, in a bag from another branch" {
+  catalog = """
+    kit FIRST | holds A | discontinued
+    kit OLD | holds A:9 | discontinued
+    kit BAG | holds A | discontinued
+    kit NEW | holds BAG
+    notice 1 | A -> FIRST
+    notice 2 | FIRST -> OLD, BAG
+    notice 3 | OLD -> NEW:2
+    notice 4 | BAG -> NEW
+    """
+  expect ordered(catalog, "A:2") == "NEW:2"
+  expect ordered(catalog, "A:4") == "NEW:2 ?A"
+}
+
+test "a packed kit that lists none of a part, or of an old kit, is still taken at its word" {
+  catalog = """
+    part GLUE
+    kit OLD | holds NEW | discontinued
+    kit MIDDLE | holds CLIP | discontinued
+    kit NEW | holds A:3
+    kit SERVICE | holds MIDDLE:2
+    notice 1 | A -> OLD
+    notice 2 | OLD -> MIDDLE
+    notice 3 | MIDDLE -> NEW
+    """
+  expect ordered(catalog, "SERVICE A:2") == "SERVICE:1"
+
+  split = """
+    kit OLD | holds A | discontinued
+    kit HALF | holds CLIP | discontinued
+    kit CASE | holds OLD
+    kit SERVICE | holds HALF:2
+    notice 1 | OLD -> HALF:2
+    notice 2 | HALF -> CASE
+    """
+  expect ordered(split, "SERVICE OLD") == "SERVICE:1"
+}
+
 test "the order is incomplete if such a gasket comes only in the kit that the old kit is in" {
   catalog = """
     {old_kit} BIG

@@ -18,25 +18,35 @@ pub fn find(boxes: Boxes) -> Map<Number, Shortage> {
   for part, entry in boxes.ledger {
     // A shared need comes from another part, which is checked in its own right.
     if entry.need.separate == 0 or routes.is_renumbered(part) { continue }
-    for item in routes.by_number[part].replacements() {
-      kit = routes.newest(item.number)
+    named = routes.by_number[part].replacements()
+      .map(item => routes.newest(item.number))
+      .filter(kit => not boxes.kits.supplies(part, kit, routes).is_empty())
 
-      // The ledger divides a need exactly among kits that aren't replaced, unless some are tied up.
-      if routes.by_number[kit] is not :replaced(_, _) and entry.for_old_kits.separate == 0 {
-        continue
-      }
-
-      if boxes.kits.supplies(part, kit, routes).is_empty() { continue }
-      if check(part, entry, kit, boxes) is some(shortage) { shortages[part] = shortage }
+    if not may_be_short(part, entry, named, boxes) { continue }
+    if check(part, entry, boxes.kits.open(part, named), boxes) is some(shortage) {
+      shortages[part] = shortage
     }
   }
 
   shortages
 }
 
-// For a part whose notice leads to `kit`.
-fn check(part: Number, entry: Entry, kit: Number, boxes: Boxes) -> Shortage? {
-  opened = boxes.kits.open(part, kit)
+// `named` has the kits that stand in for the part.
+fn may_be_short(part: Number, entry: Entry, named: [Number], boxes: Boxes) -> Bool {
+  // An old kit needn't be in the boxes at all, if each one got all that its notice names.
+  if boxes.routes.is_kit(part) and named.all(kit => {
+    boxes.kits.supplies(part, kit, boxes.routes).all(supply => supply.parts <= supply.named_kits)
+  }) {
+    return false
+  }
+
+  // The ledger divides a need exactly among kits that aren't replaced, unless some are tied up.
+  named.any(kit => {
+    boxes.routes.by_number[kit] is :replaced(_, _) or entry.for_old_kits.separate > 0
+  })
+}
+
+fn check(part: Number, entry: Entry, opened: Opened, boxes: Boxes) -> Shortage? {
   missing = still_missing(entry.lacking().separate, opened, boxes, each => boxes.packed(each))
   if missing > 0 {
     return shortage(entry.need.separate, missing, opened.old_kit, opened)

@@ -49,7 +49,7 @@ fn Kits.follow_later_kits(edit self, routes: Routes) {
 }
 
 fn Kits.supplies_through(self, part: Number, kit: Number, routes: Routes) -> List<Supply> {
-  lineage = @lineage(part, kit, each => @counted_heirs(each))
+  lineage = @lineage(part, [kit], Map(), each => @counted_heirs(each).map(heir => heir.number))
   is_listed = lineage.kits.any(each => @contents[each].replaced.has(part))
   if not (is_listed or @must_stand_for(part, kit, routes)) { return [] }
 
@@ -73,16 +73,24 @@ fn Kits.counted_heirs(self, kit: Number) -> [Item] {
   if @taken_at_word.has(kit) { [] } else { @heirs_of(kit) }
 }
 
-// Where a part is to be found, once its notice has led to a kit.
+// Where a part is to be found, once its notice has led to some kits.
 pub data Opened {
   parts_in: Map<Number, Quantity>,  // how many are in one of each kit, apart from its extras
   newest_kits: Set<Number>,         // the last on each branch that hold it
   old_kit: Number,                  // the one whose list the supplies went by, or else the first
 }
 
-// Unlike the supplies, this never takes an old kit at its word.
-pub fn Kits.open(self, part: Number, first: Number) -> Opened {
-  lineage = @lineage(part, first, kit => @distant_heirs.get(kit) else @heirs[kit])
+// Unlike the supplies, this takes a kit at its word only if the part is nowhere in its box.
+pub fn Kits.open(self, part: Number, named: [Number]) -> Opened {
+  var with_part = Map<Number, Count>()
+  for kit, inside in @contents {
+    count = inside.count_with_older_kits(part, with_part)
+    if count > 0 or (inside.older_kits + inside.extras.keys()).any(inner => with_part.has(inner)) {
+      with_part[kit] = count
+    }
+  }
+
+  lineage = @lineage(part, named, with_part, kit => @next_kits[kit])
   var parts_in = Map<Number, Quantity>()
   for kit, inside in @contents {
     count = if lineage.counting.has(kit) or lineage.passed.has(kit) {
@@ -94,42 +102,46 @@ pub fn Kits.open(self, part: Number, first: Number) -> Opened {
     if count > 0 { parts_in[kit] = count }
   }
 
-  old_kit = lineage.kits.first_where(kit => @taken_at_word.has(kit)) else first
+  old_kit = lineage.kits.first_where(kit => @taken_at_word.has(kit)) else lineage.kits[0]
   Opened { parts_in, newest_kits: lineage.counting, old_kit }
 }
 
-// The kits that take over a part in turn.
+// The kits that take over a part in turn, from those that its notice names.
 data Lineage {
   kits: List<Number>,         // oldest first
   worth: Map<Number, Count>,  // how many of the part one of each takes care of, as it is
-  counting: Set<Number>,      // the last on each branch that hold the part, or else the first kit
+  counting: Set<Number>,      // the last on each branch that hold the part, or else the named kit
   passed: Set<Number>,        // those that come before one that counts
 }
 
-fn Kits.lineage(self, part: Number, first: Number, heirs: fn(Number) -> List<Item>) -> Lineage {
-  kits = graph
-    .reachable([first], kit => heirs(kit).map(heir => heir.number))
-    .into_list()
-    .sorted_by(kit => @age_rank[kit])
+// The kits in `with_part` count for just what they hold, even if it's all in their extras.
+fn Kits.lineage(
+  self,
+  part: Number,
+  named: [Number],
+  with_part: Map<Number, Count>,
+  next: fn(Number) -> List<Number>,
+) -> Lineage {
+  kits = graph.reachable(named, next).into_list().sorted_by(kit => @age_rank[kit])
 
   // A sole heir that holds none takes care of as many as the kit before it did.
-  var worth = Map<Number, Count>()
-  var inherited = Map.of_pairs([(first, 1)])
-  var holding = Set.of([first])
+  var worth = copy with_part
+  var inherited = Map.of(named, kit => (kit, 1))
+  var holding = Set.of(named)
   for kit in kits {
     held = @contents[kit].count_with_older_kits(part, worth)
-    if held > 0 { holding.add(kit) }
-    worth[kit] = if held > 0 { held } else { inherited.get(kit) else 0 }
-    if heirs(kit) is [only] and only.quantity == 1 {
-      inherited[only.number] = max(inherited.get(only.number) else 0, worth[kit])
+    has_part = held > 0 or with_part.has(kit)
+    if has_part { holding.add(kit) }
+    at_its_word = if held > 0 { held } else { inherited.get(kit) else 0 }
+    worth[kit] = if has_part { held } else { at_its_word }
+    if @heirs_of(kit) is [only] and only.quantity == 1 {
+      inherited[only.number] = max(inherited.get(only.number) else 0, at_its_word)
     }
   }
 
   var passed = Set<Number>()
   for kit in reverse kits {
-    if heirs(kit).any(heir => holding.has(heir.number) or passed.has(heir.number)) {
-      passed.add(kit)
-    }
+    if next(kit).any(later => holding.has(later) or passed.has(later)) { passed.add(kit) }
   }
 
   Lineage { kits, worth, counting: holding.difference(passed), passed }
