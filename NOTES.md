@@ -1,12 +1,15 @@
 # Notes
 
 ## Open questions
+- **Is a spare kit acceptable within README.md's limit on split kits?** There the old kit's list
+  counts, as it did before, so if the kits that arrive hold more, rule 4 holds only by that list.
+  The alternative is to count the packed kits, but then one more kit can call for more gaskets.
 - **May a part that's asked for be the one in an old kit that's used whole?** Taken as yes, as with
   any kit that's asked for, so `SERVICE OLD GASKET` orders SERVICE alone. Only the replacing of old
   kits is kept from using it. The alternative is to buy a second gasket.
-- **Is an earlier number one with its kit if something else lies between them,** as in `K-1 -> X` and
-  `X -> K-2`, where X has a line as a loose part or with another list? Taken as no, as it would be if
-  K-1 had a line, so `K-1 K-2` shares one kit. The alternative is to add them up across X.
+- **Is an earlier number one with its kit if something else lies between them,** as in `K-1 -> X`
+  and `X -> K-2`, where X has a line as a loose part or with another list? Taken as no, as it would
+  be if K-1 had a line, so `K-1 K-2` shares one kit. The alternative is to add them up across X.
 - **Do two notices of equal rank agree if they name one kit under different numbers?** Taken as no,
   so the clerk is shown a conflict. The alternative is to follow either.
 
@@ -15,18 +18,22 @@
 2. All that's on the order can be ordered today, and has no replacement left to follow.
 3. A part that comes in an ordered kit is bought separately only for what the kits lack.
 4. No kit is ordered that the job could do without.
-5. Nothing goes missing: all that the job needs is ordered, comes in a kit, or is shown as a problem.
-6. If replacements loop, reach a dead end or conflict, I'm shown the numbers, and nothing is guessed.
+5. Nothing goes missing: all that the job needs is ordered, comes in a kit, or is shown as a
+   problem.
+6. If replacements loop, reach a dead end or conflict, I'm shown the numbers, and nothing is
+   guessed.
 7. When I open the boxes of a complete order, I have as many of each part as the job needs, however
    its kits were split, replaced or packed. README.md says when an old kit needs its own line.
 8. Giving a kit a new number, with the same list, never makes an order short or buys anything twice.
 
 ## Other rules
 - A notice that fits is followed even if the old part is still sold, and even into a dead end.
-- A notice that names its own part among the replacements is a loop. A kit may hold what it replaces.
+- A notice that names its own part among the replacements is a loop. A kit may hold what it
+  replaces.
 - A loop is shown with all of its notices, and with those of any loop that it leads straight into.
 - A notice with no date is neither older nor newer than another. Notices may share a name.
-- A notice that's dated in the future is followed, so that a catalog gives the same order on any day.
+- A notice that's dated in the future is followed, so that a catalog gives the same order on any
+  day.
 - Quantities add up if a number is typed twice, or if two numbers lead to the same loose part.
 - With `A -> B:2` and `B -> K`, the notices' quantity counts, even if K lists A.
 - A kit that replaces a part takes care of as many as it lists, or of one if it lists none.
@@ -45,8 +52,8 @@
   lists the first part and not the second, then in that kit the first counts as the second.
 - A kit that's still sold, and is replaced only on some machines, still brings its parts inside
   another kit. But one that it replaces counts only if a later kit holds that part too.
-- A kit is shared if it's the whole replacement, or lists the part, or takes over an old kit's parts.
-  One that only goes along with a replacement, as in `A -> P, MOUNT-KIT`, isn't shared.
+- A kit is shared if it's the whole replacement, or lists the part, or takes over an old kit's
+  parts. One that only goes along with a replacement, as in `A -> P, MOUNT-KIT`, isn't shared.
 - In the rule for a kit's earlier numbers, what a kit holds or lists includes what's in the kits
   inside it. Before the chains meet, their notices needn't be one for one.
 - A number that the rule gives to several kits has the contents of the first of them on its chain.
@@ -56,13 +63,16 @@
   that they share it.
 - A kit is ordered only if it's asked for or a notice leads to it, and holds another kit only if it
   lists it. There are no prices, so the order isn't always the cheapest.
-- If either of two kits makes the other unnecessary, the one with more of the needed numbers is kept.
+- If either of two kits makes the other unnecessary, the one with more of the needed numbers is
+  kept.
 - A part that can't be ordered doesn't make the order incomplete if the ordered kits hold enough.
 - Punctuation around a description's first word is ignored, so `(Discontinued), use B` needs the
-  `discontinued` field too. A hyphen and a letter make a longer word, as in `Discontinued-model knob`.
+  `discontinued` field too. A hyphen and a letter make a longer word, as in
+  `Discontinued-model knob`.
 - Numbers and models have ASCII letters, digits and `- . / _`, and match exactly, apart from case.
 - Serials have letters, digits and dashes. They compare from the left, digits by value, ignoring
-  case and dashes. One whose letters and digits fall in another pattern than a range's is outside it.
+  case and dashes. One whose letters and digits fall in another pattern than a range's is outside
+  it.
 - The order warns if the serial's pattern made it miss a notice. It also warns if the job meets
   notices for particular models, and no notice names this one. Both cover the parts inside kits, so
   they show on some right orders. A warning doesn't change the exit code.

@@ -60,20 +60,21 @@ first line that isn't UTF-8.
 
 - Different parts that one kit replaces share it, and the order says so. If each needs its own, as
   left and right hinges may, ask for `KIT:2`.
-- If a kit's whole replacement is one kit with the same list, in any order, they're one kit under two
-  numbers. So are a kit and its earlier numbers (see below). Quantities are as if the newest number
-  had been written throughout, so `K-1:2 K-2:2` orders 4 x K-2, and a kit that lists K-1 holds K-2.
-  Parts that lead to the kit still share it. **If the lists differ at all,** even by a loose part's
-  old number, the old kit is one more thing that the new one replaces, and `K-1:2 K-2:2` orders 2.
+- If a kit's whole replacement is one kit with the same list, in any order, they're one kit under
+  two numbers. So are a kit and its earlier numbers (see below). Quantities are as if the newest
+  number had been written throughout, so `K-1:2 K-2:2` orders 4 x K-2, and a kit that lists K-1
+  holds K-2. Parts that lead to the kit still share it. **If the lists differ at all,** even by a
+  loose part's old number, the old kit is one more thing that the new one replaces, and
+  `K-1:2 K-2:2` orders 2.
 - If a kit is split, as in `OLD -> NEW:2` or `OLD -> NEW, GASKET`, the lists of the kits that arrive
-  count, however often those are replaced in turn. **The limit:** if NEW is replaced again, and a sold
-  kit that the job asks for or leads to also holds NEW (or a later kit that's replaced too), then
-  OLD's list counts. Such an order may have kits to spare. If its boxes are short, it's INCOMPLETE,
-  and names the part, the old kit, and the kit to ask for more of.
-- What's in an old kit that the job uses whole can't also help to replace another old kit. If SERVICE
-  holds OLD, OLD holds a GASKET, and `OLD -> NEW, GASKET`, then `SERVICE OLD:2` buys a GASKET. The
-  order may be INCOMPLETE instead if that gasket is replaced by SERVICE itself, or by an old bag that
-  a different one has replaced.
+  count, however often those are replaced in turn. **The limit:** if NEW is replaced again, and a
+  sold kit that the job asks for or leads to also holds NEW (or a later kit that's replaced too),
+  then OLD's list counts. Such an order may have kits to spare. If its boxes are short, it's
+  INCOMPLETE, and names the part, the old kit, and the kit to ask for more of.
+- What's in an old kit that the job uses whole can't also help to replace another old kit. If
+  SERVICE holds OLD, OLD holds a GASKET, and `OLD -> NEW, GASKET`, then `SERVICE OLD:2` buys a
+  GASKET. The order may be INCOMPLETE instead if that gasket is replaced by SERVICE itself, or by an
+  old bag that a different one has replaced.
 - A kit that lists an old number holds the new part, along notices that swap one loose part for one
   other. But a part that's still sold, and is replaced only on some machines, is in the box as
   listed. It's then no use on those machines, unless its replacement is a kit that holds it too, or
@@ -94,8 +95,8 @@ contents. Here K-1 is an earlier number of K-2, so `PUMP:2` and `K-1:2` each ord
 **In other cases, an old kit needs its own line to be counted as a kit,** such as
 `kit K-1 | holds PUMP, SEAL:4 | discontinued`. Without one it's read as a loose part, and the order
 may have too few kits or too many. If the chain passed an old kit that has a line, too few make the
-order INCOMPLETE, unless a kit lists the number. To mark a number as a loose part where the rule would make it a
-kit, write `part NUMBER | discontinued`.
+order INCOMPLETE, unless a kit lists the number. To mark a number as a loose part where the rule
+would make it a kit, write `part NUMBER | discontinued`.
 
 NOTES.md has the finer rules.
 
@@ -107,8 +108,8 @@ NOTES.md has the finer rules.
   ranks above it by the rule above, and all the top notices agree with it. Splitting a serial into
   the letters and numbers that are compared is only tested.
 - Top notices that disagree are always a conflict, and a conflict has just the top notices, two of
-  which disagree. A number in a loop does lead back to itself on this machine. A dead end isn't sold,
-  and has no notice that fits. Which notices are shown for a loop is only tested.
+  which disagree. A number in a loop does lead back to itself on this machine. A dead end isn't
+  sold, and has no notice that fits. Which notices are shown for a loop is only tested.
 - Everything on the order is sold, and has no notice that fits the machine.
 - Nothing goes missing. All that's asked for is needed. Whatever the ordered kits lack of a needed
   number is ordered in full, even if it's a kit, or is listed as unresolved, or is passed on to each
@@ -117,35 +118,42 @@ NOTES.md has the finer rules.
 - A shortfall is passed on to a loose part times the notice's quantity, and every need comes from
   the job or from such a shortfall. It's only tested that none is passed on twice, which needs share
   a kit, and how many of a part a kit takes care of.
+- An old number of a kit passes its needs on as they were, so those that added up still do, and
+  those that shared it still share it. Finding which numbers are one kit is only tested.
 - A loose part is bought for exactly what the job needs beyond what the ordered kits bring, unless
-  some of it goes to replace old kits. Then up to that many more may be bought. Working out what each
-  kit brings, what goes to replace old kits, and what's tied up in those used whole is only tested.
+  some of it goes to replace old kits. Then up to that many more may be bought. Working out what
+  each kit brings, what goes to replace old kits, and what's tied up in those used whole is only
+  tested.
 - With one fewer of any ordered kit, and at least as many of the others, the job ran short of a kit,
-  or shorter of a part that can't be ordered. So no kit is spare, provided that more kits never leave
-  a job shorter, which is only tested.
+  or shorter of a part that can't be ordered. So no kit is spare, provided that more kits never
+  leave a job shorter, which is only tested. Within the limit on split kits, that's by the old kit's
+  list.
 - A number with a `part` or `kit` line is never taken for another kit's earlier number.
 
 **Checked on every run.** Quantities don't overflow, and each number is worked out before those that
 replace it, so no loop was missed. The proofs rely on both. If either fails, no order is printed.
 The proofs say nothing of a job that's refused, so it's only tested that one is refused just when a
-quantity really is too large.
+quantity really is too large. The boxes are also counted for each part that leads to a replaced kit,
+and the order is INCOMPLETE if they're short. That count is only tested.
 
 **Only tested,** on generated catalogs and against slow models:
 
-- When the boxes are opened, the job has its parts and no kit to spare. Those catalogs have kits that
-  are asked for, packed in others, broken up, or replaced by one with other contents, with or without
-  a loose part beside it. For the few jobs that may use one old kit whole and replace another, it's
-  only checked there that the boxes are no shorter than if nothing were tied up.
+- When the boxes are opened, the job has its parts and no kit to spare. Those catalogs have kits
+  that are asked for, packed in others, broken up, or replaced by one with other contents, with or
+  without a loose part beside it. For the few jobs that may use one old kit whole and replace
+  another, it's only checked there that the boxes are no shorter than if nothing were tied up.
 - If some old kits are used whole and others replaced, just the right parts are bought. Old kits
   inside old kits have only a few examples.
 - If a kit is split into several that are replaced in turn, the boxes have enough of its part. If
-  those kits are packed in others too, or some have no lines, the order is complete just when they do.
+  those kits are packed in others too, or some have no lines, the order is complete just when they
+  do.
 - Giving kits new numbers, with the same lists, leaves the boxes neither short nor spare.
 - The printed quantities, chains and problems agree with the catalog and the order, and so do the
   INCOMPLETE heading and the exit code.
 - Finding the earlier numbers of kits.
-- If leaving the letter off a serial changes the order, there's a warning. So there is if a model that
-  no notice names changes it.
+- If leaving the letter off a serial changes the order, there's a warning. So there is if a model
+  that no notice names changes it.
 
-Reading the catalog, and that the program finishes without a crash are only tested too.
-The largest tests run a chain of 100,000 notices and a job of 1,000 parts.
+Reading the catalog is only tested too, and so is that the program finishes without a crash. The
+largest tests run a chain of 100,000 notices, a job of 1,000 parts and a kit that's split 1,000
+times.

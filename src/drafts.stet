@@ -120,6 +120,7 @@ fn Job.cut_back(self, take draft: Draft, kit: Number, generous: Ledger) -> Draft
   var low: Count = 0
   spec var failed = draft
   while low < draft.kit_counts[kit] {
+    // The draft is always enough, and `failed` is the last trial that wasn't.
     invariant @is_met_by(draft) and not runs_short(draft, generous, @routes)
     invariant if low > 0 {
       @is_short_with(failed, generous)

@@ -71,6 +71,7 @@ pub fn among(group: [Number], catalog: Catalog, machine: Machine) -> Set<Number>
   prove every number in after {
     if before.has(number) { leads_to(number, number, catalog, machine) }
   } by {
+    // The two chains join at the first number.
     chains_join(number, first, number, catalog, machine)
   }
 

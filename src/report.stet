@@ -74,10 +74,10 @@ fn unresolved_line(order: Order, number: Number) -> List<Text> {
 }
 
 fn too_few(shortage: Shortage) -> List<Text> {
-  more = shortage.newest_kits.join(" or ")
+  advice = "ask for more of {shortage.newest_kits.join(" or ")}"
   [
     "short: the boxes hold {shortage.in_boxes} of the {shortage.needed} that the job needs",
-    "the kits that stand in for the old kit {shortage.old_kit} hold too few, so ask for more of {more}",
+    "the kits that stand in for the old kit {shortage.old_kit} hold too few, so {advice}",
   ]
 }
 
