@@ -1,30 +1,31 @@
 # Notes
 
 ## Open questions
-- **Is a spare kit acceptable within README.md's limit on split kits?** There the old kit's list
-  counts, as it did before, so if the kits that arrive hold more, rule 4 holds only by that list.
-  The alternative is to count the packed kits, but then one more kit can call for more gaskets.
-- **May a part that's asked for be the one in an old kit that's used whole?** Taken as yes, as with
-  any kit that's asked for, so `SERVICE OLD GASKET` orders SERVICE alone. Only the replacing of old
-  kits is kept from using it. The alternative is to buy a second gasket.
-- **Is an earlier number one with its kit if something else lies between them,** as in `K-1 -> X`
-  and `X -> K-2`, where X has a line as a loose part or with another list? Taken as no, as it would
-  be if K-1 had a line, so `K-1 K-2` shares one kit. The alternative is to add them up across X.
-- **Do two notices of equal rank agree if they name one kit under different numbers?** Taken as no,
-  so the clerk is shown a conflict. The alternative is to follow either.
+- **May a kit come from the shelf for a part that can't be ordered?** Taken as yes, if the job's
+  notices lead to that kit, even though another kit has taken over that chain. An ordered kit is
+  kept there too, and rule 11 needs one of them. The alternative is to buy a kit that's in stock.
+- **If a part and the kit that replaces it are both on the shelf, may the kit be taken to save
+  buying something else in it?** Taken as no, since that's just for its parts. So the old part is
+  taken, and the other is bought. The alternative is to take the kit and leave the old part.
 
 ## Rules that must always hold
 1. A notice is followed only if it fits this machine's model and serial number.
 2. All that's on the order can be ordered today, and has no replacement left to follow.
 3. A part that comes in an ordered kit is bought separately only for what the kits lack.
-4. No kit is ordered that the job could do without.
-5. Nothing goes missing: all that the job needs is ordered, comes in a kit, or is shown as a
-   problem.
+4. No kit is ordered that the job could do without. Within README.md's limit on split kits, that's
+   by the old kit's list.
+5. Nothing goes missing: all that the job needs is ordered, is taken from the shelf, comes in a kit,
+   or is shown as a problem.
 6. If replacements loop, reach a dead end or conflict, I'm shown the numbers, and nothing is
    guessed.
 7. When I open the boxes of a complete order, I have as many of each part as the job needs, however
    its kits were split, replaced or packed. README.md says when an old kit needs its own line.
 8. Giving a kit a new number, with the same list, never makes an order short or buys anything twice.
+9. I'm never told to take more of a number than the shelf has, or one that isn't usable on this
+   machine.
+10. What I take and what I order, with the boxes opened, cover a complete job, and no piece counts
+    twice.
+11. Stock never turns a complete order into an incomplete one.
 
 ## Other rules
 - A notice that fits is followed even if the old part is still sold, and even into a dead end.
@@ -32,6 +33,7 @@
   replaces.
 - A loop is shown with all of its notices, and with those of any loop that it leads straight into.
 - A notice with no date is neither older nor newer than another. Notices may share a name.
+- Two notices of equal rank that name one kit under different numbers are a conflict.
 - A notice that's dated in the future is followed, so that a catalog gives the same order on any
   day.
 - Quantities add up if a number is typed twice, or if two numbers lead to the same loose part.
@@ -48,6 +50,8 @@
   If it holds all that replaces it, as when it's broken up, it counts only as its contents.
 - An old kit that's asked for and comes in another is used whole. If the job only comes to it along
   a chain, that ties up just the things in it that its own notices call for.
+- A part that's asked for may be the one in an old kit that's used whole, so `SERVICE OLD GASKET`
+  orders SERVICE alone.
 - If a part that's still sold is swapped on this machine for one that a kit replaces, and that kit
   lists the first part and not the second, then in that kit the first counts as the second.
 - A kit that's still sold, and is replaced only on some machines, still brings its parts inside
@@ -58,6 +62,8 @@
   inside it. Before the chains meet, their notices needn't be one for one.
 - A number that the rule gives to several kits has the contents of the first of them on its chain.
 - An earlier number that would hold itself, as when its kit lists it, brings no extras in a kit.
+- An earlier number isn't one with its kit if a loose part or a kit with another list lies between
+  them. With `K-1 -> X` and `X -> K-2`, `K-1 K-2` then shares one kit.
 - Two lists are the same if they differ only in which numbers they use for a renumbered kit.
 - If one notice names a shared kit under two numbers, the chain shows their total for each, and then
   that they share it.
@@ -77,3 +83,11 @@
   notices for particular models, and no notice names this one. Both cover the parts inside kits, so
   they show on some right orders. A warning doesn't change the exit code.
 - Lines are sorted by number, so the order in which the parts are typed doesn't matter.
+- `use up` is written in small letters, like a notice's other fields.
+- Of two numbers on the shelf, the older has more notices between it and the end of its longest
+  chain. Of two kits that are as old, the one with more of the needed numbers is taken.
+- A part in a kit from the shelf is said to come in the number that's on that box.
+- A number isn't listed as not to be used if its stock is zero, or if kits fill the need before the
+  chain comes to it.
+- The warnings cover the notices for stock that's taken, and not for stock that stays on the shelf.
+- If nothing is taken from the shelf, just the same is ordered as without it.
