@@ -120,10 +120,10 @@ NOTES.md has the finer rules.
   a kit, and how many of a part a kit takes care of.
 - An old number of a kit passes its needs on as they were, so those that added up still do, and
   those that shared it still share it. Finding which numbers are one kit is only tested.
-- A loose part is bought for exactly what the job needs beyond what the ordered kits bring, unless
-  some of it goes to replace old kits. Then up to that many more may be bought. Working out what
-  each kit brings, what goes to replace old kits, and what's tied up in those used whole is only
-  tested.
+- If a job replaces no old kit, a loose part is bought for exactly what the job needs beyond what
+  the ordered kits bring. In other jobs more may be bought, up to as many as go to replace old kits.
+  Working out what each kit brings, how many go to replace old kits, and what's tied up in those
+  used whole is only tested.
 - With one fewer of any ordered kit, and at least as many of the others, the job ran short of a kit,
   or shorter of a part that can't be ordered. So no kit is spare, provided that more kits never
   leave a job shorter, which is only tested. Within the limit on split kits, that's by the old kit's

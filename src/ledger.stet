@@ -39,6 +39,7 @@ pub type Ledger = Map<Number, Entry>
 
 fn total_need(number: Number, asked: Count, needs: [Need]) -> Need {
   claim if succeeds { is_total(result, asked, needs) and result.quantity >= asked }
+  claim if succeeds and (every need in needs { need == Need {} }) { result.quantity == asked }
 
   var separate = asked, largest: Count = 0
   for need in needs {
@@ -61,6 +62,10 @@ fn demand_for(
     result.from == from
       and result.need.quantity > 0
       and is_due(result.need, replacement, from, entry.lacking(), routes, kits)
+  }
+
+  claim if succeeds and entry.for_old_kits.quantity == 0 {
+    result.for_old_kits == Need {} or (routes.is_kit(from) and not routes.is_renumbered(from))
   }
 
   need = need_for(replacement, from, entry.lacking(), routes, kits, ordered)
@@ -213,6 +218,9 @@ fn pass_on(
   }
 
   claim if succeeds { only_adds(old waiting, waiting, from, entry, routes, kits) }
+  claim if succeeds and awaits_none_for_old_kits(old waiting) and entry.for_old_kits.quantity == 0 {
+    awaits_none_for_old_kits(waiting) or is_replaced_kit(from, entry, routes)
+  }
 
   if entry.shortfall() == 0 { return }
   replacements = routes.by_number[from].replacements()
@@ -223,6 +231,9 @@ fn pass_on(
     }
 
     invariant only_adds(old waiting, waiting, from, entry, routes, kits)
+    invariant if awaits_none_for_old_kits(old waiting) and entry.for_old_kits.quantity == 0 {
+      awaits_none_for_old_kits(waiting) or is_replaced_kit(from, entry, routes)
+    }
 
     demand = demand_for(item, from, entry, routes, kits, ordered)
     prove is_called_for(demand, item.number, entry, routes, kits)
@@ -242,6 +253,8 @@ pub fn tally(request: [Item], routes: Routes, kits: Kits, ordered: KitCounts) ->
   var ledger: Ledger = Map(), waiting: Waiting = Map()
   for at, number in numbers {
     invariant credits_kits(ledger, routes, kits, ordered)
+    invariant replaces_an_old_kit(ledger, routes)
+      or (has_none_for_old_kits(ledger) and awaits_none_for_old_kits(waiting))
     invariant every done, _ in ledger { not numbers[at..].has(done) }
     invariant every item in request { ledger.has(item.number) or numbers[at..].has(item.number) }
     invariant every done, entry in ledger { adds_up(entry, done, request) }

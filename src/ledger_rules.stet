@@ -11,6 +11,7 @@ pub spec fn is_tally(
 ) -> Bool {
   opaque
   credits_kits(ledger, routes, kits, ordered)
+    and (replaces_an_old_kit(ledger, routes) or has_none_for_old_kits(ledger))
     and (every item in request { ledger.has(item.number) })
     and every number, entry in ledger {
       adds_up(entry, number, request)
@@ -33,6 +34,27 @@ pub spec fn is_credited(entry: Entry, brought: Int) -> Bool {
   entry.in_kits <= brought
     and entry.in_kits >= min(brought, entry.need.quantity - entry.for_old_kits.quantity)
     and (entry.for_old_kits.quantity > 0 or entry.in_kits == brought)
+}
+
+// The job lacks a kit, and follows a notice that does more than give it a new number.
+pub spec fn replaces_an_old_kit(ledger: Ledger, routes: Routes) -> Bool {
+  any number, entry in ledger { is_replaced_kit(number, entry, routes) }
+}
+
+spec fn is_replaced_kit(number: Number, entry: Entry, routes: Routes) -> Bool {
+  routes.is_kit(number)
+    and not routes.is_renumbered(number)
+    and owed(entry, number, routes).size > 0
+}
+
+pub spec fn has_none_for_old_kits(ledger: Ledger) -> Bool {
+  every _, entry in ledger { entry.for_old_kits.quantity == 0 }
+}
+
+spec fn awaits_none_for_old_kits(waiting: Waiting) -> Bool {
+  every _, demands in waiting {
+    every demand in demands { demand.for_old_kits == Need {} }
+  }
 }
 
 pub spec fn brought_by_kits(number: Number, kits: Kits, ordered: KitCounts) -> Int {

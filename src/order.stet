@@ -4,7 +4,8 @@ import ./drafts { Draft, Job, has_enough_kits, is_sold_kit }
 import ./items { Count, Item, Number }
 import ./kits { Kits }
 import ./ledger {
-  KitCounts, Ledger, add_up, brought_by_kits, credits_kits, is_credited, is_tally, tally,
+  KitCounts, Ledger, add_up, brought_by_kits, credits_kits, is_credited, is_tally,
+  replaces_an_old_kit, tally,
 }
 import ./notices { Machine }
 import ./routes { Routes, is_current }
@@ -66,6 +67,14 @@ pub fn Order.quantity(self, number: Number) -> Count {
     } else {
       result == 0
     }
+  }
+
+  // If the job replaces no old kit, nothing is tied up, and so all that the kits bring counts.
+  claim if is_current(number, @routes.catalog, @routes.machine)
+      and not @routes.catalog.is_kit(number)
+      and not replaces_an_old_kit(@ledger, @routes)
+      and @ledger.get(number) is some(entry) {
+    result == max(entry.need.quantity - brought_by_kits(number, @kits, @kit_counts), 0)
   }
 
   claim if @kit_counts.get(number) is some(count) { result == count }
