@@ -11,7 +11,7 @@ fn check_order(maker: Maker, request: [Item], order: Order) {
 
   // Rules 5 and 7. All that's lacking is reported, and is something that nobody could order.
   missing = maker.lacking(request, bought)
-  if maker.may_tie_up(request) {
+  if not maker.tied_pieces(request).is_empty() {
     expect missing.all((number, count) => {
       order.unresolved().has(number) and order.shortfall(number) >= count
     })

@@ -2,7 +2,7 @@
 import random
 import server/scenarios { CommandResult, run_command, start_command }
 import ./helpers
-import ./makers { draw_maker }
+import ./makers { Maker, draw_maker }
 import ./printouts { Printout }
 
 const washer = "-c parts -m w1 -s 150"
@@ -561,16 +561,23 @@ test "a reader that goes away ends the tool with 141" with scenarios {
   })
 }
 
-test "what's printed is the order, with the catalog's chains and the right exit code" (seed: u64)
-    with scenarios {
-  var rng = random.new(seed)
-  maker = draw_maker(edit rng)
-  var request = maker.draw_job(edit rng)
-  while maker.may_tie_up(request) { request = maker.draw_job(edit rng) }
+fn check_printout(maker: Maker, request: [Item]) {
   catalog = Catalog.parse(maker.lines.join("\n"))
   order = Order.plan(catalog, helpers.washer(), request)
   bought = order.lines().map(number => Item { number, quantity: order.quantity(number) })
-  missing = maker.lacking(request, bought)
+  var missing = maker.lacking(request, bought)
+
+  // The model may lack too few of just these. Their chains are still checked, step by step.
+  tied = maker.tied_pieces(request).keys().filter(piece => order.ledger.has(piece))
+  credits = Map.of(tied, piece => (piece, Int(order.ledger[piece].in_kits)))
+  for piece in tied {
+    if order.unresolved().has(piece) {
+      expect order.shortfall(piece) >= (missing.get(piece) else 0)
+      missing[piece] = order.shortfall(piece)
+    } else if order.shortages.get(piece) is some(shortage) {
+      missing[piece] = shortage.needed - shortage.in_boxes
+    }
+  }
 
   with_catalog(maker.lines.join("\n"), () => {
     typed = request.map(item => "{item.number}:{item.quantity}")
@@ -584,6 +591,26 @@ test "what's printed is the order, with the catalog's chains and the right exit 
     expect printout.items(:to_order) == bought
     expect printout.items(:unresolved)
       == missing.keys().sorted().map(number => Item { number, quantity: missing[number] })
-    printout.check_chains(maker, request)
+    printout.check_chains(maker, request, credits)
   })
+}
+
+test "what's printed is the order, with the catalog's chains and the right exit code" (seed: u64)
+    with scenarios {
+  var rng = random.new(seed)
+  maker = draw_maker(edit rng)
+  check_printout(maker, maker.draw_job(edit rng))
+}
+
+// Few jobs are of this kind, so the test above seldom meets one.
+test "the printout is as right if a job uses one old kit whole and replaces another" (seed: u64)
+    with scenarios {
+  var rng = random.new(seed)
+  loop {
+    maker = draw_maker(edit rng)
+    request = maker.draw_job(edit rng)
+    if maker.tied_pieces(request).is_empty() { continue }
+    check_printout(maker, request)
+    break
+  }
 }

@@ -190,23 +190,26 @@ pub fn Maker.draw_job(self, edit rng: random.Rng) -> List<Item> {
   draw(edit rng, @boxes.keys() + @made_of.keys() + ["P0", "P1", "SPECIAL"], 6, 9)
 }
 
-// Whether the job may use an old kit whole that holds what it would take to replace another. This
+// What it would take to replace an old kit, and is in another that the job may use whole. This
 // model counts each part apart, and so may then lack too little. whole_kits.tests counts those.
-pub fn Maker.may_tie_up(self, request: [Item]) -> Bool {
+pub fn Maker.tied_pieces(self, request: [Item]) -> Set<Text> {
   var steps = copy @made_of
   for number, kit in @kit_for { steps[number] = [Item { number: kit }] }
 
   needed = request.flat_map(item => closure(item.number, @made_of).keys())
   old_kits = needed.filter(number => @boxes.has(number) and steps.has(number))
-  request.any(whole => {
-    is_packed = @boxes.keys().any(kit => @lists(kit, whole.number))
-    inside = Set.of(closure(whole.number, @boxes).map(number => "{number.trim_prefix("OLD-")}"))
-    is_packed and @kit_for.has(whole.number) and @boxes.has(whole.number) and old_kits.any(kit => {
+  var pieces = Set<Text>()
+  for whole in request.map(item => item.number) {
+    is_packed = @boxes.keys().any(kit => @lists(kit, whole))
+    if not (is_packed and @kit_for.has(whole) and @boxes.has(whole)) { continue }
+    inside = closure(whole, @boxes).map(number => "{number.trim_prefix("OLD-")}")
+    for kit in old_kits.filter(other => other != whole) {
       onward = closure(kit, steps)
-      kit != whole.number
-        and inside.any(piece => { piece != whole.number and piece != kit and onward.has(piece) })
-    })
-  })
+      pieces.extend(inside.filter(piece => piece != whole and piece != kit and onward.has(piece)))
+    }
+  }
+
+  pieces
 }
 
 // The kits that replace a number in turn.

@@ -71,10 +71,12 @@ pub fn Printout.items(self, section: Section) -> List<Item> {
 // Its chain is that of a job in which no kit brings any extras.
 fn Block.is_kept_for_extras(self) -> Bool { @section == :to_order and not @remarks.is_empty() }
 
-pub fn Printout.check_chains(self, maker: Maker, request: [Item]) {
+// `credits` has the order's own count from the kits, for just the pieces that may be tied up.
+pub fn Printout.check_chains(self, maker: Maker, request: [Item], credits: Counts) {
   kits = @items(:to_order).filter(item => maker.boxes.has(item.number))
+  for piece, count in credits { check_credit(piece, count, maker, request, kits) }
   for block in @blocks {
-    check_end(block, replay(block, maker, request, kits), maker, kits)
+    check_end(block, replay(block, maker, request, kits, credits), maker, kits, credits)
   }
 
   // Rule 5. Each number that was asked for is shown, and so is each replacement of each step.
@@ -99,7 +101,7 @@ fn steps(lines: [Line]) -> List<(Text, Text)> {
 }
 
 // Does a chain's arithmetic, and returns how many of its last number that leaves.
-fn replay(block: Block, maker: Maker, request: [Item], kits: [Item]) -> Int {
+fn replay(block: Block, maker: Maker, request: [Item], kits: [Item], credits: Counts) -> Int {
   var needs = Map<Text, List<Int>>()
   for line in block.chain {
     match line {
@@ -113,7 +115,7 @@ fn replay(block: Block, maker: Maker, request: [Item], kits: [Item]) -> Int {
         needs[item.number] = [item.quantity]
       }
       :less(item, named) => {
-        expect item.quantity == brought(item.number, named, maker, kits)
+        expect item.quantity == credited(item.number, named, maker, kits, credits)
         needs[item.number].push(-item.quantity)
       }
       :step(item, replacements, citation) => {
@@ -144,18 +146,36 @@ fn check_step(item: Item, next: Item, maker: Maker) {
   }
 }
 
-// How many of a number the ordered kits bring, apart from those in the kits that replace it. Just
-// the `named` kits must bring any.
-fn brought(number: Text, named: [Text], maker: Maker, kits: [Item]) -> Int {
+// How many of a number some kits bring, apart from those in the kits that replace it.
+fn brought(number: Text, maker: Maker, kits: [Item]) -> Int {
   var worth: Counts = Map.of(maker.worth(number).keys(), kit => (kit, 0))
   worth[number] = 1
-  expect named == kits
-    .filter(kit => maker.count([kit], worth) > 0 and kit.number != number)
-    .map(kit => kit.number)
   maker.count(kits.filter(kit => kit.number != number), worth)
 }
 
-fn check_end(block: Block, needed: Int, maker: Maker, kits: [Item]) {
+// How many of those count. Just the `named` kits must bring any.
+fn credited(number: Text, named: [Text], maker: Maker, kits: [Item], credits: Counts) -> Int {
+  expect named == kits.filter(kit => brought(number, maker, [kit]) > 0).map(kit => kit.number)
+  credits.get(number) else brought(number, maker, kits)
+}
+
+// Only the pieces in old kits that are asked for and come packed may go uncounted, and even those
+// serve a job that asks for the piece itself.
+fn check_credit(piece: Text, count: Int, maker: Maker, request: [Item], kits: [Item]) {
+  // A kit that's broken up, is no use or holds its own replacement counts only as its contents.
+  is_opened = maker.made_of.has(piece) or not maker.worth(piece).has(piece)
+  all = if is_opened { 0 } else { brought(piece, maker, kits) }
+  tied_up = request.filter(item => maker.boxes.has(item.number) and maker.kit_for.has(item.number))
+    .sum(whole => {
+      min(whole.quantity, brought(whole.number, maker, kits))
+        * brought(piece, maker, [Item { number: whole.number }])
+    })
+
+  asked = request.first_where(item => item.number == piece)?.quantity else 0
+  expect max(all - tied_up, min(all, asked)) <= count <= all
+}
+
+fn check_end(block: Block, needed: Int, maker: Maker, kits: [Item], credits: Counts) {
   Item { number, quantity } = block.item
   match block.section {
     :to_order => if block.is_kept_for_extras() {
@@ -167,12 +187,17 @@ fn check_end(block: Block, needed: Int, maker: Maker, kits: [Item]) {
     }
     :included => {
       named = block.remarks[0].trim_prefix("comes in ").split_text(", ").map(kit => "{kit}")
-      expect quantity == min(needed, brought(number, named, maker, kits))
+      expect quantity == min(needed, credited(number, named, maker, kits, credits))
       is_told_here = quantity == needed and maker.faults.get(number) is some(:loops | :conflict)
       expect block.remarks[1..].sorted()
         == if is_told_here { explanation(number, maker) } else { [] }
     }
-    :unresolved => {
+    :unresolved => if credits.has(number) and not maker.faults.has(number) {
+      ["short:", "the", "boxes", "hold", held, "of", "the", total, ..] =
+        block.remarks[0].words().list() else panic("not a shortage")
+      expect total.to_int() == held.to_int().map(count => count + quantity)
+      expect quantity <= needed and block.remarks.size == 2
+    } else {
       expect quantity == needed
       expect block.remarks.sorted() == explanation(number, maker)
     }
