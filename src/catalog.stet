@@ -3,6 +3,7 @@ import graph
 import time
 import ./items { Item, Number }
 import ./notices { Notice }
+import ./records { Mistake }
 import ./serials { SerialRange }
 
 // A kit is a part that has contents.
@@ -13,8 +14,6 @@ pub type Catalog {
   pub readonly notices: Map<Number, List<Notice>> = Map(),  // by the number that they replace
   named_inside: Set<Number> = Set(),  // every number that a kit holds or a notice leads to
 }
-
-pub data Mistake { line: Int, message: Text }
 
 // A number that isn't listed can't be ordered.
 pub fn Catalog.sells(self, number: Number) -> Bool {
@@ -41,21 +40,9 @@ pub fn Catalog.names_model(self, model: Text) -> Bool {
   @notices.any((_, listed) => listed.any(notice => notice.models.has(model)))
 }
 
-pub fn Catalog.decode(file: [u8]) -> Catalog {
-  text = file.utf8() else {
-    index = file.split('\n').list().find_where(line => line.utf8() is none)
-      else panic("a line break is never inside a character")
-    fail Mistake { line: index + 1, message: "this line isn't UTF-8" }
-  }
-
-  Catalog.parse(text)
-}
-
 pub fn Catalog.parse(text: Str) -> Catalog {
   var catalog = Catalog {}, listed_on = Map<Number, Int>()
-  for index, written in text.trim_prefix("\u{feff}").lines() {
-    if written.is_blank() or written.trim().starts_with("#") { continue }
-    line = index + 1
+  records.for_each(text, (line, written) => {
     record = parse_record(written) catch e { fail Mistake { line, message: e.message } }
     match take record {
       :notice(notice) => {
@@ -71,7 +58,7 @@ pub fn Catalog.parse(text: Str) -> Catalog {
         catalog.parts[number] = part
       }
     }
-  }
+  })
 
   if catalog.kits_that_hold_themselves() is some(kits) {
     circle = kits.join(" holds ")
@@ -161,13 +148,15 @@ fn parse_notice(id: Str, fields: [Str]) -> Notice {
   // A misspelled or repeated field is refused, since ignoring it would change whom the notice fits.
   var seen = Set<Text>()
   for field in fields[1..] {
-    (keyword, rest) = cut_keyword(field)
+    (first_word, rest) = cut_keyword(field)
+    keyword = if first_word == "use" and rest == "up" { "use up" } else { first_word }
     if not seen.add(keyword) { fail BadLine { message: "{keyword} is given twice" } }
     match keyword {
       "models" => notice.models = rest.split(',').map(parse_model)
       "serials" => notice.serials = rest.split(',').map(parse_range)
       "issued" => notice.issued = time.Date.parse(rest) else fail expected("YYYY-MM-DD", rest)
-      else => fail expected("models, serials or issued", field)
+      "use up" => notice.says_use_up = true
+      else => fail expected("models, serials, issued or use up", field)
     }
   }
 

@@ -60,7 +60,9 @@ test "a mistake in a notice is reported with its line" {
   expect mistake("notice N | A -> B | models X | models Y") == "1: models is given twice"
   expect mistake("notice N | A -> B | issued May") == `1: expected YYYY-MM-DD, but found "May"`
   expect mistake("notice N | A -> B | model X")
-    == `1: expected models, serials or issued, but found "model X"`
+    == `1: expected models, serials, issued or use up, but found "model X"`
+  expect mistake("notice N | A -> B | use up | use up") == "1: use up is given twice"
+  expect mistake("notice N | A -> B | {each("use", "use up first")}").starts_with("1: expected")
   expect mistake("notice N | A -> B | serials 9..1")
     == `1: expected LOW..HIGH in one form of serial, but found "9..1"`
 }

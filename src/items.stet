@@ -19,10 +19,16 @@ pub fn parse_code(text: Str) -> Text? {
 }
 
 pub fn Item.parse(text: Str) -> Item? {
+  (number, count) = try parse_counted(text)
+  Item { number, quantity: try Quantity.of(count) }
+}
+
+// Reads what's written like an item, but may have a quantity of zero.
+pub fn parse_counted(text: Str) -> (Number, Count)? {
   (code, count) = text.cut(':')
   number = try parse_code(code)
-  digits = count else return Item { number }
-  Item { number, quantity: try Quantity.of(try digits.trim().parse_digits(10)) }
+  digits = count else return (number, 1)
+  (number, try Count.of(try digits.trim().parse_digits(10)))
 }
 
 // Quantities multiply along a chain, so a catalog can make them too large for an Int.

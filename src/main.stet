@@ -6,12 +6,15 @@ import ./catalog { Catalog }
 import ./items { Item }
 import ./notices { Machine }
 import ./order { Order }
+import ./records { Mistake }
 import ./report
 import ./serials { Serial }
+import ./stock
 
 // Turns old part numbers into an order for one machine.
 data Options {
   catalog: cli.File,  // the file of parts, kits and notices
+  stock: cli.File?,   // the file of what's on the shelf
   model: Text,        // the machine's model
   serial: Text,       // the machine's serial number
   parts: Parts,       // a part number, or NUMBER:QUANTITY for more than one
@@ -21,6 +24,7 @@ type Parts = List<Text> where it.size > 0
 
 Options is cli.Cli {
   catalog as "-c --catalog FILE",
+  stock as "--stock FILE",
   model as "-m --model MODEL",
   serial as "-s --serial SERIAL",
   parts as "PART"
@@ -37,9 +41,9 @@ type Failure { exit: Exit = :bad_input, message: Text }
 
 fn not_a(what: Str, text: Str) -> Failure { Failure { message: "\"{text}\" isn't a {what}" } }
 
-fn read_catalog(file: cli.File) -> Catalog {
+fn read_file<T: Owned>(file: cli.File, parse: fn(Str) -> T fails Mistake) -> T {
   contents = io.read(file.path()) catch e { fail Failure { message: "{e}" } }
-  Catalog.decode(contents) catch e {
+  parse(records.decode(contents)) catch e {
     fail Failure { message: "{file.text()}:{e.line}: {e.message}" }
   }
 }
@@ -51,9 +55,10 @@ fn run(options: Options) -> Exit {
     Item.parse(part) else fail not_a("part number or NUMBER:QUANTITY", part)
   })
 
-  catalog = read_catalog(options.catalog)
+  catalog = read_file(options.catalog, text => Catalog.parse(text))
+  in_stock = if options.stock is some(file) { read_file(file, stock.parse) } else { Map() }
 
-  order = Order.plan(catalog, Machine { model, serial }, request) catch e {
+  order = Order.plan_with_stock(catalog, Machine { model, serial }, request, in_stock) catch e {
     fail Failure { message: "the quantity of {e.number} is too large to count" }
   }
 

@@ -492,6 +492,51 @@ test "the model warning covers a notice that's missed for a part inside a kit" w
   })
 }
 
+fn expect_with_stock(catalog: Str, shelf: Str, request: Str, expected: CommandResult) {
+  with_catalog(catalog, () => {
+    scenarios.write_file("shelf", shelf)
+    expect run_command("{washer} --stock shelf {request}") == expected
+    expect scenarios.read_file("shelf") == shelf
+  })
+}
+
+test "stock that the job needs and mustn't use is listed last" with scenarios {
+  catalog = """
+    part B | Old belt
+    part D
+    notice 1 | A -> B
+    notice 2 | B -> C
+    notice 3 | C -> D
+    """
+  expected = """
+    Order for model W1, serial 150
+
+    To order:
+      1 x D
+          asked for 1 x B
+          1 x B -> 1 x C (notice 2)
+          1 x C -> 1 x D (notice 3)
+
+    On the shelf, but not to be used:
+      7 x B  Old belt
+    """
+  expect_with_stock(catalog, "A\nB:7\nC:0", "B", printed(0, expected))
+}
+
+test "a stock file that's missing or has a mistake is refused" with scenarios {
+  with_catalog("part G-20", () => {
+    command = "{washer} --stock shelf G-20"
+    expect run_command(command) == refused(`"shelf": no such file or folder`)
+
+    scenarios.write_file("shelf", "G-20:2\nG-10:-1\n")
+    expect run_command(command)
+      == refused(`shelf:2: expected NUMBER or NUMBER:QUANTITY, but found "G-10:-1"`)
+
+    scenarios.write_file("shelf", concat(["G-20\n# 90", [0xb0]]))
+    expect run_command(command) == refused("shelf:2: this line isn't UTF-8")
+  })
+}
+
 test "a catalog can't send escape codes to the terminal" with scenarios {
   with_catalog("part P | \u{1b}[2J", () => {
     expect run_command("{washer} P").stdout.contains("1 x P  \u{fffd}[2J")

@@ -12,6 +12,7 @@ pub data Notice {
   models: List<Text> = [],          // With none, it covers every model.
   serials: List<SerialRange> = [],  // With none, it covers every serial.
   issued: time.Date? = none,
+  says_use_up: Bool = false,  // Old stock may still be fitted.
 }
 
 pub fn Notice.covers_model(self, model: Text) -> Bool { @models.is_empty() or @models.has(model) }
@@ -137,4 +138,17 @@ pub fn choose(notices: [Notice], machine: Machine) -> Ruling {
   chosen = leaders.first() else panic("notices can't outrank each other in a circle")
   if not leaders.all(leader => leader.agrees_with(chosen)) { return :conflict(leaders) }
   :follow(chosen, fitting.filter(notice => not notice.agrees_with(chosen)))
+}
+
+// Whether all the winning notices for one number let its old stock be fitted.
+pub fn allow_using_up(notices: [Notice], machine: Machine) -> Bool {
+  claim result == every notice in notices {
+    if is_top(notice, notices, machine) { notice.says_use_up }
+  }
+
+  notices.all(notice => {
+    notice.says_use_up
+      or not notice.fits(machine)
+      or notices.any(other => other.fits(machine) and other.outranks(notice))
+  })
 }

@@ -9,13 +9,16 @@ import ./ledger {
 }
 import ./notices { Machine }
 import ./routes { Routes, is_current }
+import ./shelf { Shelf }
 import ./shortages { Shortage }
+import ./stock { Stock }
 import ./whole_kits { Boxes }
 
 pub type Order {
   pub readonly request: List<Item>,
   pub readonly routes: Routes,
   pub readonly kits: Kits,
+  pub readonly shelf: Shelf,
   pub readonly kit_counts: KitCounts,
   pub readonly ledger: Ledger,
   pub readonly gross: Ledger,  // what the job would need if no kit brought any extras
@@ -47,7 +50,17 @@ pub fn Order.plan(catalog: Catalog, machine: Machine, request: [Item]) -> Order 
   Draft { kit_counts, ledger } = Job { request, routes, kits }.settle(gross)
   asked = add_up(routes.with_newest(request))
   short = shortages.find(Boxes { asked, ledger, routes, kits, ordered: kit_counts })
-  Order { request, routes, kits, kit_counts, ledger, gross, shortages: short }
+  shelf = Shelf.survey(catalog, machine, Map())
+  Order { request, routes, kits, shelf, kit_counts, ledger, gross, shortages: short }
+}
+
+pub fn Order.plan_with_stock(
+  catalog: Catalog,
+  machine: Machine,
+  request: [Item],
+  stock: Stock,
+) -> Order {
+  Order { ..Order.plan(catalog, machine, request), shelf: Shelf.survey(catalog, machine, stock) }
 }
 
 // How many of a number the job needs beyond those that come in kits.
@@ -114,6 +127,13 @@ pub fn Order.unresolved(self) -> List<Number> {
 
   @ledger.keys()
     .filter(number => @routes.by_number[number] is :blocked(_) and @shortfall(number) > 0)
+    .sorted()
+}
+
+// The stocked numbers that the job needs along its chains, and mustn't use.
+pub fn Order.unusable(self) -> List<Number> {
+  @ledger.keys()
+    .filter(number => @shelf.count(number) > 0 and not @shelf.usable.has(number))
     .sorted()
 }
 

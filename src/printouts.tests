@@ -165,7 +165,8 @@ fn check_credit(piece: Text, count: Int, maker: Maker, request: [Item], kits: [I
   // A kit that's broken up, is no use or holds its own replacement counts only as its contents.
   is_opened = maker.made_of.has(piece) or not maker.worth(piece).has(piece)
   all = if is_opened { 0 } else { brought(piece, maker, kits) }
-  tied_up = request.filter(item => maker.boxes.has(item.number) and maker.kit_for.has(item.number))
+  tied_up = request
+    .filter(item => maker.boxes.has(item.number) and maker.kit_for.has(item.number))
     .sum(whole => {
       min(whole.quantity, brought(whole.number, maker, kits))
         * brought(piece, maker, [Item { number: whole.number }])

@@ -25,6 +25,11 @@ pub fn render(order: Order) -> Text {
     (order.unresolved() + order.shortages.keys()).sorted(),
     number => unresolved_line(order, number),
   )
+  lines += section(
+    "On the shelf, but not to be used",
+    order.unusable(),
+    number => block(order, number, order.shelf.count(number), []),
+  )
 
   // Descriptions and the names of notices come from the catalog, and could hold escape codes.
   lines.map(line => printf.replace_control_chars(line.replace("\t", " ")) + "\n").join("")

@@ -1,0 +1,60 @@
+// What the stock is good for on one machine. README.md has the rules.
+import ./catalog { Catalog }
+import ./items { Count, Number }
+import ./notices { Machine, is_top, is_undisputed }
+import ./routes { Routes }
+import ./stock { Stock }
+
+pub type Shelf {
+  pub readonly stock: Stock,
+
+  // These are apart from the job's routes, so that stock can't change how the job is read.
+  pub readonly routes: Routes,
+  pub readonly usable: Set<Number>,  // of the stock, and of all that it leads to
+}
+  claim every number in @usable { may_be_fitted(number, @usable, @routes) }
+
+// README.md's rule for what's usable, given which of the later numbers are.
+pub spec fn may_be_fitted(number: Number, usable: Set<Number>, routes: Routes) -> Bool {
+  filed = routes.catalog.notices_for(number)
+  if every notice in filed { not notice.fits(routes.machine) } { return true }
+
+  // A number in a loop or a conflict is blocked, and not replaced.
+  routes.by_number.get(number) is some(:replaced(winner, _))
+    and is_undisputed(winner, filed, routes.machine)
+    and (every item in winner.replacements { usable.has(item.number) })
+    and every notice in filed {
+      if is_top(notice, filed, routes.machine) { notice.says_use_up }
+    }
+}
+
+pub fn Shelf.survey(catalog: Catalog, machine: Machine, take stock: Stock) -> Shelf {
+  claim identical(result.routes.catalog, catalog) and result.routes.machine == machine
+  claim identical(result.stock, stock)
+
+  routes = Routes.find(catalog, machine, stock.keys().sorted())
+  usable = find_usable(routes)
+  Shelf { stock, routes, usable }
+}
+
+fn find_usable(routes: Routes) -> Set<Number> {
+  claim every number in result { may_be_fitted(number, result, routes) }
+
+  var usable = Set<Number>()
+  for number in reverse routes.oldest_first {
+    invariant every done in usable { may_be_fitted(done, usable, routes) }
+
+    is_usable = match routes.by_number[number] {
+      :sold | :blocked(:dead_end) => true
+      :blocked(:loops(_) | :conflict(_)) => false
+      :replaced(notice, _) => notice.replacements.all(item => usable.has(item.number))
+        and notices.allow_using_up(routes.catalog.notices_for(number), routes.machine)
+    }
+
+    if is_usable { usable.add(number) }
+  }
+
+  usable
+}
+
+pub fn Shelf.count(self, number: Number) -> Count { @stock.get(number) else 0 }
