@@ -1,15 +1,20 @@
 // Settles how many of each kit to buy. Kits can hold each other's parts, so no single pass can.
 // This starts with every kit that the chains call for, and then cuts each back as far as it can.
 import graph
-import ./items { Count, Item, Number }
+import ./items { Count, Item, Number, TooMany }
 import ./kits { Kits }
-import ./ledger { KitCounts, Ledger, is_tally, tally }
+import ./ledger { KitCounts, Ledger, Picks, add_up, is_tally, tally }
+import ./lots { Lots, Totals }
 import ./routes { Routes }
+import ./shortages { Shortage }
+import ./whole_kits { Boxes }
+
+part taking
 
 pub data Job { request: [Item], routes: read Routes, kits: read Kits }
 
-// Some kits to order, and what the job then needs.
-pub data Draft { kit_counts: KitCounts, ledger: Ledger }
+// Some kits to order and some stock to take, and what the job then needs.
+pub data Draft { picks: Picks, ledger: Ledger }
 
 pub fn is_sold_kit(number: Number, routes: Routes) -> Bool {
   routes.by_number.get(number) is some(:sold) and routes.catalog.is_kit(number)
@@ -27,60 +32,66 @@ pub spec fn Job.has_routes(self) -> Bool {
 }
 
 pub spec fn Job.is_met_by(self, draft: Draft) -> Bool {
-  is_tally(draft.ledger, @request, @routes, @kits, draft.kit_counts)
-    and has_enough_kits(draft.kit_counts, draft.ledger, @routes)
-    and every kit, _ in draft.kit_counts { is_sold_kit(kit, @routes) }
+  is_tally(draft.ledger, @request, @routes, @kits, draft.picks)
+    and has_enough_kits(draft.picks.ordered, draft.ledger, @routes)
+    and every kit, _ in draft.picks.ordered { is_sold_kit(kit, @routes) }
 }
 
 // It's short of a kit, or lacks more of a part that can't be ordered than `baseline` does.
 pub spec fn runs_short(draft: Draft, baseline: Ledger, routes: Routes) -> Bool {
-  not has_enough_kits(draft.kit_counts, draft.ledger, routes) or any number, entry in draft.ledger {
-    routes.by_number.get(number) is some(:blocked(_))
-      and entry.shortfall() > (baseline.get(number)?.shortfall() else 0)
-  }
+  not has_enough_kits(draft.picks.ordered, draft.ledger, routes)
+    or any number, entry in draft.ledger {
+      routes.by_number.get(number) is some(:blocked(_))
+        and entry.shortfall() > (baseline.get(number)?.shortfall() else 0)
+    }
 }
 
 // Rule 4 in NOTES.md. With one fewer of this kit, the job runs short, in a draft that has at least
-// as many of each of the others.
-pub spec fn Job.has_no_spare(self, kit: Number, kit_counts: KitCounts, baseline: Ledger) -> Bool {
-  (kit_counts.get(kit) else 0) == 0 or any trial: Draft {
-    has_one_fewer(trial.kit_counts, kit, kit_counts) and @is_short_with(trial, baseline)
+// as many of each of the others, and as much from the shelf.
+pub spec fn Job.has_no_spare(self, kit: Number, picks: Picks, baseline: Ledger) -> Bool {
+  picks.count_ordered(kit) == 0 or any trial: Draft {
+    has_one_fewer(trial.picks, kit, picks) and @is_short_with(trial, baseline)
   }
 }
 
 pub spec fn Job.is_short_with(self, trial: Draft, baseline: Ledger) -> Bool {
   opaque
   @has_routes()
-    and tally(@request, @routes, @kits, trial.kit_counts) returns ledger
+    and tally(@request, @routes, @kits, trial.picks) returns ledger
     and identical(ledger, trial.ledger)
     and runs_short(trial, baseline, @routes)
 }
 
-pub spec fn has_one_fewer(trial: KitCounts, kit: Number, kit_counts: KitCounts) -> Bool {
-  every other, count in kit_counts {
-    trial.get(other) is some(tried)
+pub spec fn has_one_fewer(trial: Picks, kit: Number, picks: Picks) -> Bool {
+  takes_no_more(picks, trial) and every other, count in picks.ordered {
+    trial.ordered.get(other) is some(tried)
       and if other == kit { tried == count - 1 } else { tried >= count }
   }
 }
 
+pub spec fn takes_no_more(picks: Picks, other: Picks) -> Bool {
+  every number, count in picks.taken { count <= other.count_taken(number) }
+}
+
 // `gross` is what the job would need if no kit brought any extras.
-pub fn Job.settle(self, gross: Ledger) -> Draft {
+pub fn Job.settle(self, gross: Ledger, offered: Lots) -> Draft {
   proved require @has_routes()
   claim if succeeds { @is_met_by(result) }
   claim if succeeds {
-    every kit, _ in result.kit_counts { @has_no_spare(kit, result.kit_counts, result.ledger) }
+    every kit, _ in result.picks.ordered { @has_no_spare(kit, result.picks, result.ledger) }
   }
 
-  generous = @first_draft(gross)
+  generous = @offer_stock(gross, offered)
   var draft = copy generous
-  in_turn = trimming_order(gross, @kits, generous.kit_counts)
+  in_turn = trimming_order(gross, @kits, generous.picks.ordered)
   for at, kit in in_turn {
-    invariant every counted, _ in draft.kit_counts { in_turn.has(counted) }
-    invariant every done in in_turn[..at] { @has_no_spare(done, draft.kit_counts, generous.ledger) }
+    invariant every counted, _ in draft.picks.ordered { in_turn.has(counted) }
+    invariant every done in in_turn[..at] { @has_no_spare(done, draft.picks, generous.ledger) }
 
-    draft = @cut_back(draft, kit, generous.ledger)
+    draft = @cut_back(draft, kit, 0, generous.ledger)
   }
 
+  draft = @put_back_spares(draft, offered, generous.ledger)
   prove every trial: Draft {
     if @is_short_with(trial, generous.ledger) { @is_short_with(trial, draft.ledger) }
   }
@@ -88,55 +99,75 @@ pub fn Job.settle(self, gross: Ledger) -> Draft {
   draft
 }
 
+pub fn Job.shortages_with(self, draft: Draft) -> Map<Number, Shortage> {
+  asked = add_up(@routes.with_newest(@request))
+  shortages.find(Boxes {
+    asked,
+    ledger: draft.ledger,
+    routes: @routes,
+    kits: @kits,
+    picks: draft.picks,
+  })
+}
+
+fn Job.draft_with(self, take picks: Picks) -> Draft {
+  proved require @has_routes()
+
+  ledger = tally(@request, @routes, @kits, picks)
+  Draft { picks, ledger }
+}
+
 // One round should do, since more kits never add to a shortfall. But that's only tested.
-fn Job.first_draft(self, gross: Ledger) -> Draft {
+fn Job.first_draft(self, gross: Ledger, taken: Totals) -> Draft {
   proved require @has_routes()
   claim if succeeds { @is_met_by(result) }
 
-  var draft = Draft { kit_counts: Map(), ledger: gross }
+  var draft = Draft { picks: Picks { taken }, ledger: gross }
   loop {
     for number, entry in draft.ledger {
       if is_sold_kit(number, @routes)
-          and entry.shortfall() > (draft.kit_counts.get(number) else 0) {
-        draft.kit_counts[number] = entry.shortfall()
+          and entry.shortfall() > (draft.picks.ordered.get(number) else 0) {
+        draft.picks.ordered[number] = entry.shortfall()
       }
     }
 
-    draft.ledger = tally(@request, @routes, @kits, draft.kit_counts)
+    draft.ledger = tally(@request, @routes, @kits, draft.picks)
     if is_enough(draft, draft.ledger, @routes) { return draft }
   }
 }
 
-// A binary search for the fewest of one kit that are enough.
-fn Job.cut_back(self, take draft: Draft, kit: Number, generous: Ledger) -> Draft {
+// A binary search for the fewest of one kit that are enough, down to `least`.
+fn Job.cut_back(self, take draft: Draft, kit: Number, least: Count, generous: Ledger) -> Draft {
   proved require @has_routes(), @is_met_by(draft), not runs_short(draft, generous, @routes)
   claim if succeeds {
     @is_met_by(result) and not runs_short(result, generous, @routes)
   }
 
-  claim if succeeds { is_cut_from(result.kit_counts, kit, (old draft).kit_counts) }
-  claim if succeeds { @has_no_spare(kit, result.kit_counts, generous) }
+  claim if succeeds {
+    is_cut_from(result.picks.ordered, kit, (old draft).picks.ordered)
+  }
 
-  var low: Count = 0
+  claim if succeeds and least == 0 { @has_no_spare(kit, result.picks, generous) }
+
+  var low = least
   spec var failed = draft
-  while low < draft.kit_counts[kit] {
+  while low < draft.picks.ordered[kit] {
     // The draft is always enough, and `failed` is the last trial that wasn't.
     invariant @is_met_by(draft) and not runs_short(draft, generous, @routes)
-    invariant if low > 0 {
+    invariant if low > least {
       @is_short_with(failed, generous)
-        and failed.kit_counts.get(kit) == low - 1
-        and every other, count in draft.kit_counts {
-          other == kit or failed.kit_counts.get(other) == count
+        and failed.picks.ordered.get(kit) == low - 1
+        and every other, count in draft.picks.ordered {
+          other == kit or failed.picks.ordered.get(other) == count
         }
     }
 
-    invariant low <= (draft.kit_counts.get(kit) else 0)
+    invariant low == least or low <= (draft.picks.ordered.get(kit) else 0)
 
-    middle = low + (draft.kit_counts[kit] - low) / 2
-    var kit_counts = copy draft.kit_counts
-    kit_counts[kit] = middle
-    ledger = tally(@request, @routes, @kits, kit_counts)
-    trial = Draft { kit_counts, ledger }
+    middle = low + (draft.picks.ordered[kit] - low) / 2
+    var picks = copy draft.picks
+    picks.ordered[kit] = middle
+    trial = @draft_with(picks)
     if is_enough(trial, generous, @routes) {
       draft = trial
     } else {
@@ -145,7 +176,7 @@ fn Job.cut_back(self, take draft: Draft, kit: Number, generous: Ledger) -> Draft
     }
   }
 
-  prove if low > 0 { has_one_fewer(failed.kit_counts, kit, draft.kit_counts) }
+  prove if low > least { has_one_fewer(failed.picks, kit, draft.picks) }
   draft
 }
 
@@ -164,7 +195,8 @@ fn is_enough(draft: Draft, generous: Ledger, routes: Routes) -> Bool {
     if routes.by_number[number] is :blocked(_) {
       entry.shortfall() <= (generous.get(number)?.shortfall() else 0)
     } else {
-      not is_sold_kit(number, routes) or entry.shortfall() <= (draft.kit_counts.get(number) else 0)
+      not is_sold_kit(number, routes)
+        or entry.shortfall() <= (draft.picks.ordered.get(number) else 0)
     }
   })
 }

@@ -177,7 +177,7 @@ fn innermost_first(kits: [Number], shut: Set<Number>, routes: Routes) -> List<Nu
 }
 
 // The next number, if a notice swaps this loose part for one other.
-fn next_number(number: Number, routes: Routes) -> Number? {
+pub fn next_number(number: Number, routes: Routes) -> Number? {
   next = try routes.sole_successor(number)
   if routes.is_kit(number) or routes.is_kit(next) { none } else { next }
 }

@@ -1,6 +1,7 @@
 // Carries the quantities that the clerk asked for along the chains of replacements.
 import ./items { Count, Item, Number, Quantity, TooMany, plus, times }
 import ./kits { Kits, Supply }
+import ./lots { Totals }
 import ./routes { Routes }
 import ./whole_kits { Boxes }
 
@@ -23,16 +24,24 @@ pub data Entry {
   demands: List<Demand>,
   need: Need,          // for what was asked and for the demands together
   for_old_kits: Need,  // how many of those go to replace old kits
-  free: Count,         // how many come in the ordered kits, outside the old kits used whole
+  free: Count,         // how many come in the job's kits, outside the old kits used whole
   in_kits: Count,      // how many that come in them count, which may be more than are needed
+  from_shelf: Count,   // how many of the rest come from the shelf
 }
 
-pub fn Entry.shortfall(self) -> Count { max(@need.quantity - @in_kits, 0) }
+pub fn Entry.shortfall(self) -> Count { max(max(@need.quantity - @in_kits, 0) - @from_shelf, 0) }
 
-pub fn Entry.lacking(self) -> Need { @need.less(@in_kits) }
+pub fn Entry.lacking(self) -> Need { @need.less(@in_kits).less(@from_shelf) }
 
 // How many of each kit are ordered.
 pub type KitCounts = Map<Number, Count>
+
+// The kits that a job orders, and the parts and kits that it may take from the shelf.
+pub data Picks { ordered: KitCounts = Map(), taken: Totals = Map() }
+
+pub fn Picks.count_ordered(self, kit: Number) -> Count { @ordered.get(kit) else 0 }
+
+pub fn Picks.count_taken(self, number: Number) -> Count { @taken.get(number) else 0 }
 
 // Has an entry for each number that the job needs, including those along the chains.
 pub type Ledger = Map<Number, Entry>
@@ -56,7 +65,7 @@ fn demand_for(
   entry: Entry,
   routes: Routes,
   kits: Kits,
-  ordered: KitCounts,
+  picks: Picks,
 ) -> Demand {
   claim if succeeds and entry.shortfall() > 0 {
     result.from == from
@@ -68,8 +77,8 @@ fn demand_for(
     result.for_old_kits == Need {} or (routes.is_kit(from) and not routes.is_renumbered(from))
   }
 
-  need = need_for(replacement, from, entry.lacking(), routes, kits, ordered)
-  var traced = entry.for_old_kits.less(entry.free)
+  need = need_for(replacement, from, entry.lacking(), routes, kits, picks)
+  var traced = entry.for_old_kits.less(entry.free).less(entry.from_shelf)
   if routes.is_kit(from) and not routes.is_renumbered(from) {
     if need.separate > 0 { return Demand { from, need, for_old_kits: need } }
 
@@ -80,7 +89,7 @@ fn demand_for(
   if traced.quantity == 0 { return Demand { from, need } }
 
   // The older kits that come packed are left out here, since they may turn out to be tied up.
-  var for_old_kits = need_for(replacement, from, traced, routes, kits, Map())
+  var for_old_kits = need_for(replacement, from, traced, routes, kits, Picks {})
   for_old_kits.quantity = min(for_old_kits.quantity, need.quantity)
   Demand { from, need, for_old_kits }
 }
@@ -92,7 +101,7 @@ fn need_for(
   lacking: Need,
   routes: Routes,
   kits: Kits,
-  ordered: KitCounts,
+  picks: Picks,
 ) -> Need {
   claim if succeeds and lacking.quantity > 0 {
     result.quantity > 0 and is_due(result, replacement, from, lacking, routes, kits)
@@ -112,7 +121,7 @@ fn need_for(
     Need { quantity, separate: quantity }
   } else {
     named = Item { number, quantity: under_all_numbers(replacement, from, routes) }
-    Need { quantity: kits_for(lacking.quantity, named, supplies, kits, ordered) }
+    Need { quantity: kits_for(lacking.quantity, named, supplies, kits, picks) }
   }
 }
 
@@ -135,13 +144,7 @@ fn under_all_numbers(replacement: Item, from: Number, routes: Routes) -> Quantit
 
 // How many of the kit that a notice names it takes to supply some parts. The older kits that come
 // inside ordered kits are used up first, as they will be along the chain.
-fn kits_for(
-  parts: Count,
-  named: Item,
-  supplies: [Supply],
-  kits: Kits,
-  ordered: KitCounts,
-) -> Count {
+fn kits_for(parts: Count, named: Item, supplies: [Supply], kits: Kits, picks: Picks) -> Count {
   require not supplies.is_empty()
   claim if succeeds and parts > 0 { result >= named.quantity }
   claim if succeeds and supplies is [only] and only.named_kits == 1 {
@@ -154,7 +157,7 @@ fn kits_for(
     invariant if parts > 0 { left > 0 }
     invariant if supplies.size == 1 { left == parts and used_up == 0 and at == 0 }
 
-    boxes = count_in_kits(supplies[at].kit, kits, ordered)
+    boxes = count_in_kits(supplies[at].kit, kits, picks)
     covered = times(boxes, supplies[at].parts, number) / named.quantity
     if covered >= left { break }
     left -= covered
@@ -167,12 +170,12 @@ fn kits_for(
   plus(used_up, times(sets, named.quantity, number), number)
 }
 
-pub fn count_in_kits(number: Number, kits: Kits, ordered: KitCounts) -> Count {
-  claim if succeeds { result == brought_by_kits(number, kits, ordered) }
+pub fn count_in_kits(number: Number, kits: Kits, picks: Picks) -> Count {
+  claim if succeeds { result == brought_by_kits(number, kits, picks) }
 
   var total: Count = 0
   for holder in kits.holding(number) {
-    total = plus(total, times(ordered.get(holder.kit) else 0, holder.holds, number), number)
+    total = plus(total, times(picks.count_ordered(holder.kit), holder.holds, number), number)
   }
 
   total
@@ -208,7 +211,7 @@ fn pass_on(
   entry: Entry,
   routes: Routes,
   kits: Kits,
-  ordered: KitCounts,
+  picks: Picks,
 ) {
   claim if succeeds {
     every item in owed(entry, from, routes) {
@@ -235,24 +238,24 @@ fn pass_on(
       awaits_none_for_old_kits(waiting) or is_replaced_kit(from, entry, routes)
     }
 
-    demand = demand_for(item, from, entry, routes, kits, ordered)
+    demand = demand_for(item, from, entry, routes, kits, picks)
     prove is_called_for(demand, item.number, entry, routes, kits)
     waiting.get_or_insert(item.number, []).push(demand)
   }
 }
 
-// Only what the ordered kits lack is passed on along a chain.
-pub fn tally(request: [Item], routes: Routes, kits: Kits, ordered: KitCounts) -> Ledger {
+// Only what the kits and the shelf lack is passed on along a chain.
+pub fn tally(request: [Item], routes: Routes, kits: Kits, picks: Picks) -> Ledger {
   proved require every item in request { routes.by_number.has(item.number) }
-  claim if succeeds { credits_kits(result, routes, kits, ordered) }
-  claim if succeeds { is_tally(result, request, routes, kits, ordered) }
+  claim if succeeds { credits_kits(result, routes, kits, picks) }
+  claim if succeeds { is_tally(result, request, routes, kits, picks) }
 
   requested = add_up(request)
   by_newest = add_up(routes.with_newest(request))
   numbers = routes.oldest_first
   var ledger: Ledger = Map(), waiting: Waiting = Map()
   for at, number in numbers {
-    invariant credits_kits(ledger, routes, kits, ordered)
+    invariant credits_kits(ledger, routes, kits, picks)
     invariant replaces_an_old_kit(ledger, routes)
       or (has_none_for_old_kits(ledger) and awaits_none_for_old_kits(waiting))
     invariant every done, _ in ledger { not numbers[at..].has(done) }
@@ -286,18 +289,19 @@ pub fn tally(request: [Item], routes: Routes, kits: Kits, ordered: KitCounts) ->
     if need.quantity == 0 { continue }
 
     for_old_kits = total_need(number, 0, demands.map(demand => demand.for_old_kits))
-    brought = count_in_kits(number, kits, ordered)
+    brought = count_in_kits(number, kits, picks)
     free = if for_old_kits.quantity == 0 {
       brought
     } else {
-      Boxes { asked: by_newest, ledger, routes, kits, ordered }.count_free(number, brought)
+      Boxes { asked: by_newest, ledger, routes, kits, picks }.count_free(number, brought)
     }
 
     // What's tied up still serves the rest of the need.
     in_kits = free + min(brought - free, max(need.quantity - for_old_kits.quantity, 0))
-    entry = Entry { asked, demands, need, for_old_kits, free, in_kits }
+    from_shelf = min(picks.count_taken(number), max(need.quantity - in_kits, 0))
+    entry = Entry { asked, demands, need, for_old_kits, free, in_kits, from_shelf }
     prove adds_up(entry, number, request)
-    pass_on(edit waiting, number, entry, routes, kits, ordered)
+    pass_on(edit waiting, number, entry, routes, kits, picks)
     ledger[number] = entry
   }
 

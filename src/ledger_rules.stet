@@ -1,16 +1,16 @@
 // What it means for a ledger to be right. Only claims use these.
 part of ledger
 
-// The ledger accounts for the whole job, if those kits are ordered.
+// The ledger accounts for the whole job, with those kits and that stock.
 pub spec fn is_tally(
   ledger: Ledger,
   request: [Item],
   routes: Routes,
   kits: Kits,
-  ordered: KitCounts,
+  picks: Picks,
 ) -> Bool {
   opaque
-  credits_kits(ledger, routes, kits, ordered)
+  credits_kits(ledger, routes, kits, picks)
     and (replaces_an_old_kit(ledger, routes) or has_none_for_old_kits(ledger))
     and (every item in request { ledger.has(item.number) })
     and every number, entry in ledger {
@@ -23,9 +23,12 @@ pub spec fn is_tally(
     }
 }
 
-pub spec fn credits_kits(ledger: Ledger, routes: Routes, kits: Kits, ordered: KitCounts) -> Bool {
+pub spec fn credits_kits(ledger: Ledger, routes: Routes, kits: Kits, picks: Picks) -> Bool {
   every number, entry in ledger {
-    routes.by_number.has(number) and is_credited(entry, brought_by_kits(number, kits, ordered))
+    routes.by_number.has(number)
+      and is_credited(entry, brought_by_kits(number, kits, picks))
+      and entry.from_shelf
+        == min(picks.count_taken(number), max(entry.need.quantity - entry.in_kits, 0))
   }
 }
 
@@ -57,8 +60,8 @@ spec fn awaits_none_for_old_kits(waiting: Waiting) -> Bool {
   }
 }
 
-pub spec fn brought_by_kits(number: Number, kits: Kits, ordered: KitCounts) -> Int {
-  kits.holding(number).sum(holder => (ordered.get(holder.kit) else 0) * holder.holds)
+pub spec fn brought_by_kits(number: Number, kits: Kits, picks: Picks) -> Int {
+  kits.holding(number).sum(holder => picks.count_ordered(holder.kit) * holder.holds)
 }
 
 spec fn adds_up(entry: Entry, number: Number, request: [Item]) -> Bool {

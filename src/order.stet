@@ -4,30 +4,30 @@ import ./drafts { Draft, Job, has_enough_kits, is_sold_kit }
 import ./items { Count, Item, Number }
 import ./kits { Kits }
 import ./ledger {
-  KitCounts, Ledger, add_up, brought_by_kits, credits_kits, is_credited, is_tally,
-  replaces_an_old_kit, tally,
+  Ledger, Picks, brought_by_kits, credits_kits, is_credited, is_tally, replaces_an_old_kit, tally,
 }
+import ./lots { Lots }
 import ./notices { Machine }
 import ./routes { Routes, is_current }
 import ./shelf { Shelf }
 import ./shortages { Shortage }
 import ./stock { Stock }
-import ./whole_kits { Boxes }
 
 pub type Order {
   pub readonly request: List<Item>,
   pub readonly routes: Routes,
   pub readonly kits: Kits,
   pub readonly shelf: Shelf,
-  pub readonly kit_counts: KitCounts,
+  pub readonly picks: Picks,
+  pub readonly taken: Lots,  // what to take from the shelf
   pub readonly ledger: Ledger,
   pub readonly gross: Ledger,  // what the job would need if no kit brought any extras
   pub readonly shortages: Map<Number, Shortage>,
 }
-  claim credits_kits(@ledger, @routes, @kits, @kit_counts)
-  claim is_tally(@ledger, @request, @routes, @kits, @kit_counts)
-  claim every kit, _ in @kit_counts { is_sold_kit(kit, @routes) }
-  claim has_enough_kits(@kit_counts, @ledger, @routes)
+  claim credits_kits(@ledger, @routes, @kits, @picks)
+  claim is_tally(@ledger, @request, @routes, @kits, @picks)
+  claim every kit, _ in @picks.ordered { is_sold_kit(kit, @routes) }
+  claim has_enough_kits(@picks.ordered, @ledger, @routes)
 
 pub fn Order.plan(catalog: Catalog, machine: Machine, request: [Item]) -> Order {
   claim if succeeds {
@@ -36,9 +36,9 @@ pub fn Order.plan(catalog: Catalog, machine: Machine, request: [Item]) -> Order 
 
   claim if succeeds { result.request == request }
   claim if succeeds {
-    every kit, _ in result.kit_counts {
+    every kit, _ in result.picks.ordered {
       Job { request, routes: result.routes, kits: result.kits }.has_no_spare(
-        kit, result.kit_counts, result.ledger,
+        kit, result.picks, result.ledger,
       )
     }
   }
@@ -46,12 +46,13 @@ pub fn Order.plan(catalog: Catalog, machine: Machine, request: [Item]) -> Order 
   // Sorting makes the answer the same in whatever order the clerk types the numbers.
   routes = Routes.find(catalog, machine, request.map(item => item.number).sorted())
   kits = Kits.unpack(routes)
-  gross = tally(request, routes, kits, Map())
-  Draft { kit_counts, ledger } = Job { request, routes, kits }.settle(gross)
-  asked = add_up(routes.with_newest(request))
-  short = shortages.find(Boxes { asked, ledger, routes, kits, ordered: kit_counts })
+  gross = tally(request, routes, kits, Picks {})
+  job = Job { request, routes, kits }
+  draft = job.settle(gross, Map())
+  short = job.shortages_with(draft)
+  Draft { picks, ledger } = take draft
   shelf = Shelf.survey(catalog, machine, Map())
-  Order { request, routes, kits, shelf, kit_counts, ledger, gross, shortages: short }
+  Order { request, routes, kits, shelf, picks, taken: Map(), ledger, gross, shortages: short }
 }
 
 pub fn Order.plan_with_stock(
@@ -60,10 +61,28 @@ pub fn Order.plan_with_stock(
   request: [Item],
   stock: Stock,
 ) -> Order {
-  Order { ..Order.plan(catalog, machine, request), shelf: Shelf.survey(catalog, machine, stock) }
+  var bare = Order.plan(catalog, machine, request)
+  bare.shelf = Shelf.survey(catalog, machine, stock)
+  offered = bare.shelf.lots().filter((_, lot) => {
+    bare.gross.has(lot.counted_at) and not bare.routes.is_kit(lot.counted_at)
+  })
+
+  if offered.is_empty() { bare } else { bare.using(offered) }
 }
 
-// How many of a number the job needs beyond those that come in kits.
+// The same job, settled again with that stock.
+fn Order.using(take self, offered: Lots) -> Order {
+  from self
+
+  job = Job { request: @request, routes: @routes, kits: @kits }
+  draft = job.settle(@gross, offered)
+  short = job.shortages_with(draft)
+  Draft { picks, ledger } = take draft
+  taken = lots.pick(offered, picks.taken)
+  Order { ..self, picks, taken, ledger, shortages: short }
+}
+
+// How many of a number the job needs beyond those that come in kits or from the shelf.
 pub fn Order.shortfall(self, number: Number) -> Count { @ledger.get(number)?.shortfall() else 0 }
 
 // How many of a number to buy.
@@ -71,12 +90,12 @@ pub fn Order.quantity(self, number: Number) -> Count {
   // Nothing obsolete is ever ordered.
   claim if result > 0 { is_current(number, @routes.catalog, @routes.machine) }
 
-  // A loose part is bought for exactly what the kits lack, and those kits really are ordered.
+  // A loose part is bought for exactly what the kits and the shelf lack, and the job gets those.
   claim if is_current(number, @routes.catalog, @routes.machine)
       and not @routes.catalog.is_kit(number) {
     if @ledger.get(number) is some(entry) {
-      result == max(entry.need.quantity - entry.in_kits, 0)
-        and is_credited(entry, brought_by_kits(number, @kits, @kit_counts))
+      result == max(entry.need.quantity - entry.in_kits - @picks.count_taken(number), 0)
+        and is_credited(entry, brought_by_kits(number, @kits, @picks))
     } else {
       result == 0
     }
@@ -87,16 +106,23 @@ pub fn Order.quantity(self, number: Number) -> Count {
       and not @routes.catalog.is_kit(number)
       and not replaces_an_old_kit(@ledger, @routes)
       and @ledger.get(number) is some(entry) {
-    result == max(entry.need.quantity - brought_by_kits(number, @kits, @kit_counts), 0)
+    result == max(
+      entry.need.quantity - brought_by_kits(number, @kits, @picks) - @picks.count_taken(number),
+      0,
+    )
   }
 
-  claim if @kit_counts.get(number) is some(count) { result == count }
+  claim if @picks.ordered.get(number) is some(count) { result == count }
 
   // Whatever is sold, loose or as a kit, is ordered for all of its shortfall.
   claim if is_current(number, @routes.catalog, @routes.machine) { result >= @shortfall(number) }
 
   if @routes.by_number.get(number) is not some(:sold) { return 0 }
-  if @routes.catalog.is_kit(number) { @kit_counts.get(number) else 0 } else { @shortfall(number) }
+  if @routes.catalog.is_kit(number) {
+    @picks.ordered.get(number) else 0
+  } else {
+    @shortfall(number)
+  }
 }
 
 // The numbers to buy.
@@ -106,7 +132,7 @@ pub fn Order.lines(self) -> List<Number> {
   @routes.by_number.keys().filter(number => @quantity(number) > 0).sorted()
 }
 
-// The numbers that the job needs and gets, wholly or partly, inside the kits on the order.
+// The numbers that the job needs and gets, wholly or partly, inside its kits.
 pub fn Order.included(self) -> List<Number> {
   @ledger.keys().filter(number => @ledger[number].in_kits > 0).sorted()
 }
@@ -130,6 +156,12 @@ pub fn Order.unresolved(self) -> List<Number> {
     .sorted()
 }
 
+// The numbers to take from the shelf that are counted at this one.
+pub fn Order.taken_for(self, number: Number) -> List<Number> {
+  if @picks.count_taken(number) == 0 { return [] }
+  @taken.filter((_, lot) => lot.counted_at == number).keys().sorted()
+}
+
 // The stocked numbers that the job needs along its chains, and mustn't use.
 pub fn Order.unusable(self) -> List<Number> {
   @ledger.keys()
@@ -142,21 +174,22 @@ pub fn Order.is_complete(self) -> Bool {
   claim result
     == (@shortages.is_empty() and every number, entry in @ledger {
       @routes.by_number[number] is :replaced(_, _)
-        or entry.in_kits + @quantity(number) >= entry.need.quantity
+        or entry.in_kits + entry.from_shelf + @quantity(number) >= entry.need.quantity
     })
 
   @unresolved().is_empty() and @shortages.is_empty()
 }
 
 // Rule 5 in NOTES.md. Each number that's asked for is needed in full. What the kits lack of a
-// needed number is ordered, or is reported, or makes each of its replacements needed in turn.
+// needed number is taken from the shelf, or is ordered, or is reported, or makes each of its
+// replacements needed in turn.
 pub proof fn nothing_goes_missing(order: Order) {
   claim every item in order.request {
     order.ledger.get(item.number) is some(entry) and entry.need.quantity >= item.quantity
   }
 
   claim every number, entry in order.ledger {
-    entry.in_kits + order.quantity(number) >= entry.need.quantity
+    entry.in_kits + entry.from_shelf + order.quantity(number) >= entry.need.quantity
       or order.unresolved().has(number)
       or (order.routes.by_number[number] is :replaced(notice, _)
         and every item in notice.replacements {

@@ -1,5 +1,6 @@
 import random
 import ./helpers { draw, renumber, washer, written }
+import ./ledger { KitCounts }
 import ./report { render }
 import ./serials { Serial }
 
@@ -693,9 +694,9 @@ test "one more kit never leaves the job shorter of anything at the end of a chai
     sold = numbers.filter(number => is_sold_kit(number, routes))
     var counts: KitCounts = Map()
     for _ in 0..5 {
-      before = tally(request, routes, kits, counts)
+      before = tally(request, routes, kits, Picks { ordered: counts })
       counts.get_or_insert(rng.choice(sold) else break, 0) += 1
-      for number, entry in tally(request, routes, kits, counts) {
+      for number, entry in tally(request, routes, kits, Picks { ordered: counts }) {
         if routes.by_number[number] is :replaced(_, _) { continue }
         expect entry.shortfall() <= (before.get(number)?.shortfall() else 0)
       }
@@ -707,7 +708,7 @@ test "one more kit never leaves the job shorter of anything at the end of a chai
 fn lacking(catalog_text: Str, request: [Item], counts: KitCounts) -> Map<Number, Count> {
   catalog = Catalog.parse(catalog_text)
   routes = Routes.find(catalog, washer(), request.map(item => item.number))
-  ends = tally(request, routes, Kits.unpack(routes), counts)
+  ends = tally(request, routes, Kits.unpack(routes), Picks { ordered: counts })
     .filter((number, _) => routes.by_number[number] is not :replaced(_, _))
   Map.of(ends.keys(), number => (number, ends[number].shortfall()))
 }
@@ -721,7 +722,7 @@ test "quantities are as if each kit's newest number had been written throughout"
     request = draw(edit rng, numbers, 5, 9)
     renumbered = renumber(edit rng, plain.lines().map(line => "{line}"), request)
     catalog = Catalog.parse(renumbered.catalog)
-    counts = Order.plan(catalog, washer(), renumbered.request).kit_counts
+    counts = Order.plan(catalog, washer(), renumbered.request).picks.ordered
     for tried in [counts, Map()] {
       expect lacking(renumbered.catalog, renumbered.request, tried)
         == lacking(plain, request, tried)

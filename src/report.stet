@@ -16,6 +16,11 @@ pub fn render(order: Order) -> Text {
 
   lines += section("To order", order.lines(), number => order_line(order, number))
   lines += section(
+    "From the shelf",
+    order.taken.keys().sorted(),
+    number => shelf_line(order, number),
+  )
+  lines += section(
     "Included in those kits",
     order.included(),
     number => included_line(order, number),
@@ -46,13 +51,20 @@ fn order_line(order: Order, number: Number) -> List<Text> {
       order,
       number,
       quantity,
-      chain(order, order.ledger, number) + less_kits(order, order.ledger, number),
+      chain(order, order.ledger, number) + deductions(order, order.ledger, number),
     )
   }
 
   // Other kits took over the chain that led to this one, but the job relies on its extras.
   reason = "the job needs {quantity} for the parts inside, which are listed below"
   block(order, number, quantity, chain(order, order.gross, number) + [reason])
+}
+
+fn shelf_line(order: Order, stocked: Number) -> List<Text> {
+  number = order.taken[stocked].counted_at
+  var details = chain(order, order.ledger, number)
+  if number != stocked { details.push("used up in place of {number}") }
+  block(order, stocked, order.taken[stocked].count, details)
 }
 
 fn included_line(order: Order, number: Number) -> List<Text> {
@@ -71,10 +83,10 @@ fn included_line(order: Order, number: Number) -> List<Text> {
 fn unresolved_line(order: Order, number: Number) -> List<Text> {
   steps = chain(order, order.ledger, number)
   if order.shortages.get(number) is some(shortage) {
-    return block(order, number, shortage.needed - shortage.in_boxes, steps + too_few(shortage))
+    return block(order, number, shortage.missing(), steps + too_few(shortage))
   }
 
-  details = steps + less_kits(order, order.ledger, number)
+  details = steps + deductions(order, order.ledger, number)
   block(order, number, order.shortfall(number), details + obstacle(order, number))
 }
 
@@ -114,7 +126,7 @@ fn chain(order: Order, ledger: Ledger, end: Number) -> List<Text> {
     }
 
     if order.routes.by_number[number] is :replaced(notice, overruled) and number != end {
-      lines += less_kits(order, ledger, number)
+      lines += deductions(order, ledger, number)
       source = citation(notice, overruled)
       lines.push("{entry.shortfall()} x {number} -> {steps[number].join(" + ")} ({source})")
     }
@@ -123,9 +135,20 @@ fn chain(order: Order, ledger: Ledger, end: Number) -> List<Text> {
   lines
 }
 
-fn less_kits(order: Order, ledger: Ledger, number: Number) -> List<Text> {
-  count = ledger[number].in_kits
-  if count == 0 { [] } else { ["less {count} x {number} in {kits_with(order, number)}"] }
+fn deductions(order: Order, ledger: Ledger, number: Number) -> List<Text> {
+  entry = ledger[number]
+  var lines = List<Text>()
+  if entry.in_kits > 0 {
+    lines.push("less {entry.in_kits} x {number} in {kits_with(order, number)}")
+  }
+
+  if entry.from_shelf > 0 { lines += less_stock(order, number) }
+  lines
+}
+
+fn less_stock(order: Order, number: Number) -> List<Text> {
+  order.taken_for(number)
+    .map(stocked => "less {order.taken[stocked].count} x {stocked} from the shelf")
 }
 
 fn kits_with(order: Order, number: Number) -> Text {

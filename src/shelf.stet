@@ -1,6 +1,8 @@
 // What the stock is good for on one machine. README.md has the rules.
 import ./catalog { Catalog }
 import ./items { Count, Number }
+import ./kits
+import ./lots { Lot, Lots }
 import ./notices { Machine, is_top, is_undisputed }
 import ./routes { Routes }
 import ./stock { Stock }
@@ -58,3 +60,34 @@ fn find_usable(routes: Routes) -> Set<Number> {
 }
 
 pub fn Shelf.count(self, number: Number) -> Count { @stock.get(number) else 0 }
+
+// The usable stock, oldest first, with ties in order of number.
+pub fn Shelf.lots(self) -> Lots {
+  var places: Lots = Map()
+  for number in reverse @routes.oldest_first {
+    later = @routes.by_number[number].replacements().map(item => places[item.number].age + 1)
+    places[number] = Lot {
+      count: @count(number),
+      counted_at: if @stands_in_for(number) is some(next) {
+        places[next].counted_at
+      } else {
+        number
+      },
+      age: later.max() else 0,
+    }
+  }
+
+  numbers = @stock.keys().filter(number => @count(number) > 0 and @usable.has(number))
+  Map.of(
+    numbers.sorted().sorted_by(number => -places[number].age),
+    number => (number, places[number]),
+  )
+}
+
+fn Shelf.stands_in_for(self, number: Number) -> Number? {
+  if @routes.is_renumbered(number) {
+    @routes.sole_successor(number)
+  } else {
+    kits.next_number(number, @routes)
+  }
+}

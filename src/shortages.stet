@@ -12,6 +12,12 @@ pub data Shortage {
   newest_kits: List<Number>,  // More of these would make up for it.
 }
 
+pub fn Shortage.missing(self) -> Int { @needed - @in_boxes }
+
+pub fn are_no_worse(after: Map<Number, Shortage>, before: Map<Number, Shortage>) -> Bool {
+  after.all((part, short) => short.missing() <= (before.get(part)?.missing() else 0))
+}
+
 pub fn find(boxes: Boxes) -> Map<Number, Shortage> {
   routes = boxes.routes
   var shortages = Map<Number, Shortage>()
@@ -49,11 +55,11 @@ fn may_be_short(part: Number, entry: Entry, named: [Number], boxes: Boxes) -> Bo
 fn check(part: Number, entry: Entry, opened: Opened, boxes: Boxes) -> Shortage? {
   missing = still_missing(entry.lacking().separate, opened, boxes, each => boxes.packed(each))
   if missing > 0 {
-    return shortage(entry.need.separate, missing, opened.old_kit, opened)
+    return shortage(entry.need.separate - entry.from_shelf, missing, opened.old_kit, opened)
   }
 
   // What goes to replace old kits has to come from outside those that are used whole.
-  for_old_kits = entry.for_old_kits.separate
+  for_old_kits = max(entry.for_old_kits.separate - entry.from_shelf, 0)
   if for_old_kits == 0 { return none }
   needed = plus(for_old_kits, boxes.tied_up(part, boxes.kits.holding(part)), part)
   lacking = max(needed - boxes.packed(part), 0)
@@ -95,7 +101,8 @@ fn still_missing(
   for kit, parts in opened.parts_in {
     // If the last kit to hold the part isn't sold, its shortfall is passed on or is reported.
     shortfall = boxes.ledger.get(kit)?.shortfall() else 0
-    bought = boxes.ordered.get(kit) else if opened.newest_kits.has(kit) { shortfall } else { 0 }
+    bought = boxes.picks.ordered.get(kit)
+      else if opened.newest_kits.has(kit) { shortfall } else { 0 }
     count = plus(packed(kit), bought, kit)
     if count >= missing.ceil_div(parts) { return 0 }
     missing -= count * parts

@@ -1,21 +1,21 @@
-// Works out which pieces in the ordered kits are tied up in old kits that the job uses whole. Those
+// Works out which pieces in the job's kits are tied up in old kits that the job uses whole. Those
 // can't also help to replace another old kit.
 import ./items { Count, Number }
 import ./kits { Holder, Kits }
-import ./ledger { KitCounts, Ledger, count_in_kits }
+import ./ledger { Ledger, Picks, count_in_kits }
 import ./routes { Routes }
 
-// The kits that are ordered, and the job's ledger at least as far as the number that's counted.
+// The kits that the job gets, and its ledger at least as far as the number that's counted.
 pub data Boxes {
   asked: read Map<Number, Count>,  // by the newest numbers
   ledger: read Ledger,
   routes: read Routes,
   kits: read Kits,
-  ordered: read KitCounts,
+  picks: read Picks,
 }
 
-// How many of a number the ordered kits bring as extras.
-pub fn Boxes.packed(self, number: Number) -> Count { count_in_kits(number, @kits, @ordered) }
+// How many of a number the job's kits bring as extras.
+pub fn Boxes.packed(self, number: Number) -> Count { count_in_kits(number, @kits, @picks) }
 
 // How many of the pieces that the kits have `brought` aren't tied up.
 pub fn Boxes.count_free(self, number: Number, brought: Count) -> Count {

@@ -1,0 +1,91 @@
+// What's taken from the shelf and what's bought, in cases that were worked out by hand.
+import ./catalog { Catalog }
+import ./helpers { washer }
+import ./items { Item }
+import ./order { Order }
+import ./stock
+
+// Returns what's bought as "A:1", then "take B:2" for the stock, and "?C" for each problem.
+fn filled(catalog_text: Str, shelf: Str, request: Str) -> Text {
+  catalog = Catalog.parse(catalog_text)
+  asked = request.words().map(word => Item.parse(word) else panic("a bad item"))
+  order = Order.plan_with_stock(catalog, washer(), asked, stock.parse(shelf.replace(" ", "\n")))
+  bought = order.lines().map(number => "{number}:{order.quantity(number)}")
+  taken = order.taken.map((number, lot) => "take {number}:{lot.count}").sorted()
+  problems = (order.unresolved() + order.shortages.keys()).map(number => "?{number}")
+  (bought + taken + problems).join(" ")
+}
+
+test "stock stands in only along notices that swap one loose part for one other" {
+  catalog = """
+    part C
+    notice 1 | A -> C | use up
+    notice 2 | B -> C
+    notice 3 | PAIR -> C:2 | use up
+    """
+  expect filled(catalog, "A B PAIR", each("B:3", "C:3")) == "C:2 take A:1"
+  expect filled(catalog, "A:9 PAIR", "PAIR:2") == "take A:2 take PAIR:1"
+}
+
+test "stock that's equally old is taken in order of number, however much there is" {
+  catalog = "part C\nnotice 1 | B -> C | use up\nnotice 2 | A -> C | use up"
+  expect filled(catalog, "C B:{Int.max_value()} A:2", "B:3") == "take A:2 take B:1"
+}
+
+const pump_kit = """
+  part G
+  kit K | holds PUMP, SEAL:4, G, SPRING
+  notice 1 | PUMP -> K | use up
+  notice 2 | SEAL -> K | use up
+  """
+
+test "parts are taken only as far as they save a whole kit" {
+  expect filled(pump_kit, "SEAL:3", "SEAL:6") == "K:1 take SEAL:2"
+  expect filled(pump_kit, "SEAL:3", "SEAL:8") == "K:2"
+  expect filled(pump_kit, "PUMP SEAL G", "PUMP SEAL G:2") == "G:1 take G:1 take PUMP:1 take SEAL:1"
+}
+
+test "a kit is still bought if the job would lose a part that can't be ordered" {
+  expect filled(pump_kit, "PUMP", "PUMP SPRING") == "K:1"
+  expect filled(pump_kit, "PUMP SPRING", "PUMP SPRING") == "take PUMP:1 take SPRING:1"
+  expect filled(pump_kit, "PUMP SPRING", "PUMP SPRING:2") == "K:1 take SPRING:1"
+}
+
+test "an old part stays on the shelf if a kit brings its replacements, and the newest stays first" {
+  catalog = """
+    part X
+    kit K | holds X:4
+    notice 1 | A -> X:4 | use up
+    notice 2 | B -> HALF:2 | use up
+    notice 3 | HALF -> X:2 | use up
+    """
+  expect filled(catalog, "A B", "A K") == "K:1"
+  expect filled(catalog, "A B", "A B K") == "K:1 take B:1"
+}
+
+test "of two kits that hold each other's parts, none is bought for a part that's on the shelf" {
+  catalog = """
+    kit K1 | holds A:3, B
+    kit K2 | holds A, B
+    notice 1 | A -> K1
+    notice 2 | B -> K2 | use up
+    """
+  expect filled(catalog, "B:3", "A:3 B:3") == "K1:1 take B:2"
+}
+
+// README.md's limit on split kits applies to a job with PAIR.
+const split_kit = """
+  part GASKET
+  kit OLD | holds A:4, GASKET | discontinued
+  kit SINGLE | holds A
+  kit BIG | holds A:8
+  kit PAIR | holds SINGLE:2
+  notice 1 | A -> OLD | use up
+  notice 2 | OLD -> SINGLE, GASKET | use up
+  notice 3 | SINGLE -> BIG | use up
+  """
+
+test "the shelf can make up for boxes that would be short" {
+  expect filled(split_kit, "", "A:12 PAIR") == "BIG:1 GASKET:3 PAIR:1 ?A"
+  expect filled(split_kit, "A:3", "A:12 PAIR") == "BIG:1 GASKET:3 PAIR:1 take A:2"
+}

@@ -1,0 +1,103 @@
+// Settles how much to take from the shelf. A draft starts with all the stock that it could use, and
+// then puts back what it can do without.
+part of drafts
+
+// A first draft with just the kits that the chains call for once the shelf has had its turn. Any
+// other kit stays only if it has a part that can't be ordered, which the job would lose with it.
+fn Job.offer_stock(self, gross: Ledger, offered: Lots) -> Draft {
+  on_hand = lots.add_up(offered)
+  generous = @first_draft(gross, on_hand)
+  if offered.is_empty() { return generous }
+
+  lean = tally(@request, @routes, @kits, Picks { taken: on_hand })
+  var draft = copy generous
+  for kit in trimming_order(gross, @kits, generous.picks.ordered) {
+    draft = @cut_back(draft, kit, lean.get(kit)?.shortfall() else 0, generous.ledger)
+  }
+
+  draft
+}
+
+// The order is settled, so this puts back only what leaves no more to buy and nothing shorter.
+fn Job.put_back_spares(self, take draft: Draft, offered: Lots, generous: Ledger) -> Draft {
+  if offered.is_empty() { return draft }
+
+  settled = @without_unused_parts(draft, generous)
+  short = @shortages_with(settled)
+
+  // A loose part at the end of its chain is already taken for just what's lacking.
+  may_be_spare = offered.filter((_, lot) => {
+    @routes.is_kit(lot.counted_at) or @routes.by_number[lot.counted_at] is :replaced(_, _)
+  })
+
+  @put_back_newest_first(settled, may_be_spare, generous, trial => {
+    lacks_no_more(trial.ledger, settled.ledger, number => {
+      @routes.by_number[number] is not :replaced(_, _) and not is_sold_kit(number, @routes)
+    }) and shortages.are_no_worse(@shortages_with(trial), short)
+  })
+}
+
+fn Job.without_unused_parts(self, draft: Draft, generous: Ledger) -> Draft {
+  var picks = copy draft.picks
+  for number, count in draft.picks.taken {
+    if @routes.is_kit(number) { continue }
+    picks.taken[number] = min(count, draft.ledger.get(number)?.from_shelf else 0)
+  }
+
+  trimmed = @draft_with(picks)
+  if not is_enough(trimmed, generous, @routes) { panic("stock that's unused changes nothing") }
+  trimmed
+}
+
+fn Job.put_back_newest_first(
+  self,
+  take draft: Draft,
+  offered: Lots,
+  generous: Ledger,
+  is_allowed: fn(Draft) -> Bool fails TooMany,
+) -> Draft {
+  var needed = Set<Number>()  // If a lot has to be taken, so have the older ones beside it.
+  for lot in reverse lots.pick(offered, draft.picks.taken).values() {
+    number = lot.counted_at
+    if needed.has(number) { continue }
+    older = draft.picks.taken[number] - lot.count
+    draft = @put_back(draft, number, older, generous, is_allowed)
+    if draft.picks.taken[number] > older { needed.add(number) }
+  }
+
+  draft
+}
+
+// A binary search for the fewest of one number to take, down to `least`.
+fn Job.put_back(
+  self,
+  take draft: Draft,
+  number: Number,
+  least: Count,
+  generous: Ledger,
+  is_allowed: fn(Draft) -> Bool fails TooMany,
+) -> Draft {
+  most = draft.picks.taken[number]
+  var low = least
+  while low < draft.picks.taken[number] {
+    // Most stock can't be spared at all, which the first trial shows.
+    high = draft.picks.taken[number]
+    count = if high == most { high - 1 } else { low + (high - low) / 2 }
+    var picks = copy draft.picks
+    picks.taken[number] = count
+    trial = @draft_with(picks)
+    if is_enough(trial, generous, @routes) and is_allowed(trial) {
+      draft = trial
+    } else {
+      low = count + 1
+    }
+  }
+
+  draft
+}
+
+fn lacks_no_more(after: Ledger, before: Ledger, matters: fn(Number) -> Bool) -> Bool {
+  after.all((number, entry) => {
+    entry.shortfall() <= (before.get(number)?.shortfall() else 0) or not matters(number)
+  })
+}
