@@ -83,12 +83,17 @@ pub fn Job.settle(self, gross: Ledger, offered: Lots) -> Draft {
 
   generous = @offer_stock(gross, offered)
   var draft = copy generous
-  in_turn = trimming_order(gross, @kits, generous.picks.ordered)
-  for at, kit in in_turn {
-    invariant every counted, _ in draft.picks.ordered { in_turn.has(counted) }
-    invariant every done in in_turn[..at] { @has_no_spare(done, draft.picks, generous.ledger) }
+  in_turn = @trimming_order(gross, generous.picks)
+  for at, cut in in_turn {
+    invariant every counted, _ in draft.picks.ordered { in_turn.has(:ordered(counted)) }
+    invariant every done in in_turn[..at] {
+      if done is :ordered(kit) { @has_no_spare(kit, draft.picks, generous.ledger) }
+    }
 
-    draft = @cut_back(draft, kit, 0, generous.ledger)
+    draft = match cut {
+      :ordered(kit) => @cut_back(draft, kit, 0, generous.ledger)
+      :stocked(kits) => @put_back_kits(draft, kits, offered, generous.ledger)
+    }
   }
 
   draft = @put_back_spares(draft, offered, generous.ledger)
@@ -201,25 +206,35 @@ fn is_enough(draft: Draft, generous: Ledger, routes: Routes) -> Bool {
   })
 }
 
+// A kit to order fewer of, or some kits to take fewer of from the shelf.
+type Cut = ordered(Number) | stocked(Set<Number>)
+
 // Each kit is settled before those that its extras could make unnecessary. Of kits that could each
-// make the other unnecessary, the one with fewer extras that the job needs is cut back first.
-fn trimming_order(gross: Ledger, kits: Kits, kit_counts: KitCounts) -> List<Number> {
-  claim every kit, _ in kit_counts { result.has(kit) }
+// make the other unnecessary, those on the shelf are cut back last, and the one with fewer extras
+// that the job needs is cut back first.
+fn Job.trimming_order(self, gross: Ledger, picks: Picks) -> List<Cut> {
+  claim every kit, _ in picks.ordered { result.has(:ordered(kit)) }
 
   var depends_on = List<(Number, Number)>(), useful_extras = Map<Number, Int>()
   for number, entry in gross {
     for demand in entry.demands { depends_on.push((number, demand.from)) }
-    for holder in kits.holding(number) {
-      if not kit_counts.has(holder.kit) { continue }
+    for holder in @kits.holding(number) {
+      if picks.count_ordered(holder.kit) == 0 and picks.count_taken(holder.kit) == 0 { continue }
       depends_on.push((number, holder.kit))
       useful_extras.increment(holder.kit)
     }
   }
 
-  var turn = Map<Number, Int>()
+  var turn = Map<Number, Int>(), stocked = List<Cut>()
   for at, group in graph.strongly_connected_components(gross.keys(), depends_on) {
     for number in group { turn[number] = at }
+    kits = group.filter(number => picks.count_taken(number) > 0 and @routes.is_kit(number))
+    if not kits.is_empty() { stocked.push(:stocked(Set.of(kits))) }
   }
 
-  kit_counts.keys().sorted().sorted_by(kit => (turn[kit], useful_extras.get(kit) else 0))
+  ordered = picks.ordered.keys().sorted().map(kit => Cut.ordered(kit))
+  (ordered + stocked).sorted_by(cut => match cut {
+    :ordered(kit) => (turn[kit], 0, useful_extras.get(kit) else 0)
+    :stocked(kits) => (turn[kits.keys()[0]], 1, 0)
+  })
 }

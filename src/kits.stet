@@ -92,6 +92,8 @@ pub fn Kits.unpack(routes: Routes) -> Kits {
   kits
 }
 
+pub fn Kits.without_extras(self) -> Kits { Kits { ..self, holders: Map() } }
+
 // The kits that bring a number as an extra.
 pub fn Kits.holding(self, number: Number) -> [Holder] {
   if @holders.get(number) is some(found) { found } else { [] }

@@ -175,7 +175,8 @@ pub fn count_in_kits(number: Number, kits: Kits, picks: Picks) -> Count {
 
   var total: Count = 0
   for holder in kits.holding(number) {
-    total = plus(total, times(picks.count_ordered(holder.kit), holder.holds, number), number)
+    boxes = plus(picks.count_ordered(holder.kit), picks.count_taken(holder.kit), holder.kit)
+    total = plus(total, times(boxes, holder.holds, number), number)
   }
 
   total

@@ -61,7 +61,8 @@ spec fn awaits_none_for_old_kits(waiting: Waiting) -> Bool {
 }
 
 pub spec fn brought_by_kits(number: Number, kits: Kits, picks: Picks) -> Int {
-  kits.holding(number).sum(holder => picks.count_ordered(holder.kit) * holder.holds)
+  kits.holding(number)
+    .sum(holder => (picks.count_ordered(holder.kit) + picks.count_taken(holder.kit)) * holder.holds)
 }
 
 spec fn adds_up(entry: Entry, number: Number, request: [Item]) -> Bool {

@@ -64,7 +64,8 @@ pub fn Order.plan_with_stock(
   var bare = Order.plan(catalog, machine, request)
   bare.shelf = Shelf.survey(catalog, machine, stock)
   offered = bare.shelf.lots().filter((_, lot) => {
-    bare.gross.has(lot.counted_at) and not bare.routes.is_kit(lot.counted_at)
+    bare.gross.has(lot.counted_at)
+      and (not bare.routes.is_kit(lot.counted_at) or is_sold_kit(lot.counted_at, bare.routes))
   })
 
   if offered.is_empty() { bare } else { bare.using(offered) }

@@ -55,14 +55,25 @@ fn order_line(order: Order, number: Number) -> List<Text> {
     )
   }
 
-  // Other kits took over the chain that led to this one, but the job relies on its extras.
+  block(order, number, quantity, kept_for_extras(order, number) + less_stock(order, number))
+}
+
+// Other kits took over the chain that led to this one, but the job relies on its extras.
+fn kept_for_extras(order: Order, kit: Number) -> List<Text> {
+  quantity = i128(order.quantity(kit)) + i128(order.picks.count_taken(kit))
   reason = "the job needs {quantity} for the parts inside, which are listed below"
-  block(order, number, quantity, chain(order, order.gross, number) + [reason])
+  chain(order, order.gross, kit) + [reason]
 }
 
 fn shelf_line(order: Order, stocked: Number) -> List<Text> {
   number = order.taken[stocked].counted_at
-  var details = chain(order, order.ledger, number)
+  is_led_to = order.ledger.get(number)?.from_shelf == order.picks.count_taken(number)
+  var details = if is_led_to {
+    chain(order, order.ledger, number)
+  } else {
+    kept_for_extras(order, number)
+  }
+
   if number != stocked { details.push("used up in place of {number}") }
   block(order, stocked, order.taken[stocked].count, details)
 }
@@ -153,7 +164,8 @@ fn less_stock(order: Order, number: Number) -> List<Text> {
 
 fn kits_with(order: Order, number: Number) -> Text {
   kits = order.kits.holding(number).map(holder => holder.kit)
-  kits.filter(kit => order.quantity(kit) > 0).sorted().join(", ")
+  stocked = kits.flat_map(kit => order.taken_for(kit))
+  Set.of(kits.filter(kit => order.quantity(kit) > 0) + stocked).keys().sorted().join(", ")
 }
 
 fn citation(notice: Notice, overruled: [Notice]) -> Text {

@@ -73,6 +73,40 @@ test "of two kits that hold each other's parts, none is bought for a part that's
   expect filled(catalog, "B:3", "A:3 B:3") == "K1:1 take B:2"
 }
 
+test "a kit is never taken just for its parts" {
+  expect filled(pump_kit, "K:3", "G SPRING") == "G:1 ?SPRING"
+  expect filled(pump_kit, "K:3", "PUMP G:2 SPRING:2") == "G:1 take K:1 ?SPRING"
+  expect filled("{pump_kit}\nkit SERVICE | holds PUMP", "K", "SERVICE PUMP G") == "G:1 SERVICE:1"
+  expect filled(pump_kit, "K PUMP", "PUMP G") == "G:1 take PUMP:1"
+}
+
+test "old parts are taken before their kit, unless the job needs it anyway" {
+  expect filled(pump_kit, "K PUMP SEAL", "PUMP SEAL") == "take PUMP:1 take SEAL:1"
+  expect filled(pump_kit, "K PUMP G", each("PUMP SEAL G", "PUMP K", "PUMP SPRING")) == "take K:1"
+}
+
+const twin_kits = """
+  part G
+  kit K1 | holds A, B
+  kit K2 | holds A, B, G
+  kit WAS-K2 | holds A, B, G | discontinued
+  notice 1 | A -> K1
+  notice 2 | B -> K2
+  notice 3 | WAS-K2 -> K2 | use up
+  """
+
+test "if either of two kits makes the other unnecessary, the one on the shelf is kept" {
+  expect filled(twin_kits, "K1", "A B G") == "G:1 take K1:1"
+  expect filled(twin_kits, "K2", "A B") == "take K2:1"
+  expect filled(twin_kits, "K1 K2", "A:3 B:3") == "K2:1 take K1:1 take K2:1"
+}
+
+test "if both are on the shelf, it's the one that saves buying, or else the older" {
+  expect filled(twin_kits, "K1 K2", "A B G") == "take K2:1"
+  expect filled(twin_kits, "K1 WAS-K2", "A B") == "take WAS-K2:1"
+  expect filled(twin_kits, "K1 K2", "A B") == "take K1:1"
+}
+
 // README.md's limit on split kits applies to a job with PAIR.
 const split_kit = """
   part GASKET

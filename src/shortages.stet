@@ -103,7 +103,7 @@ fn still_missing(
     shortfall = boxes.ledger.get(kit)?.shortfall() else 0
     bought = boxes.picks.ordered.get(kit)
       else if opened.newest_kits.has(kit) { shortfall } else { 0 }
-    count = plus(packed(kit), bought, kit)
+    count = plus(plus(packed(kit), bought, kit), boxes.picks.count_taken(kit), kit)
     if count >= missing.ceil_div(parts) { return 0 }
     missing -= count * parts
   }

@@ -5,17 +5,53 @@ part of drafts
 // A first draft with just the kits that the chains call for once the shelf has had its turn. Any
 // other kit stays only if it has a part that can't be ordered, which the job would lose with it.
 fn Job.offer_stock(self, gross: Ledger, offered: Lots) -> Draft {
-  on_hand = lots.add_up(offered)
-  generous = @first_draft(gross, on_hand)
-  if offered.is_empty() { return generous }
+  if offered.is_empty() { return @first_draft(gross, Map()) }
 
-  lean = tally(@request, @routes, @kits, Picks { taken: on_hand })
+  // A kit from the shelf takes the place of one that would be ordered.
+  on_hand = lots.add_up(offered)
+  sold_kits = on_hand.filter((number, _) => is_sold_kit(number, @routes))
+  with_sold_kits = @gross_with(sold_kits)
+  var taken = on_hand.filter((number, _) => not @routes.is_kit(number))
+  for kit, _ in sold_kits { taken[kit] = with_sold_kits[kit].from_shelf }
+  generous = @first_draft(with_sold_kits, taken)
+
+  lean = @gross_with(on_hand)
   var draft = copy generous
-  for kit in trimming_order(gross, @kits, generous.picks.ordered) {
+  for cut in @trimming_order(gross, generous.picks) {
+    :ordered(kit) = cut else continue
     draft = @cut_back(draft, kit, lean.get(kit)?.shortfall() else 0, generous.ledger)
   }
 
+  for kit in reverse on_hand.keys().filter(number => @routes.is_kit(number)) {
+    draft = @put_back(draft, kit, lean.get(kit)?.from_shelf else 0, generous.ledger, _ => true)
+  }
+
   draft
+}
+
+// What the job would need with that stock, if no kit brought any extras.
+fn Job.gross_with(self, taken: Totals) -> Ledger {
+  proved require @has_routes()
+
+  tally(@request, @routes, @kits.without_extras(), Picks { taken })
+}
+
+// Of kits that could each make another unnecessary, those that save nothing go back first. Then so
+// do any that are only there for parts that can be bought.
+fn Job.put_back_kits(
+  self,
+  take draft: Draft,
+  kits: Set<Number>,
+  offered: Lots,
+  generous: Ledger,
+) -> Draft {
+  rivals = offered.filter((_, lot) => kits.has(lot.counted_at))
+  before = copy draft.ledger
+  draft = @put_back_newest_first(draft, rivals, generous, trial => {
+    lacks_no_more(trial.ledger, before, number => @routes.by_number[number] is :sold)
+  })
+
+  @put_back_newest_first(draft, rivals, generous, _ => true)
 }
 
 // The order is settled, so this puts back only what leaves no more to buy and nothing shorter.
