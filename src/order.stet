@@ -68,7 +68,35 @@ pub fn Order.plan_with_stock(
       and (not bare.routes.is_kit(lot.counted_at) or is_sold_kit(lot.counted_at, bare.routes))
   })
 
-  if offered.is_empty() { bare } else { bare.using(offered) }
+  if offered.is_empty() { bare } else { bare.using_what_is_safe(offered) }
+}
+
+// Where the ledger goes by an old kit's list, stock can lead it to kits whose boxes are short. So
+// if some stock makes the order worse, its halves are tried, until just the cause is left out.
+fn Order.using_what_is_safe(take self, offered: Lots) -> Order {
+  from self
+
+  var best = copy self, safe = Set<Number>()
+  var batches: List<List<Number>> = [lots.add_up(offered).keys()]
+  while batches.pop() is some(batch) {
+    tried = safe.union(Set.of(batch))
+    trial = @using(offered.filter((_, lot) => tried.has(lot.counted_at)))
+    if trial.is_no_worse_than(best) {
+      best = trial
+      safe = tried
+    } else if batch.size > 1 {
+      batches.push(copy batch[batch.size / 2..])
+      batches.push(copy batch[..batch.size / 2])
+    }
+  }
+
+  // Stock that stays on the shelf mustn't tip a choice between two kits.
+  if best.taken.is_empty() { self } else { best }
+}
+
+fn Order.is_no_worse_than(self, other: Order) -> Bool {
+  @unresolved().all(number => @shortfall(number) <= other.shortfall(number))
+    and shortages.are_no_worse(@shortages, other.shortages)
 }
 
 // The same job, settled again with that stock.

@@ -123,3 +123,13 @@ test "the shelf can make up for boxes that would be short" {
   expect filled(split_kit, "", "A:12 PAIR") == "BIG:1 GASKET:3 PAIR:1 ?A"
   expect filled(split_kit, "A:3", "A:12 PAIR") == "BIG:1 GASKET:3 PAIR:1 take A:2"
 }
+
+test "stock that would leave the boxes short stays on the shelf, and other stock is still taken" {
+  expect filled(split_kit, "", "A:13 PAIR") == "BIG:2 GASKET:4 PAIR:1"
+  expect filled(split_kit, "A BIG GASKET", "A:13 PAIR")
+    == "BIG:1 GASKET:3 PAIR:1 take BIG:1 take GASKET:1"
+}
+
+test "stock that stays on the shelf doesn't change which kit is bought" {
+  expect filled(twin_kits.replace("B -> K2", "B -> K2 | use up"), "B", "A B G") == "K2:1"
+}
