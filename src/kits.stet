@@ -14,7 +14,7 @@ data Contents {
   replaced: Stock = Map(),          // the numbers whose chains lead to this kit
   extras: Stock = Map(),            // all the others
   older_kits: List<Number> = [],    // the kits among the replaced numbers
-  called_for: Set<Number> = Set(),  // the extras that its own chains lead to, if it's ever packed
+  called_for: Set<Number> = Set(),  // the extras that its own chains lead to, if it may arrive
 }
 
 pub data Holder { kit: Number, holds: Count }
@@ -30,6 +30,8 @@ pub type Kits {
 
   // All the kits that replace each kit, even by way of numbers that may be old kits too.
   next_kits: Map<Number, List<Number>>,
+
+  stocked: Set<Number> = Set(),  // the replaced kits that may come from the shelf
 
   // The supplies for each part on the job's chains, by each kit for it that's replaced in turn.
   through_later_kits: Map<(Number, Number), List<Supply>> = Map(),
@@ -92,6 +94,19 @@ pub fn Kits.unpack(routes: Routes) -> Kits {
   kits
 }
 
+// An old kit from the shelf counts as it would inside another kit. None may be `uncountable`.
+pub fn Kits.with_stock(self, numbers: [Number], routes: Routes) -> Kits {
+  var kits = copy self
+  for kit in numbers {
+    if not (routes.is_kit(kit) and routes.by_number[kit] is :replaced(_, _)) { continue }
+    kits.stocked.add(kit)
+    kits.contents[kit].called_for = led_to(kit, @contents[kit].extras, routes)
+  }
+
+  if not kits.stocked.is_empty() { kits.follow_later_kits(routes) }
+  kits
+}
+
 pub fn Kits.without_extras(self) -> Kits { Kits { ..self, holders: Map() } }
 
 // The kits that bring a number as an extra.
@@ -111,7 +126,8 @@ pub fn Kits.add_extras(self, edit stock: Map<Number, Count>, kit: Number, boxes:
   add_each(edit stock, @contents[kit].extras, boxes)
 }
 
-// Whether a kit that's packed in another holds a number that its own chains lead to.
+// Whether a kit that's packed in another, or is stocked, holds a number that its own chains lead
+// to.
 pub fn Kits.calls_for(self, kit: Number, number: Number) -> Bool {
   @contents[kit].called_for.has(number)
 }

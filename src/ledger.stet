@@ -143,7 +143,7 @@ fn under_all_numbers(replacement: Item, from: Number, routes: Routes) -> Quantit
 }
 
 // How many of the kit that a notice names it takes to supply some parts. The older kits that come
-// inside ordered kits are used up first, as they will be along the chain.
+// inside other kits or from the shelf are used up first, as they will be along the chain.
 fn kits_for(parts: Count, named: Item, supplies: [Supply], kits: Kits, picks: Picks) -> Count {
   require not supplies.is_empty()
   claim if succeeds and parts > 0 { result >= named.quantity }
@@ -157,8 +157,11 @@ fn kits_for(parts: Count, named: Item, supplies: [Supply], kits: Kits, picks: Pi
     invariant if parts > 0 { left > 0 }
     invariant if supplies.size == 1 { left == parts and used_up == 0 and at == 0 }
 
-    boxes = count_in_kits(supplies[at].kit, kits, picks)
-    covered = times(boxes, supplies[at].parts, number) / named.quantity
+    kit = supplies[at].kit
+    boxes = plus(count_in_kits(kit, kits, picks), picks.count_taken(kit), kit)
+
+    // If they cover too many to count, that's all that's left.
+    covered = boxes.mul_div(supplies[at].parts, named.quantity, :floor) else break
     if covered >= left { break }
     left -= covered
     used_up = plus(used_up, times(boxes, supplies[at].named_kits, number), number)

@@ -744,6 +744,31 @@ test "a kit that would be bought for its extras comes from the shelf first" with
   expect_with_stock(catalog, "K2", "K1 B:2 SPRING:2", printed(0, expected))
 }
 
+test "an old kit from the shelf counts by its own list" with scenarios {
+  catalog = """
+    kit OLD | holds A:2 | discontinued
+    kit NEW | holds A
+    notice N1 | A -> OLD
+    notice N2 | OLD -> NEW | use up
+    """
+  expected = """
+    Order for model W1, serial 150
+
+    To order:
+      2 x NEW
+          asked for 4 x A
+          4 x A -> 3 x OLD (notice N1)
+          less 1 x OLD from the shelf
+          2 x OLD -> 2 x NEW (notice N2)
+
+    From the shelf:
+      1 x OLD
+          asked for 4 x A
+          4 x A -> 3 x OLD (notice N1)
+    """
+  expect_with_stock(catalog, "OLD\n", "A:4", printed(0, expected))
+}
+
 test "stock that the job needs and mustn't use is listed last" with scenarios {
   catalog = """
     part B | Old belt

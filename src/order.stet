@@ -63,9 +63,9 @@ pub fn Order.plan_with_stock(
 ) -> Order {
   var bare = Order.plan(catalog, machine, request)
   bare.shelf = Shelf.survey(catalog, machine, stock)
+  uncountable = bare.kits.uncountable(bare.routes)
   offered = bare.shelf.lots().filter((_, lot) => {
-    bare.gross.has(lot.counted_at)
-      and (not bare.routes.is_kit(lot.counted_at) or is_sold_kit(lot.counted_at, bare.routes))
+    bare.gross.has(lot.counted_at) and not uncountable.has(lot.counted_at)
   })
 
   if offered.is_empty() { bare } else { bare.using_what_is_safe(offered) }
@@ -103,12 +103,13 @@ fn Order.is_no_worse_than(self, other: Order) -> Bool {
 fn Order.using(take self, offered: Lots) -> Order {
   from self
 
-  job = Job { request: @request, routes: @routes, kits: @kits }
+  kits = @kits.with_stock(lots.add_up(offered).keys(), @routes)
+  job = Job { request: @request, routes: @routes, kits }
   draft = job.settle(@gross, offered)
   short = job.shortages_with(draft)
   Draft { picks, ledger } = take draft
   taken = lots.pick(offered, picks.taken)
-  Order { ..self, picks, taken, ledger, shortages: short }
+  Order { ..self, kits, picks, taken, ledger, shortages: short }
 }
 
 // How many of a number the job needs beyond those that come in kits or from the shelf.

@@ -133,3 +133,50 @@ test "stock that would leave the boxes short stays on the shelf, and other stock
 test "stock that stays on the shelf doesn't change which kit is bought" {
   expect filled(twin_kits.replace("B -> K2", "B -> K2 | use up"), "B", "A B G") == "K2:1"
 }
+
+// The list of NEW is left unfinished.
+const old_kit = """
+  part G
+  kit OLD | holds A:2, G, SPRING | discontinued
+  notice 1 | A -> OLD | use up
+  notice 2 | OLD -> NEW | use up
+  kit NEW | holds
+  """
+
+test "old kits are taken as far as they save buying new ones, whichever is larger" {
+  expect filled("{old_kit} A:4", "OLD:{each(2, Int.max_value())} NEW", "A:4") == "take OLD:2"
+  expect filled("{old_kit} A:4", "OLD", "A:4") == "NEW:1"
+  expect filled("{old_kit} A:4", "OLD:2", "A:6 G:2") == "NEW:1 take OLD:2"
+  expect filled("{old_kit} A", "OLD:9", "A:3 G:5") == "G:3 take OLD:2"
+  expect filled("{old_kit} A", "OLD:2", "OLD:2 NEW") == "NEW:1 take OLD:1"
+}
+
+test "it's the old kit or the new one that has a part that can't be ordered, and never both" {
+  expect filled("{old_kit} {each("A", "A, SPRING")}", "A OLD NEW", "A SPRING") == "take OLD:1"
+  expect filled("{old_kit} A, CLIP", "OLD", "A CLIP") == "NEW:1"
+  expect filled("{old_kit} A, SPRING", "OLD NEW", "A SPRING:2") == "take OLD:1 ?SPRING"
+}
+
+test "a kit that's a dead end is taken, and brings its parts" {
+  catalog = "part G\nkit K | holds A:2, G | discontinued\nnotice 1 | A -> K"
+  expect filled(catalog, "K:5", "A:3 G:3") == "G:1 take K:2"
+}
+
+test "what's in an old kit from the shelf doesn't also replace another" {
+  catalog = """
+    part GASKET
+    part PUMP
+    kit OLD | holds PUMP, GASKET | discontinued
+    notice 1 | OLD -> PUMP, GASKET | use up
+    notice 2 | ASSEMBLY -> OLD
+    """
+  expect filled(catalog, "OLD", each("OLD:2", "ASSEMBLY:2")) == "GASKET:1 PUMP:1 take OLD:1"
+  expect filled(catalog, "OLD GASKET:5", "OLD:2") == "PUMP:1 take GASKET:1 take OLD:1"
+  expect filled(catalog, "OLD GASKET:5", "OLD GASKET") == "take OLD:1"
+}
+
+test "a kit that's replaced again after a split stays on the shelf, if a part leads to the split" {
+  expect filled(split_kit, "SINGLE:9", "A:8") == "BIG:1 GASKET:1"
+  expect filled(split_kit, "SINGLE:9", "OLD") == "GASKET:1 take SINGLE:1"
+  expect filled(split_kit, "OLD BIG", "A:12") == "GASKET:1 take BIG:1 take OLD:1"
+}

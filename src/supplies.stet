@@ -11,8 +11,8 @@ pub spec fn Kits.takes_care_of(self, part: Number, kit: Number) -> Int {
 }
 
 // For a notice that replaces `part` with `kit`, returns the older kits on its chain that may come
-// inside other kits, oldest first, and then what's ordered for it. The list is empty if `kit` isn't
-// a kit, or only goes along with the real replacement, like a mounting kit.
+// inside other kits or from the shelf, oldest first, and then what's ordered for it. The list is
+// empty if `kit` isn't a kit, or only goes along with the real replacement, like a mounting kit.
 pub fn Kits.supplies(self, part: Number, kit: Number, routes: Routes) -> List<Supply> {
   claim if result.size > 0 { routes.is_kit(kit) }
   claim if result.size > 0 and routes.by_number.get(kit) is some(:sold) {
@@ -54,7 +54,8 @@ fn Kits.supplies_through(self, part: Number, kit: Number, routes: Routes) -> Lis
   if not (is_listed or @must_stand_for(part, kit, routes)) { return [] }
 
   var found = List<Supply>()
-  if not @counted_heirs(kit).is_empty() and @may_come_packed(kit, routes) {
+  may_arrive = @stocked.has(kit) or @may_come_packed(kit, routes)
+  if may_arrive and not @counted_heirs(kit).is_empty() {
     found.push(Supply { kit, parts: lineage.worth[kit], named_kits: 1 })
   }
 
@@ -66,6 +67,21 @@ fn Kits.supplies_through(self, part: Number, kit: Number, routes: Routes) -> Lis
   }
 
   found + [@ordered_for(part, lineage)]
+}
+
+// The kits that are replaced again after a split, if something's need was divided among the
+// branches. That went by the kits that arrive, and one box on one branch has no exact share of it.
+pub fn Kits.uncountable(self, routes: Routes) -> Set<Number> {
+  named = @through_later_kits.filter((_, supplies) => not supplies.is_empty()).keys()
+  splits = @with_heirs(named.map(((_, kit)) => kit))
+    .keys()
+    .filter(kit => routes.sole_successor(kit) is none)
+  branches = splits.flat_map(kit => @heirs_of(kit).map(heir => heir.number))
+  @with_heirs(branches).filter(kit => not @heirs_of(kit).is_empty())
+}
+
+fn Kits.with_heirs(self, kits: [Number]) -> Set<Number> {
+  graph.reachable(kits, kit => @heirs_of(kit).map(heir => heir.number))
 }
 
 // The heirs whose lists count in place of the kit's.

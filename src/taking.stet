@@ -7,27 +7,46 @@ part of drafts
 fn Job.offer_stock(self, gross: Ledger, offered: Lots) -> Draft {
   if offered.is_empty() { return @first_draft(gross, Map()) }
 
-  // A kit from the shelf takes the place of one that would be ordered.
   on_hand = lots.add_up(offered)
-  sold_kits = on_hand.filter((number, _) => is_sold_kit(number, @routes))
-  with_sold_kits = @gross_with(sold_kits)
-  var taken = on_hand.filter((number, _) => not @routes.is_kit(number))
-  for kit, _ in sold_kits { taken[kit] = with_sold_kits[kit].from_shelf }
-  generous = @first_draft(with_sold_kits, taken)
+  kits = on_hand.filter((number, _) => @routes.is_kit(number))
+  last_kits = kits.filter((kit, _) => not @is_replaced(kit))
+  old_kits = kits.keys().filter(kit => @is_replaced(kit))
+
+  // These are the kits that the job would get with no stock, though some now come from the shelf.
+  with_last_kits = @gross_with(last_kits)
+  var taken = on_hand.filter((number, _) => not kits.has(number))
+  for kit, _ in last_kits { taken[kit] = from_shelf(kit, with_last_kits) }
+  usual = @first_draft(with_last_kits, taken)
+
+  with_kits = @gross_with(kits)
+  for kit in old_kits { taken[kit] = from_shelf(kit, with_kits) }
+  var draft = @first_draft(with_last_kits, taken)
+
+  // An old kit mustn't cost the job such a part, and the caller will try again without it.
+  if not is_enough(draft, usual.ledger, @routes) { return draft }
 
   lean = @gross_with(on_hand)
-  var draft = copy generous
-  for cut in @trimming_order(gross, generous.picks) {
+  for cut in @trimming_order(gross, draft.picks) {
     :ordered(kit) = cut else continue
-    draft = @cut_back(draft, kit, lean.get(kit)?.shortfall() else 0, generous.ledger)
+    draft = @cut_back(draft, kit, lean.get(kit)?.shortfall() else 0, usual.ledger)
   }
 
-  for kit in reverse on_hand.keys().filter(number => @routes.is_kit(number)) {
-    draft = @put_back(draft, kit, lean.get(kit)?.from_shelf else 0, generous.ledger, _ => true)
+  for kit in reverse last_kits.keys() {
+    draft = @put_back(draft, kit, from_shelf(kit, lean), usual.ledger, _ => true)
+  }
+
+  // An old kit may have such a part that its replacement hasn't.
+  with_old_kits = copy draft.ledger
+  for kit in reverse old_kits {
+    draft = @put_back(draft, kit, from_shelf(kit, lean), with_old_kits, _ => true)
   }
 
   draft
 }
+
+fn Job.is_replaced(self, number: Number) -> Bool { @routes.by_number[number] is :replaced(_, _) }
+
+fn from_shelf(number: Number, ledger: Ledger) -> Count { ledger.get(number)?.from_shelf else 0 }
 
 // What the job would need with that stock, if no kit brought any extras.
 fn Job.gross_with(self, taken: Totals) -> Ledger {
@@ -48,10 +67,17 @@ fn Job.put_back_kits(
   rivals = offered.filter((_, lot) => kits.has(lot.counted_at))
   before = copy draft.ledger
   draft = @put_back_newest_first(draft, rivals, generous, trial => {
-    lacks_no_more(trial.ledger, before, number => @routes.by_number[number] is :sold)
+    still_fills_chains(trial, before, kits)
+      and lacks_no_more(trial.ledger, before, number => @routes.by_number[number] is :sold)
   })
 
-  @put_back_newest_first(draft, rivals, generous, _ => true)
+  @put_back_newest_first(draft, rivals, generous, trial => still_fills_chains(trial, before, kits))
+}
+
+// Each of those kits is still taken as far as the chains lead to it.
+fn still_fills_chains(trial: Draft, before: Ledger, kits: Set<Number>) -> Bool {
+  kits.all(kit => trial.picks.count_taken(kit) >= from_shelf(kit, before))
+    and lacks_no_more(trial.ledger, before, number => kits.has(number))
 }
 
 // The order is settled, so this puts back only what leaves no more to buy and nothing shorter.
@@ -63,12 +89,12 @@ fn Job.put_back_spares(self, take draft: Draft, offered: Lots, generous: Ledger)
 
   // A loose part at the end of its chain is already taken for just what's lacking.
   may_be_spare = offered.filter((_, lot) => {
-    @routes.is_kit(lot.counted_at) or @routes.by_number[lot.counted_at] is :replaced(_, _)
+    @routes.is_kit(lot.counted_at) or @is_replaced(lot.counted_at)
   })
 
   @put_back_newest_first(settled, may_be_spare, generous, trial => {
     lacks_no_more(trial.ledger, settled.ledger, number => {
-      @routes.by_number[number] is not :replaced(_, _) and not is_sold_kit(number, @routes)
+      not @is_replaced(number) and not is_sold_kit(number, @routes)
     }) and shortages.are_no_worse(@shortages_with(trial), short)
   })
 }
@@ -77,7 +103,7 @@ fn Job.without_unused_parts(self, draft: Draft, generous: Ledger) -> Draft {
   var picks = copy draft.picks
   for number, count in draft.picks.taken {
     if @routes.is_kit(number) { continue }
-    picks.taken[number] = min(count, draft.ledger.get(number)?.from_shelf else 0)
+    picks.taken[number] = min(count, from_shelf(number, draft.ledger))
   }
 
   trimmed = @draft_with(picks)

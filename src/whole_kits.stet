@@ -1,6 +1,6 @@
 // Works out which pieces in the job's kits are tied up in old kits that the job uses whole. Those
 // can't also help to replace another old kit.
-import ./items { Count, Number }
+import ./items { Count, Number, plus }
 import ./kits { Holder, Kits }
 import ./ledger { Ledger, Picks, count_in_kits }
 import ./routes { Routes }
@@ -32,13 +32,13 @@ pub fn Boxes.tied_up(self, number: Number, holders: [Holder]) -> Count {
   for holder in reverse holders {
     kit = holder.kit
     if @routes.by_number[kit] is :sold { continue }
-    packed = @packed(kit)
-    if packed == 0 { continue }
+    at_hand = plus(@packed(kit), @picks.count_taken(kit), kit)
+    if at_hand == 0 { continue }
 
     // Those inside a kit that's used whole have been counted, and can't replace an old kit.
     counted = tied.get(kit) else 0
     (needed, for_old_kits) = @use_of(kit, number)
-    used = min(packed - counted, max(needed - counted, for_old_kits))
+    used = min(at_hand - counted, max(needed - counted, for_old_kits))
     if used > 0 { @kits.add_extras(edit tied, kit, used) }
   }
 
