@@ -1,10 +1,11 @@
 // Opens the boxes of generated orders, to check the rules in NOTES.md.
 import random
 import ./catalog { Catalog }
-import ./helpers { renumber, washer }
-import ./items { Item }
+import ./helpers { draw_stock, renumber, washer }
+import ./items { Item, Quantity }
 import ./makers { Maker, draw_maker }
 import ./order { Order }
+import ./stock { Stock }
 
 fn check_order(maker: Maker, request: [Item], order: Order) {
   bought = order.lines().map(number => Item { number, quantity: order.quantity(number) })
@@ -62,5 +63,62 @@ test "giving kits new numbers never leaves the boxes short, or buys anything twi
     renumbered = renumber(edit rng, maker.lines, request)
     catalog = Catalog.parse(renumbered.catalog)
     check_order(maker, request, Order.plan(catalog, washer(), renumbered.request))
+  }
+}
+
+fn with_one_fewer(pile: [Item], at: Int) -> List<Item> {
+  pile[..at] + List.filled(pile[at].quantity - 1, Item { number: pile[at].number }) + pile[at + 1..]
+}
+
+fn check_with_stock(maker: Maker, request: [Item], in_stock: Stock, order: Order) {
+  bought = order.lines().map(number => Item { number, quantity: order.quantity(number) })
+  taken = order.taken.map((number, lot) => Item { number, quantity: lot.count })
+  pile = bought + taken
+
+  // Rule 9.
+  expect taken.all(item => item.quantity <= in_stock[item.number] and maker.is_usable(item.number))
+
+  // Rule 10.
+  missing = maker.lacking(request, pile)
+  reported = Map.of(order.unresolved(), number => (number, Int(order.shortfall(number))))
+  expect missing.all((number, count) => count <= (reported.get(number) else 0))
+  if not maker.tied_pieces(request, in_stock.keys()).is_empty() { return }
+  expect missing == reported and order.shortages.is_empty()
+
+  // Nothing is spare. The model doesn't count glue, so it lets off whatever may save some.
+  for at, item in pile {
+    if (at >= bought.size and maker.may_save_glue(item.number)) or item.number == "GLUE" {
+      continue
+    }
+
+    fewer = with_one_fewer(pile, at)
+    expect maker.lacking(request, fewer) != missing
+
+    // Nor could the loose parts that are left on the shelf, or the same kit, save buying it.
+    if at >= bought.size { continue }
+    left = in_stock.filter_map((number, count) => {
+      if not maker.is_usable(number) or (maker.boxes.has(number) and number != item.number) {
+        return none
+      }
+
+      Item { number, quantity: try Quantity.of(count - (order.taken.get(number)?.count else 0)) }
+    })
+
+    expect maker.lacking(request, fewer + left) != missing
+  }
+}
+
+test "what's taken and what's bought cover the job, with nothing to spare" (seed: u64) {
+  var rng = random.new(seed)
+  for _ in 0..3 {
+    var maker = draw_maker(edit rng)
+    maker.allow_old_stock(edit rng)
+    catalog = Catalog.parse(maker.lines.join("\n"))
+    for _ in 0..3 {
+      request = maker.draw_job(edit rng)
+      in_stock = draw_stock(edit rng, maker.numbers(), 1 + rng.below(6))
+      order = Order.plan_with_stock(catalog, washer(), request, in_stock)
+      check_with_stock(maker, request, in_stock, order)
+    }
   }
 }

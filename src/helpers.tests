@@ -2,6 +2,7 @@ import random
 import ./items { Item }
 import ./notices { Machine }
 import ./serials { Serial }
+import ./stock { Stock }
 
 // The machine that most tests order for.
 pub fn washer() -> Machine {
@@ -33,6 +34,16 @@ pub fn draw(edit rng: random.Rng, names: [Text], most: Int, most_of_each: Int) -
   numbers.map(number => Item { number, quantity: 1 + rng.below(most_of_each) })
 }
 
+// About half of the names are in stock.
+pub fn draw_stock(edit rng: random.Rng, names: [Text], most_of_each: Int) -> Stock {
+  var counts: Stock = Map()
+  for name in names {
+    if rng.chance(0.6) { counts[name] = rng.below(most_of_each + 1) }
+  }
+
+  counts
+}
+
 // A notice's fields that limit it to some machines, of which the washer is one.
 pub fn for_washer(edit rng: random.Rng) -> Text {
   ["models W2, W1", "serials ..9, 150..", "models W1 | serials ..150"][rng.below(3)]
@@ -57,7 +68,7 @@ pub fn renumber(edit rng: random.Rng, lines: [Text], request: [Item]) -> Renumbe
       was = "WAS{age}-{kit}"
       (sold, limit) = if rng.chance(0.3) { ("", "| models W1") } else { ("| discontinued", "") }
       all_lines.push("kit {was} |{list} {sold}")
-      steps.add("notice R | {was} -> {known[rng.below(known.size)]} {limit}\n")
+      steps.add("notice R | {was} -> {known[rng.below(known.size)]} {limit} | use up\n")
       known.push(was)
     }
 

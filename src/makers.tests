@@ -19,6 +19,7 @@ pub data Maker {
   standard_kits: Set<Text> = Set(),  // still sold, and replaced only on some machines
   notices: Map<Text, Followed> = Map(),
   faults: Map<Text, Fault> = Map(),
+  use_up: Set<Text> = Set(),  // the numbers whose notices say so
 }
 
 // Adds a notice that the washer follows, beside one that doesn't fit it or is overruled.
@@ -186,13 +187,45 @@ pub fn draw_maker(edit rng: random.Rng) -> Maker {
   maker
 }
 
+// Adds `use up` to most notices. The model counts some numbers only as their pieces, and so their
+// stock is left to models.tests, splits.tests and whole_kits.tests.
+pub fn Maker.allow_old_stock(edit self, edit rng: random.Rng) {
+  for number, notice in @notices {
+    is_opened =
+      (@made_of.has(number) and not number.starts_with("OLD-")) or not @worth(number).has(number)
+    if is_opened or rng.chance(0.15) { continue }
+    @use_up.add(number)
+    for edit line in @lines {
+      if line.starts_with("notice {notice.id} |") { line.add(" | use up") }
+    }
+  }
+}
+
+pub fn Maker.is_usable(self, number: Text) -> Bool {
+  notice = @notices.get(number) else return @faults.get(number) is none | some(:dead_end)
+  @use_up.has(number) and notice.replacements.all(item => @is_usable(item.number))
+}
+
+pub fn Maker.may_save_glue(self, number: Text) -> Bool {
+  closure(number, @boxes).any(piece => @leads_to_glue(piece))
+}
+
+fn Maker.leads_to_glue(self, number: Text) -> Bool {
+  notice = @notices.get(number) else return number == "GLUE"
+  notice.replacements.any(item => @leads_to_glue(item.number))
+}
+
+pub fn Maker.numbers(self) -> List<Text> {
+  Set.of(@boxes.keys() + @notices.keys() + @faults.keys() + @sold_loose.keys() + ["GLUE"]).keys()
+}
+
 pub fn Maker.draw_job(self, edit rng: random.Rng) -> List<Item> {
   draw(edit rng, @boxes.keys() + @made_of.keys() + ["P0", "P1", "SPECIAL"], 6, 9)
 }
 
 // What it would take to replace an old kit, and is in another that the job may use whole. This
 // model counts each part apart, and so may then lack too little. whole_kits.tests counts those.
-pub fn Maker.tied_pieces(self, request: [Item]) -> Set<Text> {
+pub fn Maker.tied_pieces(self, request: [Item], taken: [Text] = []) -> Set<Text> {
   var steps = copy @made_of
   for number, kit in @kit_for { steps[number] = [Item { number: kit }] }
 
@@ -200,8 +233,8 @@ pub fn Maker.tied_pieces(self, request: [Item]) -> Set<Text> {
   old_kits = needed.filter(number => @boxes.has(number) and steps.has(number))
   var pieces = Set<Text>()
   for whole in request.map(item => item.number) {
-    is_packed = @boxes.keys().any(kit => @lists(kit, whole))
-    if not (is_packed and @kit_for.has(whole) and @boxes.has(whole)) { continue }
+    may_arrive = taken.has(whole) or @boxes.keys().any(kit => @lists(kit, whole))
+    if not (may_arrive and @kit_for.has(whole) and @boxes.has(whole)) { continue }
     inside = closure(whole, @boxes).map(number => "{number.trim_prefix("OLD-")}")
     for kit in old_kits.filter(other => other != whole) {
       onward = closure(kit, steps)

@@ -1,7 +1,7 @@
 // Checks orders from generated catalogs against slow models, which share no code with the program.
 import random
 import ./catalog { Catalog }
-import ./helpers { washer }
+import ./helpers { draw_stock, washer }
 import ./items { Item }
 import ./order { Order }
 import ./report
@@ -11,7 +11,10 @@ data Outcome { bought: List<Text> = [], missing: List<Text> = [] }
 
 fn resolve(lines: [Text], asked: [Text]) -> Outcome {
   catalog = Catalog.parse(lines.join("\n"))
-  order = Order.plan(catalog, washer(), asked.map(number => Item { number }))
+  outcome_of(Order.plan(catalog, washer(), asked.map(number => Item { number })))
+}
+
+fn outcome_of(order: Order) -> Outcome {
   printed = report.render(order)
   for number in order.lines() {
     expect printed.contains("\n  {order.quantity(number)} x {number}\n")
@@ -80,6 +83,67 @@ test "without kits, the order is what following one piece at a time gives" (seed
   expected.bought.sort()
   expected.missing.sort()
   expect resolve(lines, asked) == expected
+}
+
+fn is_usable(number: Text, fitting: Map<Text, List<Text>>, use_up: Set<Text>) -> Bool {
+  next = fitting.get(number) else return true
+  use_up.has(number)
+    and not is_in_loop(number, fitting)
+    and next.all(later => is_usable(later, fitting, use_up))
+}
+
+// A number, and those that it's swapped for in turn.
+fn swaps(number: Text, fitting: Map<Text, List<Text>>) -> List<Text> {
+  some([next]) = fitting.get(number) else return [number]
+  [number] + swaps(next, fitting)
+}
+
+test "without kits, what's taken is what going to the shelf for each piece gives" (seed: u64) {
+  var rng = random.new(seed), lines = List<Text>()
+  var sold = Set<Text>(), use_up = Set<Text>(), fitting = Map<Text, List<Text>>()
+  names = rng.sample(List.filled_by(9, i => "P{i}"), 9)
+  for at, name in names {
+    if rng.chance(0.7) {
+      sold.add(name)
+      lines.push("part {name}")
+    }
+
+    if at == 0 or rng.chance(0.2) { continue }
+    fitting[name] = draw(edit rng, if rng.chance(0.1) { names[..] } else { names[..at] }, 2)
+    if rng.chance(0.8) { use_up.add(name) }
+    (winner, loser) = if use_up.has(name) { ("| use up", "") } else { ("", "| use up") }
+    lines.push("notice N | {name} -> {written(fitting[name])} | models W1 {winner}")
+    lines.push("notice X | {name} -> {written(fitting[name])} {loser}")
+  }
+
+  stock = draw_stock(edit rng, names, 3)
+  usable = names.filter(name => is_usable(name, fitting, use_up)).sorted()
+  asked = draw(edit rng, names, 8)
+  var expected = Outcome {}, taken = List<Text>(), refused = Set<Text>(), waiting = copy asked
+  while waiting.pop() is some(piece) {
+    if (stock.get(piece) else 0) > 0 and not usable.has(piece) { refused.add(piece) }
+    at_hand = usable.filter(name => {
+      swaps(name, fitting).last() == piece and count_of(name, taken) < (stock.get(name) else 0)
+    })
+
+    if at_hand.min_by(name => -swaps(name, fitting).size) is some(oldest) {
+      taken.push(oldest)
+    } else if fitting.has(piece) and not is_in_loop(piece, fitting) {
+      waiting.extend(fitting[piece])
+    } else if sold.has(piece) and not fitting.has(piece) {
+      expected.bought.push(piece)
+    } else {
+      expected.missing.push(piece)
+    }
+  }
+
+  catalog = Catalog.parse(lines.join("\n"))
+  order = Order.plan_with_stock(catalog, washer(), asked.map(number => Item { number }), stock)
+  expect outcome_of(order)
+    == Outcome { bought: expected.bought.sorted(), missing: expected.missing.sorted() }
+  expect order.taken.map((number, lot) => (number, Int(lot.count))).sorted()
+    == Set.of(taken).map(number => (number, count_of(number, taken))).sorted()
+  expect order.unusable() == refused.keys().sorted()
 }
 
 // Opens every box, and the boxes inside those.

@@ -1,5 +1,5 @@
 import random
-import ./helpers { draw, renumber, washer, written }
+import ./helpers { draw, draw_stock, renumber, washer, written }
 import ./ledger { KitCounts }
 import ./report { render }
 import ./serials { Serial }
@@ -701,6 +701,49 @@ test "one more kit never leaves the job shorter of anything at the end of a chai
         expect entry.shortfall() <= (before.get(number)?.shortfall() else 0)
       }
     }
+  }
+}
+
+fn with_use_up(edit rng: random.Rng, catalog_text: Str) -> Catalog {
+  var text = ""
+  for line in catalog_text.lines() {
+    text.add(
+      if line.starts_with("notice") and rng.chance(0.9) { "{line} | use up\n" } else { "{line}\n" }
+    )
+  }
+
+  Catalog.parse(text)
+}
+
+test "in any tangle, stock leaves nothing shorter, and no loose part is taken in vain" (seed: u64) {
+  var rng = random.new(seed)
+  numbers = List.filled_by(8, i => "N{i}")
+  for _ in 0..5 {
+    catalog = with_use_up(edit rng, draw_tangle(edit rng, numbers))
+    request = draw(edit rng, numbers, 5, 9)
+    bare = Order.plan(catalog, washer(), request)
+    order = Order.plan_with_stock(catalog, washer(), request, draw_stock(edit rng, numbers, 6))
+    expect order.is_complete() or not bare.is_complete()
+    expect order.unresolved().all(number => order.shortfall(number) <= bare.shortfall(number))
+
+    printed = render(order)
+    for number, lot in order.taken {
+      expect printed.contains("\n  {lot.count} x {number}\n")
+      expect order.routes.is_kit(lot.counted_at)
+        or order.ledger.get(lot.counted_at)?.from_shelf == order.picks.count_taken(lot.counted_at)
+    }
+  }
+}
+
+test "if a job's order is already on the shelf, nothing is bought" (seed: u64) {
+  var rng = random.new(seed)
+  numbers = List.filled_by(8, i => "N{i}")
+  for _ in 0..5 {
+    catalog = with_use_up(edit rng, draw_tangle(edit rng, numbers))
+    request = draw(edit rng, numbers, 5, 9)
+    bare = Order.plan(catalog, washer(), request)
+    delivered: Stock = Map.of(bare.lines(), number => (number, bare.quantity(number)))
+    expect Order.plan_with_stock(catalog, washer(), request, delivered).lines().is_empty()
   }
 }
 

@@ -1,7 +1,7 @@
 // Opens the boxes of orders in which kits are split and replaced again, and counts one part.
 import random
 import ./catalog { Catalog }
-import ./helpers { Lists, closure, draw, washer, written }
+import ./helpers { Lists, closure, draw, draw_stock, washer, written }
 import ./items { Item }
 import ./order { Order }
 import ./report
@@ -45,9 +45,15 @@ fn Family.pack_any_kits(edit self, edit rng: random.Rng) {
   @boxes["SERVICE"] = draw(edit rng, by_size, 2, 4)
 }
 
+fn Family.drop_lines(edit self, edit rng: random.Rng) {
+  for kit in @notices.keys() {
+    if kit != "K0" and rng.chance(0.4) { _ = @boxes.swap_remove(kit) }
+  }
+}
+
 fn Family.catalog(self) -> Catalog {
   lines = @boxes.map((kit, list) => "kit {kit} | holds {written(list)}")
-    + @notices.map((number, list) => "notice N | {number} -> {written(list)}")
+    + @notices.map((number, list) => "notice N | {number} -> {written(list)} | use up")
   Catalog.parse("part GLUE\n{lines.join("\n")}")
 }
 
@@ -107,12 +113,34 @@ test "an order is complete just if its boxes have enough, however the kits are p
 
 test "a complete order has enough even if an old kit on the way has no line" (seed: u64) {
   var rng = random.new(seed), family = draw_family(edit rng)
-  for kit in family.notices.keys() {
-    if kit != "K0" and rng.chance(0.4) { _ = family.boxes.swap_remove(kit) }
-  }
-
+  family.drop_lines(edit rng)
   catalog = family.catalog()
   quantity = 1 + rng.below(60)
   order = Order.plan(catalog, washer(), [Item { number: "A", quantity }])
   expect order.is_complete() == (family.count(bought(order)) >= quantity)
+}
+
+test "with stock, a complete order stays so, and its boxes have enough" (seed: u64) {
+  var rng = random.new(seed)
+  for layout in 0..3 {
+    var family = draw_family(edit rng)
+    match layout {
+      0 => family.pack_older_kits(edit rng)
+      1 => family.pack_any_kits(edit rng)
+      else => family.drop_lines(edit rng)
+    }
+
+    catalog = family.catalog()
+    quantity = 1 + rng.below(40)
+    var request: List<Item> = [Item { number: "A", quantity }]
+    if rng.chance(0.5) { request += draw(edit rng, family.boxes.keys(), 2, 3) }
+    stock = draw_stock(edit rng, family.boxes.keys() + family.notices.keys() + ["GLUE"], 4)
+    order = Order.plan_with_stock(catalog, washer(), request, stock)
+    taken = order.taken.map((number, lot) => Item { number, quantity: lot.count })
+    if order.is_complete() {
+      expect family.count(bought(order) + taken) >= quantity
+    } else {
+      expect not Order.plan(catalog, washer(), request).is_complete()
+    }
+  }
 }
