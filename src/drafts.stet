@@ -63,6 +63,7 @@ pub spec fn Job.is_short_with(self, trial: Draft, baseline: Ledger) -> Bool {
 }
 
 pub spec fn has_one_fewer(trial: Picks, kit: Number, picks: Picks) -> Bool {
+  opaque
   takes_no_more(picks, trial) and every other, count in picks.ordered {
     trial.ordered.get(other) is some(tried)
       and if other == kit { tried == count - 1 } else { tried >= count }
@@ -90,18 +91,47 @@ pub fn Job.settle(self, gross: Ledger, offered: Lots) -> Draft {
       if done is :ordered(kit) { @has_no_spare(kit, draft.picks, generous.ledger) }
     }
 
+    spec before = draft.picks
     draft = match cut {
       :ordered(kit) => @cut_back(draft, kit, 0, generous.ledger)
       :stocked(kits) => @put_back_kits(draft, kits, offered, generous.ledger)
     }
+
+    proof still_no_spares(self, before, draft.picks, generous.ledger)
   }
 
+  spec trimmed = draft.picks
+  prove every kit, _ in trimmed.ordered { @has_no_spare(kit, trimmed, generous.ledger) }
   draft = @put_back_spares(draft, offered, generous.ledger)
+  proof still_no_spares(self, trimmed, draft.picks, generous.ledger)
+  prove every kit, _ in draft.picks.ordered { @has_no_spare(kit, draft.picks, generous.ledger) }
   prove every trial: Draft {
     if @is_short_with(trial, generous.ledger) { @is_short_with(trial, draft.ledger) }
   }
 
   draft
+}
+
+// A kit that wasn't spare still isn't, once the job has less of everything else.
+proof fn still_no_spares(job: Job, before: Picks, after: Picks, baseline: Ledger) {
+  require takes_no_more(after, before)
+  require every kit, count in after.ordered {
+    before.ordered.get(kit) is some(earlier) and count <= earlier
+  }
+
+  claim every kit, count in after.ordered {
+    if count == before.count_ordered(kit) and job.has_no_spare(kit, before, baseline) {
+      job.has_no_spare(kit, after, baseline)
+    }
+  }
+
+  prove every kit, count in after.ordered {
+    every trial: Draft {
+      if count == before.count_ordered(kit) and has_one_fewer(trial.picks, kit, before) {
+        has_one_fewer(trial.picks, kit, after)
+      }
+    }
+  }
 }
 
 pub fn Job.shortages_with(self, draft: Draft) -> Map<Number, Shortage> {
@@ -152,6 +182,7 @@ fn Job.cut_back(self, take draft: Draft, kit: Number, least: Count, generous: Le
     is_cut_from(result.picks.ordered, kit, (old draft).picks.ordered)
   }
 
+  claim if succeeds { identical(result.picks.taken, (old draft).picks.taken) }
   claim if succeeds and least == 0 { @has_no_spare(kit, result.picks, generous) }
 
   var low = least
@@ -167,6 +198,7 @@ fn Job.cut_back(self, take draft: Draft, kit: Number, least: Count, generous: Le
         }
     }
 
+    invariant identical(draft.picks.taken, (old draft).picks.taken)
     invariant low == least or low <= (draft.picks.ordered.get(kit) else 0)
 
     middle = low + (draft.picks.ordered[kit] - low) / 2

@@ -28,20 +28,30 @@ pub type Order {
   claim is_tally(@ledger, @request, @routes, @kits, @picks)
   claim every kit, _ in @picks.ordered { is_sold_kit(kit, @routes) }
   claim has_enough_kits(@picks.ordered, @ledger, @routes)
+  claim @shelf.can_supply(@taken)
+
+spec fn Order.is_for(self, catalog: Catalog, machine: Machine, request: [Item]) -> Bool {
+  identical(@routes.catalog, catalog) and @routes.machine == machine and @request == request
+}
+
+spec fn Order.has_no_spare_kit(self) -> Bool {
+  every kit, _ in @picks.ordered {
+    Job { request: @request, routes: @routes, kits: @kits }.has_no_spare(kit, @picks, @ledger)
+  }
+}
+
+spec fn Order.is_same_job(self, other: Order) -> Bool {
+  identical(@request, other.request)
+    and identical(@routes, other.routes)
+    and identical(@shelf, other.shelf)
+}
 
 pub fn Order.plan(catalog: Catalog, machine: Machine, request: [Item]) -> Order {
   claim if succeeds {
-    identical(result.routes.catalog, catalog) and result.routes.machine == machine
+    result.is_for(catalog, machine, request) and result.has_no_spare_kit()
   }
 
-  claim if succeeds { result.request == request }
-  claim if succeeds {
-    every kit, _ in result.picks.ordered {
-      Job { request, routes: result.routes, kits: result.kits }.has_no_spare(
-        kit, result.picks, result.ledger,
-      )
-    }
-  }
+  claim if succeeds { result.taken.is_empty() }
 
   // Sorting makes the answer the same in whatever order the clerk types the numbers.
   routes = Routes.find(catalog, machine, request.map(item => item.number).sorted())
@@ -61,6 +71,23 @@ pub fn Order.plan_with_stock(
   request: [Item],
   stock: Stock,
 ) -> Order {
+  claim if succeeds {
+    result.is_for(catalog, machine, request) and result.has_no_spare_kit()
+  }
+
+  claim if succeeds {
+    identical(result.shelf.stock, stock)
+      and identical(result.shelf.routes.catalog, catalog)
+      and result.shelf.routes.machine == machine
+  }
+
+  // Rule 11 in NOTES.md.
+  claim if succeeds
+      and Order.plan(catalog, machine, request) returns plain
+      and plain.is_complete() {
+    result.is_complete()
+  }
+
   var bare = Order.plan(catalog, machine, request)
   bare.shelf = Shelf.survey(catalog, machine, stock)
   uncountable = bare.kits.uncountable(bare.routes)
@@ -75,10 +102,16 @@ pub fn Order.plan_with_stock(
 // if some stock makes the order worse, its halves are tried, until just the cause is left out.
 fn Order.using_what_is_safe(take self, offered: Lots) -> Order {
   from self
+  proved require @has_no_spare_kit(), @shelf.can_supply(offered)
+  claim if succeeds { result.is_same_job(old self) and result.has_no_spare_kit() }
+  claim if succeeds and (old self).has_no_problem() { result.has_no_problem() }
 
   var best = copy self, safe = Set<Number>()
   var batches: List<List<Number>> = [lots.add_up(offered).keys()]
   while batches.pop() is some(batch) {
+    invariant best.is_same_job(self) and best.has_no_spare_kit()
+    invariant if @has_no_problem() { best.has_no_problem() }
+
     tried = safe.union(Set.of(batch))
     trial = @using(offered.filter((_, lot) => tried.has(lot.counted_at)))
     if trial.is_no_worse_than(best) {
@@ -94,14 +127,26 @@ fn Order.using_what_is_safe(take self, offered: Lots) -> Order {
   if best.taken.is_empty() { self } else { best }
 }
 
+spec fn Order.has_no_problem(self) -> Bool {
+  @shortages.is_empty() and every number, entry in @ledger {
+    entry.shortfall() == 0 or @routes.by_number.get(number) is not some(:blocked(_))
+  }
+}
+
 fn Order.is_no_worse_than(self, other: Order) -> Bool {
-  @unresolved().all(number => @shortfall(number) <= other.shortfall(number))
-    and shortages.are_no_worse(@shortages, other.shortages)
+  proved require identical(@routes, other.routes)
+  claim if result and other.has_no_problem() { @has_no_problem() }
+
+  shortages.are_no_worse(@shortages, other.shortages) and @ledger.all((number, entry) => {
+    @routes.by_number[number] is not :blocked(_) or entry.shortfall() <= other.shortfall(number)
+  })
 }
 
 // The same job, settled again with that stock.
 fn Order.using(take self, offered: Lots) -> Order {
   from self
+  proved require @shelf.can_supply(offered)
+  claim if succeeds { result.is_same_job(old self) and result.has_no_spare_kit() }
 
   kits = @kits.with_stock(lots.add_up(offered).keys(), @routes)
   job = Job { request: @request, routes: @routes, kits }

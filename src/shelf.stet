@@ -61,13 +61,22 @@ fn find_usable(routes: Routes) -> Set<Number> {
 
 pub fn Shelf.count(self, number: Number) -> Count { @stock.get(number) else 0 }
 
+// Rule 9 in NOTES.md.
+pub spec fn Shelf.can_supply(self, lots: Lots) -> Bool {
+  every number, lot in lots {
+    @usable.has(number) and @stock.get(number) is some(count) and lot.count <= count
+  }
+}
+
 // The usable stock, oldest first, with ties in order of number.
 pub fn Shelf.lots(self) -> Lots {
+  claim @can_supply(result)
+
   var places: Lots = Map()
   for number in reverse @routes.oldest_first {
     later = @routes.by_number[number].replacements().map(item => places[item.number].age + 1)
     places[number] = Lot {
-      count: @count(number),
+      count: 0,
       counted_at: if @stands_in_for(number) is some(next) {
         places[next].counted_at
       } else {
@@ -77,11 +86,15 @@ pub fn Shelf.lots(self) -> Lots {
     }
   }
 
-  numbers = @stock.keys().filter(number => @count(number) > 0 and @usable.has(number))
-  Map.of(
-    numbers.sorted().sorted_by(number => -places[number].age),
-    number => (number, places[number]),
-  )
+  var found: Lots = Map()
+  for number in @stock.keys().sorted().sorted_by(each => -places[each].age) {
+    invariant @can_supply(found)
+
+    count = @count(number)
+    if count > 0 and @usable.has(number) { found[number] = Lot { ..places[number], count } }
+  }
+
+  found
 }
 
 fn Shelf.stands_in_for(self, number: Number) -> Number? {

@@ -15,7 +15,9 @@ pub data Shortage {
 pub fn Shortage.missing(self) -> Int { @needed - @in_boxes }
 
 pub fn are_no_worse(after: Map<Number, Shortage>, before: Map<Number, Shortage>) -> Bool {
-  after.all((part, short) => short.missing() <= (before.get(part)?.missing() else 0))
+  claim if result and before.is_empty() { after.is_empty() }
+
+  after.all((part, short) => before.get(part) is some(was) and short.missing() <= was.missing())
 }
 
 pub fn find(boxes: Boxes) -> Map<Number, Shortage> {

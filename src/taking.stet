@@ -5,6 +5,9 @@ part of drafts
 // A first draft with just the kits that the chains call for once the shelf has had its turn. Any
 // other kit stays only if it has a part that can't be ordered, which the job would lose with it.
 fn Job.offer_stock(self, gross: Ledger, offered: Lots) -> Draft {
+  proved require @has_routes()
+  claim if succeeds { @is_met_by(result) }
+
   if offered.is_empty() { return @first_draft(gross, Map()) }
 
   on_hand = lots.add_up(offered)
@@ -55,6 +58,14 @@ fn Job.gross_with(self, taken: Totals) -> Ledger {
   tally(@request, @routes, @kits.without_extras(), Picks { taken })
 }
 
+// The same kits are ordered, no more is taken, and that's still enough.
+spec fn Job.has_put_back(self, before: Draft, after: Draft, generous: Ledger) -> Bool {
+  identical(after.picks.ordered, before.picks.ordered)
+    and takes_no_more(after.picks, before.picks)
+    and @is_met_by(after)
+    and not runs_short(after, generous, @routes)
+}
+
 // Of kits that could each make another unnecessary, those that save nothing go back first. Then so
 // do any that are only there for parts that can be bought.
 fn Job.put_back_kits(
@@ -64,6 +75,9 @@ fn Job.put_back_kits(
   offered: Lots,
   generous: Ledger,
 ) -> Draft {
+  proved require @has_routes(), @is_met_by(draft), not runs_short(draft, generous, @routes)
+  claim if succeeds { @has_put_back(old draft, result, generous) }
+
   rivals = offered.filter((_, lot) => kits.has(lot.counted_at))
   before = copy draft.ledger
   draft = @put_back_newest_first(draft, rivals, generous, trial => {
@@ -82,6 +96,9 @@ fn still_fills_chains(trial: Draft, before: Ledger, kits: Set<Number>) -> Bool {
 
 // The order is settled, so this puts back only what leaves no more to buy and nothing shorter.
 fn Job.put_back_spares(self, take draft: Draft, offered: Lots, generous: Ledger) -> Draft {
+  proved require @has_routes(), @is_met_by(draft), not runs_short(draft, generous, @routes)
+  claim if succeeds { @has_put_back(old draft, result, generous) }
+
   if offered.is_empty() { return draft }
 
   settled = @without_unused_parts(draft, generous)
@@ -100,6 +117,9 @@ fn Job.put_back_spares(self, take draft: Draft, offered: Lots, generous: Ledger)
 }
 
 fn Job.without_unused_parts(self, draft: Draft, generous: Ledger) -> Draft {
+  proved require @has_routes(), @is_met_by(draft), not runs_short(draft, generous, @routes)
+  claim if succeeds { @has_put_back(draft, result, generous) }
+
   var picks = copy draft.picks
   for number, count in draft.picks.taken {
     if @routes.is_kit(number) { continue }
@@ -118,8 +138,13 @@ fn Job.put_back_newest_first(
   generous: Ledger,
   is_allowed: fn(Draft) -> Bool fails TooMany,
 ) -> Draft {
+  proved require @has_routes(), @is_met_by(draft), not runs_short(draft, generous, @routes)
+  claim if succeeds { @has_put_back(old draft, result, generous) }
+
   var needed = Set<Number>()  // If a lot has to be taken, so have the older ones beside it.
   for lot in reverse lots.pick(offered, draft.picks.taken).values() {
+    invariant @has_put_back(old draft, draft, generous)
+
     number = lot.counted_at
     if needed.has(number) { continue }
     older = draft.picks.taken[number] - lot.count
@@ -139,9 +164,14 @@ fn Job.put_back(
   generous: Ledger,
   is_allowed: fn(Draft) -> Bool fails TooMany,
 ) -> Draft {
+  proved require @has_routes(), @is_met_by(draft), not runs_short(draft, generous, @routes)
+  claim if succeeds { @has_put_back(old draft, result, generous) }
+
   most = draft.picks.taken[number]
   var low = least
   while low < draft.picks.taken[number] {
+    invariant @has_put_back(old draft, draft, generous)
+
     // Most stock can't be spared at all, which the first trial shows.
     high = draft.picks.taken[number]
     count = if high == most { high - 1 } else { low + (high - low) / 2 }
