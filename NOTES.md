@@ -85,7 +85,8 @@
 - Lines are sorted by number, so the order in which the parts are typed doesn't matter.
 - `use up` is written in small letters, like a notice's other fields.
 - Of two numbers on the shelf, the older has more notices between it and the end of its longest
-  chain. Of two kits that are as old, the one with more of the needed numbers is taken.
+  chain. If either of two kits there makes the other unnecessary, the older is taken, unless the job
+  would then buy more.
 - A part in a kit from the shelf is said to come in the number that's on that box.
 - A number isn't listed as not to be used if its stock is zero, or if kits fill the need before the
   chain comes to it.

@@ -1,7 +1,8 @@
 # supersede
 
 Turns old part numbers into today's order for one machine. It follows the maker's replacement
-notices that fit the model and serial number, and doesn't buy what already comes in an ordered kit.
+notices that fit the model and serial number, and doesn't buy what already comes in an ordered kit
+or is on the shelf.
 
 ## Running it
 
@@ -30,8 +31,8 @@ A loop, a dead end or a conflict is listed under "Cannot be ordered" with the nu
 so is a part that the boxes have too few of. The rest of the order is still printed, and is headed
 INCOMPLETE. Add `T-60 L-70` above to see that.
 
-The exit code is 0 for a complete order, 1 for an incomplete one, 2 for a mistake in the arguments
-or the catalog, and 3 if the output couldn't be written.
+The exit code is 0 for a complete order, 1 for an incomplete one, 2 for a mistake in the arguments,
+the catalog or the stock, and 3 if the output couldn't be written.
 
 ## The catalog
 
@@ -42,7 +43,7 @@ first line that isn't UTF-8.
     part G-20 | Pump gasket
     part T-61 | Timer | discontinued
     kit K-900 | Drain pump kit | holds P-120, G-20:2, C-5:2
-    notice SN-112 | G-10 -> G-20
+    notice SN-112 | G-10 -> G-20 | use up
     notice SN-151 | V-30 -> V-32, C-5:2 | models WT500, WT600 | serials C40000.. | issued 2021-05-01
 
 - A `part` or a `kit` can be ordered unless it's `discontinued`. A number with no such line can't be
@@ -51,6 +52,7 @@ first line that isn't UTF-8.
   its line has a `discontinued` field too. Kits may hold kits.
 - A `notice` replaces one of the old part with everything after the arrow. `models`, `serials` and
   `issued` are optional, and the machine has to match both `models` and `serials` if they're given.
+- `use up` is optional too, and lets old stock be fitted. It never affects ranks or conflicts.
 - `serials` lists ranges that include their ends, such as `..99, 500..599, C40000..`.
 - If several notices for a part fit, the most specific wins: one limited by both model and serial,
   then by either, then by neither. Among equals, the latest `issued` wins. If that leaves notices
@@ -98,6 +100,35 @@ may have too few kits or too many. If the chain passed an old kit that has a lin
 order INCOMPLETE, unless a kit lists the number. To mark a number as a loose part where the rule
 would make it a kit, write `part NUMBER | discontinued`.
 
+## The shelf
+
+With `--stock FILE`, the job takes what it can from the shelf and orders only the rest. The file has
+a `NUMBER` or `NUMBER:QUANTITY` on each line, and is never changed. Zero is allowed, and repeats add
+up. Case, blank lines, comments and mistakes are treated as in the catalog.
+
+What to take is listed under "From the shelf". Stock that the job needs along its chains, and that
+isn't usable, is listed last, under "On the shelf, but not to be used".
+
+- A number is usable if no notice for it fits this machine, even if it isn't sold. A replaced one is
+  usable only if all its winning notices say `use up`, and all its replacements are usable too. One
+  in a loop or a conflict never is.
+- Usable stock stands in for later numbers, along notices that swap one loose part for one other or
+  renumber a kit, and is counted at the last of them. The stock that's most notices back is taken
+  first, with ties in order of number.
+- Nothing is bought that usable stock could supply, and then nothing is taken that the job could do
+  without. So a part stays on the shelf if a kit that the job gets anyway brings it or replaces it.
+- A kit is taken whole, only as far as it's asked for or notices lead to it, and counts by its own
+  list. If either of two kits makes the other unnecessary, the one on the shelf is kept.
+
+**The limits.** Usable stock stays on the shelf, and isn't listed, in two cases:
+
+- A kit is split, as in `OLD -> NEW:2` or `OLD -> NEW, GASKET`, and the job needs OLD in place of
+  something that it replaced. If NEW is replaced by another kit in turn, then NEW can't be counted
+  exactly and isn't taken. Nor is a later kit that's replaced likewise. OLD itself and the last kits
+  are taken.
+- Taking it would leave the order less complete. That can happen where the order goes by an old
+  kit's list, as within the limit on split kits above, or past an old kit with no line.
+
 NOTES.md has the finer rules.
 
 ## What's proved, and what's tested
@@ -111,29 +142,35 @@ NOTES.md has the finer rules.
   which disagree. A number in a loop does lead back to itself on this machine. A dead end isn't
   sold, and has no notice that fits. Which notices are shown for a loop is only tested.
 - Everything on the order is sold, and has no notice that fits the machine.
-- Nothing goes missing. All that's asked for is needed. Whatever the ordered kits lack of a needed
-  number is ordered in full, even if it's a kit, or is listed as unresolved, or is passed on to each
-  of its replacements. The order is complete just when nothing is short at the end of a chain,
-  and no shortage was found in the boxes. Finding those is only tested.
+- Nothing goes missing. All that's asked for is needed. Whatever the kits and the shelf lack of a
+  needed number is ordered in full, even if it's a kit, or is listed as unresolved, or is passed on
+  to each of its replacements. The order is complete just when nothing is short at the end of a
+  chain, and no shortage was found in the boxes. Finding those is only tested.
 - A shortfall is passed on to a loose part times the notice's quantity, and every need comes from
   the job or from such a shortfall. It's only tested that none is passed on twice, which needs share
   a kit, and how many of a part a kit takes care of.
 - An old number of a kit passes its needs on as they were, so those that added up still do, and
   those that shared it still share it. Finding which numbers are one kit is only tested.
 - If a job replaces no old kit, a loose part is bought for exactly what the job needs beyond what
-  the ordered kits bring. In other jobs more may be bought, up to as many as go to replace old kits.
-  Working out what each kit brings, how many go to replace old kits, and what's tied up in those
-  used whole is only tested.
-- With one fewer of any ordered kit, and at least as many of the others, the job ran short of a kit,
-  or shorter of a part that can't be ordered. So no kit is spare, provided that more kits never
-  leave a job shorter, which is only tested. Within the limit on split kits, that's by the old kit's
-  list.
+  its kits bring and what it takes from the shelf. In other jobs more may be bought, up to as many
+  as go to replace old kits. Working out what each kit brings, how many go to replace old kits, and
+  what's tied up in those used whole is only tested.
+- With one fewer of any ordered kit, and at least as many of the others and as much from the shelf,
+  the job ran short of a kit, or shorter of a part that can't be ordered. So no ordered kit is
+  spare, provided that having more never leaves a job shorter, which is only tested. Within the
+  limit on split kits, that's by the old kit's list.
+- No more of a number is taken than the shelf has, and all that's taken is usable by the rule above.
+  Which later number it stands in for, and that the pieces taken add up to what the order counts on,
+  are only tested.
 - A number with a `part` or `kit` line is never taken for another kit's earlier number.
 
 **Checked on every run.** Quantities don't overflow, and each number is worked out before those that
 replace it, so no loop was missed. The proofs rely on both. If either fails, no order is printed.
 The proofs say nothing of a job that's refused, so it's only tested that one is refused just when a
-quantity really is too large. The boxes are also counted for each part that leads to a replaced kit,
+quantity really is too large. An order with stock is compared with the one without, and stock that
+makes it less complete is left out. Given that check, it's proved that stock never turns a complete
+order into an incomplete one.
+The boxes are also counted for each part that leads to a replaced kit,
 and the order is INCOMPLETE if they're short. That count is only tested.
 
 **Only tested,** on generated catalogs and against slow models:
@@ -148,8 +185,13 @@ and the order is INCOMPLETE if they're short. That count is only tested.
   those kits are packed in others too, or some have no lines, the order is complete just when they
   do.
 - Giving kits new numbers, with the same lists, leaves the boxes neither short nor spare.
+- With stock, what's taken and what's bought cover the job, and no piece counts twice. Nothing is
+  spare, and nothing is bought that the loose parts left on the shelf, or the same kit, could save.
+  For jobs with no kits, exactly the right stock is taken or refused. Which of two kits is taken has
+  only examples.
 - The printed quantities, chains and problems agree with the catalog and the order, and so do the
-  INCOMPLETE heading and the exit code.
+  INCOMPLETE heading and the exit code. For a piece that may be tied up in an old kit, the model
+  gives only bounds, and the printout has to match the order.
 - Finding the earlier numbers of kits.
 - If leaving the letter off a serial changes the order, there's a warning. So there is if a model
   that no notice names changes it.

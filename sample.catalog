@@ -16,7 +16,7 @@ kit K-920 | Dryer service kit | holds K-910, B-40
 notice SN-101 | P-100 -> P-110 | issued 2016-03-01
 notice SN-140 | P-110 -> K-900 | models WT500 | issued 2019-08-15
 notice SN-141 | P-110 -> P-120 | models WT600 | issued 2019-08-15
-notice SN-112 | G-10 -> G-20
+notice SN-112 | G-10 -> G-20 | use up
 notice SN-150 | V-30 -> V-31 | models WT500, WT600
 notice SN-151 | V-30 -> V-32, H-7, C-5:2 | models WT500 | serials C40000..
 notice SN-160 | R-50 -> K-910 | models DR200
