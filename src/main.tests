@@ -792,6 +792,16 @@ test "stock that the job needs and mustn't use is listed last" with scenarios {
   expect_with_stock(catalog, "A\nB:7\nC:0", "B", printed(0, expected))
 }
 
+test "the warnings cover stock that's taken, and no other" with scenarios {
+  catalog = "part G\npart B\nnotice 1 | OLD -> G | use up\nnotice 2 | OLD -> G | serials C100.."
+  with_catalog(catalog, () => {
+    scenarios.write_file("shelf", "OLD")
+    expect run_command("{washer} --stock shelf G").stdout.lines()[1]
+      == "Check the serial: it isn't written like C100.., so notice 2 wasn't followed."
+    expect run_command("{washer} --stock shelf B") == run_command("{washer} B")
+  })
+}
+
 test "a stock file that's missing or has a mistake is refused" with scenarios {
   with_catalog("part G-20", () => {
     command = "{washer} --stock shelf G-20"

@@ -213,8 +213,15 @@ fn warnings(order: Order) -> List<Text> {
   catalog = order.routes.catalog
   machine = order.routes.machine
 
-  // A missed notice for a number on a kit's list changes the order too.
-  met = order.routes.oldest_first.flat_map(number => copy catalog.notices_for(number))
+  // A missed notice for a number on a kit's list changes the order too, and so does one for stock
+  // that's taken, or for a number that it stands in for.
+  from_shelf = graph.reachable(order.taken.keys(), number => {
+    order.shelf.routes.by_number[number].replacements().map(item => item.number)
+  })
+
+  met = (order.routes.oldest_first + from_shelf.keys()).flat_map(
+    number => copy catalog.notices_for(number)
+  )
 
   var lines = Set<Text>()
   if met.any(notice => not notice.models.is_empty()) and not catalog.names_model(machine.model) {
