@@ -10,12 +10,17 @@ expect_lines() {
 
 # One chain of 100,000 notices, which is then closed into a loop.
 awk 'BEGIN {
-  for (i = 0; i < 100000; i++) print "notice N | P" i " -> P" i + 1 " | models W1 | serials 100.."
+  for (i = 0; i < 100000; i++) print "notice N | P" i " -> P" i + 1 " | models W1 | serials 100.. | use up"
   print "part P100000"
 }' > parts
 order P0
 expect_lines 1 '^  1 x P100000$'
 expect_lines 100000 ' -> '
+
+awk 'BEGIN { for (i = 0; i < 100000; i++) print "P" i }' > shelf
+order --stock shelf P100000:100001
+expect_lines 1 '^  1 x P100000$'
+expect_lines 100000 'used up in place of P100000$'
 
 echo 'notice N | P100000 -> P0' >> parts
 order P0 && exit 1
@@ -38,11 +43,16 @@ expect_lines 1 '^  1152921504606846976 x P60$'
 awk 'BEGIN {
   for (i = 0; i < 1000; i++) {
     print "kit K" i " | holds P" i ", P" i + 1
-    print "notice N | P" i " -> K" i
+    print "notice N | P" i " -> K" i " | use up"
   }
 }' > parts
 order $(awk 'BEGIN { for (i = 0; i < 1000; i++) print "P" i }')
 expect_lines 500 '^  1 x K'
+
+awk 'BEGIN { for (i = 0; i < 1000; i++) print (i < 500 ? "P" : "K") i }' > shelf
+order --stock shelf $(awk 'BEGIN { for (i = 0; i < 1000; i++) print "P" i }')
+expect_lines 0 '^To order'
+expect_lines 250 '^  1 x K'
 
 # A kit of 1,000 parts, which all lead to it through 100,000 earlier numbers with no lines.
 awk 'BEGIN {
@@ -86,8 +96,14 @@ awk 'BEGIN {
   for (i = 0; i < 500; i++) {
     print "kit OLD" i " | holds P" i ", GASKET"
     print "kit NEW" i " | holds P" i
-    print "notice N | OLD" i " -> NEW" i ", GASKET"
+    print "notice N | OLD" i " -> NEW" i ", GASKET | use up"
   }
 }' > parts
 order SERVICE $(awk 'BEGIN { for (i = 0; i < 500; i++) print "OLD" i ":2" }')
 expect_lines 1 '^  500 x GASKET$'
+
+# A third of each comes from the shelf.
+awk 'BEGIN { print "GASKET:100"; for (i = 0; i < 500; i++) print "OLD" i }' > shelf
+order --stock shelf SERVICE $(awk 'BEGIN { for (i = 0; i < 500; i++) print "OLD" i ":3" }')
+expect_lines 1 '^  400 x GASKET$'
+expect_lines 500 '^  1 x NEW'
