@@ -91,4 +91,5 @@
 - A number isn't listed as not to be used if its stock is zero, or if kits fill the need before the
   chain comes to it.
 - The warnings cover the notices for stock that's taken, and not for stock that stays on the shelf.
-- If nothing is taken from the shelf, just the same is ordered as without it.
+- An old part that stays on the shelf changes which kit the job gets only if fewer pieces are then
+  bought, or the order is more complete.

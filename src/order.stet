@@ -123,9 +123,35 @@ fn Order.using_what_is_safe(take self, offered: Lots) -> Order {
     }
   }
 
-  // Stock that stays on the shelf mustn't tip a choice between two kits.
-  if best.taken.is_empty() { self } else { best }
+  best.without_what_was_put_back(offered.filter((_, lot) => safe.has(lot.counted_at)))
 }
+
+// An old part can rule out the kit that it leads to, and then stay on the shelf after all, since
+// another kit brings it. So this gives the first kit its turn, and keeps whichever buys less.
+fn Order.without_what_was_put_back(take self, offered: Lots) -> Order {
+  from self
+  proved require @has_no_spare_kit(), @shelf.can_supply(offered)
+  claim if succeeds { result.is_same_job(old self) and result.has_no_spare_kit() }
+  claim if succeeds and (old self).has_no_problem() { result.has_no_problem() }
+
+  var totals = lots.add_up(offered)
+  for number in totals.keys() {
+    if @routes.by_number[number] is :replaced(_, _) and not @routes.is_kit(number) {
+      totals[number] = @picks.count_taken(number)
+    }
+  }
+
+  fewer = lots.pick(offered, totals)
+  if fewer == offered { return self }
+  trial = @using(fewer)
+  if trial.is_no_worse_than(self) and trial.count_bought() <= @count_bought() {
+    trial
+  } else {
+    self
+  }
+}
+
+fn Order.count_bought(self) -> i128 { @lines().sum(number => i128(@quantity(number))) }
 
 spec fn Order.has_no_problem(self) -> Bool {
   @shortages.is_empty() and every number, entry in @ledger {

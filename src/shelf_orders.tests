@@ -180,3 +180,12 @@ test "a kit that's replaced again after a split stays on the shelf, if a part le
   expect filled(split_kit, "SINGLE:9", "OLD") == "GASKET:1 take SINGLE:1"
   expect filled(split_kit, "OLD BIG", "A:12") == "GASKET:1 take BIG:1 take OLD:1"
 }
+
+test "nor does it keep a kit from being taken" {
+  catalog = """
+    kit BAG | holds G
+    kit CASE | holds BAG:2, CLIP
+    notice 1 | G -> CASE | use up
+    """
+  expect filled(catalog, each("CASE:3", "CASE:3 G:2", "CASE:3 G:4"), "G:4 BAG:4") == "take CASE:2"
+}
