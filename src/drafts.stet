@@ -74,15 +74,16 @@ pub spec fn takes_no_more(picks: Picks, other: Picks) -> Bool {
   every number, count in picks.taken { count <= other.count_taken(number) }
 }
 
-// `gross` is what the job would need if no kit brought any extras.
-pub fn Job.settle(self, gross: Ledger, offered: Lots) -> Draft {
+// `gross` is what the job would need if no kit brought any extras. Of the stock that's `offered`,
+// what's `relied_on` rules out the kits that it leads to, before any choice among kits is made.
+pub fn Job.settle(self, gross: Ledger, offered: Lots, relied_on: Totals) -> Draft {
   proved require @has_routes()
   claim if succeeds { @is_met_by(result) }
   claim if succeeds {
     every kit, _ in result.picks.ordered { @has_no_spare(kit, result.picks, result.ledger) }
   }
 
-  generous = @offer_stock(gross, offered)
+  generous = @offer_stock(gross, offered, relied_on)
   var draft = copy generous
   in_turn = @trimming_order(gross, generous.picks)
   for at, cut in in_turn {

@@ -6,7 +6,7 @@ import ./kits { Kits }
 import ./ledger {
   Ledger, Picks, brought_by_kits, credits_kits, is_credited, is_tally, replaces_an_old_kit, tally,
 }
-import ./lots { Lots }
+import ./lots { Lots, Totals }
 import ./notices { Machine }
 import ./routes { Routes, is_current }
 import ./shelf { Shelf }
@@ -58,7 +58,7 @@ pub fn Order.plan(catalog: Catalog, machine: Machine, request: [Item]) -> Order 
   kits = Kits.unpack(routes)
   gross = tally(request, routes, kits, Picks {})
   job = Job { request, routes, kits }
-  draft = job.settle(gross, Map())
+  draft = job.settle(gross, Map(), Map())
   short = job.shortages_with(draft)
   Draft { picks, ledger } = take draft
   shelf = Shelf.survey(catalog, machine, Map())
@@ -113,7 +113,8 @@ fn Order.using_what_is_safe(take self, offered: Lots) -> Order {
     invariant if @has_no_problem() { best.has_no_problem() }
 
     tried = safe.union(Set.of(batch))
-    trial = @using(offered.filter((_, lot) => tried.has(lot.counted_at)))
+    some_lots = offered.filter((_, lot) => tried.has(lot.counted_at))
+    trial = @using(some_lots, lots.add_up(some_lots))
     if trial.is_no_worse_than(best) {
       best = trial
       safe = tried
@@ -123,12 +124,12 @@ fn Order.using_what_is_safe(take self, offered: Lots) -> Order {
     }
   }
 
-  best.without_what_was_put_back(offered.filter((_, lot) => safe.has(lot.counted_at)))
+  best.reconsidered(offered.filter((_, lot) => safe.has(lot.counted_at)))
 }
 
 // An old part can rule out the kit that it leads to, and then stay on the shelf after all, since
 // another kit brings it. So this gives the first kit its turn, and keeps whichever buys less.
-fn Order.without_what_was_put_back(take self, offered: Lots) -> Order {
+fn Order.reconsidered(take self, offered: Lots) -> Order {
   from self
   proved require @has_no_spare_kit(), @shelf.can_supply(offered)
   claim if succeeds { result.is_same_job(old self) and result.has_no_spare_kit() }
@@ -141,9 +142,8 @@ fn Order.without_what_was_put_back(take self, offered: Lots) -> Order {
     }
   }
 
-  fewer = lots.pick(offered, totals)
-  if fewer == offered { return self }
-  trial = @using(fewer)
+  if totals == lots.add_up(offered) { return self }
+  trial = @using(offered, relied_on: totals)
   if trial.is_no_worse_than(self) and trial.count_bought() <= @count_bought() {
     trial
   } else {
@@ -169,14 +169,14 @@ fn Order.is_no_worse_than(self, other: Order) -> Bool {
 }
 
 // The same job, settled again with that stock.
-fn Order.using(take self, offered: Lots) -> Order {
+fn Order.using(take self, offered: Lots, relied_on: Totals) -> Order {
   from self
   proved require @shelf.can_supply(offered)
   claim if succeeds { result.is_same_job(old self) and result.has_no_spare_kit() }
 
   kits = @kits.with_stock(lots.add_up(offered).keys(), @routes)
   job = Job { request: @request, routes: @routes, kits }
-  draft = job.settle(@gross, offered)
+  draft = job.settle(@gross, offered, relied_on)
   short = job.shortages_with(draft)
   Draft { picks, ledger } = take draft
   taken = lots.pick(offered, picks.taken)

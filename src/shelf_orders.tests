@@ -189,3 +189,13 @@ test "nor does it keep a kit from being taken" {
     """
   expect filled(catalog, each("CASE:3", "CASE:3 G:2", "CASE:3 G:4"), "G:4 BAG:4") == "take CASE:2"
 }
+
+test "once that kit is chosen, the old parts still save buying more of it" {
+  catalog = """
+    kit BAG | holds A, B
+    kit CASE | holds BAG:2, A:2
+    notice 1 | A -> BAG
+    notice 2 | B -> CASE | use up
+    """
+  expect filled(catalog, "B:6", "A:7 B:6") == "CASE:2 take B:2"
+}

@@ -4,7 +4,7 @@ part of drafts
 
 // A first draft with just the kits that the chains call for once the shelf has had its turn. Any
 // other kit stays only if it has a part that can't be ordered, which the job would lose with it.
-fn Job.offer_stock(self, gross: Ledger, offered: Lots) -> Draft {
+fn Job.offer_stock(self, gross: Ledger, offered: Lots, relied_on: Totals) -> Draft {
   proved require @has_routes()
   claim if succeeds { @is_met_by(result) }
 
@@ -28,7 +28,7 @@ fn Job.offer_stock(self, gross: Ledger, offered: Lots) -> Draft {
   // An old kit mustn't cost the job such a part, and the caller will try again without it.
   if not is_enough(draft, usual.ledger, @routes) { return draft }
 
-  lean = @gross_with(on_hand)
+  lean = @gross_with(relied_on)
   for cut in @trimming_order(gross, draft.picks) {
     :ordered(kit) = cut else continue
     draft = @cut_back(draft, kit, lean.get(kit)?.shortfall() else 0, usual.ledger)
