@@ -124,8 +124,8 @@ isn't usable, is listed last, under "On the shelf, but not to be used".
 
 - A kit is split, as in `OLD -> NEW:2` or `OLD -> NEW, GASKET`, and the job needs OLD in place of
   something that it replaced. If NEW is replaced by another kit in turn, then NEW can't be counted
-  exactly and isn't taken. Nor is a later kit that's replaced likewise. OLD itself and the last kits
-  are taken.
+  exactly and isn't taken. Nor is a later kit that's replaced likewise, or an old kit that holds one
+  of those without replacing it. Otherwise OLD itself and the last kits are taken.
 - Taking it would leave the order less complete. That can happen where the order goes by an old
   kit's list, as within the limit on split kits above, or past an old kit with no line.
 

@@ -31,7 +31,7 @@ pub type Kits {
   // All the kits that replace each kit, even by way of numbers that may be old kits too.
   next_kits: Map<Number, List<Number>>,
 
-  stocked: Set<Number> = Set(),  // the replaced kits that may come from the shelf
+  stocked: Set<Number> = Set(),  // the old kits on the shelf, and their extras
 
   // The supplies for each part on the job's chains, by each kit for it that's replaced in turn.
   through_later_kits: Map<(Number, Number), List<Supply>> = Map(),
@@ -98,8 +98,9 @@ pub fn Kits.unpack(routes: Routes) -> Kits {
 pub fn Kits.with_stock(self, numbers: [Number], routes: Routes) -> Kits {
   var kits = copy self
   for kit in numbers {
-    if not (routes.is_kit(kit) and routes.by_number[kit] is :replaced(_, _)) { continue }
+    if not routes.is_kit(kit) or routes.by_number[kit] is :sold { continue }
     kits.stocked.add(kit)
+    kits.stocked.extend(@contents[kit].extras.keys())
     kits.contents[kit].called_for = led_to(kit, @contents[kit].extras, routes)
   }
 

@@ -157,6 +157,13 @@ test "it's the old kit or the new one that has a part that can't be ordered, and
   expect filled("{old_kit} A, SPRING", "OLD NEW", "A SPRING:2") == "take OLD:1 ?SPRING"
 }
 
+test "an old kit inside an old kit from the shelf counts by its own list too" {
+  catalog =
+    "kit CASE | holds OLD | discontinued\n{each("", "notice 3 | CASE -> G | use up")}\n{old_kit}"
+  expect filled("{catalog} A", "CASE", "CASE A:2") == "take CASE:1"
+  expect filled("{catalog} A:4", "CASE", "CASE A:4") == "NEW:1 take CASE:1"
+}
+
 test "a kit that's a dead end is taken, and brings its parts" {
   catalog = "part G\nkit K | holds A:2, G | discontinued\nnotice 1 | A -> K"
   expect filled(catalog, "K:5", "A:3 G:3") == "G:1 take K:2"
@@ -178,6 +185,8 @@ test "what's in an old kit from the shelf doesn't also replace another" {
 test "a kit that's replaced again after a split stays on the shelf, if a part leads to the split" {
   expect filled(split_kit, "SINGLE:9", "A:8") == "BIG:1 GASKET:1"
   expect filled(split_kit, "SINGLE:9", "OLD") == "GASKET:1 take SINGLE:1"
+  expect filled("{split_kit}\nnotice 4 | PAIR -> GASKET | use up", "PAIR", "A:8 PAIR")
+    == "BIG:1 GASKET:2"
   expect filled(split_kit, "OLD BIG", "A:12") == "GASKET:1 take BIG:1 take OLD:1"
 }
 

@@ -71,13 +71,16 @@ fn Kits.supplies_through(self, part: Number, kit: Number, routes: Routes) -> Lis
 
 // The kits that are replaced again after a split, if something's need was divided among the
 // branches. That went by the kits that arrive, and one box on one branch has no exact share of it.
+// The old kits that bring such a box are included.
 pub fn Kits.uncountable(self, routes: Routes) -> Set<Number> {
   named = @through_later_kits.filter((_, supplies) => not supplies.is_empty()).keys()
   splits = @with_heirs(named.map(((_, kit)) => kit))
     .keys()
     .filter(kit => routes.sole_successor(kit) is none)
   branches = splits.flat_map(kit => @heirs_of(kit).map(heir => heir.number))
-  @with_heirs(branches).filter(kit => not @heirs_of(kit).is_empty())
+  midway = @with_heirs(branches).keys().filter(kit => not @heirs_of(kit).is_empty())
+  outer = midway.flat_map(kit => @holding(kit).map(holder => holder.kit))
+  Set.of(midway + outer.filter(kit => routes.by_number[kit] is not :sold))
 }
 
 fn Kits.with_heirs(self, kits: [Number]) -> Set<Number> {
