@@ -169,8 +169,7 @@ replace it, so no loop was missed. The proofs rely on both. If either fails, no 
 The proofs say nothing of a job that's refused, so it's only tested that one is refused just when a
 quantity really is too large. An order with stock is compared with the one without, and stock that
 makes it less complete is left out. Given that check, it's proved that stock never turns a complete
-order into an incomplete one.
-The boxes are also counted for each part that leads to a replaced kit,
+order into an incomplete one. The boxes are also counted for each part that leads to a replaced kit,
 and the order is INCOMPLETE if they're short. That count is only tested.
 
 **Only tested,** on generated catalogs and against slow models:
@@ -191,11 +190,11 @@ and the order is INCOMPLETE if they're short. That count is only tested.
   only examples.
 - The printed quantities, chains and problems agree with the catalog and the order, and so do the
   INCOMPLETE heading and the exit code. For a piece that may be tied up in an old kit, the model
-  gives only bounds, and the printout has to match the order.
+  gives only bounds, and the printout has to match the order. Chains with stock have only examples.
 - Finding the earlier numbers of kits.
 - If leaving the letter off a serial changes the order, there's a warning. So there is if a model
-  that no notice names changes it.
+  that no notice names changes it. Neither covers stock that stays on the shelf.
 
 Reading the catalog is only tested too, and so is that the program finishes without a crash. The
 largest tests run a chain of 100,000 notices, a job of 1,000 parts and a kit that's split 1,000
-times.
+times, and a shelf of 100,000 numbers.
