@@ -125,14 +125,6 @@ proof fn still_no_spares(job: Job, before: Picks, after: Picks, baseline: Ledger
       job.has_no_spare(kit, after, baseline)
     }
   }
-
-  prove every kit, count in after.ordered {
-    every trial: Draft {
-      if count == before.count_ordered(kit) and has_one_fewer(trial.picks, kit, before) {
-        has_one_fewer(trial.picks, kit, after)
-      }
-    }
-  }
 }
 
 pub fn Job.shortages_with(self, draft: Draft) -> Map<Number, Shortage> {

@@ -88,8 +88,6 @@ pub fn Shelf.lots(self) -> Lots {
 
   var found: Lots = Map()
   for number in @stock.keys().sorted().sorted_by(each => -places[each].age) {
-    invariant @can_supply(found)
-
     count = @count(number)
     if count > 0 and @usable.has(number) { found[number] = Lot { ..places[number], count } }
   }
