@@ -1,12 +1,9 @@
 # Notes
 
 ## Open questions
-- **May a kit come from the shelf for a part that can't be ordered?** Taken as yes, if the job's
-  notices lead to that kit, even though another kit has taken over that chain. An ordered kit is
-  kept there too, and rule 11 needs one of them. The alternative is to buy a kit that's in stock.
-- **If a part and the kit that replaces it are both on the shelf, may the kit be taken to save
-  buying something else in it?** Taken as no, since that's just for its parts. So the old part is
-  taken, and the other is bought. The alternative is to take the kit and leave the old part.
+- **If a kit is on back order, are the other parts that it would have brought bought loose?** Taken
+  as yes, since the kit isn't ordered, and by rule 5 they have to come from somewhere. If the clerk
+  orders the kit later, they're spare. The alternative is to have them wait for the kit.
 
 ## Rules that must always hold
 1. A notice is followed only if it fits this machine's model and serial number.
@@ -26,6 +23,7 @@
 10. What I take and what I order, with the boxes opened, cover a complete job, and no piece counts
     twice.
 11. Stock never turns a complete order into an incomplete one.
+12. Nothing that's on back order is ever on my order.
 
 ## Other rules
 - A notice that fits is followed even if the old part is still sold, and even into a dead end.
@@ -93,3 +91,13 @@
 - The warnings cover the notices for stock that's taken, and not for stock that stays on the shelf.
 - An old part that stays on the shelf changes which kit the job gets only if fewer pieces are then
   bought, or the order is more complete.
+- A kit may come from the shelf for a part that can't be ordered, if the job's notices lead to that
+  kit, even though another kit has taken over that chain. An ordered kit is kept there too.
+- If a part and the kit that replaces it are both on the shelf, the kit isn't taken to save buying
+  something else in it. The old part is taken, and the other is bought.
+- A number on back order is one that can't be ordered, in all of these rules. So a kit that the
+  job's notices lead to may be kept because it holds that number, or makes it unnecessary.
+- A kit on back order brings nothing, unless it's on the shelf or inside another kit. It's still a
+  sold kit and not an old one, in the rules for stock, for split kits and for kits used whole.
+- Listing a number that wouldn't have been under "To order" changes nothing.
+- An empty `--back-order` list is one empty entry, and so is refused.
