@@ -8,6 +8,7 @@ import ./notices { Machine }
 import ./order { Order }
 import ./records { Mistake }
 import ./report
+import ./routes { BackOrders }
 import ./serials { Serial }
 import ./stock
 
@@ -15,6 +16,7 @@ import ./stock
 data Options {
   catalog: cli.File,  // the file of parts, kits and notices
   stock: cli.File?,   // the file of what's on the shelf
+  back_order: Text?,  // the numbers that the supplier is out of, with commas between them
   model: Text,        // the machine's model
   serial: Text,       // the machine's serial number
   parts: Parts,       // a part number, or NUMBER:QUANTITY for more than one
@@ -25,6 +27,7 @@ type Parts = List<Text> where it.size > 0
 Options is cli.Cli {
   catalog as "-c --catalog FILE",
   stock as "--stock FILE",
+  back_order as "--back-order LIST",
   model as "-m --model MODEL",
   serial as "-s --serial SERIAL",
   parts as "PART"
@@ -48,6 +51,12 @@ fn read_file<T: Owned>(file: cli.File, parse: fn(Str) -> T fails Mistake) -> T {
   }
 }
 
+fn parse_back_orders(list: Str) -> BackOrders {
+  Set.of(list.split(',').map(entry => {
+    items.parse_code(entry) else fail not_a("part number for --back-order", entry.trim())
+  }))
+}
+
 fn run(options: Options) -> Exit {
   model = items.parse_code(options.model) else fail not_a("model", options.model)
   serial = Serial.parse(options.serial) else fail not_a("serial number", options.serial)
@@ -55,10 +64,12 @@ fn run(options: Options) -> Exit {
     Item.parse(part) else fail not_a("part number or NUMBER:QUANTITY", part)
   })
 
+  back_orders = if options.back_order is some(list) { parse_back_orders(list) } else { Set() }
   catalog = read_file(options.catalog, text => Catalog.parse(text))
   in_stock = if options.stock is some(file) { read_file(file, stock.parse) } else { Map() }
 
-  order = Order.plan_with_stock(catalog, Machine { model, serial }, request, in_stock) catch e {
+  machine = Machine { model, serial }
+  order = Order.plan_with_stock(catalog, machine, request, in_stock, back_orders) catch e {
     fail Failure { message: "the quantity of {e.number} is too large to count" }
   }
 

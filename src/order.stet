@@ -8,7 +8,7 @@ import ./ledger {
 }
 import ./lots { Lots, Totals }
 import ./notices { Machine }
-import ./routes { Routes, is_current }
+import ./routes { BackOrders, Routes }
 import ./shelf { Shelf }
 import ./shortages { Shortage }
 import ./stock { Stock }
@@ -30,8 +30,17 @@ pub type Order {
   claim has_enough_kits(@picks.ordered, @ledger, @routes)
   claim @shelf.can_supply(@taken)
 
-spec fn Order.is_for(self, catalog: Catalog, machine: Machine, request: [Item]) -> Bool {
-  identical(@routes.catalog, catalog) and @routes.machine == machine and @request == request
+spec fn Order.is_for(
+  self,
+  catalog: Catalog,
+  machine: Machine,
+  request: [Item],
+  back_orders: BackOrders,
+) -> Bool {
+  identical(@routes.catalog, catalog)
+    and @routes.machine == machine
+    and @request == request
+    and identical(@routes.back_orders, back_orders)
 }
 
 spec fn Order.has_no_spare_kit(self) -> Bool {
@@ -46,15 +55,20 @@ spec fn Order.is_same_job(self, other: Order) -> Bool {
     and identical(@shelf, other.shelf)
 }
 
-pub fn Order.plan(catalog: Catalog, machine: Machine, request: [Item]) -> Order {
+pub fn Order.plan(
+  catalog: Catalog,
+  machine: Machine,
+  request: [Item],
+  back_orders: BackOrders = Set(),
+) -> Order {
   claim if succeeds {
-    result.is_for(catalog, machine, request) and result.has_no_spare_kit()
+    result.is_for(catalog, machine, request, back_orders) and result.has_no_spare_kit()
   }
 
   claim if succeeds { result.taken.is_empty() }
 
   // Sorting makes the answer the same in whatever order the clerk types the numbers.
-  routes = Routes.find(catalog, machine, request.map(item => item.number).sorted())
+  routes = Routes.find(catalog, machine, request.map(item => item.number).sorted(), back_orders)
   kits = Kits.unpack(routes)
   gross = tally(request, routes, kits, Picks {})
   job = Job { request, routes, kits }
@@ -70,9 +84,10 @@ pub fn Order.plan_with_stock(
   machine: Machine,
   request: [Item],
   stock: Stock,
+  back_orders: BackOrders = Set(),
 ) -> Order {
   claim if succeeds {
-    result.is_for(catalog, machine, request) and result.has_no_spare_kit()
+    result.is_for(catalog, machine, request, back_orders) and result.has_no_spare_kit()
   }
 
   claim if succeeds {
@@ -83,12 +98,17 @@ pub fn Order.plan_with_stock(
 
   // Rule 11 in NOTES.md.
   claim if succeeds
-      and Order.plan(catalog, machine, request) returns plain
+      and Order.plan(catalog, machine, request, back_orders) returns plain
       and plain.is_complete() {
     result.is_complete()
   }
 
-  var bare = Order.plan(catalog, machine, request)
+  // Rule 12 in NOTES.md.
+  claim if succeeds {
+    every number in result.lines() { not back_orders.has(number) }
+  }
+
+  var bare = Order.plan(catalog, machine, request, back_orders)
   bare.shelf = Shelf.survey(catalog, machine, stock)
   uncountable = bare.kits.uncountable(bare.routes)
   offered = bare.shelf.lots().filter((_, lot) => {
@@ -188,12 +208,11 @@ pub fn Order.shortfall(self, number: Number) -> Count { @ledger.get(number)?.sho
 
 // How many of a number to buy.
 pub fn Order.quantity(self, number: Number) -> Count {
-  // Nothing obsolete is ever ordered.
-  claim if result > 0 { is_current(number, @routes.catalog, @routes.machine) }
+  // Nothing that's obsolete or on back order is ever ordered.
+  claim if result > 0 { @routes.can_order(number) }
 
   // A loose part is bought for exactly what the kits and the shelf lack, and the job gets those.
-  claim if is_current(number, @routes.catalog, @routes.machine)
-      and not @routes.catalog.is_kit(number) {
+  claim if @routes.can_order(number) and not @routes.catalog.is_kit(number) {
     if @ledger.get(number) is some(entry) {
       result == max(entry.need.quantity - entry.in_kits - @picks.count_taken(number), 0)
         and is_credited(entry, brought_by_kits(number, @kits, @picks))
@@ -203,7 +222,7 @@ pub fn Order.quantity(self, number: Number) -> Count {
   }
 
   // If the job replaces no old kit, nothing is tied up, and so all that the kits bring counts.
-  claim if is_current(number, @routes.catalog, @routes.machine)
+  claim if @routes.can_order(number)
       and not @routes.catalog.is_kit(number)
       and not replaces_an_old_kit(@ledger, @routes)
       and @ledger.get(number) is some(entry) {
@@ -215,8 +234,8 @@ pub fn Order.quantity(self, number: Number) -> Count {
 
   claim if @picks.ordered.get(number) is some(count) { result == count }
 
-  // Whatever is sold, loose or as a kit, is ordered for all of its shortfall.
-  claim if is_current(number, @routes.catalog, @routes.machine) { result >= @shortfall(number) }
+  // Whatever can be ordered, loose or as a kit, is ordered for all of its shortfall.
+  claim if @routes.can_order(number) { result >= @shortfall(number) }
 
   if @routes.by_number.get(number) is not some(:sold) { return 0 }
   if @routes.catalog.is_kit(number) {
@@ -243,7 +262,7 @@ pub fn Order.unresolved(self) -> List<Number> {
   // A shortfall that's neither passed on to a replacement nor orderable is always reported.
   claim every number, entry in @ledger {
     if entry.shortfall() > 0 and @routes.by_number[number] is not :replaced(_, _) {
-      result.has(number) != is_current(number, @routes.catalog, @routes.machine)
+      result.has(number) != @routes.can_order(number)
     }
   }
 

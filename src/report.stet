@@ -177,6 +177,7 @@ fn obstacle(order: Order, number: Number) -> List<Text> {
   :blocked(cause) = order.routes.by_number[number] else return []
   match cause {
     :dead_end => dead_end(order.routes.catalog, number)
+    :back_order => ["on back order: the supplier has no {number} today"]
     :loops(_) =>
       ["loop: these replacements go round in a circle"] + order.routes.loop_from(number).map(quote)
     :conflict(rivals) =>

@@ -11,13 +11,18 @@ pub type Route = sold | replaced(Notice, overruled: List<Notice>) | blocked(Obst
 
 pub type Obstacle =
   | dead_end
+  | back_order  // It's current, but the supplier has none today.
   | conflict(List<Notice>)
   | loops(Notice)  // Following this notice would lead back to the same number.
+
+// The numbers that the supplier is out of today.
+pub type BackOrders = Set<Number>
 
 // Has a route for every number that a job can reach, by notices or through the contents of kits.
 pub type Routes {
   pub readonly catalog: read Catalog,
   pub readonly machine: Machine,
+  pub readonly back_orders: BackOrders,
   pub readonly by_number: Map<Number, Route>,
   pub readonly oldest_first: List<Number>,  // Each number comes before those that replace it.
   pub readonly on_chains: Set<Number>,  // those that the job reaches by notices alone
@@ -25,6 +30,7 @@ pub type Routes {
   renumbered: Map<Number, Number> = Map(),  // each of a kit's old numbers, with its newest
 }
   claim every number, route in @by_number { is_sound(route, number, @catalog, @machine) }
+  claim every number, route in @by_number { heeds_back_orders(route, number, @back_orders) }
   claim every number, route in @by_number { is_justified(route, number, @catalog, @machine) }
   claim is_oldest_first(@oldest_first, @by_number)
   claim every number, _ in @old_kits { not @catalog.parts.has(number) }
@@ -32,6 +38,10 @@ pub type Routes {
 // A number is current if it's sold, and no notice replaces it on this machine.
 pub spec fn is_current(number: Number, catalog: Catalog, machine: Machine) -> Bool {
   catalog.sells(number) and every notice in catalog.notices_for(number) { not notice.fits(machine) }
+}
+
+pub spec fn Routes.can_order(self, number: Number) -> Bool {
+  is_current(number, @catalog, @machine) and not @back_orders.has(number)
 }
 
 spec fn is_sound(route: Route, number: Number, catalog: Catalog, machine: Machine) -> Bool {
@@ -42,15 +52,19 @@ spec fn is_sound(route: Route, number: Number, catalog: Catalog, machine: Machin
         not (other.fits(machine) and other.outranks(notice))
       }
   } else {
-    (route is :sold) == is_current(number, catalog, machine)
+    (route is :sold | :blocked(:back_order)) == is_current(number, catalog, machine)
   }
+}
+
+spec fn heeds_back_orders(route: Route, number: Number, back_orders: BackOrders) -> Bool {
+  if back_orders.has(number) { route is not :sold } else { route is not :blocked(:back_order) }
 }
 
 // Nothing that's followed is a guess, and each obstacle is real.
 spec fn is_justified(route: Route, number: Number, catalog: Catalog, machine: Machine) -> Bool {
   filed = catalog.notices_for(number)
   match route {
-    :sold => is_current(number, catalog, machine)
+    :sold | :blocked(:back_order) => is_current(number, catalog, machine)
     :replaced(notice, _) => is_undisputed(notice, filed, machine)
     :blocked(:dead_end) => not catalog.sells(number)
       and every notice in filed { not notice.fits(machine) }
@@ -95,22 +109,36 @@ pub fn Route.replacements(self) -> [Item] {
   if self is :replaced(notice, _) { notice.replacements } else { [] }
 }
 
-fn first_step(number: Number, catalog: Catalog, machine: Machine) -> Route {
+fn first_step(
+  number: Number,
+  catalog: Catalog,
+  machine: Machine,
+  back_orders: BackOrders,
+) -> Route {
   claim is_sound(result, number, catalog, machine)
   claim is_justified(result, number, catalog, machine)
+  claim heeds_back_orders(result, number, back_orders)
 
   match notices.choose(catalog.notices_for(number), machine) {
     :follow(notice, overruled) => :replaced(notice, overruled)
     :conflict(rivals) => :blocked(:conflict(rivals))
-    :none_fits => if catalog.sells(number) { :sold } else { :blocked(:dead_end) }
+    :none_fits if not catalog.sells(number) => :blocked(:dead_end)
+    :none_fits => if back_orders.has(number) { :blocked(:back_order) } else { :sold }
   }
 }
 
-pub fn Routes.find(catalog: Catalog, machine: Machine, starts: [Number]) -> Routes {
+pub fn Routes.find(
+  catalog: Catalog,
+  machine: Machine,
+  starts: [Number],
+  back_orders: BackOrders = Set(),
+) -> Routes {
+  from catalog
   claim identical(result.catalog, catalog) and result.machine == machine
+  claim identical(result.back_orders, back_orders)
   claim every start in starts { result.by_number.has(start) }
 
-  var routes = follow(catalog, machine, starts, Map())
+  var routes = follow(catalog, machine, starts, back_orders, Map())
 
   // A kit that lists an old kit holds its parts too, and so one find can lead to another.
   loop {
@@ -120,7 +148,10 @@ pub fn Routes.find(catalog: Catalog, machine: Machine, starts: [Number]) -> Rout
   }
 
   // Ties go by the order in which numbers are met, which has to be as if the old kits had lines.
-  if not routes.old_kits.is_empty() { routes = follow(catalog, machine, starts, routes.old_kits) }
+  if not routes.old_kits.is_empty() {
+    routes = follow(catalog, machine, starts, back_orders, routes.old_kits)
+  }
+
   routes.renumbered = renumberings.find(routes)
   routes
 }
@@ -130,16 +161,19 @@ fn follow(
   catalog: Catalog,
   machine: Machine,
   starts: [Number],
+  back_orders: BackOrders,
   take known: Map<Number, Number>,
 ) -> Routes {
   proved require every number, _ in known { not catalog.parts.has(number) }
+  from catalog
   claim identical(result.catalog, catalog) and result.machine == machine
+  claim identical(result.back_orders, back_orders)
   claim every start in starts { result.by_number.has(start) }
 
   var opened = Set<Number>()  // A kit's list is read once, however many numbers it has had.
   numbers = graph
     .reachable(starts, number => {
-      route = first_step(number, catalog, machine)
+      route = first_step(number, catalog, machine, back_orders)
       listed = known.get(number) else number
       contents = if opened.add(listed) { catalog.contents(listed) } else { [] }
       (route.replacements() + contents).map(item => item.number)
@@ -148,7 +182,7 @@ fn follow(
 
   var by_number = Map<Number, Route>(), replaces = List<(Number, Number)>()
   for number in numbers {
-    route = first_step(number, catalog, machine)
+    route = first_step(number, catalog, machine, back_orders)
     for item in route.replacements() { replaces.push((item.number, number)) }
     by_number[number] = route
   }
@@ -167,7 +201,7 @@ fn follow(
   if not check_oldest_first(oldest_first, by_number) { panic("the chains weren't sorted") }
   on_chains =
     graph.reachable(starts, number => by_number[number].replacements().map(item => item.number))
-  Routes { catalog, machine, by_number, oldest_first, on_chains, old_kits: known }
+  Routes { catalog, machine, back_orders, by_number, oldest_first, on_chains, old_kits: known }
 }
 
 // The number whose line in the catalog says what this one holds.

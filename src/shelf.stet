@@ -47,7 +47,7 @@ fn find_usable(routes: Routes) -> Set<Number> {
     invariant every done in usable { may_be_fitted(done, usable, routes) }
 
     is_usable = match routes.by_number[number] {
-      :sold | :blocked(:dead_end) => true
+      :sold | :blocked(:dead_end | :back_order) => true
       :blocked(:loops(_) | :conflict(_)) => false
       :replaced(notice, _) => notice.replacements.all(item => usable.has(item.number))
         and notices.allow_using_up(routes.catalog.notices_for(number), routes.machine)
