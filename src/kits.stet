@@ -98,7 +98,7 @@ pub fn Kits.unpack(routes: Routes) -> Kits {
 pub fn Kits.with_stock(self, numbers: [Number], routes: Routes) -> Kits {
   var kits = copy self
   for kit in numbers {
-    if not routes.is_kit(kit) or routes.by_number[kit] is :sold { continue }
+    if not routes.is_kit(kit) or routes.by_number[kit].is_current() { continue }
     kits.stocked.add(kit)
     kits.stocked.extend(@contents[kit].extras.keys())
     kits.contents[kit].called_for = led_to(kit, @contents[kit].extras, routes)
@@ -304,10 +304,10 @@ fn Kits.splits_with_packed_heirs(self, oldest_first: [Number], routes: Routes) -
   leading_to_one.filter(kit => routes.sole_successor(kit) is none)
 }
 
-// Whether it's an extra in a kit that could be on the order.
+// Whether it's an extra in a kit that could be on the order, if the supplier had it.
 fn Kits.may_come_packed(self, number: Number, routes: Routes) -> Bool {
   @holding(number).any(holder => {
-    routes.on_chains.has(holder.kit) and routes.by_number[holder.kit] is :sold
+    routes.on_chains.has(holder.kit) and routes.by_number[holder.kit].is_current()
   })
 }
 

@@ -109,8 +109,8 @@ spec fn has_due(
 }
 
 // A shortfall is multiplied by the notice's quantity, unless it shares a kit. Then it's first
-// divided among the kits. Of a kit that isn't sold, this only says that some are called for. A kit
-// that only gets a new number keeps its needs as they were, separate or shared.
+// divided among the kits. Of a kit that isn't current, this only says that some are called for. A
+// kit that only gets a new number keeps its needs as they were, separate or shared.
 spec fn is_due(
   need: Need,
   replacement: Item,
@@ -128,7 +128,10 @@ spec fn is_due(
   if need.separate > 0 { return need.quantity == in_full and need.separate == in_full }
   kit = routes.newest(replacement.number)
   if not routes.is_kit(kit) { return false }
-  if routes.by_number.get(kit) is not some(:sold) { return need.quantity >= replacement.quantity }
+  if not (routes.by_number.get(kit) is some(route) and route.is_current()) {
+    return need.quantity >= replacement.quantity
+  }
+
   need.quantity
     == lacking.quantity.ceil_div(kits.takes_care_of(from, kit))
       * (replacement.quantity + under_other_numbers(replacement, from, routes))

@@ -747,6 +747,21 @@ test "if a job's order is already on the shelf, nothing is bought" (seed: u64) {
   }
 }
 
+test "a back order changes nothing if its number wouldn't have been ordered" (seed: u64) {
+  var rng = random.new(seed)
+  numbers = List.filled_by(8, i => "N{i}")
+  for most_in_stock in [0, 0, 3, 9] {
+    catalog = with_use_up(edit rng, draw_tangle(edit rng, numbers))
+    request = draw(edit rng, numbers, 5, 9)
+    stock = draw_stock(edit rng, numbers, most_in_stock)
+    listed = Set.of(rng.sample(numbers, rng.below(3)))
+    order = Order.plan_with_stock(catalog, washer(), request, stock, listed)
+    unneeded = numbers.filter(number => order.quantity(number) == 0 and rng.chance(0.7))
+    longer = listed.union(Set.of(unneeded))
+    expect render(Order.plan_with_stock(catalog, washer(), request, stock, longer)) == render(order)
+  }
+}
+
 // What's lacking at the ends of the chains, if those kits are ordered.
 fn lacking(catalog_text: Str, request: [Item], counts: KitCounts) -> Map<Number, Count> {
   catalog = Catalog.parse(catalog_text)

@@ -52,7 +52,7 @@ spec fn is_sound(route: Route, number: Number, catalog: Catalog, machine: Machin
         not (other.fits(machine) and other.outranks(notice))
       }
   } else {
-    (route is :sold | :blocked(:back_order)) == is_current(number, catalog, machine)
+    route.is_current() == is_current(number, catalog, machine)
   }
 }
 
@@ -104,6 +104,9 @@ fn check_oldest_first(numbers: [Number], by_number: Map<Number, Route>) -> Bool 
 
   by_number.all((number, _) => later.has(number))
 }
+
+// A kit that's on back order isn't an old kit, and counts as ever on the shelf or in another kit.
+pub fn Route.is_current(self) -> Bool { self is :sold | :blocked(:back_order) }
 
 pub fn Route.replacements(self) -> [Item] {
   if self is :replaced(notice, _) { notice.replacements } else { [] }
@@ -228,10 +231,14 @@ pub fn Routes.is_renumbered(self, number: Number) -> Bool { @renumbered.has(numb
 
 // The number that such a kit has now. Any other number is its own.
 pub fn Routes.newest(self, number: Number) -> Number {
-  // What's sold has no replacement, and so no newer number.
-  claim if @by_number.get(number) is some(:sold) { result == number }
+  // What's current has no replacement, and so no newer number.
+  claim if @by_number.get(number) is some(route) and route.is_current() { result == number }
 
-  if @by_number.get(number) is some(:sold) { number } else { @renumbered.get(number) else number }
+  if @by_number.get(number) is some(route) and route.is_current() {
+    number
+  } else {
+    @renumbered.get(number) else number
+  }
 }
 
 // A list as it would be if each kit's newest number had been written.

@@ -6,10 +6,12 @@ import ./order { Order }
 import ./stock
 
 // Returns what's bought as "A:1", then "take B:2" for the stock, and "?C" for each problem.
-fn filled(catalog_text: Str, shelf: Str, request: Str) -> Text {
+fn filled(catalog_text: Str, shelf: Str, request: Str, out_of: Str = "") -> Text {
   catalog = Catalog.parse(catalog_text)
   asked = request.words().map(word => Item.parse(word) else panic("a bad item"))
-  order = Order.plan_with_stock(catalog, washer(), asked, stock.parse(shelf.replace(" ", "\n")))
+  in_stock = stock.parse(shelf.replace(" ", "\n"))
+  back_orders = Set.of(out_of.words().map(word => "{word}"))
+  order = Order.plan_with_stock(catalog, washer(), asked, in_stock, back_orders)
   bought = order.lines().map(number => "{number}:{order.quantity(number)}")
   taken = order.taken.map((number, lot) => "take {number}:{lot.count}").sorted()
   problems = (order.unresolved() + order.shortages.keys()).map(number => "?{number}")
@@ -207,4 +209,23 @@ test "once that kit is chosen, the old parts still save buying more of it" {
     notice 2 | B -> CASE | use up
     """
   expect filled(catalog, "B:6", "A:7 B:6") == "CASE:2 take B:2"
+}
+
+test "a kit on back order isn't an old kit, and so ties nothing up" {
+  catalog = """
+    part GASKET
+    part PUMP
+    kit BAG | holds GASKET
+    kit SERVICE | holds BAG
+    kit OLD | holds PUMP | discontinued
+    notice 1 | OLD -> PUMP, GASKET
+    """
+  out_of = each("", "BAG")
+  expect filled(catalog, "", "SERVICE BAG OLD", out_of) == "PUMP:1 SERVICE:1"
+  expect filled(catalog, "BAG", "BAG OLD", out_of) == "PUMP:1 take BAG:1"
+}
+
+test "a kit on back order is still taken if it holds a kit that's replaced after a split" {
+  expect filled(split_kit, "PAIR", "A:10 PAIR", out_of: each("", "PAIR"))
+    == "BIG:1 GASKET:3 take PAIR:1"
 }

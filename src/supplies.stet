@@ -15,7 +15,7 @@ pub spec fn Kits.takes_care_of(self, part: Number, kit: Number) -> Int {
 // empty if `kit` isn't a kit, or only goes along with the real replacement, like a mounting kit.
 pub fn Kits.supplies(self, part: Number, kit: Number, routes: Routes) -> List<Supply> {
   claim if result.size > 0 { routes.is_kit(kit) }
-  claim if result.size > 0 and routes.by_number.get(kit) is some(:sold) {
+  claim if result.size > 0 and routes.by_number.get(kit) is some(route) and route.is_current() {
     result.size == 1 and result[0].parts == @takes_care_of(part, kit) and result[0].named_kits == 1
   }
 
@@ -80,7 +80,7 @@ pub fn Kits.uncountable(self, routes: Routes) -> Set<Number> {
   branches = splits.flat_map(kit => @heirs_of(kit).map(heir => heir.number))
   midway = @with_heirs(branches).keys().filter(kit => not @heirs_of(kit).is_empty())
   outer = midway.flat_map(kit => @holding(kit).map(holder => holder.kit))
-  Set.of(midway + outer.filter(kit => routes.by_number[kit] is not :sold))
+  Set.of(midway + outer.filter(kit => not routes.by_number[kit].is_current()))
 }
 
 fn Kits.with_heirs(self, kits: [Number]) -> Set<Number> {

@@ -31,7 +31,7 @@ pub fn Boxes.tied_up(self, number: Number, holders: [Holder]) -> Count {
   var tied = Map<Number, Count>()
   for holder in reverse holders {
     kit = holder.kit
-    if @routes.by_number[kit] is :sold { continue }
+    if @routes.by_number[kit].is_current() { continue }
     at_hand = plus(@packed(kit), @picks.count_taken(kit), kit)
     if at_hand == 0 { continue }
 
