@@ -99,5 +99,6 @@
   job's notices lead to may be kept because it holds that number, or makes it unnecessary.
 - A kit on back order brings nothing, unless it's on the shelf or inside another kit. It's still a
   sold kit and not an old one, in the rules for stock, for split kits and for kits used whole.
-- Listing a number that wouldn't have been under "To order" changes nothing.
+- A listed number counts only once the order would buy it, or where rule 11 needs it to. The job is
+  then worked out again. If two rival kits are both on back order, both are shown.
 - An empty `--back-order` list is one empty entry, and so is refused.

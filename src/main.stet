@@ -69,7 +69,7 @@ fn run(options: Options) -> Exit {
   in_stock = if options.stock is some(file) { read_file(file, stock.parse) } else { Map() }
 
   machine = Machine { model, serial }
-  order = Order.plan_with_stock(catalog, machine, request, in_stock, back_orders) catch e {
+  order = Order.plan_today(catalog, machine, request, in_stock, back_orders) catch e {
     fail Failure { message: "the quantity of {e.number} is too large to count" }
   }
 

@@ -13,6 +13,8 @@ import ./shelf { Shelf }
 import ./shortages { Shortage }
 import ./stock { Stock }
 
+part back_orders
+
 pub type Order {
   pub readonly request: List<Item>,
   pub readonly routes: Routes,
@@ -43,6 +45,12 @@ spec fn Order.is_for(
     and identical(@routes.back_orders, back_orders)
 }
 
+spec fn Order.has_shelf(self, catalog: Catalog, machine: Machine, stock: Stock) -> Bool {
+  identical(@shelf.stock, stock)
+    and identical(@shelf.routes.catalog, catalog)
+    and @shelf.routes.machine == machine
+}
+
 spec fn Order.has_no_spare_kit(self) -> Bool {
   every kit, _ in @picks.ordered {
     Job { request: @request, routes: @routes, kits: @kits }.has_no_spare(kit, @picks, @ledger)
@@ -61,6 +69,7 @@ pub fn Order.plan(
   request: [Item],
   back_orders: BackOrders = Set(),
 ) -> Order {
+  from catalog, machine
   claim if succeeds {
     result.is_for(catalog, machine, request, back_orders) and result.has_no_spare_kit()
   }
@@ -86,26 +95,18 @@ pub fn Order.plan_with_stock(
   stock: Stock,
   back_orders: BackOrders = Set(),
 ) -> Order {
+  from catalog, machine
   claim if succeeds {
     result.is_for(catalog, machine, request, back_orders) and result.has_no_spare_kit()
   }
 
-  claim if succeeds {
-    identical(result.shelf.stock, stock)
-      and identical(result.shelf.routes.catalog, catalog)
-      and result.shelf.routes.machine == machine
-  }
+  claim if succeeds { result.has_shelf(catalog, machine, stock) }
 
   // Rule 11 in NOTES.md.
   claim if succeeds
       and Order.plan(catalog, machine, request, back_orders) returns plain
       and plain.is_complete() {
     result.is_complete()
-  }
-
-  // Rule 12 in NOTES.md.
-  claim if succeeds {
-    every number in result.lines() { not back_orders.has(number) }
   }
 
   var bare = Order.plan(catalog, machine, request, back_orders)

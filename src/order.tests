@@ -754,11 +754,15 @@ test "a back order changes nothing if its number wouldn't have been ordered" (se
     catalog = with_use_up(edit rng, draw_tangle(edit rng, numbers))
     request = draw(edit rng, numbers, 5, 9)
     stock = draw_stock(edit rng, numbers, most_in_stock)
-    listed = Set.of(rng.sample(numbers, rng.below(3)))
-    order = Order.plan_with_stock(catalog, washer(), request, stock, listed)
-    unneeded = numbers.filter(number => order.quantity(number) == 0 and rng.chance(0.7))
-    longer = listed.union(Set.of(unneeded))
-    expect render(Order.plan_with_stock(catalog, washer(), request, stock, longer)) == render(order)
+    listed = rng.sample(numbers, rng.below(3))
+    var unneeded = numbers.filter(_ => rng.chance(0.7))
+    for subset in [listed[..0], listed.first_items(1), listed.last_items(1), listed[..]] {
+      order = Order.plan_today(catalog, washer(), request, stock, Set.of(subset))
+      unneeded.retain(number => order.quantity(number) == 0)
+    }
+
+    expect render(Order.plan_today(catalog, washer(), request, stock, Set.of(listed + unneeded)))
+      == render(Order.plan_today(catalog, washer(), request, stock, Set.of(listed)))
   }
 }
 

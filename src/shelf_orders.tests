@@ -11,7 +11,7 @@ fn filled(catalog_text: Str, shelf: Str, request: Str, out_of: Str = "") -> Text
   asked = request.words().map(word => Item.parse(word) else panic("a bad item"))
   in_stock = stock.parse(shelf.replace(" ", "\n"))
   back_orders = Set.of(out_of.words().map(word => "{word}"))
-  order = Order.plan_with_stock(catalog, washer(), asked, in_stock, back_orders)
+  order = Order.plan_today(catalog, washer(), asked, in_stock, back_orders)
   bought = order.lines().map(number => "{number}:{order.quantity(number)}")
   taken = order.taken.map((number, lot) => "take {number}:{lot.count}").sorted()
   problems = (order.unresolved() + order.shortages.keys()).map(number => "?{number}")
@@ -228,4 +228,49 @@ test "a kit on back order isn't an old kit, and so ties nothing up" {
 test "a kit on back order is still taken if it holds a kit that's replaced after a split" {
   expect filled(split_kit, "PAIR", "A:10 PAIR", out_of: each("", "PAIR"))
     == "BIG:1 GASKET:3 take PAIR:1"
+}
+
+test "a back order for a kit that isn't needed doesn't tip the choice among its rivals" {
+  catalog = """
+    kit K1 | holds B:2
+    kit K2 | holds C, B:3, A
+    kit K3 | holds A:2
+    kit K4 | holds A:2, K3
+    notice 1 | A -> K1
+    notice 2 | B -> K4
+    notice 3 | C -> K2
+    """
+  expect filled(catalog, "", "A:2 B C:2 K3:2", out_of: each("", "K1")) == "K2:2 K3:1 K4:1"
+}
+
+test "if a kit is on back order, its rival is ordered, unless that's on back order too" {
+  expect filled(twin_kits, "", "A B G", out_of: each("", "K1", "K1 G")) == "K2:1"
+  expect filled(twin_kits, "", "A B G", out_of: "K2") == "G:1 K1:1"
+  expect filled(twin_kits, "", "A B G", out_of: "K2 G") == "K1:1 ?G"
+  expect filled(twin_kits, "", "A B G", out_of: "K1 K2") == "G:1 ?K1 ?K2"
+  expect filled(twin_kits, "WAS-K2", "A B G", out_of: "K1 K2 WAS-K2 G") == "take WAS-K2:1"
+}
+
+test "a kit that notices lead to is kept for a part on back order, and no other kit is" {
+  expect filled(pump_kit, "PUMP", "PUMP G", out_of: "G") == "K:1"
+  expect filled(pump_kit, "PUMP K", "PUMP G", out_of: each("G", "G K")) == "take K:1"
+  expect filled(pump_kit, "PUMP G", "PUMP G", out_of: "G") == "take G:1 take PUMP:1"
+  expect filled(pump_kit, "K", "G", out_of: "G") == "?G"
+}
+
+test "stock of a part on back order stays on the shelf if the boxes would then be short" {
+  catalog = """
+    part G
+    part BELT
+    kit OLD | holds A:4 | discontinued
+    kit SINGLE | holds A, G
+    kit BOX | holds B:4
+    notice 1 | A -> OLD
+    notice 2 | OLD -> MIDDLE
+    notice 3 | MIDDLE -> SINGLE
+    notice 4 | B -> SINGLE
+    """
+  job = "A:4 B:4 G:4 BOX BELT"
+  expect filled(catalog, "", job, out_of: "G") == "BELT:1 BOX:1 SINGLE:4"
+  expect filled(catalog, "G:3 BELT", job, out_of: "G") == "BOX:1 SINGLE:4 take BELT:1"
 }
