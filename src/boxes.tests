@@ -5,6 +5,8 @@ import ./helpers { draw_stock, renumber, washer }
 import ./items { Item, Quantity }
 import ./makers { Maker, draw_maker }
 import ./order { Order }
+import ./printouts { Printout }
+import ./report
 import ./stock { Stock }
 
 fn check_order(maker: Maker, request: [Item], order: Order) {
@@ -120,5 +122,57 @@ test "what's taken and what's bought cover the job, with nothing to spare" (seed
       order = Order.plan_with_stock(catalog, washer(), request, in_stock)
       check_with_stock(maker, request, in_stock, order)
     }
+  }
+}
+
+fn check_with_back_orders(maker: Maker, request: [Item], in_stock: Stock, order: Order) {
+  bought = order.lines().map(number => Item { number, quantity: order.quantity(number) })
+  reported = order.unresolved().map(number => Item { number, quantity: order.shortfall(number) })
+  pile = bought + order.taken.map((number, lot) => Item { number, quantity: lot.count })
+
+  // Rule 12.
+  expect not bought.any(item => maker.back_orders.has(item.number))
+
+  // Rule 5. What's reported would fill the job, and is something that nobody could order today.
+  expect maker.lacking(request, pile + reported).is_empty()
+  expect reported.all(item => maker.back_orders.has(item.number) or maker.faults.has(item.number))
+
+  // Rules 7 and 10. Nothing comes in a kit that isn't there.
+  missing = maker.lacking(request, pile)
+  expect missing.is_empty() or not order.is_complete()
+  expect missing.all((number, count) => {
+    maker.kit_for.has(number)
+      or reported.any(item => item.number == number and item.quantity >= count)
+  })
+
+  if not maker.tied_pieces(request, in_stock.keys()).is_empty() { return }
+  expect order.is_complete() == missing.is_empty()
+
+  // Rules 3 and 4.
+  for at, item in bought {
+    expect item.number == "GLUE" or maker.lacking(request, with_one_fewer(pile, at)) != missing
+  }
+
+  // The reader of printouts doesn't know the shelf's sections.
+  if not in_stock.is_empty() { return }
+  printout = Printout.read(report.render(order))
+  expect printout.items(:to_order) == bought and printout.items(:unresolved) == reported
+  printout.check_chains(maker, request, Map())
+}
+
+test "with back orders, what the boxes lack is reported, and nothing spare is bought" (seed: u64) {
+  var rng = random.new(seed), maker = draw_maker(edit rng)
+  maker.allow_old_stock(edit rng)
+  catalog = Catalog.parse(maker.lines.join("\n"))
+  for _ in 0..3 {
+    listed = maker.run_out(edit rng)
+    request = maker.draw_job(edit rng)
+    bare = Order.plan_today(catalog, washer(), request, Map(), listed)
+    check_with_back_orders(maker, request, Map(), bare)
+
+    in_stock = draw_stock(edit rng, maker.numbers(), 1 + rng.below(6))
+    order = Order.plan_today(catalog, washer(), request, in_stock, listed)
+    check_with_back_orders(maker, request, in_stock, order)
+    expect order.is_complete() or not bare.is_complete()
   }
 }

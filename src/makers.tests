@@ -19,7 +19,8 @@ pub data Maker {
   standard_kits: Set<Text> = Set(),  // still sold, and replaced only on some machines
   notices: Map<Text, Followed> = Map(),
   faults: Map<Text, Fault> = Map(),
-  use_up: Set<Text> = Set(),  // the numbers whose notices say so
+  use_up: Set<Text> = Set(),       // the numbers whose notices say so
+  back_orders: Set<Text> = Set(),  // of the numbers that could otherwise be ordered
 }
 
 // Adds a notice that the washer follows, beside one that doesn't fit it or is overruled.
@@ -199,6 +200,14 @@ pub fn Maker.allow_old_stock(edit self, edit rng: random.Rng) {
       if line.starts_with("notice {notice.id} |") { line.add(" | use up") }
     }
   }
+}
+
+// Returns the supplier's list, which may name any number but glue, since the model doesn't count
+// it.
+pub fn Maker.run_out(edit self, edit rng: random.Rng) -> Set<Text> {
+  listed = Set.of(@numbers().filter(number => number != "GLUE" and rng.chance(0.4)))
+  @back_orders = listed.filter(number => not @notices.has(number) and not @faults.has(number))
+  listed
 }
 
 pub fn Maker.is_usable(self, number: Text) -> Bool {

@@ -98,7 +98,7 @@ fn swaps(number: Text, fitting: Map<Text, List<Text>>) -> List<Text> {
   [number] + swaps(next, fitting)
 }
 
-test "without kits, what's taken is what going to the shelf for each piece gives" (seed: u64) {
+fn check_each_piece(seed: u64, back_orders: Int) {
   var rng = random.new(seed), lines = List<Text>()
   var sold = Set<Text>(), use_up = Set<Text>(), fitting = Map<Text, List<Text>>()
   names = rng.sample(List.filled_by(9, i => "P{i}"), 9)
@@ -119,6 +119,7 @@ test "without kits, what's taken is what going to the shelf for each piece gives
   stock = draw_stock(edit rng, names, 3)
   usable = names.filter(name => is_usable(name, fitting, use_up)).sorted()
   asked = draw(edit rng, names, 8)
+  listed = Set.of(rng.sample(names, back_orders))
   var expected = Outcome {}, taken = List<Text>(), refused = Set<Text>(), waiting = copy asked
   while waiting.pop() is some(piece) {
     if (stock.get(piece) else 0) > 0 and not usable.has(piece) { refused.add(piece) }
@@ -130,7 +131,7 @@ test "without kits, what's taken is what going to the shelf for each piece gives
       taken.push(oldest)
     } else if fitting.has(piece) and not is_in_loop(piece, fitting) {
       waiting.extend(fitting[piece])
-    } else if sold.has(piece) and not fitting.has(piece) {
+    } else if sold.has(piece) and not fitting.has(piece) and not listed.has(piece) {
       expected.bought.push(piece)
     } else {
       expected.missing.push(piece)
@@ -138,12 +139,20 @@ test "without kits, what's taken is what going to the shelf for each piece gives
   }
 
   catalog = Catalog.parse(lines.join("\n"))
-  order = Order.plan_with_stock(catalog, washer(), asked.map(number => Item { number }), stock)
+  order = Order.plan_today(catalog, washer(), asked.map(number => Item { number }), stock, listed)
   expect outcome_of(order)
     == Outcome { bought: expected.bought.sorted(), missing: expected.missing.sorted() }
   expect order.taken.map((number, lot) => (number, Int(lot.count))).sorted()
     == Set.of(taken).map(number => (number, count_of(number, taken))).sorted()
   expect order.unusable() == refused.keys().sorted()
+}
+
+test "without kits, what's taken is what going to the shelf for each piece gives" (seed: u64) {
+  check_each_piece(seed, back_orders: 0)
+}
+
+test "without kits, a piece on back order is missing just if it would be bought" (seed: u64) {
+  check_each_piece(seed, back_orders: 5)
 }
 
 // Opens every box, and the boxes inside those.

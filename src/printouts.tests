@@ -207,6 +207,7 @@ fn check_end(block: Block, needed: Int, maker: Maker, kits: [Item], credits: Cou
 
 // The lines are sorted, since a conflict's notices come in the catalog's order.
 fn explanation(number: Text, maker: Maker) -> List<Text> {
+  if maker.back_orders.has(number) { return ["on back order: the supplier has no {number} today"] }
   match maker.faults[number] {
     :dead_end => ["dead end: {number} isn't sold, and no notice for this machine replaces it"]
     :loops => [

@@ -22,6 +22,11 @@ order --stock shelf P100000:100001
 expect_lines 1 '^  1 x P100000$'
 expect_lines 100000 'used up in place of P100000$'
 
+order --stock shelf --back-order "$(seq -s , -f 'P%.0f' 85001 100000)" P100000:100001 && exit 1
+expect_lines 0 '^To order'
+expect_lines 1 'on back order: the supplier has no P100000 today$'
+expect_lines 100000 'used up in place of P100000$'
+
 echo 'notice N | P100000 -> P0' >> parts
 order P0 && exit 1
 expect_lines 1 'loop:'
@@ -48,6 +53,15 @@ awk 'BEGIN {
 }' > parts
 order $(awk 'BEGIN { for (i = 0; i < 1000; i++) print "P" i }')
 expect_lines 500 '^  1 x K'
+
+# Those 500 are on back order, and the other kits have every part but the first.
+order --back-order "$(seq -s , -f 'K%.0f' 0 2 998)" $(seq -f 'P%.0f' 0 999) && exit 1
+expect_lines 500 '^  1 x K[0-9]*[13579]$'
+expect_lines 1 'on back order'
+
+order --back-order "$(seq -s , -f 'K%.0f' 0 999)" $(seq -f 'P%.0f' 0 999) && exit 1
+expect_lines 0 '^To order'
+expect_lines 1000 'on back order'
 
 awk 'BEGIN { for (i = 0; i < 1000; i++) print (i < 500 ? "P" : "K") i }' > shelf
 order --stock shelf $(awk 'BEGIN { for (i = 0; i < 1000; i++) print "P" i }')
