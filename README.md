@@ -129,6 +129,22 @@ isn't usable, is listed last, under "On the shelf, but not to be used".
 - Taking it would leave the order less complete. That can happen where the order goes by an old
   kit's list, as within the limit on split kits above, or past an old kit with no line.
 
+## Back orders
+
+`--back-order G-20,C-5` says what the supplier is out of today. Give it once. Case, repeats and
+spaces around a number don't matter. An entry that's empty, or isn't just a number, is refused.
+
+A listed number is never under "To order". What the job lacks of it goes under "Cannot be ordered",
+with `on back order: the supplier has no G-20 today`, and the order is INCOMPLETE.
+
+- Notices are followed as ever, and stock is as usable. If the shelf and the job's kits have enough,
+  the order is complete, and doesn't mention the back order.
+- **A kit on back order brings no parts.** So if the job needs a part that would have come in it,
+  and that's sold loose, it's ordered loose. A part that the kit replaces waits for the kit.
+- A kit that the job's notices lead to may be kept because it holds something that's on back order.
+- An entry changes nothing if the job doesn't need it, or it's replaced on this machine, isn't sold
+  or isn't in the catalog.
+
 NOTES.md has the finer rules.
 
 ## What's proved, and what's tested
@@ -141,7 +157,9 @@ NOTES.md has the finer rules.
 - Top notices that disagree are always a conflict, and a conflict has just the top notices, two of
   which disagree. A number in a loop does lead back to itself on this machine. A dead end isn't
   sold, and has no notice that fits. Which notices are shown for a loop is only tested.
-- Everything on the order is sold, and has no notice that fits the machine.
+- Everything on the order is sold, has no notice that fits the machine, and isn't on back order. A
+  number that's said to be on back order is on the list, is sold, and has no notice that fits.
+  Reading the list is only tested.
 - Nothing goes missing. All that's asked for is needed. Whatever the kits and the shelf lack of a
   needed number is ordered in full, even if it's a kit, or is listed as unresolved, or is passed on
   to each of its replacements. The order is complete just when nothing is short at the end of a
@@ -191,10 +209,12 @@ and the order is INCOMPLETE if they're short. That count is only tested.
 - The printed quantities, chains and problems agree with the catalog and the order, and so do the
   INCOMPLETE heading and the exit code. For a piece that may be tied up in an old kit, the model
   gives only bounds, and the printout has to match the order. Chains with stock have only examples.
+- With back orders, what the boxes lack is reported, and nothing spare is bought. An entry that the
+  job doesn't need changes nothing that's printed.
 - Finding the earlier numbers of kits.
 - If leaving the letter off a serial changes the order, there's a warning. So there is if a model
   that no notice names changes it. Neither covers stock that stays on the shelf.
 
 Reading the catalog is only tested too, and so is that the program finishes without a crash. The
 largest tests run a chain of 100,000 notices, a job of 1,000 parts and a kit that's split 1,000
-times, and a shelf of 100,000 numbers.
+times, a shelf of 100,000 numbers, and a list of 15,000 back orders.
