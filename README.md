@@ -149,46 +149,64 @@ NOTES.md has the finer rules.
 
 ## What's proved, and what's tested
 
-**Proved** of the order that's worked out, for every catalog and job. Each says where it stops.
+**Proved,** for every catalog and job, of the order that's worked out. All of it relies on these
+steps, which are only tested:
 
-- Each notice that's followed is filed under that part, and fits the machine. No notice that fits
-  ranks above it by the rule above, and all the top notices agree with it. Splitting a serial into
-  the letters and numbers that are compared is only tested.
-- Top notices that disagree are always a conflict, and a conflict has just the top notices, two of
-  which disagree. A number in a loop does lead back to itself on this machine. A dead end isn't
-  sold, and has no notice that fits. Which notices are shown for a loop is only tested.
-- Everything on the order is sold, has no notice that fits the machine, and isn't on back order. A
-  number that's said to be on back order is on the list, is sold, and has no notice that fits.
-  Reading the list is only tested.
-- Nothing goes missing. All that's asked for is needed. Whatever the kits and the shelf lack of a
-  needed number is ordered in full, even if it's a kit, or is listed as unresolved, or is passed on
-  to each of its replacements. The order is complete just when nothing is short at the end of a
-  chain, and no shortage was found in the boxes. Finding those is only tested.
-- A shortfall is passed on to a loose part times the notice's quantity, and every need comes from
-  the job or from such a shortfall. It's only tested that none is passed on twice, which needs share
-  a kit, and how many of a part a kit takes care of.
-- An old number of a kit passes its needs on as they were, so those that added up still do, and
-  those that shared it still share it. Finding which numbers are one kit is only tested.
-- If a job replaces no old kit, a loose part is bought for exactly what the job needs beyond what
-  its kits bring and what it takes from the shelf. In other jobs more may be bought, up to as many
-  as go to replace old kits. Working out what each kit brings, how many go to replace old kits, and
-  what's tied up in those used whole is only tested.
-- With one fewer of any ordered kit, and at least as many of the others and as much from the shelf,
-  the job ran short of a kit, or shorter of a part that can't be ordered. So no ordered kit is
-  spare, provided that having more never leaves a job shorter, which is only tested. Within the
-  limit on split kits, that's by the old kit's list.
-- No more of a number is taken than the shelf has, and all that's taken is usable by the rule above.
-  Which later number it stands in for, and that the pieces taken add up to what the order counts on,
-  are only tested.
+- reading the catalog, the stock and the arguments, which includes splitting a serial into the
+  letters and numbers that are compared
+- working out what each kit brings, how many of a part it takes care of, and which needs share it
+- finding which numbers are one kit, and which numbers with no line are kits
+- printing the order
+
+Notices:
+
+- A notice that's followed is for that part, and fits the machine. No notice that fits ranks above
+  it, and all the top notices agree with it.
+- Top notices that disagree are always a conflict. A conflict has just the top notices, and two of
+  them disagree.
+- A number that's said to be in a loop does lead back to itself on this machine. Which notices are
+  shown for the loop is only tested.
+- A dead end isn't sold, and has no notice that fits.
+
+What's ordered:
+
+- Everything on the order is sold, has no notice that fits the machine, and isn't on back order.
+- A number that's said to be on back order is on the list, is sold, and has no notice that fits.
+- Nothing goes missing. Each number that's asked for is needed in full. Whatever the kits and the
+  shelf lack of a needed number is ordered, or is listed under "Cannot be ordered", or is passed on
+  to each of its replacements.
+- What's lacking of an old part is passed on to a loose part times the notice's quantity. Nothing is
+  needed unless it's asked for or passed on. That nothing is passed on twice is only tested.
+- Giving a kit a new number doesn't change which needs for it add up, and which share it.
 - A number with a `part` or `kit` line is never taken for another kit's earlier number.
+- A loose part that can be ordered is bought for exactly what the job needs, less what its kits
+  bring and what's taken from the shelf. If the job replaces an old kit, more may be bought, up to
+  as many as go to replace old kits. How many those are, and which pieces are tied up in old kits
+  used whole, is only tested.
+- No ordered kit is spare: with one fewer, the job would be short of a kit, or shorter of a part that
+  can't be ordered. The proof assumes that having more kits or taking more stock never leaves a job
+  shorter, which is only tested. Within the limit on split kits, it goes by the old kit's list.
+- The order is complete just when nothing is short at the end of a chain, and no shortage was found
+  in the boxes. Finding those shortages is only tested.
 
-**Checked on every run.** Quantities don't overflow, and each number is worked out before those that
-replace it, so no loop was missed. The proofs rely on both. If either fails, no order is printed.
-The proofs say nothing of a job that's refused, so it's only tested that one is refused just when a
-quantity really is too large. An order with stock is compared with the one without, and stock that
-makes it less complete is left out. Given that check, it's proved that stock never turns a complete
-order into an incomplete one. The boxes are also counted for each part that leads to a replaced kit,
-and the order is INCOMPLETE if they're short. That count is only tested.
+The shelf:
+
+- No more of a number is taken than the shelf has, and each number that's taken is usable. For a kit
+  that's the number on its box, and not those of the parts inside.
+- It's only tested that stock is taken when it could be, which later number it stands in for, and
+  that the pieces taken add up to what the order counts on.
+
+**Checked on every run:**
+
+- Quantities don't overflow, and no loop was missed. The proofs rely on both, and if either check
+  fails, no order is printed. It's only tested that a job is refused just when a quantity really is
+  too large.
+- An order with stock is compared with the one for an empty shelf, and stock that makes it less
+  complete is left out. Given that check, it's proved that a job that's complete with an empty shelf
+  is complete with any stock. **That doesn't hold between one shelf and a fuller one:** a job that
+  needs stock to be complete may become INCOMPLETE with more of it. REVIEWS.md has examples.
+- For each part that leads to a replaced kit, the boxes are counted, and the order is INCOMPLETE if
+  they're short.
 
 **Only tested,** on generated catalogs and against slow models:
 
@@ -215,6 +233,6 @@ and the order is INCOMPLETE if they're short. That count is only tested.
 - If leaving the letter off a serial changes the order, there's a warning. So there is if a model
   that no notice names changes it. Neither covers stock that stays on the shelf.
 
-Reading the catalog is only tested too, and so is that the program finishes without a crash. The
-largest tests run a chain of 100,000 notices, a job of 1,000 parts and a kit that's split 1,000
-times, a shelf of 100,000 numbers, and a list of 15,000 back orders.
+It's also only tested that the program finishes without a crash. The largest tests run a chain of
+100,000 notices, a job of 1,000 parts and a kit that's split 1,000 times, a shelf of 100,000
+numbers, and a list of 15,000 back orders.
