@@ -86,3 +86,130 @@ Those that can give a wrong order with exit 0 come first.
     NEW holds P:2, LAST holds P, SERVICE holds NEW, and `P -> OLD`, `OLD -> NEW:2`, `NEW -> LAST`. `P:8`
     orders 8 x LAST. `--back-order SERVICE P:8 SERVICE` orders 4, and reports P as short. The advice
     to "ask for more of LAST" is also given when LAST is on back order, and when the shelf has 20.
+
+## 2027-01-07, second review: kits with and without stock, notices and warnings
+
+**Tried,** on the built program: serial ranges of several patterns, repeated and overlapping notices,
+odd dates and text, the warnings, and a full disk. About 1,200,000 small generated jobs were run. For
+most, the boxes were opened independently, and the rest were run again with the lists shuffled or a
+part added. None crashed. Large inputs of other shapes each took under a second: 500,000 lines, a
+loop of 20,000 notices, 5,000 notices in conflict, a kit of 2,000 parts, and 200 generations of a kit.
+
+The commands below follow `tmp/main -c catalog -m M -s 1`, unless they say otherwise.
+
+### Bug 1: a complete order has half the pumps, with no stock
+
+    kit PUMP-KIT | holds PUMP
+    kit CLIPS | holds CLIP | discontinued
+    kit TWIN | holds PUMP:2 | discontinued
+    kit SERVICE | holds PUMP-KIT, CLIPS
+    notice N1 | PUMP -> TWIN, CLIPS
+    notice N2 | TWIN -> SERVICE
+    notice N3 | CLIPS -> PUMP-KIT
+
+The job is `PUMP:2`.
+
+- **Right:** boxes with two pumps, such as 2 x SERVICE, or else INCOMPLETE, by rule 7 in NOTES.md.
+  Every kit has its line. If N1 is just `PUMP -> TWIN`, it does order 2 x SERVICE.
+- **Seen:** 1 x SERVICE, which has one pump, and exit 0 with no warning. `PUMP:10` gets 5.
+
+It also happens where no kit on the way has two pumps. Keep PUMP-KIT, CLIPS and SERVICE, and put
+these in place of TWIN and the notices:
+
+    kit OLD | holds PUMP | discontinued
+    notice N1 | PUMP -> OLD
+    notice N2 | OLD -> SERVICE, CLIPS
+    notice N3 | CLIPS -> PUMP-KIT, SERVICE
+
+`PUMP:2` prints `2 x PUMP -> 1 x OLD`, orders 1 x SERVICE, and exits 0.
+
+### Bug 2: one pump on the shelf fills a job for two
+
+    kit NEW | holds PUMP, CLIP
+    kit OLD | holds NEW, HOSE | discontinued
+    kit CLIPS | holds CLIP | discontinued
+    notice N1 | PUMP -> OLD, CLIPS
+    notice N2 | OLD -> NEW | use up
+    notice N3 | CLIPS -> NEW | use up
+
+The job is `--stock shelf PUMP:2`, and the shelf has `OLD` and `CLIPS`.
+
+- **Right:** order 1 x NEW as well, as it does if the shelf has only OLD. By rule 10, the boxes cover
+  the job, and no piece counts twice. NOTES.md takes a kit with no pump "at the notice's word", but
+  N1's word is that each pump takes both kits.
+- **Seen:** it takes OLD and CLIPS, which have one pump between them, orders nothing, and exits 0.
+  With five of each on the shelf, `PUMP:10` orders nothing too.
+
+Bugs 1 and 2 need unusual catalogs: 22 of about 1,150,000 generated jobs were short like this. In
+those that were looked at, a kit without the part goes along with another, and is replaced by one
+that has it.
+
+### Bug 3: a serial that has lost its letter gets the old part, with no warning
+
+    part A
+    part B
+    notice N1 | A -> B | serials ..99, 500..599, C40000..
+
+Those ranges are README.md's own example. The job `A` with `-s C41200` orders B. Now give `-s 41200`.
+
+- **Right:** "Check the serial". README.md says "If leaving the letter off a serial changes the
+  order, there's a warning", and NOTES.md that it warns if the serial's pattern made it miss a notice.
+- **Seen:** it orders A, with no warning, and exits 0.
+
+### Bug 4: asking for one more than the shelf has leaves all of it there
+
+    kit NEW | holds PUMP
+    kit OLD | holds NEW, HOSE | discontinued
+    notice N1 | PUMP -> OLD
+    notice N2 | OLD -> NEW | use up
+
+The job is `--stock shelf PUMP:6`, and the shelf has `OLD:5`.
+
+- **Right:** take 5 x OLD and order 1 x NEW, since "nothing is bought that usable stock could
+  supply". `PUMP:5` does take all five. Neither of README.md's limits applies: no kit is split, and
+  that order would be complete, with six pumps.
+- **Seen:** it orders 6 x NEW, doesn't mention the shelf, and exits 0.
+
+### Bug 5: repeating a notice for one model buys a part that's in the kit
+
+    part A
+    part B
+    kit K | holds PUMP, A
+    notice N1 | A -> B
+    notice N2 | A -> B | models M
+
+The job is `K B`.
+
+- **Right:** 1 x K alone, as without N2, or on any other model. A kit that lists an old number holds
+  the new part. README.md's exception is for a part that's "replaced only on some machines", and A is
+  replaced by B on all of them.
+- **Seen:** 1 x K and 1 x B, and exit 0. It's the same if the two notices are for `serials ..99` and
+  `serials 100..`.
+
+### Bug 6, small: the chain says that an undated notice overrules another
+
+With `N1 | A -> C`, `N2 | A -> B | issued 2010-01-01` and `N3 | A -> C | issued 2020-01-01`, in that
+order, the job `A` rightly orders C, but cites "notice N1, which overrules N2". It's N3 that does, and
+it isn't named. By NOTES.md a notice with no date is neither older nor newer than another.
+
+### For the owner to decide
+
+Each of these was seen, with exit 0, and follows from the rules as they stand. They're in addition to
+the list above.
+
+1. **A left-hand part is taken for a right-hand one.** With `LEFT -> UNIVERSAL` and
+   `RIGHT -> UNIVERSAL`, both `use up`, and LEFT on the shelf, the job `RIGHT` takes LEFT, "used up in
+   place of UNIVERSAL". No notice says that LEFT fits where RIGHT did.
+2. **One box is taken to hold different parts on different machines.** K lists A, which isn't sold.
+   `A -> B` is for all machines, and `A -> C` for model M. `K A` says that C "comes in K" on M, and
+   that B does on other models. If the box has B, then M goes without its part.
+3. **Dashes in a serial join its numbers.** `2021-7` is read as 20217, so it's inside
+   `serials 2019-1..2019-500`, and outside `serials 2020-100..`. There's no warning.
+4. **A range of models is read as one model.** `models WT500..WT600` and `models WT500/WT600` are
+   accepted, and don't fit a WT500. If another notice names WT500, the old part is ordered with no
+   warning.
+5. **A kit's part isn't counted, though it may be used up.** K holds A, which is still sold, and
+   `A -> B | models M | use up`. `K A` buys a B too, though a loose A on the shelf would be fitted.
+6. **Some slips in the files pass silently.** `holds SCREW:1,000` is one screw and a part `000`.
+   `part A | Valve # discontinued` is ordered. A stock file that begins with a comment, and whose
+   lines end in CR alone, is an empty shelf.
