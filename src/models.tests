@@ -92,9 +92,10 @@ fn is_usable(number: Text, fitting: Map<Text, List<Text>>, use_up: Set<Text>) ->
     and next.all(later => is_usable(later, fitting, use_up))
 }
 
-// A number, and those that it's swapped for in turn.
+// A number, and those that it's swapped for in turn, up to one that another is swapped for too.
 fn swaps(number: Text, fitting: Map<Text, List<Text>>) -> List<Text> {
   some([next]) = fitting.get(number) else return [number]
+  if fitting.any((other, pieces) => other != number and pieces == [next]) { return [number] }
   [number] + swaps(next, fitting)
 }
 
