@@ -1,9 +1,9 @@
 # Notes
 
 ## Open questions
-- **If a kit is on back order, are the other parts that it would have brought bought loose?** Taken
-  as yes, since the kit isn't ordered, and by rule 5 they have to come from somewhere. If the clerk
-  orders the kit later, they're spare. The alternative is to have them wait for the kit.
+- **Does rule 13 reach the parts inside a kit?** Taken as no. A kit that lists LEFT still holds
+  UNIVERSAL, and so fills a need for RIGHT, whether it's bought or is from the shelf. That's right
+  if the maker packs today's part, but an old box may really have a LEFT in it.
 
 ## Rules that must always hold
 1. A notice is followed only if it fits this machine's model and serial number.
@@ -24,6 +24,7 @@
     twice.
 11. Stock never turns a complete order into an incomplete one.
 12. Nothing that's on back order is ever on my order.
+13. Old stock never stands in past the place where its chain meets another loose part's.
 
 ## Other rules
 - A notice that fits is followed even if the old part is still sold, and even into a dead end.

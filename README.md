@@ -115,6 +115,12 @@ isn't usable, is listed last, under "On the shelf, but not to be used".
 - Usable stock stands in for later numbers, along notices that swap one loose part for one other or
   renumber a kit, and is counted at the last of them. The stock that's most notices back is taken
   first, with ties in order of number.
+- If two loose parts are each swapped one for one for the same part on this machine, with or without
+  `use up`, stock stands in only as far as the number before they meet, and is counted there. With
+  `LEFT -> UNIVERSAL` and `RIGHT -> UNIVERSAL`, LEFT fills a need for LEFT or its older numbers, but
+  not one for RIGHT or UNIVERSAL. **Other kinds of notice don't count as meeting:** not
+  `RIGHT -> UNIVERSAL:2`, `RIGHT -> UNIVERSAL, CLIP`, one from or to a kit, or one that isn't
+  followed on this machine. With those, LEFT still stands in for UNIVERSAL.
 - Nothing is bought that usable stock could supply, and then nothing is taken that the job could do
   without. So a part stays on the shelf if a kit that the job gets anyway brings it or replaces it.
 - A kit is taken whole, only as far as it's asked for or notices lead to it, and counts by its own

@@ -72,12 +72,13 @@ pub spec fn Shelf.can_supply(self, lots: Lots) -> Bool {
 pub fn Shelf.lots(self) -> Lots {
   claim @can_supply(result)
 
+  meetings = @meetings()
   var places: Lots = Map()
   for number in reverse @routes.oldest_first {
     later = @routes.by_number[number].replacements().map(item => places[item.number].age + 1)
     places[number] = Lot {
       count: 0,
-      counted_at: if @stands_in_for(number) is some(next) {
+      counted_at: if @stands_in_for(number) is some(next) and not meetings.has(next) {
         places[next].counted_at
       } else {
         number
@@ -101,4 +102,29 @@ fn Shelf.stands_in_for(self, number: Number) -> Number? {
   } else {
     kits.next_number(number, @routes)
   }
+}
+
+// The parts on the stock's chains that two or more loose parts are swapped for. Those may be a left
+// and a right, of which the shelf and the job know only one, so this looks through the catalog.
+fn Shelf.meetings(self) -> Set<Number> {
+  catalog = @routes.catalog
+  var swaps = @routes.oldest_first.filter_map(number => kits.next_number(number, @routes))
+  if swaps.is_empty() { return Set() }
+
+  onward = Set.of(swaps)
+  others = catalog.notices.keys().filter(number => {
+    not @routes.by_number.has(number) and catalog.notices[number].any(notice => {
+      notice.replacements.any(item => onward.has(item.number))
+    })
+  })
+
+  their_routes = Routes.find(catalog, @routes.machine, others)
+  swaps += others.filter_map(number => kits.next_number(number, their_routes))
+
+  var seen = Set<Number>(), met = Set<Number>()
+  for next in swaps {
+    if not seen.add(next) { met.add(next) }
+  }
+
+  met
 }

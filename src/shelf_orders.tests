@@ -22,15 +22,59 @@ test "stock stands in only along notices that swap one loose part for one other"
   catalog = """
     part C
     notice 1 | A -> C | use up
-    notice 2 | B -> C
+    notice 2 | B -> A
     notice 3 | PAIR -> C:2 | use up
     """
   expect filled(catalog, "A B PAIR", each("B:3", "C:3")) == "C:2 take A:1"
   expect filled(catalog, "A:9 PAIR", "PAIR:2") == "take A:2 take PAIR:1"
 }
 
+test "chains meet with or without use up, and later stock still stands in" {
+  catalog = """
+    part NEWEST
+    notice 1 | LEFT -> BOTH | use up
+    notice 2 | RIGHT -> BOTH {each("", "| use up", "| models W1")}
+    notice 3 | BOTH -> NEWEST | use up
+    """
+  expect filled(catalog, "LEFT:9", each("RIGHT", "BOTH", "NEWEST")) == "NEWEST:1"
+  expect filled(catalog, "LEFT:9 BOTH", "LEFT RIGHT NEWEST") == "NEWEST:1 take BOTH:1 take LEFT:1"
+  expect filled("{catalog}\nkit K | holds BOTH", "LEFT", "LEFT K") == "K:1"
+}
+
+test "other kinds of notice don't count as meeting" {
+  other = each(
+    "notice 2 | B -> C:2",
+    "notice 2 | B -> C, D",
+    "notice 2 | B -> C | models W2",
+    "notice 2 | B -> C\nnotice 3 | B -> D",
+    "notice 2 | B -> C\nnotice 3 | B -> D | models W1",
+    "notice 2 | A -> C | models W1 | use up",
+    "notice 2 | B -> C\nkit B | holds D",
+  )
+  expect filled("part C\nnotice 1 | A -> C | use up\n{other}", "A", "C") == "take A:1"
+}
+
+test "nor does a kit's earlier number that has no line" {
+  catalog = """
+    kit K-2 | holds PUMP, SEAL
+    part C | discontinued
+    notice 1 | A -> C | use up
+    notice 2 | PUMP -> K-1
+    notice 3 | SEAL -> K-1
+    notice 4 | K-1 -> C
+    notice 5 | C -> K-2 | use up
+    """
+  expect filled(catalog, "A", "C") == "take A:1"
+}
+
 test "stock that's equally old is taken in order of number, however much there is" {
-  catalog = "part C\nnotice 1 | B -> C | use up\nnotice 2 | A -> C | use up"
+  catalog = """
+    kit A | holds PUMP | discontinued
+    kit B | holds PUMP | discontinued
+    kit C | holds PUMP
+    notice 1 | B -> C | use up
+    notice 2 | A -> C | use up
+    """
   expect filled(catalog, "C B:{Int.max_value()} A:2", "B:3") == "take A:2 take B:1"
 }
 
