@@ -467,6 +467,56 @@ test "a model or a serial that looks mistyped gets a warning" with scenarios {
   })
 }
 
+test "a serial's year isn't joined to the number after it" with scenarios {
+  catalog = """
+    part A
+    part B
+    part C
+    part D
+    part E
+    part F
+    part G
+    part H
+    notice N1 | A -> B | serials 2019-1..2019-500
+    notice N2 | C -> D | serials 2020-100..
+    notice N3 | E -> F | serials 2020-500..2022-1
+    notice N4 | G -> H | serials 20000..29999
+    """
+  expected = """
+    Order for model W1, serial 2021-7
+
+    To order:
+      1 x A
+          asked for 1 x A
+      1 x D
+          asked for 1 x C
+          1 x C -> 1 x D (notice N2)
+      1 x F
+          asked for 1 x E
+          1 x E -> 1 x F (notice N3)
+      1 x H
+          asked for 1 x G
+          1 x G -> 1 x H (notice N4)
+    """
+  with_catalog(catalog, () => {
+    expect run_command("-c parts -m W1 -s 2021-7 A C E G") == printed(0, expected)
+  })
+}
+
+test "a serial that lacks a range's dash is outside it, with a warning" with scenarios {
+  expected = """
+    Order for model W1, serial 20217
+    Check the serial: it isn't written like 2019-1..2019-500, so notice N1 wasn't followed.
+
+    To order:
+      1 x A
+          asked for 1 x A
+    """
+  with_catalog("part A\npart B\nnotice N1 | A -> B | serials 2019-1..2019-500", () => {
+    expect run_command("-c parts -m W1 -s 20217 A") == printed(0, expected)
+  })
+}
+
 test "the serial warning covers a notice that's missed for a part inside a kit" with scenarios {
   with_catalog("part G\nkit K | holds OLD-G\nnotice 1 | OLD-G -> G | serials C100..", () => {
     expect run_command("-c parts -m W1 -s 150 K G").stdout.lines()[1]
