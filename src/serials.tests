@@ -42,13 +42,18 @@ test "a malformed, backward or mixed range is refused" {
 fn draw_serial(edit rng: random.Rng, pattern: Str) -> (Text, Text) {
   var typed = "", padded = ""
   for kind in pattern.chars {
+    if kind == '-' {
+      typed = "{typed.trim_suffix("-")}-"
+      continue
+    }
+
     if kind == 'A' {
       letter = ["A", "B", "Z"][rng.below(3)]
       typed += if rng.chance(0.5) { letter.lower_ascii() } else { letter }
       padded += letter
     } else {
       value = [0, 1, 9, 10, 11, 100][rng.below(6)]
-      typed += ["", "0", "0-0"][rng.below(3)] + "{value}"
+      typed += ["", "0", "00"][rng.below(3)] + "{value}"
       padded += value.zero_pad(3)
     }
 
@@ -59,7 +64,8 @@ fn draw_serial(edit rng: random.Rng, pattern: Str) -> (Text, Text) {
 }
 
 const patterns: List<Text> = [
-  "9", "A", "AA", "A9", "9A", "AA9", "A9A", "9A9", "9AA9", "AA9A", "A9AA",
+  "9", "A", "AA", "A9", "9A", "AA9", "A9A", "9A9", "9AA9", "AA9A", "A9AA", "9-9", "A9-9", "9-9A",
+  "9-9-9", "9-9A9", "9A9-9",
 ]
 
 test "serials of one pattern compare as they do when they're padded" (seed: u64) {
@@ -78,13 +84,28 @@ test "serials of one pattern compare as they do when they're padded" (seed: u64)
   }
 }
 
-test "serials of different patterns are never compared" (seed: u64) {
+test "serials of different patterns aren't compared" (seed: u64) {
   var rng = random.new(seed)
   for pattern in patterns {
     others = patterns.filter(other => other != pattern)
     (serial, _) = draw_serial(edit rng, pattern)
-    (end, _) = draw_serial(edit rng, others[rng.below(others.size)])
-    expect not is_within(serial, "{end}..") and not is_within(serial, "..{end}")
+    other = others[rng.below(others.size)]
+    (end, _) = draw_serial(edit rng, other)
     expect SerialRange.parse("{serial}..{end}") is none
+
+    // A range with no dash between digits reads the serial without its own.
+    is_compared = other == pattern.replace("-9", "")
+    expect (is_within(serial, "{end}..") or is_within(serial, "..{end}")) == is_compared
+  }
+}
+
+test "a range with no dash between digits ignores the serial's dashes" (seed: u64) {
+  var rng = random.new(seed)
+  for pattern in patterns.filter(each => not each.has('-')) {
+    (serial, value) = draw_serial(edit rng, pattern)
+    (end, limit) = draw_serial(edit rng, pattern)
+    dashed = serial.char_list().map(c => if rng.chance(0.5) { "{c}-" } else { "{c}" }).join("")
+    expect is_within(dashed, "{end}..") == (limit <= value)
+    expect is_within(dashed, "..{end}") == (value <= limit)
   }
 }
