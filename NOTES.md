@@ -76,8 +76,8 @@
   `Discontinued-model knob`.
 - Numbers and models have ASCII letters, digits and `- . / _`, and match exactly, apart from case.
 - Serials have letters, digits and dashes. They compare from the left, digits by value, ignoring
-  case and dashes. One whose letters and digits fall in another pattern than a range's is outside
-  it.
+  case, and any dash that doesn't end a number. Neither dash in `2021--7` is between two digits, so
+  that's 20217. A serial in another pattern than a range's is outside it.
 - The order warns if the serial's pattern made it miss a notice. It also warns if the job meets
   notices for particular models, and no notice names this one. Both cover the parts inside kits, so
   they show on some right orders. A warning doesn't change the exit code.

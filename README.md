@@ -53,7 +53,10 @@ first line that isn't UTF-8.
 - A `notice` replaces one of the old part with everything after the arrow. `models`, `serials` and
   `issued` are optional, and the machine has to match both `models` and `serials` if they're given.
 - `use up` is optional too, and lets old stock be fitted. It never affects ranks or conflicts.
-- `serials` lists ranges that include their ends, such as `..99, 500..599, C40000..`.
+- `serials` lists ranges that include their ends, such as `..99, 500..599, C40000..`. If a
+  range has a dash between two digits, such dashes end a number, in the range and in the serial.
+  They're part of the pattern, which both ends must share. So `2021-7` is inside `2020-500..2022-1`,
+  and `20217` is outside it, with a warning. A range with no such dash ignores the serial's dashes.
 - If several notices for a part fit, the most specific wins: one limited by both model and serial,
   then by either, then by neither. Among equals, the latest `issued` wins. If that leaves notices
   that disagree, none is followed, and they're shown as a conflict.

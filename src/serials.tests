@@ -33,6 +33,13 @@ test "a serial of another form is in no range" {
   expect not is_within(each("500", "CT500", "C500X", "C"), each("C100..", "..C900"))
 }
 
+test "only a dash that has a digit on each side ends a number" {
+  expect is_within(each("2021-7", "-2021-07-", "2020-500"), "2020-500..2022-1")
+  expect not is_within(each("20217", "2021--7", "2021-7-1", "2022-2"), "2020-500..2022-1")
+  expect is_within(each("C20217", "C-2021-7"), "C-20000..C-29999")
+  expect is_within("C2021-7", "C-2020-1..")
+}
+
 test "a malformed, backward or mixed range is refused" {
   expect SerialRange.parse(each("", "..", "5", "1-9", "9..1", "1..C9", "1...9", "1..2..3")) is none
 }
