@@ -307,6 +307,35 @@ test "an order is incomplete just if a split kit's packed replacements leave the
   })
 }
 
+const clips_and_pumps = """
+  kit PUMP-KIT | holds PUMP
+  kit CLIPS | holds CLIP | discontinued
+  kit SERVICE | holds PUMP-KIT, CLIPS
+  """
+
+test "a kit that only goes along isn't counted as a pump" with scenarios {
+  notices = each(
+    """
+      kit TWIN | holds PUMP:2 | discontinued
+      notice N1 | PUMP -> TWIN, CLIPS
+      notice N2 | TWIN -> SERVICE
+      notice N3 | CLIPS -> PUMP-KIT
+      """,
+    """
+      kit OLD | holds PUMP | discontinued
+      notice N1 | PUMP -> OLD
+      notice N2 | OLD -> SERVICE, CLIPS
+      notice N3 | CLIPS -> PUMP-KIT, SERVICE
+      """,
+  )
+  with_catalog("{clips_and_pumps}\n{notices}", () => {
+    outcome = run_command("{washer} PUMP:2")
+    expect outcome.exit_code == 1
+    expect outcome.stdout.contains("short: the boxes hold 1 of the 2 that the job needs")
+    expect run_command("{washer} PUMP").exit_code == 0
+  })
+}
+
 test "the gasket in an old kit that's used whole doesn't also replace another" with scenarios {
   catalog = """
     part GASKET

@@ -228,6 +228,33 @@ test "what's in an old kit from the shelf doesn't also replace another" {
   expect filled(catalog, "OLD GASKET:5", "OLD GASKET") == "take OLD:1"
 }
 
+test "a kit from the shelf that only goes along isn't counted as a pump" {
+  catalog = """
+    kit NEW | holds PUMP, CLIP
+    kit OLD | holds NEW, HOSE | discontinued
+    kit CLIPS | holds CLIP | discontinued
+    notice 1 | PUMP -> OLD, CLIPS
+    notice 2 | OLD -> NEW | use up
+    notice 3 | CLIPS -> NEW | use up
+    """
+  expect filled(catalog, "OLD CLIPS", "PUMP") == "take OLD:1"
+  expect filled(catalog, "OLD", "PUMP:2") == "NEW:1 take OLD:1"
+
+  // Together they'd leave the boxes short, and README.md's limit on such stock applies.
+  expect filled(catalog, "OLD CLIPS", "PUMP:2") == "NEW:2"
+}
+
+test "an old kit from the shelf doesn't count again as the new one inside it" {
+  catalog = """
+    kit NEW | holds NEW-PUMP
+    kit OLD | holds NEW, HOSE | discontinued
+    notice 1 | PUMP -> OLD
+    notice 2 | OLD -> NEW | use up
+    """
+  expect filled(catalog, "OLD:5", "PUMP:2") == "take OLD:2"
+  expect filled(catalog, "OLD:5", "PUMP:6") == "NEW:1 take OLD:5"
+}
+
 test "a kit that's replaced again after a split stays on the shelf, if a part leads to the split" {
   expect filled(split_kit, "SINGLE:9", "A:8") == "BIG:1 GASKET:1"
   expect filled(split_kit, "SINGLE:9", "OLD") == "GASKET:1 take SINGLE:1"
