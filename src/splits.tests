@@ -6,10 +6,10 @@ import ./items { Item }
 import ./order { Order }
 import ./report
 
-// A is replaced by K0, and each kit may be replaced by later ones. Every kit holds A, so that no
-// notice has to be taken at its word.
 data Family { boxes: Lists = Map(), notices: Lists = Map() }
 
+// A is replaced by K0, and each kit may be replaced by later ones. Every kit holds A, so that no
+// notice has to be taken at its word.
 fn draw_family(edit rng: random.Rng) -> Family {
   kits = List.filled_by(6, i => "K{i}")
   var family = Family { notices: Map.of_pairs([("A", [Item { number: "K0" }])]) }
@@ -143,4 +143,64 @@ test "with stock, a complete order stays so, and its boxes have enough" (seed: u
       expect not Order.plan(catalog, washer(), request).is_complete()
     }
   }
+}
+
+// Kits that don't have A go along with those that do, and are replaced by those in turn. Whatever
+// has A is replaced by at least one kit that has it, so no notice has to be taken at its word.
+fn draw_with_clips(edit rng: random.Rng) -> Family {
+  var family = Family {}
+  family.boxes["CLIPS"] = [Item { number: "CLIP" }]
+  kits = List.filled_by(3, i => "K{i}")
+  by_size = rng.sample(kits, kits.size)
+  for at, kit in by_size {
+    family.boxes[kit] = if at > 0 and rng.chance(0.7) {
+      draw(edit rng, by_size[..at], 1, 1)
+    } else {
+      [Item { number: "A", quantity: 1 + rng.below(3) }]
+    }
+
+    if rng.chance(0.5) { family.boxes[kit].push(Item { number: "CLIPS" }) }
+  }
+
+  family.notices["A"] = [Item { number: "K0" }]
+  family.notices["K0"] = draw(edit rng, kits[1..], 1, 1)
+  if rng.chance(0.5) { family.notices["K1"] = [Item { number: "K2" }] }
+  family.notices["CLIPS"] = draw(edit rng, kits[1..], 3, 1)
+  family.notices[["A", "K0"][rng.below(2)]].push(Item { number: "CLIPS" })
+  family
+}
+
+// Orders some of A, with a drawn shelf half of the time, and returns all the boxes if it's
+// complete.
+fn Family.complete_pile(self, edit rng: random.Rng, quantity: Int) -> List<Item>? {
+  catalog = @catalog()
+  stock = draw_stock(edit rng, @boxes.keys(), 4 * rng.below(2))
+  order = Order.plan_with_stock(catalog, washer(), [Item { number: "A", quantity }], stock)
+  if not order.is_complete() { return none }
+  bought(order) + order.taken.map((number, lot) => Item { number, quantity: lot.count })
+}
+
+test "a complete order has enough of a part, whatever kits go along with it" (seed: u64) {
+  var rng = random.new(seed)
+  for _ in 0..20 {
+    family = draw_with_clips(edit rng)
+    quantity = 1 + rng.below(9)
+    pile = family.complete_pile(edit rng, quantity) else continue
+    expect family.count(pile) >= quantity
+  }
+}
+
+test "if no kit has the part, each one takes a box, even if the boxes hold each other" (seed: u64) {
+  var rng = random.new(seed), family = Family {}
+  chain = ["A"] + List.filled_by(4, i => "K{i}")
+  for at in 1..chain.size {
+    family.notices[chain[at - 1]] = [Item { number: chain[at] }]
+    family.boxes[chain[at]] = [Item { number: "CLIP-{at}" }]
+    if rng.chance(0.5) and rng.choice(chain[at + 1..]) is some(later) {
+      family.boxes[chain[at]].push(Item { number: later })
+    }
+  }
+
+  quantity = 1 + rng.below(9)
+  expect family.complete_pile(edit rng, quantity)?.sum(item => item.quantity) == quantity
 }
