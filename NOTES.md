@@ -15,8 +15,9 @@
    or is shown as a problem.
 6. If replacements loop, reach a dead end or conflict, I'm shown the numbers, and nothing is
    guessed.
-7. When I open the boxes of a complete order, I have as many of each part as the job needs, however
-   its kits were split, replaced or packed. README.md says when an old kit needs its own line.
+7. When I open a complete order's boxes, bought or from the shelf, I have all that the job needs,
+   however its kits were split, replaced or packed. README.md says when an old kit needs its own
+   line.
 8. Giving a kit a new number, with the same list, never makes an order short or buys anything twice.
 9. I'm never told to take more of a number than the shelf has, or one that isn't usable on this
    machine.
@@ -44,7 +45,11 @@
   that it replaced, and their parts add up. The rest go along, once for each old kit that's needed.
   Each branch is followed to the kits that arrive for it, and branches that meet share the kit.
 - When the boxes are checked, a kit that has the part anywhere inside counts for just what it has.
-  One that has none, or a loose part that replaces a kit, is taken at the notice's word.
+  One that has none, or a loose part that replaces a kit, is taken at the notice's word. But that
+  word is for all that the notice names, so a kit counts for nothing if it only goes along with one
+  that brings the part.
+- An old kit that stands for a part at a notice's word is used whole, so a later kit inside it can't
+  stand for a second one.
 - An old kit inside another kit has its own contents, and not those of the kit that replaces it.
   If it holds all that replaces it, as when it's broken up, it counts only as its contents.
 - An old kit that's asked for and comes in another is used whole. If the job only comes to it along

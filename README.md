@@ -76,6 +76,9 @@ first line that isn't UTF-8.
   sold kit that the job asks for or leads to also holds NEW (or a later kit that's replaced too),
   then OLD's list counts. Such an order may have kits to spare. If its boxes are short, it's
   INCOMPLETE, and names the part, the old kit, and the kit to ask for more of.
+- A kit that doesn't hold a part, and only goes along with one that does, never counts as that part.
+  With `PUMP -> TWIN, CLIPS`, if both lead to kits with pumps and one of those holds the other, the
+  order may go by TWIN's list. If its boxes are then short, it's INCOMPLETE in the same way.
 - What's in an old kit that the job uses whole can't also help to replace another old kit. If
   SERVICE holds OLD, OLD holds a GASKET, and `OLD -> NEW, GASKET`, then `SERVICE OLD:2` buys a
   GASKET. The order may be INCOMPLETE instead if that gasket is replaced by SERVICE itself, or by an

@@ -15,6 +15,9 @@ data Contents {
   extras: Stock = Map(),            // all the others
   older_kits: List<Number> = [],    // the kits among the replaced numbers
   called_for: Set<Number> = Set(),  // the extras that its own chains lead to, if it may arrive
+
+  // It has a kit among its extras, and stands for a part that's nowhere in its box.
+  is_at_word: Bool = false,
 }
 
 pub data Holder { kit: Number, holds: Count }
@@ -72,6 +75,8 @@ pub fn Kits.unpack(routes: Routes) -> Kits {
     contents[kit] = Contents {
       replaced: all.filter((number, _) => leading_here.has(number)),
       called_for: if packed.has(kit) { led_to(kit, extras, routes) } else { Set() },
+      is_at_word: extras.any((number, _) => routes.is_kit(number))
+        and lacks_a_part(kit, leading_here, routes),
       extras,
       older_kits: all.keys().filter(number => leading_here.has(number) and routes.is_kit(number)),
     }
@@ -133,6 +138,12 @@ pub fn Kits.calls_for(self, kit: Number, number: Number) -> Bool {
   @contents[kit].called_for.has(number)
 }
 
+// Whether such a kit holds one that replaces it, and stands for a part only at a notice's word. It
+// takes the whole box to do that, so the kit inside can't stand for a second one.
+pub fn Kits.is_used_whole(self, kit: Number, routes: Routes) -> Bool {
+  @contents[kit].is_at_word and @contents[kit].called_for.any(number => routes.is_kit(number))
+}
+
 fn add(edit stock: Stock, number: Number, count: Count) {
   stock[number] = plus(stock.get(number) else 0, count, number)
 }
@@ -145,6 +156,18 @@ fn add_each(edit stock: Stock, inside: Stock, boxes: Count) {
 fn led_to(kit: Number, extras: Stock, routes: Routes) -> Set<Number> {
   if extras.is_empty() { return Set() }
   graph.reachable([kit], number => replacing(number, routes)).filter(number => extras.has(number))
+}
+
+// Whether one of the job's loose parts leads to a kit, and is nowhere in its box.
+fn lacks_a_part(kit: Number, leading_here: Set<Number>, routes: Routes) -> Bool {
+  listed = graph.reachable([kit], each => listed_in(each, routes))
+  inside = Set.of(listed.map(number => current_part(number, routes)))
+  leading_here.any(part => {
+    routes.on_chains.has(part)
+      and not routes.is_kit(part)
+      and next_number(part, routes) is none
+      and not inside.has(part)
+  })
 }
 
 // Whether every chain from a kit comes to something inside it, of which no notice wants more. If

@@ -84,6 +84,7 @@ fn demand_for(
 
     // For a kit that takes over the old one's parts, the needs of those parts stay their own.
     traced.quantity = max(traced.quantity, entry.lacking().separate)
+    if kits.is_used_whole(from, routes) { traced.quantity = entry.shortfall() }
   }
 
   if traced.quantity == 0 { return Demand { from, need } }

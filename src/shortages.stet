@@ -31,9 +31,10 @@ pub fn find(boxes: Boxes) -> Map<Number, Shortage> {
       .filter(kit => not boxes.kits.supplies(part, kit, routes).is_empty())
 
     if not may_be_short(part, entry, named, boxes) { continue }
-    if check(part, entry, boxes.kits.open(part, named), boxes) is some(shortage) {
-      shortages[part] = shortage
-    }
+
+    // Each branch has to be enough, with no help from a kit that's at its word on another.
+    found = named.filter_map(kit => check(part, entry, boxes.kits.open(part, named, kit), boxes))
+    if found.max_by(shortage => shortage.missing()) is some(worst) { shortages[part] = worst }
   }
 
   shortages

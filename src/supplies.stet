@@ -49,7 +49,7 @@ fn Kits.follow_later_kits(edit self, routes: Routes) {
 }
 
 fn Kits.supplies_through(self, part: Number, kit: Number, routes: Routes) -> List<Supply> {
-  lineage = @lineage(part, [kit], Map(), each => @counted_heirs(each).map(heir => heir.number))
+  lineage = @lineage(part, [kit], kit, Map(), each => @counted_heirs(each).map(heir => heir.number))
   is_listed = lineage.kits.any(each => @contents[each].replaced.has(part))
   if not (is_listed or @must_stand_for(part, kit, routes)) { return [] }
 
@@ -99,8 +99,9 @@ pub data Opened {
   old_kit: Number,                  // the one whose list the supplies went by, or else the first
 }
 
-// Unlike the supplies, this takes a kit at its word only if the part is nowhere in its box.
-pub fn Kits.open(self, part: Number, named: [Number]) -> Opened {
+// Unlike the supplies, this takes a kit at its word only if the part is nowhere in its box. It
+// takes all the `named` kits to replace the part, so only one of them is `trusted` at a time.
+pub fn Kits.open(self, part: Number, named: [Number], trusted: Number) -> Opened {
   var with_part = Map<Number, Count>()
   for kit, inside in @contents {
     count = inside.count_with_older_kits(part, with_part)
@@ -109,7 +110,7 @@ pub fn Kits.open(self, part: Number, named: [Number]) -> Opened {
     }
   }
 
-  lineage = @lineage(part, named, with_part, kit => @next_kits[kit])
+  lineage = @lineage(part, named, trusted, with_part, kit => @next_kits[kit])
   var parts_in = Map<Number, Quantity>()
   for kit, inside in @contents {
     count = if lineage.counting.has(kit) or lineage.passed.has(kit) {
@@ -138,22 +139,31 @@ fn Kits.lineage(
   self,
   part: Number,
   named: [Number],
+  trusted: Number,
   with_part: Map<Number, Count>,
   next: fn(Number) -> List<Number>,
 ) -> Lineage {
   kits = graph.reachable(named, next).into_list().sorted_by(kit => @age_rank[kit])
 
-  // A sole heir that holds none takes care of as many as the kit before it did.
+  var bringing = Set<Number>()  // those in `with_part`, and those that lead to one
+  for kit in reverse kits {
+    if with_part.has(kit) or next(kit).any(later => bringing.has(later)) { bringing.add(kit) }
+  }
+
+  // A sole heir that holds none takes care of as many as the kit before it did, unless it only goes
+  // along with a kit that brings the part.
   var worth = copy with_part
-  var inherited = Map.of(named, kit => (kit, 1))
-  var holding = Set.of(named)
+  var inherited = Map.of_pairs([(trusted, 1)])
+  var holding = Set.of([trusted])
   for kit in kits {
     held = @contents[kit].count_with_older_kits(part, worth)
     has_part = held > 0 or with_part.has(kit)
     if has_part { holding.add(kit) }
     at_its_word = if held > 0 { held } else { inherited.get(kit) else 0 }
     worth[kit] = if has_part { held } else { at_its_word }
-    if @heirs_of(kit) is [only] and only.quantity == 1 {
+    if @heirs_of(kit) is [only]
+        and only.quantity == 1
+        and next(kit).all(other => other == only.number or not bringing.has(other)) {
       inherited[only.number] = max(inherited.get(only.number) else 0, at_its_word)
     }
   }
