@@ -23,7 +23,8 @@
    machine.
 10. What I take and what I order, with the boxes opened, cover a complete job, and no piece counts
     twice.
-11. Stock never turns a complete order into an incomplete one.
+11. Stock never turns a complete order into an incomplete one. README.md says on which shelves more
+    stock still can, if the job needs some to be complete.
 12. Nothing that's on back order is ever on my order.
 13. Old stock never stands in past the place where its chain meets another loose part's.
 
@@ -99,6 +100,8 @@
   bought, or the order is more complete.
 - A kit may come from the shelf for a part that can't be ordered, if the job's notices lead to that
   kit, even though another kit has taken over that chain. An ordered kit is kept there too.
+- Old stock makes way for a later kit only if the job then lacks less, and lacks no more of anything.
+  The order may still be INCOMPLETE for another reason.
 - If a part and the kit that replaces it are both on the shelf, the kit isn't taken to save buying
   something else in it. The old part is taken, and the other is bought.
 - A number on back order is one that can't be ordered, in all of these rules. So a kit that the

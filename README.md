@@ -131,6 +131,9 @@ isn't usable, is listed last, under "On the shelf, but not to be used".
   without. So a part stays on the shelf if a kit that the job gets anyway brings it or replaces it.
 - A kit is taken whole, only as far as it's asked for or notices lead to it, and counts by its own
   list. If either of two kits makes the other unnecessary, the one on the shelf is kept.
+- Old stock makes way for a later kit, if that has a part that the job can't otherwise get. So with
+  K-1 and K-2 on the shelf, the job `K-1 GASKET` takes K-2 if only that has a gasket, and gaskets
+  are on back order or a dead end.
 
 **The limits.** Usable stock stays on the shelf, and isn't listed, in two cases:
 
@@ -138,8 +141,20 @@ isn't usable, is listed last, under "On the shelf, but not to be used".
   something that it replaced. If NEW is replaced by another kit in turn, then NEW can't be counted
   exactly and isn't taken. Nor is a later kit that's replaced likewise, or an old kit that holds one
   of those without replacing it. Otherwise OLD itself and the last kits are taken.
-- Taking it would leave the order less complete. That can happen where the order goes by an old
-  kit's list, as within the limit on split kits above, or past an old kit with no line.
+- Taking it, along with the other stock, would leave the order less complete. That can happen where
+  it makes way, or where the order goes by an old kit's list, as within the limit on split kits
+  above, or past an old kit with no line. It also happens if an old kit has the part only in the kit
+  that replaces it, and the shelf has too few to fill the job.
+
+**A fuller shelf can still leave a job INCOMPLETE** that less stock would complete, since not every
+choice is tried. These are the shelves on which that's known to happen:
+
+- The job needs two kits for one need: an old one from the shelf, and a later one that's kept just
+  "for the parts inside". Even older stock may then be taken in place of the first.
+- Kits on one chain hold different numbers of the part that they replace, or a kit is split, and
+  giving up only some of the old stock helps.
+- Several parts can't be ordered, and giving up stock for one loses another on the way.
+- The boxes are short by an old kit's list, and only some of the stock would make up for that.
 
 ## Back orders
 

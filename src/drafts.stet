@@ -9,7 +9,7 @@ import ./routes { Routes }
 import ./shortages { Shortage }
 import ./whole_kits { Boxes }
 
-part taking
+part making_way, taking
 
 pub data Job { request: [Item], routes: read Routes, kits: read Kits }
 

@@ -116,7 +116,27 @@ pub fn Order.plan_with_stock(
     bare.gross.has(lot.counted_at) and not uncountable.has(lot.counted_at)
   })
 
-  if offered.is_empty() { bare } else { bare.using_what_is_safe(offered) }
+  if offered.is_empty() { return bare }
+
+  order = bare.using_what_is_safe(offered)
+  fewer = order.making_way(offered)
+  if fewer == offered { return order }
+  trial = bare.using_what_is_safe(fewer)
+  if trial.is_no_worse_than(order) and not order.is_no_worse_than(trial) { trial } else { order }
+}
+
+// The stock that's `offered`, less any that keeps the job from a kit with what it lacks.
+fn Order.making_way(self, offered: Lots) -> Lots {
+  proved require @shelf.can_supply(offered)
+  claim if succeeds { @shelf.can_supply(result) }
+
+  missing = @unresolved()
+  if missing.is_empty() { return offered }
+
+  totals = lots.add_up(offered)
+  job = Job { request: @request, routes: @routes, kits: @kits.with_stock(totals.keys(), @routes) }
+  settled = Draft { picks: @picks, ledger: @ledger }
+  lots.pick(offered, job.making_way(@gross, settled, Set.of(missing), totals))
 }
 
 // Where the ledger goes by an old kit's list, stock can lead it to kits whose boxes are short. So

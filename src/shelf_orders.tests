@@ -203,6 +203,43 @@ test "it's the old kit or the new one that has a part that can't be ordered, and
   expect filled("{old_kit} A, SPRING", "OLD NEW", "A SPRING:2") == "take OLD:1 ?SPRING"
 }
 
+const generations = """
+  kit K0 | holds A:2, CLIP | discontinued
+  kit K1 | holds A, SPRING | discontinued
+  kit K2 | holds A, G | discontinued
+  kit K3 | holds A
+  notice 0 | A -> K0 | use up
+  notice 1 | K0 -> K1 | use up
+  notice 2 | K1 -> K2 | use up
+  notice 3 | K2 -> K3 | use up
+  """
+
+test "old stock makes way for a kit with a part that can't be ordered, and no further" {
+  expect filled(generations, "A K0 K1 K2", "A G") == "take K2:1"
+  expect filled(generations, "K1:9 K2:9", "K1:9 G:2") == "take K1:7 take K2:2"
+  expect filled(generations, "K0:3 K1:3 K2:3", "K0:3 CLIP SPRING G")
+    == "take K0:1 take K1:1 take K2:1"
+  expect filled(generations, "K1 K2", "K1 G GONE") == "take K2:1 ?GONE"
+
+  huge = 1_000_000_000_000
+  expect filled(generations, "K1:{huge} K2:{huge}", "K1:{huge} G:{huge - 1}")
+    == "take K1:1 take K2:{huge - 1}"
+}
+
+test "it doesn't make way if the job would lose another such part" {
+  expect filled(generations, "K1 K2", "K1 SPRING G") == "take K1:1 ?G"
+}
+
+test "several numbers may have to make way at once" {
+  catalog = generations.replace("CLIP", "SPRING")
+  expect filled(catalog, "A:2 K0 K1:2", "A:2 SPRING:2") == "take K1:2"
+}
+
+test "a kit that has the part still makes way for one that has more" {
+  catalog = generations.replace("A, G", "A, G:2").replace("A:2, CLIP", "A, G")
+  expect filled(catalog, "A:3 K0:2 K2", "A:2 G:3") == "take K0:1 take K2:1"
+}
+
 test "an old kit inside an old kit from the shelf counts by its own list too" {
   catalog =
     "kit CASE | holds OLD | discontinued\n{each("", "notice 3 | CASE -> G | use up")}\n{old_kit}"

@@ -121,3 +121,17 @@ awk 'BEGIN { print "GASKET:100"; for (i = 0; i < 500; i++) print "OLD" i }' > sh
 order --stock shelf SERVICE $(awk 'BEGIN { for (i = 0; i < 500; i++) print "OLD" i ":3" }')
 expect_lines 1 '^  400 x GASKET$'
 expect_lines 500 '^  1 x NEW'
+
+# 300 old kits on the shelf, each of which has to make way for a later one that has a gasket.
+awk 'BEGIN {
+  for (i = 0; i < 300; i++) {
+    print "kit OLD" i " | holds P" i " | discontinued"
+    print "kit NEW" i " | holds P" i ", G" i " | discontinued"
+    print "notice N | OLD" i " -> NEW" i " | use up"
+    print "notice N | NEW" i " -> GONE" i " | use up"
+  }
+}' > parts
+awk 'BEGIN { for (i = 0; i < 300; i++) print "OLD" i "\nNEW" i }' > shelf
+order --stock shelf $(awk 'BEGIN { for (i = 0; i < 300; i++) print "OLD" i, "G" i }')
+expect_lines 300 '^  1 x NEW'
+expect_lines 0 '^  1 x OLD'
