@@ -421,6 +421,29 @@ test "a number that only one of a kit's parts leads to is a loose part" with sce
   )
 }
 
+test "repeating a notice for one model doesn't buy a part that's in the kit" with scenarios {
+  catalog = """
+    part A
+    part B
+    kit K | holds PUMP, A
+    notice N1 | A -> B
+    notice N2 | A -> B | models W1
+    """
+  expected = """
+    Order for model W1, serial 150
+
+    To order:
+      1 x K
+          asked for 1 x K
+
+    Included in those kits:
+      1 x B
+          asked for 1 x B
+          comes in K
+    """
+  with_catalog(catalog, () => { expect run_command("{washer} K B") == printed(0, expected) })
+}
+
 test "a conflict, a dead end and a loop show the numbers involved" with scenarios {
   catalog = """
     part P
