@@ -1,5 +1,5 @@
 import random
-import ./helpers { draw, draw_stock, renumber, washer, written }
+import ./helpers { draw, draw_stock, for_washer, renumber, washer, written }
 import ./ledger { KitCounts }
 import ./report { render }
 import ./serials { Serial }
@@ -763,6 +763,23 @@ test "a back order changes nothing if its number wouldn't have been ordered" (se
 
     expect render(Order.plan_today(catalog, washer(), request, stock, Set.of(listed + unneeded)))
       == render(Order.plan_today(catalog, washer(), request, stock, Set.of(listed)))
+  }
+}
+
+test "repeating notices for some machines changes nothing that's printed" (seed: u64) {
+  var rng = random.new(seed)
+  numbers = List.filled_by(8, i => "N{i}")
+  for _ in 0..5 {
+    plain = draw_tangle(edit rng, numbers)
+    var repeated = copy plain
+    for line in plain.lines() {
+      if not line.starts_with("notice") or rng.chance(0.3) { continue }
+      repeated.add("\n{line} | {for_washer(edit rng)}")
+    }
+
+    request = draw(edit rng, numbers, 5, 9)
+    expect render(Order.plan(Catalog.parse(repeated), washer(), request))
+      == render(Order.plan(Catalog.parse(plain), washer(), request))
   }
 }
 
