@@ -61,6 +61,8 @@
   lists the first part and not the second, then in that kit the first counts as the second.
 - A kit that's still sold, and is replaced only on some machines, still brings its parts inside
   another kit. But one that it replaces counts only if a later kit holds that part too.
+- The same replacement means the same numbers and quantities in the notice itself. With `A -> B` for
+  this model, and `A -> C` and `C -> B` for all machines, A is replaced only on some.
 - A kit is shared if it's the whole replacement, or lists the part, or takes over an old kit's
   parts. One that only goes along with a replacement, as in `A -> P, MOUNT-KIT`, isn't shared.
 - In the rule for a kit's earlier numbers, what a kit holds or lists includes what's in the kits

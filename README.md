@@ -87,6 +87,9 @@ first line that isn't UTF-8.
   other. But a part that's still sold, and is replaced only on some machines, is in the box as
   listed. It's then no use on those machines, unless its replacement is a kit that holds it too, or
   is replaced in turn by one that does. There it may be in a kit inside the kit.
+- A part is "replaced only on some machines" unless its notices with no limits would, by themselves,
+  give it the same replacement as on this machine. **Limited notices don't add up to all machines,**
+  even if one is for `serials ..99` and another for `serials 100..`.
 
 A number with no `part` or `kit` line may be an old kit or an old loose part, and one rule decides.
 Suppose that a kit holds two or more different parts whose chains, on this machine, first meet at

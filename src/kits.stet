@@ -1,6 +1,7 @@
 // What each kit does for a job on one machine. A kit goes by its newest number throughout.
 import graph
 import ./items { Count, Item, Number, Quantity, plus, times }
+import ./notices
 import ./ratios { Ratio }
 import ./routes { Routes }
 
@@ -234,8 +235,8 @@ fn current_part(listed: Number, routes: Routes) -> Number {
 // A standard part is still sold, and is replaced only on some machines, of which this is one.
 fn is_standard(number: Number, routes: Routes) -> Bool {
   routes.by_number[number] is :replaced(notice, _)
-    and notice.limit_count() > 0
     and routes.catalog.sells(number)
+    and not notices.is_for_all_machines(notice, routes.catalog.notices_for(number), routes.machine)
 }
 
 // A kit is the same box for everyone, so it has a standard part itself, and not what replaces it.

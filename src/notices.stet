@@ -140,6 +140,13 @@ pub fn choose(notices: [Notice], machine: Machine) -> Ruling {
   :follow(chosen, fitting.filter(notice => not notice.agrees_with(chosen)))
 }
 
+// Whether the notices with no limits would, by themselves, give what the `followed` one does.
+pub fn is_for_all_machines(followed: Notice, notices: [Notice], machine: Machine) -> Bool {
+  if followed.limit_count() == 0 { return true }
+  unlimited = notices.filter(notice => notice.limit_count() == 0)
+  choose(unlimited, machine) is :follow(general, _) and general.agrees_with(followed)
+}
+
 // Whether all the winning notices for one number let its old stock be fitted.
 pub fn allow_using_up(notices: [Notice], machine: Machine) -> Bool {
   claim result == every notice in notices {

@@ -608,6 +608,25 @@ test "a kit's standard part doesn't stand in for the special one that this machi
   expect ordered("{catalog} | discontinued", each("K G", "K HOT")) == "K:1"
 }
 
+test "a part is replaced only on some machines unless the notices with no limits say the same" {
+  catalog = "part A\npart B\npart C\nkit K | holds A\nnotice 1 | A -> B | models W1\n"
+  same = each(
+    "notice 2 | A -> B",
+    "notice 2 | A -> B\nnotice 3 | A -> C | models W2",
+    "notice 2 | A -> B | issued 2021-01-01\nnotice 3 | A -> C | issued 2020-01-01",
+  )
+  expect ordered(catalog + same, "K B") == "K:1"
+
+  other = each(
+    "notice 2 | A -> B:2",
+    "notice 2 | A -> C\nnotice 3 | C -> B",
+    "notice 2 | A -> B\nnotice 3 | A -> C",
+    "notice 2 | A -> B | issued 2020-01-01\nnotice 3 | A -> C | issued 2021-01-01",
+    "notice 2 | A -> B | serials ..99\nnotice 3 | A -> B | serials 100..",
+  )
+  expect ordered(catalog + other, "K B") == "B:1 K:1"
+}
+
 test "a part that's replaced by a kit still counts in other kits, if that kit holds it too" {
   catalog = """
     part V
