@@ -307,6 +307,43 @@ test "an order is incomplete just if a split kit's packed replacements leave the
   })
 }
 
+test "a step shows its notice's quantity, and any more kits on the next line" with scenarios {
+  catalog = """
+    kit OLD | holds A:3 | discontinued
+    kit KA | holds A:2 | discontinued
+    kit KA2 | holds A
+    kit SERVICE | holds KA, BELT
+    notice N1 | A -> OLD
+    notice N2 | OLD -> KA:2
+    notice N3 | KA -> KA2
+    """
+  expected = """
+    Order for model W1, serial 150
+
+    To order:
+      4 x KA2
+          asked for 6 x A
+          6 x A -> 2 x OLD (notice N1)
+          2 x OLD -> 4 x KA (notice N2)
+          plus 1 x KA to make up the parts
+          less 1 x KA in SERVICE
+          4 x KA -> 4 x KA2 (notice N3)
+      1 x SERVICE
+          asked for 1 x SERVICE
+
+    Included in those kits:
+      1 x KA
+          asked for 6 x A
+          6 x A -> 2 x OLD (notice N1)
+          2 x OLD -> 4 x KA (notice N2)
+          plus 1 x KA to make up the parts
+          comes in SERVICE
+    """
+  with_catalog(catalog, () => {
+    expect run_command("{washer} A:6 SERVICE") == printed(0, expected)
+  })
+}
+
 const clips_and_pumps = """
   kit PUMP-KIT | holds PUMP
   kit CLIPS | holds CLIP | discontinued
