@@ -16,6 +16,7 @@ type Line =
   | share(Item)
   | less(Item, kits: List<Text>)
   | step(Item, replacements: List<Item>, citation: Text)
+  | plus(Item)
 
 pub type Printout { pub readonly heading: Text, blocks: List<Block> }
 
@@ -51,6 +52,10 @@ fn read_line(text: Str) -> Line? {
   if text.starts_with(" ") { return none }
   if text.strip_prefix("asked for ") is some(item) { return :asked(read_item(item)) }
   if text.strip_prefix("these needs share ") is some(item) { return :share(read_item(item)) }
+  if text.strip_prefix("plus ")?.strip_suffix(" to make up the parts") is some(item) {
+    return :plus(read_item(item))
+  }
+
   if text.strip_prefix("less ")?.cut_text(" in ") is some((item, some(kits))) {
     return :less(read_item(item), kits.split_text(", ").map(kit => "{kit}"))
   }
@@ -92,6 +97,32 @@ pub fn Printout.check_chains(self, maker: Maker, request: [Item], credits: Count
   }
 }
 
+// No step shows more than its notice `gives` for one of the old number. More may follow only if the
+// step shows all of that, and together they're what the order has `passed_on`.
+pub fn Printout.check_quantities(
+  self,
+  gives: fn(Text, Text) -> Int,
+  passed_on: fn(Text, Text) -> Int,
+) {
+  for block in @blocks {
+    for at, line in block.chain {
+      :step(item, replacements, _) = line else continue
+      after = block.chain[at + 1..]
+      added = after[..after.find_where(later => later is not :plus(_)) else after.size]
+      for next in replacements {
+        given = item.quantity * gives(item.number, next.number)
+        more = added.sum(later => match later {
+          :plus(rest) if rest.number == next.number => rest.quantity
+          else => 0
+        })
+
+        expect next.quantity == given or (next.quantity < given and more == 0)
+        expect block.is_kept_for_extras() or next.quantity + more == passed_on(item.number, next.number)
+      }
+    }
+  }
+}
+
 // Each old number, paired with each replacement that's shown for it.
 fn steps(lines: [Line]) -> List<(Text, Text)> {
   lines.flat_map(line => {
@@ -127,6 +158,10 @@ fn replay(block: Block, maker: Maker, request: [Item], kits: [Item], credits: Co
           check_step(item, next, maker)
           needs.get_or_insert(next.number, []).push(next.quantity)
         }
+      }
+      :plus(item) => {
+        edit needed = needs[item.number]
+        needed[needed.size - 1] += item.quantity
       }
     }
   }

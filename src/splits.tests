@@ -1,9 +1,10 @@
 // Opens the boxes of orders in which kits are split and replaced again, and counts one part.
 import random
 import ./catalog { Catalog }
-import ./helpers { Lists, closure, draw, draw_stock, washer, written }
+import ./helpers { Lists, closure, draw, draw_stock, renumber, washer, written }
 import ./items { Item }
 import ./order { Order }
+import ./printouts { Printout }
 import ./report
 
 data Family { boxes: Lists = Map(), notices: Lists = Map() }
@@ -51,11 +52,13 @@ fn Family.drop_lines(edit self, edit rng: random.Rng) {
   }
 }
 
-fn Family.catalog(self) -> Catalog {
-  lines = @boxes.map((kit, list) => "kit {kit} | holds {written(list)}")
+fn Family.lines(self) -> List<Text> {
+  ["part GLUE"]
+    + @boxes.map((kit, list) => "kit {kit} | holds {written(list)}")
     + @notices.map((number, list) => "notice N | {number} -> {written(list)} | use up")
-  Catalog.parse("part GLUE\n{lines.join("\n")}")
 }
+
+fn Family.catalog(self) -> Catalog { Catalog.parse(@lines().join("\n")) }
 
 fn Family.count(self, pile: [Item]) -> Int {
   pile.sum(item => {
@@ -108,6 +111,31 @@ test "an order is complete just if its boxes have enough, however the kits are p
     expect order.is_complete() == (in_boxes >= quantity)
     expect order.is_complete()
       or report.render(order).contains("the boxes hold {in_boxes} of the {quantity} that")
+  }
+}
+
+test "no step shows more than its notice gives, however kits are packed or numbered" (seed: u64) {
+  var rng = random.new(seed)
+  for _ in 0..5 {
+    var family = draw_family(edit rng)
+    family.pack_any_kits(edit rng)
+    request = [Item { number: "A", quantity: 1 + rng.below(60) }, Item { number: "SERVICE" }]
+    job = renumber(edit rng, family.lines(), request)
+    catalog = Catalog.parse(job.catalog)
+    order = Order.plan(catalog, washer(), job.request)
+    Printout.read(report.render(order))
+      .check_quantities(
+        gives: (from, to) => catalog.notices_for(from)[0].replacements.sum(item => {
+          if order.routes.newest(item.number) == order.routes.newest(to) {
+            item.quantity
+          } else {
+            0
+          }
+        }),
+        passed_on: (from, to) => order.ledger[to].demands.sum(demand => {
+          if demand.from == from { demand.need.quantity } else { 0 }
+        }),
+      )
   }
 }
 
