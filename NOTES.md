@@ -74,6 +74,7 @@
 - Two lists are the same if they differ only in which numbers they use for a renumbered kit.
 - If one notice names a shared kit under two numbers, the chain shows their total for each, and then
   that they share it.
+- If a step needs more of several kits than its notice gives, each has its own "plus" line.
 - A kit is ordered only if it's asked for or a notice leads to it, and holds another kit only if it
   lists it. There are no prices, so the order isn't always the cheapest.
 - If either of two kits makes the other unnecessary, the one with more of the needed numbers is

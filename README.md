@@ -76,6 +76,8 @@ first line that isn't UTF-8.
   sold kit that the job asks for or leads to also holds NEW (or a later kit that's replaced too),
   then OLD's list counts. Such an order may have kits to spare. If its boxes are short, it's
   INCOMPLETE, and names the part, the old kit, and the kit to ask for more of.
+- A step never shows more of a kit than its notice gives. If it takes more, the next line has the
+  rest, as in `plus 1 x KA to make up the parts`.
 - A kit that doesn't hold a part, and only goes along with one that does, never counts as that part.
   With `PUMP -> TWIN, CLIPS`, if both lead to kits with pumps and one of those holds the other, the
   order may go by TWIN's list. If its boxes are then short, it's INCOMPLETE in the same way.

@@ -166,6 +166,26 @@ test "a kit's earlier number is counted as a kit, though it has no line" with sc
   )
 }
 
+test "a notice that names a kit under two numbers shows their total for each" with scenarios {
+  catalog = """
+    kit K-1 | holds PUMP | discontinued
+    kit K-2 | holds PUMP
+    notice N1 | PUMP -> K-1, K-2
+    notice N2 | K-1 -> K-2
+    """
+  expect_order(
+    catalog,
+    "PUMP",
+    """
+      2 x K-2
+          asked for 1 x PUMP
+          1 x PUMP -> 2 x K-2 + 2 x K-1 (notice N1)
+          2 x K-1 -> 2 x K-2 (notice N2)
+          these needs share 2 x K-2
+      """,
+  )
+}
+
 test "a kit may have had several earlier numbers" with scenarios {
   catalog = """
     kit K-2 | Pump kit | holds PUMP, SEAL:4

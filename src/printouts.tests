@@ -117,7 +117,8 @@ pub fn Printout.check_quantities(
         })
 
         expect next.quantity == given or (next.quantity < given and more == 0)
-        expect block.is_kept_for_extras() or next.quantity + more == passed_on(item.number, next.number)
+        expect block.is_kept_for_extras()
+          or next.quantity + more == passed_on(item.number, next.number)
       }
     }
   }

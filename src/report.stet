@@ -2,7 +2,7 @@
 import graph
 import printf
 import ./catalog { Catalog }
-import ./items { Number }
+import ./items { Count, Number }
 import ./ledger { Ledger }
 import ./notices { Notice }
 import ./order { Order }
@@ -118,11 +118,11 @@ fn block(order: Order, number: Number, quantity: Int, details: [Text]) -> List<T
 // Lists each step that leads to a number once, since the paths through those steps can be
 // countless.
 fn chain(order: Order, ledger: Ledger, end: Number) -> List<Text> {
-  var steps = Map<Number, List<Text>>(), came_from = List<(Number, Number)>()
+  var steps = Map<Number, List<(Number, Count)>>(), came_from = List<(Number, Number)>()
   for number in graph.reachable([end], each => ledger[each].demands.map(d => d.from)) {
     for demand in ledger[number].demands {
       came_from.push((number, demand.from))
-      steps.get_or_insert(demand.from, []).push("{demand.need.quantity} x {number}")
+      steps.get_or_insert(demand.from, []).push((number, demand.need.quantity))
     }
   }
 
@@ -138,12 +138,43 @@ fn chain(order: Order, ledger: Ledger, end: Number) -> List<Text> {
 
     if order.routes.by_number[number] is :replaced(notice, overruled) and number != end {
       lines += deductions(order, ledger, number)
-      source = citation(notice, overruled)
-      lines.push("{entry.shortfall()} x {number} -> {steps[number].join(" + ")} ({source})")
+      lines += step(order, notice, overruled, entry.shortfall(), steps[number])
     }
   }
 
   lines
+}
+
+// It may take more of a kit to make up the parts than the notice gives for `count` of the old
+// number.
+fn step(
+  order: Order,
+  notice: Notice,
+  overruled: [Notice],
+  count: Count,
+  needs: [(Number, Count)],
+) -> List<Text> {
+  var shown = List<Text>(), added = List<Text>()
+  for (number, needed) in needs {
+    var given = i128(needed)
+    if order.routes.is_kit(number) {
+      given = min(given, i128(count) * named(order, notice, number))
+    }
+
+    shown.push("{given} x {number}")
+    if given < needed {
+      added.push("plus {needed - given} x {number} to make up the parts")
+    }
+  }
+
+  ["{count} x {notice.replaced} -> {shown.join(" + ")} ({citation(notice, overruled)})"] + added
+}
+
+// How many of a kit a notice names, under all of its numbers.
+fn named(order: Order, notice: Notice, kit: Number) -> i128 {
+  newest = order.routes.newest(kit)
+  same = notice.replacements.filter(item => order.routes.newest(item.number) == newest)
+  same.sum(item => i128(item.quantity))
 }
 
 fn deductions(order: Order, ledger: Ledger, number: Number) -> List<Text> {
