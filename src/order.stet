@@ -116,12 +116,20 @@ pub fn Order.plan_with_stock(
     bare.gross.has(lot.counted_at) and not uncountable.has(lot.counted_at)
   })
 
-  if offered.is_empty() { return bare }
+  if offered.is_empty() { bare } else { bare.using_what_helps(offered) }
+}
 
-  order = bare.using_what_is_safe(offered)
+// If the job still lacks something with all that stock, it may lack less with only some of it.
+fn Order.using_what_helps(take self, offered: Lots) -> Order {
+  from self
+  proved require @has_no_spare_kit(), @shelf.can_supply(offered)
+  claim if succeeds { result.is_same_job(old self) and result.has_no_spare_kit() }
+  claim if succeeds and (old self).has_no_problem() { result.has_no_problem() }
+
+  order = @using_what_is_safe(offered)
   fewer = order.making_way(offered)
   if fewer == offered { return order }
-  trial = bare.using_what_is_safe(fewer)
+  trial = @using_what_is_safe(fewer)
   if trial.is_no_worse_than(order) and not order.is_no_worse_than(trial) { trial } else { order }
 }
 
