@@ -398,6 +398,19 @@ test "a packed kit that lists none of a part, or of an old kit, is still taken a
   expect ordered(split, "SERVICE OLD") == "SERVICE:1"
 }
 
+test "an old kit that's at its word in a later one doesn't count again as the kit inside it" {
+  catalog = """
+    part GLUE
+    kit OLD | holds MIDDLE, HOSE | discontinued
+    kit MIDDLE | holds NEW-PUMP | discontinued
+    kit CASE | holds MIDDLE, OLD:2
+    notice 1 | PUMP -> OLD
+    notice 2 | OLD -> MIDDLE, GLUE
+    notice 3 | MIDDLE -> CASE
+    """
+  expect ordered(catalog, "PUMP:8").starts_with("CASE:3 ")
+}
+
 test "the order is incomplete if such a gasket comes only in the kit that the old kit is in" {
   catalog = """
     {old_kit} BIG

@@ -292,6 +292,18 @@ test "an old kit from the shelf doesn't count again as the new one inside it" {
   expect filled(catalog, "OLD:5", "PUMP:6") == "NEW:1 take OLD:5"
 }
 
+test "nor does it if a later kit holds several of the new one" {
+  catalog = """
+    kit NEW | holds NEW-PUMP | discontinued
+    kit OLD | holds NEW:2, HOSE | discontinued
+    kit CASE | holds NEW:2
+    notice 1 | PUMP -> OLD
+    notice 2 | OLD -> NEW | use up
+    notice 3 | NEW -> CASE:2 | use up
+    """
+  expect filled(catalog, "OLD:2 NEW:2", "PUMP:5") == "CASE:2 take NEW:1 take OLD:2"
+}
+
 test "a kit that's replaced again after a split stays on the shelf, if a part leads to the split" {
   expect filled(split_kit, "SINGLE:9", "A:8") == "BIG:1 GASKET:1"
   expect filled(split_kit, "SINGLE:9", "OLD") == "GASKET:1 take SINGLE:1"
