@@ -50,7 +50,7 @@
   word is for all that the notice names, so a kit counts for nothing if it only goes along with one
   that brings the part.
 - An old kit that stands for a part at a notice's word is used whole, so a later kit inside it can't
-  stand for a second one.
+  stand for a second one. Inside a kit that it leads to, it counts only as its contents.
 - An old kit inside another kit has its own contents, and not those of the kit that replaces it.
   If it holds all that replaces it, as when it's broken up, it counts only as its contents.
 - An old kit that's asked for and comes in another is used whole. If the job only comes to it along

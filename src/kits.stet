@@ -58,9 +58,13 @@ pub fn Kits.unpack(routes: Routes) -> Kits {
         continue
       }
 
+      // In a later kit, such a box would count both as itself and as the kit inside it.
+      would_count_twice = leading_here.has(item.number)
+        and contents.get(item.number) is some(box)
+        and box.is_used_whole(routes)
       if not is_of_use(item.number, leading_here, routes) {
         add_each(edit all, salvaged(item.number, contents, routes), item.quantity)
-      } else if emptied.has(item.number) {
+      } else if emptied.has(item.number) or would_count_twice {
         add_each(edit all, contents[item.number].replaced, item.quantity)
       } else {
         add(edit all, current_part(item.number, routes), item.quantity)
@@ -142,7 +146,11 @@ pub fn Kits.calls_for(self, kit: Number, number: Number) -> Bool {
 // Whether such a kit holds one that replaces it, and stands for a part only at a notice's word. It
 // takes the whole box to do that, so the kit inside can't stand for a second one.
 pub fn Kits.is_used_whole(self, kit: Number, routes: Routes) -> Bool {
-  @contents[kit].is_at_word and @contents[kit].called_for.any(number => routes.is_kit(number))
+  @contents[kit].is_used_whole(routes)
+}
+
+fn Contents.is_used_whole(self, routes: Routes) -> Bool {
+  @is_at_word and @called_for.any(number => routes.is_kit(number))
 }
 
 fn add(edit stock: Stock, number: Number, count: Count) {

@@ -80,11 +80,12 @@ fn demand_for(
   need = need_for(replacement, from, entry.lacking(), routes, kits, picks)
   var traced = entry.for_old_kits.less(entry.free).less(entry.from_shelf)
   if routes.is_kit(from) and not routes.is_renumbered(from) {
-    if need.separate > 0 { return Demand { from, need, for_old_kits: need } }
+    if need.separate > 0 or kits.is_used_whole(from, routes) {
+      return Demand { from, need, for_old_kits: need }
+    }
 
     // For a kit that takes over the old one's parts, the needs of those parts stay their own.
     traced.quantity = max(traced.quantity, entry.lacking().separate)
-    if kits.is_used_whole(from, routes) { traced.quantity = entry.shortfall() }
   }
 
   if traced.quantity == 0 { return Demand { from, need } }

@@ -408,7 +408,7 @@ test "an old kit that's at its word in a later one doesn't count again as the ki
     notice 2 | OLD -> MIDDLE, GLUE
     notice 3 | MIDDLE -> CASE
     """
-  expect ordered(catalog, "PUMP:8").starts_with("CASE:3 ")
+  expect ordered(catalog, "PUMP:8") == "CASE:3 GLUE:8"
 }
 
 test "the order is incomplete if such a gasket comes only in the kit that the old kit is in" {
