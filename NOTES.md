@@ -87,9 +87,9 @@
 - Serials have letters, digits and dashes. They compare from the left, digits by value, ignoring
   case, and any dash that doesn't end a number. Neither dash in `2021--7` is between two digits, so
   that's 20217. A serial in another pattern than a range's is outside it.
-- The order warns if the serial's pattern made it miss a notice. It also warns if the job meets
-  notices for particular models, and no notice names this one. Both cover the parts inside kits, so
-  they show on some right orders. A warning doesn't change the exit code.
+- The order warns if it missed a notice none of whose ranges has the serial's pattern. It also warns
+  if the job meets notices for particular models, and no notice names this one. Both cover the parts
+  inside kits, so they show on some right orders. A warning doesn't change the exit code.
 - Lines are sorted by number, so the order in which the parts are typed doesn't matter.
 - `use up` is written in small letters, like a notice's other fields.
 - Of two numbers on the shelf, the older has more notices between it and the end of its longest
@@ -103,8 +103,8 @@
   bought, or the order is more complete.
 - A kit may come from the shelf for a part that can't be ordered, if the job's notices lead to that
   kit, even though another kit has taken over that chain. An ordered kit is kept there too.
-- Old stock makes way for a later kit only if the job then lacks less, and lacks no more of anything.
-  The order may still be INCOMPLETE for another reason.
+- Old stock makes way for a later kit only if the job then lacks less, and lacks no more of
+  anything. The order may still be INCOMPLETE for another reason.
 - If a part and the kit that replaces it are both on the shelf, the kit isn't taken to save buying
   something else in it. The old part is taken, and the other is bought.
 - A number on back order is one that can't be ordered, in all of these rules. So a kit that the

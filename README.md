@@ -38,7 +38,8 @@ the catalog or the stock, and 3 if the output couldn't be written.
 
 A UTF-8 file with one record on each line, in any order, and `|` between fields. Blank lines, and
 lines that begin with `#`, are skipped. A mistake is refused with its line number, and so is the
-first line that isn't UTF-8.
+first line that isn't UTF-8. A slip that can still be read isn't noticed, such as a file that's cut
+short, `SCREW:1,000`, `models WT500..WT600`, or a `#` or `(discontinued)` later in a description.
 
     part G-20 | Pump gasket
     part T-61 | Timer | discontinued
@@ -59,7 +60,8 @@ first line that isn't UTF-8.
   and `20217` is outside it, with a warning. A range with no such dash ignores the serial's dashes.
 - If several notices for a part fit, the most specific wins: one limited by both model and serial,
   then by either, then by neither. Among equals, the latest `issued` wins. If that leaves notices
-  that disagree, none is followed, and they're shown as a conflict.
+  that disagree, none is followed, and they're shown as a conflict. If they agree, the chain names
+  the first of them, even where it's another that overrules the rest.
 
 ### Kits
 
@@ -74,13 +76,14 @@ first line that isn't UTF-8.
 - If a kit is split, as in `OLD -> NEW:2` or `OLD -> NEW, GASKET`, the lists of the kits that arrive
   count, however often those are replaced in turn. **The limit:** if NEW is replaced again, and a
   sold kit that the job asks for or leads to also holds NEW (or a later kit that's replaced too),
-  then OLD's list counts. Such an order may have kits to spare. If its boxes are short, it's
-  INCOMPLETE, and names the part, the old kit, and the kit to ask for more of.
-- A step never shows more of a kit than its notice gives. If it takes more, the next line has the
-  rest, as in `plus 1 x KA to make up the parts`.
-- A kit that doesn't hold a part, and only goes along with one that does, never counts as that part.
-  With `PUMP -> TWIN, CLIPS`, if both lead to kits with pumps and one of those holds the other, the
-  order may go by TWIN's list. If its boxes are then short, it's INCOMPLETE in the same way.
+  then OLD's list counts, even if that kit is on back order. Such an order may have kits to spare.
+  If its boxes are short, it's INCOMPLETE, and names the part, the old kit, and the kit to ask for
+  more of.
+- When the boxes are counted, a kit without the part is worth nothing if it only goes along with one
+  that has it. With `PUMP -> TWIN, CLIPS`, if both lead to kits with pumps and one of those holds
+  the other, the order may go by TWIN's list. If it's then short, it's INCOMPLETE in the same way.
+- A step never shows more of a kit than its notice gives, under all of that kit's numbers. If it
+  takes more, the next line has the rest, as in `plus 1 x KA to make up the parts`.
 - What's in an old kit that the job uses whole can't also help to replace another old kit. If
   SERVICE holds OLD, OLD holds a GASKET, and `OLD -> NEW, GASKET`, then `SERVICE OLD:2` buys a
   GASKET. The order may be INCOMPLETE instead if that gasket is replaced by SERVICE itself, or by an
@@ -115,7 +118,8 @@ would make it a kit, write `part NUMBER | discontinued`.
 
 With `--stock FILE`, the job takes what it can from the shelf and orders only the rest. The file has
 a `NUMBER` or `NUMBER:QUANTITY` on each line, and is never changed. Zero is allowed, and repeats add
-up. Case, blank lines, comments and mistakes are treated as in the catalog.
+up. Case, blank lines, comments and mistakes are treated as in the catalog. Lines end in LF or CR
+LF.
 
 What to take is listed under "From the shelf". Stock that the job needs along its chains, and that
 isn't usable, is listed last, under "On the shelf, but not to be used".
@@ -132,16 +136,19 @@ isn't usable, is listed last, under "On the shelf, but not to be used".
   not one for RIGHT or UNIVERSAL. **Other kinds of notice don't count as meeting:** not
   `RIGHT -> UNIVERSAL:2`, `RIGHT -> UNIVERSAL, CLIP`, one from or to a kit, or one that isn't
   followed on this machine. With those, LEFT still stands in for UNIVERSAL.
-- Nothing is bought that usable stock could supply, and then nothing is taken that the job could do
-  without. So a part stays on the shelf if a kit that the job gets anyway brings it or replaces it.
+- Within the limits below, nothing is bought that usable stock could supply, and then nothing is
+  taken that the job could do without. So a part stays on the shelf if a kit that the job gets
+  anyway brings it or replaces it.
 - A kit is taken whole, only as far as it's asked for or notices lead to it, and counts by its own
   list. If either of two kits makes the other unnecessary, the one on the shelf is kept.
 - Old stock makes way for a later kit, if that has a part that the job can't otherwise get. So with
   K-1 and K-2 on the shelf, the job `K-1 GASKET` takes K-2 if only that has a gasket, and gaskets
   are on back order or a dead end.
 
-**The limits.** Usable stock stays on the shelf, and isn't listed, in two cases:
+**The limits.** Usable stock stays on the shelf, and isn't listed, in these cases:
 
+- An old part on the shelf fills the need that would have led to a kit there. The kit isn't taken to
+  save buying its other parts, so a fuller shelf may buy more.
 - A kit is split, as in `OLD -> NEW:2` or `OLD -> NEW, GASKET`, and the job needs OLD in place of
   something that it replaced. If NEW is replaced by another kit in turn, then NEW can't be counted
   exactly and isn't taken. Nor is a later kit that's replaced likewise, or an old kit that holds one
@@ -185,7 +192,7 @@ NOTES.md has the finer rules.
 steps, which are only tested:
 
 - reading the catalog, the stock and the arguments, which includes splitting a serial into the
-  letters and numbers that are compared
+  letters and numbers that are compared, with or without its dashes
 - working out what each kit brings, how many of a part it takes care of, and which needs share it
 - finding which numbers are one kit, and which numbers with no line are kits
 - printing the order
@@ -215,9 +222,9 @@ What's ordered:
   bring and what's taken from the shelf. If the job replaces an old kit, more may be bought, up to
   as many as go to replace old kits. How many those are, and which pieces are tied up in old kits
   used whole, is only tested.
-- No ordered kit is spare: with one fewer, the job would be short of a kit, or shorter of a part that
-  can't be ordered. The proof assumes that having more kits or taking more stock never leaves a job
-  shorter, which is only tested. Within the limit on split kits, it goes by the old kit's list.
+- No ordered kit is spare: with one fewer, the job would be short of a kit, or shorter of a part
+  that can't be ordered. The proof assumes that having more kits or taking more stock never leaves a
+  job shorter, which is only tested. Within the limit on split kits, it goes by the old kit's list.
 - The order is complete just when nothing is short at the end of a chain, and no shortage was found
   in the boxes. Finding those shortages is only tested.
 
@@ -225,8 +232,8 @@ The shelf:
 
 - No more of a number is taken than the shelf has, and each number that's taken is usable. For a kit
   that's the number on its box, and not those of the parts inside.
-- It's only tested that stock is taken when it could be, which later number it stands in for, and
-  that the pieces taken add up to what the order counts on.
+- It's only tested that stock is taken when it could be, which later number it stands in for,
+  that it stops where chains meet, and that the pieces taken add up to what the order counts on.
 
 **Checked on every run:**
 
@@ -235,8 +242,8 @@ The shelf:
   too large.
 - An order with stock is compared with the one for an empty shelf, and stock that makes it less
   complete is left out. Given that check, it's proved that a job that's complete with an empty shelf
-  is complete with any stock. **That doesn't hold between one shelf and a fuller one:** a job that
-  needs stock to be complete may become INCOMPLETE with more of it. REVIEWS.md has examples.
+  is complete with any stock. **Between one shelf and a fuller one, that doesn't always hold.** "The
+  shelf" above says when.
 - For each part that leads to a replaced kit, the boxes are counted, and the order is INCOMPLETE if
   they're short.
 
@@ -251,20 +258,29 @@ The shelf:
 - If a kit is split into several that are replaced in turn, the boxes have enough of its part. If
   those kits are packed in others too, or some have no lines, the order is complete just when they
   do.
+- If a kit without the part goes along with the others, or no kit has the part, a complete order
+  still has enough, with or without stock.
+- Repeating a notice for some machines changes nothing that's printed.
 - Giving kits new numbers, with the same lists, leaves the boxes neither short nor spare.
 - With stock, what's taken and what's bought cover the job, and no piece counts twice. Nothing is
   spare, and nothing is bought that the loose parts left on the shelf, or the same kit, could save.
   For jobs with no kits, exactly the right stock is taken or refused. Which of two kits is taken has
   only examples.
+- On one chain of kits, each with one of the part that they replace, a job that needs one part that
+  can't be ordered is complete if any choice from the shelf would make it so.
+- No step shows more than its notice gives, in jobs with split kits and no stock.
 - The printed quantities, chains and problems agree with the catalog and the order, and so do the
   INCOMPLETE heading and the exit code. For a piece that may be tied up in an old kit, the model
   gives only bounds, and the printout has to match the order. Chains with stock have only examples.
 - With back orders, what the boxes lack is reported, and nothing spare is bought. An entry that the
   job doesn't need changes nothing that's printed.
 - Finding the earlier numbers of kits.
-- If leaving the letter off a serial changes the order, there's a warning. So there is if a model
-  that no notice names changes it. Neither covers stock that stays on the shelf.
+- If leaving the letter off a serial changes the order, there's a warning, **unless another of the
+  notice's ranges has no letter,** as in `..99, C40000..`. There's one too if a model that no notice
+  names changes it. Neither covers stock that stays on the shelf, or a missed notice by which
+  another part's chain would have met the stock's.
 
 It's also only tested that the program finishes without a crash. The largest tests run a chain of
 100,000 notices, a job of 1,000 parts and a kit that's split 1,000 times, a shelf of 100,000
-numbers, and a list of 15,000 back orders.
+numbers, 300 old kits that make way, and a list of 15,000 back orders. Making way is slow if one kit
+has very many generations on the shelf: 60 take seconds, and 200 take minutes.
