@@ -1372,8 +1372,7 @@ test "what's printed is the order, with the catalog's chains and the right exit 
 }
 
 // Few jobs are of this kind, so the test above seldom meets one.
-test "the printout is as right if a job uses one old kit whole and replaces another" (seed: u64)
-    with scenarios {
+fn check_tied_printout(seed: u64) {
   var rng = random.new(seed)
   loop {
     maker = draw_maker(edit rng)
@@ -1382,4 +1381,13 @@ test "the printout is as right if a job uses one old kit whole and replaces anot
     check_printout(maker, request)
     break
   }
+}
+
+test "the printout is as right if a job uses one old kit whole and replaces another" (seed: u64)
+    with scenarios {
+  check_tied_printout(seed)
+}
+
+test "a tied-up kit isn't credited if those asked for are shared with an old kit's" with scenarios {
+  check_tied_printout(10740)
 }

@@ -79,7 +79,10 @@ fn Block.is_kept_for_extras(self) -> Bool { @section == :to_order and not @remar
 // `credits` has the order's own count from the kits, for just the pieces that may be tied up.
 pub fn Printout.check_chains(self, maker: Maker, request: [Item], credits: Counts) {
   kits = @items(:to_order).filter(item => maker.boxes.has(item.number))
-  for piece, count in credits { check_credit(piece, count, maker, request, kits) }
+  for piece, count in credits {
+    check_credit(piece, count, maker, request, kits, @shared_by_old_kits(piece, maker))
+  }
+
   for block in @blocks {
     check_end(block, replay(block, maker, request, kits, credits), maker, kits, credits)
   }
@@ -122,6 +125,17 @@ pub fn Printout.check_quantities(
       }
     }
   }
+}
+
+// The most of a kit that's shown to replace an older one. Any that are asked for share those.
+fn Printout.shared_by_old_kits(self, kit: Text, maker: Maker) -> Int {
+  quantities = @blocks.flat_map(block => copy block.chain).flat_map(line => {
+    :step(item, replacements, _) = line else return []
+    if not maker.boxes.has(item.number) or maker.kit_for.get(item.number) != kit { return [] }
+    replacements.filter(next => next.number == kit).map(next => Int(next.quantity))
+  })
+
+  quantities.max() else 0
 }
 
 // Each old number, paired with each replacement that's shown for it.
@@ -196,8 +210,8 @@ fn credited(number: Text, named: [Text], maker: Maker, kits: [Item], credits: Co
 }
 
 // Only the pieces in old kits that are asked for and come packed may go uncounted, and even those
-// serve a job that asks for the piece itself.
-fn check_credit(piece: Text, count: Int, maker: Maker, request: [Item], kits: [Item]) {
+// serve a job that asks for the piece itself, beyond any that are `shared` with an old kit.
+fn check_credit(piece: Text, count: Int, maker: Maker, request: [Item], kits: [Item], shared: Int) {
   // A kit that's broken up, is no use or holds its own replacement counts only as its contents.
   is_opened = maker.made_of.has(piece) or not maker.worth(piece).has(piece)
   all = if is_opened { 0 } else { brought(piece, maker, kits) }
@@ -209,7 +223,7 @@ fn check_credit(piece: Text, count: Int, maker: Maker, request: [Item], kits: [I
     })
 
   asked = request.first_where(item => item.number == piece)?.quantity else 0
-  expect max(all - tied_up, min(all, asked)) <= count <= all
+  expect max(all - tied_up, min(all, asked - shared)) <= count <= all
 }
 
 fn check_end(block: Block, needed: Int, maker: Maker, kits: [Item], credits: Counts) {
