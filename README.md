@@ -118,8 +118,8 @@ would make it a kit, write `part NUMBER | discontinued`.
 
 With `--stock FILE`, the job takes what it can from the shelf and orders only the rest. The file has
 a `NUMBER` or `NUMBER:QUANTITY` on each line, and is never changed. Zero is allowed, and repeats add
-up. Case, blank lines, comments and mistakes are treated as in the catalog. Lines end in LF or CR
-LF.
+up. Case, blank lines, comments and mistakes are treated as in the catalog. A CR alone doesn't end
+a line.
 
 What to take is listed under "From the shelf". Stock that the job needs along its chains, and that
 isn't usable, is listed last, under "On the shelf, but not to be used".
@@ -156,10 +156,10 @@ isn't usable, is listed last, under "On the shelf, but not to be used".
 - Taking it, along with the other stock, would leave the order less complete. That can happen where
   it makes way, or where the order goes by an old kit's list, as within the limit on split kits
   above, or past an old kit with no line. It also happens if an old kit has the part only in the kit
-  that replaces it, and the shelf has too few to fill the job.
+  that replaces it, and the shelf has too few to fill the job. All of that old kit then stays.
 
 **A fuller shelf can still leave a job INCOMPLETE** that less stock would complete, since not every
-choice is tried. These are the shelves on which that's known to happen:
+choice is tried. It can happen in these cases:
 
 - The job needs two kits for one need: an old one from the shelf, and a later one that's kept just
   "for the parts inside". Even older stock may then be taken in place of the first.

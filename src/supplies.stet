@@ -134,7 +134,8 @@ data Lineage {
   passed: Set<Number>,        // those that come before one that counts
 }
 
-// The kits in `with_part` count for just what they hold, even if it's all in their extras.
+// The kits in `with_part` count for just what they hold, even if it's all in their extras. Of the
+// `named` kits, only the `trusted` one stands for a part that it doesn't have.
 fn Kits.lineage(
   self,
   part: Number,
