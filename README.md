@@ -136,6 +136,8 @@ isn't usable, is listed last, under "On the shelf, but not to be used".
   not one for RIGHT or UNIVERSAL. **Other kinds of notice don't count as meeting:** not
   `RIGHT -> UNIVERSAL:2`, `RIGHT -> UNIVERSAL, CLIP`, one from or to a kit, or one that isn't
   followed on this machine. With those, LEFT still stands in for UNIVERSAL.
+- **That doesn't reach the parts inside a kit.** A kit that lists LEFT holds UNIVERSAL, and so fills
+  a need for RIGHT, even from the shelf. An old box may really have a LEFT in it.
 - Within the limits below, nothing is bought that usable stock could supply, and then nothing is
   taken that the job could do without. So a part stays on the shelf if a kit that the job gets
   anyway brings it or replaces it.

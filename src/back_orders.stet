@@ -12,12 +12,12 @@ pub fn Order.plan_today(
   from catalog, machine
   claim if succeeds { result.avoids(listed, catalog, machine, request, stock) }
 
-  // Rule 12 in NOTES.md.
+  // Rule 2 in NOTES.md.
   claim if succeeds {
     every number in result.lines() { not listed.has(number) }
   }
 
-  // Rule 11, without a list and with one.
+  // Rule 9, without a list and with one.
   claim if succeeds
       and listed.is_empty()
       and Order.plan(catalog, machine, request) returns plain

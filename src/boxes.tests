@@ -12,7 +12,7 @@ import ./stock { Stock }
 fn check_order(maker: Maker, request: [Item], order: Order) {
   bought = order.lines().map(number => Item { number, quantity: order.quantity(number) })
 
-  // Rules 5 and 7. All that's lacking is reported, and is something that nobody could order.
+  // Rule 5. All that's lacking is reported, and is something that nobody could order.
   missing = maker.lacking(request, bought)
   if not maker.tied_pieces(request).is_empty() {
     expect missing.all((number, count) => {
@@ -77,10 +77,10 @@ fn check_with_stock(maker: Maker, request: [Item], in_stock: Stock, order: Order
   taken = order.taken.map((number, lot) => Item { number, quantity: lot.count })
   pile = bought + taken
 
-  // Rule 9.
+  // Rule 8.
   expect taken.all(item => item.quantity <= in_stock[item.number] and maker.is_usable(item.number))
 
-  // Rule 10.
+  // Rule 5.
   missing = maker.lacking(request, pile)
   reported = Map.of(order.unresolved(), number => (number, Int(order.shortfall(number))))
   expect missing.all((number, count) => count <= (reported.get(number) else 0))
@@ -130,14 +130,14 @@ fn check_with_back_orders(maker: Maker, request: [Item], in_stock: Stock, order:
   reported = order.unresolved().map(number => Item { number, quantity: order.shortfall(number) })
   pile = bought + order.taken.map((number, lot) => Item { number, quantity: lot.count })
 
-  // Rule 12.
+  // Rule 2.
   expect not bought.any(item => maker.back_orders.has(item.number))
 
   // Rule 5. What's reported would fill the job, and is something that nobody could order today.
   expect maker.lacking(request, pile + reported).is_empty()
   expect reported.all(item => maker.back_orders.has(item.number) or maker.faults.has(item.number))
 
-  // Rules 7 and 10. Nothing comes in a kit that isn't there.
+  // Rule 5 again. Nothing comes in a kit that isn't there.
   missing = maker.lacking(request, pile)
   expect missing.is_empty() or not order.is_complete()
   expect missing.all((number, count) => {

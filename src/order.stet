@@ -102,7 +102,7 @@ pub fn Order.plan_with_stock(
 
   claim if succeeds { result.has_shelf(catalog, machine, stock) }
 
-  // Rule 11 in NOTES.md.
+  // Rule 9 in NOTES.md.
   claim if succeeds
       and Order.plan(catalog, machine, request, back_orders) returns plain
       and plain.is_complete() {

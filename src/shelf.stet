@@ -61,7 +61,7 @@ fn find_usable(routes: Routes) -> Set<Number> {
 
 pub fn Shelf.count(self, number: Number) -> Count { @stock.get(number) else 0 }
 
-// Rule 9 in NOTES.md.
+// Rule 8 in NOTES.md.
 pub spec fn Shelf.can_supply(self, lots: Lots) -> Bool {
   every number, lot in lots {
     @usable.has(number) and @stock.get(number) is some(count) and lot.count <= count
