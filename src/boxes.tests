@@ -5,12 +5,13 @@ import ./helpers { draw_stock, renumber, washer }
 import ./items { Item, Quantity }
 import ./makers { Maker, draw_maker }
 import ./order { Order }
+import ./outcomes
 import ./printouts { Printout }
 import ./report
 import ./stock { Stock }
 
 fn check_order(maker: Maker, request: [Item], order: Order) {
-  bought = order.lines().map(number => Item { number, quantity: order.quantity(number) })
+  bought = outcomes.bought(order)
 
   // Rule 5. All that's lacking is reported, and is something that nobody could order.
   missing = maker.lacking(request, bought)
@@ -73,8 +74,8 @@ fn with_one_fewer(pile: [Item], at: Int) -> List<Item> {
 }
 
 fn check_with_stock(maker: Maker, request: [Item], in_stock: Stock, order: Order) {
-  bought = order.lines().map(number => Item { number, quantity: order.quantity(number) })
-  taken = order.taken.map((number, lot) => Item { number, quantity: lot.count })
+  bought = outcomes.bought(order)
+  taken = outcomes.taken(order)
   pile = bought + taken
 
   // Rule 8.
@@ -126,9 +127,9 @@ test "what's taken and what's bought cover the job, with nothing to spare" (seed
 }
 
 fn check_with_back_orders(maker: Maker, request: [Item], in_stock: Stock, order: Order) {
-  bought = order.lines().map(number => Item { number, quantity: order.quantity(number) })
-  reported = order.unresolved().map(number => Item { number, quantity: order.shortfall(number) })
-  pile = bought + order.taken.map((number, lot) => Item { number, quantity: lot.count })
+  bought = outcomes.bought(order)
+  reported = outcomes.reported(order)
+  pile = bought + outcomes.taken(order)
 
   // Rule 2.
   expect not bought.any(item => maker.back_orders.has(item.number))

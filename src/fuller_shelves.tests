@@ -4,6 +4,7 @@ import ./catalog { Catalog }
 import ./helpers { draw_stock, washer }
 import ./items { Item }
 import ./order { Order }
+import ./outcomes { bought, taken }
 
 // PUMP is replaced by K0, and each kit by the next. They have one pump each, and some have gaskets,
 // which can't be ordered. So the most gaskets come from the best boxes, one for each pump.
@@ -35,8 +36,8 @@ test "a job is complete if any of the shelf would make it so" (seed: u64) {
     order = Order.plan_today(catalog, washer(), request, stock, Set.of(["GASKET"]))
     expect order.is_complete() == (most > 0)
 
-    pile = order.lines().flat_map(number => List.filled(order.quantity(number), number))
-      + order.taken.keys().flat_map(number => List.filled(order.taken[number].count, number))
-    expect pile.size >= pumps and pile.sum(number => gaskets[number]) >= min(wanted, most)
+    pile = bought(order) + taken(order)
+    expect pile.sum(item => item.quantity) >= pumps
+    expect pile.sum(item => item.quantity * gaskets[item.number]) >= min(wanted, most)
   }
 }

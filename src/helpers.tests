@@ -28,6 +28,17 @@ pub fn written(list: [Item]) -> Text {
   list.map(item => "{item.number}:{item.quantity}").join(", ")
 }
 
+// Reads items that have spaces between them, such as "A B:2".
+pub fn parse_items(text: Str) -> List<Item> {
+  text.words().map(word => Item.parse(word) else panic("a bad item"))
+}
+
+// The counts that are above zero, in order of number.
+pub fn as_items(counts: Map<Text, Int>) -> List<Item> {
+  numbers = counts.keys().sorted().filter(number => counts[number] > 0)
+  numbers.map(number => Item { number, quantity: counts[number] })
+}
+
 pub fn draw(edit rng: random.Rng, names: [Text], most: Int, most_of_each: Int) -> List<Item> {
   var numbers = Set<Text>()
   for _ in 0..=rng.below(most) { numbers.add(names[rng.below(names.size)]) }

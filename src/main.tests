@@ -3,6 +3,7 @@ import random
 import server/scenarios { CommandResult, run_command, start_command }
 import ./helpers
 import ./makers { Maker, draw_maker }
+import ./outcomes
 import ./printouts { Printout }
 
 const washer = "-c parts -m w1 -s 150"
@@ -1333,7 +1334,7 @@ test "a reader that goes away ends the tool with 141" with scenarios {
 fn check_printout(maker: Maker, request: [Item]) {
   catalog = Catalog.parse(maker.lines.join("\n"))
   order = Order.plan(catalog, helpers.washer(), request)
-  bought = order.lines().map(number => Item { number, quantity: order.quantity(number) })
+  bought = outcomes.bought(order)
   var missing = maker.lacking(request, bought)
 
   // The model may lack too few of just these. Their chains are still checked, step by step.
@@ -1358,8 +1359,7 @@ fn check_printout(maker: Maker, request: [Item]) {
     title = if missing.is_empty() { "Order" } else { "INCOMPLETE order" }
     expect printout.heading == "{title} for model W1, serial 150"
     expect printout.items(:to_order) == bought
-    expect printout.items(:unresolved)
-      == missing.keys().sorted().map(number => Item { number, quantity: missing[number] })
+    expect printout.items(:unresolved) == helpers.as_items(missing)
     printout.check_chains(maker, request, credits)
   })
 }

@@ -4,6 +4,7 @@ import ./catalog { Catalog }
 import ./helpers { draw_stock, washer }
 import ./items { Item }
 import ./order { Order }
+import ./outcomes
 import ./report
 
 // What was ordered and what was left unresolved, each with a number once for every piece.
@@ -21,9 +22,13 @@ fn outcome_of(order: Order) -> Outcome {
   }
 
   Outcome {
-    bought: order.lines().flat_map(number => List.filled(order.quantity(number), number)),
-    missing: order.unresolved().flat_map(number => List.filled(order.shortfall(number), number)),
+    bought: as_pieces(outcomes.bought(order)),
+    missing: as_pieces(outcomes.reported(order)),
   }
+}
+
+fn as_pieces(list: [Item]) -> List<Text> {
+  list.flat_map(item => List.filled(item.quantity, item.number))
 }
 
 fn draw(edit rng: random.Rng, names: [Text], most: Int) -> List<Text> {
@@ -143,8 +148,7 @@ fn check_each_piece(seed: u64, back_orders: Int) {
   order = Order.plan_today(catalog, washer(), asked.map(number => Item { number }), stock, listed)
   expect outcome_of(order)
     == Outcome { bought: expected.bought.sorted(), missing: expected.missing.sorted() }
-  expect order.taken.map((number, lot) => (number, Int(lot.count))).sorted()
-    == Set.of(taken).map(number => (number, count_of(number, taken))).sorted()
+  expect as_pieces(outcomes.taken(order)) == taken.sorted()
   expect order.unusable() == refused.keys().sorted()
 }
 

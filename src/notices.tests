@@ -1,4 +1,4 @@
-import ./helpers { washer }
+import ./helpers { parse_items, washer }
 
 // A notice that replaces OLD with a part that's named after it.
 fn notice(id: Str, models: List<Text> = [], serials: List<Text> = [], issued: Str = "") -> Notice {
@@ -86,7 +86,7 @@ fn Draft.as_notice(self) -> Notice {
   (models, serials) = (@scope.models.words(), @scope.serials.words())
   Notice {
     ..notice("N", models.map(word => "{word}"), serials.map(word => "{word}"), @issued.date),
-    replacements: @change.written.words().map(word => Item.parse(word) else panic("item")),
+    replacements: parse_items(@change.written),
   }
 }
 

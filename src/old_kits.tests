@@ -1,7 +1,7 @@
 // Checks the rule for a kit's earlier numbers against a slow model of README.md's words.
 import random
 import ./catalog { Catalog }
-import ./helpers { Lists, closure, draw, washer, written }
+import ./helpers { Lists, closure, draw, parse_items, washer, written }
 import ./items { Item }
 import ./order { Order }
 import ./report
@@ -113,7 +113,7 @@ test "an order is printed as if the kits' earlier numbers had lines" (seed: u64)
 }
 
 fn expect_as_if(catalog: Str, lines: [Text], request: Str) {
-  asked = request.words().map(word => Item.parse(word) else panic("a bad item"))
+  asked = parse_items(request)
   listed = lines.map(line => "\n{line} | discontinued").join("")
   expect render(catalog, asked) == render("{catalog}{listed}", asked)
 }

@@ -1,17 +1,9 @@
 import random
 import ./helpers { draw, draw_stock, for_washer, renumber, washer, written }
 import ./ledger { KitCounts }
+import ./outcomes { ordered }
 import ./report { render }
 import ./serials { Serial }
-
-// Returns the order as "A:1 B:2", followed by "?C" for each number that's unresolved or short.
-fn ordered(catalog_text: Str, request: Str) -> Text {
-  catalog = Catalog.parse(catalog_text)
-  asked = request.words().map(word => Item.parse(word) else panic("a bad item"))
-  order = Order.plan(catalog, washer(), asked)
-  lines = order.lines().map(number => "{number}:{order.quantity(number)}")
-  (lines + (order.unresolved() + order.shortages.keys()).map(number => "?{number}")).join(" ")
-}
 
 test "quantities multiply along a chain, and add up where chains meet" {
   catalog = """

@@ -1,22 +1,5 @@
 // What's taken from the shelf and what's bought, in cases that were worked out by hand.
-import ./catalog { Catalog }
-import ./helpers { washer }
-import ./items { Item }
-import ./order { Order }
-import ./stock
-
-// Returns what's bought as "A:1", then "take B:2" for the stock, and "?C" for each problem.
-fn filled(catalog_text: Str, shelf: Str, request: Str, out_of: Str = "") -> Text {
-  catalog = Catalog.parse(catalog_text)
-  asked = request.words().map(word => Item.parse(word) else panic("a bad item"))
-  in_stock = stock.parse(shelf.replace(" ", "\n"))
-  back_orders = Set.of(out_of.words().map(word => "{word}"))
-  order = Order.plan_today(catalog, washer(), asked, in_stock, back_orders)
-  bought = order.lines().map(number => "{number}:{order.quantity(number)}")
-  taken = order.taken.map((number, lot) => "take {number}:{lot.count}").sorted()
-  problems = (order.unresolved() + order.shortages.keys()).map(number => "?{number}")
-  (bought + taken + problems).join(" ")
-}
+import ./outcomes { ordered }
 
 test "stock stands in only along notices that swap one loose part for one other" {
   catalog = """
@@ -25,8 +8,8 @@ test "stock stands in only along notices that swap one loose part for one other"
     notice 2 | B -> A
     notice 3 | PAIR -> C:2 | use up
     """
-  expect filled(catalog, "A B PAIR", each("B:3", "C:3")) == "C:2 take A:1"
-  expect filled(catalog, "A:9 PAIR", "PAIR:2") == "take A:2 take PAIR:1"
+  expect ordered(catalog, each("B:3", "C:3"), shelf: "A B PAIR") == "C:2 take A:1"
+  expect ordered(catalog, "PAIR:2", shelf: "A:9 PAIR") == "take A:2 take PAIR:1"
 }
 
 test "chains meet with or without use up, and later stock still stands in" {
@@ -36,9 +19,10 @@ test "chains meet with or without use up, and later stock still stands in" {
     notice 2 | RIGHT -> BOTH {each("", "| use up", "| models W1")}
     notice 3 | BOTH -> NEWEST | use up
     """
-  expect filled(catalog, "LEFT:9", each("RIGHT", "BOTH", "NEWEST")) == "NEWEST:1"
-  expect filled(catalog, "LEFT:9 BOTH", "LEFT RIGHT NEWEST") == "NEWEST:1 take BOTH:1 take LEFT:1"
-  expect filled("{catalog}\nkit K | holds BOTH", "LEFT", "LEFT K") == "K:1"
+  expect ordered(catalog, each("RIGHT", "BOTH", "NEWEST"), shelf: "LEFT:9") == "NEWEST:1"
+  expect ordered(catalog, "LEFT RIGHT NEWEST", shelf: "LEFT:9 BOTH")
+    == "NEWEST:1 take BOTH:1 take LEFT:1"
+  expect ordered("{catalog}\nkit K | holds BOTH", "LEFT K", shelf: "LEFT") == "K:1"
 }
 
 test "other kinds of notice don't count as meeting" {
@@ -51,7 +35,7 @@ test "other kinds of notice don't count as meeting" {
     "notice 2 | A -> C | models W1 | use up",
     "notice 2 | B -> C\nkit B | holds D",
   )
-  expect filled("part C\nnotice 1 | A -> C | use up\n{other}", "A", "C") == "take A:1"
+  expect ordered("part C\nnotice 1 | A -> C | use up\n{other}", "C", shelf: "A") == "take A:1"
 }
 
 test "nor does a kit's earlier number that has no line" {
@@ -64,7 +48,7 @@ test "nor does a kit's earlier number that has no line" {
     notice 4 | K-1 -> C
     notice 5 | C -> K-2 | use up
     """
-  expect filled(catalog, "A", "C") == "take A:1"
+  expect ordered(catalog, "C", shelf: "A") == "take A:1"
 }
 
 test "stock that's equally old is taken in order of number, however much there is" {
@@ -75,7 +59,7 @@ test "stock that's equally old is taken in order of number, however much there i
     notice 1 | B -> C | use up
     notice 2 | A -> C | use up
     """
-  expect filled(catalog, "C B:{Int.max_value()} A:2", "B:3") == "take A:2 take B:1"
+  expect ordered(catalog, "B:3", shelf: "C B:{Int.max_value()} A:2") == "take A:2 take B:1"
 }
 
 const pump_kit = """
@@ -86,15 +70,16 @@ const pump_kit = """
   """
 
 test "parts are taken only as far as they save a whole kit" {
-  expect filled(pump_kit, "SEAL:3", "SEAL:6") == "K:1 take SEAL:2"
-  expect filled(pump_kit, "SEAL:3", "SEAL:8") == "K:2"
-  expect filled(pump_kit, "PUMP SEAL G", "PUMP SEAL G:2") == "G:1 take G:1 take PUMP:1 take SEAL:1"
+  expect ordered(pump_kit, "SEAL:6", shelf: "SEAL:3") == "K:1 take SEAL:2"
+  expect ordered(pump_kit, "SEAL:8", shelf: "SEAL:3") == "K:2"
+  expect ordered(pump_kit, "PUMP SEAL G:2", shelf: "PUMP SEAL G")
+    == "G:1 take G:1 take PUMP:1 take SEAL:1"
 }
 
 test "a kit is still bought if the job would lose a part that can't be ordered" {
-  expect filled(pump_kit, "PUMP", "PUMP SPRING") == "K:1"
-  expect filled(pump_kit, "PUMP SPRING", "PUMP SPRING") == "take PUMP:1 take SPRING:1"
-  expect filled(pump_kit, "PUMP SPRING", "PUMP SPRING:2") == "K:1 take SPRING:1"
+  expect ordered(pump_kit, "PUMP SPRING", shelf: "PUMP") == "K:1"
+  expect ordered(pump_kit, "PUMP SPRING", shelf: "PUMP SPRING") == "take PUMP:1 take SPRING:1"
+  expect ordered(pump_kit, "PUMP SPRING:2", shelf: "PUMP SPRING") == "K:1 take SPRING:1"
 }
 
 test "an old part stays on the shelf if a kit brings its replacements, and the newest stays first" {
@@ -105,8 +90,8 @@ test "an old part stays on the shelf if a kit brings its replacements, and the n
     notice 2 | B -> HALF:2 | use up
     notice 3 | HALF -> X:2 | use up
     """
-  expect filled(catalog, "A B", "A K") == "K:1"
-  expect filled(catalog, "A B", "A B K") == "K:1 take B:1"
+  expect ordered(catalog, "A K", shelf: "A B") == "K:1"
+  expect ordered(catalog, "A B K", shelf: "A B") == "K:1 take B:1"
 }
 
 test "of two kits that hold each other's parts, none is bought for a part that's on the shelf" {
@@ -116,19 +101,21 @@ test "of two kits that hold each other's parts, none is bought for a part that's
     notice 1 | A -> K1
     notice 2 | B -> K2 | use up
     """
-  expect filled(catalog, "B:3", "A:3 B:3") == "K1:1 take B:2"
+  expect ordered(catalog, "A:3 B:3", shelf: "B:3") == "K1:1 take B:2"
 }
 
 test "a kit is never taken just for its parts" {
-  expect filled(pump_kit, "K:3", "G SPRING") == "G:1 ?SPRING"
-  expect filled(pump_kit, "K:3", "PUMP G:2 SPRING:2") == "G:1 take K:1 ?SPRING"
-  expect filled("{pump_kit}\nkit SERVICE | holds PUMP", "K", "SERVICE PUMP G") == "G:1 SERVICE:1"
-  expect filled(pump_kit, "K PUMP", "PUMP G") == "G:1 take PUMP:1"
+  expect ordered(pump_kit, "G SPRING", shelf: "K:3") == "G:1 ?SPRING"
+  expect ordered(pump_kit, "PUMP G:2 SPRING:2", shelf: "K:3") == "G:1 take K:1 ?SPRING"
+  expect ordered("{pump_kit}\nkit SERVICE | holds PUMP", "SERVICE PUMP G", shelf: "K")
+    == "G:1 SERVICE:1"
+  expect ordered(pump_kit, "PUMP G", shelf: "K PUMP") == "G:1 take PUMP:1"
 }
 
 test "old parts are taken before their kit, unless the job needs it anyway" {
-  expect filled(pump_kit, "K PUMP SEAL", "PUMP SEAL") == "take PUMP:1 take SEAL:1"
-  expect filled(pump_kit, "K PUMP G", each("PUMP SEAL G", "PUMP K", "PUMP SPRING")) == "take K:1"
+  expect ordered(pump_kit, "PUMP SEAL", shelf: "K PUMP SEAL") == "take PUMP:1 take SEAL:1"
+  expect ordered(pump_kit, each("PUMP SEAL G", "PUMP K", "PUMP SPRING"), shelf: "K PUMP G")
+    == "take K:1"
 }
 
 const twin_kits = """
@@ -142,15 +129,15 @@ const twin_kits = """
   """
 
 test "if either of two kits makes the other unnecessary, the one on the shelf is kept" {
-  expect filled(twin_kits, "K1", "A B G") == "G:1 take K1:1"
-  expect filled(twin_kits, "K2", "A B") == "take K2:1"
-  expect filled(twin_kits, "K1 K2", "A:3 B:3") == "K2:1 take K1:1 take K2:1"
+  expect ordered(twin_kits, "A B G", shelf: "K1") == "G:1 take K1:1"
+  expect ordered(twin_kits, "A B", shelf: "K2") == "take K2:1"
+  expect ordered(twin_kits, "A:3 B:3", shelf: "K1 K2") == "K2:1 take K1:1 take K2:1"
 }
 
 test "if both are on the shelf, it's the one that saves buying, or else the older" {
-  expect filled(twin_kits, "K1 K2", "A B G") == "take K2:1"
-  expect filled(twin_kits, "K1 WAS-K2", "A B") == "take WAS-K2:1"
-  expect filled(twin_kits, "K1 K2", "A B") == "take K1:1"
+  expect ordered(twin_kits, "A B G", shelf: "K1 K2") == "take K2:1"
+  expect ordered(twin_kits, "A B", shelf: "K1 WAS-K2") == "take WAS-K2:1"
+  expect ordered(twin_kits, "A B", shelf: "K1 K2") == "take K1:1"
 }
 
 // README.md's limit on split kits applies to a job with PAIR.
@@ -166,18 +153,18 @@ const split_kit = """
   """
 
 test "the shelf can make up for boxes that would be short" {
-  expect filled(split_kit, "", "A:12 PAIR") == "BIG:1 GASKET:3 PAIR:1 ?A"
-  expect filled(split_kit, "A:3", "A:12 PAIR") == "BIG:1 GASKET:3 PAIR:1 take A:2"
+  expect ordered(split_kit, "A:12 PAIR") == "BIG:1 GASKET:3 PAIR:1 ?A"
+  expect ordered(split_kit, "A:12 PAIR", shelf: "A:3") == "BIG:1 GASKET:3 PAIR:1 take A:2"
 }
 
 test "stock that would leave the boxes short stays on the shelf, and other stock is still taken" {
-  expect filled(split_kit, "", "A:13 PAIR") == "BIG:2 GASKET:4 PAIR:1"
-  expect filled(split_kit, "A BIG GASKET", "A:13 PAIR")
+  expect ordered(split_kit, "A:13 PAIR") == "BIG:2 GASKET:4 PAIR:1"
+  expect ordered(split_kit, "A:13 PAIR", shelf: "A BIG GASKET")
     == "BIG:1 GASKET:3 PAIR:1 take BIG:1 take GASKET:1"
 }
 
 test "stock that stays on the shelf doesn't change which kit is bought" {
-  expect filled(twin_kits.replace("B -> K2", "B -> K2 | use up"), "B", "A B G") == "K2:1"
+  expect ordered(twin_kits.replace("B -> K2", "B -> K2 | use up"), "A B G", shelf: "B") == "K2:1"
 }
 
 // The list of NEW is left unfinished.
@@ -190,17 +177,19 @@ const old_kit = """
   """
 
 test "old kits are taken as far as they save buying new ones, whichever is larger" {
-  expect filled("{old_kit} A:4", "OLD:{each(2, Int.max_value())} NEW", "A:4") == "take OLD:2"
-  expect filled("{old_kit} A:4", "OLD", "A:4") == "NEW:1"
-  expect filled("{old_kit} A:4", "OLD:2", "A:6 G:2") == "NEW:1 take OLD:2"
-  expect filled("{old_kit} A", "OLD:9", "A:3 G:5") == "G:3 take OLD:2"
-  expect filled("{old_kit} A", "OLD:2", "OLD:2 NEW") == "NEW:1 take OLD:1"
+  expect ordered("{old_kit} A:4", "A:4", shelf: "OLD:{each(2, Int.max_value())} NEW")
+    == "take OLD:2"
+  expect ordered("{old_kit} A:4", "A:4", shelf: "OLD") == "NEW:1"
+  expect ordered("{old_kit} A:4", "A:6 G:2", shelf: "OLD:2") == "NEW:1 take OLD:2"
+  expect ordered("{old_kit} A", "A:3 G:5", shelf: "OLD:9") == "G:3 take OLD:2"
+  expect ordered("{old_kit} A", "OLD:2 NEW", shelf: "OLD:2") == "NEW:1 take OLD:1"
 }
 
 test "it's the old kit or the new one that has a part that can't be ordered, and never both" {
-  expect filled("{old_kit} {each("A", "A, SPRING")}", "A OLD NEW", "A SPRING") == "take OLD:1"
-  expect filled("{old_kit} A, CLIP", "OLD", "A CLIP") == "NEW:1"
-  expect filled("{old_kit} A, SPRING", "OLD NEW", "A SPRING:2") == "take OLD:1 ?SPRING"
+  expect ordered("{old_kit} {each("A", "A, SPRING")}", "A SPRING", shelf: "A OLD NEW")
+    == "take OLD:1"
+  expect ordered("{old_kit} A, CLIP", "A CLIP", shelf: "OLD") == "NEW:1"
+  expect ordered("{old_kit} A, SPRING", "A SPRING:2", shelf: "OLD NEW") == "take OLD:1 ?SPRING"
 }
 
 const generations = """
@@ -215,41 +204,41 @@ const generations = """
   """
 
 test "old stock makes way for a kit with a part that can't be ordered, and no further" {
-  expect filled(generations, "A K0 K1 K2", "A G") == "take K2:1"
-  expect filled(generations, "K1:9 K2:9", "K1:9 G:2") == "take K1:7 take K2:2"
-  expect filled(generations, "K0:3 K1:3 K2:3", "K0:3 CLIP SPRING G")
+  expect ordered(generations, "A G", shelf: "A K0 K1 K2") == "take K2:1"
+  expect ordered(generations, "K1:9 G:2", shelf: "K1:9 K2:9") == "take K1:7 take K2:2"
+  expect ordered(generations, "K0:3 CLIP SPRING G", shelf: "K0:3 K1:3 K2:3")
     == "take K0:1 take K1:1 take K2:1"
-  expect filled(generations, "K1 K2", "K1 G GONE") == "take K2:1 ?GONE"
+  expect ordered(generations, "K1 G GONE", shelf: "K1 K2") == "take K2:1 ?GONE"
 
   huge = 1_000_000_000_000
-  expect filled(generations, "K1:{huge} K2:{huge}", "K1:{huge} G:{huge - 1}")
+  expect ordered(generations, "K1:{huge} G:{huge - 1}", shelf: "K1:{huge} K2:{huge}")
     == "take K1:1 take K2:{huge - 1}"
 }
 
 test "it doesn't make way if the job would lose another such part" {
-  expect filled(generations, "K1 K2", "K1 SPRING G") == "take K1:1 ?G"
+  expect ordered(generations, "K1 SPRING G", shelf: "K1 K2") == "take K1:1 ?G"
 }
 
 test "several numbers may have to make way at once" {
   catalog = generations.replace("CLIP", "SPRING")
-  expect filled(catalog, "A:2 K0 K1:2", "A:2 SPRING:2") == "take K1:2"
+  expect ordered(catalog, "A:2 SPRING:2", shelf: "A:2 K0 K1:2") == "take K1:2"
 }
 
 test "a kit that has the part still makes way for one that has more" {
   catalog = generations.replace("A, G", "A, G:2").replace("A:2, CLIP", "A, G")
-  expect filled(catalog, "A:3 K0:2 K2", "A:2 G:3") == "take K0:1 take K2:1"
+  expect ordered(catalog, "A:2 G:3", shelf: "A:3 K0:2 K2") == "take K0:1 take K2:1"
 }
 
 test "an old kit inside an old kit from the shelf counts by its own list too" {
   catalog =
     "kit CASE | holds OLD | discontinued\n{each("", "notice 3 | CASE -> G | use up")}\n{old_kit}"
-  expect filled("{catalog} A", "CASE", "CASE A:2") == "take CASE:1"
-  expect filled("{catalog} A:4", "CASE", "CASE A:4") == "NEW:1 take CASE:1"
+  expect ordered("{catalog} A", "CASE A:2", shelf: "CASE") == "take CASE:1"
+  expect ordered("{catalog} A:4", "CASE A:4", shelf: "CASE") == "NEW:1 take CASE:1"
 }
 
 test "a kit that's a dead end is taken, and brings its parts" {
   catalog = "part G\nkit K | holds A:2, G | discontinued\nnotice 1 | A -> K"
-  expect filled(catalog, "K:5", "A:3 G:3") == "G:1 take K:2"
+  expect ordered(catalog, "A:3 G:3", shelf: "K:5") == "G:1 take K:2"
 }
 
 test "what's in an old kit from the shelf doesn't also replace another" {
@@ -260,9 +249,9 @@ test "what's in an old kit from the shelf doesn't also replace another" {
     notice 1 | OLD -> PUMP, GASKET | use up
     notice 2 | ASSEMBLY -> OLD
     """
-  expect filled(catalog, "OLD", each("OLD:2", "ASSEMBLY:2")) == "GASKET:1 PUMP:1 take OLD:1"
-  expect filled(catalog, "OLD GASKET:5", "OLD:2") == "PUMP:1 take GASKET:1 take OLD:1"
-  expect filled(catalog, "OLD GASKET:5", "OLD GASKET") == "take OLD:1"
+  expect ordered(catalog, each("OLD:2", "ASSEMBLY:2"), shelf: "OLD") == "GASKET:1 PUMP:1 take OLD:1"
+  expect ordered(catalog, "OLD:2", shelf: "OLD GASKET:5") == "PUMP:1 take GASKET:1 take OLD:1"
+  expect ordered(catalog, "OLD GASKET", shelf: "OLD GASKET:5") == "take OLD:1"
 }
 
 test "a kit from the shelf that only goes along isn't counted as a pump" {
@@ -274,11 +263,11 @@ test "a kit from the shelf that only goes along isn't counted as a pump" {
     notice 2 | OLD -> NEW | use up
     notice 3 | CLIPS -> NEW | use up
     """
-  expect filled(catalog, "OLD CLIPS", "PUMP") == "take OLD:1"
-  expect filled(catalog, "OLD", "PUMP:2") == "NEW:1 take OLD:1"
+  expect ordered(catalog, "PUMP", shelf: "OLD CLIPS") == "take OLD:1"
+  expect ordered(catalog, "PUMP:2", shelf: "OLD") == "NEW:1 take OLD:1"
 
   // Together they'd leave the boxes short, and README.md's limit on such stock applies.
-  expect filled(catalog, "OLD CLIPS", "PUMP:2") == "NEW:2"
+  expect ordered(catalog, "PUMP:2", shelf: "OLD CLIPS") == "NEW:2"
 }
 
 test "an old kit from the shelf doesn't count again as the new one inside it" {
@@ -288,8 +277,8 @@ test "an old kit from the shelf doesn't count again as the new one inside it" {
     notice 1 | PUMP -> OLD
     notice 2 | OLD -> NEW | use up
     """
-  expect filled(catalog, "OLD:5", "PUMP:2") == "take OLD:2"
-  expect filled(catalog, "OLD:5", "PUMP:6") == "NEW:1 take OLD:5"
+  expect ordered(catalog, "PUMP:2", shelf: "OLD:5") == "take OLD:2"
+  expect ordered(catalog, "PUMP:6", shelf: "OLD:5") == "NEW:1 take OLD:5"
 }
 
 test "nor does it if a later kit holds several of the new one" {
@@ -301,15 +290,15 @@ test "nor does it if a later kit holds several of the new one" {
     notice 2 | OLD -> NEW | use up
     notice 3 | NEW -> CASE:2 | use up
     """
-  expect filled(catalog, "OLD:2 NEW:2", "PUMP:5") == "CASE:2 take NEW:1 take OLD:2"
+  expect ordered(catalog, "PUMP:5", shelf: "OLD:2 NEW:2") == "CASE:2 take NEW:1 take OLD:2"
 }
 
 test "a kit that's replaced again after a split stays on the shelf, if a part leads to the split" {
-  expect filled(split_kit, "SINGLE:9", "A:8") == "BIG:1 GASKET:1"
-  expect filled(split_kit, "SINGLE:9", "OLD") == "GASKET:1 take SINGLE:1"
-  expect filled("{split_kit}\nnotice 4 | PAIR -> GASKET | use up", "PAIR", "A:8 PAIR")
+  expect ordered(split_kit, "A:8", shelf: "SINGLE:9") == "BIG:1 GASKET:1"
+  expect ordered(split_kit, "OLD", shelf: "SINGLE:9") == "GASKET:1 take SINGLE:1"
+  expect ordered("{split_kit}\nnotice 4 | PAIR -> GASKET | use up", "A:8 PAIR", shelf: "PAIR")
     == "BIG:1 GASKET:2"
-  expect filled(split_kit, "OLD BIG", "A:12") == "GASKET:1 take BIG:1 take OLD:1"
+  expect ordered(split_kit, "A:12", shelf: "OLD BIG") == "GASKET:1 take BIG:1 take OLD:1"
 }
 
 test "nor does it keep a kit from being taken" {
@@ -318,7 +307,8 @@ test "nor does it keep a kit from being taken" {
     kit CASE | holds BAG:2, CLIP
     notice 1 | G -> CASE | use up
     """
-  expect filled(catalog, each("CASE:3", "CASE:3 G:2", "CASE:3 G:4"), "G:4 BAG:4") == "take CASE:2"
+  expect ordered(catalog, "G:4 BAG:4", shelf: each("CASE:3", "CASE:3 G:2", "CASE:3 G:4"))
+    == "take CASE:2"
 }
 
 test "once that kit is chosen, the old parts still save buying more of it" {
@@ -328,7 +318,7 @@ test "once that kit is chosen, the old parts still save buying more of it" {
     notice 1 | A -> BAG
     notice 2 | B -> CASE | use up
     """
-  expect filled(catalog, "B:6", "A:7 B:6") == "CASE:2 take B:2"
+  expect ordered(catalog, "A:7 B:6", shelf: "B:6") == "CASE:2 take B:2"
 }
 
 test "a kit on back order isn't an old kit, and so ties nothing up" {
@@ -341,12 +331,12 @@ test "a kit on back order isn't an old kit, and so ties nothing up" {
     notice 1 | OLD -> PUMP, GASKET
     """
   out_of = each("", "BAG")
-  expect filled(catalog, "", "SERVICE BAG OLD", out_of) == "PUMP:1 SERVICE:1"
-  expect filled(catalog, "BAG", "BAG OLD", out_of) == "PUMP:1 take BAG:1"
+  expect ordered(catalog, "SERVICE BAG OLD", out_of: out_of) == "PUMP:1 SERVICE:1"
+  expect ordered(catalog, "BAG OLD", shelf: "BAG", out_of: out_of) == "PUMP:1 take BAG:1"
 }
 
 test "a kit on back order is still taken if it holds a kit that's replaced after a split" {
-  expect filled(split_kit, "PAIR", "A:10 PAIR", out_of: each("", "PAIR"))
+  expect ordered(split_kit, "A:10 PAIR", shelf: "PAIR", out_of: each("", "PAIR"))
     == "BIG:1 GASKET:3 take PAIR:1"
 }
 
@@ -360,22 +350,22 @@ test "a back order for a kit that isn't needed doesn't tip the choice among its 
     notice 2 | B -> K4
     notice 3 | C -> K2
     """
-  expect filled(catalog, "", "A:2 B C:2 K3:2", out_of: each("", "K1")) == "K2:2 K3:1 K4:1"
+  expect ordered(catalog, "A:2 B C:2 K3:2", out_of: each("", "K1")) == "K2:2 K3:1 K4:1"
 }
 
 test "if a kit is on back order, its rival is ordered, unless that's on back order too" {
-  expect filled(twin_kits, "", "A B G", out_of: each("", "K1", "K1 G")) == "K2:1"
-  expect filled(twin_kits, "", "A B G", out_of: "K2") == "G:1 K1:1"
-  expect filled(twin_kits, "", "A B G", out_of: "K2 G") == "K1:1 ?G"
-  expect filled(twin_kits, "", "A B G", out_of: "K1 K2") == "G:1 ?K1 ?K2"
-  expect filled(twin_kits, "WAS-K2", "A B G", out_of: "K1 K2 WAS-K2 G") == "take WAS-K2:1"
+  expect ordered(twin_kits, "A B G", out_of: each("", "K1", "K1 G")) == "K2:1"
+  expect ordered(twin_kits, "A B G", out_of: "K2") == "G:1 K1:1"
+  expect ordered(twin_kits, "A B G", out_of: "K2 G") == "K1:1 ?G"
+  expect ordered(twin_kits, "A B G", out_of: "K1 K2") == "G:1 ?K1 ?K2"
+  expect ordered(twin_kits, "A B G", shelf: "WAS-K2", out_of: "K1 K2 WAS-K2 G") == "take WAS-K2:1"
 }
 
 test "a kit that notices lead to is kept for a part on back order, and no other kit is" {
-  expect filled(pump_kit, "PUMP", "PUMP G", out_of: "G") == "K:1"
-  expect filled(pump_kit, "PUMP K", "PUMP G", out_of: each("G", "G K")) == "take K:1"
-  expect filled(pump_kit, "PUMP G", "PUMP G", out_of: "G") == "take G:1 take PUMP:1"
-  expect filled(pump_kit, "K", "G", out_of: "G") == "?G"
+  expect ordered(pump_kit, "PUMP G", shelf: "PUMP", out_of: "G") == "K:1"
+  expect ordered(pump_kit, "PUMP G", shelf: "PUMP K", out_of: each("G", "G K")) == "take K:1"
+  expect ordered(pump_kit, "PUMP G", shelf: "PUMP G", out_of: "G") == "take G:1 take PUMP:1"
+  expect ordered(pump_kit, "G", shelf: "K", out_of: "G") == "?G"
 }
 
 test "stock of a part on back order stays on the shelf if the boxes would then be short" {
@@ -391,6 +381,6 @@ test "stock of a part on back order stays on the shelf if the boxes would then b
     notice 4 | B -> SINGLE
     """
   job = "A:4 B:4 G:4 BOX BELT"
-  expect filled(catalog, "", job, out_of: "G") == "BELT:1 BOX:1 SINGLE:4"
-  expect filled(catalog, "G:3 BELT", job, out_of: "G") == "BOX:1 SINGLE:4 take BELT:1"
+  expect ordered(catalog, job, out_of: "G") == "BELT:1 BOX:1 SINGLE:4"
+  expect ordered(catalog, job, shelf: "G:3 BELT", out_of: "G") == "BOX:1 SINGLE:4 take BELT:1"
 }

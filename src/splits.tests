@@ -4,6 +4,7 @@ import ./catalog { Catalog }
 import ./helpers { Lists, closure, draw, draw_stock, renumber, washer, written }
 import ./items { Item }
 import ./order { Order }
+import ./outcomes { bought, taken }
 import ./printouts { Printout }
 import ./report
 
@@ -64,10 +65,6 @@ fn Family.count(self, pile: [Item]) -> Int {
   pile.sum(item => {
     item.quantity * if item.number == "A" { 1 } else { @count(@boxes.get(item.number) else []) }
   })
-}
-
-fn bought(order: Order) -> List<Item> {
-  order.lines().map(number => Item { number, quantity: order.quantity(number) })
 }
 
 test "the boxes have enough of a part, however its kit is split and replaced" (seed: u64) {
@@ -164,9 +161,8 @@ test "with stock, a complete order stays so, and its boxes have enough" (seed: u
     if rng.chance(0.5) { request += draw(edit rng, family.boxes.keys(), 2, 3) }
     stock = draw_stock(edit rng, family.boxes.keys() + family.notices.keys() + ["GLUE"], 4)
     order = Order.plan_with_stock(catalog, washer(), request, stock)
-    taken = order.taken.map((number, lot) => Item { number, quantity: lot.count })
     if order.is_complete() {
-      expect family.count(bought(order) + taken) >= quantity
+      expect family.count(bought(order) + taken(order)) >= quantity
     } else {
       expect not Order.plan(catalog, washer(), request).is_complete()
     }
@@ -205,7 +201,7 @@ fn Family.complete_pile(self, edit rng: random.Rng, quantity: Int) -> List<Item>
   stock = draw_stock(edit rng, @boxes.keys(), 4 * rng.below(2))
   order = Order.plan_with_stock(catalog, washer(), [Item { number: "A", quantity }], stock)
   if not order.is_complete() { return none }
-  bought(order) + order.taken.map((number, lot) => Item { number, quantity: lot.count })
+  bought(order) + taken(order)
 }
 
 test "a complete order has enough of a part, whatever kits go along with it" (seed: u64) {

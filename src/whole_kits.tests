@@ -1,9 +1,10 @@
 // Checks jobs that use some old kits whole and replace others, against a count by hand.
 import random
 import ./catalog { Catalog }
-import ./helpers { Lists, draw, draw_stock, renumber, washer, written }
+import ./helpers { Lists, as_items, draw, draw_stock, renumber, washer, written }
 import ./items { Item }
 import ./order { Order }
+import ./outcomes
 
 fn count_of(number: Text, list: [Item]) -> Int {
   list.sum(item => if item.number == number { item.quantity } else { 0 })
@@ -60,10 +61,8 @@ fn check_old_kits(seed: u64, most_in_stock: Int) {
   catalog = Catalog.parse(job.catalog)
   order = Order.plan_with_stock(catalog, washer(), job.request, stock)
   expect order.is_complete()
-  expect Map.of(order.lines(), number => (number, Int(order.quantity(number))))
-    == expected.filter((_, count) => count > 0)
-  expect Map.of(order.taken.keys(), number => (number, Int(order.taken[number].count)))
-    == taken.filter((_, count) => count > 0)
+  expect outcomes.bought(order) == as_items(expected)
+  expect outcomes.taken(order) == as_items(taken)
 }
 
 test "each old kit that's replaced gets its own parts, and none is bought needlessly" (seed: u64) {
