@@ -6,7 +6,7 @@ import ./makers { Maker, draw_maker }
 import ./outcomes
 import ./printouts { Printout }
 
-const washer = "-c parts -m w1 -s 150"
+const washer_options = "-c parts -m w1 -s 150"
 
 fn with_catalog(text: Str, scene: fn()) {
   scenarios.run(main, autostart: false, files: [("parts", text)], scene)
@@ -25,7 +25,7 @@ fn expect_order(catalog: Str, request: Str, lines: Str) {
   indented = lines.lines().map(line => "  {line}").join("\n")
   expected = "Order for model W1, serial 150\n\nTo order:\n{indented}"
   with_catalog(catalog, () => {
-    expect run_command("{washer} {request}") == printed(0, expected)
+    expect run_command("{washer_options} {request}") == printed(0, expected)
   })
 }
 
@@ -53,7 +53,9 @@ test "each line has its quantity, and every chain behind it" with scenarios {
           2 x A -> 2 x B (notice 1)
           2 x B -> 2 x VALVE (notice 2, which overrules 3)
     """
-  with_catalog(catalog, () => { expect run_command("{washer} a:2 c") == printed(0, expected) })
+  with_catalog(catalog, () => {
+    expect run_command("{washer_options} a:2 c") == printed(0, expected)
+  })
 }
 
 test "the order shows what the kits save" with scenarios {
@@ -83,7 +85,7 @@ test "the order shows what the kits save" with scenarios {
           comes in K
     """
   with_catalog(catalog, () => {
-    expect run_command("{washer} PUMP SEAL G:3") == printed(0, expected)
+    expect run_command("{washer_options} PUMP SEAL G:3") == printed(0, expected)
   })
 }
 
@@ -96,7 +98,7 @@ test "a kit that's kept for its extras still shows its chain" with scenarios {
           the job needs 1 for the parts inside, which are listed below
     """
   with_catalog(catalog, () => {
-    expect run_command("{washer} K1 B SPRING").stdout.contains(expected)
+    expect run_command("{washer_options} K1 B SPRING").stdout.contains(expected)
   })
 }
 
@@ -318,12 +320,12 @@ test "an order is incomplete just if a split kit's packed replacements leave the
           the kits that stand in for the old kit OLD hold too few, so ask for more of BIG
     """
   with_catalog(catalog, () => {
-    outcome = run_command("{washer} A:12 PAIR")
+    outcome = run_command("{washer_options} A:12 PAIR")
     expect outcome.exit_code == 1 and outcome.stdout.starts_with("INCOMPLETE order")
     expect outcome.stdout.ends_with("{ending}\n")
 
     for job in ["A:2 PAIR", "A:10 PAIR", "A:12 PAIR BIG:2"] {
-      expect run_command("{washer} {job}").exit_code == 0
+      expect run_command("{washer_options} {job}").exit_code == 0
     }
   })
 }
@@ -361,7 +363,7 @@ test "a step shows its notice's quantity, and any more kits on the next line" wi
           comes in SERVICE
     """
   with_catalog(catalog, () => {
-    expect run_command("{washer} A:6 SERVICE") == printed(0, expected)
+    expect run_command("{washer_options} A:6 SERVICE") == printed(0, expected)
   })
 }
 
@@ -387,10 +389,10 @@ test "a kit that only goes along isn't counted as a pump" with scenarios {
       """,
   )
   with_catalog("{clips_and_pumps}\n{notices}", () => {
-    outcome = run_command("{washer} PUMP:2")
+    outcome = run_command("{washer_options} PUMP:2")
     expect outcome.exit_code == 1
     expect outcome.stdout.contains("short: the boxes hold 1 of the 2 that the job needs")
-    expect run_command("{washer} PUMP").exit_code == 0
+    expect run_command("{washer_options} PUMP").exit_code == 0
   })
 }
 
@@ -435,8 +437,8 @@ test "the gasket in an old kit that's used whole doesn't also replace another" w
           comes in SERVICE
     """
   with_catalog(catalog, () => {
-    expect run_command("{washer} SERVICE OLD:2") == printed(0, two_old_kits)
-    expect run_command("{washer} SERVICE GASKET") == printed(0, one_gasket)
+    expect run_command("{washer_options} SERVICE OLD:2") == printed(0, two_old_kits)
+    expect run_command("{washer_options} SERVICE GASKET") == printed(0, one_gasket)
   })
 }
 
@@ -499,7 +501,9 @@ test "repeating a notice for one model doesn't buy a part that's in the kit" wit
           asked for 1 x B
           comes in K
     """
-  with_catalog(catalog, () => { expect run_command("{washer} K B") == printed(0, expected) })
+  with_catalog(catalog, () => {
+    expect run_command("{washer_options} K B") == printed(0, expected)
+  })
 }
 
 test "a conflict, a dead end and a loop show the numbers involved" with scenarios {
@@ -536,7 +540,9 @@ test "a conflict, a dead end and a loop show the numbers involved" with scenario
             L1 -> 1 x L2 (notice 2)
             L2 -> 1 x L1 (notice 3)
     """
-  with_catalog(catalog, () => { expect run_command("{washer} A C") == printed(1, expected) })
+  with_catalog(catalog, () => {
+    expect run_command("{washer_options} A C") == printed(1, expected)
+  })
 }
 
 test "a dead end says if the number is unknown, or is replaced on other machines" with scenarios {
@@ -555,13 +561,13 @@ test "a dead end says if the number is unknown, or is replaced on other machines
           dead end: TYPO isn't in the catalog
     """
   with_catalog(catalog, () => {
-    expect run_command("{washer} A TYPO") == printed(1, expected)
+    expect run_command("{washer_options} A TYPO") == printed(1, expected)
   })
 }
 
 test "a loop is shown even if a kit fills the need" with scenarios {
   with_catalog("kit K | holds L\nnotice 1 | L -> L", () => {
-    outcome = run_command("{washer} K L")
+    outcome = run_command("{washer_options} K L")
     expect outcome.exit_code == 0 and outcome.stdout.contains("L -> 1 x L (notice 1)")
   })
 }
@@ -655,7 +661,7 @@ test "the model warning covers a notice that's missed for a part inside a kit" w
 fn expect_with_stock(catalog: Str, shelf: Str, request: Str, expected: CommandResult) {
   with_catalog(catalog, () => {
     scenarios.write_file("shelf", shelf)
-    expect run_command("{washer} --stock shelf {request}") == expected
+    expect run_command("{washer_options} --stock shelf {request}") == expected
     expect scenarios.read_file("shelf") == shelf
   })
 }
@@ -997,15 +1003,15 @@ test "the warnings cover stock that's taken, and no other" with scenarios {
   catalog = "part G\npart B\nnotice 1 | OLD -> G | use up\nnotice 2 | OLD -> G | serials C100.."
   with_catalog(catalog, () => {
     scenarios.write_file("shelf", "OLD")
-    expect run_command("{washer} --stock shelf G").stdout.lines()[1]
+    expect run_command("{washer_options} --stock shelf G").stdout.lines()[1]
       == "Check the serial: it isn't written like C100.., so notice 2 wasn't followed."
-    expect run_command("{washer} --stock shelf B") == run_command("{washer} B")
+    expect run_command("{washer_options} --stock shelf B") == run_command("{washer_options} B")
   })
 }
 
 test "a stock file that's missing or has a mistake is refused" with scenarios {
   with_catalog("part G-20", () => {
-    command = "{washer} --stock shelf G-20"
+    command = "{washer_options} --stock shelf G-20"
     expect run_command(command) == refused(`"shelf": no such file or folder`)
 
     scenarios.write_file("shelf", "G-20:2\nG-10:-1\n")
@@ -1032,12 +1038,12 @@ const counter_catalog = """
   notice SN-170 | T-60 -> T-61
   """
 
-const wt500 = "--catalog parts --model WT500 --serial C41200"
+const wt500_options = "--catalog parts --model WT500 --serial C41200"
 
 fn expect_at_counter(arguments: Str, expected: CommandResult, shelf: Str = "") {
   with_catalog(counter_catalog, () => {
     scenarios.write_file("shelf", shelf)
-    expect run_command("{wt500} {arguments}") == expected
+    expect run_command("{wt500_options} {arguments}") == expected
   })
 }
 
@@ -1256,37 +1262,38 @@ test "a list of back orders is given once, and each entry is a number" with scen
     ("", ""),
   )
   with_catalog(counter_catalog, () => {
-    expect run_command("{wt500} --back-order '{list}' G-20")
+    expect run_command("{wt500_options} --back-order '{list}' G-20")
       == refused("\"{entry}\" isn't a part number for --back-order")
-    expect run_command("{wt500} --back-order C-5 --back-order G-20 G-20").exit_code == 2
+    expect run_command("{wt500_options} --back-order C-5 --back-order G-20 G-20").exit_code == 2
   })
 }
 
 test "a catalog can't send escape codes to the terminal" with scenarios {
   with_catalog("part P | \u{1b}[2J", () => {
-    expect run_command("{washer} P").stdout.contains("1 x P  \u{fffd}[2J")
+    expect run_command("{washer_options} P").stdout.contains("1 x P  \u{fffd}[2J")
   })
 }
 
 test "bad input is refused, and no order is printed" with scenarios {
   with_catalog("part P", () => {
-    expect run_command("{washer} P:0") == refused(`"P:0" isn't a part number or NUMBER:QUANTITY`)
+    expect run_command("{washer_options} P:0")
+      == refused(`"P:0" isn't a part number or NUMBER:QUANTITY`)
     expect run_command("-c parts -m W* -s 1 P") == refused(`"W*" isn't a model`)
     expect run_command("-c parts -m W1 -s 1.5 P") == refused(`"1.5" isn't a serial number`)
     expect run_command("-c x -m W1 -s 1 P") == refused(`"x": no such file or folder`)
-    expect run_command("{washer} P P:{Int.max_value()}")
+    expect run_command("{washer_options} P P:{Int.max_value()}")
       == refused("the quantity of P is too large to count")
-    expect run_command(washer).exit_code == 2
-    expect run_command("{washer} -m W2 P").exit_code == 2
+    expect run_command(washer_options).exit_code == 2
+    expect run_command("{washer_options} -m W2 P").exit_code == 2
 
     scenarios.write_file("parts", "part P\npart P")
-    expect run_command("{washer} P") == refused("parts:2: P is already listed on line 1")
+    expect run_command("{washer_options} P") == refused("parts:2: P is already listed on line 1")
   })
 }
 
 test "a part that's only described as discontinued is refused" with scenarios {
   with_catalog("part B | Belt\npart A | Discontinued 2019", () => {
-    expect run_command("{washer} A")
+    expect run_command("{washer_options} A")
       == refused(`parts:2: "Discontinued 2019" is read as a description, so add "| discontinued"`)
   })
 }
@@ -1294,7 +1301,7 @@ test "a part that's only described as discontinued is refused" with scenarios {
 test "a catalog that's saved as Windows-1252 is refused with the line's number" with scenarios {
   with_catalog("", () => {
     scenarios.write_file("parts", concat(["part A\npart B | 90", [0xb0], " elbow\n"]))
-    expect run_command("{washer} A") == refused("parts:2: this line isn't UTF-8")
+    expect run_command("{washer_options} A") == refused("parts:2: this line isn't UTF-8")
   })
 }
 
@@ -1314,7 +1321,7 @@ test "the first line that isn't UTF-8 is named, whatever is wrong with it" (seed
 
   with_catalog("", () => {
     scenarios.write_file("parts", file)
-    outcome = run_command("{washer} A")
+    outcome = run_command("{washer_options} A")
     if first_bad is some(line) {
       expect outcome == refused("parts:{line}: this line isn't UTF-8")
     } else {
@@ -1325,7 +1332,7 @@ test "the first line that isn't UTF-8 is named, whatever is wrong with it" (seed
 
 test "a reader that goes away ends the tool with 141" with scenarios {
   with_catalog("part P", () => {
-    process = start_command("{washer} P")
+    process = start_command("{washer_options} P")
     process.close_output()
     expect process.wait_for_exit(1m) == 141
   })
@@ -1351,9 +1358,9 @@ fn check_printout(maker: Maker, request: [Item]) {
 
   with_catalog(maker.lines.join("\n"), () => {
     typed = request.map(item => "{item.number}:{item.quantity}")
-    outcome = run_command("{washer} {typed.join(" ")}")
+    outcome = run_command("{washer_options} {typed.join(" ")}")
     expect outcome.exit_code == if missing.is_empty() { 0 } else { 1 }
-    expect run_command("{washer} {typed.reversed().join(" ")}") == outcome
+    expect run_command("{washer_options} {typed.reversed().join(" ")}") == outcome
 
     printout = Printout.read(outcome.stdout)
     title = if missing.is_empty() { "Order" } else { "INCOMPLETE order" }

@@ -1,7 +1,7 @@
 // Checks orders from generated catalogs against slow models, which share no code with the program.
 import random
 import ./catalog { Catalog }
-import ./helpers { draw_stock, washer }
+import ./helpers { draw_stock, washer, written }
 import ./items { Item }
 import ./order { Order }
 import ./outcomes
@@ -31,14 +31,15 @@ fn as_pieces(list: [Item]) -> List<Text> {
   list.flat_map(item => List.filled(item.quantity, item.number))
 }
 
-fn draw(edit rng: random.Rng, names: [Text], most: Int) -> List<Text> {
+// The models handle one piece at a time, so a number is there once for each.
+fn draw_pieces(edit rng: random.Rng, names: [Text], most: Int) -> List<Text> {
   var pieces = List<Text>()
   for _ in 0..=rng.below(most) { pieces.push(names[rng.below(names.size)]) }
   pieces
 }
 
-fn written(pieces: [Text]) -> Text {
-  Set.of(pieces).map(number => "{number}:{count_of(number, pieces)}").join(", ")
+fn counted(pieces: [Text]) -> List<Item> {
+  Set.of(pieces).map(number => Item { number, quantity: count_of(number, pieces) })
 }
 
 fn count_of(number: Text, pieces: [Text]) -> Int { pieces.count(piece => piece == number) }
@@ -63,15 +64,16 @@ test "without kits, the order is what following one piece at a time gives" (seed
     }
 
     other = ["models W2", "serials ..149", "models W1 | serials 151.."][rng.below(3)]
-    lines.push("notice X | {name} -> {written(draw(edit rng, names, 2))} | {other}")
+    elsewhere = draw_pieces(edit rng, names, 2)
+    lines.push("notice X | {name} -> {written(counted(elsewhere))} | {other}")
     if rng.below(2) == 0 {
-      fitting[name] = draw(edit rng, names, 3)
+      fitting[name] = draw_pieces(edit rng, names, 3)
       scope = ["", "| models W2, W1", "| serials 150..150"][rng.below(3)]
-      lines.push("notice N | {name} -> {written(fitting[name])} {scope}")
+      lines.push("notice N | {name} -> {written(counted(fitting[name]))} {scope}")
     }
   }
 
-  asked = draw(edit rng, names, 4)
+  asked = draw_pieces(edit rng, names, 4)
   var expected = Outcome {}, waiting = copy asked
   while waiting.pop() is some(piece) {
     if is_in_loop(piece, fitting) {
@@ -115,16 +117,16 @@ fn check_each_piece(seed: u64, back_orders: Int) {
     }
 
     if at == 0 or rng.chance(0.2) { continue }
-    fitting[name] = draw(edit rng, if rng.chance(0.1) { names[..] } else { names[..at] }, 2)
+    fitting[name] = draw_pieces(edit rng, if rng.chance(0.1) { names[..] } else { names[..at] }, 2)
     if rng.chance(0.8) { use_up.add(name) }
     (winner, loser) = if use_up.has(name) { ("| use up", "") } else { ("", "| use up") }
-    lines.push("notice N | {name} -> {written(fitting[name])} | models W1 {winner}")
-    lines.push("notice X | {name} -> {written(fitting[name])} {loser}")
+    lines.push("notice N | {name} -> {written(counted(fitting[name]))} | models W1 {winner}")
+    lines.push("notice X | {name} -> {written(counted(fitting[name]))} {loser}")
   }
 
   stock = draw_stock(edit rng, names, 3)
   usable = names.filter(name => is_usable(name, fitting, use_up)).sorted()
-  asked = draw(edit rng, names, 8)
+  asked = draw_pieces(edit rng, names, 8)
   listed = Set.of(rng.sample(names, back_orders))
   var expected = Outcome {}, taken = List<Text>(), refused = Set<Text>(), waiting = copy asked
   while waiting.pop() is some(piece) {
@@ -187,14 +189,14 @@ fn check_boxes(seed: u64, renumberings: Int) {
   var rng = random.new(seed), lines = List<Text>(), boxes = Map<Text, List<Text>>()
   parts = List.filled_by(6, i => "P{i}")
   for i in 0..4 {
-    inside = draw(edit rng, parts + boxes.keys(), 5)
+    inside = draw_pieces(edit rng, parts + boxes.keys(), 5)
     listed = inside.map(piece => if parts.has(piece) and rng.below(3) == 0 {
       "OLD-{piece}"
     } else {
       piece
     })
 
-    lines.push("kit K{i} | holds {written(listed)}")
+    lines.push("kit K{i} | holds {written(counted(listed))}")
     boxes["K{i}"] = inside
     for age in 0..renumberings {
       lines.push("notice K | {aged("K{i}", age + 1)} -> {aged("K{i}", age)}")
@@ -214,7 +216,7 @@ fn check_boxes(seed: u64, renumberings: Int) {
     }
   }
 
-  needed = draw(edit rng, parts, 12)
+  needed = draw_pieces(edit rng, parts, 12)
   var asked = needed.map(part => if rng.below(2) == 0 { "OLD-{part}" } else { part })
   outcome = resolve(lines, asked)
   expect lacking(needed, unboxed(outcome.bought, boxes)) == outcome.missing
