@@ -1379,7 +1379,8 @@ test "what's printed is the order, with the catalog's chains and the right exit 
 }
 
 // Few jobs are of this kind, so the test above seldom meets one.
-fn check_tied_printout(seed: u64) {
+test "the printout is as right if a job uses one old kit whole and replaces another" (seed: u64)
+    with scenarios {
   var rng = random.new(seed)
   loop {
     maker = draw_maker(edit rng)
@@ -1390,11 +1391,29 @@ fn check_tied_printout(seed: u64) {
   }
 }
 
-test "the printout is as right if a job uses one old kit whole and replaces another" (seed: u64)
-    with scenarios {
-  check_tied_printout(seed)
-}
-
+// The test above once drew this job. Each K5 brings a K3 that's used whole, and so ties up the K1
+// in it. The four K1 that are asked for share the sixteen that replace K4, so none of those count.
 test "a tied-up kit isn't credited if those asked for are shared with an old kit's" with scenarios {
-  check_tied_printout(10740)
+  var maker = Maker {}
+  for part in ["GLUE", "P0", "SPECIAL"] { maker.sell_part(part) }
+  maker.list_kit("K0", holds: "P0:2 SPECIAL OLD-P1:3")
+  maker.list_kit("K1", holds: "OLD-P1 P1:3", is_sold: false)
+  maker.list_kit("K2", holds: "P2:2")
+  maker.list_kit("K3", holds: "P0:2 P3:3 K1:2", is_sold: false)
+  maker.list_kit("K4", holds: "P2:3", is_sold: false)
+  maker.list_kit("K5", holds: "K3 P0:2 K2")
+  maker.replace_by_kit("K1", by: "K0")
+  maker.replace_by_kit("K3", by: "K0")
+  maker.replace_by_kit("K4", by: "K1")
+  maker.replace_by_kit("P1", by: "K1 GLUE:2")
+  maker.replace_by_kit("P2", by: "K5")
+  maker.replace_by_kit("P3", by: "K3 GLUE:2")
+  maker.replace_by_pieces("A0", by: "P2 P1 K3:2 K4:2")
+  maker.replace_by_pieces("OLD-P1", by: "P1")
+  maker.replace_by_pieces("STANDARD", by: "SPECIAL")
+
+  request = "STANDARD:7 P0:2 K1:4 K3:7 K2:6 A0:8"
+  expect maker.tied_pieces(helpers.parse_items(request)) == Set.of(["K1"])
+  expect outcomes.ordered(maker.lines.join("\n"), request) == "GLUE:16 K0:19 K2:2 K5:4"
+  check_printout(maker, helpers.parse_items(request))
 }

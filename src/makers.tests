@@ -1,7 +1,7 @@
 // Draws catalogs in which kits hold and replace each other, and has a slow model of their boxes.
 // The model never works out an order. It only counts what a pile of boxes lacks.
 import random
-import ./helpers { Lists, closure, draw, for_others, for_washer, written }
+import ./helpers { Lists, closure, draw, for_others, for_washer, parse_items, written }
 import ./items { Item }
 
 pub type Counts = Map<Text, Int>
@@ -39,6 +39,30 @@ fn Maker.announce(edit self, edit rng: random.Rng, number: Text, replacements: [
 fn Maker.add_notice(edit self, number: Text, notice: Followed, fields: Str) {
   @lines.push("notice {notice.id} | {number} -> {written(notice.replacements)} {fields}")
   @notices[number] = notice
+}
+
+// These four write out a catalog by hand. Their lists have spaces between the items.
+pub fn Maker.sell_part(edit self, part: Text) {
+  @sold_loose.add(part)
+  @lines.push("part {part}")
+}
+
+pub fn Maker.list_kit(edit self, kit: Text, holds: Str, is_sold: Bool = true) {
+  @boxes[kit] = parse_items(holds)
+  last_field = if is_sold { "" } else { " | discontinued" }
+  @lines.push("kit {kit} | holds {written(@boxes[kit])}{last_field}")
+}
+
+// The kit comes first among the replacements.
+pub fn Maker.replace_by_kit(edit self, number: Text, by: Str) {
+  replacements = parse_items(by)
+  @kit_for[number] = replacements[0].number
+  @add_notice(number, Followed { id: "N-{number}", replacements }, "")
+}
+
+pub fn Maker.replace_by_pieces(edit self, number: Text, by: Str) {
+  @made_of[number] = parse_items(by)
+  @add_notice(number, Followed { id: "N-{number}", replacements: @made_of[number] }, "")
 }
 
 // Each kit is sold, or is replaced by another with contents of its own, or is broken up.
@@ -130,8 +154,7 @@ fn Maker.add_part(edit self, edit rng: random.Rng, part: Text) {
     @announce(edit rng, part, replacements)
     if rng.chance(0.5) and @comes_in_a_kit_after(part, part) { @lines.push("part {part}") }
   } else if rng.chance(0.6) {
-    @sold_loose.add(part)
-    @lines.push("part {part}")
+    @sell_part(part)
   } else {
     @faults[part] = Fault.all[rng.below(Fault.all.size)]
     @lines += match @faults[part] {
