@@ -1,4 +1,5 @@
-// These tests run the real main on a simulated machine.
+// Runs the real main on a simulated machine. The tests here are about input that's refused and
+// output that's lost. Those of the orders themselves are in cases/ and drawn/, by subject.
 import random
 import server/scenarios { CommandResult, run_command, start_command }
 import ./helpers
@@ -6,22 +7,22 @@ import ./makers { Maker, draw_maker }
 import ./outcomes
 import ./printouts { Printout }
 
-const washer_options = "-c parts -m w1 -s 150"
+pub const washer_options = "-c parts -m w1 -s 150"
 
-fn with_catalog(text: Str, scene: fn()) {
+pub fn with_catalog(text: Str, scene: fn()) {
   scenarios.run(main, autostart: false, files: [("parts", text)], scene)
 }
 
-fn printed(exit_code: u8, text: Str) -> CommandResult {
+pub fn printed(exit_code: u8, text: Str) -> CommandResult {
   CommandResult { exit_code, stdout: "{text}\n" }
 }
 
-fn refused(message: Str) -> CommandResult {
+pub fn refused(message: Str) -> CommandResult {
   CommandResult { exit_code: 2, stderr: "supersede: {message}\n" }
 }
 
 // Expects a complete order that has just these lines under "To order".
-fn expect_order(catalog: Str, request: Str, lines: Str) {
+pub fn expect_order(catalog: Str, request: Str, lines: Str) {
   indented = lines.lines().map(line => "  {line}").join("\n")
   expected = "Order for model W1, serial 150\n\nTo order:\n{indented}"
   with_catalog(catalog, () => {
@@ -29,32 +30,11 @@ fn expect_order(catalog: Str, request: Str, lines: Str) {
   })
 }
 
-test "each line has its quantity, and every chain behind it" with scenarios {
-  catalog = """
-    part VALVE | Inlet valve
-    part CLIP
-    notice 1 | A -> B
-    notice 2 | B -> VALVE, CLIP:2 | models W1
-    notice 3 | B -> VALVE
-    notice 4 | C -> CLIP
-    """
-  expected = """
-    Order for model W1, serial 150
-
-    To order:
-      5 x CLIP
-          asked for 2 x A
-          2 x A -> 2 x B (notice 1)
-          2 x B -> 4 x CLIP (notice 2, which overrules 3)
-          asked for 1 x C
-          1 x C -> 1 x CLIP (notice 4)
-      2 x VALVE  Inlet valve
-          asked for 2 x A
-          2 x A -> 2 x B (notice 1)
-          2 x B -> 2 x VALVE (notice 2, which overrules 3)
-    """
+pub fn expect_with_stock(catalog: Str, shelf: Str, request: Str, expected: CommandResult) {
   with_catalog(catalog, () => {
-    expect run_command("{washer_options} a:2 c") == printed(0, expected)
+    scenarios.write_file("shelf", shelf)
+    expect run_command("{washer_options} --stock shelf {request}") == expected
+    expect scenarios.read_file("shelf") == shelf
   })
 }
 
@@ -506,166 +486,6 @@ test "repeating a notice for one model doesn't buy a part that's in the kit" wit
   })
 }
 
-test "a conflict, a dead end and a loop show the numbers involved" with scenarios {
-  catalog = """
-    part P
-    notice 1 | A -> P, GONE, L1
-    notice 2 | L1 -> L2
-    notice 3 | L2 -> L1
-    notice 4 | C -> P
-    notice 5 | C -> P:2
-    """
-  expected = """
-    INCOMPLETE order for model W1, serial 150
-
-    To order:
-      1 x P
-          asked for 1 x A
-          1 x A -> 1 x P (notice 1)
-
-    Cannot be ordered:
-      1 x C
-          asked for 1 x C
-          conflict: these notices fit equally well, and disagree
-            C -> 1 x P (notice 4)
-            C -> 2 x P (notice 5)
-      1 x GONE
-          asked for 1 x A
-          1 x A -> 1 x GONE (notice 1)
-          dead end: GONE isn't sold, and no notice for this machine replaces it
-      1 x L1
-          asked for 1 x A
-          1 x A -> 1 x L1 (notice 1)
-          loop: these replacements go round in a circle
-            L1 -> 1 x L2 (notice 2)
-            L2 -> 1 x L1 (notice 3)
-    """
-  with_catalog(catalog, () => {
-    expect run_command("{washer_options} A C") == printed(1, expected)
-  })
-}
-
-test "a dead end says if the number is unknown, or is replaced on other machines" with scenarios {
-  catalog = "notice 1 | A -> B | models W1, W2 | serials ..99, 200.."
-  expected = """
-    INCOMPLETE order for model W1, serial 150
-
-    Cannot be ordered:
-      1 x A
-          asked for 1 x A
-          dead end: A isn't sold, and no notice for this machine replaces it
-          these notices are for other machines
-            A -> 1 x B (notice 1; models W1, W2; serials ..99, 200..)
-      1 x TYPO
-          asked for 1 x TYPO
-          dead end: TYPO isn't in the catalog
-    """
-  with_catalog(catalog, () => {
-    expect run_command("{washer_options} A TYPO") == printed(1, expected)
-  })
-}
-
-test "a loop is shown even if a kit fills the need" with scenarios {
-  with_catalog("kit K | holds L\nnotice 1 | L -> L", () => {
-    outcome = run_command("{washer_options} K L")
-    expect outcome.exit_code == 0 and outcome.stdout.contains("L -> 1 x L (notice 1)")
-  })
-}
-
-test "a model or a serial that looks mistyped gets a warning" with scenarios {
-  with_catalog("part A\npart B\nnotice 1 | A -> B | models W1 | serials C100..", () => {
-    expect run_command("-c parts -m WI -s C150 A").stdout.lines()[1]
-      == "Check the model: no notice names WI, and some for these parts name others."
-    expect run_command("-c parts -m W1 -s 150 A").stdout.lines()[1]
-      == "Check the serial: it isn't written like C100.., so notice 1 wasn't followed."
-    expect not run_command("-c parts -m W1 -s C5 A").stdout.contains("Check")
-    expect not run_command("-c parts -m WI -s 150 B").stdout.contains("Check")
-  })
-}
-
-test "a serial's year isn't joined to the number after it" with scenarios {
-  catalog = """
-    part A
-    part B
-    part C
-    part D
-    part E
-    part F
-    part G
-    part H
-    notice N1 | A -> B | serials 2019-1..2019-500
-    notice N2 | C -> D | serials 2020-100..
-    notice N3 | E -> F | serials 2020-500..2022-1
-    notice N4 | G -> H | serials 20000..29999
-    """
-  expected = """
-    Order for model W1, serial 2021-7
-
-    To order:
-      1 x A
-          asked for 1 x A
-      1 x D
-          asked for 1 x C
-          1 x C -> 1 x D (notice N2)
-      1 x F
-          asked for 1 x E
-          1 x E -> 1 x F (notice N3)
-      1 x H
-          asked for 1 x G
-          1 x G -> 1 x H (notice N4)
-    """
-  with_catalog(catalog, () => {
-    expect run_command("-c parts -m W1 -s 2021-7 A C E G") == printed(0, expected)
-  })
-}
-
-test "a serial that lacks a range's dash is outside it, with a warning" with scenarios {
-  expected = """
-    Order for model W1, serial 20217
-    Check the serial: it isn't written like 2019-1..2019-500, so notice N1 wasn't followed.
-
-    To order:
-      1 x A
-          asked for 1 x A
-    """
-  with_catalog("part A\npart B\nnotice N1 | A -> B | serials 2019-1..2019-500", () => {
-    expect run_command("-c parts -m W1 -s 20217 A") == printed(0, expected)
-  })
-}
-
-test "the serial warning covers a notice that's missed for a part inside a kit" with scenarios {
-  with_catalog("part G\nkit K | holds OLD-G\nnotice 1 | OLD-G -> G | serials C100..", () => {
-    expect run_command("-c parts -m W1 -s 150 K G").stdout.lines()[1]
-      == "Check the serial: it isn't written like C100.., so notice 1 wasn't followed."
-    expect not run_command("-c parts -m W1 -s C150 K G").stdout.contains("Check")
-  })
-}
-
-test "the model warning covers a notice that's missed for a part inside a kit" with scenarios {
-  expected = """
-    Order for model W10, serial 150
-    Check the model: no notice names W10, and some for these parts name others.
-
-    To order:
-      1 x G
-          asked for 1 x G
-      1 x K
-          asked for 1 x K
-    """
-  with_catalog("part G\nkit K | holds OLD-G\nnotice N1 | OLD-G -> G | models W100", () => {
-    expect run_command("-c parts -m W10 -s 150 K G") == printed(0, expected)
-    expect not run_command("-c parts -m W100 -s 150 K G").stdout.contains("Check")
-  })
-}
-
-fn expect_with_stock(catalog: Str, shelf: Str, request: Str, expected: CommandResult) {
-  with_catalog(catalog, () => {
-    scenarios.write_file("shelf", shelf)
-    expect run_command("{washer_options} --stock shelf {request}") == expected
-    expect scenarios.read_file("shelf") == shelf
-  })
-}
-
 test "the shelf supplies what the kits lack, and the rest is ordered" with scenarios {
   catalog = """
     part G-20 | Pump gasket
@@ -997,16 +817,6 @@ test "stock that the job needs and mustn't use is listed last" with scenarios {
       7 x B  Old belt
     """
   expect_with_stock(catalog, "A\nB:7\nC:0", "B", printed(0, expected))
-}
-
-test "the warnings cover stock that's taken, and no other" with scenarios {
-  catalog = "part G\npart B\nnotice 1 | OLD -> G | use up\nnotice 2 | OLD -> G | serials C100.."
-  with_catalog(catalog, () => {
-    scenarios.write_file("shelf", "OLD")
-    expect run_command("{washer_options} --stock shelf G").stdout.lines()[1]
-      == "Check the serial: it isn't written like C100.., so notice 2 wasn't followed."
-    expect run_command("{washer_options} --stock shelf B") == run_command("{washer_options} B")
-  })
 }
 
 test "a stock file that's missing or has a mistake is refused" with scenarios {
