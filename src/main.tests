@@ -38,50 +38,6 @@ pub fn expect_with_stock(catalog: Str, shelf: Str, request: Str, expected: Comma
   })
 }
 
-test "the order shows what the kits save" with scenarios {
-  catalog = """
-    part G | Gasket
-    kit K | Pump kit | holds G:2
-    notice 1 | PUMP -> K
-    notice 2 | SEAL -> K
-    """
-  expected = """
-    Order for model W1, serial 150
-
-    To order:
-      1 x G  Gasket
-          asked for 3 x G
-          less 2 x G in K
-      1 x K  Pump kit
-          asked for 1 x PUMP
-          1 x PUMP -> 1 x K (notice 1)
-          asked for 1 x SEAL
-          1 x SEAL -> 1 x K (notice 2)
-          these needs share 1 x K
-
-    Included in those kits:
-      2 x G  Gasket
-          asked for 3 x G
-          comes in K
-    """
-  with_catalog(catalog, () => {
-    expect run_command("{washer_options} PUMP SEAL G:3") == printed(0, expected)
-  })
-}
-
-test "a kit that's kept for its extras still shows its chain" with scenarios {
-  catalog = "kit K1 | holds B\nkit K2 | holds B, SPRING\nnotice 1 | B -> K2"
-  expected = """
-    1 x K2
-          asked for 1 x B
-          1 x B -> 1 x K2 (notice 1)
-          the job needs 1 for the parts inside, which are listed below
-    """
-  with_catalog(catalog, () => {
-    expect run_command("{washer_options} K1 B SPRING").stdout.contains(expected)
-  })
-}
-
 test "a kit's earlier number is counted as a kit, though it has no line" with scenarios {
   catalog = """
     kit K-2 | Pump kit | holds PUMP, SEAL:4

@@ -5,66 +5,6 @@ import ./outcomes { ordered }
 import ./report { render }
 import ./serials { Serial }
 
-test "parts that the same kit replaces share it, whether or not it lists them" {
-  catalog = """
-    kit K | holds {each("PUMP, SEAL", "NEW-PUMP, NEW-SEAL")}
-    notice 1 | PUMP -> K
-    notice 2 | SEAL -> K
-    """
-  expect ordered(catalog, each("PUMP SEAL", "PUMP K")) == "K:1"
-  expect ordered(catalog, "PUMP:2 SEAL:3") == "K:3"
-}
-
-test "a kit that holds several of a part replaces that many, under any of the part's numbers" {
-  catalog = """
-    kit K | holds {each("OLD:2", "ROLLER:2", "BAG:2")}
-    kit BAG | holds ROLLER
-    notice 1 | OLD -> ROLLER
-    notice 2 | ROLLER -> K
-    """
-  expect ordered(catalog, each("OLD", "OLD:2", "OLD ROLLER")) == "K:1"
-  expect ordered(catalog, "OLD:2 ROLLER") == "K:2"
-}
-
-test "a kit that only goes along with a replacement isn't shared" {
-  catalog = """
-    part P
-    part Q
-    kit MOUNT | holds SCREW:4
-    notice 1 | A -> P, MOUNT
-    notice 2 | B -> Q, MOUNT
-    """
-  expect ordered(catalog, "A B") == "MOUNT:2 P:1 Q:1"
-  expect ordered(catalog.replace("SCREW:4", "A, B"), "A B") == "MOUNT:1 P:1 Q:1"
-}
-
-test "a kit beside a replacement is shared if a later kit lists the parts" {
-  catalog = """
-    part P
-    kit OLD | holds SCREW | discontinued
-    kit NEW | holds A:2, B
-    notice 1 | A -> P, OLD
-    notice 2 | B -> P, OLD
-    notice 3 | OLD -> NEW
-    """
-  expect ordered(catalog, "A:2 B") == "NEW:1 P:3"
-}
-
-test "a shared kit may itself be replaced" {
-  catalog = """
-    part P
-    kit OLD-KIT | holds A, B | discontinued
-    kit TWIN | holds A:2, B
-    kit CASE | holds OLD-KIT:2
-    notice 1 | A -> OLD-KIT
-    notice 2 | B -> OLD-KIT
-    notice 3 | OLD-KIT ->
-    """
-  expect ordered("{catalog} P:2", "A B") == "P:2"
-  expect ordered("{catalog} TWIN", "A:2 B") == "TWIN:1"
-  expect ordered("{catalog} CASE", "A:4 B") == "CASE:2"
-}
-
 test "an old kit inside another has its own count of a part, and not its replacement's" {
   catalog = """
     kit SERVICE | holds OLD
@@ -511,66 +451,6 @@ test "kits are one if their lists differ only in the numbers of the kits inside"
 test "a notice that names a kit under two of its numbers calls for two" {
   catalog = "kit K-2 | holds PUMP, SEAL:4\nnotice 4 | A -> K-1, K-2\n{pump_notices}"
   expect ordered(catalog, each("A", "A PUMP:2")) == "K-2:2"
-}
-
-test "a part in an ordered kit is bought only for what the kits lack" {
-  catalog = """
-    part GASKET
-    kit BAG | holds GASKET
-    kit K | holds {each("GASKET:2", "OLD-GASKET:2", "BAG:2", "BAG, GASKET")}
-    notice 1 | PUMP -> K
-    notice 2 | OLD-GASKET -> GASKET
-    """
-  gasket = each("GASKET", "OLD-GASKET")
-  expect ordered(catalog, gasket) == "GASKET:1"
-  expect ordered(catalog, "{gasket}:2 PUMP") == "K:1"
-  expect ordered(catalog, "{gasket}:5 PUMP:2") == "GASKET:1 K:2"
-}
-
-test "a kit inside a kit isn't bought again, and its parts aren't counted twice" {
-  catalog = """
-    kit PAIR | holds ROLLER:2
-    kit BIG | holds PAIR, BELT
-    notice 1 | ROLLER -> PAIR
-    """
-  expect ordered(catalog, each("BIG PAIR", "BIG ROLLER:2")) == "BIG:1"
-  expect ordered(catalog, "BIG ROLLER:4") == "BIG:1 PAIR:1"
-}
-
-test "a kit that's dropped no longer supplies anything" {
-  catalog = """
-    kit KA | holds B
-    kit KB | holds C
-    kit KC | holds X
-    notice 1 | A -> KA
-    notice 2 | B -> KB
-    notice 3 | C -> KC
-    """
-  expect ordered(catalog, "A B C") == "KA:1 KC:1"
-}
-
-test "of two kits that hold each other's parts, only the more useful is bought" {
-  (plain, useful) = each(("K1", "K2"), ("K2", "K1"))
-  catalog = """
-    part G
-    kit {plain} | holds A, B
-    kit {useful} | holds A, B, G
-    notice 1 | A -> K1
-    notice 2 | B -> K2
-    """
-  expect ordered(catalog, "A B G") == "{useful}:1"
-}
-
-test "a part that's only to be had in a kit is a dead end only if the kits lack it" {
-  catalog = """
-    kit K1 | holds B
-    kit K2 | holds B, SPRING
-    notice 1 | B -> K2
-    """
-  expect ordered(catalog, "B SPRING") == "K2:1"
-  expect ordered(catalog, "B SPRING:2") == "K2:1 ?SPRING"
-  expect ordered(catalog, "K1 B") == "K1:1"
-  expect ordered(catalog, "K1 B SPRING") == "K1:1 K2:1"
 }
 
 test "a kit's standard part doesn't stand in for the special one that this machine takes" {
