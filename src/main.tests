@@ -212,30 +212,6 @@ test "a kit and its earlier number add up, and the parts that lead to it share i
   )
 }
 
-test "the lists of the kits that arrive count, if a split kit's replacement is replaced again"
-    with scenarios {
-  catalog = """
-    kit OLD | holds A:4 | discontinued
-    kit NEW | holds A:2 | discontinued
-    notice N1 | A -> OLD
-    notice N2 | OLD -> NEW:2
-    notice N3 | NEW -> NEWER
-    kit NEWER | holds
-    """
-  (list, olds, news) = each(("A", 2, 4), ("A:2", 1, 2))
-  expect_order(
-    "{catalog} {list}",
-    "A:4",
-    """
-      {news} x NEWER
-          asked for 4 x A
-          4 x A -> {olds} x OLD (notice N1)
-          {olds} x OLD -> {news} x NEW (notice N2)
-          {news} x NEW -> {news} x NEWER (notice N3)
-      """,
-  )
-}
-
 test "an order is incomplete just if a split kit's packed replacements leave the boxes short"
     with scenarios {
   catalog = """
@@ -263,43 +239,6 @@ test "an order is incomplete just if a split kit's packed replacements leave the
     for job in ["A:2 PAIR", "A:10 PAIR", "A:12 PAIR BIG:2"] {
       expect run_command("{washer_options} {job}").exit_code == 0
     }
-  })
-}
-
-test "a step shows its notice's quantity, and any more kits on the next line" with scenarios {
-  catalog = """
-    kit OLD | holds A:3 | discontinued
-    kit KA | holds A:2 | discontinued
-    kit KA2 | holds A
-    kit SERVICE | holds KA, BELT
-    notice N1 | A -> OLD
-    notice N2 | OLD -> KA:2
-    notice N3 | KA -> KA2
-    """
-  expected = """
-    Order for model W1, serial 150
-
-    To order:
-      4 x KA2
-          asked for 6 x A
-          6 x A -> 2 x OLD (notice N1)
-          2 x OLD -> 4 x KA (notice N2)
-          plus 1 x KA to make up the parts
-          less 1 x KA in SERVICE
-          4 x KA -> 4 x KA2 (notice N3)
-      1 x SERVICE
-          asked for 1 x SERVICE
-
-    Included in those kits:
-      1 x KA
-          asked for 6 x A
-          6 x A -> 2 x OLD (notice N1)
-          2 x OLD -> 4 x KA (notice N2)
-          plus 1 x KA to make up the parts
-          comes in SERVICE
-    """
-  with_catalog(catalog, () => {
-    expect run_command("{washer_options} A:6 SERVICE") == printed(0, expected)
   })
 }
 

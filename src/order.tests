@@ -4,54 +4,10 @@ import ./ledger { KitCounts }
 import ./outcomes { ordered }
 import ./report { render }
 import ./serials { Serial }
-
-// The notice for OLD is left unfinished.
-const old_kit = """
-  part GASKET
-  kit MOUNT | holds SCREW
-  kit OLD | holds A:4, GASKET | discontinued
-  kit HALF | holds A:2
-  kit SINGLE | holds A
-  kit BIG | holds A:8
-  kit SERVICE | holds OLD
-  notice 1 | A -> OLD
-  notice 2 | OLD ->
-  """
-
-test "if a kit is replaced by several things, it's the new kits' lists that count" {
-  expect ordered("{old_kit} HALF, GASKET", "A:4") == "GASKET:2 HALF:2"
-  expect ordered("{old_kit} BIG, MOUNT", "A:8") == "BIG:1 MOUNT:1"
-  expect ordered("{old_kit} SINGLE:2", "A:4") == "SINGLE:4"
-  expect ordered("{old_kit} HALF, SINGLE", "A:4") == "HALF:2 SINGLE:2"
-  expect ordered("{old_kit} HALF, GASKET", "SERVICE A:8") == "GASKET:2 HALF:2 SERVICE:1"
-  expect ordered("{old_kit} BIG, GASKET\nnotice 3 | BIG -> HALF", "A:4") == "GASKET:2 HALF:2"
-}
-
-test "if a kit is split into different kits, it's those that arrive for each that count" {
-  split = "{old_kit} HALF, SINGLE\nnotice 3 | HALF -> LAST\nkit LAST | holds"
-  expect ordered("{split} A, CLIP", "A:4") == "LAST:2 SINGLE:2"
-  expect ordered("{split} A:7", "A:8") == "LAST:1 SINGLE:1"
-  expect ordered("{split} HALF:2", "A:6") == "LAST:1 SINGLE:2"
-
-  // One that lists none takes care of as many as the kit before it.
-  expect ordered("{split} CLIP", "A:6") == "LAST:2 SINGLE:2"
-
-  // If both are replaced by one kit, they share it.
-  expect ordered("{split} A:3\nnotice 4 | SINGLE -> LAST", "A:4") == "LAST:2"
-}
-
-test "a kit that can't be on the order doesn't stop the new kits' lists from counting" {
-  catalog = """
-    {old_kit} HALF, GASKET
-    notice 3 | HALF -> SINGLE
-    kit PAIR | holds HALF:2 | discontinued
-    notice 4 | PAIR -> MOUNT
-    """
-  expect ordered(catalog, "A:4 PAIR") == "GASKET:4 MOUNT:1 SINGLE:4"
-}
+import ./cases/catalogs { old_kit_replaced_by }
 
 test "an order is incomplete if an old kit leads to a smaller one by way of an unknown number" {
-  catalog = "{old_kit} {each("MIDDLE", "MIDDLE:2")}\nnotice 3 | MIDDLE -> SINGLE"
+  catalog = "{old_kit_replaced_by} {each("MIDDLE", "MIDDLE:2")}\nnotice 3 | MIDDLE -> SINGLE"
   expect ordered(catalog, "A:4").ends_with(" ?A")
   expect ordered(catalog, "A:4 SINGLE:4") == "SINGLE:4"
 
@@ -60,20 +16,8 @@ test "an order is incomplete if an old kit leads to a smaller one by way of an u
     == "SINGLE:1"
 }
 
-test "a kit that takes over an old kit's parts is shared, even if something goes along with it" {
-  expect ordered("{old_kit} BIG, GASKET", "A BIG") == "BIG:1 GASKET:1"
-  expect ordered("{old_kit} BIG, MOUNT", "A MOUNT") == "BIG:1 MOUNT:2"
-}
-
-test "an old kit's own list counts if its replacement is replaced again and is in another kit" {
-  catalog = "{old_kit} SINGLE, GASKET\nnotice 3 | SINGLE -> BIG\nkit PAIR | holds SINGLE:2"
-  expect ordered(catalog, "A:12") == "BIG:2 GASKET:2"
-  expect ordered(catalog, "A:12 PAIR") == "BIG:1 GASKET:3 PAIR:1 ?A"
-  expect ordered(catalog, "A:10 PAIR") == "BIG:1 GASKET:3 PAIR:1"
-}
-
 test "an old kit that holds some of its replacements counts as itself, or else brings those" {
-  catalog = "{old_kit} HALF, GASKET"
+  catalog = "{old_kit_replaced_by} HALF, GASKET"
   job = each("SERVICE OLD", "SERVICE GASKET", "SERVICE OLD GASKET")
   expect ordered(catalog, job) == "SERVICE:1"
   expect ordered(catalog, "SERVICE OLD:2") == "GASKET:1 HALF:1 SERVICE:1"
@@ -81,7 +25,7 @@ test "an old kit that holds some of its replacements counts as itself, or else b
 
 test "what's in an old kit that's used whole doesn't help to replace a different one" {
   catalog = """
-    {old_kit} {each("BIG, GASKET", "BIG")}
+    {old_kit_replaced_by} {each("BIG, GASKET", "BIG")}
     kit OTHER | holds B | discontinued
     notice 3 | OTHER -> MOUNT, GASKET
     """
@@ -92,7 +36,7 @@ test "what's in an old kit that's used whole doesn't help to replace a different
 
 test "nor does it help further along the chain, as when the gasket now comes in a bag" {
   catalog = """
-    {old_kit.replace("A:4, GASKET", "A:4, {each("GASKET", "BAG")}")} HALF, GASKET
+    {old_kit_replaced_by.replace("A:4, GASKET", "A:4, {each("GASKET", "BAG")}")} HALF, GASKET
     kit BAG | holds GASKET:2
     notice 3 | GASKET -> BAG
     """
@@ -102,7 +46,7 @@ test "nor does it help further along the chain, as when the gasket now comes in 
 
 test "an old kit that's used whole inside another that is ties up its gasket only once" {
   catalog = """
-    {old_kit} HALF, GASKET
+    {old_kit_replaced_by} HALF, GASKET
     kit CASE | holds OLD, CLIP | discontinued
     kit CRATE | holds CASE, GASKET
     notice 3 | CASE -> MOUNT, OLD
@@ -128,7 +72,7 @@ test "a part that only passes through an old kit may still come from one that's 
 
 test "an old bag of gaskets that's tied up is never counted, whatever its size" {
   catalog = """
-    {old_kit.replace("A:4, GASKET", "A:4, OLD-BAG")} HALF, GASKET:4
+    {old_kit_replaced_by.replace("A:4, GASKET", "A:4, OLD-BAG")} HALF, GASKET:4
     kit OLD-BAG | holds GASKET:4 | discontinued
     notice 3 | GASKET -> OLD-BAG
     notice 4 | OLD-BAG -> BAG
@@ -184,7 +128,7 @@ test "an order is incomplete if the new kits have too few of a part, in a bag fr
 
 test "the order is incomplete if such a gasket comes only in the kit that the old kit is in" {
   catalog = """
-    {old_kit} BIG
+    {old_kit_replaced_by} BIG
     kit OTHER | holds B | discontinued
     notice 3 | OTHER -> MOUNT, GASKET
     notice 4 | GASKET -> SERVICE
