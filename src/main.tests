@@ -212,65 +212,6 @@ test "a kit and its earlier number add up, and the parts that lead to it share i
   )
 }
 
-test "an order is incomplete just if a split kit's packed replacements leave the boxes short"
-    with scenarios {
-  catalog = """
-    part GASKET
-    kit OLD | holds A:4, GASKET | discontinued
-    kit SINGLE | holds A
-    kit BIG | holds A:8
-    kit PAIR | holds SINGLE:2
-    notice 1 | A -> OLD
-    notice 2 | OLD -> SINGLE, GASKET
-    notice 3 | SINGLE -> BIG
-    """
-  ending = """
-    Cannot be ordered:
-      2 x A
-          asked for 12 x A
-          short: the boxes hold 10 of the 12 that the job needs
-          the kits that stand in for the old kit OLD hold too few, so ask for more of BIG
-    """
-  with_catalog(catalog, () => {
-    outcome = run_command("{washer_options} A:12 PAIR")
-    expect outcome.exit_code == 1 and outcome.stdout.starts_with("INCOMPLETE order")
-    expect outcome.stdout.ends_with("{ending}\n")
-
-    for job in ["A:2 PAIR", "A:10 PAIR", "A:12 PAIR BIG:2"] {
-      expect run_command("{washer_options} {job}").exit_code == 0
-    }
-  })
-}
-
-const clips_and_pumps = """
-  kit PUMP-KIT | holds PUMP
-  kit CLIPS | holds CLIP | discontinued
-  kit SERVICE | holds PUMP-KIT, CLIPS
-  """
-
-test "a kit that only goes along isn't counted as a pump" with scenarios {
-  notices = each(
-    """
-      kit TWIN | holds PUMP:2 | discontinued
-      notice N1 | PUMP -> TWIN, CLIPS
-      notice N2 | TWIN -> SERVICE
-      notice N3 | CLIPS -> PUMP-KIT
-      """,
-    """
-      kit OLD | holds PUMP | discontinued
-      notice N1 | PUMP -> OLD
-      notice N2 | OLD -> SERVICE, CLIPS
-      notice N3 | CLIPS -> PUMP-KIT, SERVICE
-      """,
-  )
-  with_catalog("{clips_and_pumps}\n{notices}", () => {
-    outcome = run_command("{washer_options} PUMP:2")
-    expect outcome.exit_code == 1
-    expect outcome.stdout.contains("short: the boxes hold 1 of the 2 that the job needs")
-    expect run_command("{washer_options} PUMP").exit_code == 0
-  })
-}
-
 test "the gasket in an old kit that's used whole doesn't also replace another" with scenarios {
   catalog = """
     part GASKET

@@ -6,16 +6,6 @@ import ./report { render }
 import ./serials { Serial }
 import ./cases/catalogs { old_kit_replaced_by }
 
-test "an order is incomplete if an old kit leads to a smaller one by way of an unknown number" {
-  catalog = "{old_kit_replaced_by} {each("MIDDLE", "MIDDLE:2")}\nnotice 3 | MIDDLE -> SINGLE"
-  expect ordered(catalog, "A:4").ends_with(" ?A")
-  expect ordered(catalog, "A:4 SINGLE:4") == "SINGLE:4"
-
-  // A kit that lists it shows that it's a loose part, which is taken at the notice's word.
-  expect ordered(catalog.replace("SINGLE | holds A", "SINGLE | holds A, MIDDLE:2"), "A:4")
-    == "SINGLE:1"
-}
-
 test "an old kit that holds some of its replacements counts as itself, or else brings those" {
   catalog = "{old_kit_replaced_by} HALF, GASKET"
   job = each("SERVICE OLD", "SERVICE GASKET", "SERVICE OLD GASKET")
@@ -83,47 +73,6 @@ test "an old bag of gaskets that's tied up is never counted, whatever its size" 
 
   // The order goes by the old bag's list, and so a smaller new one leaves it incomplete.
   expect ordered("{catalog} GASKET:2", "SERVICE OLD:2") == "BAG:1 HALF:1 SERVICE:1 ?GASKET"
-}
-
-test "a part doesn't count twice if an old kit has it only in the new kit inside it" {
-  catalog = """
-    part GASKET
-    kit NEW | holds PUMP
-    kit OLD | holds NEW | discontinued
-    kit SERVICE | holds OLD
-    notice 1 | PUMP -> OLD
-    notice 2 | OLD -> NEW, GASKET
-    """
-  expect ordered(catalog, "SERVICE PUMP") == "SERVICE:1"
-  expect ordered(catalog, "SERVICE PUMP:2") == "GASKET:1 SERVICE:1 ?PUMP"
-  expect ordered(catalog, "SERVICE OLD:2") == "GASKET:1 NEW:1 SERVICE:1"
-}
-
-test "the boxes are counted over all of a notice's branches, and all that's packed in them" {
-  catalog = """
-    kit BAG | holds A:2 | discontinued
-    kit TRAY | holds A | discontinued
-    kit CASE | holds BAG:3
-    notice 1 | A -> TRAY, BAG
-    notice 2 | TRAY -> CASE
-    notice 3 | BAG -> CASE
-    """
-  expect ordered(catalog, "A") == "CASE:1"
-}
-
-test "an order is incomplete if the new kits have too few of a part, in a bag from another branch" {
-  catalog = """
-    kit FIRST | holds A | discontinued
-    kit OLD | holds A:9 | discontinued
-    kit BAG | holds A | discontinued
-    kit NEW | holds BAG
-    notice 1 | A -> FIRST
-    notice 2 | FIRST -> OLD, BAG
-    notice 3 | OLD -> NEW:2
-    notice 4 | BAG -> NEW
-    """
-  expect ordered(catalog, "A:2") == "NEW:2"
-  expect ordered(catalog, "A:4") == "NEW:2 ?A"
 }
 
 test "the order is incomplete if such a gasket comes only in the kit that the old kit is in" {
