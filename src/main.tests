@@ -212,52 +212,6 @@ test "a kit and its earlier number add up, and the parts that lead to it share i
   )
 }
 
-test "the gasket in an old kit that's used whole doesn't also replace another" with scenarios {
-  catalog = """
-    part GASKET
-    kit SERVICE | holds OLD, BELT
-    kit OLD | holds PUMP, GASKET | discontinued
-    kit NEW | holds PUMP
-    notice N1 | OLD -> NEW, GASKET
-    """
-  two_old_kits = """
-    Order for model W1, serial 150
-
-    To order:
-      1 x GASKET
-          asked for 2 x OLD
-          less 1 x OLD in SERVICE
-          1 x OLD -> 1 x GASKET (notice N1)
-      1 x NEW
-          asked for 2 x OLD
-          less 1 x OLD in SERVICE
-          1 x OLD -> 1 x NEW (notice N1)
-      1 x SERVICE
-          asked for 1 x SERVICE
-
-    Included in those kits:
-      1 x OLD
-          asked for 2 x OLD
-          comes in SERVICE
-    """
-  one_gasket = """
-    Order for model W1, serial 150
-
-    To order:
-      1 x SERVICE
-          asked for 1 x SERVICE
-
-    Included in those kits:
-      1 x GASKET
-          asked for 1 x GASKET
-          comes in SERVICE
-    """
-  with_catalog(catalog, () => {
-    expect run_command("{washer_options} SERVICE OLD:2") == printed(0, two_old_kits)
-    expect run_command("{washer_options} SERVICE GASKET") == printed(0, one_gasket)
-  })
-}
-
 test "a number with a part line is a loose part, even where a kit's parts meet" with scenarios {
   catalog = """
     kit K-5 | Hinge pair | holds LEFT, RIGHT

@@ -12,3 +12,10 @@ pub const old_kit_replaced_by = """
   notice 1 | A -> OLD
   notice 2 | OLD ->
   """
+
+// Both parts of the kit K-2 lead to K-1, which has no line.
+pub const pump_notices = """
+  notice 1 | PUMP -> K-1
+  notice 2 | SEAL -> K-1
+  notice 3 | K-1 -> K-2
+  """
