@@ -38,73 +38,6 @@ pub fn expect_with_stock(catalog: Str, shelf: Str, request: Str, expected: Comma
   })
 }
 
-test "a kit's earlier number is counted as a kit, though it has no line" with scenarios {
-  catalog = """
-    kit K-2 | Pump kit | holds PUMP, SEAL:4
-    notice N1 | PUMP -> K-1
-    notice N2 | SEAL -> K-1
-    notice N3 | K-1 -> K-2
-    kit SERVICE | Service kit | holds PUMP, BELT
-    """
-  expect_order(
-    catalog,
-    "PUMP:2",
-    """
-      2 x K-2  Pump kit
-          asked for 2 x PUMP
-          2 x PUMP -> 2 x K-1 (notice N1)
-          2 x K-1 -> 2 x K-2 (notice N3)
-      """,
-  )
-  expect_order(
-    catalog,
-    "K-1:2",
-    """
-      2 x K-2  Pump kit
-          asked for 2 x K-1
-          2 x K-1 -> 2 x K-2 (notice N3)
-      """,
-  )
-  expect_order(
-    catalog,
-    "PUMP SEAL:4",
-    """
-      1 x K-2  Pump kit
-          asked for 1 x PUMP
-          1 x PUMP -> 1 x K-1 (notice N1)
-          asked for 4 x SEAL
-          4 x SEAL -> 1 x K-1 (notice N2)
-          these needs share 1 x K-1
-          1 x K-1 -> 1 x K-2 (notice N3)
-      """,
-  )
-  expect_order(
-    catalog,
-    "PUMP:3 SEAL:5",
-    """
-      3 x K-2  Pump kit
-          asked for 3 x PUMP
-          3 x PUMP -> 3 x K-1 (notice N1)
-          asked for 5 x SEAL
-          5 x SEAL -> 2 x K-1 (notice N2)
-          these needs share 3 x K-1
-          3 x K-1 -> 3 x K-2 (notice N3)
-      """,
-  )
-  expect_order(
-    catalog,
-    "SERVICE SEAL",
-    """
-      1 x K-2  Pump kit
-          asked for 1 x SEAL
-          1 x SEAL -> 1 x K-1 (notice N2)
-          1 x K-1 -> 1 x K-2 (notice N3)
-      1 x SERVICE  Service kit
-          asked for 1 x SERVICE
-      """,
-  )
-}
-
 test "a notice that names a kit under two numbers shows their total for each" with scenarios {
   catalog = """
     kit K-1 | holds PUMP | discontinued
@@ -121,30 +54,6 @@ test "a notice that names a kit under two numbers shows their total for each" wi
           1 x PUMP -> 2 x K-2 + 2 x K-1 (notice N1)
           2 x K-1 -> 2 x K-2 (notice N2)
           these needs share 2 x K-2
-      """,
-  )
-}
-
-test "a kit may have had several earlier numbers" with scenarios {
-  catalog = """
-    kit K-2 | Pump kit | holds PUMP, SEAL:4
-    notice N1 | PUMP -> K-0
-    notice N2 | SEAL -> K-0
-    notice N3 | K-0 -> K-1
-    notice N4 | K-1 -> K-2 | models W1
-    """
-  expect_order(
-    catalog,
-    "PUMP:2 SEAL",
-    """
-      2 x K-2  Pump kit
-          asked for 2 x PUMP
-          2 x PUMP -> 2 x K-0 (notice N1)
-          asked for 1 x SEAL
-          1 x SEAL -> 1 x K-0 (notice N2)
-          these needs share 2 x K-0
-          2 x K-0 -> 2 x K-1 (notice N3)
-          2 x K-1 -> 2 x K-2 (notice N4)
       """,
   )
 }
@@ -208,45 +117,6 @@ test "a kit and its earlier number add up, and the parts that lead to it share i
           3 x K-1 -> 3 x K-2 (notice N3)
           asked for 2 x K-2
           these needs share 4 x K-2
-      """,
-  )
-}
-
-test "a number with a part line is a loose part, even where a kit's parts meet" with scenarios {
-  catalog = """
-    kit K-5 | Hinge pair | holds LEFT, RIGHT
-    part HINGE | discontinued
-    notice N1 | LEFT -> HINGE
-    notice N2 | RIGHT -> HINGE
-    notice N3 | HINGE -> K-5
-    """
-  expect_order(
-    catalog,
-    "LEFT:2",
-    """
-      1 x K-5  Hinge pair
-          asked for 2 x LEFT
-          2 x LEFT -> 2 x HINGE (notice N1)
-          2 x HINGE -> 1 x K-5 (notice N3)
-      """,
-  )
-}
-
-test "a number that only one of a kit's parts leads to is a loose part" with scenarios {
-  catalog = """
-    kit K-6 | Roller pair | holds OLD:2
-    notice N1 | OLD -> ROLLER
-    notice N2 | ROLLER -> K-6
-    """
-  expect_order(
-    catalog,
-    "OLD:2 ROLLER",
-    """
-      2 x K-6  Roller pair
-          asked for 2 x OLD
-          2 x OLD -> 2 x ROLLER (notice N1)
-          asked for 1 x ROLLER
-          3 x ROLLER -> 2 x K-6 (notice N2)
       """,
   )
 }

@@ -100,7 +100,8 @@ test "an order is printed as if the kits' earlier numbers had lines" (seed: u64)
     request = draw(edit rng, world.notices.keys() + world.kits.keys(), 6, 4)
     printed = world.printed(request)
 
-    // No catalog can give a line to a number that would hold itself. order.tests has those.
+    // No catalog can give a line to a number that would hold itself. cases/earlier_numbers.tests
+    // has those.
     listed = world.with_lines()
     if listed.kits.any(
       (kit, list) => list.any(item => closure(item.number, listed.kits).has(kit))

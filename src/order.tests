@@ -6,99 +6,6 @@ import ./report { render }
 import ./serials { Serial }
 import ./cases/catalogs { pump_notices }
 
-test "an earlier number is known by the kit's parts, even in a bag or under old numbers" {
-  catalog = """
-    kit K-2 | holds {each("PUMP, SEAL:4", "BAG, SEAL:4", "OLD-PUMP, SEAL:4")}
-    kit BAG | holds PUMP
-    notice 0 | OLD-PUMP -> PUMP
-    {pump_notices}
-    """
-  expect ordered(catalog, each("PUMP:2", "K-1:2", "SEAL:5", "PUMP:2 SEAL:8")) == "K-2:2"
-}
-
-test "a number is still a loose part if the kit lists it, or the chains met before it" {
-  listed = "kit K-2 | holds PUMP, SEAL, {each("K-1", "BAG")}\nkit BAG | holds K-1\n{pump_notices}"
-  expect ordered(listed, "PUMP:3") == "K-2:1"
-
-  met_before = """
-    kit K-2 | holds A, B
-    part PUMP | discontinued
-    notice A | A -> PUMP
-    notice B | B -> PUMP
-    {pump_notices}
-    """
-  expect ordered(met_before, "A SEAL") == "K-2:1"
-  expect ordered(met_before, "K-1:2") == "K-2:1"
-}
-
-test "the chains must meet on this machine, and go on one for one" {
-  catalog = "kit K-2 | holds PUMP:2, SEAL:2\n{pump_notices}"
-  expect ordered(catalog, "K-1:4") == "K-2:4"
-  expect ordered(catalog.replace("SEAL -> K-1", "SEAL -> K-1 | models W2"), "K-1:4") == "K-2:2"
-  expect ordered(catalog.replace("K-1 -> K-2", "K-1 -> K-2:2"), "K-1:4") == "K-2:2"
-}
-
-test "an earlier number has the contents of the first kit on its chain" {
-  catalog = """
-    part G
-    kit K-2 | holds PUMP, SEAL, G
-    kit K-3 | holds PUMP, SEAL, G:5
-    kit SERVICE | holds K-1
-    notice 4 | K-2 -> K-3
-    {pump_notices}
-    """
-  expect ordered(catalog, "SERVICE PUMP SEAL G:5") == "G:4 SERVICE:1"
-}
-
-test "an earlier number inside a kit has its own count of a part, even midway along a chain" {
-  catalog = """
-    kit K-3 | holds PUMP:2, SEAL | discontinued
-    kit K-4 | holds PUMP:4, SEAL
-    kit SERVICE | holds {each("K-1", "K-2", "K-3")}
-    notice 4 | K-2 -> K-3
-    notice 5 | K-3 -> K-4
-    {pump_notices}
-    """
-  expect ordered(catalog, "SERVICE PUMP:2") == "SERVICE:1"
-  expect ordered(catalog, "SERVICE PUMP:3") == "K-4:1 SERVICE:1"
-}
-
-test "the parts of an earlier number inside a kit can show that kit's earlier number" {
-  catalog = """
-    kit K-2 | holds PUMP, SEAL, HOSE, CLIP
-    kit BIG | holds K-1
-    notice 4 | HOSE -> OLD-BIG
-    notice 5 | CLIP -> OLD-BIG
-    notice 6 | OLD-BIG -> BIG
-    {pump_notices}
-    """
-  expect ordered(catalog, each("HOSE:2", "HOSE:2 CLIP:2")) == "BIG:2"
-}
-
-test "an earlier number that would hold itself is a kit, but brings no extras" {
-  catalog = """
-    part G
-    kit K-3 | holds PUMP, SEAL, G, {each("K-2", "BAG")}
-    kit BAG | holds K-2
-    notice 4 | K-2 -> K-3
-    {pump_notices}
-    """
-  expect ordered(catalog, "PUMP:2 SEAL K-2") == "K-3:2"
-  expect ordered(catalog, "PUMP G:2") == "G:1 K-3:1"
-}
-
-test "two kits may each list the other's earlier number" {
-  catalog = """
-    kit K-2 | holds PUMP, SEAL, J-1
-    kit J-2 | holds HOSE, CLIP, K-1
-    notice 4 | HOSE -> J-1
-    notice 5 | CLIP -> J-1
-    notice 6 | J-1 -> J-2
-    {pump_notices}
-    """
-  expect ordered(catalog, each("PUMP:2", "K-2:2 HOSE:2")) == "K-2:2"
-}
-
 test "a kit that lists a kit's old number holds the new one" {
   catalog = """
     kit K-2 | holds PUMP, SEAL:4
