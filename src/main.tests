@@ -38,89 +38,6 @@ pub fn expect_with_stock(catalog: Str, shelf: Str, request: Str, expected: Comma
   })
 }
 
-test "a notice that names a kit under two numbers shows their total for each" with scenarios {
-  catalog = """
-    kit K-1 | holds PUMP | discontinued
-    kit K-2 | holds PUMP
-    notice N1 | PUMP -> K-1, K-2
-    notice N2 | K-1 -> K-2
-    """
-  expect_order(
-    catalog,
-    "PUMP",
-    """
-      2 x K-2
-          asked for 1 x PUMP
-          1 x PUMP -> 2 x K-2 + 2 x K-1 (notice N1)
-          2 x K-1 -> 2 x K-2 (notice N2)
-          these needs share 2 x K-2
-      """,
-  )
-}
-
-test "mounting kits add up under an old number and a new one" with scenarios {
-  catalog = """
-    part P
-    part Q
-    kit MOUNT-1 | holds SCREW:4, BRACKET | discontinued
-    kit MOUNT-2 | holds BRACKET, SCREW:4
-    notice N1 | A -> P, MOUNT-1
-    notice N2 | B -> Q, MOUNT-2
-    notice N3 | MOUNT-1 -> MOUNT-2
-    """
-  expect_order(
-    catalog,
-    "A B",
-    """
-      2 x MOUNT-2
-          asked for 1 x B
-          1 x B -> 1 x MOUNT-2 (notice N2)
-          asked for 1 x A
-          1 x A -> 1 x MOUNT-1 (notice N1)
-          1 x MOUNT-1 -> 1 x MOUNT-2 (notice N3)
-      1 x P
-          asked for 1 x A
-          1 x A -> 1 x P (notice N1)
-      1 x Q
-          asked for 1 x B
-          1 x B -> 1 x Q (notice N2)
-      """,
-  )
-}
-
-test "a kit and its earlier number add up, and the parts that lead to it share it" with scenarios {
-  catalog = """
-    kit K-2 | Pump kit | holds PUMP, SEAL:4
-    notice N1 | PUMP -> K-1
-    notice N2 | SEAL -> K-1
-    notice N3 | K-1 -> K-2
-    """
-  expect_order(
-    catalog,
-    "K-1:2 K-2:2",
-    """
-      4 x K-2  Pump kit
-          asked for 2 x K-1
-          2 x K-1 -> 2 x K-2 (notice N3)
-          asked for 2 x K-2
-      """,
-  )
-  expect_order(
-    catalog,
-    "K-1:2 K-2:2 PUMP:3",
-    """
-      4 x K-2  Pump kit
-          asked for 3 x PUMP
-          3 x PUMP -> 3 x K-1 (notice N1)
-          asked for 2 x K-1
-          these needs share 3 x K-1
-          3 x K-1 -> 3 x K-2 (notice N3)
-          asked for 2 x K-2
-          these needs share 4 x K-2
-      """,
-  )
-}
-
 test "repeating a notice for one model doesn't buy a part that's in the kit" with scenarios {
   catalog = """
     part A

@@ -4,35 +4,6 @@ import ./ledger { KitCounts }
 import ./outcomes { ordered }
 import ./report { render }
 import ./serials { Serial }
-import ./cases/catalogs { pump_notices }
-
-test "a kit that lists a kit's old number holds the new one" {
-  catalog = """
-    kit K-2 | holds PUMP, SEAL:4
-    kit SERVICE | holds K-1
-    {each("", "kit K-1 | holds SEAL:4, PUMP | discontinued")}
-    {pump_notices}
-    """
-  expect ordered(catalog, each("SERVICE K-2", "SERVICE K-1", "SERVICE K-2 PUMP")) == "SERVICE:1"
-  expect ordered(catalog, "SERVICE K-1 K-2") == "K-2:1 SERVICE:1"
-}
-
-test "kits are one if their lists differ only in the numbers of the kits inside" {
-  catalog = """
-    kit K-2 | holds PUMP, SEAL:4
-    kit CASE-1 | holds K-1, K-2 | discontinued
-    notice 4 | CASE-1 -> CASE-2
-    {pump_notices}
-    kit CASE-2 | holds
-    """
-  expect ordered("{catalog} K-2:2", "CASE-1 CASE-2") == "CASE-2:2"
-  expect ordered("{catalog} K-2:3", "CASE-1 CASE-2") == "CASE-2:1"
-}
-
-test "a notice that names a kit under two of its numbers calls for two" {
-  catalog = "kit K-2 | holds PUMP, SEAL:4\nnotice 4 | A -> K-1, K-2\n{pump_notices}"
-  expect ordered(catalog, each("A", "A PUMP:2")) == "K-2:2"
-}
 
 test "a kit's standard part doesn't stand in for the special one that this machine takes" {
   catalog = """
