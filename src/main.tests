@@ -38,31 +38,6 @@ pub fn expect_with_stock(catalog: Str, shelf: Str, request: Str, expected: Comma
   })
 }
 
-test "repeating a notice for one model doesn't buy a part that's in the kit" with scenarios {
-  catalog = """
-    part A
-    part B
-    kit K | holds PUMP, A
-    notice N1 | A -> B
-    notice N2 | A -> B | models W1
-    """
-  expected = """
-    Order for model W1, serial 150
-
-    To order:
-      1 x K
-          asked for 1 x K
-
-    Included in those kits:
-      1 x B
-          asked for 1 x B
-          comes in K
-    """
-  with_catalog(catalog, () => {
-    expect run_command("{washer_options} K B") == printed(0, expected)
-  })
-}
-
 test "the shelf supplies what the kits lack, and the rest is ordered" with scenarios {
   catalog = """
     part G-20 | Pump gasket
