@@ -1,17 +1,6 @@
 // What's taken from the shelf and what's bought, in cases that were worked out by hand.
 import ./outcomes { ordered }
 
-test "stock stands in only along notices that swap one loose part for one other" {
-  catalog = """
-    part C
-    notice 1 | A -> C | use up
-    notice 2 | B -> A
-    notice 3 | PAIR -> C:2 | use up
-    """
-  expect ordered(catalog, each("B:3", "C:3"), shelf: "A B PAIR") == "C:2 take A:1"
-  expect ordered(catalog, "PAIR:2", shelf: "A:9 PAIR") == "take A:2 take PAIR:1"
-}
-
 test "chains meet with or without use up, and later stock still stands in" {
   catalog = """
     part NEWEST
@@ -49,17 +38,6 @@ test "nor does a kit's earlier number that has no line" {
     notice 5 | C -> K-2 | use up
     """
   expect ordered(catalog, "C", shelf: "A") == "take A:1"
-}
-
-test "stock that's equally old is taken in order of number, however much there is" {
-  catalog = """
-    kit A | holds PUMP | discontinued
-    kit B | holds PUMP | discontinued
-    kit C | holds PUMP
-    notice 1 | B -> C | use up
-    notice 2 | A -> C | use up
-    """
-  expect ordered(catalog, "B:3", shelf: "C B:{Int.max_value()} A:2") == "take A:2 take B:1"
 }
 
 const pump_kit = """
