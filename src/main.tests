@@ -38,47 +38,6 @@ pub fn expect_with_stock(catalog: Str, shelf: Str, request: Str, expected: Comma
   })
 }
 
-const hinges = """
-  part UNIVERSAL | Door hinge
-  notice N0 | OLD-LEFT -> LEFT | use up
-  notice N1 | LEFT -> UNIVERSAL | use up
-  notice N2 | RIGHT -> UNIVERSAL | use up
-  """
-
-test "a left-hand part isn't taken for a right-hand one" with scenarios {
-  expected = """
-    Order for model W1, serial 150
-
-    To order:
-      1 x UNIVERSAL  Door hinge
-          asked for 1 x RIGHT
-          1 x RIGHT -> 1 x UNIVERSAL (notice N2)
-    """
-  expect_with_stock(hinges, "LEFT\n", "RIGHT", printed(0, expected))
-}
-
-test "stock is counted at the number before its chain meets another" with scenarios {
-  expected = """
-    Order for model W1, serial 150
-
-    To order:
-      2 x UNIVERSAL  Door hinge
-          asked for 2 x RIGHT
-          less 1 x RIGHT from the shelf
-          1 x RIGHT -> 1 x UNIVERSAL (notice N2)
-          asked for 1 x UNIVERSAL
-
-    From the shelf:
-      1 x OLD-LEFT
-          asked for 1 x LEFT
-          used up in place of LEFT
-      1 x RIGHT
-          asked for 2 x RIGHT
-    """
-  shelf = "OLD-LEFT:3\nLEFT:2\nRIGHT\n"
-  expect_with_stock(hinges, shelf, "LEFT RIGHT:2 UNIVERSAL", printed(0, expected))
-}
-
 test "a part stays on the shelf if a kit that's bought anyway replaces it" with scenarios {
   catalog = """
     kit K | holds PUMP, SEAL

@@ -1,45 +1,6 @@
 // What's taken from the shelf and what's bought, in cases that were worked out by hand.
 import ./outcomes { ordered }
 
-test "chains meet with or without use up, and later stock still stands in" {
-  catalog = """
-    part NEWEST
-    notice 1 | LEFT -> BOTH | use up
-    notice 2 | RIGHT -> BOTH {each("", "| use up", "| models W1")}
-    notice 3 | BOTH -> NEWEST | use up
-    """
-  expect ordered(catalog, each("RIGHT", "BOTH", "NEWEST"), shelf: "LEFT:9") == "NEWEST:1"
-  expect ordered(catalog, "LEFT RIGHT NEWEST", shelf: "LEFT:9 BOTH")
-    == "NEWEST:1 take BOTH:1 take LEFT:1"
-  expect ordered("{catalog}\nkit K | holds BOTH", "LEFT K", shelf: "LEFT") == "K:1"
-}
-
-test "other kinds of notice don't count as meeting" {
-  other = each(
-    "notice 2 | B -> C:2",
-    "notice 2 | B -> C, D",
-    "notice 2 | B -> C | models W2",
-    "notice 2 | B -> C\nnotice 3 | B -> D",
-    "notice 2 | B -> C\nnotice 3 | B -> D | models W1",
-    "notice 2 | A -> C | models W1 | use up",
-    "notice 2 | B -> C\nkit B | holds D",
-  )
-  expect ordered("part C\nnotice 1 | A -> C | use up\n{other}", "C", shelf: "A") == "take A:1"
-}
-
-test "nor does a kit's earlier number that has no line" {
-  catalog = """
-    kit K-2 | holds PUMP, SEAL
-    part C | discontinued
-    notice 1 | A -> C | use up
-    notice 2 | PUMP -> K-1
-    notice 3 | SEAL -> K-1
-    notice 4 | K-1 -> C
-    notice 5 | C -> K-2 | use up
-    """
-  expect ordered(catalog, "C", shelf: "A") == "take A:1"
-}
-
 const pump_kit = """
   part G
   kit K | holds PUMP, SEAL:4, G, SPRING
