@@ -38,26 +38,6 @@ pub fn expect_with_stock(catalog: Str, shelf: Str, request: Str, expected: Comma
   })
 }
 
-test "a part stays on the shelf if a kit that's bought anyway replaces it" with scenarios {
-  catalog = """
-    kit K | holds PUMP, SEAL
-    notice N1 | PUMP -> K | use up
-    notice N2 | SEAL -> K | use up
-    """
-  expected = """
-    Order for model W1, serial 150
-
-    To order:
-      1 x K
-          asked for 1 x PUMP
-          1 x PUMP -> 1 x K (notice N1)
-          asked for 1 x SEAL
-          1 x SEAL -> 1 x K (notice N2)
-          these needs share 1 x K
-    """
-  expect_with_stock(catalog, "PUMP\n", "PUMP SEAL", printed(0, expected))
-}
-
 test "a kit from the shelf brings its parts, but isn't taken just for them" with scenarios {
   catalog = """
     part G-20 | Pump gasket

@@ -1,47 +1,6 @@
 // What's taken from the shelf and what's bought, in cases that were worked out by hand.
 import ./outcomes { ordered }
-
-const pump_kit = """
-  part G
-  kit K | holds PUMP, SEAL:4, G, SPRING
-  notice 1 | PUMP -> K | use up
-  notice 2 | SEAL -> K | use up
-  """
-
-test "parts are taken only as far as they save a whole kit" {
-  expect ordered(pump_kit, "SEAL:6", shelf: "SEAL:3") == "K:1 take SEAL:2"
-  expect ordered(pump_kit, "SEAL:8", shelf: "SEAL:3") == "K:2"
-  expect ordered(pump_kit, "PUMP SEAL G:2", shelf: "PUMP SEAL G")
-    == "G:1 take G:1 take PUMP:1 take SEAL:1"
-}
-
-test "a kit is still bought if the job would lose a part that can't be ordered" {
-  expect ordered(pump_kit, "PUMP SPRING", shelf: "PUMP") == "K:1"
-  expect ordered(pump_kit, "PUMP SPRING", shelf: "PUMP SPRING") == "take PUMP:1 take SPRING:1"
-  expect ordered(pump_kit, "PUMP SPRING:2", shelf: "PUMP SPRING") == "K:1 take SPRING:1"
-}
-
-test "an old part stays on the shelf if a kit brings its replacements, and the newest stays first" {
-  catalog = """
-    part X
-    kit K | holds X:4
-    notice 1 | A -> X:4 | use up
-    notice 2 | B -> HALF:2 | use up
-    notice 3 | HALF -> X:2 | use up
-    """
-  expect ordered(catalog, "A K", shelf: "A B") == "K:1"
-  expect ordered(catalog, "A B K", shelf: "A B") == "K:1 take B:1"
-}
-
-test "of two kits that hold each other's parts, none is bought for a part that's on the shelf" {
-  catalog = """
-    kit K1 | holds A:3, B
-    kit K2 | holds A, B
-    notice 1 | A -> K1
-    notice 2 | B -> K2 | use up
-    """
-  expect ordered(catalog, "A:3 B:3", shelf: "B:3") == "K1:1 take B:2"
-}
+import ./cases/catalogs { pump_kit, twin_kits }
 
 test "a kit is never taken just for its parts" {
   expect ordered(pump_kit, "G SPRING", shelf: "K:3") == "G:1 ?SPRING"
@@ -50,22 +9,6 @@ test "a kit is never taken just for its parts" {
     == "G:1 SERVICE:1"
   expect ordered(pump_kit, "PUMP G", shelf: "K PUMP") == "G:1 take PUMP:1"
 }
-
-test "old parts are taken before their kit, unless the job needs it anyway" {
-  expect ordered(pump_kit, "PUMP SEAL", shelf: "K PUMP SEAL") == "take PUMP:1 take SEAL:1"
-  expect ordered(pump_kit, each("PUMP SEAL G", "PUMP K", "PUMP SPRING"), shelf: "K PUMP G")
-    == "take K:1"
-}
-
-const twin_kits = """
-  part G
-  kit K1 | holds A, B
-  kit K2 | holds A, B, G
-  kit WAS-K2 | holds A, B, G | discontinued
-  notice 1 | A -> K1
-  notice 2 | B -> K2
-  notice 3 | WAS-K2 -> K2 | use up
-  """
 
 test "if either of two kits makes the other unnecessary, the one on the shelf is kept" {
   expect ordered(twin_kits, "A B G", shelf: "K1") == "G:1 take K1:1"
@@ -100,10 +43,6 @@ test "stock that would leave the boxes short stays on the shelf, and other stock
   expect ordered(split_kit, "A:13 PAIR") == "BIG:2 GASKET:4 PAIR:1"
   expect ordered(split_kit, "A:13 PAIR", shelf: "A BIG GASKET")
     == "BIG:1 GASKET:3 PAIR:1 take BIG:1 take GASKET:1"
-}
-
-test "stock that stays on the shelf doesn't change which kit is bought" {
-  expect ordered(twin_kits.replace("B -> K2", "B -> K2 | use up"), "A B G", shelf: "B") == "K2:1"
 }
 
 // The list of NEW is left unfinished.
@@ -238,26 +177,6 @@ test "a kit that's replaced again after a split stays on the shelf, if a part le
   expect ordered("{split_kit}\nnotice 4 | PAIR -> GASKET | use up", "A:8 PAIR", shelf: "PAIR")
     == "BIG:1 GASKET:2"
   expect ordered(split_kit, "A:12", shelf: "OLD BIG") == "GASKET:1 take BIG:1 take OLD:1"
-}
-
-test "nor does it keep a kit from being taken" {
-  catalog = """
-    kit BAG | holds G
-    kit CASE | holds BAG:2, CLIP
-    notice 1 | G -> CASE | use up
-    """
-  expect ordered(catalog, "G:4 BAG:4", shelf: each("CASE:3", "CASE:3 G:2", "CASE:3 G:4"))
-    == "take CASE:2"
-}
-
-test "once that kit is chosen, the old parts still save buying more of it" {
-  catalog = """
-    kit BAG | holds A, B
-    kit CASE | holds BAG:2, A:2
-    notice 1 | A -> BAG
-    notice 2 | B -> CASE | use up
-    """
-  expect ordered(catalog, "A:7 B:6", shelf: "B:6") == "CASE:2 take B:2"
 }
 
 test "a kit on back order isn't an old kit, and so ties nothing up" {

@@ -19,3 +19,20 @@ pub const pump_notices = """
   notice 2 | SEAL -> K-1
   notice 3 | K-1 -> K-2
   """
+
+pub const pump_kit = """
+  part G
+  kit K | holds PUMP, SEAL:4, G, SPRING
+  notice 1 | PUMP -> K | use up
+  notice 2 | SEAL -> K | use up
+  """
+
+pub const twin_kits = """
+  part G
+  kit K1 | holds A, B
+  kit K2 | holds A, B, G
+  kit WAS-K2 | holds A, B, G | discontinued
+  notice 1 | A -> K1
+  notice 2 | B -> K2
+  notice 3 | WAS-K2 -> K2 | use up
+  """
