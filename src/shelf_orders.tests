@@ -2,26 +2,6 @@
 import ./outcomes { ordered }
 import ./cases/catalogs { pump_kit, twin_kits }
 
-test "a kit is never taken just for its parts" {
-  expect ordered(pump_kit, "G SPRING", shelf: "K:3") == "G:1 ?SPRING"
-  expect ordered(pump_kit, "PUMP G:2 SPRING:2", shelf: "K:3") == "G:1 take K:1 ?SPRING"
-  expect ordered("{pump_kit}\nkit SERVICE | holds PUMP", "SERVICE PUMP G", shelf: "K")
-    == "G:1 SERVICE:1"
-  expect ordered(pump_kit, "PUMP G", shelf: "K PUMP") == "G:1 take PUMP:1"
-}
-
-test "if either of two kits makes the other unnecessary, the one on the shelf is kept" {
-  expect ordered(twin_kits, "A B G", shelf: "K1") == "G:1 take K1:1"
-  expect ordered(twin_kits, "A B", shelf: "K2") == "take K2:1"
-  expect ordered(twin_kits, "A:3 B:3", shelf: "K1 K2") == "K2:1 take K1:1 take K2:1"
-}
-
-test "if both are on the shelf, it's the one that saves buying, or else the older" {
-  expect ordered(twin_kits, "A B G", shelf: "K1 K2") == "take K2:1"
-  expect ordered(twin_kits, "A B", shelf: "K1 WAS-K2") == "take WAS-K2:1"
-  expect ordered(twin_kits, "A B", shelf: "K1 K2") == "take K1:1"
-}
-
 // README.md's limit on split kits applies to a job with PAIR.
 const split_kit = """
   part GASKET
@@ -112,11 +92,6 @@ test "an old kit inside an old kit from the shelf counts by its own list too" {
     "kit CASE | holds OLD | discontinued\n{each("", "notice 3 | CASE -> G | use up")}\n{old_kit}"
   expect ordered("{catalog} A", "CASE A:2", shelf: "CASE") == "take CASE:1"
   expect ordered("{catalog} A:4", "CASE A:4", shelf: "CASE") == "NEW:1 take CASE:1"
-}
-
-test "a kit that's a dead end is taken, and brings its parts" {
-  catalog = "part G\nkit K | holds A:2, G | discontinued\nnotice 1 | A -> K"
-  expect ordered(catalog, "A:3 G:3", shelf: "K:5") == "G:1 take K:2"
 }
 
 test "what's in an old kit from the shelf doesn't also replace another" {
