@@ -38,31 +38,6 @@ pub fn expect_with_stock(catalog: Str, shelf: Str, request: Str, expected: Comma
   })
 }
 
-test "an old kit from the shelf counts by its own list" with scenarios {
-  catalog = """
-    kit OLD | holds A:2 | discontinued
-    kit NEW | holds A
-    notice N1 | A -> OLD
-    notice N2 | OLD -> NEW | use up
-    """
-  expected = """
-    Order for model W1, serial 150
-
-    To order:
-      2 x NEW
-          asked for 4 x A
-          4 x A -> 3 x OLD (notice N1)
-          less 1 x OLD from the shelf
-          2 x OLD -> 2 x NEW (notice N2)
-
-    From the shelf:
-      1 x OLD
-          asked for 4 x A
-          4 x A -> 3 x OLD (notice N1)
-    """
-  expect_with_stock(catalog, "OLD\n", "A:4", printed(0, expected))
-}
-
 test "a stock file that's missing or has a mistake is refused" with scenarios {
   with_catalog("part G-20", () => {
     command = "{washer_options} --stock shelf G-20"

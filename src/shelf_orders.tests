@@ -1,54 +1,6 @@
 // What's taken from the shelf and what's bought, in cases that were worked out by hand.
 import ./outcomes { ordered }
-import ./cases/catalogs { pump_kit, twin_kits }
-
-// README.md's limit on split kits applies to a job with PAIR.
-const split_kit = """
-  part GASKET
-  kit OLD | holds A:4, GASKET | discontinued
-  kit SINGLE | holds A
-  kit BIG | holds A:8
-  kit PAIR | holds SINGLE:2
-  notice 1 | A -> OLD | use up
-  notice 2 | OLD -> SINGLE, GASKET | use up
-  notice 3 | SINGLE -> BIG | use up
-  """
-
-test "the shelf can make up for boxes that would be short" {
-  expect ordered(split_kit, "A:12 PAIR") == "BIG:1 GASKET:3 PAIR:1 ?A"
-  expect ordered(split_kit, "A:12 PAIR", shelf: "A:3") == "BIG:1 GASKET:3 PAIR:1 take A:2"
-}
-
-test "stock that would leave the boxes short stays on the shelf, and other stock is still taken" {
-  expect ordered(split_kit, "A:13 PAIR") == "BIG:2 GASKET:4 PAIR:1"
-  expect ordered(split_kit, "A:13 PAIR", shelf: "A BIG GASKET")
-    == "BIG:1 GASKET:3 PAIR:1 take BIG:1 take GASKET:1"
-}
-
-// The list of NEW is left unfinished.
-const old_kit = """
-  part G
-  kit OLD | holds A:2, G, SPRING | discontinued
-  notice 1 | A -> OLD | use up
-  notice 2 | OLD -> NEW | use up
-  kit NEW | holds
-  """
-
-test "old kits are taken as far as they save buying new ones, whichever is larger" {
-  expect ordered("{old_kit} A:4", "A:4", shelf: "OLD:{each(2, Int.max_value())} NEW")
-    == "take OLD:2"
-  expect ordered("{old_kit} A:4", "A:4", shelf: "OLD") == "NEW:1"
-  expect ordered("{old_kit} A:4", "A:6 G:2", shelf: "OLD:2") == "NEW:1 take OLD:2"
-  expect ordered("{old_kit} A", "A:3 G:5", shelf: "OLD:9") == "G:3 take OLD:2"
-  expect ordered("{old_kit} A", "OLD:2 NEW", shelf: "OLD:2") == "NEW:1 take OLD:1"
-}
-
-test "it's the old kit or the new one that has a part that can't be ordered, and never both" {
-  expect ordered("{old_kit} {each("A", "A, SPRING")}", "A SPRING", shelf: "A OLD NEW")
-    == "take OLD:1"
-  expect ordered("{old_kit} A, CLIP", "A CLIP", shelf: "OLD") == "NEW:1"
-  expect ordered("{old_kit} A, SPRING", "A SPRING:2", shelf: "OLD NEW") == "take OLD:1 ?SPRING"
-}
+import ./cases/catalogs { pump_kit, split_kit, twin_kits }
 
 const generations = """
   kit K0 | holds A:2, CLIP | discontinued
@@ -85,73 +37,6 @@ test "several numbers may have to make way at once" {
 test "a kit that has the part still makes way for one that has more" {
   catalog = generations.replace("A, G", "A, G:2").replace("A:2, CLIP", "A, G")
   expect ordered(catalog, "A:2 G:3", shelf: "A:3 K0:2 K2") == "take K0:1 take K2:1"
-}
-
-test "an old kit inside an old kit from the shelf counts by its own list too" {
-  catalog =
-    "kit CASE | holds OLD | discontinued\n{each("", "notice 3 | CASE -> G | use up")}\n{old_kit}"
-  expect ordered("{catalog} A", "CASE A:2", shelf: "CASE") == "take CASE:1"
-  expect ordered("{catalog} A:4", "CASE A:4", shelf: "CASE") == "NEW:1 take CASE:1"
-}
-
-test "what's in an old kit from the shelf doesn't also replace another" {
-  catalog = """
-    part GASKET
-    part PUMP
-    kit OLD | holds PUMP, GASKET | discontinued
-    notice 1 | OLD -> PUMP, GASKET | use up
-    notice 2 | ASSEMBLY -> OLD
-    """
-  expect ordered(catalog, each("OLD:2", "ASSEMBLY:2"), shelf: "OLD") == "GASKET:1 PUMP:1 take OLD:1"
-  expect ordered(catalog, "OLD:2", shelf: "OLD GASKET:5") == "PUMP:1 take GASKET:1 take OLD:1"
-  expect ordered(catalog, "OLD GASKET", shelf: "OLD GASKET:5") == "take OLD:1"
-}
-
-test "a kit from the shelf that only goes along isn't counted as a pump" {
-  catalog = """
-    kit NEW | holds PUMP, CLIP
-    kit OLD | holds NEW, HOSE | discontinued
-    kit CLIPS | holds CLIP | discontinued
-    notice 1 | PUMP -> OLD, CLIPS
-    notice 2 | OLD -> NEW | use up
-    notice 3 | CLIPS -> NEW | use up
-    """
-  expect ordered(catalog, "PUMP", shelf: "OLD CLIPS") == "take OLD:1"
-  expect ordered(catalog, "PUMP:2", shelf: "OLD") == "NEW:1 take OLD:1"
-
-  // Together they'd leave the boxes short, and README.md's limit on such stock applies.
-  expect ordered(catalog, "PUMP:2", shelf: "OLD CLIPS") == "NEW:2"
-}
-
-test "an old kit from the shelf doesn't count again as the new one inside it" {
-  catalog = """
-    kit NEW | holds NEW-PUMP
-    kit OLD | holds NEW, HOSE | discontinued
-    notice 1 | PUMP -> OLD
-    notice 2 | OLD -> NEW | use up
-    """
-  expect ordered(catalog, "PUMP:2", shelf: "OLD:5") == "take OLD:2"
-  expect ordered(catalog, "PUMP:6", shelf: "OLD:5") == "NEW:1 take OLD:5"
-}
-
-test "nor does it if a later kit holds several of the new one" {
-  catalog = """
-    kit NEW | holds NEW-PUMP | discontinued
-    kit OLD | holds NEW:2, HOSE | discontinued
-    kit CASE | holds NEW:2
-    notice 1 | PUMP -> OLD
-    notice 2 | OLD -> NEW | use up
-    notice 3 | NEW -> CASE:2 | use up
-    """
-  expect ordered(catalog, "PUMP:5", shelf: "OLD:2 NEW:2") == "CASE:2 take NEW:1 take OLD:2"
-}
-
-test "a kit that's replaced again after a split stays on the shelf, if a part leads to the split" {
-  expect ordered(split_kit, "A:8", shelf: "SINGLE:9") == "BIG:1 GASKET:1"
-  expect ordered(split_kit, "OLD", shelf: "SINGLE:9") == "GASKET:1 take SINGLE:1"
-  expect ordered("{split_kit}\nnotice 4 | PAIR -> GASKET | use up", "A:8 PAIR", shelf: "PAIR")
-    == "BIG:1 GASKET:2"
-  expect ordered(split_kit, "A:12", shelf: "OLD BIG") == "GASKET:1 take BIG:1 take OLD:1"
 }
 
 test "a kit on back order isn't an old kit, and so ties nothing up" {

@@ -36,3 +36,15 @@ pub const twin_kits = """
   notice 2 | B -> K2
   notice 3 | WAS-K2 -> K2 | use up
   """
+
+// README.md's limit on split kits applies to a job with PAIR.
+pub const split_kit = """
+  part GASKET
+  kit OLD | holds A:4, GASKET | discontinued
+  kit SINGLE | holds A
+  kit BIG | holds A:8
+  kit PAIR | holds SINGLE:2
+  notice 1 | A -> OLD | use up
+  notice 2 | OLD -> SINGLE, GASKET | use up
+  notice 3 | SINGLE -> BIG | use up
+  """
