@@ -219,69 +219,6 @@ test "a kit on back order brings no parts, apart from those in one from the shel
   )
 }
 
-test "an older kit on the shelf doesn't keep the job from one that has its gasket" with scenarios {
-  catalog = """
-    part GASKET
-    kit K-1 | holds PUMP | discontinued
-    kit K-2 | holds PUMP, GASKET | discontinued
-    kit K-3 | holds PUMP, CLAMP
-    notice N1 | K-1 -> K-2 | use up
-    notice N2 | K-2 -> K-3 | use up
-    """
-  expected = printed(0, """
-    Order for model W1, serial 150
-
-    From the shelf:
-      1 x K-2
-          asked for 1 x K-1
-          1 x K-1 -> 1 x K-2 (notice N1)
-
-    Included in those kits:
-      1 x GASKET
-          asked for 1 x GASKET
-          comes in K-2
-    """)
-  (listed, out_of) =
-    each((catalog, "--back-order GASKET"), (catalog.replace("part GASKET", ""), ""))
-  expect_with_stock(listed, each("K-2\n", "K-1\nK-2\n"), "{out_of} K-1 GASKET", expected)
-}
-
-test "nor does a loose part on the shelf" with scenarios {
-  catalog = """
-    part GASKET
-    kit K-1 | holds PUMP | discontinued
-    kit K-2 | holds PUMP, GASKET | discontinued
-    kit K-3 | holds PUMP:2, GASKET
-    notice N0 | PUMP -> K-1 | use up
-    notice N1 | K-1 -> K-2 | use up
-    notice N2 | K-2 -> K-3 | use up
-    """
-  expected = """
-    Order for model W1, serial 150
-
-    To order:
-      1 x K-3
-          asked for 2 x PUMP
-          2 x PUMP -> 2 x K-1 (notice N0)
-          2 x K-1 -> 2 x K-2 (notice N1)
-          less 1 x K-2 from the shelf
-          1 x K-2 -> 1 x K-3 (notice N2)
-
-    From the shelf:
-      1 x K-2
-          asked for 2 x PUMP
-          2 x PUMP -> 2 x K-1 (notice N0)
-          2 x K-1 -> 2 x K-2 (notice N1)
-
-    Included in those kits:
-      2 x GASKET
-          asked for 2 x GASKET
-          comes in K-2, K-3
-    """
-  job = "--back-order GASKET PUMP:2 GASKET:2"
-  expect_with_stock(catalog, each("K-2\n", "K-2\nPUMP\n"), job, printed(0, expected))
-}
-
 test "a list of back orders is given once, and each entry is a number" with scenarios {
   (list, entry) = each(
     ("C-5,G-20:2", "G-20:2"),

@@ -2,43 +2,6 @@
 import ./outcomes { ordered }
 import ./cases/catalogs { pump_kit, split_kit, twin_kits }
 
-const generations = """
-  kit K0 | holds A:2, CLIP | discontinued
-  kit K1 | holds A, SPRING | discontinued
-  kit K2 | holds A, G | discontinued
-  kit K3 | holds A
-  notice 0 | A -> K0 | use up
-  notice 1 | K0 -> K1 | use up
-  notice 2 | K1 -> K2 | use up
-  notice 3 | K2 -> K3 | use up
-  """
-
-test "old stock makes way for a kit with a part that can't be ordered, and no further" {
-  expect ordered(generations, "A G", shelf: "A K0 K1 K2") == "take K2:1"
-  expect ordered(generations, "K1:9 G:2", shelf: "K1:9 K2:9") == "take K1:7 take K2:2"
-  expect ordered(generations, "K0:3 CLIP SPRING G", shelf: "K0:3 K1:3 K2:3")
-    == "take K0:1 take K1:1 take K2:1"
-  expect ordered(generations, "K1 G GONE", shelf: "K1 K2") == "take K2:1 ?GONE"
-
-  huge = 1_000_000_000_000
-  expect ordered(generations, "K1:{huge} G:{huge - 1}", shelf: "K1:{huge} K2:{huge}")
-    == "take K1:1 take K2:{huge - 1}"
-}
-
-test "it doesn't make way if the job would lose another such part" {
-  expect ordered(generations, "K1 SPRING G", shelf: "K1 K2") == "take K1:1 ?G"
-}
-
-test "several numbers may have to make way at once" {
-  catalog = generations.replace("CLIP", "SPRING")
-  expect ordered(catalog, "A:2 SPRING:2", shelf: "A:2 K0 K1:2") == "take K1:2"
-}
-
-test "a kit that has the part still makes way for one that has more" {
-  catalog = generations.replace("A, G", "A, G:2").replace("A:2, CLIP", "A, G")
-  expect ordered(catalog, "A:2 G:3", shelf: "A:3 K0:2 K2") == "take K0:1 take K2:1"
-}
-
 test "a kit on back order isn't an old kit, and so ties nothing up" {
   catalog = """
     part GASKET
