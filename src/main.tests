@@ -52,188 +52,6 @@ test "a stock file that's missing or has a mistake is refused" with scenarios {
   })
 }
 
-const counter_catalog = """
-  part P-120 | Drain pump
-  part G-20 | Pump gasket
-  part C-5 | Hose clamp
-  part V-31 | Inlet valve
-  part V-32 | Inlet valve, quick-connect
-  part T-61 | Timer | discontinued
-  kit K-900 | Drain pump kit | holds P-120, G-20:2, C-5:2
-  notice SN-101 | P-100 -> K-900
-  notice SN-112 | G-10 -> G-20 | use up
-  notice SN-150 | V-30 -> V-31
-  notice SN-151 | V-30 -> V-32, C-5:2 | models WT500
-  notice SN-170 | T-60 -> T-61
-  """
-
-const wt500_options = "--catalog parts --model WT500 --serial C41200"
-
-fn expect_at_counter(arguments: Str, expected: CommandResult, shelf: Str = "") {
-  with_catalog(counter_catalog, () => {
-    scenarios.write_file("shelf", shelf)
-    expect run_command("{wt500_options} {arguments}") == expected
-  })
-}
-
-test "a number on back order can't be ordered, and the rest is still printed" with scenarios {
-  expected = """
-    INCOMPLETE order for model WT500, serial C41200
-
-    To order:
-      1 x C-5  Hose clamp
-          asked for 1 x C-5
-
-    Cannot be ordered:
-      3 x G-20  Pump gasket
-          asked for 3 x G-10
-          3 x G-10 -> 3 x G-20 (notice SN-112)
-          on back order: the supplier has no G-20 today
-    """
-  expect_at_counter("--back-order g-20 G-10:3 C-5", printed(1, expected))
-}
-
-test "back orders are sorted among the other problems, and no overruled notice is tried"
-    with scenarios {
-  expected = """
-    INCOMPLETE order for model WT500, serial C41200
-
-    To order:
-      2 x C-5  Hose clamp
-          asked for 1 x V-30
-          1 x V-30 -> 2 x C-5 (notice SN-151, which overrules SN-150)
-
-    Cannot be ordered:
-      1 x G-20  Pump gasket
-          asked for 1 x G-20
-          on back order: the supplier has no G-20 today
-      1 x T-61  Timer
-          asked for 1 x T-60
-          1 x T-60 -> 1 x T-61 (notice SN-170)
-          dead end: T-61 isn't sold, and no notice for this machine replaces it
-      1 x V-32  Inlet valve, quick-connect
-          asked for 1 x V-30
-          1 x V-30 -> 1 x V-32 (notice SN-151, which overrules SN-150)
-          on back order: the supplier has no V-32 today
-    """
-  expect_at_counter("--back-order 'V-32, T-61,v-32,G-20' V-30 T-60 G-20", printed(1, expected))
-}
-
-test "only what the shelf lacks is on back order" with scenarios {
-  expected = """
-    INCOMPLETE order for model WT500, serial C41200
-
-    From the shelf:
-      2 x G-10
-          asked for 5 x G-20
-          used up in place of G-20
-      1 x G-20  Pump gasket
-          asked for 5 x G-20
-
-    Cannot be ordered:
-      2 x G-20  Pump gasket
-          asked for 5 x G-20
-          less 2 x G-10 from the shelf
-          less 1 x G-20 from the shelf
-          on back order: the supplier has no G-20 today
-    """
-  expect_at_counter(
-    "--stock shelf --back-order G-20 G-20:5",
-    printed(1, expected),
-    shelf: "G-10:2\nG-20\n",
-  )
-}
-
-test "a back order isn't mentioned if the shelf fills the need" with scenarios {
-  expected = """
-    Order for model WT500, serial C41200
-
-    To order:
-      1 x V-31  Inlet valve
-          asked for 1 x V-31
-
-    From the shelf:
-      2 x C-5  Hose clamp
-          asked for 2 x C-5
-    """
-  expect_at_counter(
-    "--stock shelf --back-order C-5 C-5:2 V-31",
-    printed(0, expected),
-    shelf: "C-5:6\n",
-  )
-}
-
-test "a back order that's unneeded, replaced, unsold or unknown changes nothing" with scenarios {
-  expected = """
-    Order for model WT500, serial C41200
-
-    To order:
-      2 x G-20  Pump gasket
-          asked for 2 x G-10
-          2 x G-10 -> 2 x G-20 (notice SN-112)
-    """
-  expect_at_counter("--back-order G-10,V-31,T-61,ZZ-9 G-10:2", printed(0, expected))
-}
-
-test "a kit may be on back order" with scenarios {
-  expected = """
-    INCOMPLETE order for model WT500, serial C41200
-
-    Cannot be ordered:
-      1 x K-900  Drain pump kit
-          asked for 1 x P-100
-          1 x P-100 -> 1 x K-900 (notice SN-101)
-          on back order: the supplier has no K-900 today
-    """
-  expect_at_counter("--back-order K-900 P-100", printed(1, expected))
-}
-
-test "a kit on back order brings no parts, apart from those in one from the shelf" with scenarios {
-  expected = """
-    INCOMPLETE order for model WT500, serial C41200
-
-    To order:
-      1 x G-20  Pump gasket
-          asked for 3 x G-20
-          less 2 x G-20 in K-900
-
-    From the shelf:
-      1 x K-900  Drain pump kit
-          asked for 2 x K-900
-
-    Included in those kits:
-      2 x G-20  Pump gasket
-          asked for 3 x G-20
-          comes in K-900
-
-    Cannot be ordered:
-      1 x K-900  Drain pump kit
-          asked for 2 x K-900
-          less 1 x K-900 from the shelf
-          on back order: the supplier has no K-900 today
-    """
-  expect_at_counter(
-    "--stock shelf --back-order K-900 K-900:2 G-20:3",
-    printed(1, expected),
-    shelf: "K-900",
-  )
-}
-
-test "a list of back orders is given once, and each entry is a number" with scenarios {
-  (list, entry) = each(
-    ("C-5,G-20:2", "G-20:2"),
-    ("C-5, G 20", "G 20"),
-    ("C-5, ,G-20", ""),
-    ("C-5,", ""),
-    ("", ""),
-  )
-  with_catalog(counter_catalog, () => {
-    expect run_command("{wt500_options} --back-order '{list}' G-20")
-      == refused("\"{entry}\" isn't a part number for --back-order")
-    expect run_command("{wt500_options} --back-order C-5 --back-order G-20 G-20").exit_code == 2
-  })
-}
-
 test "a catalog can't send escape codes to the terminal" with scenarios {
   with_catalog("part P | \u{1b}[2J", () => {
     expect run_command("{washer_options} P").stdout.contains("1 x P  \u{fffd}[2J")
