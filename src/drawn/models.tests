@@ -1,11 +1,11 @@
 // Checks orders from generated catalogs against slow models, which share no code with the program.
 import random
-import ./catalog { Catalog }
-import ./helpers { draw_stock, washer, written }
-import ./items { Item }
-import ./order { Order }
-import ./outcomes
-import ./report
+import ../catalog { Catalog }
+import ../helpers { draw_stock, washer, written }
+import ../items { Item }
+import ../order { Order }
+import ../outcomes
+import ../report
 
 // What was ordered and what was left unresolved, each with a number once for every piece.
 data Outcome { bought: List<Text> = [], missing: List<Text> = [] }

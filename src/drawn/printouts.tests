@@ -1,5 +1,5 @@
 // Reads a printed order back, and checks its chains as a clerk could, with the catalog at hand.
-import ./items { Item }
+import ../items { Item }
 import ./makers { Counts, Maker }
 
 pub table Section | title: Str {

@@ -1,10 +1,10 @@
 // Checks that stock never keeps a job from the kits that have its gaskets.
 import random
-import ./catalog { Catalog }
-import ./helpers { draw_stock, washer }
-import ./items { Item }
-import ./order { Order }
-import ./outcomes { bought, taken }
+import ../catalog { Catalog }
+import ../helpers { draw_stock, washer }
+import ../items { Item }
+import ../order { Order }
+import ../outcomes { bought, taken }
 
 // PUMP is replaced by K0, and each kit by the next. They have one pump each, and some have gaskets,
 // which can't be ordered. So the most gaskets come from the best boxes, one for each pump.

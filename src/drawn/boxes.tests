@@ -1,14 +1,14 @@
 // Opens the boxes of generated orders, to check the rules in NOTES.md.
 import random
-import ./catalog { Catalog }
-import ./helpers { draw_stock, renumber, washer }
-import ./items { Item, Quantity }
+import ../catalog { Catalog }
+import ../helpers { draw_stock, renumber, washer }
+import ../items { Item, Quantity }
 import ./makers { Maker, draw_maker }
-import ./order { Order }
-import ./outcomes
+import ../order { Order }
+import ../outcomes
 import ./printouts { Printout }
-import ./report
-import ./stock { Stock }
+import ../report
+import ../stock { Stock }
 
 fn check_order(maker: Maker, request: [Item], order: Order) {
   bought = outcomes.bought(order)

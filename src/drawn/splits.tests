@@ -1,12 +1,12 @@
 // Opens the boxes of orders in which kits are split and replaced again, and counts one part.
 import random
-import ./catalog { Catalog }
-import ./helpers { Lists, closure, draw, draw_stock, renumber, washer, written }
-import ./items { Item }
-import ./order { Order }
-import ./outcomes { bought, taken }
+import ../catalog { Catalog }
+import ../helpers { Lists, closure, draw, draw_stock, renumber, washer, written }
+import ../items { Item }
+import ../order { Order }
+import ../outcomes { bought, taken }
 import ./printouts { Printout }
-import ./report
+import ../report
 
 data Family { boxes: Lists = Map(), notices: Lists = Map() }
 

@@ -1,8 +1,8 @@
 // Draws catalogs in which kits hold and replace each other, and has a slow model of their boxes.
 // The model never works out an order. It only counts what a pile of boxes lacks.
 import random
-import ./helpers { Lists, closure, draw, for_others, for_washer, parse_items, written }
-import ./items { Item }
+import ../helpers { Lists, closure, draw, for_others, for_washer, parse_items, written }
+import ../items { Item }
 
 pub type Counts = Map<Text, Int>
 
