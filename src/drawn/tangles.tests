@@ -1,8 +1,17 @@
+// Checks what must hold in any catalog, however its kits hold and replace each other.
 import random
-import ./helpers { draw, draw_stock, for_washer, renumber, washer, written }
-import ./ledger { KitCounts }
-import ./report { render }
-import ./serials { Serial }
+import ../catalog { Catalog }
+import ../drafts { is_sold_kit }
+import ../helpers { draw, draw_stock, for_washer, renumber, washer, written }
+import ../items { Count, Item, Number }
+import ../kits { Kits }
+import ../ledger { KitCounts, Picks, tally }
+import ../notices { Machine }
+import ../order { Order }
+import ../report { render }
+import ../routes { Routes }
+import ../serials { Serial }
+import ../stock { Stock }
 
 // Any number may be a kit, and may be replaced by any of the later ones.
 fn draw_tangle(edit rng: random.Rng, numbers: [Text]) -> Text {
