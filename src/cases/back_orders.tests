@@ -1,6 +1,6 @@
 // Numbers that the supplier is out of today.
 import server/scenarios { CommandResult, run_command }
-import ../main { printed, refused, with_catalog }
+import ../main { printed, refused, washer_options, with_catalog }
 import ../order { Order }
 import ../outcomes { ordered }
 import ./catalogs { pump_kit, split_kit, twin_kits }
@@ -249,4 +249,32 @@ test "stock of a part on back order stays on the shelf if the boxes would then b
   job = "A:4 B:4 G:4 BOX BELT"
   expect ordered(catalog, job, out_of: "G") == "BELT:1 BOX:1 SINGLE:4"
   expect ordered(catalog, job, shelf: "G:3 BELT", out_of: "G") == "BOX:1 SINGLE:4 take BELT:1"
+}
+
+test "a kit on back order isn't mentioned if its rival fills the job" with scenarios {
+  catalog = """
+    part G
+    kit K1 | holds A, B
+    kit K2 | holds A, B, G
+    notice N1 | A -> K1
+    notice N2 | B -> K2 | use up
+    """
+  expected = """
+    Order for model W1, serial 150
+
+    To order:
+      1 x G
+          asked for 1 x G
+      1 x K1
+          asked for 1 x A
+          1 x A -> 1 x K1 (notice N1)
+
+    Included in those kits:
+      1 x B
+          asked for 1 x B
+          comes in K1
+    """
+  with_catalog(catalog, () => {
+    expect run_command("{washer_options} --back-order K2 A B G") == printed(0, expected)
+  })
 }

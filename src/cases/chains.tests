@@ -128,3 +128,43 @@ test "a loop is shown even if a kit fills the need" with scenarios {
     expect outcome.exit_code == 0 and outcome.stdout.contains("L -> 1 x L (notice 1)")
   })
 }
+
+test "a newer notice is said to overrule, and notices in a problem are shown with their limits"
+    with scenarios {
+  catalog = """
+    part B
+    part C
+    part D
+    notice N1 | A -> B | issued 2019-01-01
+    notice N2 | A -> C:2 | issued 2021-06-01
+    notice N3 | X -> B | models W1
+    notice N4 | X -> D | serials 100..
+    notice N5 | Y -> D | models W1 | serials ..99
+    """
+  expected = """
+    INCOMPLETE order for model W1, serial 150
+
+    To order:
+      2 x C
+          asked for 1 x A
+          1 x A -> 2 x C (notice N2, which overrules N1)
+
+    Cannot be ordered:
+      1 x TYPO
+          asked for 1 x TYPO
+          dead end: TYPO isn't in the catalog
+      1 x X
+          asked for 1 x X
+          conflict: these notices fit equally well, and disagree
+            X -> 1 x B (notice N3; models W1)
+            X -> 1 x D (notice N4; serials 100..)
+      1 x Y
+          asked for 1 x Y
+          dead end: Y isn't sold, and no notice for this machine replaces it
+          these notices are for other machines
+            Y -> 1 x D (notice N5; models W1; serials ..99)
+    """
+  with_catalog(catalog, () => {
+    expect run_command("{washer_options} A X Y TYPO") == printed(1, expected)
+  })
+}

@@ -83,3 +83,27 @@ test "a kit's earlier number that has no line doesn't count as meeting a chain" 
     """
   expect ordered(catalog, "C", shelf: "A") == "take A:1"
 }
+
+test "a kit that lists a left-hand part fills a need for the right-hand one, even from the shelf"
+    with scenarios {
+  catalog = """
+    part UNIVERSAL | Door hinge
+    kit K | Door kit | holds LEFT, SEAL
+    notice N1 | LEFT -> UNIVERSAL | use up
+    notice N2 | RIGHT -> UNIVERSAL | use up
+    """
+  expected = """
+    Order for model W1, serial 150
+
+    From the shelf:
+      1 x K  Door kit
+          asked for 1 x K
+
+    Included in those kits:
+      1 x UNIVERSAL  Door hinge
+          asked for 1 x RIGHT
+          1 x RIGHT -> 1 x UNIVERSAL (notice N2)
+          comes in K
+    """
+  expect_with_stock(catalog, "K\n", "K RIGHT", printed(0, expected))
+}

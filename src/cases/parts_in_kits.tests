@@ -107,3 +107,34 @@ test "a kit that's kept for its extras still shows its chain" with scenarios {
     expect run_command("{washer_options} K1 B SPRING").stdout.contains(expected)
   })
 }
+
+test "a kit is kept for a part that can't be ordered, though another has the one it replaces"
+    with scenarios {
+  catalog = """
+    kit SEALS | holds SEAL:2
+    kit PUMP-KIT | holds SEAL, SPRING
+    notice N1 | SEAL -> PUMP-KIT
+    """
+  expected = """
+    Order for model W1, serial 150
+
+    To order:
+      1 x PUMP-KIT
+          asked for 1 x SEAL
+          1 x SEAL -> 1 x PUMP-KIT (notice N1)
+          the job needs 1 for the parts inside, which are listed below
+      1 x SEALS
+          asked for 1 x SEALS
+
+    Included in those kits:
+      1 x SEAL
+          asked for 1 x SEAL
+          comes in SEALS
+      1 x SPRING
+          asked for 1 x SPRING
+          comes in PUMP-KIT
+    """
+  with_catalog(catalog, () => {
+    expect run_command("{washer_options} SEALS SEAL SPRING") == printed(0, expected)
+  })
+}

@@ -89,3 +89,31 @@ test "once the kit that old parts lead to is chosen, they still save buying more
     """
   expect ordered(catalog, "A:7 B:6", shelf: "B:6") == "CASE:2 take B:2"
 }
+
+test "an old part isn't mentioned if it stays on the shelf for the kit that it leads to"
+    with scenarios {
+  catalog = """
+    part G
+    kit K1 | holds A, B
+    kit K2 | holds A, B, G
+    notice N1 | A -> K1
+    notice N2 | B -> K2 | use up
+    """
+  expected = """
+    Order for model W1, serial 150
+
+    To order:
+      1 x K2
+          asked for 1 x B
+          1 x B -> 1 x K2 (notice N2)
+
+    Included in those kits:
+      1 x A
+          asked for 1 x A
+          comes in K2
+      1 x G
+          asked for 1 x G
+          comes in K2
+    """
+  expect_with_stock(catalog, "B\n", "A B G", printed(0, expected))
+}

@@ -1,6 +1,6 @@
 // An order is incomplete if its boxes, once opened, have too few of a part.
 import server/scenarios { run_command }
-import ../main { washer_options, with_catalog }
+import ../main { printed, washer_options, with_catalog }
 import ../outcomes { ordered }
 import ./catalogs { old_kit_replaced_by }
 
@@ -112,4 +112,46 @@ test "an order is incomplete if the new kits have too few of a part, in a bag fr
     """
   expect ordered(catalog, "A:2") == "NEW:2"
   expect ordered(catalog, "A:4") == "NEW:2 ?A"
+}
+
+test "a shortage names the old kit, and each kit that would make up for it" with scenarios {
+  catalog = """
+    kit PUMP-KIT | holds PUMP
+    kit CLIPS | holds CLIP | discontinued
+    kit TWIN | holds PUMP:2 | discontinued
+    kit SERVICE | holds PUMP-KIT, CLIPS
+    notice N1 | PUMP -> TWIN, CLIPS
+    notice N2 | TWIN -> SERVICE
+    notice N3 | CLIPS -> PUMP-KIT
+    """
+  expected = """
+    INCOMPLETE order for model W1, serial 150
+
+    To order:
+      1 x SERVICE
+          asked for 2 x PUMP
+          2 x PUMP -> 1 x TWIN (notice N1)
+          1 x TWIN -> 1 x SERVICE (notice N2)
+
+    Included in those kits:
+      1 x CLIPS
+          asked for 2 x PUMP
+          2 x PUMP -> 2 x CLIPS (notice N1)
+          comes in SERVICE
+      1 x PUMP-KIT
+          asked for 2 x PUMP
+          2 x PUMP -> 2 x CLIPS (notice N1)
+          less 1 x CLIPS in SERVICE
+          1 x CLIPS -> 1 x PUMP-KIT (notice N3)
+          comes in SERVICE
+
+    Cannot be ordered:
+      1 x PUMP
+          asked for 2 x PUMP
+          short: the boxes hold 1 of the 2 that the job needs
+          the kits that stand in for the old kit TWIN hold too few, so ask for more of PUMP-KIT or SERVICE
+    """
+  with_catalog(catalog, () => {
+    expect run_command("{washer_options} PUMP:2") == printed(1, expected)
+  })
 }

@@ -111,3 +111,25 @@ test "a standard kit inside another still brings the parts that this machine's k
   expect ordered(catalog, "SERVICE PUMP") == "SERVICE:1"
   expect ordered(catalog, "SERVICE {each("PUMP:2", "SEAL", "STANDARD")}") == "HOT:1 SERVICE:1"
 }
+
+test "a kit's standard part isn't shown as included, if this machine takes another" with scenarios {
+  catalog = """
+    part G
+    part HOT
+    kit K | holds PUMP, G
+    notice N1 | G -> HOT | models W1
+    """
+  expected = """
+    Order for model W1, serial 150
+
+    To order:
+      1 x HOT
+          asked for 1 x G
+          1 x G -> 1 x HOT (notice N1)
+      1 x K
+          asked for 1 x K
+    """
+  with_catalog(catalog, () => {
+    expect run_command("{washer_options} K G") == printed(0, expected)
+  })
+}

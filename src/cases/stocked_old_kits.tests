@@ -132,3 +132,47 @@ test "stock that would leave the boxes short stays on the shelf, and other stock
   expect ordered(split_kit, "A:13 PAIR", shelf: "A BIG GASKET")
     == "BIG:1 GASKET:3 PAIR:1 take BIG:1 take GASKET:1"
 }
+
+test "stock that would leave the boxes short isn't mentioned, and the rest is shown as taken"
+    with scenarios {
+  catalog = split_kit.replace("notice ", "notice N")
+  expected = """
+    Order for model W1, serial 150
+
+    To order:
+      1 x BIG
+          asked for 13 x A
+          13 x A -> 4 x OLD (notice N1)
+          4 x OLD -> 4 x SINGLE (notice N2)
+          less 2 x SINGLE in PAIR
+          2 x SINGLE -> 2 x BIG (notice N3)
+          less 1 x BIG from the shelf
+      3 x GASKET
+          asked for 13 x A
+          13 x A -> 4 x OLD (notice N1)
+          4 x OLD -> 4 x GASKET (notice N2)
+          less 1 x GASKET from the shelf
+      1 x PAIR
+          asked for 1 x PAIR
+
+    From the shelf:
+      1 x BIG
+          asked for 13 x A
+          13 x A -> 4 x OLD (notice N1)
+          4 x OLD -> 4 x SINGLE (notice N2)
+          less 2 x SINGLE in PAIR
+          2 x SINGLE -> 2 x BIG (notice N3)
+      1 x GASKET
+          asked for 13 x A
+          13 x A -> 4 x OLD (notice N1)
+          4 x OLD -> 4 x GASKET (notice N2)
+
+    Included in those kits:
+      2 x SINGLE
+          asked for 13 x A
+          13 x A -> 4 x OLD (notice N1)
+          4 x OLD -> 4 x SINGLE (notice N2)
+          comes in PAIR
+    """
+  expect_with_stock(catalog, "A\nBIG\nGASKET\n", "A:13 PAIR", printed(0, expected))
+}
