@@ -47,7 +47,7 @@ test "nothing is sold if its description begins with the word discontinued" {
   expect not catalog.sells("A") and catalog.parts["A"].description == "{word}{rest}"
 }
 
-test "any other description may mention the word" {
+test "a description may mention being discontinued, if that isn't its first word" {
   description = each("Fits discontinued models", "Discontinuedly", "Discontinued-model knob", "")
   expect Catalog.parse("part A | {description}").sells("A")
 }

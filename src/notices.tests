@@ -33,7 +33,7 @@ test "the more specific notice wins, even over a newer one" {
   expect choose([for_both, for_model], washer()) == :follow(for_both, [for_model])
 }
 
-test "of two that are equally specific, the newer wins" {
+test "of two notices that are equally specific, the newer wins" {
   older = notice("A", ["W1"], issued: "2020-12-31")
   newer = notice("B", serials: ["100.."], issued: "2021-01-01")
   expect choose(each([older, newer], [newer, older]), washer()) == :follow(newer, [older])

@@ -10,7 +10,7 @@ test "a range includes both of its ends" {
   expect not is_within(each("99", "200", "1000", "15"), "100..199")
 }
 
-test "either end may be open" {
+test "either end of a range may be open" {
   expect is_within("100", "100..") and not is_within("99", "100..")
   expect is_within("0", "..100") and not is_within("101", "..100")
 }

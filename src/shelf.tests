@@ -12,13 +12,13 @@ test "a number with no notice that fits is usable, even if it isn't sold" {
   )
 }
 
-test "a replaced number is usable only if every notice after it says so" {
+test "a replaced number is usable only if every notice after it says use up" {
   expect is_usable("A", "notice 1 | A -> B, C:2 | use up\nnotice 2 | C -> D | use up")
   expect not is_usable("A", "part A\nnotice 1 | A -> B")
   expect not is_usable("A", "notice 1 | A -> B, C:2 | use up\nnotice 2 | C -> D")
 }
 
-test "all the winning notices must say it, and no others count" {
+test "all the winning notices must say use up, and no others count" {
   says = "notice 1 | A -> B | use up"
   silent = "notice 2 | A -> B"
   expect not is_usable("A", each("{says}\n{silent}", "{silent}\n{says}"))

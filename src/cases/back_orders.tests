@@ -1,7 +1,6 @@
 // Numbers that the supplier is out of today.
 import server/scenarios { CommandResult, run_command }
 import ../main { printed, refused, washer_options, with_catalog }
-import ../order { Order }
 import ../outcomes { ordered }
 import ./catalogs { pump_kit, split_kit, twin_kits }
 

@@ -2,7 +2,6 @@
 import server/scenarios { run_command }
 import ../items { TooMany }
 import ../main { printed, washer_options, with_catalog }
-import ../order { Order }
 import ../outcomes { ordered }
 
 test "each line has its quantity, and every chain behind it" with scenarios {

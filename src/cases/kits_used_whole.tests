@@ -1,7 +1,6 @@
 // What's in an old kit that the job uses whole is tied up, and can't replace another old kit.
 import server/scenarios { run_command }
 import ../main { printed, washer_options, with_catalog }
-import ../order { Order }
 import ../outcomes { ordered }
 import ./catalogs { old_kit_replaced_by }
 

@@ -1,7 +1,6 @@
 // Taking loose parts from the shelf, and which later numbers they stand in for.
 import server/scenarios
 import ../main { expect_with_stock, printed }
-import ../order { Order }
 import ../outcomes { ordered }
 
 test "the shelf supplies what the kits lack, and the rest is ordered" with scenarios {

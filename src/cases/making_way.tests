@@ -1,7 +1,6 @@
 // Old stock makes way for a later kit that has a part that can't be ordered.
 import server/scenarios
 import ../main { expect_with_stock, printed }
-import ../order { Order }
 import ../outcomes { ordered }
 
 test "an older kit on the shelf doesn't keep the job from one that has its gasket" with scenarios {

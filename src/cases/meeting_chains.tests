@@ -1,7 +1,6 @@
 // Rule 10 in NOTES.md. Loose stock stands in only as far as the place where chains meet.
 import server/scenarios
 import ../main { expect_with_stock, printed }
-import ../order { Order }
 import ../outcomes { ordered }
 
 const hinges = """

@@ -1,7 +1,6 @@
 // What comes in an ordered kit isn't bought again.
 import server/scenarios { run_command }
 import ../main { printed, washer_options, with_catalog }
-import ../order { Order }
 import ../outcomes { ordered }
 
 test "the order shows what the kits save" with scenarios {

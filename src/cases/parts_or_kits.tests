@@ -1,7 +1,6 @@
 // Choosing between old parts on the shelf and the kit that replaces them.
 import server/scenarios
 import ../main { expect_with_stock, printed }
-import ../order { Order }
 import ../outcomes { ordered }
 import ./catalogs { pump_kit, twin_kits }
 

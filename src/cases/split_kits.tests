@@ -1,7 +1,6 @@
 // How many kits it takes, when an old kit is replaced by several things.
 import server/scenarios { run_command }
 import ../main { expect_order, printed, washer_options, with_catalog }
-import ../order { Order }
 import ../outcomes { ordered }
 import ./catalogs { old_kit_replaced_by }
 

@@ -1,7 +1,6 @@
 // A standard part is still sold, and is replaced only on some machines. A kit has it as listed.
 import server/scenarios { run_command }
 import ../main { printed, washer_options, with_catalog }
-import ../order { Order }
 import ../outcomes { ordered }
 
 test "a kit's standard part doesn't stand in for the special one that this machine takes" {

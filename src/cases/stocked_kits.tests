@@ -1,7 +1,6 @@
 // Taking kits from the shelf, and choosing among them.
 import server/scenarios
 import ../main { expect_with_stock, printed }
-import ../order { Order }
 import ../outcomes { ordered }
 import ./catalogs { pump_kit, twin_kits }
 

@@ -1,7 +1,6 @@
 // Taking kits from the shelf that have been replaced or split.
 import server/scenarios
 import ../main { expect_with_stock, printed }
-import ../order { Order }
 import ../outcomes { ordered }
 import ./catalogs { split_kit }
 

@@ -1,7 +1,6 @@
 // Serials and models that miss a notice, and the warnings about them.
 import server/scenarios { run_command }
 import ../main { printed, washer_options, with_catalog }
-import ../order { Order }
 
 test "a model or a serial that looks mistyped gets a warning" with scenarios {
   with_catalog("part A\npart B\nnotice 1 | A -> B | models W1 | serials C100..", () => {

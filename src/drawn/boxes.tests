@@ -3,12 +3,12 @@ import random
 import ../catalog { Catalog }
 import ../helpers { draw_stock, renumber, washer }
 import ../items { Item, Quantity }
-import ./makers { Maker, draw_maker }
 import ../order { Order }
 import ../outcomes
-import ./printouts { Printout }
 import ../report
 import ../stock { Stock }
+import ./makers { Maker, draw_maker }
+import ./printouts { Printout }
 
 fn check_order(maker: Maker, request: [Item], order: Order) {
   bought = outcomes.bought(order)

@@ -238,6 +238,6 @@ test "when the boxes are opened, the job has its parts, and nothing was bought t
   check_boxes(seed, renumberings: 0)
 }
 
-test "the boxes are as right when the kits have had other numbers" (seed: u64) {
+test "the boxes have the job's parts, once each, if the kits had other numbers" (seed: u64) {
   check_boxes(seed, renumberings: each(1, 3))
 }

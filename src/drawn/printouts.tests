@@ -24,7 +24,7 @@ pub fn Printout.read(text: Str) -> Printout {
   lines = text.lines().filter(line => not line.is_empty())
   var blocks = List<Block>(), section: Section? = none
   for line in lines[1..] {
-    // Warnings have their own test.
+    // Warnings have their own tests.
     if section is none and line.starts_with("Check the ") { continue }
     if line.strip_prefix("      ") is some(detail) {
       edit block = blocks[blocks.size - 1]

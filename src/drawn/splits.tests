@@ -5,8 +5,8 @@ import ../helpers { Lists, closure, draw, draw_stock, renumber, washer, written 
 import ../items { Item }
 import ../order { Order }
 import ../outcomes { bought, taken }
-import ./printouts { Printout }
 import ../report
+import ./printouts { Printout }
 
 data Family { boxes: Lists = Map(), notices: Lists = Map() }
 
