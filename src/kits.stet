@@ -43,7 +43,7 @@ pub type Kits {
 
 pub fn Kits.unpack(routes: Routes) -> Kits {
   older = routes.predecessors()
-  newest = routes.oldest_first.filter(kit => routes.is_kit(kit) and not routes.is_renumbered(kit))
+  newest = routes.oldest_first.filter(kit => routes.is_distinct_kit(kit))
   packed = Set.of(newest.flat_map(kit => listed_in(kit, routes)))
   shut = would_hold_themselves(newest, routes)
   var contents = Map<Number, Contents>()
@@ -174,7 +174,7 @@ fn lacks_a_part(kit: Number, leading_here: Set<Number>, routes: Routes) -> Bool 
   leading_here.any(part => {
     routes.on_chains.has(part)
       and not routes.is_kit(part)
-      and next_number(part, routes) is none
+      and routes.swapped_for(part) is none
       and not inside.has(part)
   })
 }
@@ -227,16 +227,10 @@ fn innermost_first(kits: [Number], shut: Set<Number>, routes: Routes) -> List<Nu
   sorted.filter(number => routes.is_kit(number))
 }
 
-// The next number, if a notice swaps this loose part for one other.
-pub fn next_number(number: Number, routes: Routes) -> Number? {
-  next = try routes.sole_successor(number)
-  if routes.is_kit(number) or routes.is_kit(next) { none } else { next }
-}
-
 // A kit's list may use an old number for a part.
 fn current_part(listed: Number, routes: Routes) -> Number {
   var number = listed
-  while next_number(number, routes) is some(next) { number = next }
+  while routes.swapped_for(number) is some(next) { number = next }
   number
 }
 
@@ -250,7 +244,7 @@ fn is_standard(number: Number, routes: Routes) -> Bool {
 // A kit is the same box for everyone, so it has a standard part itself, and not what replaces it.
 fn as_boxed(listed: Number, routes: Routes) -> Number {
   var number = listed
-  while not is_standard(number, routes) and next_number(number, routes) is some(next) {
+  while not is_standard(number, routes) and routes.swapped_for(number) is some(next) {
     number = next
   }
 

@@ -79,7 +79,7 @@ fn demand_for(
 
   need = need_for(replacement, from, entry.lacking(), routes, kits, picks)
   var traced = entry.for_old_kits.less(entry.free).less(entry.from_shelf)
-  if routes.is_kit(from) and not routes.is_renumbered(from) {
+  if routes.is_distinct_kit(from) {
     if need.separate > 0 or kits.is_used_whole(from, routes) {
       return Demand { from, need, for_old_kits: need }
     }

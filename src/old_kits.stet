@@ -58,8 +58,7 @@ fn meeting_points(kit: Number, older: Predecessors, routes: Routes) -> List<Numb
   for part in held {
     if not leading_there.has(part) { continue }
     chain = graph.reachable([part], number => {
-      replacements = routes.by_number[number].replacements().map(item => item.number)
-      replacements.filter(next => leading_there.has(next))
+      routes.by_number[number].successors().filter(next => leading_there.has(next))
     })
 
     for number in chain { chains_through.increment(number) }

@@ -186,7 +186,7 @@ fn Order.reconsidered(take self, offered: Lots) -> Order {
 
   var totals = lots.add_up(offered)
   for number in totals.keys() {
-    if @routes.by_number[number] is :replaced(_, _) and not @routes.is_kit(number) {
+    if @routes.is_replaced(number) and not @routes.is_kit(number) {
       totals[number] = @picks.count_taken(number)
     }
   }

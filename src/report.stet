@@ -248,7 +248,7 @@ fn warnings(order: Order) -> List<Text> {
   // A missed notice for a number on a kit's list changes the order too, and so does one for stock
   // that's taken, or for a number that it stands in for.
   from_shelf = graph.reachable(order.taken.keys(), number => {
-    order.shelf.routes.by_number[number].replacements().map(item => item.number)
+    order.shelf.routes.by_number[number].successors()
   })
 
   met = (order.routes.oldest_first + from_shelf.keys()).flat_map(

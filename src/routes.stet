@@ -112,6 +112,9 @@ pub fn Route.replacements(self) -> [Item] {
   if self is :replaced(notice, _) { notice.replacements } else { [] }
 }
 
+// The numbers among those replacements.
+pub fn Route.successors(self) -> List<Number> { @replacements().map(item => item.number) }
+
 fn first_step(
   number: Number,
   catalog: Catalog,
@@ -179,7 +182,7 @@ fn follow(
       route = first_step(number, catalog, machine, back_orders)
       listed = known.get(number) else number
       contents = if opened.add(listed) { catalog.contents(listed) } else { [] }
-      (route.replacements() + contents).map(item => item.number)
+      route.successors() + contents.map(item => item.number)
     })
     .into_list()
 
@@ -208,8 +211,7 @@ fn follow(
   }
 
   if not check_oldest_first(oldest_first, by_number) { panic("the chains weren't sorted") }
-  on_chains =
-    graph.reachable(starts, number => by_number[number].replacements().map(item => item.number))
+  on_chains = graph.reachable(starts, number => by_number[number].successors())
   Routes { catalog, machine, back_orders, by_number, oldest_first, on_chains, old_kits: known }
 }
 
@@ -235,7 +237,12 @@ pub fn Routes.is_kit(self, number: Number) -> Bool {
 // Whether it's an old number of a kit that has kept its list.
 pub fn Routes.is_renumbered(self, number: Number) -> Bool { @renumbered.has(number) }
 
-// The number that such a kit has now. Any other number is its own.
+// Whether it's a kit, and not just an old number of one.
+pub fn Routes.is_distinct_kit(self, number: Number) -> Bool {
+  @is_kit(number) and not @is_renumbered(number)
+}
+
+// The number that a renumbered kit has now. Any other number is its own.
 pub fn Routes.newest(self, number: Number) -> Number {
   // What's current has no replacement, and so no newer number.
   claim if @by_number.get(number) is some(route) and route.is_current() { result == number }
@@ -258,10 +265,18 @@ pub fn Routes.with_newest(self, items: [Item]) -> List<Item> {
   counts.map((number, quantity) => Item { number, quantity })
 }
 
+pub fn Routes.is_replaced(self, number: Number) -> Bool { @by_number[number] is :replaced(_, _) }
+
 // The number that replaces this one, if that's one for one.
 pub fn Routes.sole_successor(self, number: Number) -> Number? {
   [item] = @by_number[number].replacements() else return none
   if item.quantity == 1 { item.number } else { none }
+}
+
+// The next number, if a notice swaps this loose part for one other.
+pub fn Routes.swapped_for(self, number: Number) -> Number? {
+  next = try @sole_successor(number)
+  if @is_kit(number) or @is_kit(next) { none } else { next }
 }
 
 // For each number that replaces others, the numbers that it replaces directly.

@@ -1,7 +1,6 @@
 // What the stock is good for on one machine. README.md has the rules.
 import ./catalog { Catalog }
 import ./items { Count, Number }
-import ./kits
 import ./lots { Lot, Lots }
 import ./notices { Machine, is_top, is_undisputed }
 import ./routes { Routes }
@@ -100,7 +99,7 @@ fn Shelf.stands_in_for(self, number: Number) -> Number? {
   if @routes.is_renumbered(number) {
     @routes.sole_successor(number)
   } else {
-    kits.next_number(number, @routes)
+    @routes.swapped_for(number)
   }
 }
 
@@ -108,7 +107,7 @@ fn Shelf.stands_in_for(self, number: Number) -> Number? {
 // and a right, of which the shelf and the job know only one, so this looks through the catalog.
 fn Shelf.meetings(self) -> Set<Number> {
   catalog = @routes.catalog
-  var swaps = @routes.oldest_first.filter_map(number => kits.next_number(number, @routes))
+  var swaps = @routes.oldest_first.filter_map(number => @routes.swapped_for(number))
   if swaps.is_empty() { return Set() }
 
   onward = Set.of(swaps)
@@ -119,7 +118,7 @@ fn Shelf.meetings(self) -> Set<Number> {
   })
 
   their_routes = Routes.find(catalog, @routes.machine, others)
-  swaps += others.filter_map(number => kits.next_number(number, their_routes))
+  swaps += others.filter_map(number => their_routes.swapped_for(number))
 
   var seen = Set<Number>(), met = Set<Number>()
   for next in swaps {

@@ -50,9 +50,7 @@ fn may_be_short(part: Number, entry: Entry, named: [Number], boxes: Boxes) -> Bo
   }
 
   // The ledger divides a need exactly among kits that aren't replaced, unless some are tied up.
-  named.any(kit => {
-    boxes.routes.by_number[kit] is :replaced(_, _) or entry.for_old_kits.separate > 0
-  })
+  named.any(kit => boxes.routes.is_replaced(kit) or entry.for_old_kits.separate > 0)
 }
 
 fn check(part: Number, entry: Entry, opened: Opened, boxes: Boxes) -> Shortage? {
@@ -90,7 +88,7 @@ fn old_kit_behind(part: Number, boxes: Boxes) -> Number {
     demand = boxes.ledger[number].demands.first_where(each => each.for_old_kits.quantity > 0)
       else panic("such a need starts at an old kit")
     number = demand.from
-    if boxes.routes.is_kit(number) and not boxes.routes.is_renumbered(number) { return number }
+    if boxes.routes.is_distinct_kit(number) { return number }
   }
 }
 

@@ -20,7 +20,7 @@ pub fn Kits.supplies(self, part: Number, kit: Number, routes: Routes) -> List<Su
   }
 
   if not routes.is_kit(kit) { return [] }
-  if routes.by_number[kit] is :replaced(_, _) { return @through_later_kits[(part, kit)] }
+  if routes.is_replaced(kit) { return @through_later_kits[(part, kit)] }
 
   listed = @contents[kit].replaced.get(part)
   if listed is none and not @must_stand_for(part, kit, routes) { return [] }
@@ -42,7 +42,7 @@ fn Kits.follow_later_kits(edit self, routes: Routes) {
   for part in reverse routes.oldest_first {
     if not routes.on_chains.has(part) or routes.is_renumbered(part) { continue }
     for kit in kits_replacing(part, routes) {
-      if routes.by_number[kit] is not :replaced(_, _) { continue }
+      if not routes.is_replaced(kit) { continue }
       @through_later_kits[(part, kit)] = @supplies_through(part, kit, routes)
     }
   }

@@ -12,8 +12,8 @@ fn Job.offer_stock(self, gross: Ledger, offered: Lots, relied_on: Totals) -> Dra
 
   on_hand = lots.add_up(offered)
   kits = on_hand.filter((number, _) => @routes.is_kit(number))
-  last_kits = kits.filter((kit, _) => not @is_replaced(kit))
-  old_kits = kits.keys().filter(kit => @is_replaced(kit))
+  last_kits = kits.filter((kit, _) => not @routes.is_replaced(kit))
+  old_kits = kits.keys().filter(kit => @routes.is_replaced(kit))
 
   // These are the kits that the job would get with no stock, though some now come from the shelf.
   with_last_kits = @gross_with(last_kits)
@@ -46,8 +46,6 @@ fn Job.offer_stock(self, gross: Ledger, offered: Lots, relied_on: Totals) -> Dra
 
   draft
 }
-
-fn Job.is_replaced(self, number: Number) -> Bool { @routes.by_number[number] is :replaced(_, _) }
 
 fn from_shelf(number: Number, ledger: Ledger) -> Count { ledger.get(number)?.from_shelf else 0 }
 
@@ -106,12 +104,12 @@ fn Job.put_back_spares(self, take draft: Draft, offered: Lots, generous: Ledger)
 
   // A loose part at the end of its chain is already taken for just what's lacking.
   may_be_spare = offered.filter((_, lot) => {
-    @routes.is_kit(lot.counted_at) or @is_replaced(lot.counted_at)
+    @routes.is_kit(lot.counted_at) or @routes.is_replaced(lot.counted_at)
   })
 
   @put_back_newest_first(settled, may_be_spare, generous, trial => {
     lacks_no_more(trial.ledger, settled.ledger, number => {
-      not @is_replaced(number) and not is_sold_kit(number, @routes)
+      not @routes.is_replaced(number) and not is_sold_kit(number, @routes)
     }) and shortages.are_no_worse(@shortages_with(trial), short)
   })
 }
