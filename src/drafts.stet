@@ -3,7 +3,9 @@
 import graph
 import ./items { Count, Item, Number, TooMany }
 import ./kits { Kits }
-import ./ledger { KitCounts, Ledger, Picks, add_up, is_tally, tally }
+import ./ledger {
+  KitCounts, Ledger, Picks, count_asked, from_shelf_of, is_tally, shortfall_of, tally,
+}
 import ./lots { Lots, Totals }
 import ./routes { Routes }
 import ./shortages { Shortage }
@@ -128,7 +130,7 @@ proof fn still_no_spares(job: Job, before: Picks, after: Picks, baseline: Ledger
 }
 
 pub fn Job.shortages_with(self, draft: Draft) -> Map<Number, Shortage> {
-  asked = add_up(@routes.with_newest(@request))
+  asked = count_asked(@routes.with_newest(@request))
   shortages.find(Boxes {
     asked,
     ledger: draft.ledger,
@@ -223,7 +225,7 @@ fn is_enough(draft: Draft, generous: Ledger, routes: Routes) -> Bool {
 
   draft.ledger.all((number, entry) => {
     if routes.by_number[number] is :blocked(_) {
-      entry.shortfall() <= (generous.get(number)?.shortfall() else 0)
+      entry.shortfall() <= shortfall_of(number, generous)
     } else {
       not is_sold_kit(number, routes)
         or entry.shortfall() <= (draft.picks.ordered.get(number) else 0)

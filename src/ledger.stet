@@ -46,6 +46,15 @@ pub fn Picks.count_taken(self, number: Number) -> Count { @taken.get(number) els
 // Has an entry for each number that the job needs, including those along the chains.
 pub type Ledger = Map<Number, Entry>
 
+// Both of these are zero for a number that the job doesn't need.
+pub fn shortfall_of(number: Number, ledger: Ledger) -> Count {
+  ledger.get(number)?.shortfall() else 0
+}
+
+pub fn from_shelf_of(number: Number, ledger: Ledger) -> Count {
+  ledger.get(number)?.from_shelf else 0
+}
+
 fn total_need(number: Number, asked: Count, needs: [Need]) -> Need {
   claim if succeeds { is_total(result, asked, needs) and result.quantity >= asked }
   claim if succeeds and (every need in needs { need == Need {} }) { result.quantity == asked }
@@ -187,7 +196,8 @@ pub fn count_in_kits(number: Number, kits: Kits, picks: Picks) -> Count {
   total
 }
 
-pub fn add_up(request: [Item]) -> Map<Number, Count> {
+// How many of each number a job asks for, which may name one several times.
+pub fn count_asked(request: [Item]) -> Map<Number, Count> {
   claim if succeeds {
     every number: Number { (result.get(number) else 0) == asked_for(number, request) }
   }
@@ -256,8 +266,8 @@ pub fn tally(request: [Item], routes: Routes, kits: Kits, picks: Picks) -> Ledge
   claim if succeeds { credits_kits(result, routes, kits, picks) }
   claim if succeeds { is_tally(result, request, routes, kits, picks) }
 
-  requested = add_up(request)
-  by_newest = add_up(routes.with_newest(request))
+  requested = count_asked(request)
+  by_newest = count_asked(routes.with_newest(request))
   numbers = routes.oldest_first
   var ledger: Ledger = Map(), waiting: Waiting = Map()
   for at, number in numbers {

@@ -56,7 +56,7 @@ pub fn Job.making_way(
 
 // The kits that bring one of the `missing` numbers that's still short, or one that leads to it.
 fn Job.kits_to_try(self, missing: Set<Number>, ledger: Ledger) -> Set<Number> {
-  short = missing.keys().filter(number => (ledger.get(number)?.shortfall() else 0) > 0)
+  short = missing.keys().filter(number => shortfall_of(number, ledger) > 0)
   holders = leading_to(short, ledger).flat_map(number => copy @kits.holding(number))
   Set.of(holders.map(holder => holder.kit))
 }
@@ -127,7 +127,7 @@ fn Job.draft_led_to(self, totals: Totals) -> Draft {
   proved require @has_routes()
 
   lean = @gross_with(totals)
-  @first_draft(lean, Map.of(totals.keys(), number => (number, from_shelf(number, lean))))
+  @first_draft(lean, Map.of(totals.keys(), number => (number, from_shelf_of(number, lean))))
 }
 
 // A binary search for the first count that passes, or else `most`. Zero usually does.

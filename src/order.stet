@@ -4,7 +4,8 @@ import ./drafts { Draft, Job, has_enough_kits, is_sold_kit }
 import ./items { Count, Item, Number }
 import ./kits { Kits }
 import ./ledger {
-  Ledger, Picks, brought_by_kits, credits_kits, is_credited, is_tally, replaces_an_old_kit, tally,
+  Ledger, Picks, brought_by_kits, credits_kits, is_credited, is_tally, replaces_an_old_kit,
+  shortfall_of, tally,
 }
 import ./lots { Lots, Totals }
 import ./notices { Machine }
@@ -233,7 +234,7 @@ fn Order.using(take self, offered: Lots, relied_on: Totals) -> Order {
 }
 
 // How many of a number the job needs beyond those that come in kits or from the shelf.
-pub fn Order.shortfall(self, number: Number) -> Count { @ledger.get(number)?.shortfall() else 0 }
+pub fn Order.shortfall(self, number: Number) -> Count { shortfall_of(number, @ledger) }
 
 // How many of a number to buy.
 pub fn Order.quantity(self, number: Number) -> Count {

@@ -2,7 +2,7 @@
 // may have gone by an old kit's list, and this goes by the lists of the kits that arrive.
 import ./items { Count, Number, TooMany, plus }
 import ./kits { Opened }
-import ./ledger { Entry }
+import ./ledger { Entry, shortfall_of }
 import ./whole_kits { Boxes }
 
 pub data Shortage {
@@ -101,7 +101,7 @@ fn still_missing(
   var missing = lacking
   for kit, parts in opened.parts_in {
     // If the last kit to hold the part isn't sold, its shortfall is passed on or is reported.
-    shortfall = boxes.ledger.get(kit)?.shortfall() else 0
+    shortfall = shortfall_of(kit, boxes.ledger)
     bought = boxes.picks.ordered.get(kit)
       else if opened.newest_kits.has(kit) { shortfall } else { 0 }
     count = plus(plus(packed(kit), bought, kit), boxes.picks.count_taken(kit), kit)

@@ -18,11 +18,11 @@ fn Job.offer_stock(self, gross: Ledger, offered: Lots, relied_on: Totals) -> Dra
   // These are the kits that the job would get with no stock, though some now come from the shelf.
   with_last_kits = @gross_with(last_kits)
   var taken = on_hand.filter((number, _) => not kits.has(number))
-  for kit, _ in last_kits { taken[kit] = from_shelf(kit, with_last_kits) }
+  for kit, _ in last_kits { taken[kit] = from_shelf_of(kit, with_last_kits) }
   usual = @first_draft(with_last_kits, taken)
 
   with_kits = @gross_with(kits)
-  for kit in old_kits { taken[kit] = from_shelf(kit, with_kits) }
+  for kit in old_kits { taken[kit] = from_shelf_of(kit, with_kits) }
   var draft = @first_draft(with_last_kits, taken)
 
   // An old kit mustn't cost the job such a part, and the caller will try again without it.
@@ -31,23 +31,21 @@ fn Job.offer_stock(self, gross: Ledger, offered: Lots, relied_on: Totals) -> Dra
   lean = @gross_with(relied_on)
   for cut in @trimming_order(gross, draft.picks) {
     :ordered(kit) = cut else continue
-    draft = @cut_back(draft, kit, lean.get(kit)?.shortfall() else 0, usual.ledger)
+    draft = @cut_back(draft, kit, shortfall_of(kit, lean), usual.ledger)
   }
 
   for kit in reverse last_kits.keys() {
-    draft = @put_back(draft, kit, from_shelf(kit, lean), usual.ledger, _ => true)
+    draft = @put_back(draft, kit, from_shelf_of(kit, lean), usual.ledger, _ => true)
   }
 
   // An old kit may have such a part that its replacement hasn't.
   with_old_kits = copy draft.ledger
   for kit in reverse old_kits {
-    draft = @put_back(draft, kit, from_shelf(kit, lean), with_old_kits, _ => true)
+    draft = @put_back(draft, kit, from_shelf_of(kit, lean), with_old_kits, _ => true)
   }
 
   draft
 }
-
-fn from_shelf(number: Number, ledger: Ledger) -> Count { ledger.get(number)?.from_shelf else 0 }
 
 // What the job would need with that stock, if no kit brought any extras.
 fn Job.gross_with(self, taken: Totals) -> Ledger {
@@ -88,7 +86,7 @@ fn Job.put_back_kits(
 
 // Each of those kits is still taken as far as the chains lead to it.
 fn still_fills_chains(trial: Draft, before: Ledger, kits: Set<Number>) -> Bool {
-  kits.all(kit => trial.picks.count_taken(kit) >= from_shelf(kit, before))
+  kits.all(kit => trial.picks.count_taken(kit) >= from_shelf_of(kit, before))
     and lacks_no_more(trial.ledger, before, number => kits.has(number))
 }
 
@@ -121,7 +119,7 @@ fn Job.without_unused_parts(self, draft: Draft, generous: Ledger) -> Draft {
   var picks = copy draft.picks
   for number, count in draft.picks.taken {
     if @routes.is_kit(number) { continue }
-    picks.taken[number] = min(count, from_shelf(number, draft.ledger))
+    picks.taken[number] = min(count, from_shelf_of(number, draft.ledger))
   }
 
   trimmed = @draft_with(picks)
@@ -188,6 +186,6 @@ fn Job.put_back(
 
 fn lacks_no_more(after: Ledger, before: Ledger, matters: fn(Number) -> Bool) -> Bool {
   after.all((number, entry) => {
-    entry.shortfall() <= (before.get(number)?.shortfall() else 0) or not matters(number)
+    entry.shortfall() <= shortfall_of(number, before) or not matters(number)
   })
 }
