@@ -4,7 +4,6 @@ import ./items { Count, Number }
 pub data Lot {
   count: Count,
   counted_at: Number,  // the last number that it stands in for, or else its own
-  age: Int,            // how many notices there are on its longest chain
 }
 
 // By the number on the shelf, in the order in which they're taken.

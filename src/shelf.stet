@@ -71,12 +71,31 @@ pub spec fn Shelf.can_supply(self, lots: Lots) -> Bool {
 pub fn Shelf.lots(self) -> Lots {
   claim @can_supply(result)
 
+  places = @places()
+  var found: Lots = Map()
+  for number in @stock.keys().sorted().sorted_by(each => -places[each].age) {
+    count = @count(number)
+    if count > 0 and @usable.has(number) {
+      found[number] = Lot { count, counted_at: places[number].counted_at }
+    }
+  }
+
+  found
+}
+
+// Where a number stands on its chains.
+data Place {
+  counted_at: Number,  // as in a Lot
+  age: Int,            // how many notices there are on its longest chain
+}
+
+// For the stock, and for all that it leads to.
+fn Shelf.places(self) -> Map<Number, Place> {
   meetings = @meetings()
-  var places: Lots = Map()
+  var places = Map<Number, Place>()
   for number in reverse @routes.oldest_first {
     later = @routes.by_number[number].replacements().map(item => places[item.number].age + 1)
-    places[number] = Lot {
-      count: 0,
+    places[number] = Place {
       counted_at: if @stands_in_for(number) is some(next) and not meetings.has(next) {
         places[next].counted_at
       } else {
@@ -86,13 +105,7 @@ pub fn Shelf.lots(self) -> Lots {
     }
   }
 
-  var found: Lots = Map()
-  for number in @stock.keys().sorted().sorted_by(each => -places[each].age) {
-    count = @count(number)
-    if count > 0 and @usable.has(number) { found[number] = Lot { ..places[number], count } }
-  }
-
-  found
+  places
 }
 
 fn Shelf.stands_in_for(self, number: Number) -> Number? {
