@@ -5,15 +5,16 @@ import ./notices
 import ./ratios { Ratio }
 import ./routes { Routes }
 
-part supplies
+part standard_parts, supplies
 
-type Stock = Map<Number, Count>
+// How many of each number are in a box.
+pub type Pieces = Map<Number, Count>
 
 // What's in one kit, including what's in the kits inside it. Each piece is on one side only, so
 // that it can't be counted both as the reason to order a kit and as an extra that comes with it.
 data Contents {
-  replaced: Stock = Map(),          // the numbers whose chains lead to this kit
-  extras: Stock = Map(),            // all the others
+  replaced: Pieces = Map(),         // the numbers whose chains lead to this kit
+  extras: Pieces = Map(),           // all the others
   older_kits: List<Number> = [],    // the kits among the replaced numbers
   called_for: Set<Number> = Set(),  // the extras that its own chains lead to, if it may arrive
 
@@ -50,7 +51,7 @@ pub fn Kits.unpack(routes: Routes) -> Kits {
   var emptied = Set<Number>()  // the kits that count only as their contents when they're in another
   for kit in innermost_first(newest, shut, routes) {
     leading_here = graph.reachable([kit], number => older.get(number) else [])
-    var all: Stock = Map()
+    var all: Pieces = Map()
     for listed in routes.contents(kit) {
       item = Item { ..listed, number: routes.newest(listed.number) }
       if shut.has(listed.number) {
@@ -133,8 +134,8 @@ pub fn Kits.always_bringing(self, number: Number) -> List<Holder> {
   })
 }
 
-pub fn Kits.add_extras(self, edit stock: Map<Number, Count>, kit: Number, boxes: Count) {
-  add_each(edit stock, @contents[kit].extras, boxes)
+pub fn Kits.add_extras(self, edit pieces: Pieces, kit: Number, boxes: Count) {
+  add_each(edit pieces, @contents[kit].extras, boxes)
 }
 
 // Whether a kit that's packed in another, or is stocked, holds a number that its own chains lead
@@ -153,16 +154,16 @@ fn Contents.is_used_whole(self, routes: Routes) -> Bool {
   @is_at_word and @called_for.any(number => routes.is_kit(number))
 }
 
-fn add(edit stock: Stock, number: Number, count: Count) {
-  stock[number] = plus(stock.get(number) else 0, count, number)
+fn add(edit pieces: Pieces, number: Number, count: Count) {
+  pieces[number] = plus(pieces.get(number) else 0, count, number)
 }
 
-fn add_each(edit stock: Stock, inside: Stock, boxes: Count) {
-  for number, count in inside { add(edit stock, number, times(count, boxes, number)) }
+fn add_each(edit pieces: Pieces, inside: Pieces, boxes: Count) {
+  for number, count in inside { add(edit pieces, number, times(count, boxes, number)) }
 }
 
 // The extras that a kit's own chains lead to.
-fn led_to(kit: Number, extras: Stock, routes: Routes) -> Set<Number> {
+fn led_to(kit: Number, extras: Pieces, routes: Routes) -> Set<Number> {
   if extras.is_empty() { return Set() }
   graph.reachable([kit], number => replacing(number, routes)).filter(number => extras.has(number))
 }
@@ -182,7 +183,7 @@ fn lacks_a_part(kit: Number, leading_here: Set<Number>, routes: Routes) -> Bool 
 // Whether every chain from a kit comes to something inside it, of which no notice wants more. If
 // such a box counted as the kit, what's in it would count again as the replacement for a second
 // one.
-fn holds_own_replacements(kit: Number, inside: Stock, routes: Routes) -> Bool {
+fn holds_own_replacements(kit: Number, inside: Pieces, routes: Routes) -> Bool {
   onward = graph.reachable([kit], number => {
     if inside.has(number) { [] } else { replacing(number, routes) }
   })
@@ -232,56 +233,6 @@ fn current_part(listed: Number, routes: Routes) -> Number {
   var number = listed
   while routes.swapped_for(number) is some(next) { number = next }
   number
-}
-
-// A standard part is still sold, and is replaced only on some machines, of which this is one.
-fn is_standard(number: Number, routes: Routes) -> Bool {
-  routes.by_number[number] is :replaced(notice, _)
-    and routes.catalog.sells(number)
-    and not notices.is_for_all_machines(notice, routes.catalog.notices_for(number), routes.machine)
-}
-
-// A kit is the same box for everyone, so it has a standard part itself, and not what replaces it.
-fn as_boxed(listed: Number, routes: Routes) -> Number {
-  var number = listed
-  while not is_standard(number, routes) and routes.swapped_for(number) is some(next) {
-    number = next
-  }
-
-  number
-}
-
-// A standard part is no use on this machine, unless its own replacement holds it too.
-// `leading_here` has the numbers whose chains lead to the kit that lists it.
-fn is_of_use(listed: Number, leading_here: Set<Number>, routes: Routes) -> Bool {
-  part = as_boxed(listed, routes)
-  if not is_standard(part, routes) { return true }
-
-  special = current_part(part, routes)
-  if special == part {
-    return leading_here.has(part) or held_by_later_kits(part, routes).has(part)
-  }
-
-  // A kit that replaces the special part may do so with the standard one, unless it has both.
-  leading_here.has(part) and held_by_later_kits(special, routes)
-    .all(other => { other == part or current_part(other, routes) != special })
-}
-
-// A standard kit that's no use as a whole still has its parts. Of those that it replaces, this
-// machine takes the ones that a later kit holds too.
-fn salvaged(standard: Number, contents: Map<Number, Contents>, routes: Routes) -> Stock {
-  if not contents.has(standard) { return Map() }
-
-  later = held_by_later_kits(standard, routes)
-  var stock = copy contents[standard].replaced
-  outermost_first = contents.keys().reversed()
-  for kit in outermost_first {
-    if not later.has(kit) and stock.swap_remove(kit) is some(boxes) {
-      add_each(edit stock, contents[kit].replaced, boxes)
-    }
-  }
-
-  stock.filter((number, _) => later.has(number))
 }
 
 // A kit that's the whole replacement, one for one, is an heir. Any other has to hold the old kit or
@@ -335,14 +286,6 @@ fn Kits.may_come_packed(self, number: Number, routes: Routes) -> Bool {
   @holding(number).any(holder => {
     routes.on_chains.has(holder.kit) and routes.by_number[holder.kit].is_current()
   })
-}
-
-// All that's in the kits that replace a number in turn, and in the kits inside those.
-fn held_by_later_kits(number: Number, routes: Routes) -> Set<Number> {
-  later = with_later_kits(kits_replacing(number, routes), routes)
-  outermost = later.keys().flat_map(kit => listed_in(kit, routes))
-  inside = graph.reachable(outermost, kit => listed_in(kit, routes))
-  Set.of(inside.map(listed => as_boxed(listed, routes)))
 }
 
 fn with_later_kits(kits: [Number], routes: Routes) -> Set<Number> {
