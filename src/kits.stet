@@ -3,29 +3,14 @@ import graph
 import ./items { Count, Item, Number, Quantity, plus, times }
 import ./notices
 import ./ratios { Ratio }
-import ./routes { Routes }
+import ./routes { Predecessors, Routes }
 
-part standard_parts, supplies
-
-// How many of each number are in a box.
-pub type Pieces = Map<Number, Count>
-
-// What's in one kit, including what's in the kits inside it. Each piece is on one side only, so
-// that it can't be counted both as the reason to order a kit and as an extra that comes with it.
-data Contents {
-  replaced: Pieces = Map(),         // the numbers whose chains lead to this kit
-  extras: Pieces = Map(),           // all the others
-  older_kits: List<Number> = [],    // the kits among the replaced numbers
-  called_for: Set<Number> = Set(),  // the extras that its own chains lead to, if it may arrive
-
-  // It has a kit among its extras, and stands for a part that's nowhere in its box.
-  is_at_word: Bool = false,
-}
+part contents, standard_parts, supplies
 
 pub data Holder { kit: Number, holds: Count }
 
 pub type Kits {
-  contents: Map<Number, Contents>,  // innermost first
+  contents: ContentsByKit,
   holders: Map<Number, List<Holder>>,
   age_rank: Map<Number, Int>,  // Each kit's is lower than those of the kits that replace it.
 
@@ -46,47 +31,7 @@ pub fn Kits.unpack(routes: Routes) -> Kits {
   older = routes.predecessors()
   newest = routes.oldest_first.filter(kit => routes.is_distinct_kit(kit))
   packed = Set.of(newest.flat_map(kit => listed_in(kit, routes)))
-  shut = would_hold_themselves(newest, routes)
-  var contents = Map<Number, Contents>()
-  var emptied = Set<Number>()  // the kits that count only as their contents when they're in another
-  for kit in innermost_first(newest, shut, routes) {
-    leading_here = graph.reachable([kit], number => older.get(number) else [])
-    var all: Pieces = Map()
-    for listed in routes.contents(kit) {
-      item = Item { ..listed, number: routes.newest(listed.number) }
-      if shut.has(listed.number) {
-        if item.number != kit { add(edit all, item.number, item.quantity) }
-        continue
-      }
-
-      // In a later kit, such a box would count both as itself and as the kit inside it.
-      would_count_twice = leading_here.has(item.number)
-        and contents.get(item.number) is some(box)
-        and box.is_used_whole(routes)
-      if not is_of_use(item.number, leading_here, routes) {
-        add_each(edit all, salvaged(item.number, contents, routes), item.quantity)
-      } else if emptied.has(item.number) or would_count_twice {
-        add_each(edit all, contents[item.number].replaced, item.quantity)
-      } else {
-        add(edit all, current_part(item.number, routes), item.quantity)
-      }
-
-      if contents.get(item.number) is some(inner) {
-        add_each(edit all, inner.extras, item.quantity)
-      }
-    }
-
-    if packed.has(kit) and holds_own_replacements(kit, all, routes) { emptied.add(kit) }
-    extras = all.filter((number, _) => not leading_here.has(number))
-    contents[kit] = Contents {
-      replaced: all.filter((number, _) => leading_here.has(number)),
-      called_for: if packed.has(kit) { led_to(kit, extras, routes) } else { Set() },
-      is_at_word: extras.any((number, _) => routes.is_kit(number))
-        and lacks_a_part(kit, leading_here, routes),
-      extras,
-      older_kits: all.keys().filter(number => leading_here.has(number) and routes.is_kit(number)),
-    }
-  }
+  contents = open_every_box(newest, packed, older, routes)
 
   var holders = Map<Number, List<Holder>>()
   for kit, inside in contents {
@@ -112,7 +57,7 @@ pub fn Kits.with_stock(self, numbers: [Number], routes: Routes) -> Kits {
     if not routes.is_kit(kit) or routes.by_number[kit].is_current() { continue }
     kits.stocked.add(kit)
     kits.stocked.extend(@contents[kit].extras.keys())
-    kits.contents[kit].called_for = led_to(kit, @contents[kit].extras, routes)
+    kits.contents[kit].called_for = extras_led_to(kit, @contents[kit].extras, routes)
   }
 
   if not kits.stocked.is_empty() { kits.follow_later_kits(routes) }
@@ -150,82 +95,9 @@ pub fn Kits.is_used_whole(self, kit: Number, routes: Routes) -> Bool {
   @contents[kit].is_used_whole(routes)
 }
 
-fn Contents.is_used_whole(self, routes: Routes) -> Bool {
-  @is_at_word and @called_for.any(number => routes.is_kit(number))
-}
-
-fn add(edit pieces: Pieces, number: Number, count: Count) {
-  pieces[number] = plus(pieces.get(number) else 0, count, number)
-}
-
-fn add_each(edit pieces: Pieces, inside: Pieces, boxes: Count) {
-  for number, count in inside { add(edit pieces, number, times(count, boxes, number)) }
-}
-
-// The extras that a kit's own chains lead to.
-fn led_to(kit: Number, extras: Pieces, routes: Routes) -> Set<Number> {
-  if extras.is_empty() { return Set() }
-  graph.reachable([kit], number => replacing(number, routes)).filter(number => extras.has(number))
-}
-
-// Whether one of the job's loose parts leads to a kit, and is nowhere in its box.
-fn lacks_a_part(kit: Number, leading_here: Set<Number>, routes: Routes) -> Bool {
-  listed = graph.reachable([kit], each => listed_in(each, routes))
-  inside = Set.of(listed.map(number => current_part(number, routes)))
-  leading_here.any(part => {
-    routes.on_chains.has(part)
-      and not routes.is_kit(part)
-      and routes.swapped_for(part) is none
-      and not inside.has(part)
-  })
-}
-
-// Whether every chain from a kit comes to something inside it, of which no notice wants more. If
-// such a box counted as the kit, what's in it would count again as the replacement for a second
-// one.
-fn holds_own_replacements(kit: Number, inside: Pieces, routes: Routes) -> Bool {
-  onward = graph.reachable([kit], number => {
-    if inside.has(number) { [] } else { replacing(number, routes) }
-  })
-
-  onward.all(number => {
-    if inside.has(number) { return true }
-    :replaced(notice, _) = routes.by_number[number] else return false
-    listed = routes.with_newest(routes.contents(number))
-    routes.with_newest(notice.replacements).all(item => {
-      item.quantity == 1
-        or listed.has(item)
-        or item.quantity <= (inside.get(current_part(item.number, routes)) else 0)
-    })
-  })
-}
-
-// The catalog refuses a kit that holds itself, but an earlier number may. That one stays shut.
-fn would_hold_themselves(kits: [Number], routes: Routes) -> Set<Number> {
-  holds = kits.flat_map(kit => listed_in(kit, routes).map(inner => (kit, inner)))
-  var shut = Set<Number>()
-  for group in graph.strongly_connected_components(kits, holds) {
-    circle = Set.of(group)
-    for kit in group {
-      for item in routes.contents(kit) {
-        is_old_number = routes.is_renumbered(item.number) or not routes.catalog.is_kit(item.number)
-        if is_old_number and circle.has(routes.newest(item.number)) { shut.add(item.number) }
-      }
-    }
-  }
-
-  shut
-}
-
-fn innermost_first(kits: [Number], shut: Set<Number>, routes: Routes) -> List<Number> {
-  holds = kits.flat_map(kit => {
-    opened = routes.contents(kit).filter(item => not shut.has(item.number))
-    opened.map(item => (kit, routes.newest(item.number)))
-  })
-
-  numbers = routes.oldest_first.filter(number => not routes.is_renumbered(number))
-  :sorted(sorted) = graph.dependency_order(numbers, holds) else panic("no kit holds itself")
-  sorted.filter(number => routes.is_kit(number))
+// The kit itself, and each number whose chains lead to it.
+fn leading_to(kit: Number, older: Predecessors) -> Set<Number> {
+  graph.reachable([kit], number => older.get(number) else [])
 }
 
 // A kit's list may use an old number for a part.
@@ -239,15 +111,15 @@ fn current_part(listed: Number, routes: Routes) -> Number {
 // something that it replaced, or be replaced in turn by a kit that does.
 fn find_heirs(
   kit: Number,
-  contents: Map<Number, Contents>,
-  older: Map<Number, List<Number>>,
+  contents: ContentsByKit,
+  older: Predecessors,
   routes: Routes,
 ) -> List<Item> {
   candidates = routes.with_newest(routes.by_number[kit].replacements())
     .filter(item => routes.is_kit(item.number))
   if candidates.is_empty() or routes.sole_successor(kit) is not none { return candidates }
 
-  leading_here = graph.reachable([kit], number => older.get(number) else [])
+  leading_here = leading_to(kit, older)
   candidates.filter(item => {
     with_later_kits([item.number], routes).any(later => {
       contents[later].replaced.any((number, _) => leading_here.has(number))

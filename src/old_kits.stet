@@ -2,9 +2,7 @@
 // README.md has the rule.
 import graph
 import ./items { Number }
-import ./routes { Routes }
-
-type Predecessors = Map<Number, List<Number>>
+import ./routes { Predecessors, Routes }
 
 // Returns the earlier numbers that `routes` doesn't know yet, each with its kit. A number that the
 // rule gives to several kits belongs to the first of them along its chain.

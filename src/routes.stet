@@ -280,8 +280,10 @@ pub fn Routes.swapped_for(self, number: Number) -> Number? {
 }
 
 // For each number that replaces others, the numbers that it replaces directly.
-pub fn Routes.predecessors(self) -> Map<Number, List<Number>> {
-  var older = Map<Number, List<Number>>()
+pub type Predecessors = Map<Number, List<Number>>
+
+pub fn Routes.predecessors(self) -> Predecessors {
+  var older: Predecessors = Map()
   for number, route in @by_number {
     for item in route.replacements() { older.get_or_insert(item.number, []).push(number) }
   }

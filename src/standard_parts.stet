@@ -36,7 +36,7 @@ fn is_of_use(listed: Number, leading_here: Set<Number>, routes: Routes) -> Bool 
 
 // A standard kit that's no use as a whole still has its parts. Of those that it replaces, this
 // machine takes the ones that a later kit holds too.
-fn salvaged(standard: Number, contents: Map<Number, Contents>, routes: Routes) -> Pieces {
+fn usable_parts(standard: Number, contents: ContentsByKit, routes: Routes) -> Pieces {
   if not contents.has(standard) { return Map() }
 
   later = held_by_later_kits(standard, routes)
