@@ -32,7 +32,7 @@ fn open_every_box(
   self_holding = would_hold_themselves(kits, routes)
   var contents: ContentsByKit = Map()
   for kit in innermost_first(kits, self_holding, routes) {
-    leading_here = leading_to(kit, older)
+    leading_here = with_older_numbers(kit, older)
     pieces = pieces_in(kit, leading_here, self_holding, contents, routes)
     contents[kit] = sort_pieces(kit, pieces, leading_here, packed.has(kit), routes)
   }
@@ -163,8 +163,7 @@ fn holds_own_replacements(kit: Number, inside: Pieces, routes: Routes) -> Bool {
   })
 }
 
-// The catalog refuses a kit that holds itself, but an earlier number may. That one stays
-// self_holding.
+// The catalog refuses a kit that holds itself, but an earlier number may.
 fn would_hold_themselves(kits: [Number], routes: Routes) -> Set<Number> {
   holds = kits.flat_map(kit => listed_in(kit, routes).map(inner => (kit, inner)))
   var self_holding = Set<Number>()

@@ -23,18 +23,8 @@ pub fn Kits.supplies(self, part: Number, kit: Number, routes: Routes) -> List<Su
   if routes.is_replaced(kit) { return @through_later_kits[(part, kit)] }
 
   listed = @contents[kit].replaced.get(part)
-  if listed is none and not @must_stand_for(part, kit, routes) { return [] }
+  if listed is none and not @succession.must_stand_for(part, kit, routes) { return [] }
   [Supply { kit, parts: listed else 1, named_kits: 1 }]
-}
-
-// Whether a kit takes the place of a part even if it doesn't list it.
-fn Kits.must_stand_for(self, part: Number, kit: Number, routes: Routes) -> Bool {
-  @heirs_of(part).any(heir => heir.number == kit)
-    or replacing(part, routes).all(next => next == kit)
-}
-
-fn Kits.heirs_of(self, kit: Number) -> [Item] {
-  if @heirs.get(kit) is some(found) { found } else { [] }
 }
 
 // Newest first, since how many arrive for a kit depends on the steps after it.
@@ -49,17 +39,22 @@ fn Kits.follow_later_kits(edit self, routes: Routes) {
 }
 
 fn Kits.supplies_through(self, part: Number, kit: Number, routes: Routes) -> List<Supply> {
-  lineage = @lineage(part, [kit], kit, Map(), each => @counted_heirs(each).map(heir => heir.number))
+  lineage = @lineage(
+    part,
+    [kit],
+    kit,
+    Map(),
+    each => @succession.counted_heirs(each).map(heir => heir.number),
+  )
   is_listed = lineage.kits.any(each => @contents[each].replaced.has(part))
-  if not (is_listed or @must_stand_for(part, kit, routes)) { return [] }
+  if not (is_listed or @succession.must_stand_for(part, kit, routes)) { return [] }
 
   var found = List<Supply>()
-  may_arrive = @stocked.has(kit) or @may_come_packed(kit, routes)
-  if may_arrive and not @counted_heirs(kit).is_empty() {
+  if @may_arrive.has(kit) and not @succession.counted_heirs(kit).is_empty() {
     found.push(Supply { kit, parts: lineage.worth[kit], named_kits: 1 })
   }
 
-  for heir in @counted_heirs(kit) {
+  for heir in @succession.counted_heirs(kit) {
     later = @supplies(kit, heir.number, routes)
     for packed in later[..later.size - 1] {
       found.push(Supply { ..packed, parts: lineage.worth[packed.kit], named_kits: packed.parts })
@@ -74,22 +69,14 @@ fn Kits.supplies_through(self, part: Number, kit: Number, routes: Routes) -> Lis
 // The old kits that bring such a box are included.
 pub fn Kits.uncountable(self, routes: Routes) -> Set<Number> {
   named = @through_later_kits.filter((_, supplies) => not supplies.is_empty()).keys()
-  splits = @with_heirs(named.map(((_, kit)) => kit))
+  splits = @succession.with_heirs(named.map(((_, kit)) => kit))
     .keys()
     .filter(kit => routes.sole_successor(kit) is none)
-  branches = splits.flat_map(kit => @heirs_of(kit).map(heir => heir.number))
-  midway = @with_heirs(branches).keys().filter(kit => not @heirs_of(kit).is_empty())
+  branches = splits.flat_map(kit => @succession.heirs_of(kit).map(heir => heir.number))
+  midway =
+    @succession.with_heirs(branches).keys().filter(kit => not @succession.heirs_of(kit).is_empty())
   outer = midway.flat_map(kit => @holding(kit).map(holder => holder.kit))
   Set.of(midway + outer.filter(kit => not routes.by_number[kit].is_current()))
-}
-
-fn Kits.with_heirs(self, kits: [Number]) -> Set<Number> {
-  graph.reachable(kits, kit => @heirs_of(kit).map(heir => heir.number))
-}
-
-// The heirs whose lists count in place of the kit's.
-fn Kits.counted_heirs(self, kit: Number) -> [Item] {
-  if @taken_at_word.has(kit) { [] } else { @heirs_of(kit) }
 }
 
 // Where a part is to be found, once its notice has led to some kits.
@@ -110,7 +97,7 @@ pub fn Kits.open(self, part: Number, named: [Number], trusted: Number) -> Opened
     }
   }
 
-  lineage = @lineage(part, named, trusted, with_part, kit => @next_kits[kit])
+  lineage = @lineage(part, named, trusted, with_part, kit => @succession.next_kits[kit])
   var parts_in = Map<Number, Quantity>()
   for kit, inside in @contents {
     count = if lineage.counting.has(kit) or lineage.passed.has(kit) {
@@ -122,7 +109,8 @@ pub fn Kits.open(self, part: Number, named: [Number], trusted: Number) -> Opened
     if count > 0 { parts_in[kit] = count }
   }
 
-  old_kit = lineage.kits.first_where(kit => @taken_at_word.has(kit)) else lineage.kits[0]
+  old_kit =
+    lineage.kits.first_where(kit => @succession.counted_by_own_list.has(kit)) else lineage.kits[0]
   Opened { parts_in, newest_kits: lineage.counting, old_kit }
 }
 
@@ -144,7 +132,7 @@ fn Kits.lineage(
   with_part: Map<Number, Count>,
   next: fn(Number) -> List<Number>,
 ) -> Lineage {
-  kits = graph.reachable(named, next).into_list().sorted_by(kit => @age_rank[kit])
+  kits = graph.reachable(named, next).into_list().sorted_by(kit => @succession.age_rank[kit])
 
   var bringing = Set<Number>()  // those in `with_part`, and those that lead to one
   for kit in reverse kits {
@@ -162,7 +150,7 @@ fn Kits.lineage(
     if has_part { holding.add(kit) }
     at_its_word = if held > 0 { held } else { inherited.get(kit) else 0 }
     worth[kit] = if has_part { held } else { at_its_word }
-    if @heirs_of(kit) is [only]
+    if @succession.heirs_of(kit) is [only]
         and only.quantity == 1
         and next(kit).all(other => other == only.number or not bringing.has(other)) {
       inherited[only.number] = max(inherited.get(only.number) else 0, at_its_word)
@@ -198,7 +186,7 @@ fn Kits.ordered_for(self, part: Number, lineage: Lineage) -> Supply {
     }
 
     if not lineage.passed.has(kit) { continue }
-    for heir in @heirs_of(kit) {
+    for heir in @succession.heirs_of(kit) {
       step = @ordered_for_heir(kit, heir.number)
       sets = boxes[kit].times(Ratio.new(step.named_kits, step.parts), part)
       arriving = sets.times(Ratio.whole(heir.quantity), part)
