@@ -5,7 +5,7 @@ import ./notices
 import ./ratios { Ratio }
 import ./routes { Predecessors, Routes }
 
-part contents, standard_parts, succession, supplies
+part contents, lineages, opening, standard_parts, succession, supplies
 
 pub data Holder { kit: Number, holds: Count }
 

@@ -92,8 +92,17 @@ fn Succession.heirs_of(self, kit: Number) -> [Item] {
 }
 
 // The heirs whose lists count in place of the kit's.
-fn Succession.counted_heirs(self, kit: Number) -> [Item] {
-  if @counted_by_own_list.has(kit) { [] } else { @heirs_of(kit) }
+fn Succession.counted_heirs(self, kit: Number) -> List<Number> {
+  if @counted_by_own_list.has(kit) { [] } else { @heirs_of(kit).map(heir => heir.number) }
+}
+
+// The kit's heir, if it has just one, and it takes just one of that.
+fn Succession.sole_heir(self, kit: Number) -> read Number? {
+  if @heirs_of(kit) is [only] and only.quantity == 1 { only.number } else { none }
+}
+
+fn Succession.oldest_first(self, take kits: Set<Number>) -> List<Number> {
+  kits.into_list().sorted_by(kit => @age_rank[kit])
 }
 
 fn Succession.with_heirs(self, kits: [Number]) -> Set<Number> {

@@ -39,13 +39,7 @@ fn Kits.follow_later_kits(edit self, routes: Routes) {
 }
 
 fn Kits.supplies_through(self, part: Number, kit: Number, routes: Routes) -> List<Supply> {
-  lineage = @lineage(
-    part,
-    [kit],
-    kit,
-    Map(),
-    each => @succession.counted_heirs(each).map(heir => heir.number),
-  )
+  lineage = Lineage.by_notices(part, kit, @contents, @succession)
   is_listed = lineage.kits.any(each => @contents[each].replaced.has(part))
   if not (is_listed or @succession.must_stand_for(part, kit, routes)) { return [] }
 
@@ -55,7 +49,7 @@ fn Kits.supplies_through(self, part: Number, kit: Number, routes: Routes) -> Lis
   }
 
   for heir in @succession.counted_heirs(kit) {
-    later = @supplies(kit, heir.number, routes)
+    later = @supplies(kit, heir, routes)
     for packed in later[..later.size - 1] {
       found.push(Supply { ..packed, parts: lineage.worth[packed.kit], named_kits: packed.parts })
     }
@@ -77,102 +71,6 @@ pub fn Kits.uncountable(self, routes: Routes) -> Set<Number> {
     @succession.with_heirs(branches).keys().filter(kit => not @succession.heirs_of(kit).is_empty())
   outer = midway.flat_map(kit => @holding(kit).map(holder => holder.kit))
   Set.of(midway + outer.filter(kit => not routes.by_number[kit].is_current()))
-}
-
-// Where a part is to be found, once its notice has led to some kits.
-pub data Opened {
-  parts_in: Map<Number, Quantity>,  // how many are in one of each kit, apart from its extras
-  newest_kits: Set<Number>,         // the last on each branch that hold it
-  old_kit: Number,                  // the one whose list the supplies went by, or else the first
-}
-
-// Unlike the supplies, this takes a kit at its word only if the part is nowhere in its box. It
-// takes all the `named` kits to replace the part, so only one of them is `trusted` at a time.
-pub fn Kits.open(self, part: Number, named: [Number], trusted: Number) -> Opened {
-  var with_part = Map<Number, Count>()
-  for kit, inside in @contents {
-    count = inside.count_with_older_kits(part, with_part)
-    if count > 0 or (inside.older_kits + inside.extras.keys()).any(inner => with_part.has(inner)) {
-      with_part[kit] = count
-    }
-  }
-
-  lineage = @lineage(part, named, trusted, with_part, kit => @succession.next_kits[kit])
-  var parts_in = Map<Number, Quantity>()
-  for kit, inside in @contents {
-    count = if lineage.counting.has(kit) or lineage.passed.has(kit) {
-      lineage.worth[kit]
-    } else {
-      inside.count_with_older_kits(part, lineage.worth)
-    }
-
-    if count > 0 { parts_in[kit] = count }
-  }
-
-  old_kit =
-    lineage.kits.first_where(kit => @succession.counted_by_own_list.has(kit)) else lineage.kits[0]
-  Opened { parts_in, newest_kits: lineage.counting, old_kit }
-}
-
-// The kits that take over a part in turn, from those that its notice names.
-data Lineage {
-  kits: List<Number>,         // oldest first
-  worth: Map<Number, Count>,  // how many of the part one of each takes care of, as it is
-  counting: Set<Number>,      // the last on each branch that hold the part, or else the named kit
-  passed: Set<Number>,        // those that come before one that counts
-}
-
-// The kits in `with_part` count for just what they hold, even if it's all in their extras. Of the
-// `named` kits, only the `trusted` one stands for a part that it doesn't have.
-fn Kits.lineage(
-  self,
-  part: Number,
-  named: [Number],
-  trusted: Number,
-  with_part: Map<Number, Count>,
-  next: fn(Number) -> List<Number>,
-) -> Lineage {
-  kits = graph.reachable(named, next).into_list().sorted_by(kit => @succession.age_rank[kit])
-
-  var bringing = Set<Number>()  // those in `with_part`, and those that lead to one
-  for kit in reverse kits {
-    if with_part.has(kit) or next(kit).any(later => bringing.has(later)) { bringing.add(kit) }
-  }
-
-  // A sole heir that holds none takes care of as many as the kit before it did, unless it only goes
-  // along with a kit that brings the part.
-  var worth = copy with_part
-  var inherited = Map.of_pairs([(trusted, 1)])
-  var holding = Set.of([trusted])
-  for kit in kits {
-    held = @contents[kit].count_with_older_kits(part, worth)
-    has_part = held > 0 or with_part.has(kit)
-    if has_part { holding.add(kit) }
-    at_its_word = if held > 0 { held } else { inherited.get(kit) else 0 }
-    worth[kit] = if has_part { held } else { at_its_word }
-    if @succession.heirs_of(kit) is [only]
-        and only.quantity == 1
-        and next(kit).all(other => other == only.number or not bringing.has(other)) {
-      inherited[only.number] = max(inherited.get(only.number) else 0, at_its_word)
-    }
-  }
-
-  var passed = Set<Number>()
-  for kit in reverse kits {
-    if next(kit).any(later => holding.has(later) or passed.has(later)) { passed.add(kit) }
-  }
-
-  Lineage { kits, worth, counting: holding.difference(passed), passed }
-}
-
-// How many of a part a kit holds, loose or in the older kits that have a `worth`.
-fn Contents.count_with_older_kits(self, part: Number, worth: Map<Number, Count>) -> Count {
-  var count = @replaced.get(part) else 0
-  for kit in @older_kits {
-    count = plus(count, times(@replaced[kit], worth.get(kit) else 0, part), part)
-  }
-
-  count
 }
 
 // Works out how many of each kit arrive for one of the first, as the ledger will. Where two
