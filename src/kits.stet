@@ -16,12 +16,10 @@ pub type Kits {
   contents: ContentsByKit,
   holders: Holders,
   succession: Succession,
+  through_later_kits: LaterSupplies,
 
   // What may come inside a kit that could be on the order, or in or as an old kit from the shelf.
   may_arrive: Set<Number>,
-
-  // The supplies for each part on the job's chains, by each kit for it that's replaced in turn.
-  through_later_kits: Map<(Number, Number), List<Supply>> = Map(),
 }
 
 pub fn Kits.unpack(routes: Routes) -> Kits {
@@ -32,9 +30,8 @@ pub fn Kits.unpack(routes: Routes) -> Kits {
   holders = find_holders(contents)
   may_arrive = Set.of(newest.filter(kit => may_come_packed(kit, holders, routes)))
   succession = Succession.find(newest, contents, packed, may_arrive, older, routes)
-  var kits = Kits { contents, holders, succession, may_arrive }
-  kits.follow_later_kits(routes)
-  kits
+  through_later_kits = trace_supplies(contents, succession, may_arrive, routes)
+  Kits { contents, holders, succession, may_arrive, through_later_kits }
 }
 
 fn find_holders(contents: ContentsByKit) -> Holders {
@@ -58,15 +55,31 @@ fn may_come_packed(number: Number, holders: Holders, routes: Routes) -> Bool {
 // An old kit from the shelf counts as it would inside another kit. None may be `uncountable`.
 pub fn Kits.with_stock(self, numbers: [Number], routes: Routes) -> Kits {
   old_kits = numbers.filter(kit => routes.is_kit(kit) and not routes.by_number[kit].is_current())
-  var kits = copy self
+  if old_kits.is_empty() { return self }
+
+  var contents = copy @contents, may_arrive = copy @may_arrive
   for kit in old_kits {
-    kits.may_arrive.add(kit)
-    kits.may_arrive.extend(@contents[kit].extras.keys())
-    kits.contents[kit].called_for = extras_led_to(kit, @contents[kit].extras, routes)
+    extras = @contents[kit].extras
+    may_arrive.add(kit)
+    may_arrive.extend(extras.keys())
+    contents[kit].called_for = extras_led_to(kit, extras, routes)
   }
 
-  if not old_kits.is_empty() { kits.follow_later_kits(routes) }
-  kits
+  through_later_kits = trace_supplies(contents, @succession, may_arrive, routes)
+  Kits { ..self, contents, through_later_kits, may_arrive }
+}
+
+// The kits that are replaced again after a split, if something's need was divided among the
+// branches. That went by the kits that arrive, and one box on one branch has no exact share of it.
+// The old kits that bring such a box are included.
+pub fn Kits.uncountable(self, routes: Routes) -> Set<Number> {
+  named = @through_later_kits.filter((_, supplies) => not supplies.is_empty()).keys()
+  splits = @succession.with_heirs(named.map(((_, kit)) => kit))
+    .filter(kit => routes.sole_successor(kit) is none)
+  branches = splits.flat_map(kit => @succession.heirs_of(kit).map(heir => heir.number))
+  midway = @succession.with_heirs(branches).filter(kit => not @succession.heirs_of(kit).is_empty())
+  outer = midway.flat_map(kit => @holding(kit).map(holder => holder.kit))
+  Set.of(midway + outer.filter(kit => not routes.by_number[kit].is_current()))
 }
 
 pub fn Kits.without_extras(self) -> Kits { Kits { ..self, holders: Map() } }

@@ -105,8 +105,8 @@ fn Succession.oldest_first(self, take kits: Set<Number>) -> List<Number> {
   kits.into_list().sorted_by(kit => @age_rank[kit])
 }
 
-fn Succession.with_heirs(self, kits: [Number]) -> Set<Number> {
-  graph.reachable(kits, kit => @heirs_of(kit).map(heir => heir.number))
+fn Succession.with_heirs(self, kits: [Number]) -> List<Number> {
+  graph.reachable(kits, kit => @heirs_of(kit).map(heir => heir.number)).into_list()
 }
 
 // Whether a kit takes the place of a part even if it doesn't list it.

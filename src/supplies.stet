@@ -27,29 +27,50 @@ pub fn Kits.supplies(self, part: Number, kit: Number, routes: Routes) -> List<Su
   [Supply { kit, parts: listed else 1, named_kits: 1 }]
 }
 
+// The supplies for each part on the job's chains, by each kit for it that's replaced in turn.
+type LaterSupplies = Map<(Number, Number), List<Supply>>
+
+// What it takes to work those out, and those that have been `traced` so far.
+data Tracer {
+  contents: read ContentsByKit,
+  succession: read Succession,
+  may_arrive: read Set<Number>,
+  traced: LaterSupplies = Map(),
+}
+
 // Newest first, since how many arrive for a kit depends on the steps after it.
-fn Kits.follow_later_kits(edit self, routes: Routes) {
+fn trace_supplies(
+  contents: ContentsByKit,
+  succession: Succession,
+  may_arrive: Set<Number>,
+  routes: Routes,
+) -> LaterSupplies {
+  var tracer = Tracer { contents, succession, may_arrive }
   for part in reverse routes.oldest_first {
     if not routes.on_chains.has(part) or routes.is_renumbered(part) { continue }
     for kit in kits_replacing(part, routes) {
       if not routes.is_replaced(kit) { continue }
-      @through_later_kits[(part, kit)] = @supplies_through(part, kit, routes)
+      tracer.traced[(part, kit)] = tracer.supplies_through(part, kit, routes)
     }
   }
+
+  tracer.traced
 }
 
-fn Kits.supplies_through(self, part: Number, kit: Number, routes: Routes) -> List<Supply> {
+fn Tracer.supplies_through(self, part: Number, kit: Number, routes: Routes) -> List<Supply> {
   lineage = Lineage.by_notices(part, kit, @contents, @succession)
   is_listed = lineage.kits.any(each => @contents[each].replaced.has(part))
   if not (is_listed or @succession.must_stand_for(part, kit, routes)) { return [] }
 
+  heirs = @succession.counted_heirs(kit)
   var found = List<Supply>()
-  if @may_arrive.has(kit) and not @succession.counted_heirs(kit).is_empty() {
+  if @may_arrive.has(kit) and not heirs.is_empty() {
     found.push(Supply { kit, parts: lineage.worth[kit], named_kits: 1 })
   }
 
-  for heir in @succession.counted_heirs(kit) {
-    later = @supplies(kit, heir, routes)
+  for heir in heirs {
+    if not routes.is_replaced(heir) { continue }
+    later = @traced[(kit, heir)]
     for packed in later[..later.size - 1] {
       found.push(Supply { ..packed, parts: lineage.worth[packed.kit], named_kits: packed.parts })
     }
@@ -58,24 +79,9 @@ fn Kits.supplies_through(self, part: Number, kit: Number, routes: Routes) -> Lis
   found + [@ordered_for(part, lineage)]
 }
 
-// The kits that are replaced again after a split, if something's need was divided among the
-// branches. That went by the kits that arrive, and one box on one branch has no exact share of it.
-// The old kits that bring such a box are included.
-pub fn Kits.uncountable(self, routes: Routes) -> Set<Number> {
-  named = @through_later_kits.filter((_, supplies) => not supplies.is_empty()).keys()
-  splits = @succession.with_heirs(named.map(((_, kit)) => kit))
-    .keys()
-    .filter(kit => routes.sole_successor(kit) is none)
-  branches = splits.flat_map(kit => @succession.heirs_of(kit).map(heir => heir.number))
-  midway =
-    @succession.with_heirs(branches).keys().filter(kit => not @succession.heirs_of(kit).is_empty())
-  outer = midway.flat_map(kit => @holding(kit).map(holder => holder.kit))
-  Set.of(midway + outer.filter(kit => not routes.by_number[kit].is_current()))
-}
-
 // Works out how many of each kit arrive for one of the first, as the ledger will. Where two
 // branches meet, they share the kit.
-fn Kits.ordered_for(self, part: Number, lineage: Lineage) -> Supply {
+fn Tracer.ordered_for(self, part: Number, lineage: Lineage) -> Supply {
   first = lineage.kits[0]
   var boxes = Map.of_pairs([(first, Ratio.whole(1))]), total = Ratio.whole(0)
   for kit in lineage.kits {
@@ -98,7 +104,7 @@ fn Kits.ordered_for(self, part: Number, lineage: Lineage) -> Supply {
 }
 
 // The last of the supplies by which an heir replaces its kit.
-fn Kits.ordered_for_heir(self, kit: Number, heir: Number) -> Supply {
-  @through_later_kits.get((kit, heir))?.last()
+fn Tracer.ordered_for_heir(self, kit: Number, heir: Number) -> Supply {
+  @traced.get((kit, heir))?.last()
     else Supply { kit: heir, parts: @contents[heir].replaced.get(kit) else 1, named_kits: 1 }
 }
