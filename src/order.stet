@@ -1,4 +1,4 @@
-// Decides what to order.
+// An order, and the questions that the report asks of it. planning.stet works one out.
 import ./catalog { Catalog }
 import ./drafts { Draft, Job, has_enough_kits, is_sold_kit }
 import ./items { Count, Item, Number }
@@ -14,7 +14,7 @@ import ./shelf { Shelf }
 import ./shortages { Shortage }
 import ./stock { Stock }
 
-part back_orders
+part choosing_stock, planning
 
 pub type Order {
   pub readonly request: List<Item>,
@@ -32,206 +32,6 @@ pub type Order {
   claim every kit, _ in @picks.ordered { is_sold_kit(kit, @routes) }
   claim has_enough_kits(@picks.ordered, @ledger, @routes)
   claim @shelf.can_supply(@taken)
-
-spec fn Order.is_for(
-  self,
-  catalog: Catalog,
-  machine: Machine,
-  request: [Item],
-  back_orders: BackOrders,
-) -> Bool {
-  identical(@routes.catalog, catalog)
-    and @routes.machine == machine
-    and @request == request
-    and identical(@routes.back_orders, back_orders)
-}
-
-spec fn Order.has_shelf(self, catalog: Catalog, machine: Machine, stock: Stock) -> Bool {
-  identical(@shelf.stock, stock)
-    and identical(@shelf.routes.catalog, catalog)
-    and @shelf.routes.machine == machine
-}
-
-spec fn Order.has_no_spare_kit(self) -> Bool {
-  every kit, _ in @picks.ordered {
-    Job { request: @request, routes: @routes, kits: @kits }.has_no_spare(kit, @picks, @ledger)
-  }
-}
-
-spec fn Order.is_same_job(self, other: Order) -> Bool {
-  identical(@request, other.request)
-    and identical(@routes, other.routes)
-    and identical(@shelf, other.shelf)
-}
-
-pub fn Order.plan(
-  catalog: Catalog,
-  machine: Machine,
-  request: [Item],
-  back_orders: BackOrders = Set(),
-) -> Order {
-  from catalog, machine
-  claim if succeeds {
-    result.is_for(catalog, machine, request, back_orders) and result.has_no_spare_kit()
-  }
-
-  claim if succeeds { result.taken.is_empty() }
-
-  // Sorting makes the answer the same in whatever order the clerk types the numbers.
-  routes = Routes.find(catalog, machine, request.map(item => item.number).sorted(), back_orders)
-  kits = Kits.unpack(routes)
-  gross = tally(request, routes, kits, Picks {})
-  job = Job { request, routes, kits }
-  draft = job.settle(gross, Map(), Map())
-  short = job.shortages_with(draft)
-  Draft { picks, ledger } = take draft
-  shelf = Shelf.survey(catalog, machine, Map())
-  Order { request, routes, kits, shelf, picks, taken: Map(), ledger, gross, shortages: short }
-}
-
-pub fn Order.plan_with_stock(
-  catalog: Catalog,
-  machine: Machine,
-  request: [Item],
-  stock: Stock,
-  back_orders: BackOrders = Set(),
-) -> Order {
-  from catalog, machine
-  claim if succeeds {
-    result.is_for(catalog, machine, request, back_orders) and result.has_no_spare_kit()
-  }
-
-  claim if succeeds { result.has_shelf(catalog, machine, stock) }
-
-  // Rule 9 in NOTES.md.
-  claim if succeeds
-      and Order.plan(catalog, machine, request, back_orders) returns plain
-      and plain.is_complete() {
-    result.is_complete()
-  }
-
-  var bare = Order.plan(catalog, machine, request, back_orders)
-  bare.shelf = Shelf.survey(catalog, machine, stock)
-  uncountable = bare.kits.uncountable(bare.routes)
-  offered = bare.shelf.lots().filter((_, lot) => {
-    bare.gross.has(lot.counted_at) and not uncountable.has(lot.counted_at)
-  })
-
-  if offered.is_empty() { bare } else { bare.using_what_helps(offered) }
-}
-
-// If the job still lacks something with all that stock, it may lack less with only some of it.
-fn Order.using_what_helps(take self, offered: Lots) -> Order {
-  from self
-  proved require @has_no_spare_kit(), @shelf.can_supply(offered)
-  claim if succeeds { result.is_same_job(old self) and result.has_no_spare_kit() }
-  claim if succeeds and (old self).has_no_problem() { result.has_no_problem() }
-
-  order = @using_what_is_safe(offered)
-  fewer = order.making_way(offered)
-  if fewer == offered { return order }
-  trial = @using_what_is_safe(fewer)
-  if trial.is_no_worse_than(order) and not order.is_no_worse_than(trial) { trial } else { order }
-}
-
-// The stock that's `offered`, less any that keeps the job from a kit with what it lacks.
-fn Order.making_way(self, offered: Lots) -> Lots {
-  proved require @shelf.can_supply(offered)
-  claim if succeeds { @shelf.can_supply(result) }
-
-  missing = @unresolved()
-  if missing.is_empty() { return offered }
-
-  totals = lots.add_up(offered)
-  job = Job { request: @request, routes: @routes, kits: @kits.with_stock(totals.keys(), @routes) }
-  settled = Draft { picks: @picks, ledger: @ledger }
-  lots.pick(offered, job.making_way(@gross, settled, Set.of(missing), totals))
-}
-
-// Where the ledger goes by an old kit's list, stock can lead it to kits whose boxes are short. So
-// if some stock makes the order worse, its halves are tried, until just the cause is left out.
-fn Order.using_what_is_safe(take self, offered: Lots) -> Order {
-  from self
-  proved require @has_no_spare_kit(), @shelf.can_supply(offered)
-  claim if succeeds { result.is_same_job(old self) and result.has_no_spare_kit() }
-  claim if succeeds and (old self).has_no_problem() { result.has_no_problem() }
-
-  var best = copy self, safe = Set<Number>()
-  var batches: List<List<Number>> = [lots.add_up(offered).keys()]
-  while batches.pop() is some(batch) {
-    invariant best.is_same_job(self) and best.has_no_spare_kit()
-    invariant if @has_no_problem() { best.has_no_problem() }
-
-    tried = safe.union(Set.of(batch))
-    some_lots = offered.filter((_, lot) => tried.has(lot.counted_at))
-    trial = @using(some_lots, lots.add_up(some_lots))
-    if trial.is_no_worse_than(best) {
-      best = trial
-      safe = tried
-    } else if batch.size > 1 {
-      batches.push(copy batch[batch.size / 2..])
-      batches.push(copy batch[..batch.size / 2])
-    }
-  }
-
-  best.reconsidered(offered.filter((_, lot) => safe.has(lot.counted_at)))
-}
-
-// An old part can rule out the kit that it leads to, and then stay on the shelf after all, since
-// another kit brings it. So this gives the first kit its turn, and keeps whichever buys less.
-fn Order.reconsidered(take self, offered: Lots) -> Order {
-  from self
-  proved require @has_no_spare_kit(), @shelf.can_supply(offered)
-  claim if succeeds { result.is_same_job(old self) and result.has_no_spare_kit() }
-  claim if succeeds and (old self).has_no_problem() { result.has_no_problem() }
-
-  var totals = lots.add_up(offered)
-  for number in totals.keys() {
-    if @routes.is_replaced(number) and not @routes.is_kit(number) {
-      totals[number] = @picks.count_taken(number)
-    }
-  }
-
-  if totals == lots.add_up(offered) { return self }
-  trial = @using(offered, relied_on: totals)
-  if trial.is_no_worse_than(self) and trial.count_bought() <= @count_bought() {
-    trial
-  } else {
-    self
-  }
-}
-
-fn Order.count_bought(self) -> i128 { @lines().sum(number => i128(@quantity(number))) }
-
-spec fn Order.has_no_problem(self) -> Bool {
-  @shortages.is_empty() and every number, entry in @ledger {
-    entry.shortfall() == 0 or @routes.by_number.get(number) is not some(:blocked(_))
-  }
-}
-
-fn Order.is_no_worse_than(self, other: Order) -> Bool {
-  proved require identical(@routes, other.routes)
-  claim if result and other.has_no_problem() { @has_no_problem() }
-
-  shortages.are_no_worse(@shortages, other.shortages) and @ledger.all((number, entry) => {
-    @routes.by_number[number] is not :blocked(_) or entry.shortfall() <= other.shortfall(number)
-  })
-}
-
-// The same job, settled again with that stock.
-fn Order.using(take self, offered: Lots, relied_on: Totals) -> Order {
-  from self
-  proved require @shelf.can_supply(offered)
-  claim if succeeds { result.is_same_job(old self) and result.has_no_spare_kit() }
-
-  kits = @kits.with_stock(lots.add_up(offered).keys(), @routes)
-  job = Job { request: @request, routes: @routes, kits }
-  draft = job.settle(@gross, offered, relied_on)
-  short = job.shortages_with(draft)
-  Draft { picks, ledger } = take draft
-  taken = lots.pick(offered, picks.taken)
-  Order { ..self, kits, picks, taken, ledger, shortages: short }
-}
 
 // How many of a number the job needs beyond those that come in kits or from the shelf.
 pub fn Order.shortfall(self, number: Number) -> Count { shortfall_of(number, @ledger) }
