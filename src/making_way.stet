@@ -5,7 +5,7 @@ part of drafts
 
 // Returns how much of the stock to offer, for the job to lack less of the `missing` numbers than it
 // does once it's `settled` with all of it.
-pub fn Job.making_way(
+pub fn Job.hold_back_old_stock(
   self,
   gross: Ledger,
   settled: Draft,

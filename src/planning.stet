@@ -95,7 +95,7 @@ pub fn Order.plan_with_stock(
     bare.gross.has(lot.counted_at) and not uncountable.has(lot.counted_at)
   })
 
-  if offered.is_empty() { bare } else { bare.using_what_helps(offered) }
+  if offered.is_empty() { bare } else { bare.choose_stock(offered) }
 }
 
 // The order for an empty shelf.
