@@ -85,31 +85,32 @@ pub fn Job.settle(self, gross: Ledger, offered: Lots, relied_on: Totals) -> Draf
     every kit, _ in result.picks.ordered { @has_no_spare(kit, result.picks, result.ledger) }
   }
 
-  generous = @offer_stock(gross, offered, relied_on)
-  var draft = copy generous
-  in_turn = @trimming_order(gross, generous.picks)
+  // No cut may leave the job shorter of a part that can't be ordered than this first draft does.
+  var draft = @offer_stock(gross, offered, relied_on)
+  baseline = copy draft.ledger
+  in_turn = @trimming_order(gross, draft.picks)
   for at, cut in in_turn {
     invariant every counted, _ in draft.picks.ordered { in_turn.has(:ordered(counted)) }
     invariant every done in in_turn[..at] {
-      if done is :ordered(kit) { @has_no_spare(kit, draft.picks, generous.ledger) }
+      if done is :ordered(kit) { @has_no_spare(kit, draft.picks, baseline) }
     }
 
     spec before = draft.picks
     draft = match cut {
-      :ordered(kit) => @cut_back(draft, kit, 0, generous.ledger)
-      :stocked(kits) => @put_back_kits(draft, kits, offered, generous.ledger)
+      :ordered(kit) => @cut_back(draft, kit, 0, baseline)
+      :stocked(kits) => @put_back_kits(draft, kits, offered, baseline)
     }
 
-    proof still_no_spares(self, before, draft.picks, generous.ledger)
+    proof still_no_spares(self, before, draft.picks, baseline)
   }
 
   spec trimmed = draft.picks
-  prove every kit, _ in trimmed.ordered { @has_no_spare(kit, trimmed, generous.ledger) }
-  draft = @put_back_spares(draft, offered, generous.ledger)
-  proof still_no_spares(self, trimmed, draft.picks, generous.ledger)
-  prove every kit, _ in draft.picks.ordered { @has_no_spare(kit, draft.picks, generous.ledger) }
+  prove every kit, _ in trimmed.ordered { @has_no_spare(kit, trimmed, baseline) }
+  draft = @put_back_spares(draft, offered, baseline)
+  proof still_no_spares(self, trimmed, draft.picks, baseline)
+  prove every kit, _ in draft.picks.ordered { @has_no_spare(kit, draft.picks, baseline) }
   prove every trial: Draft {
-    if @is_short_with(trial, generous.ledger) { @is_short_with(trial, draft.ledger) }
+    if @is_short_with(trial, baseline) { @is_short_with(trial, draft.ledger) }
   }
 
   draft
@@ -167,10 +168,10 @@ fn Job.first_draft(self, gross: Ledger, taken: Totals) -> Draft {
 }
 
 // A binary search for the fewest of one kit that are enough, down to `least`.
-fn Job.cut_back(self, take draft: Draft, kit: Number, least: Count, generous: Ledger) -> Draft {
-  proved require @has_routes(), @is_met_by(draft), not runs_short(draft, generous, @routes)
+fn Job.cut_back(self, take draft: Draft, kit: Number, least: Count, baseline: Ledger) -> Draft {
+  proved require @has_routes(), @is_met_by(draft), not runs_short(draft, baseline, @routes)
   claim if succeeds {
-    @is_met_by(result) and not runs_short(result, generous, @routes)
+    @is_met_by(result) and not runs_short(result, baseline, @routes)
   }
 
   claim if succeeds {
@@ -178,15 +179,15 @@ fn Job.cut_back(self, take draft: Draft, kit: Number, least: Count, generous: Le
   }
 
   claim if succeeds { identical(result.picks.taken, (old draft).picks.taken) }
-  claim if succeeds and least == 0 { @has_no_spare(kit, result.picks, generous) }
+  claim if succeeds and least == 0 { @has_no_spare(kit, result.picks, baseline) }
 
   var low = least
   spec var failed = draft
   while low < draft.picks.ordered[kit] {
     // The draft is always enough, and `failed` is the last trial that wasn't.
-    invariant @is_met_by(draft) and not runs_short(draft, generous, @routes)
+    invariant @is_met_by(draft) and not runs_short(draft, baseline, @routes)
     invariant if low > least {
-      @is_short_with(failed, generous)
+      @is_short_with(failed, baseline)
         and failed.picks.ordered.get(kit) == low - 1
         and every other, count in draft.picks.ordered {
           other == kit or failed.picks.ordered.get(other) == count
@@ -200,7 +201,7 @@ fn Job.cut_back(self, take draft: Draft, kit: Number, least: Count, generous: Le
     var picks = copy draft.picks
     picks.ordered[kit] = middle
     trial = @draft_with(picks)
-    if is_enough(trial, generous, @routes) {
+    if is_enough(trial, baseline, @routes) {
       draft = trial
     } else {
       spec failed = trial
@@ -219,13 +220,13 @@ spec fn is_cut_from(after: KitCounts, kit: Number, before: KitCounts) -> Bool {
 }
 
 // Loose parts can be topped up. But no kit may run short, and a part that can't be ordered mustn't
-// lose the kits that it came in under the `generous` first draft.
-fn is_enough(draft: Draft, generous: Ledger, routes: Routes) -> Bool {
-  claim result == not runs_short(draft, generous, routes)
+// lose the kits that it came in in the `baseline`.
+fn is_enough(draft: Draft, baseline: Ledger, routes: Routes) -> Bool {
+  claim result == not runs_short(draft, baseline, routes)
 
   draft.ledger.all((number, entry) => {
     if routes.by_number[number] is :blocked(_) {
-      entry.shortfall() <= shortfall_of(number, generous)
+      entry.shortfall() <= shortfall_of(number, baseline)
     } else {
       not is_sold_kit(number, routes)
         or entry.shortfall() <= (draft.picks.ordered.get(number) else 0)

@@ -55,11 +55,11 @@ fn Job.gross_with(self, taken: Totals) -> Ledger {
 }
 
 // The same kits are ordered, no more is taken, and that's still enough.
-spec fn Job.has_put_back(self, before: Draft, after: Draft, generous: Ledger) -> Bool {
+spec fn Job.has_put_back(self, before: Draft, after: Draft, baseline: Ledger) -> Bool {
   identical(after.picks.ordered, before.picks.ordered)
     and takes_no_more(after.picks, before.picks)
     and @is_met_by(after)
-    and not runs_short(after, generous, @routes)
+    and not runs_short(after, baseline, @routes)
 }
 
 // Of kits that could each make another unnecessary, those that save nothing go back first. Then so
@@ -69,19 +69,19 @@ fn Job.put_back_kits(
   take draft: Draft,
   kits: Set<Number>,
   offered: Lots,
-  generous: Ledger,
+  baseline: Ledger,
 ) -> Draft {
-  proved require @has_routes(), @is_met_by(draft), not runs_short(draft, generous, @routes)
-  claim if succeeds { @has_put_back(old draft, result, generous) }
+  proved require @has_routes(), @is_met_by(draft), not runs_short(draft, baseline, @routes)
+  claim if succeeds { @has_put_back(old draft, result, baseline) }
 
   rivals = offered.filter((_, lot) => kits.has(lot.counted_at))
   before = copy draft.ledger
-  draft = @put_back_newest_first(draft, rivals, generous, trial => {
+  draft = @put_back_newest_first(draft, rivals, baseline, trial => {
     still_fills_chains(trial, before, kits)
       and lacks_no_more(trial.ledger, before, number => @routes.by_number[number] is :sold)
   })
 
-  @put_back_newest_first(draft, rivals, generous, trial => still_fills_chains(trial, before, kits))
+  @put_back_newest_first(draft, rivals, baseline, trial => still_fills_chains(trial, before, kits))
 }
 
 // Each of those kits is still taken as far as the chains lead to it.
@@ -91,13 +91,13 @@ fn still_fills_chains(trial: Draft, before: Ledger, kits: Set<Number>) -> Bool {
 }
 
 // The order is settled, so this puts back only what leaves no more to buy and nothing shorter.
-fn Job.put_back_spares(self, take draft: Draft, offered: Lots, generous: Ledger) -> Draft {
-  proved require @has_routes(), @is_met_by(draft), not runs_short(draft, generous, @routes)
-  claim if succeeds { @has_put_back(old draft, result, generous) }
+fn Job.put_back_spares(self, take draft: Draft, offered: Lots, baseline: Ledger) -> Draft {
+  proved require @has_routes(), @is_met_by(draft), not runs_short(draft, baseline, @routes)
+  claim if succeeds { @has_put_back(old draft, result, baseline) }
 
   if offered.is_empty() { return draft }
 
-  settled = @without_unused_parts(draft, generous)
+  settled = @without_unused_parts(draft, baseline)
   short = @shortages_with(settled)
 
   // A loose part at the end of its chain is already taken for just what's lacking.
@@ -105,16 +105,16 @@ fn Job.put_back_spares(self, take draft: Draft, offered: Lots, generous: Ledger)
     @routes.is_kit(lot.counted_at) or @routes.is_replaced(lot.counted_at)
   })
 
-  @put_back_newest_first(settled, may_be_spare, generous, trial => {
+  @put_back_newest_first(settled, may_be_spare, baseline, trial => {
     lacks_no_more(trial.ledger, settled.ledger, number => {
       not @routes.is_replaced(number) and not is_sold_kit(number, @routes)
     }) and shortages.are_no_worse(@shortages_with(trial), short)
   })
 }
 
-fn Job.without_unused_parts(self, draft: Draft, generous: Ledger) -> Draft {
-  proved require @has_routes(), @is_met_by(draft), not runs_short(draft, generous, @routes)
-  claim if succeeds { @has_put_back(draft, result, generous) }
+fn Job.without_unused_parts(self, draft: Draft, baseline: Ledger) -> Draft {
+  proved require @has_routes(), @is_met_by(draft), not runs_short(draft, baseline, @routes)
+  claim if succeeds { @has_put_back(draft, result, baseline) }
 
   var picks = copy draft.picks
   for number, count in draft.picks.taken {
@@ -123,7 +123,7 @@ fn Job.without_unused_parts(self, draft: Draft, generous: Ledger) -> Draft {
   }
 
   trimmed = @draft_with(picks)
-  if not is_enough(trimmed, generous, @routes) { panic("stock that's unused changes nothing") }
+  if not is_enough(trimmed, baseline, @routes) { panic("stock that's unused changes nothing") }
   trimmed
 }
 
@@ -131,20 +131,20 @@ fn Job.put_back_newest_first(
   self,
   take draft: Draft,
   offered: Lots,
-  generous: Ledger,
+  baseline: Ledger,
   is_allowed: fn(Draft) -> Bool fails TooMany,
 ) -> Draft {
-  proved require @has_routes(), @is_met_by(draft), not runs_short(draft, generous, @routes)
-  claim if succeeds { @has_put_back(old draft, result, generous) }
+  proved require @has_routes(), @is_met_by(draft), not runs_short(draft, baseline, @routes)
+  claim if succeeds { @has_put_back(old draft, result, baseline) }
 
   var needed = Set<Number>()  // If a lot has to be taken, so have the older ones beside it.
   for lot in reverse lots.pick(offered, draft.picks.taken).values() {
-    invariant @has_put_back(old draft, draft, generous)
+    invariant @has_put_back(old draft, draft, baseline)
 
     number = lot.counted_at
     if needed.has(number) { continue }
     older = draft.picks.taken[number] - lot.count
-    draft = @put_back(draft, number, older, generous, is_allowed)
+    draft = @put_back(draft, number, older, baseline, is_allowed)
     if draft.picks.taken[number] > older { needed.add(number) }
   }
 
@@ -157,16 +157,16 @@ fn Job.put_back(
   take draft: Draft,
   number: Number,
   least: Count,
-  generous: Ledger,
+  baseline: Ledger,
   is_allowed: fn(Draft) -> Bool fails TooMany,
 ) -> Draft {
-  proved require @has_routes(), @is_met_by(draft), not runs_short(draft, generous, @routes)
-  claim if succeeds { @has_put_back(old draft, result, generous) }
+  proved require @has_routes(), @is_met_by(draft), not runs_short(draft, baseline, @routes)
+  claim if succeeds { @has_put_back(old draft, result, baseline) }
 
   most = draft.picks.taken[number]
   var low = least
   while low < draft.picks.taken[number] {
-    invariant @has_put_back(old draft, draft, generous)
+    invariant @has_put_back(old draft, draft, baseline)
 
     // Most stock can't be spared at all, which the first trial shows.
     high = draft.picks.taken[number]
@@ -174,7 +174,7 @@ fn Job.put_back(
     var picks = copy draft.picks
     picks.taken[number] = count
     trial = @draft_with(picks)
-    if is_enough(trial, generous, @routes) and is_allowed(trial) {
+    if is_enough(trial, baseline, @routes) and is_allowed(trial) {
       draft = trial
     } else {
       low = count + 1
