@@ -126,8 +126,8 @@ fn Job.draft_keeping(self, count: Count, number: Number, take totals: Totals) ->
 fn Job.draft_led_to(self, totals: Totals) -> Draft {
   proved require @has_routes()
 
-  lean = @gross_with(totals)
-  @first_draft(lean, Map.of(totals.keys(), number => (number, from_shelf_of(number, lean))))
+  needs = @gross_with(totals)
+  @first_draft(needs, as_far_as_led_to(totals, needs))
 }
 
 // A binary search for the first count that passes, or else `most`. Zero usually does.

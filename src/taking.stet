@@ -2,6 +2,9 @@
 // then puts back what it can do without.
 part of drafts
 
+// The stock that's offered, by how it's taken. A last kit is one that no notice replaces.
+data OnHand { parts: Totals, last_kits: Totals, old_kits: Totals }
+
 // A first draft with just the kits that the chains call for once the shelf has had its turn. Any
 // other kit stays only if it has a part that can't be ordered, which the job would lose with it.
 fn Job.offer_stock(self, gross: Ledger, offered: Lots, relied_on: Totals) -> Draft {
@@ -10,38 +13,73 @@ fn Job.offer_stock(self, gross: Ledger, offered: Lots, relied_on: Totals) -> Dra
 
   if offered.is_empty() { return @first_draft(gross, Map()) }
 
-  on_hand = lots.add_up(offered)
-  kits = on_hand.filter((number, _) => @routes.is_kit(number))
-  last_kits = kits.filter((kit, _) => not @routes.is_replaced(kit))
-  old_kits = kits.keys().filter(kit => @routes.is_replaced(kit))
-
   // These are the kits that the job would get with no stock, though some now come from the shelf.
-  with_last_kits = @gross_with(last_kits)
-  var taken = on_hand.filter((number, _) => not kits.has(number))
-  for kit, _ in last_kits { taken[kit] = from_shelf_of(kit, with_last_kits) }
-  usual = @first_draft(with_last_kits, taken)
-
-  with_kits = @gross_with(kits)
-  for kit in old_kits { taken[kit] = from_shelf_of(kit, with_kits) }
-  var draft = @first_draft(with_last_kits, taken)
+  on_hand = @sort_stock(lots.add_up(offered))
+  needs = @gross_with(on_hand.last_kits)
+  baseline = @first_draft(needs, joined(on_hand.parts, as_far_as_led_to(on_hand.last_kits, needs)))
 
   // An old kit mustn't cost the job such a part, and the caller will try again without it.
-  if not is_enough(draft, usual.ledger, @routes) { return draft }
+  draft = @first_draft(needs, joined(baseline.picks.taken, @old_kits_led_to(on_hand)))
+  if not is_enough(draft, baseline.ledger, @routes) { return draft }
 
-  lean = @gross_with(relied_on)
+  @drop_ruled_out_kits(draft, gross, on_hand, relied_on, baseline.ledger)
+}
+
+fn Job.sort_stock(self, totals: Totals) -> OnHand {
+  kits = totals.filter((number, _) => @routes.is_kit(number))
+  OnHand {
+    parts: totals.filter((number, _) => not kits.has(number)),
+    last_kits: kits.filter((kit, _) => not @routes.is_replaced(kit)),
+    old_kits: kits.filter((kit, _) => @routes.is_replaced(kit)),
+  }
+}
+
+// How many of each old kit the chains lead to, if no loose part is taken.
+fn Job.old_kits_led_to(self, on_hand: OnHand) -> Totals {
+  proved require @has_routes()
+
+  as_far_as_led_to(on_hand.old_kits, @gross_with(joined(on_hand.last_kits, on_hand.old_kits)))
+}
+
+// As much of that stock as a ledger takes from the shelf.
+fn as_far_as_led_to(totals: Totals, ledger: Ledger) -> Totals {
+  Map.of(totals.keys(), number => (number, from_shelf_of(number, ledger)))
+}
+
+// They have no number in common.
+fn joined(take totals: Totals, others: Totals) -> Totals {
+  for number, count in others { totals[number] = count }
+  totals
+}
+
+// Once the stock that's `relied_on` is taken, the chains lead to fewer kits. This gives up the
+// rest, ordered or from the shelf, as far as that's still enough.
+fn Job.drop_ruled_out_kits(
+  self,
+  take draft: Draft,
+  gross: Ledger,
+  on_hand: OnHand,
+  relied_on: Totals,
+  baseline: Ledger,
+) -> Draft {
+  proved require @has_routes(), @is_met_by(draft), not runs_short(draft, baseline, @routes)
+  claim if succeeds { @is_met_by(result) }
+
+  still_led_to = @gross_with(relied_on)
   for cut in @trimming_order(gross, draft.picks) {
     :ordered(kit) = cut else continue
-    draft = @cut_back(draft, kit, shortfall_of(kit, lean), usual.ledger)
+    draft = @cut_back(draft, kit, shortfall_of(kit, still_led_to), baseline)
   }
 
-  for kit in reverse last_kits.keys() {
-    draft = @put_back(draft, kit, from_shelf_of(kit, lean), usual.ledger, _ => true)
+  for kit in reverse on_hand.last_kits.keys() {
+    draft = @put_back(draft, kit, from_shelf_of(kit, still_led_to), baseline, _ => true)
   }
 
-  // An old kit may have such a part that its replacement hasn't.
-  with_old_kits = copy draft.ledger
-  for kit in reverse old_kits {
-    draft = @put_back(draft, kit, from_shelf_of(kit, lean), with_old_kits, _ => true)
+  // An old kit may bring a part that can't be ordered and isn't in its replacement. The baseline
+  // has no old kits, so from here a trial has to match the draft itself.
+  stricter_baseline = copy draft.ledger
+  for kit in reverse on_hand.old_kits.keys() {
+    draft = @put_back(draft, kit, from_shelf_of(kit, still_led_to), stricter_baseline, _ => true)
   }
 
   draft
