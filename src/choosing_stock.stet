@@ -140,6 +140,10 @@ spec fn Order.has_no_problem(self) -> Bool {
   }
 }
 
+proof fn complete_means_no_problem(order: Order) {
+  claim order.is_complete() == order.has_no_problem()
+}
+
 spec fn Order.is_same_job(self, other: Order) -> Bool {
   identical(@request, other.request)
     and identical(@routes, other.routes)

@@ -107,11 +107,6 @@ pub spec fn is_conflict(rivals: [Notice], notices: [Notice], machine: Machine) -
 // Chooses among the notices for one number.
 pub fn choose(notices: [Notice], machine: Machine) -> Ruling {
   claim (result is :none_fits) == not notices.any(notice => notice.fits(machine))
-  claim if result is :follow(chosen, _) { notices.has(chosen) and chosen.fits(machine) }
-  claim if result is :follow(chosen, _) {
-    every other in notices { not (other.fits(machine) and other.outranks(chosen)) }
-  }
-
   claim if result is :follow(chosen, _) { is_undisputed(chosen, notices, machine) }
   claim if result is :conflict(rivals) { is_conflict(rivals, notices, machine) }
 

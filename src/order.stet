@@ -101,6 +101,7 @@ pub fn Order.unresolved(self) -> List<Number> {
     @shortfall(number) > 0 and @routes.by_number.get(number) is some(:blocked(_))
   }
 
+  proof routes.only_sold_can_be_ordered(@routes)
   @ledger.keys()
     .filter(number => @routes.by_number[number] is :blocked(_) and @shortfall(number) > 0)
     .sorted()

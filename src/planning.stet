@@ -89,13 +89,16 @@ pub fn Order.plan_with_stock(
   }
 
   var bare = Order.plan(catalog, machine, request, back_orders)
+  proof complete_means_no_problem(bare)
   bare.shelf = Shelf.survey(catalog, machine, stock)
   uncountable = bare.kits.uncountable(bare.routes)
   offered = bare.shelf.lots().filter((_, lot) => {
     bare.gross.has(lot.counted_at) and not uncountable.has(lot.counted_at)
   })
 
-  if offered.is_empty() { bare } else { bare.choose_stock(offered) }
+  order = if offered.is_empty() { bare } else { bare.choose_stock(offered) }
+  proof complete_means_no_problem(order)
+  order
 }
 
 // The order for an empty shelf.

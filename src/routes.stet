@@ -29,7 +29,6 @@ pub type Routes {
   old_kits: Map<Number, Number>,  // each earlier number that has no line, with its kit's number
   renumbered: Map<Number, Number> = Map(),  // each of a kit's old numbers, with its newest
 }
-  claim every number, route in @by_number { is_sound(route, number, @catalog, @machine) }
   claim every number, route in @by_number { heeds_back_orders(route, number, @back_orders) }
   claim every number, route in @by_number { is_justified(route, number, @catalog, @machine) }
   claim is_oldest_first(@oldest_first, @by_number)
@@ -42,18 +41,6 @@ pub spec fn is_current(number: Number, catalog: Catalog, machine: Machine) -> Bo
 
 pub spec fn Routes.can_order(self, number: Number) -> Bool {
   is_current(number, @catalog, @machine) and not @back_orders.has(number)
-}
-
-spec fn is_sound(route: Route, number: Number, catalog: Catalog, machine: Machine) -> Bool {
-  if route is :replaced(notice, _) {
-    catalog.notices_for(number).has(notice)
-      and notice.fits(machine)
-      and every other in catalog.notices_for(number) {
-        not (other.fits(machine) and other.outranks(notice))
-      }
-  } else {
-    route.is_current() == is_current(number, catalog, machine)
-  }
 }
 
 spec fn heeds_back_orders(route: Route, number: Number, back_orders: BackOrders) -> Bool {
@@ -72,6 +59,11 @@ spec fn is_justified(route: Route, number: Number, catalog: Catalog, machine: Ma
     :blocked(:loops(notice)) =>
       is_undisputed(notice, filed, machine) and leads_to(number, number, catalog, machine)
   }
+}
+
+// A step for other proofs, and not a promise of its own. It follows from `is_justified`.
+pub proof fn only_sold_can_be_ordered(found: Routes) {
+  claim every number, route in found.by_number { (route is :sold) == found.can_order(number) }
 }
 
 // Each number with a route is listed once, and before all that replace it. So the notices that are
@@ -121,7 +113,6 @@ fn first_step(
   machine: Machine,
   back_orders: BackOrders,
 ) -> Route {
-  claim is_sound(result, number, catalog, machine)
   claim is_justified(result, number, catalog, machine)
   claim heeds_back_orders(result, number, back_orders)
 
