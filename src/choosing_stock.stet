@@ -46,6 +46,8 @@ fn Order.leave_out_harmful_stock(take self, offered: Lots) -> (Order, Set<Number
   var batches: List<List<Number>> = [lots.add_up(offered).keys()]
   while batches.pop() is some(batch) {
     invariant best.is_same_job(self) and best.has_no_spare_kit()
+
+    // Rule 9 rests on this.
     invariant if @has_no_problem() { best.has_no_problem() }
 
     tried = harmless.union(Set.of(batch))

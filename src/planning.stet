@@ -97,6 +97,8 @@ pub fn Order.plan_with_stock(
   })
 
   order = if offered.is_empty() { bare } else { bare.choose_stock(offered) }
+
+  // `choose_stock` brings no problem to an order that had none.
   proof complete_means_no_problem(order)
   order
 }

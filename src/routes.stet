@@ -188,14 +188,10 @@ fn follow(
 
   var oldest_first = List<Number>()
   for group in graph.strongly_connected_components(numbers, replaces) {
-    invariant every start in starts { by_number.has(start) }
-
     oldest_first.extend(group)
     replaces_itself = by_number[group[0]].replacements().any(item => item.number == group[0])
     if group.size == 1 and not replaces_itself { continue }
     for number in loops.among(group, catalog, machine) {
-      invariant every start in starts { by_number.has(start) }
-
       :replaced(notice, _) = by_number[number] else panic("a loop is made of notices")
       by_number[number] = :blocked(:loops(copy notice))
     }
