@@ -57,8 +57,8 @@ These are the ones that neither SPEC.md nor README.md gives.
 - If either of two kits makes the other unnecessary, the one with more of the needed numbers is
   kept.
 - A part that can't be ordered, for any reason, doesn't make the order incomplete if the job's kits
-  hold enough. A kit that the job's notices lead to is ordered or taken if it holds such a part or
-  makes it unnecessary, even though another kit has taken over that chain.
+  hold enough. A kit that the job's notices lead to may be ordered or taken because it holds such a
+  part or makes it unnecessary, even though another kit has taken over that chain.
 
 ### How many parts a kit takes care of
 - A kit that replaces a part takes care of as many as it lists, or of one if it lists none.
