@@ -116,3 +116,15 @@ test "an old part isn't mentioned if it stays on the shelf for the kit that it l
     """
   expect_with_stock(catalog, "B\n", "A B G", printed(0, expected))
 }
+
+test "a kit that old parts rule out stays out, if the job would buy more with it" {
+  catalog = """
+    kit K0 | holds B:2, M:3
+    kit K1 | holds B:3, C:2
+    part C
+    notice 1 | B -> K1 | use up
+    notice 2 | C -> M | use up
+    notice 3 | M -> K0 | use up
+    """
+  expect ordered(catalog, "B:5 C:6", shelf: "B:6") == "K0:2 take B:1"
+}
