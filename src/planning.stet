@@ -67,6 +67,8 @@ fn Order.avoiding(
   }
 }
 
+// Starts from the order for an empty shelf, so that stock can be judged against it. Only stock that
+// the job's chains come to, and that can be counted exactly, is offered.
 pub fn Order.plan_with_stock(
   catalog: Catalog,
   machine: Machine,

@@ -16,13 +16,14 @@ fn Job.offer_stock(self, gross: Ledger, offered: Lots, relied_on: Totals) -> Dra
   // These are the kits that the job would get with no stock, though some now come from the shelf.
   on_hand = @sort_stock(lots.add_up(offered))
   needs = @gross_with(on_hand.last_kits)
-  baseline = @first_draft(needs, joined(on_hand.parts, as_far_as_led_to(on_hand.last_kits, needs)))
+  taken = joined(on_hand.parts, as_far_as_led_to(on_hand.last_kits, needs))
+  baseline = @first_draft(needs, taken).ledger
 
   // An old kit mustn't cost the job such a part, and the caller will try again without it.
-  draft = @first_draft(needs, joined(baseline.picks.taken, @old_kits_led_to(on_hand)))
-  if not is_enough(draft, baseline.ledger, @routes) { return draft }
+  draft = @first_draft(needs, joined(taken, @old_kits_led_to(on_hand)))
+  if not is_enough(draft, baseline, @routes) { return draft }
 
-  @drop_ruled_out_kits(draft, gross, on_hand, relied_on, baseline.ledger)
+  @drop_ruled_out_kits(draft, gross, on_hand, relied_on, baseline)
 }
 
 fn Job.sort_stock(self, totals: Totals) -> OnHand {
